@@ -1,0 +1,40 @@
+// Short ways for the tests to write residents, dates and orders.
+import time { Date }
+import ./orders { Form, Order, Resident, Stamp, StationId, Subject }
+
+pub const ann = Resident { name: "Ann", household: "Rivera" }
+pub const ben = Resident { name: "Ben", household: "Rivera" }
+pub const just_ann = Subject.person("Ann")
+pub const riveras = Subject.household("Rivera")
+
+// Day 1 is the first of January 2027.
+pub fn day(number: Int) -> Date {
+  Date { year: 2026, month: 12, day: 31 }.plus_days(number) else panic("no such day")
+}
+
+pub fn move(number: Str, from: Str, to: Str, start: Int, subject: Subject = riveras) -> Form {
+  Form { number, subject, from, to, start: day(start), term: :move }
+}
+
+pub fn stay(
+  number: Str,
+  from: Str,
+  to: Str,
+  start: Int,
+  last: Int,
+  subject: Subject = riveras,
+) -> Form {
+  Form { number, subject, from, to, start: day(start), term: :stay(day(last)) }
+}
+
+// Enters the forms one after another at one counter.
+pub fn entered(forms: [Form], station: StationId = 0) -> List<Order> {
+  var known = List<Order>()
+  for form in forms {
+    known.push(Order(form, Stamp { station, serial: known.size + 1 }, known))
+  }
+
+  known
+}
+
+pub fn numbers(listed: [Order]) -> Text { listed.map(order => order.form.number).join(" ") }

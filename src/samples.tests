@@ -1,5 +1,6 @@
 // Short ways for the tests to write residents, dates and orders.
 import time { Date }
+import ./journal { Journal }
 import ./orders { Form, Order, Resident, Stamp, StationId, Subject }
 
 pub const ann = Resident { name: "Ann", household: "Rivera" }
@@ -38,3 +39,9 @@ pub fn entered(forms: [Form], station: StationId = 0) -> List<Order> {
 }
 
 pub fn numbers(listed: [Order]) -> Text { listed.map(order => order.form.number).join(" ") }
+
+pub fn journal_with(known: [Order]) -> Journal {
+  var journal = Journal()
+  for order in known { journal.add(:order(order)) }
+  journal
+}

@@ -1,0 +1,153 @@
+import ./orders { Form, Order }
+import ./samples { ann, ben, day, entered, journal_with, just_ann, move, stay }
+
+fn destination(known: [Order], address: Str, resident: Resident = ann, on: Int = 1000) -> Text {
+  match route_letter(journal_with(known), Letter { resident, address, date: day(on) }).outcome {
+    :deliver(final) => final
+    :hold_disputed(_, _) => "disputed"
+    :hold_looping(_) => "loop"
+  }
+}
+
+test "a move back home takes effect on its day" {
+  known = entered([move("1", "A", "B", 1), move("2", "B", "A", 5)])
+  expect destination(known, each("A", "B"), on: 4) == "B"
+  expect destination(known, each("A", "B"), on: 5) == "A"
+}
+
+test "a stay at the old home lasts only until its last day" {
+  known = entered([move("1", "A", "B", 1), stay("2", "B", "A", 5, 7)])
+  expect destination(known, each("A", "B"), on: 7) == "A"
+  expect destination(known, each("A", "B"), on: 8) == "B"
+}
+
+test "two counters needn't know of each other for a move back home to count" {
+  known = entered([move("1", "A", "B", 1)]) + entered([move("2", "B", "A", 5)], station: 1)
+  expect destination(known, each("A", "B")) == "A"
+}
+
+// The model is that a resident lives where they arrived after they last left.
+test "a ring is resolved just when its dates leave the resident at exactly one address" {
+  size = each(2..=4)
+  starts = List.filled_by(size, _ => each(1..=size))
+  ring = entered(List.filled_by(size, at => move("F{at}", "{at}", "{(at + 1) % size}", starts[at])))
+  var homes = List<Text>()
+  for at in 0..size {
+    arrived = starts[(at + size - 1) % size]
+    if starts[at] < arrived { homes.push("{at}") }
+  }
+
+  expected = if homes.size == 1 { homes[0] } else { "loop" }
+  for at in 0..size { expect destination(ring, "{at}") == expected }
+}
+
+test "a return counts even if the orders don't join up" {
+  known = entered([move("1", "A", "B", 1), stay("2", "B", "H", 5, 7), move("3", "H", "A", 7)])
+  expect destination(known, each("A", "H"), on: each(7, 8)) == "A"
+}
+
+test "moving in doesn't cut short a stay away from the new address" {
+  known = entered([stay("1", "B", "H", 1, 9), move("2", "A", "B", 5)])
+  expect destination(known, each("A", "B"), on: 9) == "H"
+  expect destination(known, each("A", "B"), on: 10) == "B"
+}
+
+test "a return that was replaced by another move doesn't count" {
+  known = entered([move("1", "A", "B", 1), move("2", "B", "A", 5), move("3", "B", "C", each(5, 6))])
+  expect destination(known, each("A", "B")) == "C"
+}
+
+test "a move back home never hides a dispute" {
+  north = entered([move("1", "A", "B", 1), move("2", "B", "A", 5)])
+  south = entered([move("3", each("A", "B"), "C", each(1, 3, 5, 9))], station: 1)
+  expect destination(north + south, each("A", "B")) == "disputed"
+}
+
+test "one person can move back without the household" {
+  known = entered([move("1", "A", "B", 1), move("2", "B", "A", 5, just_ann)])
+  expect destination(known, each("A", "B"), ann) == "A"
+  expect destination(known, each("A", "B"), ben) == "B"
+}
+
+test "someone who has come home goes along with the household's next move" {
+  known = entered([
+    move("1", "A", "K", 1, just_ann),
+    move("2", "K", "A", 2, just_ann),
+    move("3", "A", "B", each(2, 3)),
+  ])
+  expect destination(known, each("A", "K")) == "B"
+}
+
+test "the household's return doesn't bring back someone who moved out" {
+  known =
+    entered([move("1", "A", "K", 1, just_ann), move("2", "A", "B", 2), move("3", "B", "A", 3)])
+  expect destination(known, each("A", "B"), ann) == "K"
+  expect destination(known, each("A", "B"), ben) == "A"
+}
+
+type Place = a | b | c | d
+type Event = household_moves(Place) | ann_moves(Place)
+
+// Keeps track of where people really live, and files an order for each move. Ann goes along when
+// the household leaves the place where she is.
+fn check_life_story(events: [Event]) {
+  var forms = List<Form>()
+  var ben_at = Place.a, ben_homes = Set.of([Place.a])
+  var ann_at = Place.a, ann_homes = Set.of([Place.a])
+  for start, event in events {
+    match event {
+      :household_moves(to) if to != ben_at => {
+        forms.push(move("F{start}", ben_at.name, to.name, start))
+        if ann_at == ben_at { ann_at = to }
+        ben_at = to
+      }
+      :ann_moves(to) if to != ann_at => {
+        forms.push(move("F{start}", ann_at.name, to.name, start, just_ann))
+        ann_at = to
+      }
+      else => {}
+    }
+
+    ben_homes.add(ben_at)
+    ann_homes.add(ann_at)
+  }
+
+  known = entered(forms)
+  for home in ben_homes {
+    expect destination(known, home.name, ben, events.size) == ben_at.name
+  }
+
+  for home in ann_homes {
+    expect destination(known, home.name, ann, events.size) == ann_at.name
+  }
+}
+
+test "letters to any former address reach people where they really live" (events: List<Event>) {
+  check_life_story(events)
+}
+
+fn check_every_sequel(edit events: List<Event>, more: Int) {
+  if more == 0 { return check_life_story(events) }
+  for place in Place.all {
+    for event in [Event.household_moves(place), Event.ann_moves(place)] {
+      events.push(event)
+      check_every_sequel(edit events, more - 1)
+      _ = events.pop()
+    }
+  }
+}
+
+test "the same holds of every story of up to five moves" {
+  var events = List<Event>()
+  check_every_sequel(edit events, 5)
+}
+
+test "the household fetches Ann, and takes her where it once lived without her" {
+  check_life_story([
+    :ann_moves(:d),
+    :household_moves(:b),
+    :household_moves(:a),
+    :household_moves(:d),
+    :household_moves(:b),
+  ])
+}

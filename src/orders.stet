@@ -12,9 +12,10 @@ pub type Term = move | stay(last_day: Date)
 pub data Form { number: Text, subject: Subject, from: Text, to: Text, start: Date, term: Term }
 
 pub type StationId = Size
+pub type Serial = Int where it >= 1
 
 // Identifies an entry. Each station numbers its own entries from 1, so it needs no network.
-pub data Stamp { station: StationId, serial: Int }
+pub data Stamp { station: StationId, serial: Serial }
 
 // A form that a counter has accepted. The last two fields are about the other orders for the same
 // subject out of the same address.
@@ -27,7 +28,7 @@ pub data Order {
 
 // Makes the order for a form, at a counter that has the orders in `known`.
 pub fn Order.new(take form: Form, stamp: Stamp, known: [Order]) -> Order {
-  var latest = Map<StationId, Int>(), revision = 0
+  var latest = Map<StationId, Serial>(), revision = 0
   for earlier in known {
     if earlier.form.subject != form.subject or earlier.form.from != form.from { continue }
     revision = max(revision, earlier.revision + 1)

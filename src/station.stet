@@ -1,0 +1,73 @@
+// The rules that each station follows.
+//
+// Stations pull from each other: one sends a digest of what it has, and the other replies with the
+// rest. Nobody keeps track of what was sent, so a loss or a crash needs no repair of its own. The
+// next digest simply asks again.
+import ./journal { Entry, Journal }
+import ./orders { Form, Order, Stamp, StationId }
+
+// For each station, how many of its entries the sender has before the first one that's missing.
+pub type Digest = Map<StationId, Size>
+
+pub type Message = digest(Digest) | entry(Entry)
+
+pub type Station {
+  pub readonly id: StationId,
+  pub readonly journal: Journal,    // On disk. Only this is used for sorting, or passed on.
+  pub readonly inbox: List<Entry>,  // In memory: entries that were received and aren't saved yet.
+}
+
+pub fn Station.new(id: StationId) -> Station { Station { id, journal: Journal(), inbox: [] } }
+
+// A counter writes straight to disk, since nobody else has a copy yet.
+pub fn Station.accept_order(edit self, take form: Form) {
+  known = @journal.orders_of(form.subject)
+  @journal.add(:order(Order(form, @next_stamp(), known)))
+}
+
+pub fn Station.accept_cancellation(edit self, number: Str) {
+  @journal.add(:cancellation(@next_stamp(), number))
+}
+
+// This comes from the disk, so that a crash can't make a station use a stamp twice.
+fn Station.next_stamp(self) -> Stamp {
+  Stamp { station: @id, serial: @journal.unbroken_count(@id) + 1 }
+}
+
+pub fn Station.digest(self) -> Digest {
+  var digest = Map<StationId, Size>()
+  for stamp, _ in @journal.entries {
+    if stamp.serial == 1 {
+      digest[stamp.station] = @journal.unbroken_count(stamp.station)
+    }
+  }
+
+  digest
+}
+
+fn Station.entries_beyond(self, digest: Digest) -> List<Entry> {
+  var beyond = List<Entry>()
+  for stamp, entry in @journal.entries {
+    if stamp.serial > (digest.get(stamp.station) else 0) { beyond.push(entry) }
+  }
+
+  beyond
+}
+
+// Returns the replies. Each entry travels by itself, so they may arrive in any order.
+pub fn Station.receive(edit self, take message: Message) -> List<Message> {
+  match take message {
+    :digest(digest) => @entries_beyond(digest).map(entry => Message.entry(entry))
+    :entry(entry) => {
+      @inbox.push(entry)
+      []
+    }
+  }
+}
+
+pub fn Station.save_inbox(edit self) {
+  for entry in @inbox { @journal.add(entry) }
+  @inbox.clear()
+}
+
+pub fn Station.crash(edit self) { @inbox.clear() }

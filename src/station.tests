@@ -1,0 +1,61 @@
+import ./orders { are_concurrent }
+import ./samples { ann, day, move, numbers }
+
+fn with_two_orders() -> Station {
+  var north = Station(0)
+  north.accept_order(move("F1", "A", "B", 1))
+  north.accept_order(move("F2", "B", "C", 2))
+  north
+}
+
+fn pull(edit asker: Station, edit peer: Station) {
+  for reply in peer.receive(:digest(asker.digest())) { _ = asker.receive(reply) }
+}
+
+fn in_force(station: Station) -> Text { numbers(station.journal.orders_in_force(ann, day(9))) }
+
+test "a crash keeps what the counter accepted, and no stamp is used again" {
+  var north = with_two_orders()
+  north.crash()
+  north.accept_cancellation("F1")
+  north.crash()
+  north.accept_order(move("F3", "C", "D", 3))
+  expect in_force(north) == "F2 F3"
+}
+
+test "entries that a crash wipes from memory are asked for again" {
+  var north = with_two_orders(), south = Station(1)
+  pull(edit south, edit north)
+  south.crash()
+  south.save_inbox()
+  expect in_force(south) == ""
+
+  pull(edit south, edit north)
+  south.save_inbox()
+  expect in_force(south) == "F1 F2"
+  expect north.receive(:digest(south.digest())).is_empty()
+}
+
+test "a lost entry is asked for again, even when a later one got through" {
+  var north = with_two_orders(), south = Station(1)
+  replies = north.receive(:digest(south.digest()))
+  _ = south.receive(replies[1])
+  south.save_inbox()
+  expect in_force(south) == "F2"
+
+  pull(edit south, edit north)
+  south.save_inbox()
+  expect in_force(south) == "F1 F2"
+}
+
+test "a new order is concurrent only with those that its station hadn't saved" {
+  var north = with_two_orders(), south = Station(1)
+  pull(edit south, edit north)
+  has_saved = each(true, false)
+  if has_saved { south.save_inbox() }
+  south.accept_order(move("F3", "A", "D", 1))
+  south.save_inbox()
+
+  known = south.journal.orders_for(ann)
+  expect are_concurrent(known[0], known[2]) == not has_saved
+}

@@ -1,0 +1,85 @@
+// Explains a route in a sorter's words. Nothing here decides where a letter goes.
+import ./directions { contenders, direction_at, replaces }
+import ./homecomings { Standing, apply_homecomings }
+import ./journal { Journal }
+import ./orders { Form, Order }
+import ./routes { Route }
+import ./sorting { Letter }
+
+pub fn verdict(route: Route) -> Text {
+  match route.outcome {
+    :deliver(address) => "DELIVER to {address}"
+    :hold_disputed(address, rivals) => "HOLD for a supervisor: concurrent orders {numbers(rivals)} lead different ways from {address}"
+    :hold_looping(address) => {
+      first = route.hops.find_where(hop => hop.form.from == address)
+        else panic("a loop comes back to an address that it left")
+      "HOLD for a supervisor: orders {numbers(route.hops[first..])} form a loop that dates can't resolve"
+    }
+  }
+}
+
+// Lists each address on the route, with what became of every known order out of it.
+pub fn reasons(journal: Journal, letter: Letter, route: Route) -> List<Text> {
+  known = journal.orders_for(letter.resident).sorted_by(order => order.form.start)
+  standing = apply_homecomings(journal.orders_in_force(letter.resident, letter.date))
+  var addresses = Set.of([letter.address])
+  for hop in route.hops { addresses.add(hop.form.to) }
+
+  var lines = List<Text>()
+  for address in addresses {
+    leaving = known.filter(order => order.form.from == address)
+    lines.push(if leaving.is_empty() { "From {address}: no orders" } else { "From {address}:" })
+    for order in leaving {
+      fate: Text = match order.timing(letter.date) {
+        _ if journal.cancelled.has(order.form.number) => "cancelled"
+        :not_started => "not started yet"
+        :over => "over"
+        :in_force => fate_in_force(standing, order, letter.resident.name)
+      }
+
+      lines.push("  {order.form.number} ({describe(order.form)}): {fate}")
+    }
+  }
+
+  lines
+}
+
+fn fate_in_force(standing: Standing, order: Order, resident: Str) -> Text {
+  if standing.ended.first_where(ended => ended.order == order) is some(ended) {
+    back = ended.homecoming.form
+    return "ended by the return home from {back.from} on {back.start} ({back.number})"
+  }
+
+  leaving = contenders(standing.orders, order.form.from)
+  if not order.is_personal() and leaving.any(own => own.is_personal()) {
+    return "overridden by {resident}'s own order"
+  }
+
+  if not leaving.has(order) { return "{resident} was living elsewhere" }
+  if leaving.first_where(other => replaces(other, order)) is some(newer) {
+    return "replaced by {newer.form.number}"
+  }
+
+  match direction_at(standing.orders, order.form.from) {
+    :disputed(rivals) =>
+      "conflicts with {numbers(rivals.filter(rival => rival.form.to != order.form.to))}"
+    :forward(chosen) | :keep(chosen) if chosen == order => "followed"
+    :forward(chosen) | :keep(chosen) => "agrees with {chosen.form.number}"
+    :no_order => panic("an address with a contender has a direction")
+  }
+}
+
+fn describe(form: Form) -> Text {
+  who: Text = match form.subject {
+    :person(name) => name
+    :household(name) => "the {name} household"
+  }
+
+  match form.term {
+    :move if form.to == form.from => "{who} remains here from {form.start}"
+    :move => "{who} moves to {form.to} on {form.start}"
+    :stay(last_day) => "{who} stays at {form.to} from {form.start} through {last_day}"
+  }
+}
+
+fn numbers(listed: [Order]) -> Text { listed.map(order => order.form.number).join(", ") }

@@ -1,0 +1,71 @@
+import ./orders { Stamp }
+import ./samples { ann, day, entered, journal_with, just_ann, move, stay }
+import ./sorting { route_letter }
+
+// The verdict and the reasons for Ann's letter to A on day 9.
+fn explained(journal: Journal) -> List<Text> {
+  letter = Letter { resident: ann, address: "A", date: day(9) }
+  route = route_letter(journal, letter)
+  [verdict(route)] + reasons(journal, letter, route)
+}
+
+test "every order that's passed over has its reason" {
+  north = entered([
+    move("F1", "A", "B", 1),
+    move("F2", "A", "C", 2, just_ann),
+    stay("F3", "A", "D", 3, 4, just_ann),
+    move("F4", "A", "E", 5, just_ann),
+    move("F6", "A", "F", 7, just_ann),
+    move("F7", "A", "G", 10, just_ann),
+  ])
+  var journal = journal_with(north + entered([move("F5", "A", "E", 6, just_ann)], station: 1))
+  journal.add(:cancellation(Stamp { station: 1, serial: 2 }, "F6"))
+  expect explained(journal) == [
+    "DELIVER to E",
+    "From A:",
+    "  F1 (the Rivera household moves to B on 2027-01-01): overridden by Ann's own order",
+    "  F2 (Ann moves to C on 2027-01-02): replaced by F4",
+    "  F3 (Ann stays at D from 2027-01-03 through 2027-01-04): over",
+    "  F4 (Ann moves to E on 2027-01-05): agrees with F5",
+    "  F5 (Ann moves to E on 2027-01-06): followed",
+    "  F6 (Ann moves to F on 2027-01-07): cancelled",
+    "  F7 (Ann moves to G on 2027-01-10): not started yet",
+    "From E: no orders",
+  ]
+}
+
+test "a move back home is named" {
+  expect explained(journal_with(entered([
+    move("F1", "A", "B", 1, just_ann),
+    move("F2", "B", "A", 2, just_ann),
+  ])))
+    == [
+      "DELIVER to A",
+      "From A:",
+      "  F1 (Ann moves to B on 2027-01-01): ended by the return home from B on 2027-01-02 (F2)",
+    ]
+}
+
+test "a household's journey without the resident is named" {
+  known =
+    entered([move("F1", "A", "B", 1), move("F2", "B", "B", 2, just_ann), move("F3", "A", "C", 3)])
+  expect explained(journal_with(known)) == [
+    "DELIVER to B",
+    "From A:",
+    "  F1 (the Rivera household moves to B on 2027-01-01): followed",
+    "  F3 (the Rivera household moves to C on 2027-01-03): Ann was living elsewhere",
+    "From B:",
+    "  F2 (Ann remains here from 2027-01-02): followed",
+  ]
+}
+
+test "a hold names just the orders that a supervisor has to look at" {
+  north = entered([move("F1", "A", "B", 1), move("F2", "B", "C", 2)])
+  expect explained(journal_with(north + entered([move("F3", "C", "B", 2)], station: 1)))[0]
+    == "HOLD for a supervisor: orders F2, F3 form a loop that dates can't resolve"
+
+  disputed = explained(journal_with(north + entered([move("F3", "B", "D", 3)], station: 1)))
+  expect disputed[0] == "HOLD for a supervisor: concurrent orders F2, F3 lead different ways from B"
+  expect disputed.last()
+    == "  F3 (the Rivera household moves to D on 2027-01-03): conflicts with F2"
+}

@@ -25,7 +25,44 @@ pub fn contenders(in_force: [Order], address: Str) -> List<Order> {
   in_force.filter(order => order.form.from == address and order.is_personal() == has_own)
 }
 
+// A household's order is never followed past the resident's own. And no order is followed past a
+// rival that leads somewhere else, unless that rival has been replaced.
+pub spec fn may_be_followed(in_force: [Order], chosen: Order) -> Bool {
+  in_force.has(chosen) and every other in in_force {
+    if other.form.from != chosen.form.from {
+      true
+    } else if other.is_personal() != chosen.is_personal() {
+      chosen.is_personal()
+    } else {
+      other.form.to == chosen.form.to or is_replaced(in_force, other)
+    }
+  }
+}
+
+spec fn is_replaced(in_force: [Order], order: Order) -> Bool {
+  any newer in in_force {
+    newer != order
+      and newer.form.from == order.form.from
+      and newer.is_personal() == order.is_personal()
+      and newer.form.start >= order.form.start
+      and not are_concurrent(newer, order)
+  }
+}
+
 pub fn direction_at(in_force: [Order], address: Str) -> Direction {
+  claim (result is :no_order) == every order in in_force { order.form.from != address }
+  claim if result is :keep(chosen) { chosen.form.to == address }
+  claim if result is :forward(chosen) | :keep(chosen) {
+    chosen.form.from == address and may_be_followed(in_force, chosen)
+  }
+
+  claim if result is :disputed(rivals) {
+    (every rival in rivals { in_force.has(rival) and rival.form.from == address })
+      and any a in rivals {
+        any b in rivals { a.form.to != b.form.to }
+      }
+  }
+
   leaving = contenders(in_force, address)
   leader = leaving.max_by(rank) else return :no_order
   unreplaced = leaving.filter(order => not leaving.any(other => replaces(other, order)))

@@ -14,6 +14,8 @@ pub data Ended { order: Order, homecoming: Order }
 pub data Standing { orders: List<Order>, ended: List<Ended> }
 
 pub fn apply_homecomings(in_force: [Order]) -> Standing {
+  claim every order in result.orders { in_force.has(order) }
+
   // What a household does without a member mustn't lead letters off that member's own trail.
   trail = own_addresses(in_force)
   var standing = in_force.filter(

@@ -20,11 +20,41 @@ pub type Journal {
   claim every _, entry in @entries {
     if entry is :cancellation(_, number) { @cancelled.has(number) }
   }
+  claim every number in @cancelled {
+    any _, entry in @entries { entry is :cancellation(_, named) and named == number }
+  }
+  claim every stamp, entry in @entries { entry.stamp() == stamp }
 
 pub fn Journal.new() -> Journal { Journal { entries: Map(), cancelled: Set() } }
 
+pub spec fn Journal.has_order(self, order: Order) -> Bool {
+  @entries.get(order.stamp) == Entry.order(order)
+}
+
+pub spec fn Journal.has_cancellation(self, number: Str) -> Bool {
+  any _, entry in @entries { entry is :cancellation(_, named) and named == number }
+}
+
+// The order is here, is for this resident, covers this date and has no cancellation.
+pub spec fn Journal.applies(self, order: Order, resident: Resident, date: Date) -> Bool {
+  @has_order(order)
+    and order.covers(resident)
+    and order.form.start <= date
+    and (if order.form.term is :stay(last_day) { date <= last_day } else { true })
+    and not @has_cancellation(order.form.number)
+}
+
 // An entry that's already here changes nothing.
 pub fn Journal.add(edit self, take entry: Entry) {
+  claim every key: Stamp {
+    @entries.get(key)
+      == if key == (old entry).stamp() and not (old @entries).has(key) {
+        old entry
+      } else {
+        (old @entries).get(key)
+      }
+  }
+
   stamp = entry.stamp()
   if @entries.has(stamp) { return }
   if entry is :cancellation(_, number) { @cancelled.add(number) }
@@ -33,6 +63,12 @@ pub fn Journal.add(edit self, take entry: Entry) {
 
 // How many of a station's entries are here before the first one that's missing.
 pub fn Journal.unbroken_count(self, station: StationId) -> Size {
+  claim every stamp: Stamp {
+    if stamp.station == station and stamp.serial <= result + 1 {
+      @entries.has(stamp) == (stamp.serial <= result)
+    }
+  }
+
   var count: Size = 0
   while @entries.has(Stamp { station, serial: count + 1 }) { count += 1 }
   count
@@ -40,12 +76,37 @@ pub fn Journal.unbroken_count(self, station: StationId) -> Size {
 
 // These are sorted by stamp, so that nothing can depend on the order in which they arrived.
 pub fn Journal.orders_of(self, subject: Subject) -> List<Order> {
+  claim every order: Order {
+    result.has(order) == (@has_order(order) and order.form.subject == subject)
+  }
+
+  claim result.strictly_sorted(is_stamped_before)
+
   var found = List<Order>()
   for _, entry in @entries {
+    invariant every order: Order {
+      found.has(order)
+        == (@has_order(order) and order.form.subject == subject and not _rest.has(order.stamp))
+    }
+
+    invariant found.all_distinct(order => order.stamp)
+
     if entry is :order(order) and order.form.subject == subject { found.push(order) }
   }
 
-  found.sorted_by(order => (order.stamp.station, order.stamp.serial))
+  found.sort_with(is_stamped_before)
+  found
+}
+
+fn is_stamped_before(a: Order, b: Order) -> Bool {
+  (a.stamp.station, a.stamp.serial) < (b.stamp.station, b.stamp.serial)
+}
+
+pub proof fn same_entries_same_orders(a: Journal, b: Journal, subject: Subject) {
+  require a.entries == b.entries
+  claim identical(a.orders_of(subject), b.orders_of(subject))
+
+  same_members_sorted(a.orders_of(subject), b.orders_of(subject), is_stamped_before)
 }
 
 pub fn Journal.orders_for(self, resident: Resident) -> List<Order> {
@@ -53,6 +114,25 @@ pub fn Journal.orders_for(self, resident: Resident) -> List<Order> {
 }
 
 pub fn Journal.orders_in_force(self, resident: Resident, date: Date) -> List<Order> {
-  @orders_for(resident)
-    .filter(order => order.timing(date) == :in_force and not @cancelled.has(order.form.number))
+  claim every order: Order { result.has(order) == @applies(order, resident, date) }
+
+  @orders_for(resident).filter(order => @is_live(order, date))
+}
+
+fn Journal.is_live(self, order: Order, date: Date) -> Bool {
+  order.timing(date) == :in_force and not @cancelled.has(order.form.number)
+}
+
+pub proof fn same_entries_same_in_force(a: Journal, b: Journal, resident: Resident, date: Date) {
+  require a.entries == b.entries
+  claim identical(a.orders_in_force(resident, date), b.orders_in_force(resident, date))
+
+  same_entries_same_orders(a, b, :household(resident.household))
+  same_entries_same_orders(a, b, :person(resident.name))
+  prove every number: Text { a.cancelled.has(number) == b.cancelled.has(number) }
+  filter_same(
+    a.orders_for(resident),
+    order => a.is_live(order, date),
+    order => b.is_live(order, date),
+  )
 }

@@ -9,7 +9,27 @@ pub type Outcome =
 
 pub data Route { hops: List<Order>, outcome: Outcome }
 
+// Where a letter is once it has taken these hops.
+pub spec fn end_of(first_address: Str, hops: [Order]) -> Str {
+  if hops.last() is some(hop) { hop.form.to } else { first_address }
+}
+
+pub spec fn is_chain(first_address: Str, hops: [Order]) -> Bool {
+  every at in 0..hops.size { hops[at].form.from == end_of(first_address, hops[..at]) }
+}
+
 pub fn follow(standing: [Order], first_address: Str) -> Route {
+  claim is_chain(first_address, result.hops)
+  claim every hop in result.hops { direction_at(standing, hop.form.from) == :forward(hop) }
+  claim match result.outcome {
+    :deliver(end) => end == end_of(first_address, result.hops)
+      and direction_at(standing, end) is :no_order | :keep(_)
+    :hold_disputed(end, rivals) =>
+      end == end_of(first_address, result.hops) and direction_at(standing, end) == :disputed(rivals)
+    :hold_looping(end) => end == end_of(first_address, result.hops)
+      and any hop in result.hops { hop.form.from == end }
+  }
+
   var hops = List<Order>(), visited = Set<Text>(), address: Text = first_address
   while visited.add(address) {
     match direction_at(standing, address) {

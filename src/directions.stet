@@ -16,13 +16,28 @@ fn rank(order: Order) -> (Date, Bool, Int) {
 
 // Of two orders for one subject and address, neither can replace the other unless a clerk saw both.
 pub fn replaces(newer: Order, older: Order) -> Bool {
+  claim if result { newer != older and newer.form.start >= older.form.start }
+
   rank(older) < rank(newer) and not are_concurrent(newer, older)
+}
+
+pub fn departures(in_force: [Order], address: Str) -> List<Order> {
+  in_force.filter(order => order.form.from == address)
 }
 
 // The resident's own orders out of the address, or if there are none, the household's.
 pub fn contenders(in_force: [Order], address: Str) -> List<Order> {
-  has_own = in_force.any(order => order.form.from == address and order.is_personal())
-  in_force.filter(order => order.form.from == address and order.is_personal() == has_own)
+  spec is_overridden = any own in in_force { own.form.from == address and own.is_personal() }
+  claim every order: Order {
+    result.has(order)
+      == (in_force.has(order)
+        and order.form.from == address
+        and order.is_personal() == is_overridden)
+  }
+
+  leaving = departures(in_force, address)
+  has_own = leaving.any(order => order.is_personal())
+  leaving.filter(order => order.is_personal() == has_own)
 }
 
 // A household's order is never followed past the resident's own. And no order is followed past a
@@ -66,6 +81,26 @@ pub fn direction_at(in_force: [Order], address: Str) -> Direction {
   leaving = contenders(in_force, address)
   leader = leaving.max_by(rank) else return :no_order
   unreplaced = leaving.filter(order => not leaving.any(other => replaces(other, order)))
+  prove every order in leaving { unreplaced.has(order) or is_replaced(in_force, order) }
   if unreplaced.any(order => order.form.to != leader.form.to) { return :disputed(unreplaced) }
   if leader.form.to == address { :keep(leader) } else { :forward(leader) }
+}
+
+pub fn is_disputed(in_force: [Order], address: Str) -> Bool {
+  direction_at(in_force, address) is :disputed(_)
+}
+
+// Setting aside orders out of other addresses neither starts nor ends a dispute at this one.
+pub proof fn dispute_is_local(in_force: [Order], address: Str, is_kept: fn(Order) -> Bool) {
+  require every order in in_force { order.form.from != address or is_kept(order) }
+  claim is_disputed(in_force.filter(is_kept), address) == is_disputed(in_force, address)
+
+  narrower_filter_wins(in_force, is_kept, order => order.form.from == address)
+}
+
+proof fn narrower_filter_wins(all: [Order], wide: fn(Order) -> Bool, narrow: fn(Order) -> Bool) {
+  require every order in all { wide(order) or not narrow(order) }
+  claim identical(all.filter(wide).filter(narrow), all.filter(narrow))
+
+  if all.size > 0 { narrower_filter_wins(all[..all.size - 1], wide, narrow) }
 }

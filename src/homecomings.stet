@@ -3,7 +3,7 @@
 // A move never expires, so someone who moves from A to B and back has two orders in force, which
 // form a loop. The second is a homecoming: it ends the older orders out of A. Any loop that's left
 // after the homecomings is a real one.
-import ./directions { direction_at }
+import ./directions { direction_at, dispute_is_local, is_disputed }
 import ./households { is_made_apart, own_addresses }
 import ./orders { Order }
 import ./routes { follow }
@@ -14,36 +14,89 @@ pub data Ended { order: Order, homecoming: Order }
 pub data Standing { orders: List<Order>, ended: List<Ended> }
 
 pub fn apply_homecomings(in_force: [Order]) -> Standing {
-  claim every order in result.orders { in_force.has(order) }
+  claim is_fair_selection(in_force, result.orders)
 
-  // What a household does without a member mustn't lead letters off that member's own trail.
+  // What a household does without a member mustn't lead letters off that member's own trail, or
+  // count as the member's return to it.
   trail = own_addresses(in_force)
-  var standing = in_force.filter(
-    order => not is_made_apart(in_force, order)
-      or not trail.has(order.form.from)
-      or is_disputed(in_force, order.form.from)
-  )
-  arrivals =
-    standing.filter(order => not is_made_apart(in_force, order) or not trail.has(order.form.to))
+  var standing = without_detours(in_force, trail), ended = List<Ended>()
+  arrivals = standing
+    .filter(order => not is_made_apart(in_force, order) or not trail.has(order.form.to))
+    .sorted_by(order => order.form.start)
 
-  var ended = List<Ended>()
-  for same_day in arrivals
-      .sorted_by(order => order.form.start)
-      .chunks_by(order => order.form.start) {
+  for same_day in arrivals.chunks_by(order => order.form.start) {
+    invariant is_fair_selection(in_force, standing)
+
     // One homecoming can uncover another on the same day, so each search starts again.
     while same_day.first_where(order => is_homecoming(standing, order)) is some(homecoming) {
-      ended.append(standing
-        .filter(order => ends(homecoming, order))
-        .map(order => Ended { order, homecoming }))
-      standing.retain(order => not ends(homecoming, order))
+      invariant is_fair_selection(in_force, standing)
+
+      for order in standing {
+        if ends(homecoming, order) { ended.push(Ended { order, homecoming }) }
+      }
+
+      standing = after_homecoming(standing, homecoming)
     }
   }
 
   Standing { orders: standing, ended }
 }
 
-fn is_disputed(standing: [Order], address: Str) -> Bool {
-  direction_at(standing, address) is :disputed(_)
+// No order is made up and no dispute is hidden. An order is left out only if a later one leads
+// back to where it set out, or if the household made it without the resident.
+pub spec fn is_fair_selection(in_force: [Order], standing: [Order]) -> Bool {
+  (every order in standing { in_force.has(order) })
+    and keeps_disputes(in_force, standing)
+    and every order in in_force { standing.has(order) or may_be_set_aside(in_force, order) }
+}
+
+pub spec fn may_be_set_aside(in_force: [Order], order: Order) -> Bool {
+  (any back in in_force {
+    back.form.to == order.form.from and back.form.start > order.form.start
+  }) or (not order.is_personal() and is_made_apart(in_force, order))
+}
+
+spec fn keeps_disputes(before: [Order], after: [Order]) -> Bool {
+  every address: Text {
+    if is_disputed(before, address) { is_disputed(after, address) }
+  }
+}
+
+fn without_detours(in_force: [Order], trail: Set<Text>) -> List<Order> {
+  claim is_fair_selection(in_force, result)
+
+  prove every address: Text {
+    if is_disputed(in_force, address) {
+      is_disputed(in_force.filter(order => not is_detour(in_force, trail, order)), address)
+    }
+  } by {
+    dispute_is_local(in_force, address, order => not is_detour(in_force, trail, order))
+  }
+
+  in_force.filter(order => not is_detour(in_force, trail, order))
+}
+
+fn is_detour(in_force: [Order], trail: Set<Text>, order: Order) -> Bool {
+  is_made_apart(in_force, order)
+    and trail.has(order.form.from)
+    and not is_disputed(in_force, order.form.from)
+}
+
+fn after_homecoming(standing: [Order], homecoming: Order) -> List<Order> {
+  proved require not is_disputed(standing, homecoming.form.to)
+  claim keeps_disputes(standing, result)
+  claim every order in result { standing.has(order) }
+  claim every order in standing { result.has(order) or ends(homecoming, order) }
+
+  prove every address: Text {
+    if is_disputed(standing, address) {
+      is_disputed(standing.filter(order => not ends(homecoming, order)), address)
+    }
+  } by {
+    dispute_is_local(standing, address, order => not ends(homecoming, order))
+  }
+
+  standing.filter(order => not ends(homecoming, order))
 }
 
 fn ends(homecoming: Order, order: Order) -> Bool {
@@ -51,6 +104,10 @@ fn ends(homecoming: Order, order: Order) -> Bool {
 }
 
 fn is_homecoming(standing: [Order], arrival: Order) -> Bool {
+  claim if result {
+    standing.has(arrival) and not is_disputed(standing, arrival.form.to)
+  }
+
   home = arrival.form.to
   if not standing.any(order => ends(arrival, order)) { return false }
 

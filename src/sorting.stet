@@ -1,15 +1,37 @@
 // Where a letter goes, according to one station's journal.
 import time { Date }
-import ./homecomings { apply_homecomings }
+import ./directions { is_disputed }
+import ./homecomings { apply_homecomings, may_be_set_aside }
 import ./journal { Journal, same_entries_same_in_force }
 import ./orders { Resident }
-import ./routes { Route, follow, is_chain }
+import ./routes { Route, end_of, follow, is_chain }
 
 pub data Letter { resident: Resident, address: Text, date: Date }
 
 pub fn route_letter(journal: Journal, letter: Letter) -> Route {
   claim is_chain(letter.address, result.hops)
   claim every hop in result.hops { journal.applies(hop, letter.resident, letter.date) }
+
+  // The letter isn't forwarded from, or delivered to, an address whose orders are in dispute.
+  spec live = journal.orders_in_force(letter.resident, letter.date)
+  claim every hop in result.hops { not is_disputed(live, hop.form.from) }
+  claim if result.outcome is :deliver(end) { not is_disputed(live, end) }
+
+  // It never goes with the household past the resident's own order, unless they've come back since.
+  claim every hop in result.hops {
+    every own in live {
+      if own.is_personal() and own.form.from == hop.form.from {
+        hop.is_personal() or may_be_set_aside(live, own)
+      }
+    }
+  }
+
+  // It isn't delivered to an address that the resident has left for good.
+  claim if result.outcome is :deliver(end) {
+    end == end_of(letter.address, result.hops)
+      and ((any order in live { order.form.from == end and order.form.to == end })
+        or every order in live { order.form.from != end or may_be_set_aside(live, order) })
+  }
 
   in_force = journal.orders_in_force(letter.resident, letter.date)
   follow(apply_homecomings(in_force).orders, letter.address)

@@ -90,6 +90,13 @@ pub fn is_disputed(in_force: [Order], address: Str) -> Bool {
   direction_at(in_force, address) is :disputed(_)
 }
 
+// The resident's own order may be overriding the dispute for now.
+pub fn is_in_household_dispute(in_force: [Order], order: Order) -> Bool {
+  address = order.form.from
+  not order.is_personal()
+    and is_disputed(departures(in_force, address).filter(other => not other.is_personal()), address)
+}
+
 // Setting aside orders out of other addresses neither starts nor ends a dispute at this one.
 pub proof fn dispute_is_local(in_force: [Order], address: Str, is_kept: fn(Order) -> Bool) {
   require every order in in_force { order.form.from != address or is_kept(order) }

@@ -3,7 +3,7 @@
 // A move never expires, so someone who moves from A to B and back has two orders in force, which
 // form a loop. The second is a homecoming: it ends the older orders out of A. Any loop that's left
 // after the homecomings is a real one.
-import ./directions { direction_at, dispute_is_local, is_disputed }
+import ./directions { direction_at, dispute_is_local, is_disputed, is_in_household_dispute }
 import ./households { is_made_apart, own_addresses }
 import ./orders { Order }
 import ./routes { follow }
@@ -32,7 +32,7 @@ pub fn apply_homecomings(in_force: [Order]) -> Standing {
       invariant is_fair_selection(in_force, standing)
 
       for order in standing {
-        if ends(homecoming, order) { ended.push(Ended { order, homecoming }) }
+        if ends(standing, homecoming, order) { ended.push(Ended { order, homecoming }) }
       }
 
       standing = after_homecoming(standing, homecoming)
@@ -80,27 +80,30 @@ fn is_detour(in_force: [Order], trail: Set<Text>, order: Order) -> Bool {
   is_made_apart(in_force, order)
     and trail.has(order.form.from)
     and not is_disputed(in_force, order.form.from)
+    and not is_in_household_dispute(in_force, order)
 }
 
 fn after_homecoming(standing: [Order], homecoming: Order) -> List<Order> {
   proved require not is_disputed(standing, homecoming.form.to)
   claim keeps_disputes(standing, result)
   claim every order in result { standing.has(order) }
-  claim every order in standing { result.has(order) or ends(homecoming, order) }
+  claim every order in standing { result.has(order) or ends(standing, homecoming, order) }
 
   prove every address: Text {
     if is_disputed(standing, address) {
-      is_disputed(standing.filter(order => not ends(homecoming, order)), address)
+      is_disputed(standing.filter(order => not ends(standing, homecoming, order)), address)
     }
   } by {
-    dispute_is_local(standing, address, order => not ends(homecoming, order))
+    dispute_is_local(standing, address, order => not ends(standing, homecoming, order))
   }
 
-  standing.filter(order => not ends(homecoming, order))
+  standing.filter(order => not ends(standing, homecoming, order))
 }
 
-fn ends(homecoming: Order, order: Order) -> Bool {
-  order.form.from == homecoming.form.to and order.form.start < homecoming.form.start
+fn ends(standing: [Order], homecoming: Order, order: Order) -> Bool {
+  order.form.from == homecoming.form.to
+    and order.form.start < homecoming.form.start
+    and not is_in_household_dispute(standing, order)
 }
 
 fn is_homecoming(standing: [Order], arrival: Order) -> Bool {
@@ -109,7 +112,7 @@ fn is_homecoming(standing: [Order], arrival: Order) -> Bool {
   }
 
   home = arrival.form.to
-  if not standing.any(order => ends(arrival, order)) { return false }
+  if not standing.any(order => ends(standing, arrival, order)) { return false }
 
   relevant = orders_to_judge_by(standing, arrival)
   if direction_at(relevant, arrival.form.from) != :forward(arrival) { return false }

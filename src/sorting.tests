@@ -151,3 +151,14 @@ test "the household fetches Ann, and takes her where it once lived without her" 
     :household_moves(:b),
   ])
 }
+
+test "a household's dispute comes to light when the order that overrode it has ended" {
+  north = entered([
+    move("1", "A", "K", 1, just_ann),
+    move("2", "A", "B", each(1..=4)),
+    move("3", "K", "A", 3, just_ann),
+  ])
+  south = entered([move("4", "A", "C", each(1..=4))], station: 1)
+  expect destination(north + south, "A", on: 2) == "K"
+  expect destination(north + south, each("A", "K"), on: 4) == "disputed"
+}

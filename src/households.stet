@@ -1,17 +1,25 @@
 // Which of a household's journeys one member took part in, judging by that member's own orders.
 import ./orders { Order }
 
-// A member who leaves by their own order lives apart until the household next sets out from the
-// address that they went to.
+// A member whose own order takes them from one of the household's addresses lives apart, until the
+// household next sets out from the address where they are.
 pub fn is_made_apart(in_force: [Order], order: Order) -> Bool {
   if order.is_personal() { return false }
 
   day = order.form.start
   own = in_force.filter(trip => trip.is_personal() and trip.form.start <= day)
   parted = own.map(trip => trip.form.start).filter(start => start < day).max() else return false
+  if not own.any(trip => is_household_address(in_force, trip.form.from)) { return false }
+
   not own.any(
     trip => trip.form.start >= parted
       and in_force.any(other => other.form.start <= day and picks_up(other, trip))
+  )
+}
+
+fn is_household_address(in_force: [Order], address: Str) -> Bool {
+  in_force.any(
+    order => not order.is_personal() and (order.form.from == address or order.form.to == address)
   )
 }
 
@@ -23,11 +31,15 @@ fn picks_up(journey: Order, own: Order) -> Bool {
     and journey.form.start >= own.form.start
 }
 
-// Every address where the member has lived or stayed.
+// The addresses that the member has left, or is at now. A household's destination isn't one of them
+// just because the household went there, since the member may have turned off on the way.
 pub fn own_addresses(in_force: [Order]) -> Set<Text> {
   var addresses = Set<Text>()
   for order in in_force {
-    if not is_made_apart(in_force, order) { addresses.extend([order.form.from, order.form.to]) }
+    if is_made_apart(in_force, order) { continue }
+    addresses.add(order.form.from)
+    has_turned_off = in_force.any(own => own.is_personal() and own.form.start >= order.form.start)
+    if order.is_personal() or not has_turned_off { addresses.add(order.form.to) }
   }
 
   addresses

@@ -1,5 +1,5 @@
 import ./orders { Form, Order }
-import ./samples { ann, ben, day, entered, journal_with, just_ann, move, stay }
+import ./samples { ann, ben, day, entered, journal_with, just_ann, move, riveras, stay }
 
 fn destination(known: [Order], address: Str, resident: Resident = ann, on: Int = 1000) -> Text {
   match route_letter(journal_with(known), Letter { resident, address, date: day(on) }).outcome {
@@ -161,4 +161,49 @@ test "a household's dispute comes to light when the order that overrode it has e
   south = entered([move("4", "A", "C", each(1..=4))], station: 1)
   expect destination(north + south, "A", on: 2) == "K"
   expect destination(north + south, each("A", "K"), on: 4) == "disputed"
+}
+
+test "a letter isn't stranded at a household's address where Ann never lived" {
+  known = entered([
+    move("1", "A", "B", 2),
+    move("2", "A", "K", each(1..=3), just_ann),
+    move("3", "B", "A", 4),
+  ])
+  expect destination(known, each("A", "B")) == "K"
+}
+
+test "forwarding from some other address doesn't part Ann from her household" {
+  last = each("A", "C")
+  known = entered([
+    move("1", "A", "B", 1),
+    move("2", "Dorm", "Box", 2, just_ann),
+    move("3", "B", last, 3),
+  ])
+  expect destination(known, each("A", "B")) == last
+}
+
+type Day = Int where 1 <= it <= 4
+data Filed { is_personal: Bool, is_south: Bool, from: Place, to: Place, start: Day }
+
+fn orders_from(filings: [Filed]) -> List<Order> {
+  var north = List<Form>(), south = List<Form>()
+  for index, filed in filings {
+    subject = if filed.is_personal { just_ann } else { riveras }
+    form = move("F{index}", filed.from.name, filed.to.name, filed.start, subject)
+    if filed.is_south { south.push(form) } else { north.push(form) }
+  }
+
+  entered(north) + entered(south, station: 1)
+}
+
+test "however tangled the orders, a delivered letter stays put, and Ann's don't affect Ben" (
+  filings: List<Filed>,
+  place: Place,
+) {
+  known = orders_from(filings)
+  answer = destination(known, place.name)
+  if Place.from_name(answer) is some(end) { expect destination(known, end.name) == answer }
+
+  without_ann = orders_from(filings.filter(filed => not filed.is_personal))
+  expect destination(known, place.name, ben) == destination(without_ann, place.name, ben)
 }

@@ -30,9 +30,15 @@ pub fn apply_homecomings(in_force: [Order]) -> Standing {
     // One homecoming can uncover another on the same day, so each search starts again.
     while same_day.first_where(order => is_homecoming(standing, order)) is some(homecoming) {
       invariant is_fair_selection(in_force, standing)
+      decreases standing.size
 
       for order in standing {
         if ends(standing, homecoming, order) { ended.push(Ended { order, homecoming }) }
+      }
+
+      prove in_force.has(homecoming)
+      prove every order in standing {
+        if ends(standing, homecoming, order) { may_be_set_aside(in_force, order) }
       }
 
       standing = after_homecoming(standing, homecoming)
@@ -86,6 +92,10 @@ fn is_detour(in_force: [Order], trail: Set<Text>, order: Order) -> Bool {
 fn after_homecoming(standing: [Order], homecoming: Order) -> List<Order> {
   proved require not is_disputed(standing, homecoming.form.to)
   claim keeps_disputes(standing, result)
+  claim if any order in standing { ends(standing, homecoming, order) } {
+    result.size < standing.size
+  }
+
   claim every order in result { standing.has(order) }
   claim every order in standing { result.has(order) or ends(standing, homecoming, order) }
 
@@ -107,6 +117,10 @@ fn ends(standing: [Order], homecoming: Order, order: Order) -> Bool {
 }
 
 fn is_homecoming(standing: [Order], arrival: Order) -> Bool {
+  claim if result {
+    any order in standing { ends(standing, arrival, order) }
+  }
+
   claim if result {
     standing.has(arrival) and not is_disputed(standing, arrival.form.to)
   }

@@ -32,6 +32,8 @@ pub fn follow(standing: [Order], first_address: Str) -> Route {
 
   var hops = List<Order>(), visited = Set<Text>(), address: Text = first_address
   while visited.add(address) {
+    decreases standing.count(order => not visited.has(order.form.from))
+
     match direction_at(standing, address) {
       :no_order | :keep(_) => return Route { hops, outcome: :deliver(address) }
       :disputed(rivals) => return Route { hops, outcome: :hold_disputed(address, rivals) }

@@ -9,6 +9,7 @@ import ./routes { Route, end_of, follow, is_chain }
 pub data Letter { resident: Resident, address: Text, date: Date }
 
 pub fn route_letter(journal: Journal, letter: Letter) -> Route {
+  claim terminates
   claim is_chain(letter.address, result.hops)
   claim every hop in result.hops { journal.applies(hop, letter.resident, letter.date) }
 

@@ -16,16 +16,24 @@ pub type Station {
   pub readonly journal: Journal,    // On disk. Only this is used for sorting, or passed on.
   pub readonly inbox: List<Entry>,  // In memory: entries that were received and aren't saved yet.
 }
+  // Nothing that's on disk is ever lost or changed.
+  claim every method {
+    every stamp, entry in old @journal.entries { @journal.entries.get(stamp) == entry }
+  }
 
 pub fn Station.new(id: StationId) -> Station { Station { id, journal: Journal(), inbox: [] } }
 
 // A counter writes straight to disk, since nobody else has a copy yet.
 pub fn Station.accept_order(edit self, take form: Form) {
+  claim any _, entry in @journal.entries { entry is :order(order) and order.form == old form }
+
   known = @journal.orders_of(form.subject)
   @journal.add(:order(Order(form, @next_stamp(), known)))
 }
 
 pub fn Station.accept_cancellation(edit self, number: Str) {
+  claim @journal.has_cancellation(number)
+
   @journal.add(:cancellation(@next_stamp(), number))
 }
 
@@ -35,6 +43,11 @@ fn Station.next_stamp(self) -> Stamp {
 }
 
 pub fn Station.digest(self) -> Digest {
+  // A digest never claims an entry that the station lacks.
+  claim every stamp: Stamp {
+    @journal.entries.has(stamp) or stamp.serial > (result.get(stamp.station) else 0)
+  }
+
   var digest = Map<StationId, Size>()
   for stamp, _ in @journal.entries {
     if stamp.serial == 1 {
@@ -46,12 +59,24 @@ pub fn Station.digest(self) -> Digest {
 }
 
 fn Station.entries_beyond(self, digest: Digest) -> List<Entry> {
+  claim every stamp, entry in @journal.entries {
+    result.has(entry) or stamp.serial <= (digest.get(stamp.station) else 0)
+  }
+
   var beyond = List<Entry>()
   for stamp, entry in @journal.entries {
     if stamp.serial > (digest.get(stamp.station) else 0) { beyond.push(entry) }
   }
 
   beyond
+}
+
+pub proof fn replies_fill_every_gap(asker: Station, peer: Station) {
+  claim if peer.entries_beyond(asker.digest()) returns replies {
+    every stamp, entry in peer.journal.entries {
+      asker.journal.entries.has(stamp) or replies.has(entry)
+    }
+  }
 }
 
 // Returns the replies. Each entry travels by itself, so they may arrive in any order.
@@ -66,6 +91,8 @@ pub fn Station.receive(edit self, take message: Message) -> List<Message> {
 }
 
 pub fn Station.save_inbox(edit self) {
+  claim every entry in old @inbox { @journal.entries.has(entry.stamp()) }
+
   for entry in @inbox { @journal.add(entry) }
   @inbox.clear()
 }

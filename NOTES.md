@@ -18,3 +18,23 @@
    no letter goes round for ever.
 6. Stations that have the same entries give the same answer, in whatever order those arrived.
 7. What a counter has accepted is never lost, and reaches every station once the network allows.
+
+## Other rules
+- Of two orders for one subject and address that aren't concurrent, the later start wins. On one
+  day a stay beats a move, and otherwise the later entry is a correction.
+- Concurrent orders to the same address agree, and hold nothing.
+- A dispute holds only the letters that reach its address. A household's dispute doesn't hold a
+  member whose own order overrides it.
+- A dispute ends when one side is cancelled or over, or is replaced by an order whose counter knew
+  of it. A move back home never ends one.
+- A move back home ends the older orders out of that home. A stay at an old home suspends them.
+- A return counts even if the orders don't join up, provided that it's later than the whole chain
+  that led away. Such a return doesn't cut short a stay.
+- What a household does while a member lives apart doesn't divert or end that member's own chain.
+- An order from an address to itself keeps letters there, so a member can stay behind.
+- A cancellation is final, and voids its order for every date. Form numbers can't be used twice, and
+  a scenario that cancels a number which it never uses is refused.
+- A station answers from the entries that it has, and delivers a letter as addressed if none applies.
+- A station that's down refuses forms and cancellations, and the scenario goes on without them.
+- Every station knows who is in which household, and that doesn't change. Names are unique.
+- Names, form numbers and addresses are the same if they differ only in case or spacing.

@@ -2,6 +2,9 @@
 import time { Date }
 import ./journal { Journal }
 import ./orders { Form, Order, Resident, Stamp, StationId, Subject }
+import ./sorting { Letter, route_letter }
+
+pub type Place = a | b | c | d
 
 pub const ann = Resident { name: "Ann", household: "Rivera" }
 pub const ben = Resident { name: "Ben", household: "Rivera" }
@@ -44,4 +47,12 @@ pub fn journal_with(known: [Order]) -> Journal {
   var journal = Journal()
   for order in known { journal.add(:order(order)) }
   journal
+}
+
+pub fn destination(known: [Order], address: Str, resident: Resident = ann, on: Int = 1000) -> Text {
+  match route_letter(journal_with(known), Letter { resident, address, date: day(on) }).outcome {
+    :deliver(final) => final
+    :hold_disputed(_, _) => "disputed"
+    :hold_looping(_) => "loop"
+  }
 }

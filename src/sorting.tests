@@ -1,13 +1,5 @@
 import ./orders { Form, Order }
-import ./samples { ann, ben, day, entered, journal_with, just_ann, move, riveras, stay }
-
-fn destination(known: [Order], address: Str, resident: Resident = ann, on: Int = 1000) -> Text {
-  match route_letter(journal_with(known), Letter { resident, address, date: day(on) }).outcome {
-    :deliver(final) => final
-    :hold_disputed(_, _) => "disputed"
-    :hold_looping(_) => "loop"
-  }
-}
+import ./samples { Place, ann, ben, destination, entered, just_ann, move, riveras, stay }
 
 test "a move back home takes effect on its day" {
   known = entered([move("1", "A", "B", 1), move("2", "B", "A", 5)])
@@ -83,73 +75,6 @@ test "the household's return doesn't bring back someone who moved out" {
     entered([move("1", "A", "K", 1, just_ann), move("2", "A", "B", 2), move("3", "B", "A", 3)])
   expect destination(known, each("A", "B"), ann) == "K"
   expect destination(known, each("A", "B"), ben) == "A"
-}
-
-type Place = a | b | c | d
-type Event = household_moves(Place) | ann_moves(Place)
-
-// Keeps track of where people really live, and files an order for each move. Ann goes along when
-// the household leaves the place where she is.
-fn check_life_story(events: [Event]) {
-  var forms = List<Form>()
-  var ben_at = Place.a, ben_homes = Set.of([Place.a])
-  var ann_at = Place.a, ann_homes = Set.of([Place.a])
-  for start, event in events {
-    match event {
-      :household_moves(to) if to != ben_at => {
-        forms.push(move("F{start}", ben_at.name, to.name, start))
-        if ann_at == ben_at { ann_at = to }
-        ben_at = to
-      }
-      :ann_moves(to) if to != ann_at => {
-        forms.push(move("F{start}", ann_at.name, to.name, start, just_ann))
-        ann_at = to
-      }
-      else => {}
-    }
-
-    ben_homes.add(ben_at)
-    ann_homes.add(ann_at)
-  }
-
-  known = entered(forms)
-  for home in ben_homes {
-    expect destination(known, home.name, ben, events.size) == ben_at.name
-  }
-
-  for home in ann_homes {
-    expect destination(known, home.name, ann, events.size) == ann_at.name
-  }
-}
-
-test "letters to any former address reach people where they really live" (events: List<Event>) {
-  check_life_story(events)
-}
-
-fn check_every_sequel(edit events: List<Event>, more: Int) {
-  if more == 0 { return check_life_story(events) }
-  for place in Place.all {
-    for event in [Event.household_moves(place), Event.ann_moves(place)] {
-      events.push(event)
-      check_every_sequel(edit events, more - 1)
-      _ = events.pop()
-    }
-  }
-}
-
-test "the same holds of every story of up to five moves" {
-  var events = List<Event>()
-  check_every_sequel(edit events, 5)
-}
-
-test "the household fetches Ann, and takes her where it once lived without her" {
-  check_life_story([
-    :ann_moves(:d),
-    :household_moves(:b),
-    :household_moves(:a),
-    :household_moves(:d),
-    :household_moves(:b),
-  ])
 }
 
 test "a household's dispute comes to light when the order that overrode it has ended" {

@@ -1,0 +1,131 @@
+// Checks letters against where people really are. Ben is always with the household, and Ann goes
+// along when it leaves the place where she is.
+import time { Date }
+import ./orders { Form, Resident, Subject, Term }
+import ./samples { Place, ann, ben, day, destination, entered, just_ann, riveras }
+
+type Days = Int where 1 <= it <= 2
+type Nights = Int where 0 <= it <= 9
+
+data Trip {
+  is_personal: Bool = false,
+  to: Place = :a,
+  wait: Days = 1,          // since the trip before
+  nights: Nights? = none,  // A move has none.
+}
+
+// `until` says how long the resident can be there, and `route` is every place on the way.
+data Whereabouts { place: Text, until: Term, route: Set<Text> }
+
+data Story { trips: List<Form> = [], today: Int = 0 }
+
+fn shorter(a: Term, b: Term) -> Term {
+  :stay(a_ends) = a else return b
+  if b is :stay(b_ends) and b_ends < a_ends { b } else { a }
+}
+
+fn is_under_way(trip: Form, date: Date) -> Bool {
+  trip.start <= date and not (trip.term is :stay(last_day) and last_day < date)
+}
+
+// Takes the trips in the order that they happened. A stay that's over leaves no trace.
+fn Story.whereabouts(self, resident: Resident, on: Int) -> Whereabouts {
+  var now = Whereabouts { place: "a", until: :move, route: Set.of(["a"]) }
+  for trip in @trips {
+    if trip.subject == just_ann and resident != ann { continue }
+    if trip.from != now.place or not is_under_way(trip, day(on)) { continue }
+    now.place = trip.to
+    now.until = shorter(now.until, trip.term)
+    _ = now.route.add(trip.to)
+  }
+
+  now
+}
+
+// A trip from a stay ends by the time that stay does, so the orders in force always join up.
+// Returns none for a trip that goes nowhere.
+fn Story.followed_by(self, trip: Trip) -> Story? {
+  today = @today + trip.wait
+  now = @whereabouts(if trip.is_personal { ann } else { ben }, today)
+  if trip.to.name == now.place { return none }
+
+  form = Form {
+    number: "F{@trips.size}",
+    subject: if trip.is_personal { just_ann } else { riveras },
+    from: now.place,
+    to: trip.to.name,
+    start: day(today),
+    term: shorter(now.until, trip.nights.map(nights => Term.stay(day(today + nights))) else :move),
+  }
+
+  Story { trips: @trips + [form], today }
+}
+
+fn Story.check_letters(self, on: Int) {
+  known = entered(@trips)
+  for resident in [ann, ben] {
+    now = @whereabouts(resident, on)
+    for address in now.route {
+      expect destination(known, address, resident, on) == now.place
+    }
+  }
+}
+
+// Checks every day, until the last stay is over.
+fn check_story(trips: [Trip]) {
+  var story = Story {}
+  for trip in trips { story = story.followed_by(trip) else continue }
+
+  longest_stay = trips.filter_map(trip => trip.nights).max() else 0
+  for on in 0..=story.today + longest_stay + 1 { story.check_letters(on) }
+}
+
+test "letters to any former address reach people where they really are" (trips: List<Trip>) {
+  check_story(trips)
+}
+
+// Each trip of a sequel is like one of `kinds`, for either traveler and to any place.
+fn Story.check_every_sequel(self, kinds: [Trip], more: Int) {
+  @check_letters(@today)
+  if more == 0 { return }
+
+  for to in Place.all {
+    for kind in kinds {
+      for is_personal in [false, true] {
+        sequel = @followed_by(Trip { ..kind, is_personal, to }) else continue
+        sequel.check_every_sequel(kinds, more - 1)
+      }
+    }
+  }
+}
+
+test "the same holds of every story of up to five moves" {
+  Story {}.check_every_sequel([Trip {}], 5)
+}
+
+test "the same holds of every story of up to four moves and stays" {
+  Story {}.check_every_sequel([Trip {}, Trip { nights: 9 }], 4)
+}
+
+test "the household fetches Ann, and takes her where it once lived without her" {
+  check_story([
+    Trip { is_personal: true, to: :d },
+    Trip { to: :b },
+    Trip { to: :a },
+    Trip { to: :d },
+    Trip { to: :b },
+  ])
+}
+
+test "the household moves twice during Ann's holiday, and she joins it afterward" {
+  check_story([
+    Trip { to: :b },
+    Trip { is_personal: true, to: :d, nights: 5 },
+    Trip { to: :a },
+    Trip { to: :c },
+  ])
+}
+
+test "the household's holiday at its old home doesn't bring Ann back there" {
+  check_story([Trip { is_personal: true, to: :d }, Trip { to: :b }, Trip { to: :a, nights: 5 }])
+}

@@ -21,6 +21,20 @@ pub fn replaces(newer: Order, older: Order) -> Bool {
   rank(older) < rank(newer) and not are_concurrent(newer, older)
 }
 
+// They lead out of one address, and are both the resident's own or both the household's.
+pub fn are_rivals(a: Order, b: Order) -> Bool {
+  a.form.from == b.form.from and a.is_personal() == b.is_personal()
+}
+
+// The order is replaced from its first day, so nobody has gone where it leads.
+pub fn is_corrected(in_force: [Order], order: Order) -> Bool {
+  in_force.any(
+    other => other.form.start == order.form.start
+      and are_rivals(other, order)
+      and replaces(other, order)
+  )
+}
+
 pub fn departures(in_force: [Order], address: Str) -> List<Order> {
   in_force.filter(order => order.form.from == address)
 }

@@ -1,4 +1,6 @@
 // Which of a household's journeys one member took part in, judging by that member's own orders.
+import time { Date }
+import ./directions { is_corrected }
 import ./orders { Order }
 
 // A member whose own order takes them from one of the household's addresses lives apart, until the
@@ -11,16 +13,18 @@ pub fn is_made_apart(in_force: [Order], order: Order) -> Bool {
   parted = own.map(trip => trip.form.start).filter(start => start < day).max() else return false
   if not own.any(trip => is_household_address(in_force, trip.form.from)) { return false }
 
-  not own.any(
-    trip => trip.form.start >= parted
-      and in_force.any(other => other.form.start <= day and picks_up(other, trip))
-  )
+  not own.any(trip => trip.form.start >= parted and is_picked_up(in_force, trip, day))
 }
 
 fn is_household_address(in_force: [Order], address: Str) -> Bool {
   in_force.any(
     order => not order.is_personal() and (order.form.from == address or order.form.to == address)
   )
+}
+
+fn is_picked_up(in_force: [Order], own: Order, day: Date) -> Bool {
+  in_force.any(journey => journey.form.start <= day and picks_up(journey, own))
+    and not is_corrected(in_force, own)
 }
 
 fn picks_up(journey: Order, own: Order) -> Bool {

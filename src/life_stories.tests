@@ -12,12 +12,14 @@ data Trip {
   to: Place = :a,
   wait: Days = 1,          // since the trip before
   nights: Nights? = none,  // A move has none.
+  mistake: Place? = none,  // The first form names this place, and a second one corrects it.
 }
 
 // `until` says how long the resident can be there, and `route` is every place on the way.
 data Whereabouts { place: Text, until: Term, route: Set<Text> }
 
-data Story { trips: List<Form> = [], today: Int = 0 }
+// `forms` has the mistakes as well as the real trips.
+data Story { trips: List<Form> = [], forms: List<Form> = [], today: Int = 0 }
 
 fn shorter(a: Term, b: Term) -> Term {
   :stay(a_ends) = a else return b
@@ -58,11 +60,16 @@ fn Story.followed_by(self, trip: Trip) -> Story? {
     term: shorter(now.until, trip.nights.map(nights => Term.stay(day(today + nights))) else :move),
   }
 
-  Story { trips: @trips + [form], today }
+  var forms = @forms
+  if trip.mistake is some(wrong) {
+    forms.push(Form { ..form, number: "M{@trips.size}", to: wrong.name })
+  }
+
+  Story { trips: @trips + [form], forms: forms + [form], today }
 }
 
 fn Story.check_letters(self, on: Int) {
-  known = entered(@trips)
+  known = entered(@forms)
   for resident in [ann, ben] {
     now = @whereabouts(resident, on)
     for address in now.route {
@@ -107,6 +114,10 @@ test "the same holds of every story of up to four moves and stays" {
   Story {}.check_every_sequel([Trip {}, Trip { nights: 9 }], 4)
 }
 
+test "the same holds of every story of up to four moves, some of them first filed wrongly" {
+  Story {}.check_every_sequel([Trip {}, Trip { mistake: :b }], 4)
+}
+
 test "the household fetches Ann, and takes her where it once lived without her" {
   check_story([
     Trip { is_personal: true, to: :d },
@@ -128,4 +139,8 @@ test "the household moves twice during Ann's holiday, and she joins it afterward
 
 test "the household's holiday at its old home doesn't bring Ann back there" {
   check_story([Trip { is_personal: true, to: :d }, Trip { to: :b }, Trip { to: :a, nights: 5 }])
+}
+
+test "the household can't fetch Ann from an address that she gave by mistake" {
+  check_story([Trip { is_personal: true, to: :d, mistake: :b }, Trip { to: :b }, Trip { to: :a }])
 }

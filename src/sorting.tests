@@ -38,6 +38,20 @@ test "a return counts even if the orders don't join up" {
   expect destination(known, each("A", "H"), on: each(7, 8)) == "A"
 }
 
+test "such a return has to be later than every order of the chain that led away" {
+  (out, onward, back) = (each(1..=3), each(1..=3), each(1..=3))
+  known =
+    entered([move("1", "A", "B", out), move("2", "B", "C", onward), move("3", "H", "A", back)])
+  away = if out > onward { "B" } else { "C" }  // If it's later, the move to B is a return too.
+  expect destination(known, each("A", "H")) == if back > max(out, onward) { "A" } else { away }
+}
+
+test "a move from home during a stay takes effect on its day, and outlasts the stay" {
+  known = entered([stay("1", "A", "H", 1, 9), move("2", "A", "B", 5, each(riveras, just_ann))])
+  expect destination(known, "A", on: 4) == "H"
+  expect destination(known, "A", on: each(5, 9, 10)) == "B"
+}
+
 test "moving in doesn't cut short a stay away from the new address" {
   known = entered([stay("1", "B", "H", 1, 9), move("2", "A", "B", 5)])
   expect destination(known, each("A", "B"), on: 9) == "H"
@@ -53,6 +67,18 @@ test "a move back home never hides a dispute" {
   north = entered([move("1", "A", "B", 1), move("2", "B", "A", 5)])
   south = entered([move("3", each("A", "B"), "C", each(1, 3, 5, 9))], station: 1)
   expect destination(north + south, each("A", "B")) == "disputed"
+}
+
+test "nor does it hide a later dispute along the trip, when the household has left home again" {
+  north = entered([
+    move("1", "A", "B", 1, just_ann),
+    move("2", "B", "C", 2, just_ann),
+    move("3", each("C", "H"), "A", 3, just_ann),
+    move("4", "A", "D", 4),
+  ])
+  south = entered([move("5", "B", "E", 6, just_ann)], station: 1)
+  expect destination(north, "A") == "D"
+  expect destination(north + south, "A") == "disputed"
 }
 
 test "one person can move back without the household" {

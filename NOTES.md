@@ -31,6 +31,9 @@
 - A return counts even if the orders don't join up, provided that it's later than the whole chain
   that led away. Such a return doesn't cut short a stay.
 - What a household does while a member lives apart doesn't divert or end that member's own chain.
+- A member lives apart until the household sets out from where their own orders have left them. That's
+  never an address that was corrected, or one that they left again on the day that they got there.
+- A member who turns off on a day when the household makes several journeys misses the rest of them.
 - An order from an address to itself keeps letters there, so a member can stay behind.
 - A cancellation is final, and voids its order for every date. Form numbers can't be used twice, and
   a scenario that cancels a number which it never uses is refused.

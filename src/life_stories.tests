@@ -4,7 +4,7 @@ import time { Date }
 import ./orders { Form, Resident, Subject, Term }
 import ./samples { Place, ann, ben, day, destination, entered, just_ann, riveras }
 
-type Days = Int where 1 <= it <= 2
+type Days = Int where 0 <= it <= 2
 type Nights = Int where 0 <= it <= 9
 
 data Trip {
@@ -45,11 +45,14 @@ fn Story.whereabouts(self, resident: Resident, on: Int) -> Whereabouts {
 }
 
 // A trip from a stay ends by the time that stay does, so the orders in force always join up.
-// Returns none for a trip that goes nowhere.
+// Returns none for a trip that goes nowhere. It also does for one to a place that someone left
+// earlier that day, since its forms would be those of a loop, or of the same trips in another
+// order.
 fn Story.followed_by(self, trip: Trip) -> Story? {
   today = @today + trip.wait
   now = @whereabouts(if trip.is_personal { ann } else { ben }, today)
   if trip.to.name == now.place { return none }
+  if @trips.any(other => other.start == day(today) and other.from == trip.to.name) { return none }
 
   form = Form {
     number: "F{@trips.size}",
@@ -68,12 +71,21 @@ fn Story.followed_by(self, trip: Trip) -> Story? {
   Story { trips: @trips + [form], forms: forms + [form], today }
 }
 
+// In a long story, three trips on one day can join Ann's orders and the household's into a loop
+// whose dates run backward twice. Her letters are then held, but must still never go astray.
+fn Story.is_tangled(self, on: Int) -> Bool {
+  starts = @trips.filter(trip => is_under_way(trip, day(on))).map(trip => trip.start)
+  starts.size >= 6 and starts.any(start => starts.count(other => other == start) >= 3)
+}
+
 fn Story.check_letters(self, on: Int) {
   known = entered(@forms)
   for resident in [ann, ben] {
     now = @whereabouts(resident, on)
     for address in now.route {
-      expect destination(known, address, resident, on) == now.place
+      answer = destination(known, address, resident, on)
+      if answer == "loop" and resident == ann and @is_tangled(on) { continue }
+      expect answer == now.place
     }
   }
 }
@@ -118,6 +130,10 @@ test "the same holds of every story of up to four moves, some of them first file
   Story {}.check_every_sequel([Trip {}, Trip { mistake: :b }], 4)
 }
 
+test "the same holds of every story of up to four moves that may share a day" {
+  Story {}.check_every_sequel([Trip {}, Trip { wait: 0 }], 4)
+}
+
 test "the household fetches Ann, and takes her where it once lived without her" {
   check_story([
     Trip { is_personal: true, to: :d },
@@ -143,4 +159,23 @@ test "the household's holiday at its old home doesn't bring Ann back there" {
 
 test "the household can't fetch Ann from an address that she gave by mistake" {
   check_story([Trip { is_personal: true, to: :d, mistake: :b }, Trip { to: :b }, Trip { to: :a }])
+}
+
+test "Ann moves out on a day when the household moves and goes on holiday" {
+  check_story([
+    Trip { to: :b },
+    Trip { is_personal: true, to: :d },
+    Trip { to: :a, wait: 0 },
+    Trip { to: :c, wait: 0, nights: 5 },
+  ])
+}
+
+test "the household can't fetch Ann from a place that she left on the day that she got there" {
+  check_story([
+    Trip { is_personal: true, to: :b },
+    Trip { is_personal: true, to: :d, wait: 0, nights: 9 },
+    Trip { to: :b },
+    Trip { to: :c },
+    Trip { to: :a },
+  ])
 }

@@ -133,6 +133,40 @@ test "forwarding from some other address doesn't part Ann from her household" {
   expect destination(known, each("A", "B")) == last
 }
 
+test "nor does it keep her apart, if it starts on the day that she comes home" {
+  known = entered([
+    move("1", "A", "K", 1, just_ann),
+    move("2", "K", "A", 2, just_ann),
+    move("3", "Dorm", "Box", 2, just_ann),
+    move("4", "A", "B", 3),
+  ])
+  expect destination(known, each("A", "K")) == "B"
+}
+
+test "Ann can join the household and leave it again on one day" {
+  known = entered([
+    move("1", "A", "K", 1, just_ann),
+    move("2", "K", "A", 2, just_ann),
+    move("3", "A", "B", 2),
+    move("4", "B", "L", 2, just_ann),
+    move("5", "B", "C", 2),
+    move("6", "C", "B", 3),
+  ])
+  expect destination(known, each("A", "B", "K")) == "L"
+}
+
+test "Ann can join the household on the day that it returns to where it lived without her" {
+  known = entered([
+    move("1", "A", "K", 1, just_ann),
+    move("2", "A", "B", 2),
+    move("3", "B", "A", 3),
+    move("4", "A", "C", 4),
+    move("5", "K", "C", 5, just_ann),
+    move("6", "C", "B", 5),
+  ])
+  expect destination(known, each("A", "B", "C", "K")) == "B"
+}
+
 type Day = Int where 1 <= it <= 4
 data Filed { is_personal: Bool, is_south: Bool, from: Place, to: Place, start: Day }
 

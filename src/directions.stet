@@ -17,12 +17,13 @@ fn rank(order: Order) -> (Date, Bool, Int) {
 // Of two orders for one subject and address, neither can replace the other unless a clerk saw both.
 pub fn replaces(newer: Order, older: Order) -> Bool {
   claim if result { newer != older and newer.form.start >= older.form.start }
+  claim (result and are_rivals(newer, older)) == supersedes(newer, older)
 
   rank(older) < rank(newer) and not are_concurrent(newer, older)
 }
 
 // They lead out of one address, and are both the resident's own or both the household's.
-pub fn are_rivals(a: Order, b: Order) -> Bool {
+fn are_rivals(a: Order, b: Order) -> Bool {
   a.form.from == b.form.from and a.is_personal() == b.is_personal()
 }
 
@@ -41,12 +42,12 @@ pub fn departures(in_force: [Order], address: Str) -> List<Order> {
 
 // The resident's own orders out of the address, or if there are none, the household's.
 pub fn contenders(in_force: [Order], address: Str) -> List<Order> {
-  spec is_overridden = any own in in_force { own.form.from == address and own.is_personal() }
+  spec has_own_order = any own in in_force { own.form.from == address and own.is_personal() }
   claim every order: Order {
     result.has(order)
       == (in_force.has(order)
         and order.form.from == address
-        and order.is_personal() == is_overridden)
+        and order.is_personal() == has_own_order)
   }
 
   leaving = departures(in_force, address)
@@ -54,54 +55,108 @@ pub fn contenders(in_force: [Order], address: Str) -> List<Order> {
   leaving.filter(order => order.is_personal() == has_own)
 }
 
-// A household's order is never followed past the resident's own. And no order is followed past a
-// rival that leads somewhere else, unless that rival has been replaced.
-pub spec fn may_be_followed(in_force: [Order], chosen: Order) -> Bool {
-  in_force.has(chosen) and every other in in_force {
-    if other.form.from != chosen.form.from {
-      true
-    } else if other.is_personal() != chosen.is_personal() {
-      chosen.is_personal()
-    } else {
-      other.form.to == chosen.form.to or is_replaced(in_force, other)
-    }
-  }
+// The order is neither overridden nor replaced.
+pub spec fn is_current(in_force: [Order], order: Order) -> Bool {
+  in_force.has(order) and not is_overridden(in_force, order) and not is_replaced(in_force, order)
 }
 
-spec fn is_replaced(in_force: [Order], order: Order) -> Bool {
-  any newer in in_force {
-    newer != order
-      and newer.form.from == order.form.from
-      and newer.is_personal() == order.is_personal()
-      and newer.form.start >= order.form.start
-      and not are_concurrent(newer, order)
+spec fn is_overridden(in_force: [Order], order: Order) -> Bool {
+  not order.is_personal()
+    and any own in in_force { own.is_personal() and own.form.from == order.form.from }
+}
+
+pub spec fn is_replaced(in_force: [Order], order: Order) -> Bool {
+  any newer in in_force { supersedes(newer, order) }
+}
+
+pub spec fn supersedes(newer: Order, older: Order) -> Bool {
+  outranks(newer, older) and not are_concurrent(newer, older)
+}
+
+// Both are for one subject and address, and `newer` wins by NOTES.md's rules on dates.
+spec fn outranks(newer: Order, older: Order) -> Bool {
+  newer.form.from == older.form.from
+    and newer.is_personal() == older.is_personal()
+    and if newer.form.start != older.form.start {
+      newer.form.start > older.form.start
+    } else if (newer.form.term is :move) != (older.form.term is :move) {
+      older.form.term is :move
+    } else {
+      newer.revision > older.revision
+    }
+}
+
+// No order out of its address comes before this one.
+pub spec fn is_leading(in_force: [Order], order: Order) -> Bool {
+  in_force.has(order)
+    and not is_overridden(in_force, order)
+    and every other in in_force { not outranks(other, order) }
+}
+
+// Two current orders lead different ways from the address.
+pub spec fn has_conflict(in_force: [Order], address: Str) -> Bool {
+  any a in in_force {
+    a.form.from == address and is_current(in_force, a) and any b in in_force {
+      b.form.from == address and is_current(in_force, b) and a.form.to != b.form.to
+    }
   }
 }
 
 pub fn direction_at(in_force: [Order], address: Str) -> Direction {
   claim (result is :no_order) == every order in in_force { order.form.from != address }
-  claim if result is :keep(chosen) { chosen.form.to == address }
+  claim (result is :disputed(_)) == has_conflict(in_force, address)
   claim if result is :forward(chosen) | :keep(chosen) {
-    chosen.form.from == address and may_be_followed(in_force, chosen)
+    chosen.form.from == address
+      and is_leading(in_force, chosen)
+      and (chosen.form.to == address) == (result is :keep(_))
   }
 
   claim if result is :disputed(rivals) {
-    (every rival in rivals { in_force.has(rival) and rival.form.from == address })
-      and any a in rivals {
-        any b in rivals { a.form.to != b.form.to }
-      }
+    every order: Order {
+      rivals.has(order) == (order.form.from == address and is_current(in_force, order))
+    }
   }
 
   leaving = contenders(in_force, address)
   leader = leaving.max_by(rank) else return :no_order
   unreplaced = leaving.filter(order => not leaving.any(other => replaces(other, order)))
-  prove every order in leaving { unreplaced.has(order) or is_replaced(in_force, order) }
+  prove every order in leaving { unreplaced.has(order) == not is_replaced(in_force, order) }
+  prove every order: Order {
+    unreplaced.has(order) == (order.form.from == address and is_current(in_force, order))
+  }
+
+  prove is_leading(in_force, leader)
+  prove is_current(in_force, leader)
   if unreplaced.any(order => order.form.to != leader.form.to) { return :disputed(unreplaced) }
   if leader.form.to == address { :keep(leader) } else { :forward(leader) }
 }
 
 pub fn is_disputed(in_force: [Order], address: Str) -> Bool {
+  claim result == has_conflict(in_force, address)
+
   direction_at(in_force, address) is :disputed(_)
+}
+
+// If two sides knew nothing of each other and name no destination in common, then no choice of
+// dates or corrections lets either of them win.
+pub proof fn separate_sides_conflict(in_force: [Order], address: Str, side: fn(Order) -> Bool) {
+  spec leaving = contenders(in_force, address)
+
+  require any order in leaving { side(order) }
+  require any order in leaving { not side(order) }
+  require every a in leaving {
+    every b in leaving {
+      side(a) == side(b) or (are_concurrent(a, b) and a.form.to != b.form.to)
+    }
+  }
+
+  claim has_conflict(in_force, address)
+
+  if leaving.filter(order => side(order)).max_by(rank) is some(ours)
+      and leaving.filter(order => not side(order)).max_by(rank) is some(theirs) {
+    prove is_current(in_force, ours)
+    prove is_current(in_force, theirs)
+  }
 }
 
 // The resident's own order may be overriding the dispute for now.

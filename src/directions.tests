@@ -32,6 +32,12 @@ test "concurrent orders are disputed whatever their dates, unless they agree" {
   expect at_a(north + entered([move("S", "A", "B", 9)], station: 1)) == "forward S"
 }
 
+test "a correction at one counter leaves a concurrent order in dispute with it" {
+  north = entered([move("wrong", "A", "B", 5), move("N", "A", "C", 5)])
+  south = entered([move("S", "A", each("B", "D"), each(1, 5, 9))], station: 1)
+  expect at_a(north + south) == "disputed N S"
+}
+
 test "a new order settles a dispute only if its counter knew of the other side" {
   north = entered([move("N", "A", "B", 1)], station: 0)
   both = north + entered([move("S", "A", "C", 1)], station: 1)

@@ -26,7 +26,7 @@
 - A dispute holds only the letters that reach its address. A household's dispute doesn't hold a
   member whose own order overrides it.
 - A dispute ends when one side is cancelled or over, or is replaced by an order whose counter knew
-  of it. A move back home never ends one.
+  of it. A move back home never ends one, and nor, for one member, does a journey that they missed.
 - A move back home ends the older orders out of that home. A stay at an old home suspends them.
 - A return counts even if the orders don't join up, provided that it's later than the whole chain
   that led away. Such a return doesn't cut short a stay.

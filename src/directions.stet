@@ -29,6 +29,10 @@ fn are_rivals(a: Order, b: Order) -> Bool {
 
 // The order is replaced from its first day, so nobody has gone where it leads.
 pub fn is_corrected(in_force: [Order], order: Order) -> Bool {
+  claim result == any other in in_force {
+    other.form.start == order.form.start and supersedes(other, order)
+  }
+
   in_force.any(
     other => other.form.start == order.form.start
       and are_rivals(other, order)
@@ -65,7 +69,7 @@ spec fn is_overridden(in_force: [Order], order: Order) -> Bool {
     and any own in in_force { own.is_personal() and own.form.from == order.form.from }
 }
 
-pub spec fn is_replaced(in_force: [Order], order: Order) -> Bool {
+spec fn is_replaced(in_force: [Order], order: Order) -> Bool {
   any newer in in_force { supersedes(newer, order) }
 }
 
@@ -74,7 +78,7 @@ pub spec fn supersedes(newer: Order, older: Order) -> Bool {
 }
 
 // Both are for one subject and address, and `newer` wins by NOTES.md's rules on dates.
-spec fn outranks(newer: Order, older: Order) -> Bool {
+pub spec fn outranks(newer: Order, older: Order) -> Bool {
   newer.form.from == older.form.from
     and newer.is_personal() == older.is_personal()
     and if newer.form.start != older.form.start {
@@ -159,24 +163,51 @@ pub proof fn separate_sides_conflict(in_force: [Order], address: Str, side: fn(O
   }
 }
 
-// The resident's own order may be overriding the dispute for now.
+// The resident's own order may be overriding the conflict for now.
+pub spec fn has_household_conflict(in_force: [Order], address: Str) -> Bool {
+  any a in in_force {
+    is_household_option(in_force, address, a) and any b in in_force {
+      is_household_option(in_force, address, b) and a.form.to != b.form.to
+    }
+  }
+}
+
+spec fn is_household_option(in_force: [Order], address: Str, order: Order) -> Bool {
+  order.form.from == address and not order.is_personal() and not is_replaced(in_force, order)
+}
+
 pub fn is_in_household_dispute(in_force: [Order], order: Order) -> Bool {
+  claim result == (not order.is_personal() and has_household_conflict(in_force, order.form.from))
+
+  if order.is_personal() { return false }
+
   address = order.form.from
-  not order.is_personal()
-    and is_disputed(departures(in_force, address).filter(other => not other.is_personal()), address)
+  leaving = departures(in_force, address).filter(other => not other.is_personal())
+  prove every other: Order {
+    leaving.has(other)
+      == (in_force.has(other) and other.form.from == address and not other.is_personal())
+  }
+
+  prove every other in leaving { is_replaced(leaving, other) == is_replaced(in_force, other) }
+  prove every other in in_force {
+    is_current(leaving, other) == is_household_option(in_force, address, other)
+  }
+
+  is_disputed(leaving, address)
 }
 
-// Setting aside orders out of other addresses neither starts nor ends a dispute at this one.
-pub proof fn dispute_is_local(in_force: [Order], address: Str, is_kept: fn(Order) -> Bool) {
-  require every order in in_force { order.form.from != address or is_kept(order) }
-  claim is_disputed(in_force.filter(is_kept), address) == is_disputed(in_force, address)
-
-  narrower_filter_wins(in_force, is_kept, order => order.form.from == address)
+// Leaving this order out might hide a conflict.
+pub spec fn is_contested(in_force: [Order], order: Order) -> Bool {
+  has_conflict(in_force, order.form.from)
+    or (not order.is_personal() and has_household_conflict(in_force, order.form.from))
 }
 
-proof fn narrower_filter_wins(all: [Order], wide: fn(Order) -> Bool, narrow: fn(Order) -> Bool) {
-  require every order in all { wide(order) or not narrow(order) }
-  claim identical(all.filter(wide).filter(narrow), all.filter(narrow))
+pub proof fn conflict_remains(in_force: [Order], kept: [Order], address: Str) {
+  require every order in kept { in_force.has(order) }
+  require every order in in_force { kept.has(order) or not is_contested(in_force, order) }
+  claim if has_conflict(in_force, address) { has_conflict(kept, address) }
+  claim if has_household_conflict(in_force, address) { has_household_conflict(kept, address) }
 
-  if all.size > 0 { narrower_filter_wins(all[..all.size - 1], wide, narrow) }
+  prove every order in kept { is_replaced(in_force, order) or not is_replaced(kept, order) }
+  prove every order in kept { is_current(kept, order) or not is_current(in_force, order) }
 }

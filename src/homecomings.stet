@@ -3,8 +3,11 @@
 // A move never expires, so someone who moves from A to B and back has two orders in force, which
 // form a loop. The second is a homecoming: it ends the older orders out of A. Any loop that's left
 // after the homecomings is a real one.
-import ./directions { direction_at, dispute_is_local, is_disputed, is_in_household_dispute }
-import ./households { is_made_apart, own_addresses }
+import ./directions {
+  conflict_remains, direction_at, has_conflict, is_contested, is_disputed, is_in_household_dispute,
+  outranks,
+}
+import ./households { has_rejoined, is_made_apart, may_be_apart, own_addresses }
 import ./orders { Order }
 import ./routes { follow }
 
@@ -25,58 +28,110 @@ pub fn apply_homecomings(in_force: [Order]) -> Standing {
     .sorted_by(order => order.form.start)
 
   for same_day in arrivals.chunks_by(order => order.form.start) {
-    invariant is_fair_selection(in_force, standing)
+    invariant is_fair_selection(in_force, standing) and keeps_replacements(in_force, standing)
 
     // One homecoming can uncover another on the same day, so each search starts again.
     while same_day.first_where(order => is_homecoming(standing, order)) is some(homecoming) {
-      invariant is_fair_selection(in_force, standing)
+      invariant is_fair_selection(in_force, standing) and keeps_replacements(in_force, standing)
       decreases standing.size
 
       for order in standing {
         if ends(standing, homecoming, order) { ended.push(Ended { order, homecoming }) }
       }
 
-      prove in_force.has(homecoming)
-      prove every order in standing {
-        if ends(standing, homecoming, order) { may_be_set_aside(in_force, order) }
-      }
-
+      prove arrivals.has(homecoming)
+      prove standing.has(homecoming) and in_force.has(homecoming)
+      prove is_made_together(in_force, homecoming)
+      spec before = standing
       standing = after_homecoming(standing, homecoming)
+      proof homecoming_is_fair(in_force, before, standing, homecoming)
     }
   }
 
   Standing { orders: standing, ended }
 }
 
-// No order is made up and no dispute is hidden. An order is left out only if a later one leads
-// back to where it set out, or if the household made it without the resident.
+// No order is made up, and none is left out without a reason, or if that might hide a dispute.
 pub spec fn is_fair_selection(in_force: [Order], standing: [Order]) -> Bool {
-  (every order in standing { in_force.has(order) })
-    and keeps_disputes(in_force, standing)
-    and every order in in_force { standing.has(order) or may_be_set_aside(in_force, order) }
-}
-
-pub spec fn may_be_set_aside(in_force: [Order], order: Order) -> Bool {
-  (any back in in_force {
-    back.form.to == order.form.from and back.form.start > order.form.start
-  }) or (not order.is_personal() and is_made_apart(in_force, order))
-}
-
-spec fn keeps_disputes(before: [Order], after: [Order]) -> Bool {
-  every address: Text {
-    if is_disputed(before, address) { is_disputed(after, address) }
+  (every order in standing { in_force.has(order) }) and every order in in_force {
+    standing.has(order) or (may_be_set_aside(in_force, order) and not is_contested(in_force, order))
   }
 }
 
-fn without_detours(in_force: [Order], trail: Set<Text>) -> List<Order> {
-  claim is_fair_selection(in_force, result)
+pub spec fn may_be_set_aside(in_force: [Order], order: Order) -> Bool {
+  may_be_apart(in_force, order) or any back in in_force {
+    leads_back(back, order) and is_made_together(in_force, back) and went_ahead(in_force, back)
+  }
+}
 
-  prove every address: Text {
-    if is_disputed(in_force, address) {
-      is_disputed(in_force.filter(order => not is_detour(in_force, trail, order)), address)
+spec fn leads_back(back: Order, order: Order) -> Bool {
+  back.form.to == order.form.from
+    and back.form.from != order.form.from
+    and back.form.start > order.form.start
+}
+
+// The household can't come back for a member who moved out, unless it has fetched them.
+spec fn is_made_together(in_force: [Order], back: Order) -> Bool {
+  back.is_personal()
+    or has_rejoined(in_force, back.form.start)
+    or every own in in_force { not (own.is_personal() and leads_back(back, own)) }
+}
+
+// Nothing replaced the return, except perhaps a journey that the resident missed, or an order of a
+// later day once they had left home again.
+spec fn went_ahead(in_force: [Order], back: Order) -> Bool {
+  every newer in in_force {
+    if outranks(newer, back) {
+      may_be_apart(in_force, newer) or is_later_travel(in_force, newer, back)
     }
-  } by {
-    dispute_is_local(in_force, address, order => not is_detour(in_force, trail, order))
+  }
+}
+
+spec fn is_later_travel(in_force: [Order], order: Order, back: Order) -> Bool {
+  order.form.start > back.form.start and any onward in in_force {
+    onward.form.from == back.form.to and onward.form.start >= back.form.start
+  }
+}
+
+// Leaving orders out doesn't revive one that they replaced, unless the resident missed them.
+spec fn keeps_replacements(in_force: [Order], standing: [Order]) -> Bool {
+  every order in standing {
+    every newer in in_force {
+      if outranks(newer, order) { standing.has(newer) or may_be_apart(in_force, newer) }
+    }
+  }
+}
+
+proof fn homecoming_is_fair(in_force: [Order], before: [Order], after: [Order], back: Order) {
+  require is_fair_selection(in_force, before), keeps_replacements(in_force, before)
+  require is_valid_return(before, back), is_made_together(in_force, back)
+  require every order: Order {
+    after.has(order)
+      == (before.has(order) and not (leads_back(back, order) and not is_contested(before, order)))
+  }
+
+  claim is_fair_selection(in_force, after)
+  claim keeps_replacements(in_force, after)
+
+  conflict_remains(in_force, before, back.form.to)
+  prove in_force.has(back) and went_ahead(in_force, back)
+  prove every order in before { after.has(order) or may_be_set_aside(in_force, order) }
+  prove every order in before { after.has(order) or not is_contested(in_force, order) }
+}
+
+spec fn is_valid_return(standing: [Order], back: Order) -> Bool {
+  standing.has(back)
+    and back.form.from != back.form.to
+    and not has_conflict(standing, back.form.to)
+    and every newer in standing {
+      not outranks(newer, back) or is_later_travel(standing, newer, back)
+    }
+}
+
+fn without_detours(in_force: [Order], trail: Set<Text>) -> List<Order> {
+  claim every order in result { in_force.has(order) }
+  claim every order in in_force {
+    result.has(order) or (may_be_apart(in_force, order) and not is_contested(in_force, order))
   }
 
   in_force.filter(order => not is_detour(in_force, trail, order))
@@ -90,21 +145,15 @@ fn is_detour(in_force: [Order], trail: Set<Text>, order: Order) -> Bool {
 }
 
 fn after_homecoming(standing: [Order], homecoming: Order) -> List<Order> {
-  proved require not is_disputed(standing, homecoming.form.to)
-  claim keeps_disputes(standing, result)
+  proved require is_valid_return(standing, homecoming)
   claim if any order in standing { ends(standing, homecoming, order) } {
     result.size < standing.size
   }
 
-  claim every order in result { standing.has(order) }
-  claim every order in standing { result.has(order) or ends(standing, homecoming, order) }
-
-  prove every address: Text {
-    if is_disputed(standing, address) {
-      is_disputed(standing.filter(order => not ends(standing, homecoming, order)), address)
-    }
-  } by {
-    dispute_is_local(standing, address, order => not ends(standing, homecoming, order))
+  claim every order: Order {
+    result.has(order)
+      == (standing.has(order)
+        and not (leads_back(homecoming, order) and not is_contested(standing, order)))
   }
 
   standing.filter(order => not ends(standing, homecoming, order))
@@ -121,9 +170,7 @@ fn is_homecoming(standing: [Order], arrival: Order) -> Bool {
     any order in standing { ends(standing, arrival, order) }
   }
 
-  claim if result {
-    standing.has(arrival) and not is_disputed(standing, arrival.form.to)
-  }
+  claim if result { is_valid_return(standing, arrival) }
 
   home = arrival.form.to
   if not standing.any(order => ends(standing, arrival, order)) { return false }

@@ -1,23 +1,110 @@
 // Which of a household's journeys one member took part in, judging by that member's own orders.
 import time { Date }
-import ./directions { is_corrected }
+import ./directions { is_corrected, supersedes }
 import ./orders { Order }
 
 // A member whose own order takes them from one of the household's addresses lives apart, until the
 // household next sets out from the address where they are.
 pub fn is_made_apart(in_force: [Order], order: Order) -> Bool {
+  claim if result and in_force.has(order) { may_be_apart(in_force, order) }
+  claim if not order.is_personal() and in_force.has(order) {
+    every own in in_force {
+      if own.is_personal()
+          and own.form.from == order.form.to
+          and own.form.start < order.form.start {
+        result or has_rejoined(in_force, order.form.start)
+      }
+    }
+  }
+
   if order.is_personal() { return false }
 
   lives_apart(in_force, order.form.start) or turns_off_before(in_force, order)
 }
 
+// The member has left one of the household's addresses. Either the household hasn't fetched them
+// since their latest trip, or both set out from one address on the day of this order.
+pub spec fn may_be_apart(in_force: [Order], order: Order) -> Bool {
+  opaque
+
+  day = order.form.start
+  not order.is_personal() and (is_left_somewhere(in_force, day) or parts_on(in_force, day))
+}
+
+spec fn is_left_somewhere(in_force: [Order], day: Date) -> Bool {
+  (any own in in_force {
+    own.is_personal() and own.form.start <= day and any journey in in_force {
+      not journey.is_personal()
+        and (journey.form.from == own.form.from or journey.form.to == own.form.from)
+    }
+  })
+    and any own in in_force {
+      is_latest(in_force, own, day) and not is_fetched(in_force, own, day)
+    }
+}
+
+spec fn parts_on(in_force: [Order], day: Date) -> Bool {
+  any own in in_force {
+    own.is_personal()
+      and own.form.start == day
+      and household_leaves(in_force, own.form.from, day, day)
+  }
+}
+
+// The household has set out from where one of the member's latest trips took them.
+pub spec fn has_rejoined(in_force: [Order], day: Date) -> Bool {
+  opaque
+
+  any own in in_force {
+    is_latest(in_force, own, day) and is_fetched(in_force, own, day)
+  }
+}
+
+// It's the member's own, and starts on this day, or on the last day before it that any of theirs
+// did.
+spec fn is_latest(in_force: [Order], own: Order, day: Date) -> Bool {
+  own.is_personal() and own.form.start <= day and every other in in_force {
+    not (other.is_personal() and own.form.start < other.form.start < day)
+  }
+}
+
+spec fn is_fetched(in_force: [Order], own: Order, day: Date) -> Bool {
+  own.form.from != own.form.to
+    and household_leaves(in_force, own.form.to, own.form.start, day)
+    and every other in in_force {
+      other.form.start != own.form.start or not supersedes(other, own)
+    }
+}
+
+spec fn household_leaves(in_force: [Order], address: Str, first_day: Date, last_day: Date) -> Bool {
+  any journey in in_force {
+    not journey.is_personal()
+      and journey.form.from == address
+      and first_day <= journey.form.start <= last_day
+  }
+}
+
 fn lives_apart(in_force: [Order], day: Date) -> Bool {
+  claim if result { is_left_somewhere(in_force, day) }
+  claim every trip in in_force {
+    if trip.is_personal()
+        and trip.form.start < day
+        and is_household_address(in_force, trip.form.from) {
+      result or has_rejoined(in_force, day)
+    }
+  }
+
   own = in_force.filter(trip => trip.is_personal() and trip.form.start <= day)
   parted = own.map(trip => trip.form.start).filter(start => start < day).max() else return false
   if not own.any(trip => is_household_address(in_force, trip.form.from)) { return false }
   if own.any(trip => trip.form.start == day and is_picked_up(in_force, trip, day)) { return false }
 
   latest = own.filter(trip => trip.form.start == parted)
+  prove every trip in own { trip.form.start <= parted or trip.form.start == day }
+  prove any trip in own { trip.form.start == parted }
+  prove latest.size > 0
+  prove every trip in latest { in_force.has(trip) and is_latest(in_force, trip, day) }
+  prove latest.has(latest[0])
   not latest.any(trip => is_picked_up(in_force, trip, day))
     or latest.any(trip => is_last_leg(in_force, trip) and not is_picked_up(in_force, trip, day))
 }
@@ -35,6 +122,9 @@ fn is_last_leg(in_force: [Order], own: Order) -> Bool {
 // Dates don't order one day's journeys, so this traces the household's back to where the member
 // last left it or joined it that day.
 fn turns_off_before(in_force: [Order], journey: Order) -> Bool {
+  spec is_households = in_force.has(journey) and not journey.is_personal()
+  claim if result and is_households { parts_on(in_force, journey.form.start) }
+
   day = journey.form.start
   own = in_force.filter(
     trip => trip.is_personal() and trip.form.start == day and not is_corrected(in_force, trip)
@@ -43,6 +133,8 @@ fn turns_off_before(in_force: [Order], journey: Order) -> Bool {
 
   var address: Str = journey.form.from
   for _ in in_force {  // More steps than this would be going round a loop.
+    invariant if is_households { household_leaves(in_force, address, day, day) }
+
     if own.any(trip => trip.form.from == address) { return true }
     if own.any(trip => trip.form.to == address) { return false }
     earlier = in_force.first_where(
@@ -61,6 +153,8 @@ fn is_household_address(in_force: [Order], address: Str) -> Bool {
 }
 
 fn is_picked_up(in_force: [Order], own: Order, day: Date) -> Bool {
+  claim result == is_fetched(in_force, own, day)
+
   in_force.any(journey => journey.form.start <= day and picks_up(journey, own))
     and not is_corrected(in_force, own)
 }
@@ -76,6 +170,8 @@ fn picks_up(journey: Order, own: Order) -> Bool {
 // The addresses that the member has left, or is at now. A household's destination isn't one of them
 // just because the household went there, since the member may have turned off on the way.
 pub fn own_addresses(in_force: [Order]) -> Set<Text> {
+  claim every own in in_force { result.has(own.form.from) or not own.is_personal() }
+
   var addresses = Set<Text>()
   for order in in_force {
     if is_made_apart(in_force, order) { continue }

@@ -1,6 +1,6 @@
 // Where a letter goes, according to one station's journal.
 import time { Date }
-import ./directions { is_disputed }
+import ./directions { conflict_remains, has_conflict, has_household_conflict }
 import ./homecomings { apply_homecomings, may_be_set_aside }
 import ./journal { Journal, same_entries_same_in_force }
 import ./orders { Resident }
@@ -15,8 +15,19 @@ pub fn route_letter(journal: Journal, letter: Letter) -> Route {
 
   // The letter isn't forwarded from, or delivered to, an address whose orders are in dispute.
   spec live = journal.orders_in_force(letter.resident, letter.date)
-  claim every hop in result.hops { not is_disputed(live, hop.form.from) }
-  claim if result.outcome is :deliver(end) { not is_disputed(live, end) }
+  claim every hop in result.hops { not has_conflict(live, hop.form.from) }
+  claim if result.outcome is :deliver(end) { not has_conflict(live, end) }
+
+  // Only the resident's own order gets it past a dispute of the household's.
+  claim every hop in result.hops {
+    hop.is_personal() or not has_household_conflict(live, hop.form.from)
+  }
+
+  claim if result.outcome is :deliver(end) and has_household_conflict(live, end) {
+    any own in live {
+      own.is_personal() and own.form.from == end and own.form.to == end
+    }
+  }
 
   // It never goes with the household past the resident's own order, unless they've come back since.
   claim every hop in result.hops {
@@ -35,7 +46,16 @@ pub fn route_letter(journal: Journal, letter: Letter) -> Route {
   }
 
   in_force = journal.orders_in_force(letter.resident, letter.date)
-  follow(apply_homecomings(in_force).orders, letter.address)
+  standing = apply_homecomings(in_force).orders
+  prove every address: Text {
+    (has_conflict(standing, address) or not has_conflict(in_force, address))
+      and (has_household_conflict(standing, address)
+        or not has_household_conflict(in_force, address))
+  } by {
+    conflict_remains(in_force, standing, address)
+  }
+
+  follow(standing, letter.address)
 }
 
 // `==` ignores the order in which the entries arrived.

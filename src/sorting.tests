@@ -1,4 +1,4 @@
-import ./orders { Form, Order }
+import ./orders { Form, Order, Stamp }
 import ./samples { Place, ann, ben, destination, entered, just_ann, move, riveras, stay }
 
 test "a move back home takes effect on its day" {
@@ -112,6 +112,14 @@ test "a household's dispute comes to light when the order that overrode it has e
   south = entered([move("4", "A", "C", each(1..=4))], station: 1)
   expect destination(north + south, "A", on: 2) == "K"
   expect destination(north + south, each("A", "K"), on: 4) == "disputed"
+}
+
+test "a journey that Ann missed doesn't settle which way she went with the household" {
+  north = entered([move("1", "A", "B", 1), move("2", "B", "K", 2, just_ann)])
+  both = north + entered([move("3", "A", "C", 1)], station: 1)
+  known = both + [Order(move("4", "A", "D", 3), Stamp { station: 0, serial: 3 }, both)]
+  expect destination(known, "A", ben) == "D"
+  expect destination(known, "A", ann) == "disputed"
 }
 
 test "a letter isn't stranded at a household's address where Ann never lived" {

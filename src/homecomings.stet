@@ -8,6 +8,9 @@ import ./directions {
   outranks,
 }
 import ./households { has_rejoined, is_made_apart, may_be_apart, own_addresses }
+import ./loops {
+  dates_resolve, is_loop, leaves, loop_has_no_exit, loop_remains, round_trip_resolves,
+}
 import ./orders { Order }
 import ./routes { follow }
 
@@ -18,6 +21,7 @@ pub data Standing { orders: List<Order>, ended: List<Ended> }
 
 pub fn apply_homecomings(in_force: [Order]) -> Standing {
   claim is_fair_selection(in_force, result.orders)
+  claim keeps_real_loops(in_force, result.orders)
 
   // What a household does without a member mustn't lead letters off that member's own trail, or
   // count as the member's return to it.
@@ -29,10 +33,12 @@ pub fn apply_homecomings(in_force: [Order]) -> Standing {
 
   for same_day in arrivals.chunks_by(order => order.form.start) {
     invariant is_fair_selection(in_force, standing) and keeps_replacements(in_force, standing)
+    invariant keeps_real_loops(in_force, standing)
 
     // One homecoming can uncover another on the same day, so each search starts again.
     while same_day.first_where(order => is_homecoming(standing, order)) is some(homecoming) {
       invariant is_fair_selection(in_force, standing) and keeps_replacements(in_force, standing)
+      invariant keeps_real_loops(in_force, standing)
       decreases standing.size
 
       for order in standing {
@@ -45,6 +51,7 @@ pub fn apply_homecomings(in_force: [Order]) -> Standing {
       spec before = standing
       standing = after_homecoming(standing, homecoming)
       proof homecoming_is_fair(in_force, before, standing, homecoming)
+      proof homecoming_keeps_real_loops(in_force, before, standing, homecoming)
     }
   }
 
@@ -128,6 +135,76 @@ spec fn is_valid_return(standing: [Order], back: Order) -> Bool {
     }
 }
 
+// Dates can't resolve the loop, and the resident was on each of its journeys.
+pub spec fn is_real_loop(in_force: [Order], ring: [Order]) -> Bool {
+  is_loop(in_force, ring) and not dates_resolve(ring) and every order in ring {
+    not may_be_apart(in_force, order) and not is_from_earlier_trip(in_force, ring, order)
+  }
+}
+
+// A member's order still comes first after they've returned and left again with the household. If
+// they returned before the loop's last day, that order belongs to a trip that's over.
+spec fn is_from_earlier_trip(in_force: [Order], ring: [Order], own: Order) -> Bool {
+  own.is_personal() and any back in in_force {
+    leads_back(back, own) and any later in ring { is_later_travel(in_force, later, back) }
+  }
+}
+
+// Neither exception applies unless the resident has orders of both kinds in force.
+pub proof fn unmixed_loops_are_real(in_force: [Order], ring: [Order], is_personal: Bool) {
+  require every order in in_force { order.is_personal() == is_personal }
+  claim is_real_loop(in_force, ring) == (is_loop(in_force, ring) and not dates_resolve(ring))
+}
+
+pub spec fn keeps_real_loops(in_force: [Order], standing: [Order]) -> Bool {
+  every ring: List<Order> {
+    if is_real_loop(in_force, ring) {
+      every order in ring { standing.has(order) }
+    }
+  }
+}
+
+// The return breaks a loop only if dates resolve it, or the loop takes in later travels.
+spec fn respects_loops(standing: [Order], back: Order) -> Bool {
+  every ring: List<Order> {
+    if is_judged_with(standing, ring, back) { dates_resolve(ring) }
+  }
+}
+
+spec fn is_judged_with(standing: [Order], ring: [Order], back: Order) -> Bool {
+  is_loop(standing, ring)
+    and leaves(ring, back.form.to)
+    and every order in ring { not is_later_travel(standing, order, back) }
+}
+
+proof fn homecoming_keeps_real_loops(
+  in_force: [Order],
+  before: [Order],
+  after: [Order],
+  back: Order,
+) {
+  require keeps_real_loops(in_force, before), respects_loops(before, back), before.has(back)
+  require every order in before {
+    in_force.has(order) and (after.has(order) or leads_back(back, order))
+  }
+
+  claim keeps_real_loops(in_force, after)
+
+  prove every ring: List<Order> {
+    if is_real_loop(in_force, ring) {
+      every order in ring { after.has(order) }
+    }
+  } by {
+    loop_remains(in_force, before, ring)
+    prove not is_judged_with(before, ring, back)
+    if ring.first_where(order => leads_back(back, order)) is some(out) {
+      prove any later in ring { is_later_travel(in_force, later, back) }
+      prove out.is_personal()
+      prove is_from_earlier_trip(in_force, ring, out)
+    }
+  }
+}
+
 fn without_detours(in_force: [Order], trail: Set<Text>) -> List<Order> {
   claim every order in result { in_force.has(order) }
   claim every order in in_force {
@@ -171,6 +248,7 @@ fn is_homecoming(standing: [Order], arrival: Order) -> Bool {
   }
 
   claim if result { is_valid_return(standing, arrival) }
+  claim if result { respects_loops(standing, arrival) }
 
   home = arrival.form.to
   if not standing.any(order => ends(standing, arrival, order)) { return false }
@@ -182,6 +260,17 @@ fn is_homecoming(standing: [Order], arrival: Order) -> Bool {
   trip = follow(relevant, home)
   if is_disputed(standing, home) or is_disputed(standing, arrival.form.from) { return false }
   if trip.hops.any(hop => is_disputed(standing, hop.form.to)) { return false }
+
+  prove every ring: List<Order> {
+    if is_judged_with(standing, ring, arrival) {
+      trip.outcome is not :deliver(_)
+        and (dates_resolve(ring) or not is_round_trip(trip.hops, arrival))
+    }
+  } by {
+    loop_remains(standing, relevant, ring)
+    loop_has_no_exit(relevant, ring, home, trip)
+    if is_round_trip(trip.hops, arrival) { round_trip_resolves(relevant, ring, home, trip.hops) }
+  }
 
   match trip.outcome {
     :hold_looping(_) => is_round_trip(trip.hops, arrival)

@@ -1,5 +1,5 @@
 // Follows a chain of orders from one address to its end.
-import ./directions { direction_at }
+import ./directions { direction_at, has_conflict, is_leading }
 import ./orders { Order }
 
 pub type Outcome =
@@ -18,6 +18,27 @@ pub spec fn is_chain(first_address: Str, hops: [Order]) -> Bool {
   every at in 0..hops.size { hops[at].form.from == end_of(first_address, hops[..at]) }
 }
 
+pub spec fn may_be_followed(standing: [Order], order: Order) -> Bool {
+  is_leading(standing, order) and not has_conflict(standing, order.form.from)
+}
+
+// A letter is delivered only where no order leads away, or where the leading one keeps it there.
+pub spec fn is_route(standing: [Order], first_address: Str, route: Route) -> Bool {
+  is_chain(first_address, route.hops)
+    and (every hop in route.hops { may_be_followed(standing, hop) })
+    and if route.outcome is :deliver(end) {
+      end == end_of(first_address, route.hops) and is_final(standing, end)
+    } else {
+      true
+    }
+}
+
+spec fn is_final(standing: [Order], end: Str) -> Bool {
+  (every order in standing { order.form.from != end }) or any order in standing {
+    order.form.from == end and order.form.to == end and may_be_followed(standing, order)
+  }
+}
+
 pub fn follow(standing: [Order], first_address: Str) -> Route {
   claim is_chain(first_address, result.hops)
   claim every hop in result.hops { direction_at(standing, hop.form.from) == :forward(hop) }
@@ -29,6 +50,8 @@ pub fn follow(standing: [Order], first_address: Str) -> Route {
     :hold_looping(end) => end == end_of(first_address, result.hops)
       and any hop in result.hops { hop.form.from == end }
   }
+
+  claim is_route(standing, first_address, result)
 
   var hops = List<Order>(), visited = Set<Text>(), address: Text = first_address
   while visited.add(address) {

@@ -1,9 +1,10 @@
 // Where a letter goes, according to one station's journal.
 import time { Date }
 import ./directions { conflict_remains, has_conflict, has_household_conflict }
-import ./homecomings { apply_homecomings, may_be_set_aside }
+import ./homecomings { apply_homecomings, is_real_loop, may_be_set_aside }
 import ./journal { Journal, same_entries_same_in_force }
-import ./orders { Resident }
+import ./loops { leaves, loop_has_no_exit, loop_remains }
+import ./orders { Order, Resident }
 import ./routes { Route, end_of, follow, is_chain }
 
 pub data Letter { resident: Resident, address: Text, date: Date }
@@ -56,6 +57,21 @@ pub fn route_letter(journal: Journal, letter: Letter) -> Route {
   }
 
   follow(standing, letter.address)
+}
+
+// A letter that's addressed to a real loop, or is forwarded to one, is always held.
+pub proof fn real_loop_holds_letter(journal: Journal, letter: Letter, ring: List<Order>) {
+  spec live = journal.orders_in_force(letter.resident, letter.date)
+  spec route = route_letter(journal, letter)
+
+  require is_real_loop(live, ring)
+  require leaves(ring, letter.address) or any hop in route.hops { leaves(ring, hop.form.to) }
+
+  claim route.outcome is not :deliver(_)
+
+  standing = apply_homecomings(live).orders
+  loop_remains(live, standing, ring)
+  loop_has_no_exit(standing, ring, letter.address, route)
 }
 
 // `==` ignores the order in which the entries arrived.

@@ -5,7 +5,8 @@
   hold a letter while both are in force out of one address, even if their start dates differ.
   Orders that only overlap in time, where one clerk saw the other's, are settled by date.
 - **Which loops can dates resolve?** Those that read as one trip, out and back in date order. A
-  loop that starts all on one day, or whose dates run backward twice, is held.
+  loop that starts all on one day, or whose dates run backward twice, is held. A household's
+  journey that a member missed needn't close a loop for that member, whose letters are then delivered.
 - **How far does a person's order override the household's?** Only out of the address that it
   names. If it leads to an address that the household later leaves, the person goes along.
 

@@ -97,7 +97,7 @@ fn lives_apart(in_force: [Order], day: Date) -> Bool {
   own = in_force.filter(trip => trip.is_personal() and trip.form.start <= day)
   parted = own.map(trip => trip.form.start).filter(start => start < day).max() else return false
   if not own.any(trip => is_household_address(in_force, trip.form.from)) { return false }
-  if own.any(trip => trip.form.start == day and is_picked_up(in_force, trip, day)) { return false }
+  if joins_on(in_force, day) { return false }
 
   latest = own.filter(trip => trip.form.start == parted)
   prove every trip in own { trip.form.start <= parted or trip.form.start == day }
@@ -107,6 +107,12 @@ fn lives_apart(in_force: [Order], day: Date) -> Bool {
   prove latest.has(latest[0])
   not latest.any(trip => is_picked_up(in_force, trip, day))
     or latest.any(trip => is_last_leg(in_force, trip) and not is_picked_up(in_force, trip, day))
+}
+
+fn joins_on(in_force: [Order], day: Date) -> Bool {
+  in_force.any(
+    own => own.is_personal() and own.form.start == day and is_picked_up(in_force, own, day)
+  )
 }
 
 // The member got to where this order starts on its own day, and went no further alone.
@@ -176,9 +182,16 @@ pub fn own_addresses(in_force: [Order]) -> Set<Text> {
   for order in in_force {
     if is_made_apart(in_force, order) { continue }
     addresses.add(order.form.from)
-    has_turned_off = in_force.any(own => own.is_personal() and own.form.start > order.form.start)
-    if order.is_personal() or not has_turned_off { addresses.add(order.form.to) }
+    if order.is_personal() or not may_turn_off(in_force, order.form.start) {
+      addresses.add(order.form.to)
+    }
   }
 
   addresses
+}
+
+fn may_turn_off(in_force: [Order], day: Date) -> Bool {
+  last =
+    in_force.filter(own => own.is_personal()).map(own => own.form.start).max() else return false
+  last > day or (last == day and not joins_on(in_force, day))
 }

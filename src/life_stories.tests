@@ -179,3 +179,12 @@ test "the household can't fetch Ann from a place that she left on the day that s
     Trip { to: :a },
   ])
 }
+
+test "Ann moves to where the household has been, which only looks like a loop with two homes" {
+  check_story([
+    Trip { is_personal: true, to: :b },
+    Trip { to: :c },
+    Trip { to: :a },
+    Trip { is_personal: true, to: :c },
+  ])
+}

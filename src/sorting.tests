@@ -1,4 +1,4 @@
-import ./orders { Form, Order, Stamp }
+import ./orders { Form, Order, Stamp, Subject }
 import ./samples { Place, ann, ben, destination, entered, just_ann, move, riveras, stay }
 
 test "a move back home takes effect on its day" {
@@ -18,19 +18,65 @@ test "two counters needn't know of each other for a move back home to count" {
   expect destination(known, each("A", "B")) == "A"
 }
 
+fn ring_of(starts: [Int], subjects: [Subject]) -> List<Order> {
+  entered(
+    List.filled_by(
+      starts.size,
+      at => move("F{at}", "{at}", "{(at + 1) % starts.size}", starts[at], subjects[at]),
+    )
+  )
+}
+
 // The model is that a resident lives where they arrived after they last left.
+fn homes_on_ring(starts: [Int]) -> List<Text> {
+  var homes = List<Text>()
+  for at, left in starts {
+    arrived = starts[(at + starts.size - 1) % starts.size]
+    if left < arrived { homes.push("{at}") }
+  }
+
+  homes
+}
+
 test "a ring is resolved just when its dates leave the resident at exactly one address" {
   size = each(2..=4)
   starts = List.filled_by(size, _ => each(1..=size))
-  ring = entered(List.filled_by(size, at => move("F{at}", "{at}", "{(at + 1) % size}", starts[at])))
-  var homes = List<Text>()
-  for at in 0..size {
-    arrived = starts[(at + size - 1) % size]
-    if starts[at] < arrived { homes.push("{at}") }
-  }
-
+  ring = ring_of(starts, List.filled(size, each(riveras, just_ann)))
+  homes = homes_on_ring(starts)
   expected = if homes.size == 1 { homes[0] } else { "loop" }
   for at in 0..size { expect destination(ring, "{at}") == expected }
+}
+
+// Ann had already set off by herself, and to somewhere else, when the household made this journey.
+fn could_miss(ring: [Order], journey: Order) -> Bool {
+  not journey.is_personal()
+    and ring.any(
+      own => own.is_personal()
+        and own.form.start < journey.form.start
+        and own.form.to != journey.form.from
+    )
+}
+
+test "so is one that mixes Ann's orders with the household's, unless she missed a journey" {
+  size = each(2..=4)
+  starts = List.filled_by(size, _ => each(1..=size))
+  ring =
+    ring_of(starts, [just_ann] + List.filled_by(size - 2, _ => each(riveras, just_ann)) + [riveras])
+  homes = homes_on_ring(starts)
+  for at in 0..size {
+    answer = destination(ring, "{at}")
+    if homes.size == 1 {
+      expect answer == homes[0]
+    } else if answer != "loop" {
+      missed = ring.filter(journey => could_miss(ring, journey)).map(journey => journey.form.from)
+      expect missed.has(answer) or (homes.has(answer) and not missed.is_empty())
+    }
+  }
+}
+
+test "the household's destination isn't Ann's, if she went elsewhere that day" {
+  ring = ring_of([1, 2, 1, 3], [riveras, riveras, just_ann, riveras])
+  expect destination(ring, each("0", "1", "2", "3")) == "loop"
 }
 
 test "a return counts even if the orders don't join up" {

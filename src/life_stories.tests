@@ -1,8 +1,7 @@
 // Checks letters against where people really are. Ben is always with the household, and Ann goes
 // along when it leaves the place where she is.
-import time { Date }
 import ./orders { Form, Resident, Subject, Term }
-import ./samples { Place, ann, ben, day, destination, entered, just_ann, riveras }
+import ./samples { Place, ann, ben, day, destination, entered, is_under_way, just_ann, riveras }
 
 type Days = Int where 0 <= it <= 2
 type Nights = Int where 0 <= it <= 9
@@ -24,10 +23,6 @@ data Story { trips: List<Form> = [], forms: List<Form> = [], today: Int = 0 }
 fn shorter(a: Term, b: Term) -> Term {
   :stay(a_ends) = a else return b
   if b is :stay(b_ends) and b_ends < a_ends { b } else { a }
-}
-
-fn is_under_way(trip: Form, date: Date) -> Bool {
-  trip.start <= date and not (trip.term is :stay(last_day) and last_day < date)
 }
 
 // Takes the trips in the order that they happened. A stay that's over leaves no trace.

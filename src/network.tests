@@ -1,7 +1,9 @@
-import ./samples { ann, ben, day, just_ann, move, riveras, stay }
+import ./orders { Resident, are_concurrent }
+import ./samples { ann, ben, day, is_under_way, just_ann, move, riveras, sorted_to, stay }
 import ./sorting { Letter, route_letter }
 
 const stormy = Faults { loss: 40, duplicates: 20, crashes: 20, max_delay: 4 }
+const breezy = Faults { loss: 20, duplicates: 0, crashes: 0, max_delay: 0 }
 
 type Counter = Int where 0 <= it <= 2
 type Day = Int where 1 <= it <= 4
@@ -32,44 +34,146 @@ fn contents(node: Node) -> List<Text> {
   described.sorted()
 }
 
+// The test's own record of an order, with the numbers of the rivals that its counter knew of.
+data Filed { form: Form, knew: Set<Text> }
+
+data Run { network: Network, accepted: List<Text> = [], filed: List<Filed> = [] }
+
+fn are_rivals(a: Form, b: Form) -> Bool { a.subject == b.subject and a.from == b.from }
+
+fn Run.filed_at(self, id: Counter) -> List<Filed> {
+  saved = contents(@network.nodes[id])
+  @filed.filter(filed => saved.has("{Action.order(filed.form)}"))
+}
+
+fn Run.act(edit self, id: Counter, action: Action) {
+  if not @network.act(id, action) { return }
+  if action is :order(_) | :cancel(_) { @accepted.push("{action}") }
+
+  :order(form) = action else return
+  var knew = Set<Text>()
+  for earlier in @filed_at(id) {
+    if not are_rivals(earlier.form, form) { continue }
+    knew.add(earlier.form.number)
+    knew.add_all(earlier.knew)
+  }
+
+  @filed.push(Filed { form, knew })
+}
+
+fn play(events: [Event], faults: Faults, seed: Int) -> Run {
+  var run = Run { network: Network(3, faults, seed) }
+  for index, event in events {
+    match event {
+      :order(id, request) => run.act(id, :order(request.form("F{index}")))
+      :cancel(id, form) => run.act(id, :cancel("F{Int(form) % events.size}"))
+      :offline(id) => run.act(id, :offline)
+      :online(id) => run.act(id, :online)
+      :crash(id) => run.act(id, :crash)
+      :restart(id) => run.act(id, :restart)
+      :rounds(count) => for _ in 0..count { run.network.run_round() }
+    }
+  }
+
+  run
+}
+
+fn Run.recover(edit self) {
+  for id in 0..3 {
+    expect @network.act(id, :online) and @network.act(id, :restart)
+  }
+
+  expect @network.settle(10_000)
+}
+
 test "whatever fails, all stations end up with what was accepted, and sort alike" (
   events: List<Event>,
   seed: Int,
 ) {
-  var network = Network(3, stormy, seed), accepted = List<Text>()
-  for index, event in events {
-    step: (Counter, Action) = match event {
-      :order(id, request) => (id, :order(request.form("F{index}")))
-      :cancel(id, form) => (id, :cancel("F{Int(form) % events.size}"))
-      :offline(id) => (id, :offline)
-      :online(id) => (id, :online)
-      :crash(id) => (id, :crash)
-      :restart(id) => (id, :restart)
-      :rounds(count) => {
-        for _ in 0..count { network.run_round() }
-        continue
-      }
-    }
-
-    (id, action) = step
-    if network.act(id, action) and action is :order(_) | :cancel(_) { accepted.push("{action}") }
-  }
-
-  for id in 0..3 {
-    expect network.act(id, :online) and network.act(id, :restart)
-  }
-
-  expect network.settle(10_000)
-  for node in network.nodes {
-    expect contents(node) == accepted.sorted()
+  var run = play(events, stormy, seed)
+  run.recover()
+  for node in run.network.nodes {
+    expect contents(node) == run.accepted.sorted()
     for resident in [ann, ben] {
       for place in Place.all {
         letter = Letter { resident, address: place.name, date: day(4) }
         expect route_letter(node.station.journal, letter)
-          == route_letter(network.nodes[0].station.journal, letter)
+          == route_letter(run.network.nodes[0].station.journal, letter)
       }
     }
   }
+}
+
+fn Filed.replaces(self, other: Filed) -> Bool {
+  came_after = @knew.has(other.form.number)
+  if not came_after and not other.knew.has(@form.number) { return false }
+  if @form.start != other.form.start { return @form.start > other.form.start }
+  if (@form.term is :move) != (other.form.term is :move) { return other.form.term is :move }
+  came_after
+}
+
+// Where a letter should go, by NOTES.md, provided that nobody ever moves back.
+fn right_answer(in_force: [Filed], address: Str) -> Text {
+  var leaving = in_force.filter(filed => filed.form.from == address)
+  if leaving.any(filed => filed.form.subject == just_ann) {
+    leaving.retain(filed => filed.form.subject == just_ann)
+  }
+
+  current = leaving.filter(filed => not leaving.any(other => other.replaces(filed)))
+  match Set.of(current.map(filed => filed.form.to)).keys() {
+    [] => address
+    [next] => right_answer(in_force, next)
+    else => "disputed"
+  }
+}
+
+fn Run.check_station(self, id: Counter) {
+  journal = @network.nodes[id].station.journal
+  knew = Map.of(@filed, filed => (filed.form.number, filed.knew))
+  known = journal.orders_for(ann)
+  for at, a in known {
+    for b in known[..at].filter(other => are_rivals(a.form, other.form)) {
+      (one, other) = (a.form.number, b.form.number)
+      expect are_concurrent(a, b) == not (knew[one].has(other) or knew[other].has(one))
+    }
+  }
+
+  saved = contents(@network.nodes[id])
+  uncancelled = @filed_at(id).filter(filed => not saved.has("{Action.cancel(filed.form.number)}"))
+  for on in 1..=6 {
+    anns = uncancelled.filter(filed => is_under_way(filed.form, day(on)))
+    bens = anns.filter(filed => filed.form.subject == riveras)
+    expect sorted_to(journal, "a", ann, on) == right_answer(anns, "a")
+    expect sorted_to(journal, "a", ben, on) == right_answer(bens, "a")
+  }
+}
+
+// Orders lead from a on days 1 and 2, and on from b on days 3 and 4, so none is a move back.
+fn Request.outward(self) -> Request {
+  if @start <= 2 {
+    Request { ..self, from: :a, to: if @to == :c { :c } else { :b } }
+  } else {
+    Request { ..self, from: :b, to: :c }
+  }
+}
+
+// Each step has an order and a round, so that counters often know some of each other's orders.
+test "whatever fails, each station knows which orders are concurrent, and gives the right answer" (
+  steps: List<(Counter, Request, Event?)>,
+  is_stormy: Bool,
+  seed: Int,
+) {
+  var events = List<Event>()
+  for (id, request, other) in steps {
+    events += [Event.order(id, request.outward()), Event.rounds(1)]
+    if other is some(event) and event is not :order(_, _) { events.push(event) }
+  }
+
+  var run = play(events, if is_stormy { stormy } else { breezy }, seed)
+  for id in 0..3 { run.check_station(id) }
+
+  run.recover()
+  for id in 0..3 { run.check_station(id) }
 }
 
 test "a station that's offline or down neither sends nor receives" {

@@ -31,6 +31,10 @@ pub fn stay(
   Form { number, subject, from, to, start: day(start), term: :stay(day(last)) }
 }
 
+pub fn is_under_way(trip: Form, date: Date) -> Bool {
+  trip.start <= date and not (trip.term is :stay(last_day) and last_day < date)
+}
+
 // Enters the forms one after another at one counter.
 pub fn entered(forms: [Form], station: StationId = 0) -> List<Order> {
   var known = List<Order>()
@@ -50,7 +54,11 @@ pub fn journal_with(known: [Order]) -> Journal {
 }
 
 pub fn destination(known: [Order], address: Str, resident: Resident = ann, on: Int = 1000) -> Text {
-  match route_letter(journal_with(known), Letter { resident, address, date: day(on) }).outcome {
+  sorted_to(journal_with(known), address, resident, on)
+}
+
+pub fn sorted_to(journal: Journal, address: Str, resident: Resident, on: Int) -> Text {
+  match route_letter(journal, Letter { resident, address, date: day(on) }).outcome {
     :deliver(final) => final
     :hold_disputed(_, _) => "disputed"
     :hold_looping(_) => "loop"

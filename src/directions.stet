@@ -158,9 +158,20 @@ pub proof fn separate_sides_conflict(in_force: [Order], address: Str, side: fn(O
 
   if leaving.filter(order => side(order)).max_by(rank) is some(ours)
       and leaving.filter(order => not side(order)).max_by(rank) is some(theirs) {
-    prove is_current(in_force, ours)
-    prove is_current(in_force, theirs)
+    leader_is_current(in_force, address, ours)
+    leader_is_current(in_force, address, theirs)
   }
+}
+
+proof fn leader_is_current(in_force: [Order], address: Str, leader: Order) {
+  spec leaving = contenders(in_force, address)
+
+  require leaving.has(leader)
+  require every other in leaving { rank(other) <= rank(leader) or are_concurrent(other, leader) }
+
+  claim is_current(in_force, leader)
+
+  prove every other in in_force { leaving.has(other) or not outranks(other, leader) }
 }
 
 // The resident's own order may be overriding the conflict for now.

@@ -26,19 +26,67 @@ pub data Order {
   revision: Int,      // This is higher than the revision of each one that it knew of.
 }
 
+// The order knew of its rivals in `known`, and of what they knew, and of nothing else. It has a
+// higher revision than each of them.
+pub spec fn Order.records(self, known: [Order]) -> Bool {
+  (every stamp: Stamp { reaches(@seen, stamp) == is_known(known, @form, stamp) })
+    and every earlier in known { earlier.revision < @revision or not is_rival(earlier, @form) }
+}
+
+spec fn is_known(known: [Order], form: Form, stamp: Stamp) -> Bool {
+  any earlier in known {
+    is_rival(earlier, form)
+      and (is_at_or_after(earlier.stamp, stamp) or reaches(earlier.seen, stamp))
+  }
+}
+
+spec fn is_rival(order: Order, form: Form) -> Bool {
+  order.form.subject == form.subject and order.form.from == form.from
+}
+
+spec fn reaches(marks: [Stamp], stamp: Stamp) -> Bool {
+  any mark in marks { is_at_or_after(mark, stamp) }
+}
+
+// A counter knows all of its own earlier entries, so a mark stands for those too.
+spec fn is_at_or_after(mark: Stamp, stamp: Stamp) -> Bool {
+  mark.station == stamp.station and mark.serial >= stamp.serial
+}
+
+spec fn is_marked(latest: Map<StationId, Serial>, stamp: Stamp) -> Bool {
+  latest.get(stamp.station) is some(serial) and serial >= stamp.serial
+}
+
 // Makes the order for a form, at a counter that has the orders in `known`.
 pub fn Order.new(take form: Form, stamp: Stamp, known: [Order]) -> Order {
+  claim result.form == old form and result.stamp == stamp
+  claim result.records(known)
+
   var latest = Map<StationId, Serial>(), revision = 0
-  for earlier in known {
+  for at, earlier in known {
+    invariant every other: Stamp {
+      is_marked(latest, other) == is_known(known[..at], form, other)
+    }
+
+    invariant every done in known[..at] { done.revision < revision or not is_rival(done, form) }
+
     if earlier.form.subject != form.subject or earlier.form.from != form.from { continue }
     revision = max(revision, earlier.revision + 1)
-    for mark in earlier.seen + [earlier.stamp] {
+    marks = earlier.seen + [earlier.stamp]
+    spec before = latest
+    for count, mark in marks {
+      invariant every other: Stamp {
+        is_marked(latest, other) == (is_marked(before, other) or reaches(marks[..count], other))
+      }
+
       edit serial = latest.get_or_insert(mark.station, mark.serial)
       serial = max(serial, mark.serial)
     }
   }
 
-  Order { form, stamp, seen: latest.map((station, serial) => Stamp { station, serial }), revision }
+  seen = latest.map((station, serial) => Stamp { station, serial })
+  prove every other: Stamp { reaches(seen, other) == is_marked(latest, other) }
+  Order { form, stamp, seen, revision }
 }
 
 pub fn Order.is_personal(self) -> Bool { @form.subject is :person(_) }
@@ -61,4 +109,8 @@ fn Order.knew_of(self, other: Order) -> Bool {
   @seen.any(mark => mark.station == other.stamp.station and mark.serial >= other.stamp.serial)
 }
 
-pub fn are_concurrent(a: Order, b: Order) -> Bool { not a.knew_of(b) and not b.knew_of(a) }
+pub fn are_concurrent(a: Order, b: Order) -> Bool {
+  claim result == not (reaches(a.seen, b.stamp) or reaches(b.seen, a.stamp))
+
+  not a.knew_of(b) and not b.knew_of(a)
+}

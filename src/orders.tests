@@ -25,3 +25,10 @@ test "orders are concurrent unless one counter knew of the other's, even at seco
   expect are_concurrent(fourth, each(second, third))
   expect first.revision < second.revision < third.revision
 }
+
+test "knowing a counter's later order for another subject or address isn't knowing its rival" {
+  other = each(move("2", "B", "C", 1), move("2", "A", "C", 1, just_ann))
+  north = entered([move("1", "A", "B", 1), other])
+  south = Order(move("3", "A", "D", 1), Stamp { station: 1, serial: 1 }, north[1..])
+  expect are_concurrent(north[0], south)
+}

@@ -27,12 +27,25 @@ pub fn Station.new(id: StationId) -> Station { Station { id, journal: Journal(),
 pub fn Station.accept_order(edit self, take form: Form) {
   claim any _, entry in @journal.entries { entry is :order(order) and order.form == old form }
 
+  // That order is the only new entry, and records just what was on this station's disk.
+  claim every stamp, entry in @journal.entries {
+    (old @journal.entries).has(stamp)
+      or (stamp.station == @id
+        and entry is :order(order)
+        and order.form == old form
+        and order.records(old @journal.orders_of(form.subject)))
+  }
+
   known = @journal.orders_of(form.subject)
   @journal.add(:order(Order(form, @next_stamp(), known)))
 }
 
 pub fn Station.accept_cancellation(edit self, number: Str) {
   claim @journal.has_cancellation(number)
+  claim every stamp, entry in @journal.entries {
+    (old @journal.entries).has(stamp)
+      or (stamp.station == @id and entry is :cancellation(_, named) and named == number)
+  }
 
   @journal.add(:cancellation(@next_stamp(), number))
 }

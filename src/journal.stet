@@ -102,19 +102,19 @@ fn is_stamped_before(a: Order, b: Order) -> Bool {
   (a.stamp.station, a.stamp.serial) < (b.stamp.station, b.stamp.serial)
 }
 
-pub proof fn same_entries_same_orders(a: Journal, b: Journal, subject: Subject) {
-  require a.entries == b.entries
-  claim identical(a.orders_of(subject), b.orders_of(subject))
-
-  same_members_sorted(a.orders_of(subject), b.orders_of(subject), is_stamped_before)
+fn is_listed_before(a: Order, b: Order) -> Bool {
+  if a.is_personal() == b.is_personal() { is_stamped_before(a, b) } else { b.is_personal() }
 }
 
 pub fn Journal.orders_for(self, resident: Resident) -> List<Order> {
+  claim result.strictly_sorted(is_listed_before)
+
   @orders_of(:household(resident.household)) + @orders_of(:person(resident.name))
 }
 
 pub fn Journal.orders_in_force(self, resident: Resident, date: Date) -> List<Order> {
   claim every order: Order { result.has(order) == @applies(order, resident, date) }
+  claim result.strictly_sorted(is_listed_before)
 
   @orders_for(resident).filter(order => @is_live(order, date))
 }
@@ -123,16 +123,16 @@ fn Journal.is_live(self, order: Order, date: Date) -> Bool {
   order.timing(date) == :in_force and not @cancelled.has(order.form.number)
 }
 
-pub proof fn same_entries_same_in_force(a: Journal, b: Journal, resident: Resident, date: Date) {
-  require a.entries == b.entries
+pub proof fn same_orders_in_force(a: Journal, b: Journal, resident: Resident, date: Date) {
+  require every order: Order {
+    a.applies(order, resident, date) == b.applies(order, resident, date)
+  }
+
   claim identical(a.orders_in_force(resident, date), b.orders_in_force(resident, date))
 
-  same_entries_same_orders(a, b, :household(resident.household))
-  same_entries_same_orders(a, b, :person(resident.name))
-  prove every number: Text { a.cancelled.has(number) == b.cancelled.has(number) }
-  filter_same(
-    a.orders_for(resident),
-    order => a.is_live(order, date),
-    order => b.is_live(order, date),
+  same_members_sorted(
+    a.orders_in_force(resident, date),
+    b.orders_in_force(resident, date),
+    is_listed_before,
   )
 }

@@ -2,7 +2,7 @@
 import time { Date }
 import ./directions { conflict_remains, has_conflict, has_household_conflict }
 import ./homecomings { apply_homecomings, is_real_loop, may_be_set_aside }
-import ./journal { Journal, same_entries_same_in_force }
+import ./journal { Journal, same_orders_in_force }
 import ./loops { leaves, loop_has_no_exit, loop_remains }
 import ./orders { Order, Resident }
 import ./routes { Route, end_of, follow, is_chain }
@@ -74,10 +74,55 @@ pub proof fn real_loop_holds_letter(journal: Journal, letter: Letter, ring: List
   loop_has_no_exit(standing, ring, letter.address, route)
 }
 
+// An order that's cancelled, out of date or for someone else has no effect on any part of a route.
+pub proof fn same_orders_same_route(a: Journal, b: Journal, letter: Letter) {
+  require every order: Order {
+    a.applies(order, letter.resident, letter.date) == b.applies(order, letter.resident, letter.date)
+  }
+
+  claim route_letter(a, letter) == route_letter(b, letter)
+
+  same_orders_in_force(a, b, letter.resident, letter.date)
+}
+
+// `after` has gained any number of other people's orders, and cancellations of them.
+pub proof fn others_change_nothing(before: Journal, after: Journal, letter: Letter) {
+  require every stamp, entry in before.entries { after.entries.get(stamp) == entry }
+  require every stamp, entry in after.entries {
+    before.entries.has(stamp) or match entry {
+      :order(order) => is_for_others(order, letter.resident)
+      :cancellation(_, number) => every order: Order {
+        if before.has_order(order) and order.form.number == number {
+          is_for_others(order, letter.resident)
+        }
+      }
+    }
+  }
+
+  claim route_letter(before, letter) == route_letter(after, letter)
+
+  prove every order: Order {
+    if order.covers(letter.resident) { before.has_order(order) == after.has_order(order) }
+  }
+
+  prove every order: Order {
+    if order.covers(letter.resident) and before.has_order(order) {
+      before.has_cancellation(order.form.number) == after.has_cancellation(order.form.number)
+    }
+  }
+
+  same_orders_same_route(before, after, letter)
+}
+
+spec fn is_for_others(order: Order, resident: Resident) -> Bool {
+  (order.form.subject is :person(name) and name != resident.name)
+    or (order.form.subject is :household(family) and family != resident.household)
+}
+
 // `==` ignores the order in which the entries arrived.
 pub proof fn same_entries_same_route(a: Journal, b: Journal, letter: Letter) {
   require a.entries == b.entries
   claim route_letter(a, letter) == route_letter(b, letter)
 
-  same_entries_same_in_force(a, b, letter.resident, letter.date)
+  same_orders_same_route(a, b, letter)
 }

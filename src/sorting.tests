@@ -1,5 +1,5 @@
 import ./orders { Form, Order, Stamp, Subject }
-import ./samples { Place, ann, ben, destination, entered, just_ann, move, riveras, stay }
+import ./samples { Place, ann, ben, day, destination, entered, just_ann, move, riveras, stay }
 
 test "a move back home takes effect on its day" {
   known = entered([move("1", "A", "B", 1), move("2", "B", "A", 5)])
@@ -222,13 +222,14 @@ test "Ann can join the household on the day that it returns to where it lived wi
 }
 
 type Day = Int where 1 <= it <= 4
-data Filed { is_personal: Bool, is_south: Bool, from: Place, to: Place, start: Day }
+data Filed { is_personal: Bool, is_south: Bool, from: Place, to: Place, start: Day, nights: Day? }
 
 fn orders_from(filings: [Filed]) -> List<Order> {
   var north = List<Form>(), south = List<Form>()
   for index, filed in filings {
     subject = if filed.is_personal { just_ann } else { riveras }
-    form = move("F{index}", filed.from.name, filed.to.name, filed.start, subject)
+    var form = move("F{index}", filed.from.name, filed.to.name, filed.start, subject)
+    if filed.nights is some(nights) { form.term = :stay(day(filed.start + nights)) }
     if filed.is_south { south.push(form) } else { north.push(form) }
   }
 
@@ -240,9 +241,13 @@ test "however tangled the orders, a delivered letter stays put, and Ann's don't 
   place: Place,
 ) {
   known = orders_from(filings)
-  answer = destination(known, place.name)
-  if Place.from_name(answer) is some(end) { expect destination(known, end.name) == answer }
-
   without_ann = orders_from(filings.filter(filed => not filed.is_personal))
-  expect destination(known, place.name, ben) == destination(without_ann, place.name, ben)
+  for on in 1..=9 {
+    answer = destination(known, place.name, ann, on)
+    if Place.from_name(answer) is some(end) {
+      expect destination(known, end.name, ann, on) == answer
+    }
+
+    expect destination(known, place.name, ben, on) == destination(without_ann, place.name, ben, on)
+  }
 }

@@ -1,6 +1,6 @@
 // Where a letter goes, according to one station's journal.
 import time { Date }
-import ./directions { conflict_remains, has_conflict, has_household_conflict }
+import ./directions { conflict_remains, has_conflict, has_household_conflict, outranks }
 import ./homecomings { apply_homecomings, is_real_loop, may_be_set_aside }
 import ./journal { Journal, same_orders_in_force }
 import ./loops { leaves, loop_has_no_exit, loop_remains }
@@ -30,20 +30,28 @@ pub fn route_letter(journal: Journal, letter: Letter) -> Route {
     }
   }
 
-  // It never goes with the household past the resident's own order, unless they've come back since.
-  claim every hop in result.hops {
-    every own in live {
-      if own.is_personal() and own.form.from == hop.form.from {
-        hop.is_personal() or may_be_set_aside(live, own)
-      }
-    }
-  }
+  claim every hop in result.hops { comes_first(live, hop) }
 
   // It isn't delivered to an address that the resident has left for good.
   claim if result.outcome is :deliver(end) {
     end == end_of(letter.address, result.hops)
-      and ((any order in live { order.form.from == end and order.form.to == end })
-        or every order in live { order.form.from != end or may_be_set_aside(live, order) })
+      and ((any order in live {
+        order.form.from == end and order.form.to == end and comes_first(live, order)
+      }) or every order in live { order.form.from != end or may_be_set_aside(live, order) })
+  }
+
+  // It's held only if it has come full circle, or if orders in force lead different ways from
+  // there.
+  claim if result.outcome is :hold_looping(end) {
+    end == end_of(letter.address, result.hops) and leaves(result.hops, end)
+  }
+
+  claim if result.outcome is :hold_disputed(end, rivals) {
+    end == end_of(letter.address, result.hops)
+      and (every rival in rivals { live.has(rival) and rival.form.from == end })
+      and any a in rivals {
+        any b in rivals { a.form.to != b.form.to }
+      }
   }
 
   in_force = journal.orders_in_force(letter.resident, letter.date)
@@ -57,6 +65,18 @@ pub fn route_letter(journal: Journal, letter: Letter) -> Route {
   }
 
   follow(standing, letter.address)
+}
+
+// Whatever would override this order, or win by its date, has a reason to be set aside.
+spec fn comes_first(live: [Order], order: Order) -> Bool {
+  every other in live {
+    if outranks(other, order)
+        or (other.form.from == order.form.from
+          and other.is_personal()
+          and not order.is_personal()) {
+      may_be_set_aside(live, other)
+    }
+  }
 }
 
 // A letter that's addressed to a real loop, or is forwarded to one, is always held.

@@ -85,11 +85,15 @@ fn Story.check_letters(self, on: Int) {
   }
 }
 
-// Checks every day, until the last stay is over.
-fn check_story(trips: [Trip]) {
+fn story_of(trips: [Trip]) -> Story {
   var story = Story {}
   for trip in trips { story = story.followed_by(trip) else continue }
+  story
+}
 
+// Checks every day, until the last stay is over.
+fn check_story(trips: [Trip]) {
+  story = story_of(trips)
   longest_stay = trips.filter_map(trip => trip.nights).max() else 0
   for on in 0..=story.today + longest_stay + 1 { story.check_letters(on) }
 }
@@ -159,7 +163,7 @@ test "the household can't fetch Ann from an address that she gave by mistake" {
 test "Ann moves out on a day when the household moves and goes on holiday" {
   check_story([
     Trip { to: :b },
-    Trip { is_personal: true, to: :d },
+    Trip { is_personal: true, to: :d, mistake: each(none, some(Place.a)) },
     Trip { to: :a, wait: 0 },
     Trip { to: :c, wait: 0, nights: 5 },
   ])
@@ -182,4 +186,17 @@ test "Ann moves to where the household has been, which only looks like a loop wi
     Trip { to: :a },
     Trip { is_personal: true, to: :c },
   ])
+}
+
+test "a tangled story is held as a loop" {
+  trips = [
+    Trip { is_personal: true, to: :b },
+    Trip { to: :c },
+    Trip { to: :a },
+    Trip { to: :b, wait: 0 },
+    Trip { to: :d, wait: 0 },
+    Trip { to: :c },
+  ]
+  check_story(trips)
+  expect destination(entered(story_of(trips).forms), "a") == "loop"
 }

@@ -127,6 +127,17 @@ test "nor does it hide a later dispute along the trip, when the household has le
   expect destination(north + south, "A") == "disputed"
 }
 
+test "a return that's in dispute ends nothing" {
+  north = entered([
+    move("1", "A", "B", 1, just_ann),
+    move("2", "H", "A", 3, just_ann),
+    move("3", "A", "D", 4),
+  ])
+  south = entered([move("4", "H", "E", each(2, 3, 6), just_ann)], station: 1)
+  expect destination(north + south, "A") == "B"
+  expect destination(north + south, "H") == "disputed"
+}
+
 test "one person can move back without the household" {
   known = entered([move("1", "A", "B", 1), move("2", "B", "A", 5, just_ann)])
   expect destination(known, each("A", "B"), ann) == "A"
@@ -147,6 +158,37 @@ test "the household's return doesn't bring back someone who moved out" {
     entered([move("1", "A", "K", 1, just_ann), move("2", "A", "B", 2), move("3", "B", "A", 3)])
   expect destination(known, each("A", "B"), ann) == "K"
   expect destination(known, each("A", "B"), ben) == "A"
+}
+
+test "the household's move back doesn't take along someone who stays behind" {
+  known = entered([
+    move("1", "A", "B", 1),
+    move("2", "B", "B", each(2, 3), just_ann),
+    move("3", "B", "A", 3),
+  ])
+  expect destination(known, each("A", "B"), ann) == "B"
+  expect destination(known, each("A", "B"), ben) == "A"
+}
+
+test "Ann can come home and stay behind there, both from one day" {
+  known = entered([
+    move("1", "A", "K", 1, just_ann),
+    move("2", "K", "A", 2, just_ann),
+    move("3", "A", "A", 2, just_ann),
+    move("4", "A", "B", 3),
+    move("5", "B", "K", 4),
+  ])
+  expect destination(known, each("A", "K")) == "A"
+}
+
+test "the household's move back isn't a loop for Ann, though she never lived there" {
+  known = entered([
+    move("1", "A", "K", 1, just_ann),
+    move("2", "A", "B", 2),
+    move("3", "B", "C", 3),
+    move("4", "C", "B", 4),
+  ])
+  expect destination(known, each("B", "C")) == "B"
 }
 
 test "a household's dispute comes to light when the order that overrode it has ended" {

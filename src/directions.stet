@@ -130,7 +130,6 @@ pub fn direction_at(in_force: [Order], address: Str) -> Direction {
   }
 
   prove is_leading(in_force, leader)
-  prove is_current(in_force, leader)
   if unreplaced.any(order => order.form.to != leader.form.to) { return :disputed(unreplaced) }
   if leader.form.to == address { :keep(leader) } else { :forward(leader) }
 }
@@ -170,8 +169,6 @@ proof fn leader_is_current(in_force: [Order], address: Str, leader: Order) {
   require every other in leaving { rank(other) <= rank(leader) or are_concurrent(other, leader) }
 
   claim is_current(in_force, leader)
-
-  prove every other in in_force { leaving.has(other) or not outranks(other, leader) }
 }
 
 // The resident's own order may be overriding the conflict for now.
@@ -194,12 +191,7 @@ pub fn is_in_household_dispute(in_force: [Order], order: Order) -> Bool {
 
   address = order.form.from
   leaving = departures(in_force, address).filter(other => not other.is_personal())
-  prove every other: Order {
-    leaving.has(other)
-      == (in_force.has(other) and other.form.from == address and not other.is_personal())
-  }
 
-  prove every other in leaving { is_replaced(leaving, other) == is_replaced(in_force, other) }
   prove every other in in_force {
     is_current(leaving, other) == is_household_option(in_force, address, other)
   }
@@ -218,7 +210,4 @@ pub proof fn conflict_remains(in_force: [Order], kept: [Order], address: Str) {
   require every order in in_force { kept.has(order) or not is_contested(in_force, order) }
   claim if has_conflict(in_force, address) { has_conflict(kept, address) }
   claim if has_household_conflict(in_force, address) { has_household_conflict(kept, address) }
-
-  prove every order in kept { is_replaced(in_force, order) or not is_replaced(kept, order) }
-  prove every order in kept { is_current(kept, order) or not is_current(in_force, order) }
 }

@@ -122,8 +122,6 @@ proof fn homecoming_is_fair(in_force: [Order], before: [Order], after: [Order], 
 
   conflict_remains(in_force, before, back.form.to)
   prove in_force.has(back) and went_ahead(in_force, back)
-  prove every order in before { after.has(order) or may_be_set_aside(in_force, order) }
-  prove every order in before { after.has(order) or not is_contested(in_force, order) }
 }
 
 spec fn is_valid_return(standing: [Order], back: Order) -> Bool {

@@ -102,7 +102,6 @@ fn lives_apart(in_force: [Order], day: Date) -> Bool {
   latest = own.filter(trip => trip.form.start == parted)
   prove every trip in own { trip.form.start <= parted or trip.form.start == day }
   prove any trip in own { trip.form.start == parted }
-  prove latest.size > 0
   prove every trip in latest { in_force.has(trip) and is_latest(in_force, trip, day) }
   prove latest.has(latest[0])
   not latest.any(trip => is_picked_up(in_force, trip, day))

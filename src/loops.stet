@@ -64,7 +64,6 @@ pub proof fn loop_has_no_exit(standing: [Order], ring: [Order], first: Str, rout
   }
 
   hops_keep_to_loop(standing, ring, route.hops)
-  circle_goes_on(ring)
   chain_stays_on(ring, first, route.hops)
   if route.outcome is :deliver(end) {
     prove every order in standing {
@@ -74,8 +73,6 @@ pub proof fn loop_has_no_exit(standing: [Order], ring: [Order], first: Str, rout
     } by {
       hops_keep_to_loop(standing, ring, [order])
     }
-
-    prove not leaves(ring, end)
   }
 }
 
@@ -88,9 +85,7 @@ pub proof fn round_trip_resolves(standing: [Order], ring: [Order], home: Str, ho
   claim dates_resolve(ring)
 
   hops_keep_to_loop(standing, ring, hops)
-  circle_goes_on(ring)
   chain_stays_on(ring, home, hops)
-  prove is_circle(hops)
   circle_goes_on(hops)
   prove every order in ring {
     leaves(hops, order.form.to) or not leaves(hops, order.form.from)
@@ -128,18 +123,11 @@ proof fn hops_keep_to_loop(standing: [Order], ring: [Order], hops: [Order]) {
   require every order in ring { is_leading(standing, order) }
   require every hop in hops { may_be_followed(standing, hop) }
   claim keeps_to(ring, hops)
-
-  prove every order in ring { is_current(standing, order) }
-  prove every hop in hops { is_current(standing, hop) }
 }
 
 proof fn circle_goes_on(ring: [Order]) {
   require is_circle(ring)
   claim every order in ring { leaves(ring, order.form.to) }
-
-  prove every at in 0..ring.size { leaves(ring, ring[at].form.to) } by {
-    prove ring[if at + 1 < ring.size { at + 1 } else { 0 }].form.from == ring[at].form.to
-  }
 }
 
 proof fn chain_stays_on(ring: [Order], first: Str, hops: [Order]) {
@@ -166,9 +154,6 @@ proof fn circle_is_covered(ring: [Order], hops: [Order]) {
 
   if ring.find_where(order => leaves(hops, order.form.from)) is some(met) {
     arc_is_covered(ring, hops, met, ring.size - 1)
-    prove every at in 0..ring.size { leaves(hops, ring[at].form.from) } by {
-      arc_is_covered(ring, hops, 0, at)
-    }
   }
 }
 

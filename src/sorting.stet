@@ -121,16 +121,6 @@ pub proof fn others_change_nothing(before: Journal, after: Journal, letter: Lett
 
   claim route_letter(before, letter) == route_letter(after, letter)
 
-  prove every order: Order {
-    if order.covers(letter.resident) { before.has_order(order) == after.has_order(order) }
-  }
-
-  prove every order: Order {
-    if order.covers(letter.resident) and before.has_order(order) {
-      before.has_cancellation(order.form.number) == after.has_cancellation(order.form.number)
-    }
-  }
-
   same_orders_same_route(before, after, letter)
 }
 

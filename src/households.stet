@@ -23,7 +23,7 @@ pub fn is_made_apart(in_force: [Order], order: Order) -> Bool {
 }
 
 // The member has left one of the household's addresses. Either the household hasn't fetched them
-// since their latest trip, or both set out from one address on the day of this order.
+// since their last earlier trip, or both set out from one address on the day of this order.
 pub spec fn may_be_apart(in_force: [Order], order: Order) -> Bool {
   opaque
 
@@ -39,7 +39,7 @@ spec fn is_left_somewhere(in_force: [Order], day: Date) -> Bool {
     }
   })
     and any own in in_force {
-      is_latest(in_force, own, day) and not is_fetched(in_force, own, day)
+      own.form.start < day and is_latest(in_force, own, day) and not is_fetched(in_force, own, day)
     }
 }
 

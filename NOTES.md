@@ -35,6 +35,7 @@
 - A member lives apart until the household sets out from where their own orders have left them. That's
   never an address that was corrected, or one that they left again on the day that they got there.
 - A member who turns off on a day when the household makes several journeys misses the rest of them.
+- Three journeys on one day can tangle a member's orders with the household's into a loop, which is held.
 - An order from an address to itself keeps letters there, so a member can stay behind.
 - A cancellation is final, and voids its order for every date. Form numbers can't be used twice, and
   a scenario that cancels a number which it never uses is refused.

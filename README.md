@@ -52,29 +52,55 @@ households), and follows the others from address to address (directions, routes)
 rules in detail.
 
 ## What's proved
+These are about the route that a station works out from its own journal (src/sorting.stet).
 - A letter follows an unbroken chain of orders from its address. Each is for that resident or their
-  household, covers the sorting date, and has no cancellation in the station's journal.
-- Stations with the same entries give the same route, in whatever order those arrived. So a
-  cancellation works before its order as well as after.
-- A letter never follows the household's order past the resident's own from the same address, unless
-  a later order leads back there.
-- Of the orders that stand at an address, none is followed while another of its kind (personal or
-  household) leads elsewhere, unless that one has been replaced by an order that isn't concurrent
-  with it. Otherwise the address is in dispute.
-- A letter is never forwarded from, or delivered to, an address where the orders in force for that
-  resident are in dispute, even after a move back home.
+  household, covers the sorting date, and has no cancellation in the journal.
+- The whole route depends on those orders alone. So it doesn't matter in what order entries arrived, a
+  cancellation works before its order as well as after, and adding other people's orders to a journal,
+  or cancelling them, changes nothing.
+- A letter never follows an order past one that overrides it or wins by date, and isn't delivered to an
+  address that an order leaves, unless an order keeps it there or that order may be *set aside*.
+- An order may be set aside for just two reasons:
+  - A later order leads back to its address. That return wasn't replaced, except by a journey that the
+    resident may have missed, or on a later day if they've left home again. The household's return
+    ends a member's own order only if the household has set out from where one of that member's latest
+    trips led.
+  - It's a household's journey that the member *may have missed*: they had left one of its addresses,
+    and it hadn't fetched them from one of their latest trips, or both left one address that day.
+- An address is in dispute exactly when two of its orders lead different ways, and neither is
+  overridden or replaced. Only an order that outranks another and isn't concurrent with it replaces it,
+  so counters that knew nothing of each other, and agree on no destination, are always in dispute.
+- A letter is never forwarded from, or delivered to, an address that's in dispute, even after a move
+  back home. Only following their own order gets a member's letter past a dispute of the household's.
+- A letter that reaches a loop is held, unless the dates leave the resident at exactly one of its
+  addresses. There are two exceptions, both for a member who has orders of their own as well as the
+  household's: a loop with a journey that they may have missed, and one with an order of their own out
+  of an address to which they returned before the loop's last day, and which they've left again.
+- A letter is held only where it has come full circle, or where orders in force lead different ways.
 - Working out a route never goes on for ever.
+
+These are about one station (src/station.stet).
 - What a counter accepts goes into its journal, and nothing that a station does, including a crash,
   loses or changes an entry there. The entries that a peer picks for its reply include all those that
   it has and the asker lacked.
+- A new order records that its counter knew of just the orders for that subject and address in its
+  journal, their counters' earlier ones, and what those knew. Two orders are concurrent exactly when
+  neither records the other.
 
 ## What's only tested
-- Telling a move back home from a loop, and so that letters aren't held needlessly. The tests try every
-  ring of up to four orders, and check against where people really live, for every story of up to
-  five moves among four addresses by a household and one member, and for longer random ones.
-- Recording what a counter knew, which decides whether two orders are concurrent.
-- That a household's dispute holds a member's letters again once their own order has ended.
-- That all stations end up with every entry, despite losses, repeats, delays and crashes.
+- That an order which may be set aside is set aside just when it should be, so that a move back home is
+  delivered. src/life_stories.tests checks letters against where a household and one member really
+  are, among four addresses. It tries every story of up to five moves, every one of up to four with
+  stays or shared days, and longer random ones that mix these with corrections. In a story of six
+  trips or more with three on one day, it accepts a hold as a loop, but never a wrong address.
+- The loops that the proof leaves out, on every ring of up to four orders.
+- Staying behind, and returns whose orders don't join up, by examples.
+- That all stations end up with every entry, despite losses, repeats, delays and crashes. Where nobody
+  moves back, each station's answers and its idea of what's concurrent are compared with a plain model.
+- That the others' letters would go to the same places if one member had never filed anything, which
+  would renumber the later entries.
 - Reading scenarios, and the printed words.
+
+No rule is left to a check at run time, apart from the refusal of a bad scenario or option.
 
 test/run.sh sorts 2,000 households' letters at 8 stations, in about 2 seconds.

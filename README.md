@@ -68,10 +68,11 @@ These are about the route that a station works out from its own journal (src/sor
   - It's a household's journey that the member *may have missed*: they had left one of its addresses,
     and it hadn't fetched them from one of their latest trips, or both left one address that day.
 - An address is in dispute exactly when two of its orders lead different ways, and neither is
-  overridden or replaced. Only an order that outranks another and isn't concurrent with it replaces it,
-  so counters that knew nothing of each other, and agree on no destination, are always in dispute.
+  overridden or replaced. Only an order that outranks another and isn't concurrent with it replaces it.
+  So if those that aren't overridden form two concurrent sides with no destination in common, neither
+  side wins, whatever their dates and corrections.
 - A letter is never forwarded from, or delivered to, an address that's in dispute, even after a move
-  back home. Only following their own order gets a member's letter past a dispute of the household's.
+  back home. Only their own order there gets a member's letter past a dispute of the household's.
 - A letter that reaches a loop is held, unless the dates leave the resident at exactly one of its
   addresses. There are two exceptions, both for a member who has orders of their own as well as the
   household's: a loop with a journey that they may have missed, and one with an order of their own out
@@ -92,7 +93,9 @@ These are about one station (src/station.stet).
   delivered. src/life_stories.tests checks letters against where a household and one member really
   are, among four addresses. It tries every story of up to five moves, every one of up to four with
   stays or shared days, and longer random ones that mix these with corrections. In a story of six
-  trips or more with three on one day, it accepts a hold as a loop, but never a wrong address.
+  trips or more with three on one day, it accepts a hold as a loop, but never a wrong address. No
+  story has a trip to a place that someone left earlier that day, or one that outlasts the stay from
+  which it sets out.
 - The loops that the proof leaves out, on every ring of up to four orders.
 - Staying behind, and returns whose orders don't join up, by examples.
 - That all stations end up with every entry, despite losses, repeats, delays and crashes. Where nobody

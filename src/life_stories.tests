@@ -99,6 +99,7 @@ fn check_story(trips: [Trip]) {
 }
 
 test "letters to any former address reach people where they really are" (trips: List<Trip>) {
+  set_time_limit(120s)
   check_story(trips)
 }
 

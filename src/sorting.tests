@@ -13,6 +13,13 @@ test "a stay at the old home lasts only until its last day" {
   expect destination(known, each("A", "B"), on: 8) == "B"
 }
 
+test "a stay that was corrected to a shorter one doesn't come back when that one is over" {
+  resort = each("H", "G")
+  known = entered([stay("1", "A", "H", 1, 20), stay("2", "A", resort, 1, 5)])
+  expect destination(known, "A", on: 5) == resort
+  expect destination(known, "A", on: each(6, 20, 21)) == "A"
+}
+
 test "two counters needn't know of each other for a move back home to count" {
   known = entered([move("1", "A", "B", 1)]) + entered([move("2", "B", "A", 5)], station: 1)
   expect destination(known, each("A", "B")) == "A"

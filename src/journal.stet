@@ -1,5 +1,6 @@
 // All the entries that one station has. A journal only grows, so two are merged by their union.
 import time { Date }
+import ./directions { supersedes }
 import ./orders { Order, Resident, Stamp, StationId, Subject }
 
 // A cancellation is an entry of its own, and never removes its order. That's why it doesn't matter
@@ -35,12 +36,26 @@ pub spec fn Journal.has_cancellation(self, number: Str) -> Bool {
   any _, entry in @entries { entry is :cancellation(_, named) and named == number }
 }
 
-// The order is here, is for this resident, covers this date and has no cancellation.
+// The order is a stay, and a correction of it has an earlier last day than this date.
+spec fn Journal.is_cut_short(self, order: Order, date: Date) -> Bool {
+  order.form.term is :stay(_) and any newer: Order {
+    @has_order(newer)
+      and newer.form.subject == order.form.subject
+      and newer.form.start == order.form.start
+      and supersedes(newer, order)
+      and (newer.form.term is :stay(last_day) and last_day < date)
+      and not @has_cancellation(newer.form.number)
+  }
+}
+
+// The order is here, is for this resident, covers this date even as corrected, and has no
+// cancellation.
 pub spec fn Journal.applies(self, order: Order, resident: Resident, date: Date) -> Bool {
   @has_order(order)
     and order.covers(resident)
     and order.form.start <= date
     and (if order.form.term is :stay(last_day) { date <= last_day } else { true })
+    and not @is_cut_short(order, date)
     and not @has_cancellation(order.form.number)
 }
 

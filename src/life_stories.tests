@@ -9,9 +9,10 @@ type Nights = Int where 0 <= it <= 9
 data Trip {
   is_personal: Bool = false,
   to: Place = :a,
-  wait: Days = 1,          // since the trip before
-  nights: Nights? = none,  // A move has none.
-  mistake: Place? = none,  // The first form names this place, and a second one corrects it.
+  wait: Days = 1,                // since the trip before
+  nights: Nights? = none,        // A move has none.
+  mistake: Place? = none,        // The first form names this place, and a second one corrects it.
+  wrong_nights: Nights? = none,  // The same for the length of a stay.
 }
 
 // `until` says how long the resident can be there, and `route` is every place on the way.
@@ -59,8 +60,14 @@ fn Story.followed_by(self, trip: Trip) -> Story? {
   }
 
   var forms = @forms
-  if trip.mistake is some(wrong) {
-    forms.push(Form { ..form, number: "M{@trips.size}", to: wrong.name })
+  var draft = copy form
+  if trip.mistake is some(wrong) { draft.to = wrong.name }
+  if trip.wrong_nights is some(nights) and form.term is :stay(_) {
+    draft.term = :stay(day(today + nights))
+  }
+
+  if trip.mistake is not none or draft != form {
+    forms.push(Form { ..draft, number: "M{@trips.size}" })
   }
 
   Story { trips: @trips + [form], forms: forms + [form], today }
@@ -94,7 +101,7 @@ fn story_of(trips: [Trip]) -> Story {
 // Checks every day, until the last stay is over.
 fn check_story(trips: [Trip]) {
   story = story_of(trips)
-  longest_stay = trips.filter_map(trip => trip.nights).max() else 0
+  longest_stay = trips.map(trip => max(trip.nights else 0, trip.wrong_nights else 0)).max() else 0
   for on in 0..=story.today + longest_stay + 1 { story.check_letters(on) }
 }
 
@@ -128,6 +135,10 @@ test "the same holds of every story of up to four moves and stays" {
 
 test "the same holds of every story of up to four moves, some of them first filed wrongly" {
   Story {}.check_every_sequel([Trip {}, Trip { mistake: :b }], 4)
+}
+
+test "the same holds of every story of up to four moves and stays that were first filed too long" {
+  Story {}.check_every_sequel([Trip {}, Trip { nights: 1, wrong_nights: 9 }], 4)
 }
 
 test "the same holds of every story of up to four moves that may share a day" {

@@ -112,6 +112,14 @@ fn Filed.replaces(self, other: Filed) -> Bool {
   came_after
 }
 
+fn Filed.shortens(self, other: Filed, on: Int) -> Bool {
+  are_rivals(@form, other.form)
+    and @knew.has(other.form.number)
+    and @form.start == other.form.start
+    and other.form.term is :stay(_)
+    and not is_under_way(@form, day(on))
+}
+
 // Where a letter should go, by NOTES.md, provided that nobody ever moves back.
 fn right_answer(in_force: [Filed], address: Str) -> Text {
   var leaving = in_force.filter(filed => filed.form.from == address)
@@ -141,7 +149,10 @@ fn Run.check_station(self, id: Counter) {
   saved = contents(@network.nodes[id])
   uncancelled = @filed_at(id).filter(filed => not saved.has("{Action.cancel(filed.form.number)}"))
   for on in 1..=6 {
-    anns = uncancelled.filter(filed => is_under_way(filed.form, day(on)))
+    anns = uncancelled.filter(
+      filed => is_under_way(filed.form, day(on))
+        and not uncancelled.any(other => other.shortens(filed, on))
+    )
     bens = anns.filter(filed => filed.form.subject == riveras)
     expect sorted_to(journal, "a", ann, on) == right_answer(anns, "a")
     expect sorted_to(journal, "a", ben, on) == right_answer(bens, "a")

@@ -23,6 +23,7 @@
 ## Other rules
 - Of two orders for one subject and address that aren't concurrent, the later start wins. On one
   day a stay beats a move, and otherwise the later entry is a correction.
+- A stay that has been corrected stays replaced when its correction is over, unless that's cancelled.
 - A counter knows of an order if it has it, or has one for that subject and address that knew of it.
 - Concurrent orders to the same address agree, and hold nothing.
 - A dispute holds only the letters that reach its address. A household's dispute doesn't hold a

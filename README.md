@@ -54,7 +54,8 @@ rules in detail.
 ## What's proved
 These are about the route that a station works out from its own journal (src/sorting.stet).
 - A letter follows an unbroken chain of orders from its address. Each is for that resident or their
-  household, covers the sorting date, and has no cancellation in the journal.
+  household, covers the sorting date, and has no cancellation in the journal. A stay that was corrected
+  to a shorter one doesn't cover the extra days.
 - The whole route depends on those orders alone. So it doesn't matter in what order entries arrived, a
   cancellation works before its order as well as after, and adding other people's orders to a journal,
   or cancelling them, changes nothing.

@@ -1,6 +1,6 @@
 // All the entries that one station has. A journal only grows, so two are merged by their union.
 import time { Date }
-import ./directions { supersedes }
+import ./directions { replaces, supersedes }
 import ./orders { Order, Resident, Stamp, StationId, Subject }
 
 // A cancellation is an entry of its own, and never removes its order. That's why it doesn't matter
@@ -135,7 +135,25 @@ pub fn Journal.orders_in_force(self, resident: Resident, date: Date) -> List<Ord
 }
 
 fn Journal.is_live(self, order: Order, date: Date) -> Bool {
-  order.timing(date) == :in_force and not @cancelled.has(order.form.number)
+  order.timing(date) == :in_force
+    and not @cancelled.has(order.form.number)
+    and @finished_correction(order, date) is none
+}
+
+// A correction that's over is no longer in force to replace its stay, so it takes the stay with it.
+pub fn Journal.finished_correction(self, order: Order, date: Date) -> Order? {
+  claim if order.form.start <= date { (result is not none) == @is_cut_short(order, date) }
+
+  if order.form.term is :move { return none }
+
+  known = @orders_of(order.form.subject)
+  known.first_where(
+    newer => newer.form.from == order.form.from
+      and newer.form.start == order.form.start
+      and replaces(newer, order)
+      and newer.timing(date) == :over
+      and not @cancelled.has(newer.form.number)
+  )
 }
 
 pub proof fn same_orders_in_force(a: Journal, b: Journal, resident: Resident, date: Date) {

@@ -34,6 +34,8 @@ pub fn reasons(journal: Journal, letter: Letter, route: Route) -> List<Text> {
         _ if journal.cancelled.has(order.form.number) => "cancelled"
         :not_started => "not started yet"
         :over => "over"
+        :in_force if journal.finished_correction(order, letter.date) is some(newer) =>
+          "replaced by {newer.form.number}"
         :in_force => fate_in_force(standing, order, letter.resident.name)
       }
 

@@ -34,6 +34,22 @@ test "every order that's passed over has its reason" {
   ]
 }
 
+test "a stay's correction is named even when it's over, unless it was cancelled" {
+  var journal = journal_with(entered([
+    stay("F1", "A", "H", 1, 20, just_ann),
+    stay("F2", "A", "G", 1, 5, just_ann),
+  ]))
+  expect explained(journal) == [
+    "DELIVER to A",
+    "From A:",
+    "  F1 (Ann stays at H from 2027-01-01 through 2027-01-20): replaced by F2",
+    "  F2 (Ann stays at G from 2027-01-01 through 2027-01-05): over",
+  ]
+
+  journal.add(:cancellation(Stamp { station: 1, serial: 1 }, "F2"))
+  expect explained(journal)[0] == "DELIVER to H"
+}
+
 test "a move back home is named" {
   expect explained(journal_with(entered([
     move("F1", "A", "B", 1, just_ann),

@@ -151,6 +151,17 @@ test "one person can move back without the household" {
   expect destination(known, each("A", "B"), ben) == "B"
 }
 
+test "the household's later move doesn't undo Ann's return to the old home by way of a hotel" {
+  known = entered([
+    move("1", "A", "B", 1),
+    stay("2", "B", "H", 2, 3, just_ann),
+    move("3", "H", "A", 3, just_ann),
+    move("4", "B", "C", each(3, 5)),
+  ])
+  expect destination(known, each("A", "H"), ann, on: each(4, 5)) == "A"
+  expect destination(known, "A", ben) == "C"
+}
+
 test "someone who has come home goes along with the household's next move" {
   known = entered([
     move("1", "A", "K", 1, just_ann),

@@ -1,7 +1,11 @@
 // Checks letters against where people really are. Ben is always with the household, and Ann goes
 // along when it leaves the place where she is.
 import ./orders { Form, Resident, Subject, Term }
-import ./samples { Place, ann, ben, day, destination, entered, is_under_way, just_ann, riveras }
+import ./samples {
+  Place, ann, ben, day, destination, entered, is_under_way, just_ann, move, riveras,
+}
+
+const hotel: Text = "hotel"  // No order in force leads there, so the letters' trail starts again.
 
 type Days = Int where 0 <= it <= 2
 type Nights = Int where 0 <= it <= 9
@@ -31,7 +35,12 @@ fn Story.whereabouts(self, resident: Resident, on: Int) -> Whereabouts {
   var now = Whereabouts { place: "a", until: :move, route: Set.of(["a"]) }
   for trip in @trips {
     if trip.subject == just_ann and resident != ann { continue }
-    if trip.from != now.place or not is_under_way(trip, day(on)) { continue }
+    if not is_under_way(trip, day(on)) { continue }
+    if trip.from == hotel {
+      now = Whereabouts { place: hotel, until: :move, route: Set.of([hotel]) }
+    }
+
+    if trip.from != now.place { continue }
     now.place = trip.to
     now.until = shorter(now.until, trip.term)
     _ = now.route.add(trip.to)
@@ -110,16 +119,18 @@ test "letters to any former address reach people where they really are" (trips: 
   check_story(trips)
 }
 
-// Each trip of a sequel is like one of `kinds`, for either traveler and to any place.
-fn Story.check_every_sequel(self, kinds: [Trip], more: Int) {
+// Each trip of a sequel is like one of `kinds`, to any place, and for either traveler unless only
+// the household travels.
+fn Story.check_every_sequel(self, kinds: [Trip], more: Int, can_ann_travel: Bool = true) {
   @check_letters(@today)
   if more == 0 { return }
 
   for to in Place.all {
     for kind in kinds {
       for is_personal in [false, true] {
+        if is_personal and not can_ann_travel { continue }
         sequel = @followed_by(Trip { ..kind, is_personal, to }) else continue
-        sequel.check_every_sequel(kinds, more - 1)
+        sequel.check_every_sequel(kinds, more - 1, can_ann_travel)
       }
     }
   }
@@ -143,6 +154,18 @@ test "the same holds of every story of up to four moves and stays that were firs
 
 test "the same holds of every story of up to four moves that may share a day" {
   Story {}.check_every_sequel([Trip {}, Trip { wait: 0 }], 4)
+}
+
+test "wherever Ann moves from a hotel, her letters reach her whatever the household does next" {
+  past = story_of(List.filled_by(each(0..=3), _ => Trip {
+    is_personal: each(false, true),
+    to: each(Place.all),
+  }))
+
+  today = past.today + 1
+  form = move("H", hotel, each(Place.all).name, today, just_ann)
+  story = Story { trips: past.trips + [form], forms: past.forms + [form], today }
+  story.check_every_sequel([Trip {}], 2, can_ann_travel: false)
 }
 
 test "the household fetches Ann, and takes her where it once lived without her" {

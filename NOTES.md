@@ -32,7 +32,8 @@
   of it. A move back home never ends one, and nor, for one member, does a journey that they missed.
 - A move back home ends the older orders out of that home. A stay at an old home suspends them.
 - A return counts even if the orders don't join up, provided that it's later than the whole chain
-  that led away. Such a return doesn't cut short a stay.
+  that led away. A member's own return needn't be later than the household's onward journeys. Such a
+  return doesn't cut short a stay.
 - What a household does while a member lives apart doesn't divert or end that member's own chain.
 - A member lives apart until the household sets out from where their own orders have left them. That's
   never an address that was corrected, or one that they left again on the day that they got there.

@@ -29,9 +29,9 @@ pub fn apply_homecomings(in_force: [Order]) -> Standing {
   // count as the member's return to it.
   trail = own_addresses(in_force)
   var standing = without_detours(in_force, trail), ended = List<Ended>()
-  arrivals = standing
-    .filter(order => not is_made_apart(in_force, order) or not trail.has(order.form.to))
-    .sorted_by(order => order.form.start)
+  arrivals = in_order_of_trial(
+    standing.filter(order => not is_made_apart(in_force, order) or not trail.has(order.form.to))
+  )
 
   for same_day in arrivals.chunks_by(order => order.form.start) {
     invariant is_fair_selection(in_force, standing) and keeps_replacements(in_force, standing)
@@ -58,6 +58,15 @@ pub fn apply_homecomings(in_force: [Order]) -> Standing {
   }
 
   Standing { orders: standing, ended }
+}
+
+// The household's later moves can hide a member's return behind a loop, so the member's arrivals
+// are tried again once the household's loops are resolved.
+fn in_order_of_trial(arrivals: [Order]) -> List<Order> {
+  claim every order in result { arrivals.has(order) }
+
+  by_date = arrivals.sorted_by(order => order.form.start)
+  by_date + by_date.filter(order => order.is_personal())
 }
 
 // No order is made up, and none is left out without a reason, or if that might hide a dispute.
@@ -223,7 +232,11 @@ fn is_round_trip(hops: [Order], arrival: Order) -> Bool {
 
 // The resident moved away and is now back, though the orders don't join up, as when they return
 // from a stay that's over. A stay away from home has a last day of its own, and runs until then.
+// Where the household goes after a member's own return is no part of that member's trip.
 fn is_outdated_trip(hops: [Order], arrival: Order) -> Bool {
   departure = hops.first() else return false
-  departure.form.term is :move and hops.all(hop => hop.form.start < arrival.form.start)
+  day = arrival.form.start
+  departure.form.term is :move
+    and departure.form.start < day
+    and hops.all(hop => hop.form.start < day or (arrival.is_personal() and not hop.is_personal()))
 }

@@ -89,13 +89,21 @@ fn Story.is_tangled(self, on: Int) -> Bool {
   starts.size >= 6 and starts.any(start => starts.count(other => other == start) >= 3)
 }
 
+// A move from the hotel can too, if Ann had traveled alone before. No order shows where she left
+// the household, so her old orders and its new ones can close a loop.
+fn Story.has_broken_trail(self) -> Bool {
+  at = @trips.find_where(trip => trip.from == hotel) else return false
+  @trips.size >= 5 and at + 1 < @trips.size and @trips[..at].any(trip => trip.subject == just_ann)
+}
+
 fn Story.check_letters(self, on: Int) {
   known = entered(@forms)
   for resident in [ann, ben] {
     now = @whereabouts(resident, on)
     for address in now.route {
       answer = destination(known, address, resident, on)
-      if answer == "loop" and resident == ann and @is_tangled(on) { continue }
+      may_loop = resident == ann and (@is_tangled(on) or @has_broken_trail())
+      if answer == "loop" and may_loop { continue }
       expect answer == now.place
     }
   }

@@ -257,6 +257,16 @@ test "nor does it keep her apart, if it starts on the day that she comes home" {
   expect destination(known, each("A", "K")) == "B"
 }
 
+test "nor does it strand her letters at the old home, if she once moved out and came back" {
+  known = entered([
+    move("1", "A", "K", 1, just_ann),
+    move("2", "K", "A", 2, just_ann),
+    move("3", "Dorm", "Box", 3, just_ann),
+    move("4", "A", "B", 4),
+  ])
+  expect destination(known, each("A", "K")) == "B"
+}
+
 test "Ann can join the household and leave it again on one day" {
   known = entered([
     move("1", "A", "K", 1, just_ann),

@@ -164,12 +164,18 @@ test "the same holds of every story of up to four moves that may share a day" {
   Story {}.check_every_sequel([Trip {}, Trip { wait: 0 }], 4)
 }
 
-test "wherever Ann moves from a hotel, her letters reach her whatever the household does next" {
-  past = story_of(List.filled_by(each(0..=3), _ => Trip {
-    is_personal: each(false, true),
-    to: each(Place.all),
-  }))
+fn each_story(moves: Size) -> Story {
+  story_of(List.filled_by(moves, _ => Trip { is_personal: each(false, true), to: each(Place.all) }))
+}
 
+test "forwarding between two other addresses, from any day, changes none of those answers" {
+  var story = each_story(4)
+  story.forms.push(move("X", "dorm", "box", each(0..=story.today), each(just_ann, riveras)))
+  story.check_letters(story.today)
+}
+
+test "wherever Ann moves from a hotel, her letters reach her whatever the household does next" {
+  past = each_story(each(0..=3))
   today = past.today + 1
   form = move("H", hotel, each(Place.all).name, today, just_ann)
   story = Story { trips: past.trips + [form], forms: past.forms + [form], today }

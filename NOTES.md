@@ -35,6 +35,8 @@
   that led away. A member's own return needn't be later than the household's onward journeys. Such a
   return doesn't cut short a stay.
 - What a household does while a member lives apart doesn't divert or end that member's own chain.
+- Orders that no series of others links to a letter's address, such as from a dorm to a box, have no
+  effect on that letter.
 - A member lives apart until the household sets out from where their own orders have left them. That's
   never an address that was corrected, or one that they left again on the day that they got there.
 - A member who turns off on a day when the household makes several journeys misses the rest of them.

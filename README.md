@@ -47,9 +47,9 @@ The exit code is 0 even if letters are held, 1 if `settle` gives up, and 2 for a
 ## How it works
 Each station keeps a journal that only grows (src/journal.stet). In each round, it tells a random peer
 what it has, and is sent the rest (station, network). To sort a letter (sorting), it takes the
-resident's orders in force, sets aside those that a move back home has ended (homecomings,
-households), and follows the others from address to address (directions, routes). NOTES.md has the
-rules in detail.
+resident's orders in force that are linked to its address (links), sets aside those that a move back
+home has ended (homecomings, households), and follows the others from address to address (directions,
+routes). NOTES.md has the rules in detail.
 
 ## What's proved
 These are about the route that a station works out from its own journal (src/sorting.stet).

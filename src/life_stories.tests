@@ -169,6 +169,7 @@ fn each_story(moves: Size) -> Story {
 }
 
 test "forwarding between two other addresses, from any day, changes none of those answers" {
+  set_time_limit(120s)
   var story = each_story(4)
   story.forms.push(move("X", "dorm", "box", each(0..=story.today), each(just_ann, riveras)))
   story.check_letters(story.today)

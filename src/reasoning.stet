@@ -4,7 +4,7 @@ import ./homecomings { Standing, apply_homecomings }
 import ./journal { Journal }
 import ./orders { Form, Order }
 import ./routes { Route }
-import ./sorting { Letter }
+import ./sorting { Letter, orders_bearing_on }
 
 pub fn verdict(route: Route) -> Text {
   match route.outcome {
@@ -21,7 +21,7 @@ pub fn verdict(route: Route) -> Text {
 // Lists each address on the route, with what became of every known order out of it.
 pub fn reasons(journal: Journal, letter: Letter, route: Route) -> List<Text> {
   known = journal.orders_for(letter.resident).sorted_by(order => order.form.start)
-  standing = apply_homecomings(journal.orders_in_force(letter.resident, letter.date))
+  standing = apply_homecomings(orders_bearing_on(journal, letter))
   var addresses = Set.of([letter.address])
   for hop in route.hops { addresses.add(hop.form.to) }
 

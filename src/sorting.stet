@@ -3,19 +3,32 @@ import time { Date }
 import ./directions { conflict_remains, has_conflict, has_household_conflict, outranks }
 import ./homecomings { apply_homecomings, is_real_loop, may_be_set_aside }
 import ./journal { Journal, same_orders_in_force }
+import ./links { conflict_is_linked, has_departures, linked_orders }
 import ./loops { leaves, loop_has_no_exit, loop_remains }
 import ./orders { Order, Resident }
 import ./routes { Route, end_of, follow, is_chain }
 
 pub data Letter { resident: Resident, address: Text, date: Date }
 
+pub fn orders_bearing_on(journal: Journal, letter: Letter) -> List<Order> {
+  linked_orders(journal.orders_in_force(letter.resident, letter.date), letter.address)
+}
+
 pub fn route_letter(journal: Journal, letter: Letter) -> Route {
   claim terminates
-  claim is_chain(letter.address, result.hops)
   claim every hop in result.hops { journal.applies(hop, letter.resident, letter.date) }
 
+  // So each of route_among's claims holds of the letter.
+  claim result == route_among(orders_bearing_on(journal, letter), letter.address)
+
+  route_among(orders_bearing_on(journal, letter), letter.address)
+}
+
+fn route_among(live: [Order], first_address: Str) -> Route {
+  claim is_chain(first_address, result.hops)
+  claim every hop in result.hops { live.has(hop) }
+
   // The letter isn't forwarded from, or delivered to, an address whose orders are in dispute.
-  spec live = journal.orders_in_force(letter.resident, letter.date)
   claim every hop in result.hops { not has_conflict(live, hop.form.from) }
   claim if result.outcome is :deliver(end) { not has_conflict(live, end) }
 
@@ -34,7 +47,7 @@ pub fn route_letter(journal: Journal, letter: Letter) -> Route {
 
   // It isn't delivered to an address that the resident has left for good.
   claim if result.outcome is :deliver(end) {
-    end == end_of(letter.address, result.hops)
+    end == end_of(first_address, result.hops)
       and ((any order in live {
         order.form.from == end and order.form.to == end and comes_first(live, order)
       }) or every order in live { order.form.from != end or may_be_set_aside(live, order) })
@@ -43,28 +56,26 @@ pub fn route_letter(journal: Journal, letter: Letter) -> Route {
   // It's held only if it has come full circle, or if orders in force lead different ways from
   // there.
   claim if result.outcome is :hold_looping(end) {
-    end == end_of(letter.address, result.hops) and leaves(result.hops, end)
+    end == end_of(first_address, result.hops) and leaves(result.hops, end)
   }
 
   claim if result.outcome is :hold_disputed(end, rivals) {
-    end == end_of(letter.address, result.hops)
+    end == end_of(first_address, result.hops)
       and (every rival in rivals { live.has(rival) and rival.form.from == end })
       and any a in rivals {
         any b in rivals { a.form.to != b.form.to }
       }
   }
 
-  in_force = journal.orders_in_force(letter.resident, letter.date)
-  standing = apply_homecomings(in_force).orders
+  standing = apply_homecomings(live).orders
   prove every address: Text {
-    (has_conflict(standing, address) or not has_conflict(in_force, address))
-      and (has_household_conflict(standing, address)
-        or not has_household_conflict(in_force, address))
+    (has_conflict(standing, address) or not has_conflict(live, address))
+      and (has_household_conflict(standing, address) or not has_household_conflict(live, address))
   } by {
-    conflict_remains(in_force, standing, address)
+    conflict_remains(live, standing, address)
   }
 
-  follow(standing, letter.address)
+  follow(standing, first_address)
 }
 
 // Whatever would override this order, or win by its date, has a reason to be set aside.
@@ -79,9 +90,25 @@ spec fn comes_first(live: [Order], order: Order) -> Bool {
   }
 }
 
+// At each address that a letter reaches, the claims above take in every order in force, and so
+// every dispute.
+pub proof fn nothing_on_route_is_overlooked(journal: Journal, letter: Letter, address: Text) {
+  spec in_force = journal.orders_in_force(letter.resident, letter.date)
+  spec live = orders_bearing_on(journal, letter)
+  spec route = route_letter(journal, letter)
+
+  require address == letter.address or any hop in route.hops { hop.form.to == address }
+
+  claim has_departures(live, in_force, address)
+  claim if has_conflict(in_force, address) { has_conflict(live, address) }
+  claim if has_household_conflict(in_force, address) { has_household_conflict(live, address) }
+
+  conflict_is_linked(live, in_force, address)
+}
+
 // A letter that's addressed to a real loop, or is forwarded to one, is always held.
 pub proof fn real_loop_holds_letter(journal: Journal, letter: Letter, ring: List<Order>) {
-  spec live = journal.orders_in_force(letter.resident, letter.date)
+  spec live = orders_bearing_on(journal, letter)
   spec route = route_letter(journal, letter)
 
   require is_real_loop(live, ring)

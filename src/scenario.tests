@@ -37,6 +37,14 @@ test "each kind of line is read, with the first spelling of each word" {
   }
 }
 
+test "an address is the same whatever kind of space it's typed with" {
+  space = each("\u{a0}", "\u{2009}", "\u{202f}", "\u{3000}", " \u{a0}")
+  steps = parse(
+    cast + "sort Ann at '1 Elm St' on 2027-01-05\nsort Ann at '1{space}Elm St' on 2027-01-05"
+  ).steps
+  expect steps[1] == steps[0]
+}
+
 fn problem(lines: Str) -> Text {
   _ = parse(cast + lines) catch e { return "{e.line_number}: {e.message}" }
   "accepted"

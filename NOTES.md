@@ -47,4 +47,5 @@
 - A station answers from the entries that it has, and delivers a letter as addressed if none applies.
 - A station that's down refuses forms and cancellations, and the scenario goes on without them.
 - Every station knows who is in which household, and that doesn't change. Names are unique.
-- Names, form numbers and addresses are the same if they differ only in case or spacing.
+- Names, form numbers and addresses are the same if they differ only in case, or in the kind or number
+  of spaces around their words.

@@ -35,7 +35,7 @@ pub fn parse(text: Str) -> Scenario {
 }
 
 // Names, form numbers and addresses are the same if they differ only in case or spacing.
-fn key_of(word: Str) -> Text { unicode.name_key(word).words().list().join(" ") }
+fn key_of(word: Str) -> Text { unicode.words(unicode.name_key(word)).join(" ") }
 
 // Gives each word the spelling that it first had, so that the rules can compare words exactly.
 type Spellings { first: Map<Text, Text> = Map() }

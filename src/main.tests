@@ -59,6 +59,19 @@ test "each station answers from what it has, and one that's down refuses its wor
   })
 }
 
+test "a station that's named late knows nothing of what was exchanged before" with scenarios {
+  input = one_move + """
+    settle
+    stations west
+    at west move F2 for Ann from A to C on 2027-01-01
+    settle
+    sort Ann at A on 2027-01-01
+    """
+  with_tool(() => {
+    expect run_command("", input: input).stdout.contains("north, south, east, west: HOLD")
+  })
+}
+
 test "a seed repeats a run exactly" with scenarios {
   with_tool(() => {
     first = run_command("holidays.txt --seed 7")

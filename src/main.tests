@@ -72,6 +72,24 @@ test "a station that's named late knows nothing of what was exchanged before" wi
   })
 }
 
+test "no later line changes what a scenario has already printed" with scenarios {
+  later = each(
+    "stations west",
+    "household Quist Eve",
+    "at north move F10 for Ann from '1 ELM ST' to B on 2027-01-01",
+    "at south cancel F1",
+    "offline north",
+    "crash south",
+    "run 3",
+    "settle",
+    "sort Ann at '1 ELM ST' on 2027-12-20",
+  )
+  with_tool(() => {
+    (printed, _) = run_command("holidays.txt").stdout.cut_text("Network:")
+    expect run_command("", input: holidays + later).stdout.starts_with(printed)
+  })
+}
+
 test "a seed repeats a run exactly" with scenarios {
   with_tool(() => {
     first = run_command("holidays.txt --seed 7")

@@ -31,7 +31,7 @@ or an apostrophe, write dates as 2027-12-24, and begin a comment with `#`.
 
 | Command | What it does |
 |-|-|
-| `stations NAME...` | Names the stations. |
+| `stations NAME...` | Opens stations, which start with no entries. |
 | `household NAME RESIDENT...` | Names a household and its members. |
 | `at STATION move NUMBER for WHO from ADDRESS to ADDRESS on DATE` | Enters a permanent move. WHO is a resident or a household, and NUMBER is the form's, such as F1. |
 | `at STATION stay NUMBER for WHO from ADDRESS to ADDRESS on DATE through DATE` | Enters a temporary stay, which includes both days. |

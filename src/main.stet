@@ -37,7 +37,7 @@ fn main() -> u8 {
     return report_error(2, "line {e.line_number}: {e.message}")
   }
 
-  var stations = Network(script.station_names.size, options.faults(), options.seed)
+  var stations = Network(options.faults(), options.seed)
   playback.play(script, edit stations, options.max_rounds) catch e {
     return report_error(
       1,

@@ -41,10 +41,12 @@ pub type Network {
   rng: Rng,
 }
 
-pub fn Network.new(station_count: Size, faults: Faults, seed: Int) -> Network {
-  nodes = List.filled_by(station_count, id => Node { station: Station(id) })
-  Network { nodes, faults, rng: random.new(seed) }
+pub fn Network.new(faults: Faults, seed: Int) -> Network {
+  Network { nodes: [], faults, rng: random.new(seed) }
 }
+
+// It starts with an empty journal, and has the next id.
+pub fn Network.add_station(edit self) { @nodes.push(Node { station: Station(@nodes.size) }) }
 
 // Returns false if a form or a cancellation is refused, because the station is down.
 pub fn Network.act(edit self, id: StationId, action: Action) -> Bool {

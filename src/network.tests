@@ -25,6 +25,12 @@ fn Request.form(self, number: Str) -> Form {
   stay(number, @from.name, @to.name, @start, @start + nights, subject)
 }
 
+fn network_of(station_count: Size, faults: Faults, seed: Int) -> Network {
+  var network = Network(faults, seed)
+  for _ in 0..station_count { network.add_station() }
+  network
+}
+
 fn contents(node: Node) -> List<Text> {
   described = node.station.journal.entries.map((_, entry) => match entry {
     :order(order) => "{Action.order(order.form)}"
@@ -62,7 +68,7 @@ fn Run.act(edit self, id: Counter, action: Action) {
 }
 
 fn play(events: [Event], faults: Faults, seed: Int) -> Run {
-  var run = Run { network: Network(3, faults, seed) }
+  var run = Run { network: network_of(3, faults, seed) }
   for index, event in events {
     match event {
       :order(id, request) => run.act(id, :order(request.form("F{index}")))
@@ -188,7 +194,7 @@ test "whatever fails, each station knows which orders are concurrent, and gives 
 }
 
 test "a station that's offline or down neither sends nor receives" {
-  var network = Network(3, stormy, 1)
+  var network = network_of(3, stormy, 1)
   expect network.act(0, :cancel("F1")) and network.act(1, :cancel("F2"))
   expect network.act(0, each(Action.offline, Action.crash))
   for _ in 0..200 { network.run_round() }
@@ -197,14 +203,14 @@ test "a station that's offline or down neither sends nor receives" {
 }
 
 test "a counter works offline, but not while it's down" {
-  var network = Network(1, stormy, 1)
+  var network = network_of(1, stormy, 1)
   expect network.act(0, :offline) and network.act(0, :cancel("F1"))
   expect network.act(0, :crash) and not network.act(0, :cancel("F2"))
   expect network.nodes[0].station.journal.entries.size == 1
 }
 
 test "an entry is passed on after the station that accepted it has gone down" {
-  var network = Network(3, stormy, 1)
+  var network = network_of(3, stormy, 1)
   expect network.act(2, :offline) and network.act(0, :cancel("F1")) and network.settle(10_000)
   expect network.act(0, :crash) and network.act(2, :online) and network.settle(10_000)
   expect network.nodes[2].station.journal.cancelled.has("F1")
@@ -212,7 +218,7 @@ test "an entry is passed on after the station that accepted it has gone down" {
 
 test "settling gives up if nothing gets through" {
   var network =
-    Network(2, each(Faults { ..stormy, loss: 100 }, Faults { ..stormy, crashes: 100 }), 1)
+    network_of(2, each(Faults { ..stormy, loss: 100 }, Faults { ..stormy, crashes: 100 }), 1)
   expect network.act(0, :cancel("F1"))
   expect not network.settle(50)
   expect network.tally.rounds == 50

@@ -11,6 +11,7 @@ pub fn play(scenario: Scenario, edit network: Network, max_rounds: Size) {
   names = scenario.station_names
   for step in scenario.steps {
     match step {
+      :add_station => network.add_station()
       :act(id, action) => if not network.act(id, action) {
         if action is :order(form) { print_refusal(names[id], "order {form.number}") }
         if action is :cancel(number) { print_refusal(names[id], "the cancellation of {number}") }

@@ -8,6 +8,7 @@ import ./orders { Form, Resident, StationId, Subject, Term }
 import ./sorting { Letter }
 
 pub type Step =
+  | add_station
   | act(StationId, Action)
   | run(rounds: Size)
   | settle
@@ -111,6 +112,7 @@ fn Reader.add_station(edit self, name: Str) {
   if @stations.has(key_of(name)) { fail @invalid("there's already a station {name}") }
   @stations[key_of(name)] = @station_names.size
   @station_names.push(name)
+  @steps.push(:add_station)
 }
 
 fn Reader.add_household(edit self, household: Str, members: [Text]) {

@@ -21,6 +21,8 @@ test "each kind of line is read, with the first spelling of each word" {
   expect parse(each("", "\u{feff}") + cast + every_line) == Scenario {
     station_names: ["north", "south"],
     steps: [
+      :add_station,
+      :add_station,
       :act(1, :cancel("F1")),
       :act(0, :order(move("F1", "1 Elm St", "B", 1))),
       :act(1, :order(stay("F2", "B", "Flat #2", 2, 2, just_ann))),
@@ -42,7 +44,7 @@ test "an address is the same whatever kind of space it's typed with" {
   steps = parse(
     cast + "sort Ann at '1 Elm St' on 2027-01-05\nsort Ann at '1{space}Elm St' on 2027-01-05"
   ).steps
-  expect steps[1] == steps[0]
+  expect steps[3] == steps[2]
 }
 
 fn problem(lines: Str) -> Text {

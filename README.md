@@ -107,4 +107,5 @@ These are about one station (src/station.stet).
 
 No rule is left to a check at run time, apart from the refusal of a bad scenario or option.
 
-test/run.sh sorts 2,000 households' letters at 8 stations, in about 2 seconds.
+test/run.sh sorts 20,000 households' letters at 8 stations, and test/busy.sh settles them after each of
+10,000 orders. Each takes a few seconds.

@@ -1,7 +1,7 @@
 // All the entries that one station has. A journal only grows, so two are merged by their union.
 import time { Date }
 import ./directions { replaces, supersedes }
-import ./orders { Order, Resident, Stamp, StationId, Subject }
+import ./orders { Order, Resident, Serial, Stamp, StationId, Subject }
 
 // A cancellation is an entry of its own, and never removes its order. That's why it doesn't matter
 // which of the two arrives first.
@@ -17,6 +17,11 @@ pub fn Entry.stamp(self) -> Stamp {
 pub type Journal {
   pub readonly entries: Map<Stamp, Entry>,
   pub readonly cancelled: Set<Text>,  // The numbers of the cancelled forms.
+
+  // These are kept so that nothing has to search all the entries.
+  by_subject: Map<Subject, Set<Stamp>> = Map(),
+  pub readonly unbroken_counts: Map<StationId, Size> = Map(),
+  pub readonly last_serials: Map<StationId, Serial> = Map(),
 }
   claim every _, entry in @entries {
     if entry is :cancellation(_, number) { @cancelled.has(number) }
@@ -25,6 +30,16 @@ pub type Journal {
     any _, entry in @entries { entry is :cancellation(_, named) and named == number }
   }
   claim every stamp, entry in @entries { entry.stamp() == stamp }
+  claim every stamp, entry in @entries {
+    if entry is :order(order) {
+      @by_subject.get(order.form.subject) is some(stamps) and stamps.has(stamp)
+    }
+  }
+  claim every stamp: Stamp {
+    spec count = @unbroken_counts.get(stamp.station) else 0
+    if stamp.serial <= count + 1 { @entries.has(stamp) == (stamp.serial <= count) }
+  }
+  claim every stamp, _ in @entries { stamp.serial <= (@last_serials.get(stamp.station) else 0) }
 
 pub fn Journal.new() -> Journal { Journal { entries: Map(), cancelled: Set() } }
 
@@ -72,8 +87,18 @@ pub fn Journal.add(edit self, take entry: Entry) {
 
   stamp = entry.stamp()
   if @entries.has(stamp) { return }
-  if entry is :cancellation(_, number) { @cancelled.add(number) }
+
+  station = stamp.station
+  var count = @unbroken_count(station)
+  match entry {
+    :order(order) => @by_subject.get_or_insert(order.form.subject, Set()).add(stamp)
+    :cancellation(_, number) => @cancelled.add(number)
+  }
+
   @entries[stamp] = entry
+  while @entries.has(Stamp { station, serial: count + 1 }) { count += 1 }
+  @unbroken_counts[station] = count
+  @last_serials[station] = max(stamp.serial, @last_serials.get(station) else 1)
 }
 
 // How many of a station's entries are here before the first one that's missing.
@@ -84,9 +109,49 @@ pub fn Journal.unbroken_count(self, station: StationId) -> Size {
     }
   }
 
-  var count: Size = 0
-  while @entries.has(Stamp { station, serial: count + 1 }) { count += 1 }
-  count
+  @unbroken_counts.get(station) else 0
+}
+
+// Only one entry is ever made with each stamp, so it's enough to compare those.
+pub fn Journal.has_same_stamps(self, other: Journal) -> Bool {
+  claim result == every stamp: Stamp { @entries.has(stamp) == other.entries.has(stamp) }
+
+  @is_within(other) and other.is_within(self)
+}
+
+fn Journal.is_within(self, other: Journal) -> Bool {
+  @entries_beyond(other.unbroken_counts).all(entry => other.entries.has(entry.stamp()))
+}
+
+// The entries that come after each station's count.
+pub fn Journal.entries_beyond(self, counts: Map<StationId, Size>) -> List<Entry> {
+  claim every stamp, entry in @entries {
+    result.has(entry) or stamp.serial <= (counts.get(stamp.station) else 0)
+  }
+
+  claim every entry in result { @entries.has(entry.stamp()) }
+
+  var beyond = List<Entry>()
+  for station, last in @last_serials {
+    invariant every stamp, entry in @entries {
+      beyond.has(entry)
+        or _rest.has(stamp.station)
+        or stamp.serial <= (counts.get(stamp.station) else 0)
+    }
+
+    count = counts.get(station) else 0
+    spec before = beyond
+    for skipped in count..last {
+      invariant every entry in before { beyond.has(entry) }
+      invariant every stamp, entry in @entries {
+        if stamp.station == station and count < stamp.serial <= skipped { beyond.has(entry) }
+      }
+
+      if @entries.get(Stamp { station, serial: skipped + 1 }) is some(entry) { beyond.push(entry) }
+    }
+  }
+
+  beyond
 }
 
 // These are sorted by stamp, so that nothing can depend on the order in which they arrived.
@@ -98,7 +163,8 @@ pub fn Journal.orders_of(self, subject: Subject) -> List<Order> {
   claim result.strictly_sorted(is_stamped_before)
 
   var found = List<Order>()
-  for _, entry in @entries {
+  stamps = @by_subject.get(subject) else return found
+  for stamp in stamps {
     invariant every order: Order {
       found.has(order)
         == (@has_order(order) and order.form.subject == subject and not _rest.has(order.stamp))
@@ -106,7 +172,9 @@ pub fn Journal.orders_of(self, subject: Subject) -> List<Order> {
 
     invariant found.all_distinct(order => order.stamp)
 
-    if entry is :order(order) and order.form.subject == subject { found.push(order) }
+    if @entries.get(stamp) is some(:order(order)) and order.form.subject == subject {
+      found.push(order)
+    }
   }
 
   found.sort_with(is_stamped_before)

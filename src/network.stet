@@ -94,7 +94,7 @@ pub fn Network.settle(edit self, max_rounds: Size) -> Bool {
 fn Network.is_settled(self) -> Bool {
   first = @nodes.first_where(node => node.is_reachable()) else return true
   @nodes.all(
-    node => not node.is_reachable() or node.station.journal.entries == first.station.journal.entries
+    node => not node.is_reachable() or node.station.journal.has_same_stamps(first.station.journal)
   )
 }
 

@@ -61,31 +61,11 @@ pub fn Station.digest(self) -> Digest {
     @journal.entries.has(stamp) or stamp.serial > (result.get(stamp.station) else 0)
   }
 
-  var digest = Map<StationId, Size>()
-  for stamp, _ in @journal.entries {
-    if stamp.serial == 1 {
-      digest[stamp.station] = @journal.unbroken_count(stamp.station)
-    }
-  }
-
-  digest
-}
-
-fn Station.entries_beyond(self, digest: Digest) -> List<Entry> {
-  claim every stamp, entry in @journal.entries {
-    result.has(entry) or stamp.serial <= (digest.get(stamp.station) else 0)
-  }
-
-  var beyond = List<Entry>()
-  for stamp, entry in @journal.entries {
-    if stamp.serial > (digest.get(stamp.station) else 0) { beyond.push(entry) }
-  }
-
-  beyond
+  @journal.unbroken_counts
 }
 
 pub proof fn replies_fill_every_gap(asker: Station, peer: Station) {
-  claim if peer.entries_beyond(asker.digest()) returns replies {
+  claim if peer.journal.entries_beyond(asker.digest()) returns replies {
     every stamp, entry in peer.journal.entries {
       asker.journal.entries.has(stamp) or replies.has(entry)
     }
@@ -95,7 +75,7 @@ pub proof fn replies_fill_every_gap(asker: Station, peer: Station) {
 // Returns the replies. Each entry travels by itself, so they may arrive in any order.
 pub fn Station.receive(edit self, take message: Message) -> List<Message> {
   match take message {
-    :digest(digest) => @entries_beyond(digest).map(entry => Message.entry(entry))
+    :digest(digest) => @journal.entries_beyond(digest).map(entry => Message.entry(entry))
     :entry(entry) => {
       @inbox.push(entry)
       []

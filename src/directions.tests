@@ -47,6 +47,13 @@ test "a new order settles a dispute only if its counter knew of the other side" 
   expect at_a(both + [Order(form, stamp, north)]) == "disputed S new"
 }
 
+test "an order that both counters already knew of doesn't settle their dispute" {
+  planned = entered([move("plan", "A", "B", 10)])
+  north = Order(move("N", "A", "C", 5), Stamp { station: 0, serial: 2 }, planned)
+  south = Order(move("S", "A", "D", each(5, 7, 10, 12)), Stamp { station: 1, serial: 1 }, planned)
+  expect at_a(planned + [north, south]) == "disputed N S"
+}
+
 test "a person's order overrides the household's, even a later or disputed one" {
   north = entered([move("own", "A", "K", 1, just_ann), move("N", "A", "B", 2)])
   expect at_a(north) == "forward own"

@@ -140,6 +140,19 @@ pub fn is_disputed(in_force: [Order], address: Str) -> Bool {
   direction_at(in_force, address) is :disputed(_)
 }
 
+// Whatever else is on file, two concurrent orders are in dispute until a clerk who knew of one of
+// them enters an order that outranks it.
+pub proof fn unanswered_orders_conflict(in_force: [Order], address: Str, a: Order, b: Order) {
+  spec leaving = contenders(in_force, address)
+
+  require leaving.has(a), leaving.has(b), are_concurrent(a, b), a.form.to != b.form.to
+  require every other in leaving {
+    not (other.knew_of(a) and outranks(other, a)) and not (other.knew_of(b) and outranks(other, b))
+  }
+
+  claim has_conflict(in_force, address)
+}
+
 // If two sides knew nothing of each other and name no destination in common, then no choice of
 // dates or corrections lets either of them win.
 pub proof fn separate_sides_conflict(in_force: [Order], address: Str, side: fn(Order) -> Bool) {

@@ -133,11 +133,24 @@ fn right_answer(in_force: [Filed], address: Str) -> Text {
     leaving.retain(filed => filed.form.subject == just_ann)
   }
 
+  unanswered = leaving.filter(
+    filed => not leaving.any(other => other.knew.has(filed.form.number) and other.replaces(filed))
+  )
+  if unanswered.any(
+    a => unanswered.any(
+      b => a.form.to != b.form.to
+        and not a.knew.has(b.form.number)
+        and not b.knew.has(a.form.number)
+    )
+  ) {
+    return "disputed"
+  }
+
   current = leaving.filter(filed => not leaving.any(other => other.replaces(filed)))
   match Set.of(current.map(filed => filed.form.to)).keys() {
     [] => address
     [next] => right_answer(in_force, next)
-    else => "disputed"
+    else => panic("orders that nothing replaces are concurrent")
   }
 }
 

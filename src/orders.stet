@@ -105,7 +105,9 @@ pub fn Order.timing(self, date: Date) -> Timing {
   if @form.term is :stay(last_day) and last_day < date { :over } else { :in_force }
 }
 
-fn Order.knew_of(self, other: Order) -> Bool {
+pub fn Order.knew_of(self, other: Order) -> Bool {
+  claim result == reaches(@seen, other.stamp)
+
   @seen.any(mark => mark.station == other.stamp.station and mark.serial >= other.stamp.serial)
 }
 

@@ -68,10 +68,10 @@ These are about the route that a station works out from its own journal (src/sor
     trips led.
   - It's a household's journey that the member *may have missed*: they had left one of its addresses,
     and it hadn't fetched them from one of their latest trips, or both left one address that day.
-- An address is in dispute exactly when two of its orders lead different ways, and neither is
-  overridden or replaced. Only an order that outranks another and isn't concurrent with it replaces it.
-  So if those that aren't overridden form two concurrent sides with no destination in common, neither
-  side wins, whatever their dates and corrections.
+- Two concurrent orders that lead different ways put their address in dispute, whatever their dates,
+  unless they're overridden or one is outranked by an order whose counter knew of it. Two sides with no
+  destination in common stay in dispute however each corrects its own orders. There's no dispute without
+  two orders that lead different ways, of which neither replaces the other.
 - A letter is never forwarded from, or delivered to, an address that's in dispute, even after a move
   back home. Only their own order there gets a member's letter past a dispute of the household's.
 - A letter that reaches a loop is held, unless the dates leave the resident at exactly one of its

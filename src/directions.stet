@@ -59,9 +59,9 @@ pub fn contenders(in_force: [Order], address: Str) -> List<Order> {
   leaving.filter(order => order.is_personal() == has_own)
 }
 
-// The order is neither overridden nor replaced.
+// The order is neither overridden nor withdrawn.
 pub spec fn is_current(in_force: [Order], order: Order) -> Bool {
-  in_force.has(order) and not is_overridden(in_force, order) and not is_replaced(in_force, order)
+  in_force.has(order) and not is_overridden(in_force, order) and not is_withdrawn(in_force, order)
 }
 
 spec fn is_overridden(in_force: [Order], order: Order) -> Bool {
@@ -69,8 +69,20 @@ spec fn is_overridden(in_force: [Order], order: Order) -> Bool {
     and any own in in_force { own.is_personal() and own.form.from == order.form.from }
 }
 
-spec fn is_replaced(in_force: [Order], order: Order) -> Bool {
-  any newer in in_force { supersedes(newer, order) }
+// An order that wins by date but was entered first says nothing about a dispute that arose later.
+spec fn is_withdrawn(in_force: [Order], order: Order) -> Bool {
+  any newer in in_force { supersedes(newer, order) and newer.knew_of(order) }
+}
+
+// They lead different ways, and neither replaces the other.
+spec fn are_opposed(a: Order, b: Order) -> Bool {
+  a.form.to != b.form.to and not supersedes(a, b) and not supersedes(b, a)
+}
+
+pub fn clash(a: Order, b: Order) -> Bool {
+  claim if are_rivals(a, b) { result == are_opposed(a, b) }
+
+  a.form.to != b.form.to and not replaces(a, b) and not replaces(b, a)
 }
 
 pub spec fn supersedes(newer: Order, older: Order) -> Bool {
@@ -97,11 +109,11 @@ pub spec fn is_leading(in_force: [Order], order: Order) -> Bool {
     and every other in in_force { not outranks(other, order) }
 }
 
-// Two current orders lead different ways from the address.
+// Two current orders out of the address are opposed.
 pub spec fn has_conflict(in_force: [Order], address: Str) -> Bool {
   any a in in_force {
     a.form.from == address and is_current(in_force, a) and any b in in_force {
-      b.form.from == address and is_current(in_force, b) and a.form.to != b.form.to
+      b.form.from == address and is_current(in_force, b) and are_opposed(a, b)
     }
   }
 }
@@ -117,21 +129,46 @@ pub fn direction_at(in_force: [Order], address: Str) -> Direction {
 
   claim if result is :disputed(rivals) {
     every order: Order {
-      rivals.has(order) == (order.form.from == address and is_current(in_force, order))
+      rivals.has(order)
+        == (order.form.from == address and is_current(in_force, order) and any other in in_force {
+          other.form.from == address and is_current(in_force, other) and are_opposed(order, other)
+        })
     }
   }
 
   leaving = contenders(in_force, address)
   leader = leaving.max_by(rank) else return :no_order
-  unreplaced = leaving.filter(order => not leaving.any(other => replaces(other, order)))
-  prove every order in leaving { unreplaced.has(order) == not is_replaced(in_force, order) }
+  current = leaving.filter(
+    order => not leaving.any(other => replaces(other, order) and other.knew_of(order))
+  )
+  prove every order in leaving { current.has(order) == not is_withdrawn(in_force, order) }
   prove every order: Order {
-    unreplaced.has(order) == (order.form.from == address and is_current(in_force, order))
+    current.has(order) == (order.form.from == address and is_current(in_force, order))
   }
 
   prove is_leading(in_force, leader)
-  if unreplaced.any(order => order.form.to != leader.form.to) { return :disputed(unreplaced) }
+  opposed = in_opposition(current)
+  prove every order: Order {
+    opposed.has(order)
+      == (current.has(order) and any other in current { are_opposed(order, other) })
+  }
+
+  prove if has_conflict(in_force, address) { not opposed.is_empty() }
+  prove if not opposed.is_empty() { opposed.has(opposed[0]) and has_conflict(in_force, address) }
+  if not opposed.is_empty() { return :disputed(opposed) }
   if leader.form.to == address { :keep(leader) } else { :forward(leader) }
+}
+
+fn in_opposition(rivals: [Order]) -> List<Order> {
+  proved require every a in rivals {
+    every b in rivals { are_rivals(a, b) }
+  }
+
+  claim every order: Order {
+    result.has(order) == (rivals.has(order) and any other in rivals { are_opposed(order, other) })
+  }
+
+  rivals.filter(order => rivals.any(other => clash(order, other)))
 }
 
 pub fn is_disputed(in_force: [Order], address: Str) -> Bool {
@@ -188,13 +225,13 @@ proof fn leader_is_current(in_force: [Order], address: Str, leader: Order) {
 pub spec fn has_household_conflict(in_force: [Order], address: Str) -> Bool {
   any a in in_force {
     is_household_option(in_force, address, a) and any b in in_force {
-      is_household_option(in_force, address, b) and a.form.to != b.form.to
+      is_household_option(in_force, address, b) and are_opposed(a, b)
     }
   }
 }
 
 spec fn is_household_option(in_force: [Order], address: Str, order: Order) -> Bool {
-  order.form.from == address and not order.is_personal() and not is_replaced(in_force, order)
+  order.form.from == address and not order.is_personal() and not is_withdrawn(in_force, order)
 }
 
 pub fn is_in_household_dispute(in_force: [Order], order: Order) -> Bool {

@@ -1,5 +1,5 @@
 // Explains a route in a sorter's words. Nothing here decides where a letter goes.
-import ./directions { contenders, direction_at, replaces }
+import ./directions { clash, contenders, direction_at, replaces }
 import ./homecomings { Standing, apply_homecomings }
 import ./journal { Journal }
 import ./orders { Form, Order }
@@ -58,13 +58,18 @@ fn fate_in_force(standing: Standing, order: Order, resident: Str) -> Text {
   }
 
   if not leaving.has(order) { return "{resident} was living elsewhere" }
+
+  direction = direction_at(standing.orders, order.form.from)
+  if direction is :disputed(rivals) and rivals.has(order) {
+    return "conflicts with {numbers(rivals.filter(rival => clash(order, rival)))}"
+  }
+
   if leaving.first_where(other => replaces(other, order)) is some(newer) {
     return "replaced by {newer.form.number}"
   }
 
-  match direction_at(standing.orders, order.form.from) {
-    :disputed(rivals) =>
-      "conflicts with {numbers(rivals.filter(rival => rival.form.to != order.form.to))}"
+  match direction {
+    :disputed(rivals) => "waits until the dispute between {numbers(rivals)} is settled"
     :forward(chosen) | :keep(chosen) if chosen == order => "followed"
     :forward(chosen) | :keep(chosen) => "agrees with {chosen.form.number}"
     :no_order => panic("an address with a contender has a direction")

@@ -85,3 +85,16 @@ test "a hold names just the orders that a supervisor has to look at" {
   expect disputed.last()
     == "  F3 (the Rivera household moves to D on 2027-01-03): conflicts with F2"
 }
+
+test "an older plan is neither followed nor blamed while later orders are in dispute" {
+  planned = entered([move("F1", "A", "B", 8, just_ann)])
+  north = Order(move("F2", "A", "C", 2, just_ann), Stamp { station: 0, serial: 2 }, planned)
+  south = Order(move("F3", "A", "D", 3, just_ann), Stamp { station: 1, serial: 1 }, planned)
+  expect explained(journal_with(planned + [north, south])) == [
+    "HOLD for a supervisor: concurrent orders F2, F3 lead different ways from A",
+    "From A:",
+    "  F2 (Ann moves to C on 2027-01-02): conflicts with F3",
+    "  F3 (Ann moves to D on 2027-01-03): conflicts with F2",
+    "  F1 (Ann moves to B on 2027-01-08): waits until the dispute between F2, F3 is settled",
+  ]
+}

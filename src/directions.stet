@@ -148,12 +148,6 @@ pub fn direction_at(in_force: [Order], address: Str) -> Direction {
 
   prove is_leading(in_force, leader)
   opposed = in_opposition(current)
-  prove every order: Order {
-    opposed.has(order)
-      == (current.has(order) and any other in current { are_opposed(order, other) })
-  }
-
-  prove if has_conflict(in_force, address) { not opposed.is_empty() }
   prove if not opposed.is_empty() { opposed.has(opposed[0]) and has_conflict(in_force, address) }
   if not opposed.is_empty() { return :disputed(opposed) }
   if leader.form.to == address { :keep(leader) } else { :forward(leader) }

@@ -49,6 +49,7 @@ pub fn apply_homecomings(in_force: [Order]) -> Standing {
 
       prove arrivals.has(homecoming)
       prove standing.has(homecoming) and in_force.has(homecoming)
+      prove not is_made_apart(in_force, homecoming) or not trail.has(homecoming.form.to)
       prove is_made_together(in_force, homecoming)
       spec before = standing
       standing = after_homecoming(standing, homecoming)

@@ -4,11 +4,27 @@
 - **What makes two orders "concurrent"?** Here, neither counter knew of the other's order. They
   hold a letter while both are in force out of one address, even if their start dates differ.
   Orders that only overlap in time, where one clerk saw the other's, are settled by date.
+- **Should a newer entry with an earlier start win?** Here it doesn't, even in a dispute. If one side
+  says B from the 10th and the other C from the 12th, a supervisor who enters B from the 10th again
+  lifts the hold, and letters go to C. They have to cancel C. The alternative is to keep holding them.
 - **Which loops can dates resolve?** Those that read as one trip, out and back in date order. A
   loop that starts all on one day, or whose dates run backward twice, is held. A household's
   journey that a member missed needn't close a loop for that member, whose letters are then delivered.
+  That's right in some true stories, but it also passes Ann A to B, Ann C to A, household B to C, on
+  three days in that order: her letters to B stay at B, and the others go to A. The alternative is to
+  hold them all, true stories included.
 - **How far does a person's order override the household's?** Only out of the address that it
-  names. If it leads to an address that the household later leaves, the person goes along.
+  names. If it leads to an address that the household later leaves, the person goes along, even if they
+  move in on the day that it leaves. If the household moves while Ann is on holiday, her letters to the
+  new home are delivered there. An order to remain at an address keeps her there until it's cancelled or
+  she files another, even if the household comes back and leaves again.
+- **Does an order outlive the stay that it sets out from?** Here a stay that's over leaves no trace.
+  After a stay from A at H, and then a move or a stay from H to G, letters to A are delivered to A, and
+  an order that the stay had suspended is followed again. The alternative is to follow the chain to G.
+- **What if a member's orders don't join up?** The program guesses, and can be wrong with no warning. If
+  Ann once moved out and came back, and forwards her office's letters to the household's next home before
+  it moves, she's taken to live there already, and her letters to the old home stay at the old home. In
+  other such stories they're needlessly held as a loop. The alternative is to hold letters at every gap.
 
 ## Rules that must always hold
 1. My letter follows only orders for me or my household that are in force on the sorting date.
@@ -29,7 +45,8 @@
 - A dispute holds only the letters that reach its address. A household's dispute doesn't hold a
   member whose own order overrides it.
 - A dispute ends when one side is cancelled or over, or is replaced by an order whose counter knew
-  of it. A move back home never ends one, and nor, for one member, does a journey that they missed.
+  of it. An order that was already on file doesn't end one, even if it starts later than both sides.
+  A move back home never ends one, and nor, for one member, does a journey that they missed.
 - A move back home ends the older orders out of that home. A stay at an old home suspends them.
 - A return counts even if the orders don't join up, provided that it's later than the whole chain
   that led away. A member's own return needn't be later than the household's onward journeys. Such a
@@ -42,8 +59,8 @@
 - A member who turns off on a day when the household makes several journeys misses the rest of them.
 - Three journeys on one day can tangle a member's orders with the household's into a loop, which is held.
 - An order from an address to itself keeps letters there, so a member can stay behind.
-- A cancellation is final, and voids its order for every date. Form numbers can't be used twice, and
-  a scenario that cancels a number which it never uses is refused.
+- A cancellation is final, and voids its order for every date. Form numbers can't be used twice, even
+  if the first form was refused, and a scenario that cancels a number which it never uses is refused.
 - A station answers from the entries that it has, and delivers a letter as addressed if none applies.
 - A station that's down refuses forms and cancellations, and the scenario goes on without them.
 - Every station knows who is in which household, and that doesn't change. Names are unique.

@@ -61,7 +61,8 @@ These are about the route that a station works out from its own journal (src/sor
   or cancelling them, changes nothing.
 - A letter never follows an order past one that overrides it or wins by date, and isn't delivered to an
   address that an order leaves, unless an order keeps it there or that order may be *set aside*.
-- An order may be set aside for just two reasons:
+- An order may be set aside for just two reasons, judged among the orders that are linked to the
+  letter's address. Those include every order in force out of each address that the letter reaches.
   - A later order leads back to its address. That return wasn't replaced, except by a journey that the
     resident may have missed, or on a later day if they've left home again. The household's return
     ends a member's own order only if the household has set out from where one of that member's latest
@@ -75,9 +76,11 @@ These are about the route that a station works out from its own journal (src/sor
 - A letter is never forwarded from, or delivered to, an address that's in dispute, even after a move
   back home. Only their own order there gets a member's letter past a dispute of the household's.
 - A letter that reaches a loop is held, unless the dates leave the resident at exactly one of its
-  addresses. There are two exceptions, both for a member who has orders of their own as well as the
-  household's: a loop with a journey that they may have missed, and one with an order of their own out
-  of an address to which they returned before the loop's last day, and which they've left again.
+  addresses. This covers loops whose orders each come first at their address, and not one that only
+  shows once another order is set aside. There are two exceptions, both for a member who has orders of
+  their own as well as the household's: a loop with a journey that they may have missed, and one with an
+  order of their own out of an address to which they returned before the loop's last day, and which
+  they've left again. Some loops of the first kind are delivered (NOTES.md, open questions).
 - A letter is held only where it has come full circle, or where orders in force lead different ways.
 - Working out a route never goes on for ever.
 
@@ -97,8 +100,11 @@ These are about one station (src/station.stet).
   trips or more with three on one day, it accepts a hold as a loop, but never a wrong address. No
   story has a trip to a place that someone left earlier that day, or one that outlasts the stay from
   which it sets out.
-- The loops that the proof leaves out, on every ring of up to four orders.
-- Staying behind, and returns whose orders don't join up, by examples.
+- That orders between unrelated addresses change nothing, by adding one to every story of four moves.
+- That a member's own move reaches them though it doesn't join up with their other orders, in stories of
+  up to six moves. If they had traveled alone before, this accepts a hold as a loop from five moves on.
+- The proof's two exceptions for loops, on every ring of up to four orders with no other order on file.
+- Staying behind, and other returns whose orders don't join up, by examples.
 - That all stations end up with every entry, despite losses, repeats, delays and crashes. Where nobody
   moves back, each station's answers and its idea of what's concurrent are compared with a plain model.
 - That the others' letters would go to the same places if one member had never filed anything, which

@@ -1,9 +1,6 @@
 # Notes
 
 ## Open questions
-- **What makes two orders "concurrent"?** Here, neither counter knew of the other's order. They
-  hold a letter while both are in force out of one address, even if their start dates differ.
-  Orders that only overlap in time, where one clerk saw the other's, are settled by date.
 - **Should a newer entry with an earlier start win?** Here it doesn't, even in a dispute. If one side
   says B from the 10th and the other C from the 12th, a supervisor who enters B from the 10th again
   lifts the hold, and letters go to C. They have to cancel C. The alternative is to keep holding them.
@@ -13,14 +10,6 @@
   That's right in some true stories, but it also passes Ann A to B, Ann C to A, household B to C, on
   three days in that order: her letters to B stay at B, and the others go to A. The alternative is to
   hold them all, true stories included.
-- **How far does a person's order override the household's?** Only out of the address that it
-  names. If it leads to an address that the household later leaves, the person goes along, even if they
-  move in on the day that it leaves. If the household moves while Ann is on holiday, her letters to the
-  new home are delivered there. An order to remain at an address keeps her there until it's cancelled or
-  she files another, even if the household comes back and leaves again.
-- **Does an order outlive the stay that it sets out from?** Here a stay that's over leaves no trace.
-  After a stay from A at H, and then a move or a stay from H to G, letters to A are delivered to A, and
-  an order that the stay had suspended is followed again. The alternative is to follow the chain to G.
 - **What if a member's orders don't join up?** The program guesses, and can be wrong with no warning. If
   Ann once moved out and came back, and forwards her office's letters to the household's next home before
   it moves, she's taken to live there already, and her letters to the old home stay at the old home. In
@@ -37,6 +26,8 @@
 7. What a counter has accepted is never lost, and reaches every station once the network allows.
 
 ## Other rules
+- Orders are concurrent when neither counter knew of the other's. They hold a letter while both are in
+  force out of one address, even if their start dates differ.
 - Of two orders for one subject and address that aren't concurrent, the later start wins. On one
   day a stay beats a move, and otherwise the later entry is a correction.
 - A stay that has been corrected stays replaced when its correction is over, unless that's cancelled.
@@ -58,7 +49,12 @@
   never an address that was corrected, or one that they left again on the day that they got there.
 - A member who turns off on a day when the household makes several journeys misses the rest of them.
 - Three journeys on one day can tangle a member's orders with the household's into a loop, which is held.
-- An order from an address to itself keeps letters there, so a member can stay behind.
+- A person's order overrides the household's only out of the address that it names. If it leads to an
+  address that the household later leaves, they go along, even if they move in on the day that it leaves.
+- If the household moves while a member is on holiday, their letters to the new home are delivered there.
+- An order from an address to itself keeps letters there, so a member can stay behind. It lasts until
+  it's cancelled or they file another, even if the household comes back and leaves again.
+- A stay that's over leaves no trace, and an order that it had suspended is followed again.
 - A cancellation is final, and voids its order for every date. Form numbers can't be used twice, even
   if the first form was refused, and a scenario that cancels a number which it never uses is refused.
 - A station answers from the entries that it has, and delivers a letter as addressed if none applies.

@@ -44,6 +44,14 @@ or an apostrophe, write dates as 2027-12-24, and begin a comment with `#`.
 
 The exit code is 0 even if letters are held, 1 if `settle` gives up, and 2 for a bad scenario or option.
 
+## Filing orders
+- File an order that outlasts a stay from the home address, since a stay that's over leaves no trace.
+  If Ann stays at a hotel and then moves to Oak, a move from the hotel stops forwarding the letters to
+  her old home when the stay ends.
+- Where a member's orders don't join up, the program guesses where they live. It can be wrong, or hold a
+  letter needlessly. For example, forwarding an office's letters to a former home reads as a move back
+  there.
+
 ## How it works
 Each station keeps a journal that only grows (src/journal.stet). In each round, it tells a random peer
 what it has, and is sent the rest (station, network). To sort a letter (sorting), it takes the

@@ -112,3 +112,95 @@ test "each way to fail" with scenarios {
     expect run_command("--loss 101").exit_code == 2
   })
 }
+
+const no_faults = "--loss 0 --duplicates 0 --crashes 0 --delay 0"
+
+fn check_output(input: Str, stdout: Str, options: Str = "") {
+  with_tool(() => {
+    expect run_command(options, input: input) == CommandResult { stdout }
+  })
+}
+
+test "entering the earlier side again leaves a dispute standing" with scenarios {
+  input = """
+    stations north south
+    household Rivera Ann Ben
+    at north move F1 for Ann from Elm to Pine on 2027-01-10
+    at south move F2 for Ann from Elm to Ash on 2027-01-12
+    settle
+    at north move F3 for Ann from Elm to Pine on 2027-01-10
+    at north sort Ann at Elm on 2027-01-11
+    at north sort Ann at Elm on 2027-01-15
+    at north cancel F2
+    at north sort Ann at Elm on 2027-01-15
+    """
+  stdout = """
+    Settled after 3 rounds.
+
+    Letter for Ann at Elm, sorted on 2027-01-11
+      north: DELIVER to Pine
+        From Elm:
+          F1 (Ann moves to Pine on 2027-01-10): replaced by F3
+          F3 (Ann moves to Pine on 2027-01-10): followed
+          F2 (Ann moves to Ash on 2027-01-12): not started yet
+        From Pine: no orders
+
+    Letter for Ann at Elm, sorted on 2027-01-15
+      north: HOLD for a supervisor: concurrent orders F1, F2 lead different ways from Elm
+        From Elm:
+          F1 (Ann moves to Pine on 2027-01-10): conflicts with F2
+          F3 (Ann moves to Pine on 2027-01-10): waits until the dispute between F1, F2 is settled
+          F2 (Ann moves to Ash on 2027-01-12): conflicts with F1
+
+    Letter for Ann at Elm, sorted on 2027-01-15
+      north: DELIVER to Pine
+        From Elm:
+          F1 (Ann moves to Pine on 2027-01-10): replaced by F3
+          F3 (Ann moves to Pine on 2027-01-10): followed
+          F2 (Ann moves to Ash on 2027-01-12): cancelled
+        From Pine: no orders
+
+    Network: 3 rounds, 10 packets sent, 0 lost, 0 duplicated, 0 crashes.
+
+    """
+  check_output(input, stdout, no_faults)
+}
+
+test "an order ends a dispute by replacing both sides, or one for the other" with scenarios {
+  input = """
+    stations north south
+    household Rivera Ann Ben
+    at north move F1 for Ann from Elm to Pine on 2027-01-10
+    at south move F2 for Ann from Elm to Ash on 2027-01-12
+    at north move F3 for Ben from Elm to Pine on 2027-01-10
+    at south move F4 for Ben from Elm to Ash on 2027-01-12
+    settle
+    at north move F5 for Ann from Elm to Ash on 2027-01-10
+    at north move F6 for Ben from Elm to Pine on 2027-01-13
+    at north sort Ann at Elm on 2027-01-15
+    at north sort Ben at Elm on 2027-01-15
+    """
+  stdout = """
+    Settled after 3 rounds.
+
+    Letter for Ann at Elm, sorted on 2027-01-15
+      north: DELIVER to Ash
+        From Elm:
+          F1 (Ann moves to Pine on 2027-01-10): replaced by F5
+          F5 (Ann moves to Ash on 2027-01-10): replaced by F2
+          F2 (Ann moves to Ash on 2027-01-12): followed
+        From Ash: no orders
+
+    Letter for Ben at Elm, sorted on 2027-01-15
+      north: DELIVER to Pine
+        From Elm:
+          F3 (Ben moves to Pine on 2027-01-10): replaced by F6
+          F4 (Ben moves to Ash on 2027-01-12): replaced by F6
+          F6 (Ben moves to Pine on 2027-01-13): followed
+        From Pine: no orders
+
+    Network: 3 rounds, 14 packets sent, 0 lost, 0 duplicated, 0 crashes.
+
+    """
+  check_output(input, stdout, no_faults)
+}

@@ -206,6 +206,29 @@ pub proof fn separate_sides_conflict(in_force: [Order], address: Str, side: fn(O
   }
 }
 
+// If every order entered since `theirs`, or without knowing of it, leads to one other address, then
+// letters go there or are held, whatever the dates.
+pub proof fn confirmed_side_never_loses(
+  in_force: [Order],
+  address: Str,
+  ours: Order,
+  theirs: Order,
+) {
+  spec leaving = contenders(in_force, address)
+
+  require leaving.has(ours), leaving.has(theirs)
+  require are_concurrent(ours, theirs), ours.form.to != theirs.form.to
+  require every other in leaving {
+    other == theirs
+      or (other.form.to == ours.form.to and not theirs.knew_of(other))
+      or (outranks(ours, other) and outranks(theirs, other))
+  }
+
+  claim if direction_at(in_force, address) is :forward(chosen) | :keep(chosen) {
+    chosen.form.to == ours.form.to
+  }
+}
+
 proof fn leader_is_current(in_force: [Order], address: Str, leader: Order) {
   spec leaving = contenders(in_force, address)
 

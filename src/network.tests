@@ -118,6 +118,17 @@ fn Filed.replaces(self, other: Filed) -> Bool {
   came_after
 }
 
+fn Filed.knew_of(self, other: Filed) -> Bool { @knew.has(other.form.number) }
+
+fn Filed.ends_dispute(self, a: Filed, b: Filed) -> Bool {
+  known = [a, b].filter(side => @knew_of(side))
+  match known.filter(side => not @replaces(side)) {
+    [] => not known.is_empty()
+    [left] => known.size == 2 and left.form.to == @form.to
+    else => false
+  }
+}
+
 fn Filed.shortens(self, other: Filed, on: Int) -> Bool {
   are_rivals(@form, other.form)
     and @knew.has(other.form.number)
@@ -133,17 +144,11 @@ fn right_answer(in_force: [Filed], address: Str) -> Text {
     leaving.retain(filed => filed.form.subject == just_ann)
   }
 
-  unanswered = leaving.filter(
-    filed => not leaving.any(other => other.knew.has(filed.form.number) and other.replaces(filed))
-  )
-  if unanswered.any(
-    a => unanswered.any(
-      b => a.form.to != b.form.to
-        and not a.knew.has(b.form.number)
-        and not b.knew.has(a.form.number)
-    )
-  ) {
-    return "disputed"
+  for a in leaving {
+    for b in leaving {
+      if a.form.to == b.form.to or a.knew_of(b) or b.knew_of(a) { continue }
+      if not leaving.any(other => other.ends_dispute(a, b)) { return "disputed" }
+    }
   }
 
   current = leaving.filter(filed => not leaving.any(other => other.replaces(filed)))
@@ -204,6 +209,21 @@ test "whatever fails, each station knows which orders are concurrent, and gives 
 
   run.recover()
   for id in 0..3 { run.check_station(id) }
+}
+
+test "the same holds of any two orders that follow a dispute, whichever sides they knew of" {
+  set_time_limit(120s)
+  request = Request { is_personal: true, from: :a, to: :b, start: 1, nights: none }
+  var run =
+    play([:order(0, request), :order(1, Request { ..request, to: :c, start: 2 })], breezy, 1)
+  for number in ["G", "H"] {
+    if each(false, true) { run.recover() }
+    later = Request { ..request, to: each(Place.b, Place.c), start: each(1, 2) }
+    run.act(each(0, 1), :order(later.form(number)))
+  }
+
+  run.recover()
+  run.check_station(2)
 }
 
 test "a station that's offline or down neither sends nor receives" {

@@ -1,9 +1,13 @@
 # Notes
 
 ## Open questions
-- **Should a newer entry with an earlier start win?** Here it doesn't, even in a dispute. If one side
-  says B from the 10th and the other C from the 12th, a supervisor who enters B from the 10th again
-  lifts the hold, and letters go to C. They have to cancel C. The alternative is to keep holding them.
+- **Should an older plan still win once a dispute is over?** Both counters knew of a move to Pine on the
+  20th. One entered Pine on the 10th, and the other Ash on the 12th. Entering Ash on the 12th again
+  replaces both sides, but from the 20th the plan has the later start, so letters go to Pine. Here the
+  plan isn't "the other side", though it has that side's address, and the supervisor has to cancel it.
+- **Does shortening a disputed stay end the dispute early?** Here the stay is over when its correction
+  is, even if that knew of both sides, and letters then follow the other side. The alternative is to
+  hold them through the stay's original last day.
 - **Which loops can dates resolve?** Those that read as one trip, out and back in date order. A
   loop that starts all on one day, or whose dates run backward twice, is held. A household's
   journey that a member missed needn't close a loop for that member, whose letters are then delivered.
@@ -24,6 +28,7 @@
    no letter goes round for ever.
 6. Stations that have the same entries give the same answer, in whatever order those arrived.
 7. What a counter has accepted is never lost, and reaches every station once the network allows.
+8. Entering one side of my dispute again never sends my letters to the other side.
 
 ## Other rules
 - Orders are concurrent when neither counter knew of the other's. They hold a letter while both are in
@@ -35,8 +40,11 @@
 - Concurrent orders to the same address agree, and hold nothing.
 - A dispute holds only the letters that reach its address. A household's dispute doesn't hold a
   member whose own order overrides it.
-- A dispute ends when one side is cancelled or over, or is replaced by an order whose counter knew
-  of it. An order that was already on file doesn't end one, even if it starts later than both sides.
+- An order whose counter knew of both sides ends their dispute only if it replaces both, or replaces one
+  and leads to the same address as the other. Otherwise it waits until the dispute is settled. With three
+  or more sides, each pair is judged by itself.
+- A dispute also ends when one side is cancelled or over, or is replaced by an order whose counter knew
+  of just that side. An order that was already on file doesn't end one, even if it starts later than both.
   A move back home never ends one, and nor, for one member, does a journey that they missed.
 - A move back home ends the older orders out of that home. A stay at an old home suspends them.
 - A return counts even if the orders don't join up, provided that it's later than the whole chain

@@ -81,7 +81,9 @@ These are about the route that a station works out from its own journal (src/sor
   unless they're overridden or one is outranked by an order whose counter knew of it. Two sides with no
   destination in common stay in dispute however each corrects its own orders. There's no dispute without
   two orders that lead different ways, of which neither replaces the other.
-- A letter is never forwarded from, or delivered to, an address that's in dispute, even after a move
+- If the orders that follow a dispute all lead where one side does, and any others start before both
+  sides, then the order that's chosen at that address leads there too, or the dispute stands.
+ or delivered to, an address that's in dispute, even after a move
   back home. Only their own order there gets a member's letter past a dispute of the household's.
 - A letter that reaches a loop is held, unless the dates leave the resident at exactly one of its
   addresses. This covers loops whose orders each come first at their address, and not one that only

@@ -59,19 +59,9 @@ pub fn contenders(in_force: [Order], address: Str) -> List<Order> {
   leaving.filter(order => order.is_personal() == has_own)
 }
 
-// The order is neither overridden nor withdrawn.
-pub spec fn is_current(in_force: [Order], order: Order) -> Bool {
-  in_force.has(order) and not is_overridden(in_force, order) and not is_withdrawn(in_force, order)
-}
-
 spec fn is_overridden(in_force: [Order], order: Order) -> Bool {
   not order.is_personal()
     and any own in in_force { own.is_personal() and own.form.from == order.form.from }
-}
-
-// An order that wins by date but was entered first says nothing about a dispute that arose later.
-spec fn is_withdrawn(in_force: [Order], order: Order) -> Bool {
-  any newer in in_force { supersedes(newer, order) and newer.knew_of(order) }
 }
 
 // They lead different ways, and neither replaces the other.
@@ -79,10 +69,64 @@ spec fn are_opposed(a: Order, b: Order) -> Bool {
   a.form.to != b.form.to and not supersedes(a, b) and not supersedes(b, a)
 }
 
-pub fn clash(a: Order, b: Order) -> Bool {
+fn clash(a: Order, b: Order) -> Bool {
   claim if are_rivals(a, b) { result == are_opposed(a, b) }
 
   a.form.to != b.form.to and not replaces(a, b) and not replaces(b, a)
+}
+
+// The two are opposed out of one address, and no order in force has ended that.
+spec fn are_in_dispute(in_force: [Order], a: Order, b: Order) -> Bool {
+  opaque
+
+  claim if result { are_rivals(a, b) and are_opposed(a, b) }
+
+  are_rivals(a, b)
+    and are_opposed(a, b)
+    and every newer in in_force { not withdraws(newer, a, b) and not withdraws(newer, b, a) }
+}
+
+// `newer` takes `side` out of its dispute with `other`. An order that wins by date but was entered
+// first says nothing about a dispute that arose later. One that knew of both sides mustn't leave
+// the other to win by its date, against what the clerk entered.
+fn withdraws(newer: Order, side: Order, other: Order) -> Bool {
+  are_rivals(newer, side)
+    and newer.knew_of(side)
+    and replaces(newer, side)
+    and (not newer.knew_of(other) or replaces(newer, other) or newer.form.to == other.form.to)
+}
+
+proof fn only_rivals_matter(in_force: [Order], kept: [Order]) {
+  require every order in kept { in_force.has(order) }
+  require every order in kept {
+    every other in in_force { kept.has(other) or not are_rivals(order, other) }
+  }
+
+  claim every a in kept {
+    every b in kept { are_in_dispute(kept, a, b) == are_in_dispute(in_force, a, b) }
+  }
+}
+
+proof fn disputes_are_mutual(in_force: [Order]) {
+  claim every a in in_force {
+    every b in in_force {
+      are_in_dispute(in_force, a, b) == are_in_dispute(in_force, b, a)
+    }
+  }
+}
+
+pub fn opponents(in_force: [Order], order: Order) -> List<Order> {
+  claim every other: Order {
+    result.has(other) == (in_force.has(other) and are_in_dispute(in_force, order, other))
+  }
+
+  in_force.filter(
+    other => are_rivals(order, other)
+      and clash(order, other)
+      and not in_force.any(
+        newer => withdraws(newer, order, other) or withdraws(newer, other, order)
+      )
+  )
 }
 
 pub spec fn supersedes(newer: Order, older: Order) -> Bool {
@@ -109,13 +153,15 @@ pub spec fn is_leading(in_force: [Order], order: Order) -> Bool {
     and every other in in_force { not outranks(other, order) }
 }
 
-// Two current orders out of the address are opposed.
+// The order is one side of a dispute at the address, and isn't overridden.
+spec fn is_side(in_force: [Order], address: Str, order: Order) -> Bool {
+  order.form.from == address
+    and not is_overridden(in_force, order)
+    and any other in in_force { are_in_dispute(in_force, order, other) }
+}
+
 pub spec fn has_conflict(in_force: [Order], address: Str) -> Bool {
-  any a in in_force {
-    a.form.from == address and is_current(in_force, a) and any b in in_force {
-      b.form.from == address and is_current(in_force, b) and are_opposed(a, b)
-    }
-  }
+  any order in in_force { is_side(in_force, address, order) }
 }
 
 pub fn direction_at(in_force: [Order], address: Str) -> Direction {
@@ -129,40 +175,32 @@ pub fn direction_at(in_force: [Order], address: Str) -> Direction {
 
   claim if result is :disputed(rivals) {
     every order: Order {
-      rivals.has(order)
-        == (order.form.from == address and is_current(in_force, order) and any other in in_force {
-          other.form.from == address and is_current(in_force, other) and are_opposed(order, other)
-        })
+      rivals.has(order) == (in_force.has(order) and is_side(in_force, address, order))
+    }
+  }
+
+  claim if result is :disputed(rivals) {
+    any a in rivals {
+      any b in rivals { a.form.to != b.form.to }
     }
   }
 
   leaving = contenders(in_force, address)
   leader = leaving.max_by(rank) else return :no_order
-  current = leaving.filter(
-    order => not leaving.any(other => replaces(other, order) and other.knew_of(order))
-  )
-  prove every order in leaving { current.has(order) == not is_withdrawn(in_force, order) }
-  prove every order: Order {
-    current.has(order) == (order.form.from == address and is_current(in_force, order))
-  }
-
   prove is_leading(in_force, leader)
-  opposed = in_opposition(current)
-  prove if not opposed.is_empty() { opposed.has(opposed[0]) and has_conflict(in_force, address) }
-  if not opposed.is_empty() { return :disputed(opposed) }
+  proof only_rivals_matter(in_force, leaving)
+  proof disputes_are_mutual(in_force)
+  sides = leaving.filter(order => has_opponent(leaving, order))
+  prove every order in leaving { sides.has(order) == is_side(in_force, address, order) }
+  prove if not sides.is_empty() { sides.has(sides[0]) and has_conflict(in_force, address) }
+  if not sides.is_empty() { return :disputed(sides) }
   if leader.form.to == address { :keep(leader) } else { :forward(leader) }
 }
 
-fn in_opposition(rivals: [Order]) -> List<Order> {
-  proved require every a in rivals {
-    every b in rivals { are_rivals(a, b) }
-  }
+fn has_opponent(rivals: [Order], order: Order) -> Bool {
+  claim result == any other in rivals { are_in_dispute(rivals, order, other) }
 
-  claim every order: Order {
-    result.has(order) == (rivals.has(order) and any other in rivals { are_opposed(order, other) })
-  }
-
-  rivals.filter(order => rivals.any(other => clash(order, other)))
+  not opponents(rivals, order).is_empty()
 }
 
 pub fn is_disputed(in_force: [Order], address: Str) -> Bool {
@@ -182,6 +220,8 @@ pub proof fn unanswered_orders_conflict(in_force: [Order], address: Str, a: Orde
   }
 
   claim has_conflict(in_force, address)
+
+  prove are_in_dispute(in_force, a, b)
 }
 
 // If two sides knew nothing of each other and name no destination in common, then no choice of
@@ -201,8 +241,9 @@ pub proof fn separate_sides_conflict(in_force: [Order], address: Str, side: fn(O
 
   if leaving.filter(order => side(order)).max_by(rank) is some(ours)
       and leaving.filter(order => not side(order)).max_by(rank) is some(theirs) {
-    leader_is_current(in_force, address, ours)
-    leader_is_current(in_force, address, theirs)
+    leader_is_unreplaced(in_force, address, ours)
+    leader_is_unreplaced(in_force, address, theirs)
+    prove are_in_dispute(in_force, ours, theirs)
   }
 }
 
@@ -227,28 +268,33 @@ pub proof fn confirmed_side_never_loses(
   claim if direction_at(in_force, address) is :forward(chosen) | :keep(chosen) {
     chosen.form.to == ours.form.to
   }
+
+  unaware = leaving.filter(order => order.form.to == ours.form.to and are_concurrent(order, theirs))
+  prove unaware.has(ours)
+  if is_leading(in_force, theirs) and unaware.max_by(rank) is some(side) {
+    prove every newer in in_force { not withdraws(newer, theirs, side) }
+    prove every newer in in_force { not withdraws(newer, side, theirs) }
+    prove are_in_dispute(in_force, side, theirs)
+    prove has_conflict(in_force, address)
+  }
 }
 
-proof fn leader_is_current(in_force: [Order], address: Str, leader: Order) {
+proof fn leader_is_unreplaced(in_force: [Order], address: Str, leader: Order) {
   spec leaving = contenders(in_force, address)
 
   require leaving.has(leader)
   require every other in leaving { rank(other) <= rank(leader) or are_concurrent(other, leader) }
 
-  claim is_current(in_force, leader)
+  claim every newer in in_force { not supersedes(newer, leader) }
 }
 
 // The resident's own order may be overriding the conflict for now.
 pub spec fn has_household_conflict(in_force: [Order], address: Str) -> Bool {
   any a in in_force {
-    is_household_option(in_force, address, a) and any b in in_force {
-      is_household_option(in_force, address, b) and are_opposed(a, b)
-    }
+    a.form.from == address
+      and not a.is_personal()
+      and any b in in_force { are_in_dispute(in_force, a, b) }
   }
-}
-
-spec fn is_household_option(in_force: [Order], address: Str, order: Order) -> Bool {
-  order.form.from == address and not order.is_personal() and not is_withdrawn(in_force, order)
 }
 
 pub fn is_in_household_dispute(in_force: [Order], order: Order) -> Bool {
@@ -258,9 +304,10 @@ pub fn is_in_household_dispute(in_force: [Order], order: Order) -> Bool {
 
   address = order.form.from
   leaving = departures(in_force, address).filter(other => not other.is_personal())
-
-  prove every other in in_force {
-    is_current(leaving, other) == is_household_option(in_force, address, other)
+  proof only_rivals_matter(in_force, leaving)
+  prove every side in leaving {
+    is_side(leaving, address, side)
+      == any other in in_force { are_in_dispute(in_force, side, other) }
   }
 
   is_disputed(leaving, address)

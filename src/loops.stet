@@ -1,6 +1,6 @@
 // Which loops dates can resolve, and what becomes of a route that meets one. This is only for
 // claims.
-import ./directions { is_current, is_leading }
+import ./directions { is_leading }
 import ./orders { Order }
 import ./routes { Route, end_of, is_chain, is_route, may_be_followed }
 

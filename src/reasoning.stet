@@ -1,5 +1,5 @@
 // Explains a route in a sorter's words. Nothing here decides where a letter goes.
-import ./directions { clash, contenders, direction_at, replaces }
+import ./directions { contenders, direction_at, opponents, replaces }
 import ./homecomings { Standing, apply_homecomings }
 import ./journal { Journal }
 import ./orders { Form, Order }
@@ -59,21 +59,26 @@ fn fate_in_force(standing: Standing, order: Order, resident: Str) -> Text {
 
   if not leaving.has(order) { return "{resident} was living elsewhere" }
 
-  direction = direction_at(standing.orders, order.form.from)
-  if direction is :disputed(rivals) and rivals.has(order) {
-    return "conflicts with {numbers(rivals.filter(rival => clash(order, rival)))}"
-  }
+  opposed = opponents(leaving, order)
+  if not opposed.is_empty() { return "conflicts with {numbers(opposed)}" }
 
-  if leaving.first_where(other => replaces(other, order)) is some(newer) {
+  if leaving.first_where(other => replaces(other, order)) is some(newer)
+      and not knew_of_open_dispute(leaving, order) {
     return "replaced by {newer.form.number}"
   }
 
-  match direction {
+  match direction_at(standing.orders, order.form.from) {
     :disputed(rivals) => "waits until the dispute between {numbers(rivals)} is settled"
     :forward(chosen) | :keep(chosen) if chosen == order => "followed"
     :forward(chosen) | :keep(chosen) => "agrees with {chosen.form.number}"
     :no_order => panic("an address with a contender has a direction")
   }
+}
+
+fn knew_of_open_dispute(leaving: [Order], order: Order) -> Bool {
+  leaving.any(
+    side => order.knew_of(side) and opponents(leaving, side).any(other => order.knew_of(other))
+  )
 }
 
 fn describe(form: Form) -> Text {

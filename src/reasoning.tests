@@ -98,3 +98,23 @@ test "an older plan is neither followed nor blamed while later orders are in dis
     "  F1 (Ann moves to B on 2027-01-08): waits until the dispute between F2, F3 is settled",
   ]
 }
+
+test "each order that knew of both sides waits, and one that knew of just one is replaced" {
+  south = entered([move("F2", "A", "C", 5), move("F3", "A", "B", 1)], station: 1)
+  var known = entered([move("F1", "A", "B", 3)]) + south
+  for form in [move("F4", "A", "C", 2), move("F5", "A", "B", 3), move("F6", "A", "D", 4)] {
+    known.push(Order(form, Stamp { station: 0, serial: known.size - 1 }, known))
+  }
+
+  waits = "waits until the dispute between F1, F2 is settled"
+  expect explained(journal_with(known)) == [
+    "HOLD for a supervisor: concurrent orders F1, F2 lead different ways from A",
+    "From A:",
+    "  F3 (the Rivera household moves to B on 2027-01-01): replaced by F4",
+    "  F4 (the Rivera household moves to C on 2027-01-02): {waits}",
+    "  F1 (the Rivera household moves to B on 2027-01-03): conflicts with F2",
+    "  F5 (the Rivera household moves to B on 2027-01-03): {waits}",
+    "  F6 (the Rivera household moves to D on 2027-01-04): {waits}",
+    "  F2 (the Rivera household moves to C on 2027-01-05): conflicts with F1",
+  ]
+}

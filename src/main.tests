@@ -204,3 +204,176 @@ test "an order ends a dispute by replacing both sides, or one for the other" wit
     """
   check_output(input, stdout, no_faults)
 }
+
+test "a loop that would give Ann two homes holds her letters, and not Ben's" with scenarios {
+  input = """
+    stations north
+    household Rivera Ann Ben
+    at north move F1 for Ann from Elm to Oak on 2027-01-01
+    at north move F2 for Ann from Pine to Elm on 2027-01-02
+    at north move F3 for Rivera from Oak to Pine on 2027-01-03
+    at north sort Ann at Elm on 2027-01-15
+    at north sort Ann at Oak on 2027-01-15
+    at north sort Ann at Pine on 2027-01-15
+    at north sort Ben at Oak on 2027-01-15
+    """
+  stdout = """
+    Letter for Ann at Elm, sorted on 2027-01-15
+      north: HOLD for a supervisor: orders F1, F3, F2 form a loop that dates can't resolve
+        From Elm:
+          F1 (Ann moves to Oak on 2027-01-01): followed
+        From Oak:
+          F3 (the Rivera household moves to Pine on 2027-01-03): followed
+        From Pine:
+          F2 (Ann moves to Elm on 2027-01-02): followed
+
+    Letter for Ann at Oak, sorted on 2027-01-15
+      north: HOLD for a supervisor: orders F3, F2, F1 form a loop that dates can't resolve
+        From Oak:
+          F3 (the Rivera household moves to Pine on 2027-01-03): followed
+        From Pine:
+          F2 (Ann moves to Elm on 2027-01-02): followed
+        From Elm:
+          F1 (Ann moves to Oak on 2027-01-01): followed
+
+    Letter for Ann at Pine, sorted on 2027-01-15
+      north: HOLD for a supervisor: orders F2, F1, F3 form a loop that dates can't resolve
+        From Pine:
+          F2 (Ann moves to Elm on 2027-01-02): followed
+        From Elm:
+          F1 (Ann moves to Oak on 2027-01-01): followed
+        From Oak:
+          F3 (the Rivera household moves to Pine on 2027-01-03): followed
+
+    Letter for Ben at Oak, sorted on 2027-01-15
+      north: DELIVER to Pine
+        From Oak:
+          F3 (the Rivera household moves to Pine on 2027-01-03): followed
+        From Pine: no orders
+
+    Network: 0 rounds, 0 packets sent, 0 lost, 0 duplicated, 0 crashes.
+
+    """
+  check_output(input, stdout)
+}
+
+test "so does one with several of the household's journeys" with scenarios {
+  input = """
+    stations north
+    household Rivera Ann Ben
+    at north move F1 for Ann from Elm to Oak on 2027-01-01
+    at north move F2 for Rivera from Pine to Ash on 2027-01-02
+    at north move F3 for Rivera from Oak to Pine on 2027-01-03
+    at north move F4 for Rivera from Ash to Elm on 2027-01-04
+    at north sort Ann at Elm on 2027-01-15
+    at north sort Ann at Oak on 2027-01-15
+    at north sort Ann at Pine on 2027-01-15
+    at north sort Ann at Ash on 2027-01-15
+    """
+  stdout = """
+    Letter for Ann at Elm, sorted on 2027-01-15
+      north: HOLD for a supervisor: orders F1, F3, F2, F4 form a loop that dates can't resolve
+        From Elm:
+          F1 (Ann moves to Oak on 2027-01-01): followed
+        From Oak:
+          F3 (the Rivera household moves to Pine on 2027-01-03): followed
+        From Pine:
+          F2 (the Rivera household moves to Ash on 2027-01-02): followed
+        From Ash:
+          F4 (the Rivera household moves to Elm on 2027-01-04): followed
+
+    Letter for Ann at Oak, sorted on 2027-01-15
+      north: HOLD for a supervisor: orders F3, F2, F4, F1 form a loop that dates can't resolve
+        From Oak:
+          F3 (the Rivera household moves to Pine on 2027-01-03): followed
+        From Pine:
+          F2 (the Rivera household moves to Ash on 2027-01-02): followed
+        From Ash:
+          F4 (the Rivera household moves to Elm on 2027-01-04): followed
+        From Elm:
+          F1 (Ann moves to Oak on 2027-01-01): followed
+
+    Letter for Ann at Pine, sorted on 2027-01-15
+      north: HOLD for a supervisor: orders F2, F4, F1, F3 form a loop that dates can't resolve
+        From Pine:
+          F2 (the Rivera household moves to Ash on 2027-01-02): followed
+        From Ash:
+          F4 (the Rivera household moves to Elm on 2027-01-04): followed
+        From Elm:
+          F1 (Ann moves to Oak on 2027-01-01): followed
+        From Oak:
+          F3 (the Rivera household moves to Pine on 2027-01-03): followed
+
+    Letter for Ann at Ash, sorted on 2027-01-15
+      north: HOLD for a supervisor: orders F4, F1, F3, F2 form a loop that dates can't resolve
+        From Ash:
+          F4 (the Rivera household moves to Elm on 2027-01-04): followed
+        From Elm:
+          F1 (Ann moves to Oak on 2027-01-01): followed
+        From Oak:
+          F3 (the Rivera household moves to Pine on 2027-01-03): followed
+        From Pine:
+          F2 (the Rivera household moves to Ash on 2027-01-02): followed
+
+    Network: 0 rounds, 0 packets sent, 0 lost, 0 duplicated, 0 crashes.
+
+    """
+  check_output(input, stdout)
+}
+
+test "letters get past a loop if they all reach one address" with scenarios {
+  input = """
+    stations north
+    household Rivera Ann Ben
+    at north move F1 for Ann from Elm to Oak on 2027-01-01
+    at north move F2 for Rivera from Elm to Pine on 2027-01-02
+    at north move F3 for Rivera from Pine to Elm on 2027-01-03
+    at north move F4 for Ann from Oak to Pine on 2027-01-04
+    at north sort Ann at Oak on 2027-01-15
+    at north sort Ann at Pine on 2027-01-15
+    """
+  stdout = """
+    Letter for Ann at Oak, sorted on 2027-01-15
+      north: DELIVER to Pine
+        From Oak:
+          F4 (Ann moves to Pine on 2027-01-04): followed
+        From Pine:
+          F3 (the Rivera household moves to Elm on 2027-01-03): Ann was living elsewhere
+
+    Letter for Ann at Pine, sorted on 2027-01-15
+      north: DELIVER to Pine
+        From Pine:
+          F3 (the Rivera household moves to Elm on 2027-01-03): Ann was living elsewhere
+
+    Network: 0 rounds, 0 packets sent, 0 lost, 0 duplicated, 0 crashes.
+
+    """
+  check_output(input, stdout)
+}
+
+test "a loop that shows only once an older order is set aside is held" with scenarios {
+  input = """
+    stations north
+    household Rivera Ann Ben
+    at north move F1 for Ann from Elm to Dorm on 2027-01-01
+    at north move F2 for Ann from Dorm to Elm on 2027-02-01
+    at north move F3 for Rivera from Elm to Oak on 2027-03-01
+    at north move F4 for Rivera from Oak to Elm on 2027-03-01
+    at north sort Ann at Dorm on 2027-03-10
+    """
+  stdout = """
+    Letter for Ann at Dorm, sorted on 2027-03-10
+      north: HOLD for a supervisor: orders F3, F4 form a loop that dates can't resolve
+        From Dorm:
+          F2 (Ann moves to Elm on 2027-02-01): followed
+        From Elm:
+          F1 (Ann moves to Dorm on 2027-01-01): ended by the return home from Dorm on 2027-02-01 (F2)
+          F3 (the Rivera household moves to Oak on 2027-03-01): followed
+        From Oak:
+          F4 (the Rivera household moves to Elm on 2027-03-01): followed
+
+    Network: 0 rounds, 0 packets sent, 0 lost, 0 duplicated, 0 crashes.
+
+    """
+  check_output(input, stdout)
+}

@@ -1,6 +1,6 @@
 // Which loops dates can resolve, and what becomes of a route that meets one. This is only for
 // claims.
-import ./directions { is_leading }
+import ./directions { has_conflict, is_leading }
 import ./orders { Order }
 import ./routes { Route, end_of, is_chain, is_route, may_be_followed }
 
@@ -8,6 +8,13 @@ import ./routes { Route, end_of, is_chain, is_route, may_be_followed }
 pub spec fn is_loop(in_force: [Order], ring: [Order]) -> Bool {
   is_circle(ring) and every order in ring {
     is_leading(in_force, order) and order.form.from != order.form.to
+  }
+}
+
+// Dates can't resolve the loop, and no dispute leaves it open where one of its addresses leads.
+pub spec fn is_unresolved_loop(in_force: [Order], ring: [Order]) -> Bool {
+  is_loop(in_force, ring) and not dates_resolve(ring) and every order in ring {
+    not has_conflict(in_force, order.form.from)
   }
 }
 

@@ -4,7 +4,7 @@ import ./directions { conflict_remains, has_conflict, has_household_conflict, ou
 import ./homecomings { apply_homecomings, is_real_loop, may_be_set_aside }
 import ./journal { Journal, same_orders_in_force }
 import ./links { conflict_is_linked, has_departures, linked_orders }
-import ./loops { leaves, loop_has_no_exit, loop_remains }
+import ./loops { is_unresolved_loop, leaves, loop_has_no_exit, loop_remains }
 import ./orders { Order, Resident }
 import ./routes { Route, end_of, follow, is_chain }
 
@@ -119,6 +119,19 @@ pub proof fn real_loop_holds_letter(journal: Journal, letter: Letter, ring: List
   standing = apply_homecomings(live).orders
   loop_remains(live, standing, ring)
   loop_has_no_exit(standing, ring, letter.address, route)
+}
+
+// Whatever journeys the resident may have missed, two letters that reach a loop which dates can't
+// resolve aren't delivered to different addresses.
+pub proof fn loop_never_gives_two_homes(live: [Order], ring: List<Order>, first: Str, second: Str) {
+  spec one = route_among(live, first)
+  spec other = route_among(live, second)
+
+  require is_unresolved_loop(live, ring)
+  require leaves(ring, first) or any hop in one.hops { leaves(ring, hop.form.to) }
+  require leaves(ring, second) or any hop in other.hops { leaves(ring, hop.form.to) }
+
+  claim if one.outcome is :deliver(here) and other.outcome is :deliver(there) { here == there }
 }
 
 // An order that's cancelled, out of date or for someone else has no effect on any part of a route.

@@ -77,6 +77,7 @@ test "so is one that mixes Ann's orders with the household's, unless she missed 
     } else if answer != "loop" {
       missed = ring.filter(journey => could_miss(ring, journey)).map(journey => journey.form.from)
       expect missed.has(answer) or (homes.has(answer) and not missed.is_empty())
+      expect ring.all(order => destination(ring, order.form.from) == answer)
     }
   }
 }

@@ -1,9 +1,15 @@
 // Checks letters against where people really are. Ben is always with the household, and Ann goes
 // along when it leaves the place where she is.
-import ./orders { Form, Resident, Subject, Term }
+import ./homecomings { apply_homecomings }
+import ./orders { Form, Order, Resident, Subject, Term }
+import ./routes { follow }
 import ./samples {
-  Place, ann, ben, day, destination, entered, is_under_way, just_ann, move, riveras,
+  ann, ben, day, destination, entered, is_under_way, journal_with, just_ann, move, riveras,
 }
+import ./sorting { Letter, orders_bearing_on }
+
+type Place = a | b | c | d | e
+const four_places: List<Place> = [:a, :b, :c, :d]
 
 const hotel: Text = "hotel"  // No order in force leads there, so the letters' trail starts again.
 
@@ -96,6 +102,16 @@ fn Story.has_broken_trail(self) -> Bool {
   @trips.size >= 5 and at + 1 < @trips.size and @trips[..at].any(trip => trip.subject == just_ann)
 }
 
+fn anns_orders(known: [Order], address: Str, on: Int) -> List<Order> {
+  orders_bearing_on(journal_with(known), Letter { resident: ann, address, date: day(on) })
+}
+
+// The loop is there even with every order set aside that may be, so no further check is to blame.
+fn is_left_looping(known: [Order], address: Str, on: Int) -> Bool {
+  standing = apply_homecomings(anns_orders(known, address, on))
+  follow(standing.orders, address).outcome is :hold_looping(_)
+}
+
 fn Story.check_letters(self, on: Int) {
   known = entered(@forms)
   for resident in [ann, ben] {
@@ -103,7 +119,7 @@ fn Story.check_letters(self, on: Int) {
     for address in now.route {
       answer = destination(known, address, resident, on)
       may_loop = resident == ann and (@is_tangled(on) or @has_broken_trail())
-      if answer == "loop" and may_loop { continue }
+      if answer == "loop" and may_loop and is_left_looping(known, address, on) { continue }
       expect answer == now.place
     }
   }
@@ -129,16 +145,22 @@ test "letters to any former address reach people where they really are" (trips: 
 
 // Each trip of a sequel is like one of `kinds`, to any place, and for either traveler unless only
 // the household travels.
-fn Story.check_every_sequel(self, kinds: [Trip], more: Int, can_ann_travel: Bool = true) {
+fn Story.check_every_sequel(
+  self,
+  kinds: [Trip],
+  more: Int,
+  can_ann_travel: Bool = true,
+  places: [Place] = four_places,
+) {
   @check_letters(@today)
   if more == 0 { return }
 
-  for to in Place.all {
+  for to in places {
     for kind in kinds {
       for is_personal in [false, true] {
         if is_personal and not can_ann_travel { continue }
         sequel = @followed_by(Trip { ..kind, is_personal, to }) else continue
-        sequel.check_every_sequel(kinds, more - 1, can_ann_travel)
+        sequel.check_every_sequel(kinds, more - 1, can_ann_travel, places)
       }
     }
   }
@@ -165,7 +187,10 @@ test "the same holds of every story of up to four moves that may share a day" {
 }
 
 fn each_story(moves: Size) -> Story {
-  story_of(List.filled_by(moves, _ => Trip { is_personal: each(false, true), to: each(Place.all) }))
+  story_of(List.filled_by(moves, _ => Trip {
+    is_personal: each(false, true),
+    to: each(four_places),
+  }))
 }
 
 test "forwarding between two other addresses, from any day, changes none of those answers" {
@@ -178,7 +203,7 @@ test "forwarding between two other addresses, from any day, changes none of thos
 test "wherever Ann moves from a hotel, her letters reach her whatever the household does next" {
   past = each_story(each(0..=3))
   today = past.today + 1
-  form = move("H", hotel, each(Place.all).name, today, just_ann)
+  form = move("H", hotel, each(four_places).name, today, just_ann)
   story = Story { trips: past.trips + [form], forms: past.forms + [form], today }
   story.check_every_sequel([Trip {}], 2, can_ann_travel: false)
 }
@@ -236,6 +261,17 @@ test "Ann moves to where the household has been, which only looks like a loop wi
     Trip { to: :a },
     Trip { is_personal: true, to: :c },
   ])
+}
+
+// In some of these, letters to the household's new home stay there, and that home is on a loop.
+test "her letters still reach her, whatever three moves follow among five addresses" {
+  story = story_of([
+    Trip { is_personal: true, to: :b },
+    Trip { to: :d },
+    Trip { to: :c },
+    Trip { is_personal: true, to: :d },
+  ])
+  story.check_every_sequel([Trip {}], 3, places: Place.all)
 }
 
 test "a tangled story is held as a loop" {

@@ -8,12 +8,10 @@
 - **Does shortening a disputed stay end the dispute early?** Here the stay is over when its correction
   is, even if that knew of both sides, and letters then follow the other side. The alternative is to
   hold them through the stay's original last day.
-- **Which loops can dates resolve?** Those that read as one trip, out and back in date order. A
-  loop that starts all on one day, or whose dates run backward twice, is held. A household's
-  journey that a member missed needn't close a loop for that member, whose letters are then delivered.
-  That's right in some true stories, but it also passes Ann A to B, Ann C to A, household B to C, on
-  three days in that order: her letters to B stay at B, and the others go to A. The alternative is to
-  hold them all, true stories included.
+- **What if a true story looks like a loop with two homes?** The rule that holds all of such a loop's
+  letters can clash with rule 10. In this order: Ann A to B, household A to D, household D to C, Ann B to
+  D, household C to B, B to E and E to C. Her letters to B and D reach her at D, but those to C would stay
+  at C. Here rules 9 and 10 win: the letters that reach her are delivered, and the others are held.
 - **What if a member's orders don't join up?** The program guesses, and can be wrong with no warning. If
   Ann once moved out and came back, and forwards her office's letters to the household's next home before
   it moves, she's taken to live there already, and her letters to the old home stay at the old home. In
@@ -29,6 +27,9 @@
 6. Stations that have the same entries give the same answer, in whatever order those arrived.
 7. What a counter has accepted is never lost, and reaches every station once the network allows.
 8. Entering one side of my dispute again never sends my letters to the other side.
+9. A loop that dates can't resolve never has my letters delivered to two different addresses.
+10. When my orders tell an unbroken true story, the hold for a loop with two homes never stops a letter
+    that would reach me.
 
 ## Other rules
 - Orders are concurrent when neither counter knew of the other's. They hold a letter while both are in
@@ -50,6 +51,13 @@
 - A return counts even if the orders don't join up, provided that it's later than the whole chain
   that led away. A member's own return needn't be later than the household's onward journeys. Such a
   return doesn't cut short a stay.
+- Dates resolve a loop that reads as one trip, out and back in date order. They can't resolve one that
+  starts all on one day, or whose dates run backward twice. Orders in dispute form no loop.
+- A member's letters get past such a loop only if those to all of its addresses would be delivered to the
+  same address. Otherwise each that reaches it and would be delivered is held, with the loop's orders
+  shown as followed.
+- A story is unbroken if the member and the household start at one address, and each order sets out
+  from where the earlier ones left its subject.
 - What a household does while a member lives apart doesn't divert or end that member's own chain.
 - Orders that no series of others links to a letter's address, such as from a dorm to a box, have no
   effect on that letter.

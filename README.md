@@ -57,7 +57,8 @@ Each station keeps a journal that only grows (src/journal.stet). In each round, 
 what it has, and is sent the rest (station, network). To sort a letter (sorting), it takes the
 resident's orders in force that are linked to its address (links), sets aside those that a move back
 home has ended (homecomings, households), and follows the others from address to address (directions,
-routes). NOTES.md has the rules in detail.
+routes). It then holds a letter that would be delivered on a bad guess (guesses, loops, whereabouts).
+NOTES.md has the rules in detail.
 
 ## What's proved
 These are about the route that a station works out from its own journal (src/sorting.stet).
@@ -90,7 +91,9 @@ These are about the route that a station works out from its own journal (src/sor
   shows once another order is set aside. There are two exceptions, both for a member who has orders of
   their own as well as the household's: a loop with a journey that they may have missed, and one with an
   order of their own out of an address to which they returned before the loop's last day, and which
-  they've left again. Some loops of the first kind are delivered (NOTES.md, open questions).
+  they've left again.
+- Even in those two cases, the letters that reach such a loop are never delivered to two different
+  addresses, provided that none of its addresses is in dispute.
 - A letter is held only where it has come full circle, or where orders in force lead different ways.
 - Working out a route never goes on for ever.
 

@@ -7,6 +7,7 @@ import ./samples {
   ann, ben, day, destination, entered, is_under_way, journal_with, just_ann, move, riveras,
 }
 import ./sorting { Letter, orders_bearing_on }
+import ./whereabouts { end_of_story }
 
 type Place = a | b | c | d | e
 const four_places: List<Place> = [:a, :b, :c, :d]
@@ -114,12 +115,21 @@ fn is_left_looping(known: [Order], address: Str, on: Int) -> Bool {
 
 fn Story.check_letters(self, on: Int) {
   known = entered(@forms)
+  if @trips.all(trip => trip.from != hotel) {
+    linked = anns_orders(known, "a", on)
+    expect linked.is_empty() or end_of_story(linked) == @whereabouts(ann, on).place
+  }
+
   for resident in [ann, ben] {
     now = @whereabouts(resident, on)
     for address in now.route {
       answer = destination(known, address, resident, on)
-      may_loop = resident == ann and (@is_tangled(on) or @has_broken_trail())
-      if answer == "loop" and may_loop and is_left_looping(known, address, on) { continue }
+      if answer == "loop" and resident == ann {
+        if @has_broken_trail() or (@is_tangled(on) and is_left_looping(known, address, on)) {
+          continue
+        }
+      }
+
       expect answer == now.place
     }
   }
@@ -272,6 +282,20 @@ test "her letters still reach her, whatever three moves follow among five addres
     Trip { is_personal: true, to: :d },
   ])
   story.check_every_sequel([Trip {}], 3, places: Place.all)
+}
+
+test "where a true story looks like a loop with two homes, only the wrong home's letters are held" {
+  story = story_of([
+    Trip { is_personal: true, to: :b },
+    Trip { to: :d },
+    Trip { to: :c },
+    Trip { is_personal: true, to: :d },
+    Trip { to: :b },
+    Trip { to: :e },
+    Trip { to: :c },
+  ])
+  expect destination(entered(story.forms), each("a", "b", "d")) == "d"
+  expect destination(entered(story.forms), each("c", "e")) == "loop"
 }
 
 test "a tangled story is held as a loop" {

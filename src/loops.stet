@@ -1,8 +1,47 @@
-// Which loops dates can resolve, and what becomes of a route that meets one. This is only for
-// claims.
-import ./directions { has_conflict, is_leading }
+// Which loops dates can resolve, and what becomes of a route that meets one.
+import ./directions { direction_at, has_conflict, is_leading }
 import ./orders { Order }
-import ./routes { Route, end_of, is_chain, is_route, may_be_followed }
+import ./routes { Route, end_of, follow, is_chain, is_route, may_be_followed, visits }
+
+// The orders that lead from the address round to it again, unless dates resolve that loop.
+pub fn unresolved_loop_at(in_force: [Order], address: Str) -> List<Order>? {
+  claim if result is some(found) { is_loop(in_force, found) and leaves(found, address) }
+  claim every ring: List<Order> {
+    if is_unresolved_loop(in_force, ring) and leaves(ring, address) {
+      result is some(found) and covers(found, ring)
+    }
+  }
+
+  trip = follow(in_force, address)
+  prove every ring: List<Order> {
+    if is_unresolved_loop(in_force, ring) and leaves(ring, address) {
+      trip.outcome is :hold_looping(end)
+        and end == address
+        and covers(trip.hops, ring)
+        and not dates_resolve(trip.hops)
+    }
+  } by {
+    hops_keep_to_loop(in_force, ring, trip.hops)
+    chain_stays_on(ring, address, trip.hops)
+    prove trip.outcome is not :deliver(_) by { loop_has_no_exit(in_force, ring, address, trip) }
+    chain_goes_round(ring, address, trip.hops)
+    same_dates(ring, trip.hops)
+  }
+
+  if trip.outcome != :hold_looping(address) or has_one_home(trip.hops) { return none }
+
+  trip.hops
+}
+
+fn has_one_home(ring: [Order]) -> Bool {
+  claim result == dates_resolve(ring)
+
+  returns = ring.filter(
+    back => ring.any(out => out.form.from == back.form.to and out.form.start < back.form.start)
+  )
+  first = returns.first() else return false
+  returns.all(back => back.form.to == first.form.to)
+}
 
 // The orders lead round a circle, and each comes first among those out of its address.
 pub spec fn is_loop(in_force: [Order], ring: [Order]) -> Bool {
@@ -13,9 +52,9 @@ pub spec fn is_loop(in_force: [Order], ring: [Order]) -> Bool {
 
 // Dates can't resolve the loop, and no dispute leaves it open where one of its addresses leads.
 pub spec fn is_unresolved_loop(in_force: [Order], ring: [Order]) -> Bool {
-  is_loop(in_force, ring) and not dates_resolve(ring) and every order in ring {
-    not has_conflict(in_force, order.form.from)
-  }
+  is_loop(in_force, ring)
+    and not dates_resolve(ring)
+    and every order in ring { not has_conflict(in_force, order.form.from) }
 }
 
 spec fn is_circle(ring: [Order]) -> Bool {
@@ -45,6 +84,14 @@ pub spec fn leaves(ring: [Order], address: Str) -> Bool {
   any order in ring { order.form.from == address }
 }
 
+pub spec fn reaches(first: Str, hops: [Order], ring: [Order]) -> Bool {
+  leaves(ring, first) or any hop in hops { leaves(ring, hop.form.to) }
+}
+
+spec fn covers(hops: [Order], ring: [Order]) -> Bool {
+  every order in ring { leaves(hops, order.form.from) }
+}
+
 // Concurrent orders may agree, so a route can take the twin of an order in the ring.
 spec fn are_twins(a: Order, b: Order) -> Bool {
   a.form.from == b.form.from and a.form.to == b.form.to and a.form.start == b.form.start
@@ -66,9 +113,159 @@ pub proof fn loop_remains(in_force: [Order], kept: [Order], ring: [Order]) {
 
 pub proof fn loop_has_no_exit(standing: [Order], ring: [Order], first: Str, route: Route) {
   require is_loop(standing, ring), is_route(standing, first, route)
-  claim if route.outcome is :deliver(_) {
-    not leaves(ring, first) and every hop in route.hops { not leaves(ring, hop.form.to) }
+  claim if route.outcome is :deliver(_) { not reaches(first, route.hops, ring) }
+
+  trap_has_no_exit(standing, ring, first, route)
+}
+
+// A delivered letter that reaches a loop gets off it where one of its orders was set aside.
+pub proof fn exit_was_set_aside(
+  in_force: [Order],
+  standing: [Order],
+  ring: [Order],
+  first: Str,
+  route: Route,
+) {
+  require is_loop(in_force, ring), reaches(first, route.hops, ring)
+  require is_route(standing, first, route), route.outcome is :deliver(_)
+  require every order in standing { in_force.has(order) }
+  claim any order in ring {
+    visits(first, route.hops, order.form.from) and not standing.has(order)
   }
+
+  met = ring.filter(order => visits(first, route.hops, order.form.from))
+  if every order in met { standing.has(order) } {
+    circle_goes_on(ring)
+    prove every order in met { is_leading(standing, order) }
+    prove every order in met { visits(first, route.hops, order.form.to) } by {
+      route_goes_on(standing, first, route, order)
+    }
+
+    prove reaches(first, route.hops, met)
+    trap_has_no_exit(standing, met, first, route)
+  }
+}
+
+// `after` has a loop that `hops` reach, and leads the same way as they do until then.
+pub proof fn closed_loop_holds(
+  after: [Order],
+  ring: [Order],
+  first: Str,
+  hops: [Order],
+  route: Route,
+) {
+  require is_loop(after, ring), is_route(after, first, route), is_chain(first, hops)
+  require every hop in hops { is_leading(after, hop) or leaves(ring, hop.form.from) }
+  claim if route.outcome is :deliver(_) {
+    visits(first, route.hops, end_of(first, hops)) and not reaches(first, hops, ring)
+  }
+
+  loop_has_no_exit(after, ring, first, route)
+  if route.outcome is :deliver(_) and hops.last() is some(last) {
+    closed_loop_holds(after, ring, first, hops[..hops.size - 1], route)
+    prove visits(first, route.hops, last.form.from)
+    route_goes_on(after, first, route, last)
+  }
+}
+
+// A letter that's addressed to a stop on another's route is delivered with it.
+pub proof fn same_way_onward(
+  standing: [Order],
+  first: Str,
+  route: Route,
+  stop: Str,
+  onward: Route,
+) {
+  require is_route(standing, first, route),
+    visits(first, route.hops, stop),
+    is_route(standing, stop, onward)
+  claim if route.outcome is :deliver(here) and onward.outcome is :deliver(there) { here == there }
+
+  if route.outcome is :deliver(_) and onward.outcome is :deliver(there) {
+    chain_is_taken(standing, first, route, stop, onward.hops)
+    visit_is_left(first, route.hops, there)
+    prove every order in standing {
+      if order.form.from == there and order.form.to == there and may_be_followed(standing, order) {
+        not leaves(route.hops, there)
+      }
+    } by {
+      hops_keep_to_loop(standing, [order], route.hops)
+    }
+  }
+}
+
+proof fn chain_is_taken(standing: [Order], first: Str, route: Route, stop: Str, hops: [Order]) {
+  require is_route(standing, first, route), route.outcome is :deliver(_)
+  require visits(first, route.hops, stop), is_chain(stop, hops)
+  require every hop in hops { is_leading(standing, hop) }
+  claim visits(first, route.hops, end_of(stop, hops))
+
+  if hops.last() is some(last) {
+    chain_is_taken(standing, first, route, stop, hops[..hops.size - 1])
+    route_goes_on(standing, first, route, last)
+  }
+}
+
+proof fn route_goes_on(standing: [Order], first: Str, route: Route, order: Order) {
+  require is_route(standing, first, route), route.outcome is :deliver(_)
+  require is_leading(standing, order), visits(first, route.hops, order.form.from)
+  claim visits(first, route.hops, order.form.to)
+
+  prove every other in standing {
+    if other.form.from == order.form.from and may_be_followed(standing, other) {
+      other.form.to == order.form.to
+    }
+  } by {
+    hops_keep_to_loop(standing, [order], [other])
+  }
+
+  visit_is_left(first, route.hops, order.form.from)
+}
+
+proof fn visit_is_left(first: Str, hops: [Order], address: Str) {
+  require is_chain(first, hops)
+  claim visits(first, hops, address) == (leaves(hops, address) or address == end_of(first, hops))
+
+  if hops.size > 0 { visit_is_left(first, hops[..hops.size - 1], address) }
+}
+
+proof fn chain_goes_round(ring: [Order], first: Str, hops: [Order]) {
+  require is_circle(ring), is_chain(first, hops), keeps_to(ring, hops), covers(ring, hops)
+  require leaves(hops, end_of(first, hops))
+  require every at in 1..hops.size { hops[at].form.from != first }
+  claim end_of(first, hops) == first and covers(hops, ring)
+
+  if hops.find_where(hop => hop.form.from == end_of(first, hops)) is some(at) {
+    circle = hops[at..]
+    circle_goes_on(circle)
+    prove every order in ring {
+      leaves(circle, order.form.to) or not leaves(circle, order.form.from)
+    }
+
+    prove leaves(ring, circle[0].form.from)
+    circle_is_covered(ring, circle)
+    prove hops[0].form.from == first and leaves(circle, first)
+  }
+}
+
+proof fn same_dates(ring: [Order], hops: [Order]) {
+  require keeps_to(ring, hops), covers(ring, hops), covers(hops, ring)
+  claim if dates_resolve(hops) { dates_resolve(ring) }
+
+  prove every order in ring {
+    every hop in hops {
+      if are_twins(order, hop) { is_arrival_home(ring, order) == is_arrival_home(hops, hop) }
+    }
+  }
+}
+
+proof fn trap_has_no_exit(standing: [Order], ring: [Order], first: Str, route: Route) {
+  require is_route(standing, first, route)
+  require every order in ring {
+    is_leading(standing, order) and order.form.from != order.form.to and leaves(ring, order.form.to)
+  }
+
+  claim if route.outcome is :deliver(_) { not reaches(first, route.hops, ring) }
 
   hops_keep_to_loop(standing, ring, route.hops)
   chain_stays_on(ring, first, route.hops)

@@ -1,6 +1,7 @@
 // Explains a route in a sorter's words. Nothing here decides where a letter goes.
 import ./directions { contenders, direction_at, opponents, replaces }
-import ./homecomings { Standing, apply_homecomings }
+import ./guesses { judge }
+import ./homecomings { Standing }
 import ./journal { Journal }
 import ./orders { Form, Order }
 import ./routes { Route }
@@ -21,7 +22,7 @@ pub fn verdict(route: Route) -> Text {
 // Lists each address on the route, with what became of every known order out of it.
 pub fn reasons(journal: Journal, letter: Letter, route: Route) -> List<Text> {
   known = journal.orders_for(letter.resident).sorted_by(order => order.form.start)
-  standing = apply_homecomings(orders_bearing_on(journal, letter))
+  standing = judge(orders_bearing_on(journal, letter), letter.address).standing
   var addresses = Set.of([letter.address])
   for hop in route.hops { addresses.add(hop.form.to) }
 

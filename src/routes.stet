@@ -14,6 +14,10 @@ pub spec fn end_of(first_address: Str, hops: [Order]) -> Str {
   if hops.last() is some(hop) { hop.form.to } else { first_address }
 }
 
+pub spec fn visits(first_address: Str, hops: [Order], address: Str) -> Bool {
+  address == first_address or any hop in hops { hop.form.to == address }
+}
+
 pub spec fn is_chain(first_address: Str, hops: [Order]) -> Bool {
   every at in 0..hops.size { hops[at].form.from == end_of(first_address, hops[..at]) }
 }
@@ -25,7 +29,9 @@ pub spec fn may_be_followed(standing: [Order], order: Order) -> Bool {
 // A letter is delivered only where no order leads away, or where the leading one keeps it there.
 pub spec fn is_route(standing: [Order], first_address: Str, route: Route) -> Bool {
   is_chain(first_address, route.hops)
-    and (every hop in route.hops { may_be_followed(standing, hop) })
+    and (every hop in route.hops {
+      may_be_followed(standing, hop) and hop.form.from != hop.form.to
+    })
     and if route.outcome is :deliver(end) {
       end == end_of(first_address, route.hops) and is_final(standing, end)
     } else {
@@ -52,9 +58,12 @@ pub fn follow(standing: [Order], first_address: Str) -> Route {
   }
 
   claim is_route(standing, first_address, result)
+  claim every at in 1..result.hops.size { result.hops[at].form.from != first_address }
 
   var hops = List<Order>(), visited = Set<Text>(), address: Text = first_address
   while visited.add(address) {
+    invariant hops.is_empty() or visited.has(first_address)
+    invariant every at in 1..hops.size { hops[at].form.from != first_address }
     decreases standing.count(order => not visited.has(order.form.from))
 
     match direction_at(standing, address) {

@@ -1,12 +1,15 @@
 // Where a letter goes, according to one station's journal.
 import time { Date }
-import ./directions { conflict_remains, has_conflict, has_household_conflict, outranks }
-import ./homecomings { apply_homecomings, is_real_loop, may_be_set_aside }
+import ./directions {
+  conflict_remains, direction_at, has_conflict, has_household_conflict, is_leading, outranks,
+}
+import ./guesses { judge, loop_has_one_exit }
+import ./homecomings { apply_homecomings, is_fair_selection, is_real_loop, may_be_set_aside }
 import ./journal { Journal, same_orders_in_force }
-import ./links { conflict_is_linked, has_departures, linked_orders }
-import ./loops { is_unresolved_loop, leaves, loop_has_no_exit, loop_remains }
+import ./links { conflict_is_linked, has_departures, linked_orders, one_link_joins_all }
+import ./loops { is_unresolved_loop, leaves, loop_has_no_exit, loop_remains, reaches }
 import ./orders { Order, Resident }
-import ./routes { Route, end_of, follow, is_chain }
+import ./routes { Route, end_of, is_chain }
 
 pub data Letter { resident: Resident, address: Text, date: Date }
 
@@ -67,7 +70,9 @@ fn route_among(live: [Order], first_address: Str) -> Route {
       }
   }
 
-  standing = apply_homecomings(live).orders
+  judgment = judge(live, first_address)
+  spec standing = judgment.standing.orders
+  prove is_fair_selection(live, standing)
   prove every address: Text {
     (has_conflict(standing, address) or not has_conflict(live, address))
       and (has_household_conflict(standing, address) or not has_household_conflict(live, address))
@@ -75,7 +80,13 @@ fn route_among(live: [Order], first_address: Str) -> Route {
     conflict_remains(live, standing, address)
   }
 
-  follow(standing, first_address)
+  prove every order in standing { comes_first(live, order) or not is_leading(standing, order) }
+  prove if judgment.route.outcome is :hold_disputed(end, rivals) {
+    direction_at(standing, end) == :disputed(rivals)
+      and every rival in rivals { standing.has(rival) and rival.form.from == end }
+  }
+
+  judgment.route
 }
 
 // Whatever would override this order, or win by its date, has a reason to be set aside.
@@ -116,22 +127,30 @@ pub proof fn real_loop_holds_letter(journal: Journal, letter: Letter, ring: List
 
   claim route.outcome is not :deliver(_)
 
-  standing = apply_homecomings(live).orders
+  standing = judge(live, letter.address).standing.orders
   loop_remains(live, standing, ring)
   loop_has_no_exit(standing, ring, letter.address, route)
 }
 
 // Whatever journeys the resident may have missed, two letters that reach a loop which dates can't
 // resolve aren't delivered to different addresses.
-pub proof fn loop_never_gives_two_homes(live: [Order], ring: List<Order>, first: Str, second: Str) {
-  spec one = route_among(live, first)
-  spec other = route_among(live, second)
+pub proof fn loop_never_gives_two_homes(journal: Journal, a: Letter, b: Letter, ring: List<Order>) {
+  spec one = route_letter(journal, a)
+  spec other = route_letter(journal, b)
 
-  require is_unresolved_loop(live, ring)
-  require leaves(ring, first) or any hop in one.hops { leaves(ring, hop.form.to) }
-  require leaves(ring, second) or any hop in other.hops { leaves(ring, hop.form.to) }
+  require a.resident == b.resident, a.date == b.date
+  require is_unresolved_loop(orders_bearing_on(journal, a), ring),
+    reaches(a.address, one.hops, ring)
+  require is_unresolved_loop(orders_bearing_on(journal, b), ring),
+    reaches(b.address, other.hops, ring)
 
   claim if one.outcome is :deliver(here) and other.outcome is :deliver(there) { here == there }
+
+  one_link_joins_all(journal.orders_in_force(a.resident, a.date), a.address, b.address, ring[0])
+  live = orders_bearing_on(journal, a)
+  prove identical(live, orders_bearing_on(journal, b))
+  loop_has_one_exit(live, ring, a.address, b.address)
+  loop_has_one_exit(live, ring, b.address, a.address)
 }
 
 // An order that's cancelled, out of date or for someone else has no effect on any part of a route.

@@ -1,0 +1,121 @@
+// Setting an order aside is a guess about where a member lives. These rules stop a letter that a
+// bad guess would deliver. None of them sends a letter anywhere else, or changes one that's held.
+part proofs/guesses
+
+import ./directions { is_leading }
+import ./homecomings { Standing, apply_homecomings }
+import ./loops {
+  closed_loop_holds, exit_was_set_aside, is_loop, is_unresolved_loop, leaves, loop_remains, reaches,
+  same_way_onward, unresolved_loop_at,
+}
+import ./orders { Order }
+import ./routes { Outcome, Route, follow, is_route, visits }
+import ./whereabouts { end_of_story }
+
+// A route, and the orders that it was sorted by.
+pub data Judgment { standing: Standing, route: Route }
+
+// Follows the orders that stand. If that would deliver the letter past a loop that gives the member
+// two homes, the loop's orders are put back, and hold it.
+pub fn judge(live: [Order], first_address: Str) -> Judgment {
+  spec guess = apply_homecomings(live)
+
+  claim identical(result.route, follow(result.standing.orders, first_address))
+  claim is_route(result.standing.orders, first_address, result.route)
+  claim every order in result.standing.orders { live.has(order) }
+  claim every order in guess.orders { result.standing.orders.has(order) }
+  claim if result.route.outcome is :deliver(end) {
+    identical(result.standing, guess)
+      and (end_of_story(live) == end
+        or loops_agree(live, guess.orders, first_address, result.route))
+  }
+
+  standing = apply_homecomings(live)
+  route = follow(standing.orders, first_address)
+
+  // A true story can look like such a loop, and then only its other letters would go astray.
+  if route.outcome is :deliver(end)
+      and split_loop(live, standing.orders, first_address, route) is some(ring)
+      and end_of_story(live) != end {
+    restored = put_back(live, standing, ring)
+    held = follow(restored.orders, first_address)
+    proof restored_loop_holds(live, standing.orders, restored.orders, ring, first_address, route)
+    prove held.outcome is not :deliver(_)
+    return Judgment { standing: restored, route: held }
+  }
+
+  Judgment { standing, route }
+}
+
+// Where the route reaches a loop that dates can't resolve, the letters to all of that loop's
+// addresses end up as it does.
+spec fn loops_agree(shown: [Order], standing: [Order], first_address: Str, route: Route) -> Bool {
+  every ring: List<Order> {
+    if is_unresolved_loop(shown, ring) and reaches(first_address, route.hops, ring) {
+      every order in ring { leads_to(standing, order.form.from, route.outcome) }
+    }
+  }
+}
+
+// The first loop on a delivered letter's route that dates can't resolve, and whose letters wouldn't
+// all be delivered where this one is.
+fn split_loop(shown: [Order], standing: [Order], first_address: Str, route: Route) -> List<Order>? {
+  proved require is_route(standing, first_address, route), route.outcome is :deliver(_)
+  proved require every order in standing { shown.has(order) }
+  claim if result is some(ring) {
+    is_loop(shown, ring) and reaches(first_address, route.hops, ring)
+  } else {
+    loops_agree(shown, standing, first_address, route)
+  }
+
+  stops: List<Text> = [first_address] + route.hops.map(hop => hop.form.to)
+  for at, stop in stops {
+    invariant every ring: List<Order> {
+      if is_unresolved_loop(shown, ring)
+          and any exit in ring { stops[..at].has(exit.form.from) and not standing.has(exit) } {
+        every order in ring { leads_to(standing, order.form.from, route.outcome) }
+      }
+    }
+
+    // A letter can only get off a loop where an order was set aside.
+    if shown.all(order => order.form.from != stop or standing.has(order)) { continue }
+    ring = unresolved_loop_at(shown, stop) else continue
+    if ring.any(order => not has_outcome(standing, order.form.from, route.outcome)) { return ring }
+  }
+
+  prove every ring: List<Order> {
+    if is_unresolved_loop(shown, ring) and reaches(first_address, route.hops, ring) {
+      any exit in ring { stops.has(exit.form.from) and not standing.has(exit) }
+    }
+  } by {
+    exit_was_set_aside(shown, standing, ring, first_address, route)
+  }
+
+  none
+}
+
+fn has_outcome(standing: [Order], address: Str, outcome: Outcome) -> Bool {
+  claim if result { leads_to(standing, address, outcome) }
+
+  follow(standing, address).outcome == outcome
+}
+
+spec fn leads_to(standing: [Order], address: Str, outcome: Outcome) -> Bool {
+  opaque
+
+  any route: Route {
+    is_route(standing, address, route) and route.outcome == outcome
+  }
+}
+
+fn put_back(live: [Order], standing: Standing, restored: [Order]) -> Standing {
+  claim every order: Order {
+    result.orders.has(order)
+      == (live.has(order) and (standing.orders.has(order) or restored.has(order)))
+  }
+
+  Standing {
+    orders: live.filter(order => standing.orders.has(order) or restored.has(order)),
+    ended: standing.ended.filter(ended => not restored.has(ended.order)),
+  }
+}

@@ -1,0 +1,47 @@
+// Where a member is, when the orders leave nothing to guess.
+import ./directions { is_corrected }
+import ./orders { Order }
+
+// In an unbroken story, the member and the household start together, and each order sets out from
+// where the earlier ones left its subject. The result is none for any other story.
+pub fn end_of_story(in_force: [Order]) -> Text? {
+  var trips = in_force.filter(order => not is_corrected(in_force, order))
+  first = try trips.min_by(trip => (trip.form.start, awaits_arrival(trips, trip)))
+  var member: Text = first.form.from, household: Text = first.form.from, stays_behind = false
+  loop {
+    decreases trips.size
+
+    // Within a day, a member arrives before the household leaves, or leaves before it does.
+    next = trips.min_by(trip => {
+      is_elsewhere = trip.form.from != if trip.is_personal() { member } else { household }
+      (trip.form.start, is_elsewhere, awaits_arrival(trips, trip), not trip.is_personal())
+    }) else return member
+
+    if next.form.from != if next.is_personal() { member } else { household } { return none }
+    if next.is_personal() {
+      member = next.form.to
+      stays_behind = next.form.from == next.form.to
+    } else {
+      if member == household and not stays_behind { member = next.form.to }
+      household = next.form.to
+    }
+
+    trips = trips.filter(trip => not is_same_trip(trip, next))
+  }
+}
+
+fn awaits_arrival(trips: [Order], trip: Order) -> Bool {
+  trips.any(
+    other => other.form.start == trip.form.start
+      and other.form.to == trip.form.from
+      and other.form.from != trip.form.from
+  )
+}
+
+// One trip may have been filed at two counters.
+fn is_same_trip(a: Order, b: Order) -> Bool {
+  a.is_personal() == b.is_personal()
+    and a.form.start == b.form.start
+    and a.form.from == b.form.from
+    and a.form.to == b.form.to
+}

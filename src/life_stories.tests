@@ -210,6 +210,20 @@ test "forwarding between two other addresses, from any day, changes none of thos
   story.check_letters(story.today)
 }
 
+test "wherever Ann forwards her office's letters, none is delivered to a home that all have left" {
+  set_time_limit(120s)
+  story = each_story(each(3..=4))
+  forms =
+    story.forms + [move("X", "office", each(four_places).name, each(0..=story.today), just_ann)]
+  known = entered(forms)
+  for place in four_places {
+    answer = destination(known, place.name)
+    for out in forms.filter(form => form.from == answer) {
+      expect forms.any(back => back.to == answer and back.start >= out.start)
+    }
+  }
+}
+
 test "wherever Ann moves from a hotel, her letters reach her whatever the household does next" {
   past = each_story(each(0..=3))
   today = past.today + 1

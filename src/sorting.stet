@@ -56,6 +56,12 @@ fn route_among(live: [Order], first_address: Str) -> Route {
       }) or every order in live { order.form.from != end or may_be_set_aside(live, order) })
   }
 
+  // Unless an order keeps letters there, someone has arrived since anyone last left.
+  claim if result.outcome is :deliver(end) {
+    (any order in live { order.form.from == end and order.form.to == end })
+      or every order in live { order.form.from != end or has_arrival_since(live, order) }
+  }
+
   // It's held only if it has come full circle, or if orders in force lead different ways from
   // there.
   claim if result.outcome is :hold_looping(end) {
@@ -87,6 +93,12 @@ fn route_among(live: [Order], first_address: Str) -> Route {
   }
 
   judgment.route
+}
+
+spec fn has_arrival_since(live: [Order], departure: Order) -> Bool {
+  any arrival in live {
+    arrival.form.to == departure.form.from and arrival.form.start >= departure.form.start
+  }
 }
 
 // Whatever would override this order, or win by its date, has a reason to be set aside.

@@ -12,10 +12,6 @@
   letters can clash with rule 10. In this order: Ann A to B, household A to D, household D to C, Ann B to
   D, household C to B, B to E and E to C. Her letters to B and D reach her at D, but those to C would stay
   at C. Here rules 9 and 10 win: the letters that reach her are delivered, and the others are held.
-- **What if a member's orders don't join up?** The program guesses, and can be wrong with no warning. If
-  Ann once moved out and came back, and forwards her office's letters to the household's next home before
-  it moves, she's taken to live there already, and her letters to the old home stay at the old home. In
-  other such stories they're needlessly held as a loop. The alternative is to hold letters at every gap.
 
 ## Rules that must always hold
 1. My letter follows only orders for me or my household that are in force on the sorting date.
@@ -28,8 +24,8 @@
 7. What a counter has accepted is never lost, and reaches every station once the network allows.
 8. Entering one side of my dispute again never sends my letters to the other side.
 9. A loop that dates can't resolve never has my letters delivered to two different addresses.
-10. When my orders tell an unbroken true story, the hold for a loop with two homes never stops a letter
-    that would reach me.
+10. When my orders tell an unbroken true story, the holds for a loop with two homes, and for orders that
+    don't show where I went, never stop a letter that would reach me.
 
 ## Other rules
 - Orders are concurrent when neither counter knew of the other's. They hold a letter while both are in
@@ -56,6 +52,11 @@
 - A member's letters get past such a loop only if those to all of its addresses would be delivered to the
   same address. Otherwise each that reaches it and would be delivered is held, with the loop's orders
   shown as followed.
+- Where a letter would be delivered, take each household order out of that address whose reason is that
+  the member was living elsewhere. Some order in force, theirs or the household's, has to lead there and
+  start on or after its first day, or the letter is held: "the orders don't show where Ann went from Elm".
+  An order that was replaced still counts. The hold for a loop comes first.
+- Where a member's orders don't join up, the other guesses stand, and a needless hold is acceptable.
 - A story is unbroken if the member and the household start at one address, and each order sets out
   from where the earlier ones left its subject.
 - What a household does while a member lives apart doesn't divert or end that member's own chain.

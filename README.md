@@ -94,7 +94,10 @@ These are about the route that a station works out from its own journal (src/sor
   they've left again.
 - Even in those two cases, the letters that reach such a loop are never delivered to two different
   addresses, provided that none of its addresses is in dispute.
-- A letter is held only where it has come full circle, or where orders in force lead different ways.
+- A letter isn't delivered to an address that an order leaves, unless another leads there on that day or
+  later, or an order from that address to itself is in force.
+- A letter is held only where it has come full circle, where orders in force lead different ways, or
+  where a household's order that may be set aside leaves and no order has led there since.
 - Working out a route never goes on for ever.
 
 These are about one station (src/station.stet).

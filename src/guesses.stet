@@ -119,3 +119,24 @@ fn put_back(live: [Order], standing: Standing, restored: [Order]) -> Standing {
     ended: standing.ended.filter(ended => not restored.has(ended.order)),
   }
 }
+
+// The household left this address without the member, and no order has led there since.
+pub fn is_untraced(live: [Order], standing: Standing, address: Str) -> Bool {
+  claim result == any journey in live {
+    journey.form.from == address
+      and standing.was_living_elsewhere(journey)
+      and not has_arrival_since(live, journey)
+  }
+
+  live.any(
+    journey => journey.form.from == address
+      and standing.was_living_elsewhere(journey)
+      and not live.any(order => order.form.to == address and order.form.start >= journey.form.start)
+  )
+}
+
+pub spec fn has_arrival_since(live: [Order], departure: Order) -> Bool {
+  any arrival in live {
+    arrival.form.to == departure.form.from and arrival.form.start >= departure.form.start
+  }
+}

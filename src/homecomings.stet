@@ -21,9 +21,24 @@ pub data Ended { order: Order, homecoming: Order }
 // An order in force that's in neither list is one that the household made without the resident.
 pub data Standing { orders: List<Order>, ended: List<Ended> }
 
+// The household's order was made without the resident, and nothing else explains passing it over.
+pub fn Standing.was_living_elsewhere(self, order: Order) -> Bool {
+  not order.is_personal()
+    and not @orders.has(order)
+    and not @ended.any(ended => ended.order == order)
+    and not @orders.any(own => own.is_personal() and own.form.from == order.form.from)
+}
+
+spec fn names_returns(in_force: [Order], ended: [Ended]) -> Bool {
+  every each in ended {
+    in_force.has(each.homecoming) and leads_back(each.homecoming, each.order)
+  }
+}
+
 pub fn apply_homecomings(in_force: [Order]) -> Standing {
   claim is_fair_selection(in_force, result.orders)
   claim keeps_real_loops(in_force, result.orders)
+  claim names_returns(in_force, result.ended)
 
   // What a household does without a member mustn't lead letters off that member's own trail, or
   // count as the member's return to it.
@@ -35,20 +50,22 @@ pub fn apply_homecomings(in_force: [Order]) -> Standing {
 
   for same_day in arrivals.chunks_by(order => order.form.start) {
     invariant is_fair_selection(in_force, standing) and keeps_replacements(in_force, standing)
-    invariant keeps_real_loops(in_force, standing)
+    invariant keeps_real_loops(in_force, standing) and names_returns(in_force, ended)
 
     // One homecoming can uncover another on the same day, so each search starts again.
     while same_day.first_where(order => is_homecoming(standing, order)) is some(homecoming) {
       invariant is_fair_selection(in_force, standing) and keeps_replacements(in_force, standing)
-      invariant keeps_real_loops(in_force, standing)
+      invariant keeps_real_loops(in_force, standing) and names_returns(in_force, ended)
       decreases standing.size
-
-      for order in standing {
-        if ends(standing, homecoming, order) { ended.push(Ended { order, homecoming }) }
-      }
 
       prove arrivals.has(homecoming)
       prove standing.has(homecoming) and in_force.has(homecoming)
+      for order in standing {
+        invariant names_returns(in_force, ended)
+
+        if ends(standing, homecoming, order) { ended.push(Ended { order, homecoming }) }
+      }
+
       prove not is_made_apart(in_force, homecoming) or not trail.has(homecoming.form.to)
       prove is_made_together(in_force, homecoming)
       spec before = standing
@@ -211,7 +228,7 @@ fn is_homecoming(standing: [Order], arrival: Order) -> Bool {
   match trip.outcome {
     :hold_looping(_) => is_round_trip(trip.hops, arrival)
     :deliver(_) => is_outdated_trip(trip.hops, arrival)
-    :hold_disputed(_, _) => false
+    :hold_disputed(_, _) | :hold_untraced(_) => false
   }
 }
 

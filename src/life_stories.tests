@@ -212,15 +212,22 @@ test "forwarding between two other addresses, from any day, changes none of thos
 
 test "wherever Ann forwards her office's letters, none is delivered to a home that all have left" {
   set_time_limit(120s)
-  story = each_story(each(3..=4))
-  forms =
-    story.forms + [move("X", "office", each(four_places).name, each(0..=story.today), just_ann)]
-  known = entered(forms)
-  for place in four_places {
-    answer = destination(known, place.name)
-    for out in forms.filter(form => form.from == answer) {
-      expect forms.any(back => back.to == answer and back.start >= out.start)
+  moves = each(0..=4)
+  story = each_story(moves)
+  if story.trips.size < moves { return }  // It's tried as a shorter story.
+
+  for to in four_places {
+    for start in 0..=story.today {
+      check_no_empty_home(story.forms + [move("X", "office", to.name, start, just_ann)])
     }
+  }
+}
+
+fn check_no_empty_home(forms: [Form]) {
+  known = entered(forms)
+  for out in forms {
+    if forms.any(back => back.to == out.from and back.start >= out.start) { continue }
+    expect destination(known, out.from) != out.from
   }
 }
 

@@ -73,5 +73,5 @@ fn answer(node: Node, letter: Letter) -> Text {
 
   journal = node.station.journal
   route = route_letter(journal, letter)
-  ([reasoning.verdict(route)] + reasoning.reasons(journal, letter, route)).join("\n    ")
+  ([reasoning.verdict(letter, route)] + reasoning.reasons(journal, letter, route)).join("\n    ")
 }

@@ -7,7 +7,7 @@ import ./orders { Form, Order }
 import ./routes { Route }
 import ./sorting { Letter, orders_bearing_on }
 
-pub fn verdict(route: Route) -> Text {
+pub fn verdict(letter: Letter, route: Route) -> Text {
   match route.outcome {
     :deliver(address) => "DELIVER to {address}"
     :hold_disputed(address, rivals) => "HOLD for a supervisor: concurrent orders {numbers(rivals)} lead different ways from {address}"
@@ -16,6 +16,7 @@ pub fn verdict(route: Route) -> Text {
         else panic("a loop comes back to an address that it left")
       "HOLD for a supervisor: orders {numbers(route.hops[first..])} form a loop that dates can't resolve"
     }
+    :hold_untraced(address) => "HOLD for a supervisor: the orders don't show where {letter.resident.name} went from {address}"
   }
 }
 
@@ -53,12 +54,10 @@ fn fate_in_force(standing: Standing, order: Order, resident: Str) -> Text {
     return "ended by the return home from {back.from} on {back.start} ({back.number})"
   }
 
-  leaving = contenders(standing.orders, order.form.from)
-  if not order.is_personal() and leaving.any(own => own.is_personal()) {
-    return "overridden by {resident}'s own order"
-  }
+  if standing.was_living_elsewhere(order) { return "{resident} was living elsewhere" }
 
-  if not leaving.has(order) { return "{resident} was living elsewhere" }
+  leaving = contenders(standing.orders, order.form.from)
+  if not leaving.has(order) { return "overridden by {resident}'s own order" }
 
   opposed = opponents(leaving, order)
   if not opposed.is_empty() { return "conflicts with {numbers(opposed)}" }

@@ -6,7 +6,7 @@ import ./sorting { route_letter }
 fn explained(journal: Journal) -> List<Text> {
   letter = Letter { resident: ann, address: "A", date: day(9) }
   route = route_letter(journal, letter)
-  [verdict(route)] + reasons(journal, letter, route)
+  [verdict(letter, route)] + reasons(journal, letter, route)
 }
 
 test "every order that's passed over has its reason" {

@@ -5,7 +5,8 @@ import ./orders { Order }
 pub type Outcome =
   | deliver(address: Text)
   | hold_disputed(address: Text, rivals: List<Order>)
-  | hold_looping(address: Text)  // The chain has come back to this address.
+  | hold_looping(address: Text)   // The chain has come back to this address.
+  | hold_untraced(address: Text)  // The chain ends here, but the resident doesn't live here.
 
 pub data Route { hops: List<Order>, outcome: Outcome }
 
@@ -55,6 +56,7 @@ pub fn follow(standing: [Order], first_address: Str) -> Route {
       end == end_of(first_address, result.hops) and direction_at(standing, end) == :disputed(rivals)
     :hold_looping(end) => end == end_of(first_address, result.hops)
       and any hop in result.hops { hop.form.from == end }
+    :hold_untraced(_) => false
   }
 
   claim is_route(standing, first_address, result)

@@ -62,5 +62,6 @@ pub fn sorted_to(journal: Journal, address: Str, resident: Resident, on: Int) ->
     :deliver(final) => final
     :hold_disputed(_, _) => "disputed"
     :hold_looping(_) => "loop"
+    :hold_untraced(_) => "untraced"
   }
 }

@@ -3,7 +3,7 @@ import time { Date }
 import ./directions {
   conflict_remains, direction_at, has_conflict, has_household_conflict, is_leading, outranks,
 }
-import ./guesses { judge, loop_has_one_exit }
+import ./guesses { has_arrival_since, is_untraced, judge, loop_has_one_exit }
 import ./homecomings { apply_homecomings, is_fair_selection, is_real_loop, may_be_set_aside }
 import ./journal { Journal, same_orders_in_force }
 import ./links { conflict_is_linked, has_departures, linked_orders, one_link_joins_all }
@@ -62,8 +62,8 @@ fn route_among(live: [Order], first_address: Str) -> Route {
       or every order in live { order.form.from != end or has_arrival_since(live, order) }
   }
 
-  // It's held only if it has come full circle, or if orders in force lead different ways from
-  // there.
+  // It's held only if it has come full circle, if orders in force lead different ways from there,
+  // or if the household may have left there without the resident and nobody has arrived since.
   claim if result.outcome is :hold_looping(end) {
     end == end_of(first_address, result.hops) and leaves(result.hops, end)
   }
@@ -74,6 +74,15 @@ fn route_among(live: [Order], first_address: Str) -> Route {
       and any a in rivals {
         any b in rivals { a.form.to != b.form.to }
       }
+  }
+
+  claim if result.outcome is :hold_untraced(end) {
+    end == end_of(first_address, result.hops) and any journey in live {
+      journey.form.from == end
+        and not journey.is_personal()
+        and may_be_set_aside(live, journey)
+        and not has_arrival_since(live, journey)
+    }
   }
 
   judgment = judge(live, first_address)
@@ -92,13 +101,11 @@ fn route_among(live: [Order], first_address: Str) -> Route {
       and every rival in rivals { standing.has(rival) and rival.form.from == end }
   }
 
-  judgment.route
-}
-
-spec fn has_arrival_since(live: [Order], departure: Order) -> Bool {
-  any arrival in live {
-    arrival.form.to == departure.form.from and arrival.form.start >= departure.form.start
+  if judgment.route.outcome is :deliver(end) and is_untraced(live, judgment.standing, end) {
+    return Route { hops: judgment.route.hops, outcome: :hold_untraced(end) }
   }
+
+  judgment.route
 }
 
 // Whatever would override this order, or win by its date, has a reason to be set aside.

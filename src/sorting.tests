@@ -292,6 +292,32 @@ test "Ann can join the household on the day that it returns to where it lived wi
   expect destination(known, each("A", "B", "C", "K")) == "B"
 }
 
+// Ann is taken to be living at B already when the household leaves A on day 5.
+fn office_story() -> List<Form> {
+  [
+    move("1", "A", "K", 1, just_ann),
+    move("2", "K", "A", 2, just_ann),
+    move("3", "Office", "B", 3, just_ann),
+    move("4", "A", "B", 5),
+  ]
+}
+
+test "an order has to lead to the old home on or after the day that the household left it" {
+  start = each(4, 5, 6)
+  known = entered(office_story() + [move("5", "Lake", "A", start)])
+  expect destination(known, each("A", "K")) == if start < 5 { "untraced" } else { "A" }
+}
+
+test "that order counts only while it's in force, and for no later departure" {
+  forms = office_story() + [stay("5", "B", "A", 7, 9, just_ann)]
+  expect destination(entered(forms), "A", on: each(7, 9)) == "A"
+  expect destination(entered(forms), "A", on: each(6, 10)) == "untraced"
+
+  again = office_story()
+    + [move("5", "B", "A", 6), move("6", "A", "C", 7), move("7", "Box", "C", 5, just_ann)]
+  expect destination(entered(again), "A") == "untraced"
+}
+
 type Day = Int where 1 <= it <= 4
 data Filed { is_personal: Bool, is_south: Bool, from: Place, to: Place, start: Day, nights: Day? }
 

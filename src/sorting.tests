@@ -82,6 +82,17 @@ test "so is one that mixes Ann's orders with the household's, unless she missed 
   }
 }
 
+test "a loop with two homes is held even if it shows only once Ann's older order has ended" {
+  known = entered([
+    move("1", "A", "K", 1, just_ann),
+    move("2", "K", "A", 2, just_ann),
+    move("3", "B", "C", 3),
+    move("4", "A", "B", 4),
+    move("5", "C", "A", 5),
+  ])
+  expect destination(known, each("A", "B", "C"), each(ben, ann)) == "loop"
+}
+
 test "the household's destination isn't Ann's, if she went elsewhere that day" {
   ring = ring_of([1, 2, 1, 3], [riveras, riveras, just_ann, riveras])
   expect destination(ring, each("0", "1", "2", "3")) == "loop"

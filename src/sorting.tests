@@ -25,13 +25,15 @@ test "two counters needn't know of each other for a move back home to count" {
   expect destination(known, each("A", "B")) == "A"
 }
 
-fn ring_of(starts: [Int], subjects: [Subject]) -> List<Order> {
-  entered(
-    List.filled_by(
-      starts.size,
-      at => move("F{at}", "{at}", "{(at + 1) % starts.size}", starts[at], subjects[at]),
-    )
+fn ring_forms(starts: [Int], subjects: [Subject]) -> List<Form> {
+  List.filled_by(
+    starts.size,
+    at => move("F{at}", "{at}", "{(at + 1) % starts.size}", starts[at], subjects[at]),
   )
+}
+
+fn ring_of(starts: [Int], subjects: [Subject]) -> List<Order> {
+  entered(ring_forms(starts, subjects))
 }
 
 // The model is that a resident lives where they arrived after they last left.
@@ -91,6 +93,21 @@ test "a loop with two homes is held even if it shows only once Ann's older order
     move("5", "C", "A", 5),
   ])
   expect destination(known, each("A", "B", "C"), each(ben, ann)) == "loop"
+}
+
+test "no ring that dates can't resolve has two homes, whichever address Ann left and came back to" {
+  set_time_limit(120s)
+  size = each(2..=4)
+  starts = List.filled_by(size, _ => each(1..=3))
+  if homes_on_ring(starts).size == 1 { return }
+
+  ring = ring_forms(starts, List.filled_by(size, _ => each(riveras, just_ann)))
+  for back in 0..=starts[0] {
+    known =
+      entered([move("out", "0", "K", -1, just_ann), move("back", "K", "0", back, just_ann)] + ring)
+    answers = ring.map(form => destination(known, form.from))
+    expect Set.of(answers).count(answer => answer != "loop" and answer != "untraced") <= 1
+  }
 }
 
 test "the household's destination isn't Ann's, if she went elsewhere that day" {

@@ -52,6 +52,9 @@
 - A member's letters get past such a loop only if those to all of its addresses would be delivered to the
   same address. Otherwise each that reaches it and would be delivered is held, with the loop's orders
   shown as followed.
+- A loop that shows only once an older order is set aside is held too. If the member gets past it because
+  one of its own orders is set aside as well, their letters are held just where they'd otherwise be
+  delivered to two different addresses.
 - Where a letter would be delivered, take each household order out of that address whose reason is that
   the member was living elsewhere. Some order in force, theirs or the household's, has to lead there and
   start on or after its first day, or the letter is held: "the orders don't show where Ann went from Elm".

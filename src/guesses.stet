@@ -2,7 +2,7 @@
 // bad guess would deliver. None of them sends a letter anywhere else, or changes one that's held.
 part proofs/guesses
 
-import ./directions { is_leading }
+import ./directions { departures, is_leading }
 import ./homecomings { Standing, apply_homecomings }
 import ./loops {
   closed_loop_holds, exit_was_set_aside, is_loop, is_unresolved_loop, leaves, loop_remains, reaches,
@@ -35,11 +35,11 @@ pub fn judge(live: [Order], first_address: Str) -> Judgment {
 
   // A true story can look like such a loop, and then only its other letters would go astray.
   if route.outcome is :deliver(end)
-      and split_loop(live, standing.orders, first_address, route) is some(ring)
+      and loop_to_hold(live, standing, first_address, route) is some(ring)
       and end_of_story(live) != end {
     restored = put_back(live, standing, ring)
     held = follow(restored.orders, first_address)
-    proof restored_loop_holds(live, standing.orders, restored.orders, ring, first_address, route)
+    proof restored_loop_holds(standing.orders, restored.orders, ring, first_address, route)
     prove held.outcome is not :deliver(_)
     return Judgment { standing: restored, route: held }
   }
@@ -47,11 +47,31 @@ pub fn judge(live: [Order], first_address: Str) -> Judgment {
   Judgment { standing, route }
 }
 
+fn loop_to_hold(
+  live: [Order],
+  standing: Standing,
+  first_address: Str,
+  route: Route,
+) -> List<Order>? {
+  proved require is_route(standing.orders, first_address, route), route.outcome is :deliver(_)
+  proved require every order in standing.orders { live.has(order) }
+  claim if result is some(ring) {
+    is_loop(standing.orders + ring, ring)
+      and reaches(first_address, route.hops, ring)
+      and every order in ring { live.has(order) }
+  } else {
+    loops_agree(live, standing.orders, first_address, route)
+  }
+
+  split_loop(live, standing.orders, first_address, route)
+    else hidden_loop(live, standing, first_address, route)
+}
+
 // Where the route reaches a loop that dates can't resolve, the letters to all of that loop's
 // addresses end up as it does.
-spec fn loops_agree(shown: [Order], standing: [Order], first_address: Str, route: Route) -> Bool {
+spec fn loops_agree(live: [Order], standing: [Order], first_address: Str, route: Route) -> Bool {
   every ring: List<Order> {
-    if is_unresolved_loop(shown, ring) and reaches(first_address, route.hops, ring) {
+    if is_unresolved_loop(live, ring) and reaches(first_address, route.hops, ring) {
       every order in ring { leads_to(standing, order.form.from, route.outcome) }
     }
   }
@@ -59,39 +79,104 @@ spec fn loops_agree(shown: [Order], standing: [Order], first_address: Str, route
 
 // The first loop on a delivered letter's route that dates can't resolve, and whose letters wouldn't
 // all be delivered where this one is.
-fn split_loop(shown: [Order], standing: [Order], first_address: Str, route: Route) -> List<Order>? {
+fn split_loop(live: [Order], standing: [Order], first_address: Str, route: Route) -> List<Order>? {
   proved require is_route(standing, first_address, route), route.outcome is :deliver(_)
-  proved require every order in standing { shown.has(order) }
+  proved require every order in standing { live.has(order) }
   claim if result is some(ring) {
-    is_loop(shown, ring) and reaches(first_address, route.hops, ring)
+    is_loop(live, ring) and reaches(first_address, route.hops, ring)
   } else {
-    loops_agree(shown, standing, first_address, route)
+    loops_agree(live, standing, first_address, route)
   }
 
-  stops: List<Text> = [first_address] + route.hops.map(hop => hop.form.to)
-  for at, stop in stops {
+  exits = possible_exits(live, standing, first_address, route)
+  for at, stop in exits {
     invariant every ring: List<Order> {
-      if is_unresolved_loop(shown, ring)
-          and any exit in ring { stops[..at].has(exit.form.from) and not standing.has(exit) } {
+      if is_unresolved_loop(live, ring) and any exit in ring { exits[..at].has(exit.form.from) } {
         every order in ring { leads_to(standing, order.form.from, route.outcome) }
       }
     }
 
-    // A letter can only get off a loop where an order was set aside.
-    if shown.all(order => order.form.from != stop or standing.has(order)) { continue }
-    ring = unresolved_loop_at(shown, stop) else continue
+    ring = unresolved_loop_at(live, stop) else continue
     if ring.any(order => not has_outcome(standing, order.form.from, route.outcome)) { return ring }
   }
 
   prove every ring: List<Order> {
-    if is_unresolved_loop(shown, ring) and reaches(first_address, route.hops, ring) {
-      any exit in ring { stops.has(exit.form.from) and not standing.has(exit) }
+    if is_unresolved_loop(live, ring) and reaches(first_address, route.hops, ring) {
+      any exit in ring { exits.has(exit.form.from) }
     }
   } by {
-    exit_was_set_aside(shown, standing, ring, first_address, route)
+    exit_was_set_aside(live, standing, ring, first_address, route)
   }
 
   none
+}
+
+// A loop on the route that shows only once an older order is set aside, if dates can't resolve it
+// and the other holds would still let its letters go to two addresses.
+fn hidden_loop(
+  live: [Order],
+  standing: Standing,
+  first_address: Str,
+  route: Route,
+) -> List<Order>? {
+  proved require every order in standing.orders { live.has(order) }
+  claim if result is some(ring) {
+    is_loop(standing.orders + ring, ring)
+      and reaches(first_address, route.hops, ring)
+      and every order in ring { live.has(order) }
+  }
+
+  shown =
+    live.filter(order => standing.orders.has(order) or not hides_another(live, standing, order))
+  for stop in possible_exits(shown, standing.orders, first_address, route) {
+    ring = unresolved_loop_at(shown, stop) else continue
+    homes = Set.of(ring.filter_map(order => delivery(live, standing, order.form.from)))
+    proof loop_remains(shown, standing.orders + ring, ring)
+    if homes.size > 1 { return ring }
+  }
+
+  none
+}
+
+// Another order out of this one's address stands, or starts after the return that ended this one.
+fn hides_another(live: [Order], standing: Standing, order: Order) -> Bool {
+  ending = standing.ended.first_where(ended => ended.order == order)
+  departures(live, order.form.from).any(
+    other => standing.orders.has(other)
+      or (ending is some(ended) and other.form.start >= ended.homecoming.form.start)
+  )
+}
+
+// Where a letter to the address would be delivered, if no loop were hidden.
+fn delivery(live: [Order], standing: Standing, address: Str) -> Text? {
+  proved require every order in standing.orders { live.has(order) }
+
+  route = follow(standing.orders, address)
+  :deliver(end) = route.outcome else return none
+  if split_loop(live, standing.orders, address, route) is not none
+      or is_untraced(live, standing, end) {
+    return none
+  }
+
+  end
+}
+
+// A letter can only get off a loop at a stop where an order was set aside.
+fn possible_exits(
+  shown: [Order],
+  standing: [Order],
+  first_address: Str,
+  route: Route,
+) -> List<Text> {
+  claim every stop in result { visits(first_address, route.hops, stop) }
+  claim every order in shown {
+    if visits(first_address, route.hops, order.form.from) and not standing.has(order) {
+      result.has(order.form.from)
+    }
+  }
+
+  stops: List<Text> = [first_address] + route.hops.map(hop => hop.form.to)
+  stops.filter(stop => shown.any(order => order.form.from == stop and not standing.has(order)))
 }
 
 fn has_outcome(standing: [Order], address: Str, outcome: Outcome) -> Bool {

@@ -2,21 +2,21 @@
 part of guesses
 
 proof fn restored_loop_holds(
-  live: [Order],
   before: [Order],
   after: [Order],
   ring: [Order],
   first: Str,
   route: Route,
 ) {
-  require is_loop(live, ring), is_route(before, first, route), reaches(first, route.hops, ring)
-  require every order in before { live.has(order) }
+  require is_loop(before + ring, ring),
+    is_route(before, first, route),
+    reaches(first, route.hops, ring)
   require every order: Order { after.has(order) == (before.has(order) or ring.has(order)) }
   claim every other: Route {
     if is_route(after, first, other) { other.outcome is not :deliver(_) }
   }
 
-  loop_remains(live, after, ring)
+  loop_remains(before + ring, after, ring)
   prove every hop in route.hops { is_leading(after, hop) or leaves(ring, hop.form.from) }
   prove every other: Route {
     if is_route(after, first, other) { other.outcome is not :deliver(_) }

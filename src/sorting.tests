@@ -257,6 +257,18 @@ test "a journey that Ann missed doesn't settle which way she went with the house
   expect destination(known, "A", ann) == "disputed"
 }
 
+fn with_entered_again(known: [Order], side: Order) -> List<Order> {
+  known + [Order(Form { ..side.form, number: "again" }, Stamp { station: 2, serial: 1 }, known)]
+}
+
+test "confirming a side that Ann is taken to have missed doesn't send her letters to the other" {
+  south = entered([move("5", "A", "C", 3)], station: 1)
+  both = entered(office_story()) + south
+  known = with_entered_again(both, both[3])
+  expect destination(known, "A", ben) == "B"
+  expect destination(known, "A", ann) == "disputed"
+}
+
 test "a letter isn't stranded at a household's address where Ann never lived" {
   known = entered([
     move("1", "A", "B", 2),

@@ -1,5 +1,7 @@
-import ./orders { Form, Order, Stamp, Subject }
-import ./samples { Place, ann, ben, day, destination, entered, just_ann, move, riveras, stay }
+import ./orders { Form, Order, Stamp, Subject, are_concurrent }
+import ./samples {
+  Place, ann, ben, day, destination, entered, journal_with, just_ann, move, riveras, stay,
+}
 
 test "a move back home takes effect on its day" {
   known = entered([move("1", "A", "B", 1), move("2", "B", "A", 5)])
@@ -387,4 +389,36 @@ test "however tangled the orders, a delivered letter stays put, and Ann's don't 
 
     expect destination(known, place.name, ben, on) == destination(without_ann, place.name, ben, on)
   }
+}
+
+fn check_each_side_entered_again(known: [Order], address: Str) {
+  letter = Letter { resident: ann, address, date: day(4) }
+  :hold_disputed(_, sides) = route_letter(journal_with(known), letter).outcome else return
+  for side in sides {
+    route = route_letter(journal_with(with_entered_again(known, side)), letter)
+    for other in sides.filter(
+      other => other.form.to != side.form.to and are_concurrent(other, side)
+    ) {
+      expect route.outcome is not :deliver(_) or not route.hops.has(other)
+    }
+  }
+}
+
+test "however tangled the orders, entering a side again delivers no letter by the other" (
+  filings: List<Filed>,
+) {
+  for place in Place.all {
+    check_each_side_entered_again(orders_from(filings), place.name)
+  }
+}
+
+test "nor does it in a household's dispute, whatever move Ann has made" {
+  north = entered([
+    move("N", "a", "b", each(1..=3)),
+    move("own", each(Place.all).name, each(Place.all).name, each(1..=3), just_ann),
+  ])
+  check_each_side_entered_again(
+    north + entered([move("S", "a", "c", each(1..=3))], station: 1),
+    "a",
+  )
 }

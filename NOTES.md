@@ -42,7 +42,8 @@
   or more sides, each pair is judged by itself.
 - A dispute also ends when one side is cancelled or over, or is replaced by an order whose counter knew
   of just that side. An order that was already on file doesn't end one, even if it starts later than both.
-  A move back home never ends one, and nor, for one member, does a journey that they missed.
+  A move back home never ends one, and nor, for one member, does a journey that they missed. So if they
+  missed the side that was confirmed, a letter that would be delivered by the other side is held.
 - A move back home ends the older orders out of that home. A stay at an old home suspends them.
 - A return counts even if the orders don't join up, provided that it's later than the whole chain
   that led away. A member's own return needn't be later than the household's onward journeys. Such a

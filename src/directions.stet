@@ -96,6 +96,17 @@ fn withdraws(newer: Order, side: Order, other: Order) -> Bool {
     and (not newer.knew_of(other) or replaces(newer, other) or newer.form.to == other.form.to)
 }
 
+// An order that knew of both sides has ended their dispute in favor of `side`.
+pub fn is_confirmed_over(in_force: [Order], side: Order, other: Order) -> Bool {
+  are_rivals(side, other)
+    and clash(side, other)
+    and in_force.any(
+      newer => newer.form.to == side.form.to
+        and newer.knew_of(side)
+        and withdraws(newer, other, side)
+    )
+}
+
 proof fn only_rivals_matter(in_force: [Order], kept: [Order]) {
   require every order in kept { in_force.has(order) }
   require every order in kept {

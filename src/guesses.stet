@@ -2,7 +2,7 @@
 // bad guess would deliver. None of them sends a letter anywhere else, or changes one that's held.
 part proofs/guesses
 
-import ./directions { departures, is_leading }
+import ./directions { departures, is_confirmed_over, is_leading }
 import ./homecomings { Standing, apply_homecomings }
 import ./loops {
   closed_loop_holds, exit_was_set_aside, is_loop, is_unresolved_loop, leaves, loop_remains, reaches,
@@ -15,8 +15,9 @@ import ./whereabouts { end_of_story }
 // A route, and the orders that it was sorted by.
 pub data Judgment { standing: Standing, route: Route }
 
-// Follows the orders that stand. If that would deliver the letter past a loop that gives the member
-// two homes, the loop's orders are put back, and hold it.
+// Follows the orders that stand. If that would deliver the letter past a loop with two homes, or by
+// the rejected side of a dispute, then the orders that were set aside there are put back, and hold
+// it.
 pub fn judge(live: [Order], first_address: Str) -> Judgment {
   spec guess = apply_homecomings(live)
 
@@ -32,16 +33,23 @@ pub fn judge(live: [Order], first_address: Str) -> Judgment {
 
   standing = apply_homecomings(live)
   route = follow(standing.orders, first_address)
+  :deliver(end) = route.outcome else return Judgment { standing, route }
 
   // A true story can look like such a loop, and then only its other letters would go astray.
-  if route.outcome is :deliver(end)
-      and loop_to_hold(live, standing, first_address, route) is some(ring)
+  if loop_to_hold(live, standing, first_address, route) is some(ring)
       and end_of_story(live) != end {
     restored = put_back(live, standing, ring)
     held = follow(restored.orders, first_address)
     proof restored_loop_holds(standing.orders, restored.orders, ring, first_address, route)
     prove held.outcome is not :deliver(_)
     return Judgment { standing: restored, route: held }
+  }
+
+  confirmed = live.filter(side => route.hops.any(hop => is_confirmed_over(live, side, hop)))
+  if not confirmed.is_empty() {
+    restored = put_back(live, standing, confirmed)
+    held = follow(restored.orders, first_address)
+    if held.outcome is :hold_disputed(_, _) { return Judgment { standing: restored, route: held } }
   }
 
   Judgment { standing, route }

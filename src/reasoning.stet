@@ -1,5 +1,5 @@
 // Explains a route in a sorter's words. Nothing here decides where a letter goes.
-import ./directions { contenders, direction_at, opponents, replaces }
+import ./directions { Direction, contenders, direction_at, opponents, replaces }
 import ./guesses { judge }
 import ./homecomings { Standing }
 import ./journal { Journal }
@@ -31,6 +31,7 @@ pub fn reasons(journal: Journal, letter: Letter, route: Route) -> List<Text> {
   for address in addresses {
     leaving = known.filter(order => order.form.from == address)
     lines.push(if leaving.is_empty() { "From {address}: no orders" } else { "From {address}:" })
+    direction = direction_at(standing.orders, address)
     for order in leaving {
       fate: Text = match order.timing(letter.date) {
         _ if journal.cancelled.has(order.form.number) => "cancelled"
@@ -38,7 +39,7 @@ pub fn reasons(journal: Journal, letter: Letter, route: Route) -> List<Text> {
         :over => "over"
         :in_force if journal.finished_correction(order, letter.date) is some(newer) =>
           "replaced by {newer.form.number}"
-        :in_force => fate_in_force(standing, order, letter.resident.name)
+        :in_force => fate_in_force(standing, direction, order, letter.resident.name)
       }
 
       lines.push("  {order.form.number} ({describe(order.form)}): {fate}")
@@ -48,7 +49,7 @@ pub fn reasons(journal: Journal, letter: Letter, route: Route) -> List<Text> {
   lines
 }
 
-fn fate_in_force(standing: Standing, order: Order, resident: Str) -> Text {
+fn fate_in_force(standing: Standing, direction: Direction, order: Order, resident: Str) -> Text {
   if standing.ended.first_where(ended => ended.order == order) is some(ended) {
     back = ended.homecoming.form
     return "ended by the return home from {back.from} on {back.start} ({back.number})"
@@ -59,15 +60,16 @@ fn fate_in_force(standing: Standing, order: Order, resident: Str) -> Text {
   leaving = contenders(standing.orders, order.form.from)
   if not leaving.has(order) { return "overridden by {resident}'s own order" }
 
-  opposed = opponents(leaving, order)
-  if not opposed.is_empty() { return "conflicts with {numbers(opposed)}" }
+  if direction is :disputed(rivals) and rivals.has(order) {
+    return "conflicts with {numbers(opponents(leaving, order))}"
+  }
 
   if leaving.first_where(other => replaces(other, order)) is some(newer)
-      and not knew_of_open_dispute(leaving, order) {
+      and not knew_of_open_dispute(leaving, direction, order) {
     return "replaced by {newer.form.number}"
   }
 
-  match direction_at(standing.orders, order.form.from) {
+  match direction {
     :disputed(rivals) => "waits until the dispute between {numbers(rivals)} is settled"
     :forward(chosen) | :keep(chosen) if chosen == order => "followed"
     :forward(chosen) | :keep(chosen) => "agrees with {chosen.form.number}"
@@ -75,10 +77,10 @@ fn fate_in_force(standing: Standing, order: Order, resident: Str) -> Text {
   }
 }
 
-fn knew_of_open_dispute(leaving: [Order], order: Order) -> Bool {
-  leaving.any(
-    side => order.knew_of(side) and opponents(leaving, side).any(other => order.knew_of(other))
-  )
+fn knew_of_open_dispute(leaving: [Order], direction: Direction, order: Order) -> Bool {
+  :disputed(sides) = direction else return false
+  known = sides.filter(side => order.knew_of(side))
+  known.any(side => opponents(leaving, side).any(other => known.has(other)))
 }
 
 fn describe(form: Form) -> Text {

@@ -111,11 +111,17 @@ These are about one station (src/station.stet).
 ## What's only tested
 - That an order which may be set aside is set aside just when it should be, so that a move back home is
   delivered. src/life_stories.tests checks letters against where a household and one member really
-  are, among four addresses. It tries every story of up to five moves, every one of up to four with
-  stays or shared days, and longer random ones that mix these with corrections. In a story of six
+  are. Among four addresses, it tries every story of up to five moves, and every one of up to four with
+  stays or shared days. Longer random ones among five mix these with corrections. In a story of six
   trips or more with three on one day, it accepts a hold as a loop, but never a wrong address. No
   story has a trip to a place that someone left earlier that day, or one that outlasts the stay from
   which it sets out.
+- That in those stories, the holds for a loop with two homes and for orders that don't show where someone
+  went stop no letter to an address where they have lived.
+- That a loop with two homes is held in the right words, and one with a single home isn't held. That a
+  loop behind a member's older trip has no two homes either, on rings of up to four orders over three days.
+- Just which orders end a dispute, against a plain model. That entering a side again delivers no letter by
+  the other side even when orders are set aside, on small and random sets of orders.
 - That orders between unrelated addresses change nothing, by adding one to every story of four moves.
 - That a member's own move reaches them though it doesn't join up with their other orders, in stories of
   up to six moves. If they had traveled alone before, this accepts a hold as a loop from five moves on.

@@ -271,6 +271,23 @@ test "confirming a side that Ann is taken to have missed doesn't send her letter
   expect destination(known, "A", ann) == "disputed"
 }
 
+test "an older plan with a later start wins once the dispute is over, wherever it leads" {
+  planned_home = each("B", "C", "D")
+  plan = entered([move("plan", "A", planned_home, 20)])
+  north = Order(move("N", "A", "B", 10), Stamp { station: 0, serial: 2 }, plan)
+  south = Order(move("S", "A", "C", 12), Stamp { station: 1, serial: 1 }, plan)
+  known = with_entered_again(plan + [north, south], south)
+  expect destination(known, "A", on: 19) == "C"
+  expect destination(known, "A", on: 20) == planned_home
+}
+
+test "a disputed stay that's shortened is in dispute until its new last day" {
+  both = entered([stay("N", "A", "H", 10, 20)]) + entered([move("S", "A", "C", 12)], station: 1)
+  known = both + [Order(stay("short", "A", "H", 10, 15), Stamp { station: 0, serial: 2 }, both)]
+  expect destination(known, "A", on: 15) == "disputed"
+  expect destination(known, "A", on: 16) == "C"
+}
+
 test "a letter isn't stranded at a household's address where Ann never lived" {
   known = entered([
     move("1", "A", "B", 2),

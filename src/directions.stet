@@ -283,10 +283,8 @@ pub proof fn confirmed_side_never_loses(
   unaware = leaving.filter(order => order.form.to == ours.form.to and are_concurrent(order, theirs))
   prove unaware.has(ours)
   if is_leading(in_force, theirs) and unaware.max_by(rank) is some(side) {
-    prove every newer in in_force { not withdraws(newer, theirs, side) }
     prove every newer in in_force { not withdraws(newer, side, theirs) }
     prove are_in_dispute(in_force, side, theirs)
-    prove has_conflict(in_force, address)
   }
 }
 

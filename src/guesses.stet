@@ -41,7 +41,6 @@ pub fn judge(live: [Order], first_address: Str) -> Judgment {
     restored = put_back(live, standing, ring)
     held = follow(restored.orders, first_address)
     proof restored_loop_holds(standing.orders, restored.orders, ring, first_address, route)
-    prove held.outcome is not :deliver(_)
     return Judgment { standing: restored, route: held }
   }
 

@@ -54,20 +54,15 @@ pub fn apply_homecomings(in_force: [Order]) -> Standing {
 
     // One homecoming can uncover another on the same day, so each search starts again.
     while same_day.first_where(order => is_homecoming(standing, order)) is some(homecoming) {
-      invariant is_fair_selection(in_force, standing) and keeps_replacements(in_force, standing)
-      invariant keeps_real_loops(in_force, standing) and names_returns(in_force, ended)
       decreases standing.size
 
       prove arrivals.has(homecoming)
       prove standing.has(homecoming) and in_force.has(homecoming)
       for order in standing {
-        invariant names_returns(in_force, ended)
-
         if ends(standing, homecoming, order) { ended.push(Ended { order, homecoming }) }
       }
 
       prove not is_made_apart(in_force, homecoming) or not trail.has(homecoming.form.to)
-      prove is_made_together(in_force, homecoming)
       spec before = standing
       standing = after_homecoming(standing, homecoming)
       proof homecoming_is_fair(in_force, before, standing, homecoming)

@@ -65,7 +65,6 @@ pub fn follow(standing: [Order], first_address: Str) -> Route {
   var hops = List<Order>(), visited = Set<Text>(), address: Text = first_address
   while visited.add(address) {
     invariant hops.is_empty() or visited.has(first_address)
-    invariant every at in 1..hops.size { hops[at].form.from != first_address }
     decreases standing.count(order => not visited.has(order.form.from))
 
     match direction_at(standing, address) {

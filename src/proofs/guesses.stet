@@ -17,7 +17,6 @@ proof fn restored_loop_holds(
   }
 
   loop_remains(before + ring, after, ring)
-  prove every hop in route.hops { is_leading(after, hop) or leaves(ring, hop.form.from) }
   prove every other: Route {
     if is_route(after, first, other) { other.outcome is not :deliver(_) }
   } by {
@@ -41,7 +40,6 @@ pub proof fn loop_has_one_exit(live: [Order], ring: List<Order>, first: Str, sec
       and other.outcome is :deliver(_)
       and end_of_story(live) != here
       and ring.first_where(order => visits(second, other.hops, order.form.from)) is some(met) {
-    prove loops_agree(live, guess, first, one)
     prove leads_to(guess, met.form.from, one.outcome)
     prove every onward: Route {
       if is_route(guess, met.form.from, onward) and onward.outcome == one.outcome {

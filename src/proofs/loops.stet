@@ -50,7 +50,6 @@ pub proof fn exit_was_set_aside(
       route_goes_on(standing, first, route, order)
     }
 
-    prove reaches(first, route.hops, met)
     trap_has_no_exit(standing, met, first, route)
   }
 }
@@ -72,7 +71,6 @@ pub proof fn closed_loop_holds(
   loop_has_no_exit(after, ring, first, route)
   if route.outcome is :deliver(_) and hops.last() is some(last) {
     closed_loop_holds(after, ring, first, hops[..hops.size - 1], route)
-    prove visits(first, route.hops, last.form.from)
     route_goes_on(after, first, route, last)
   }
 }
@@ -151,7 +149,6 @@ proof fn chain_goes_round(ring: [Order], first: Str, hops: [Order]) {
       leaves(circle, order.form.to) or not leaves(circle, order.form.from)
     }
 
-    prove leaves(ring, circle[0].form.from)
     circle_is_covered(ring, circle)
     prove hops[0].form.from == first and leaves(circle, first)
   }

@@ -45,6 +45,9 @@ or an apostrophe, write dates as 2027-12-24, and begin a comment with `#`.
 The exit code is 0 even if letters are held, 1 if `settle` gives up, and 2 for a bad scenario or option.
 
 ## Filing orders
+- To settle a dispute, cancel the wrong side. Entering the right one again isn't enough if the wrong one
+  starts later.
+- If "the orders don't show where Ann went from Elm", file her own order from Elm.
 - File an order that outlasts a stay from the home address, since a stay that's over leaves no trace.
   If Ann stays at a hotel and then moves to Oak, a move from the hotel stops forwarding the letters to
   her old home when the stay ends.
@@ -82,9 +85,10 @@ These are about the route that a station works out from its own journal (src/sor
   unless they're overridden or one is outranked by an order whose counter knew of it. Two sides with no
   destination in common stay in dispute however each corrects its own orders. There's no dispute without
   two orders that lead different ways, of which neither replaces the other.
-- If the orders that follow a dispute all lead where one side does, and any others start before both
-  sides, then the order that's chosen at that address leads there too, or the dispute stands.
- or delivered to, an address that's in dispute, even after a move
+- Entering one side of a dispute again, any number of times and with any dates, can't make the other side
+  win at that address: the chosen order leads where the confirmed side does, or the dispute stands. This
+  covers the case where both sides outrank every other order there, and none is set aside.
+- A letter is never forwarded from, or delivered to, an address that's in dispute, even after a move
   back home. Only their own order there gets a member's letter past a dispute of the household's.
 - A letter that reaches a loop is held, unless the dates leave the resident at exactly one of its
   addresses. This covers loops whose orders each come first at their address, and not one that only

@@ -4,7 +4,7 @@ import ./directions {
   conflict_remains, direction_at, has_conflict, has_household_conflict, is_leading, outranks,
 }
 import ./guesses { has_arrival_since, is_untraced, judge, loop_has_one_exit }
-import ./homecomings { apply_homecomings, is_fair_selection, is_real_loop, may_be_set_aside }
+import ./homecomings { is_fair_selection, is_real_loop, may_be_set_aside }
 import ./journal { Journal, same_orders_in_force }
 import ./links { conflict_is_linked, has_departures, linked_orders, one_link_joins_all }
 import ./loops { is_unresolved_loop, leaves, loop_has_no_exit, loop_remains, reaches }

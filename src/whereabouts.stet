@@ -11,10 +11,13 @@ pub fn end_of_story(in_force: [Order]) -> Text? {
   loop {
     decreases trips.size
 
+    day = trips.map(trip => trip.form.start).min()
+    same_day = trips.filter(trip => trip.form.start == day)
+
     // Within a day, a member arrives before the household leaves, or leaves before it does.
-    next = trips.min_by(trip => {
+    next = same_day.min_by(trip => {
       is_elsewhere = trip.form.from != if trip.is_personal() { member } else { household }
-      (trip.form.start, is_elsewhere, awaits_arrival(trips, trip), not trip.is_personal())
+      (is_elsewhere, awaits_arrival(same_day, trip), not trip.is_personal())
     }) else return member
 
     if next.form.from != if next.is_personal() { member } else { household } { return none }

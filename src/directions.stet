@@ -131,13 +131,15 @@ pub fn opponents(in_force: [Order], order: Order) -> List<Order> {
     result.has(other) == (in_force.has(other) and are_in_dispute(in_force, order, other))
   }
 
-  in_force.filter(
-    other => are_rivals(order, other)
-      and clash(order, other)
-      and not in_force.any(
-        newer => withdraws(newer, order, other) or withdraws(newer, other, order)
-      )
-  )
+  in_force.filter(other => is_opponent(in_force, order, other))
+}
+
+fn is_opponent(in_force: [Order], order: Order, other: Order) -> Bool {
+  claim result == are_in_dispute(in_force, order, other)
+
+  clash(order, other)
+    and are_rivals(order, other)
+    and not in_force.any(newer => withdraws(newer, order, other) or withdraws(newer, other, order))
 }
 
 pub spec fn supersedes(newer: Order, older: Order) -> Bool {
@@ -199,25 +201,41 @@ pub fn direction_at(in_force: [Order], address: Str) -> Direction {
   leaving = contenders(in_force, address)
   leader = leaving.max_by(rank) else return :no_order
   prove is_leading(in_force, leader)
-  proof only_rivals_matter(in_force, leaving)
+  by_rank = highest_first(leaving)
+  proof only_rivals_matter(in_force, by_rank)
   proof disputes_are_mutual(in_force)
-  sides = leaving.filter(order => has_opponent(leaving, order))
+  sides = leaving.filter(order => has_opponent(by_rank, order))
   prove every order in leaving { sides.has(order) == is_side(in_force, address, order) }
   prove if not sides.is_empty() { sides.has(sides[0]) and has_conflict(in_force, address) }
   if not sides.is_empty() { return :disputed(sides) }
   if leader.form.to == address { :keep(leader) } else { :forward(leader) }
 }
 
+// An order of high rank has usually ended an old dispute, so a search for one stops early.
+fn highest_first(take rivals: List<Order>) -> List<Order> {
+  claim every order: Order { result.has(order) == (old rivals).has(order) }
+
+  rivals.sort_by(rank)
+  rivals.reverse()
+  rivals
+}
+
 fn has_opponent(rivals: [Order], order: Order) -> Bool {
   claim result == any other in rivals { are_in_dispute(rivals, order, other) }
 
-  not opponents(rivals, order).is_empty()
+  rivals.any(other => is_opponent(rivals, order, other))
 }
 
 pub fn is_disputed(in_force: [Order], address: Str) -> Bool {
   claim result == has_conflict(in_force, address)
 
-  direction_at(in_force, address) is :disputed(_)
+  by_rank = highest_first(contenders(in_force, address))
+  proof only_rivals_matter(in_force, by_rank)
+  prove every order in by_rank {
+    has_opponent(by_rank, order) == is_side(in_force, address, order)
+  }
+
+  by_rank.any(order => has_opponent(by_rank, order))
 }
 
 // Whatever else is on file, two concurrent orders are in dispute until a clerk who knew of one of

@@ -101,6 +101,14 @@ fn route_among(live: [Order], first_address: Str) -> Route {
       and every rival in rivals { standing.has(rival) and rival.form.from == end }
   }
 
+  prove if judgment.route.outcome is :deliver(_) {
+    every ended in judgment.standing.ended { has_arrival_since(live, ended.order) }
+  }
+
+  prove every own in live {
+    not own.is_personal() or standing.has(own) or has_arrival_since(live, own)
+  }
+
   if judgment.route.outcome is :deliver(end) and is_untraced(live, judgment.standing, end) {
     return Route { hops: judgment.route.hops, outcome: :hold_untraced(end) }
   }

@@ -377,6 +377,16 @@ test "that order counts only while it's in force, and for no later departure" {
   expect destination(entered(again), "A") == "untraced"
 }
 
+test "three counters' long runs of corrections are sorted in good time" {
+  var known = List<Order>()
+  for station, to in ["B", "C", "D"] {
+    known += entered(List.filled_by(120, at => move("{to}{at}", "A", to, 1)), station)
+  }
+
+  known += entered(List.filled_by(10, at => move("back{at}", "B", "A", 2)), station: 3)
+  expect destination(known, "A") == "disputed"
+}
+
 type Day = Int where 1 <= it <= 4
 data Filed { is_personal: Bool, is_south: Bool, from: Place, to: Place, start: Day, nights: Day? }
 

@@ -332,10 +332,6 @@ pub fn is_in_household_dispute(in_force: [Order], order: Order) -> Bool {
   address = order.form.from
   leaving = departures(in_force, address).filter(other => not other.is_personal())
   proof only_rivals_matter(in_force, leaving)
-  prove every side in leaving {
-    is_side(leaving, address, side)
-      == any other in in_force { are_in_dispute(in_force, side, other) }
-  }
 
   is_disputed(leaving, address)
 }

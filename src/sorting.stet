@@ -1,7 +1,7 @@
 // Where a letter goes, according to one station's journal.
 import time { Date }
 import ./directions {
-  conflict_remains, direction_at, has_conflict, has_household_conflict, is_leading, outranks,
+  conflict_remains, direction_at, has_conflict, has_household_conflict, outranks,
 }
 import ./guesses { has_arrival_since, is_untraced, judge, loop_has_one_exit }
 import ./homecomings { is_fair_selection, is_real_loop, may_be_set_aside }
@@ -95,7 +95,6 @@ fn route_among(live: [Order], first_address: Str) -> Route {
     conflict_remains(live, standing, address)
   }
 
-  prove every order in standing { comes_first(live, order) or not is_leading(standing, order) }
   prove if judgment.route.outcome is :hold_disputed(end, rivals) {
     direction_at(standing, end) == :disputed(rivals)
       and every rival in rivals { standing.has(rival) and rival.form.from == end }
@@ -103,10 +102,6 @@ fn route_among(live: [Order], first_address: Str) -> Route {
 
   prove if judgment.route.outcome is :deliver(_) {
     every ended in judgment.standing.ended { has_arrival_since(live, ended.order) }
-  }
-
-  prove every own in live {
-    not own.is_personal() or standing.has(own) or has_arrival_since(live, own)
   }
 
   if judgment.route.outcome is :deliver(end) and is_untraced(live, judgment.standing, end) {

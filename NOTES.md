@@ -1,19 +1,12 @@
 # Notes
 
 ## Open questions
-- **Should an older plan still win once a dispute is over?** Both counters knew of a move to Pine on the
-  20th. One entered Pine on the 10th, and the other Ash on the 12th. Entering Ash on the 12th again
-  replaces both sides, but from the 20th the plan has the later start, so letters go to Pine. Here the
-  plan isn't "the other side", though it has that side's address, and the supervisor has to cancel it.
-- **Does shortening a disputed stay end the dispute early?** Here the stay is over when its correction
-  is, even if that knew of both sides, and letters then follow the other side. The alternative is to
-  hold them through the stay's original last day.
-- **What if a true story looks like a loop with two homes?** The rule that holds all of such a loop's
-  letters can clash with rule 10. In this order: Ann A to B, household A to D, household D to C, Ann B to
-  D, household C to B, B to E and E to C. Her letters to B and D reach her at D, but those to C would stay
-  at C. Here rules 9 and 10 win: the letters that reach her are delivered, and the others are held.
+None.
 
 ## Rules that must always hold
+A ruling is the review that a hold waits for. So the rules on following and holding, here and under
+"Other rules", govern each stretch of a letter's way between rulings.
+
 1. My letter follows only orders for me or my household that are in force on the sorting date.
 2. A cancelled order never moves a letter, even if the cancellation arrived first.
 3. My own order overrides my household's, and changes nothing for anybody else.
@@ -26,6 +19,10 @@
 9. A loop that dates can't resolve never has my letters delivered to two different addresses.
 10. When my orders tell an unbroken true story, the holds for a loop with two homes, and for orders that
     don't show where I went, never stop a letter that would reach me.
+11. A ruling changes nothing about anybody else's letter, or about one of mine that wouldn't be held.
+12. A ruling never gets my letter past a hold unless its station had every order that's in force out of
+    that hold's addresses.
+13. The list shows exactly the letters that sorting would hold.
 
 ## Other rules
 - Orders are concurrent when neither counter knew of the other's. They hold a letter while both are in
@@ -44,6 +41,10 @@
   of just that side. An order that was already on file doesn't end one, even if it starts later than both.
   A move back home never ends one, and nor, for one member, does a journey that they missed. So if they
   missed the side that was confirmed, a letter that would be delivered by the other side is held.
+- Once a dispute is over, an older plan with a later start wins from its own first day, even if it leads
+  where the rejected side did. Rule 8's "other side" is that order, and not its address.
+- Shortening a disputed stay ends its dispute after the stay's new last day, even if the correction knew
+  of both sides. Letters then follow the other side.
 - A move back home ends the older orders out of that home. A stay at an old home suspends them.
 - A return counts even if the orders don't join up, provided that it's later than the whole chain
   that led away. A member's own return needn't be later than the household's onward journeys. Such a
@@ -53,6 +54,9 @@
 - A member's letters get past such a loop only if those to all of its addresses would be delivered to the
   same address. Otherwise each that reaches it and would be delivered is held, with the loop's orders
   shown as followed.
+- Where a true story looks like such a loop, the letters that reach the member are delivered, and only
+  the others are held. In this order: Ann A to B, household A to D, household D to C, Ann B to D,
+  household C to B, B to E and E to C. Her letters to B and D reach her at D, and those to C are held.
 - A loop that shows only once an older order is set aside is held too. If the member gets past it because
   one of its own orders is set aside as well, their letters are held just where they'd otherwise be
   delivered to two different addresses.
@@ -78,8 +82,24 @@
 - A stay that's over leaves no trace, and an order that it had suspended is followed again.
 - A cancellation is final, and voids its order for every date. Form numbers can't be used twice, even
   if the first form was refused, and a scenario that cancels a number which it never uses is refused.
+  All of that goes for rulings too, which share their numbers with orders.
 - A station answers from the entries that it has, and delivers a letter as addressed if none applies.
-- A station that's down refuses forms and cancellations, and the scenario goes on without them.
+- A station that's down refuses orders, rulings and cancellations, and the scenario goes on without them.
 - Every station knows who is in which household, and that doesn't change. Names are unique.
 - Names, form numbers and addresses are the same if they differ only in case, or in the kind or number
   of spaces around their words.
+- A ruling is for one resident. It isn't an order, and plays no part in judging orders.
+- A hold's addresses are the one in its words, or all of its loop's. The resident's rulings from those
+  addresses are taken by first day, then station as declared, then entry. Each gets the first reason that fits:
+  1. `cancelled`, `not started yet` or `over`. The rest are in force.
+  2. `replaced by` the first of them in force whose station had it, even if that one isn't followed.
+  3. `made without` the orders in force out of the hold's addresses that its station lacked, in the order
+     printed. An order that's overridden, replaced or set aside counts, but a stay that was cut short doesn't.
+  4. `conflicts with` the remaining rulings that lead elsewhere. The letter is held, naming all that remain.
+  5. `followed` for the first that's left, and `agrees with` it for the others.
+- A ruling's station *had* an entry if that was saved in its journal when the ruling was entered. Having a
+  later entry that knew of it isn't enough.
+- If no ruling remains, the hold stands. A followed ruling that leads to one of the hold's addresses
+  delivers the letter there. Otherwise the letter goes on as one addressed to that destination would.
+- A letter that would follow a ruling twice is held: "ruling R1 leads in a circle".
+- The list has residents as declared, and each one's addresses as any line of the scenario first names them.

@@ -2,14 +2,16 @@
 import time { Date }
 import ./directions { replaces, supersedes }
 import ./orders { Order, Resident, Serial, Stamp, StationId, Subject }
+import ./rulings { Ruling }
 
-// A cancellation is an entry of its own, and never removes its order. That's why it doesn't matter
-// which of the two arrives first.
-pub type Entry = order(Order) | cancellation(stamp: Stamp, number: Text)
+// A cancellation is an entry of its own, and never removes its order or ruling. That's why it
+// doesn't matter which of the two arrives first.
+pub type Entry = order(Order) | ruling(Ruling) | cancellation(stamp: Stamp, number: Text)
 
 pub fn Entry.stamp(self) -> Stamp {
   match self {
     :order(order) => order.stamp
+    :ruling(ruling) => ruling.stamp
     :cancellation(stamp, _) => stamp
   }
 }
@@ -20,6 +22,7 @@ pub type Journal {
 
   // These are kept so that nothing has to search all the entries.
   by_subject: Map<Subject, Set<Stamp>> = Map(),
+  rulings_by_name: Map<Text, Set<Stamp>> = Map(),
   pub readonly unbroken_counts: Map<StationId, Size> = Map(),
   pub readonly last_serials: Map<StationId, Serial> = Map(),
 }
@@ -35,6 +38,11 @@ pub type Journal {
       @by_subject.get(order.form.subject) is some(stamps) and stamps.has(stamp)
     }
   }
+  claim every stamp, entry in @entries {
+    if entry is :ruling(ruling) {
+      @rulings_by_name.get(ruling.form.resident.name) is some(stamps) and stamps.has(stamp)
+    }
+  }
   claim every stamp: Stamp {
     spec count = @unbroken_counts.get(stamp.station) else 0
     if stamp.serial <= count + 1 { @entries.has(stamp) == (stamp.serial <= count) }
@@ -45,6 +53,10 @@ pub fn Journal.new() -> Journal { Journal { entries: Map(), cancelled: Set() } }
 
 pub spec fn Journal.has_order(self, order: Order) -> Bool {
   @entries.get(order.stamp) == Entry.order(order)
+}
+
+pub spec fn Journal.has_ruling(self, ruling: Ruling) -> Bool {
+  @entries.get(ruling.stamp) == Entry.ruling(ruling)
 }
 
 pub spec fn Journal.has_cancellation(self, number: Str) -> Bool {
@@ -74,6 +86,15 @@ pub spec fn Journal.applies(self, order: Order, resident: Resident, date: Date) 
     and not @has_cancellation(order.form.number)
 }
 
+// The ruling is here, is for this resident, covers this date, and has no cancellation.
+pub spec fn Journal.upholds(self, ruling: Ruling, resident: Resident, date: Date) -> Bool {
+  @has_ruling(ruling)
+    and ruling.form.resident.name == resident.name
+    and ruling.form.start <= date
+    and (if ruling.form.last_day is some(last_day) { date <= last_day } else { true })
+    and not @has_cancellation(ruling.form.number)
+}
+
 // An entry that's already here changes nothing.
 pub fn Journal.add(edit self, take entry: Entry) {
   claim every key: Stamp {
@@ -92,6 +113,7 @@ pub fn Journal.add(edit self, take entry: Entry) {
   var count = @unbroken_count(station)
   match entry {
     :order(order) => @by_subject.get_or_insert(order.form.subject, Set()).add(stamp)
+    :ruling(ruling) => @rulings_by_name.get_or_insert(ruling.form.resident.name, Set()).add(stamp)
     :cancellation(_, number) => @cancelled.add(number)
   }
 
@@ -222,6 +244,63 @@ pub fn Journal.finished_correction(self, order: Order, date: Date) -> Order? {
       and newer.timing(date) == :over
       and not @cancelled.has(newer.form.number)
   )
+}
+
+// These are sorted by first day, then station, then entry.
+pub fn Journal.rulings_for(self, resident: Resident) -> List<Ruling> {
+  claim every ruling: Ruling {
+    result.has(ruling) == (@has_ruling(ruling) and ruling.form.resident.name == resident.name)
+  }
+
+  claim result.strictly_sorted(is_taken_before)
+
+  var found = List<Ruling>()
+  stamps = @rulings_by_name.get(resident.name) else return found
+  for stamp in stamps {
+    invariant every ruling: Ruling {
+      found.has(ruling)
+        == (@has_ruling(ruling)
+          and ruling.form.resident.name == resident.name
+          and not _rest.has(ruling.stamp))
+    }
+
+    invariant found.all_distinct(ruling => ruling.stamp)
+
+    if @entries.get(stamp) is some(:ruling(ruling)) and ruling.form.resident.name == resident.name {
+      found.push(ruling)
+    }
+  }
+
+  found.sort_with(is_taken_before)
+  found
+}
+
+fn is_taken_before(a: Ruling, b: Ruling) -> Bool {
+  (a.form.start, a.stamp.station, a.stamp.serial) < (b.form.start, b.stamp.station, b.stamp.serial)
+}
+
+pub fn Journal.rulings_in_force(self, resident: Resident, date: Date) -> List<Ruling> {
+  claim every ruling: Ruling { result.has(ruling) == @upholds(ruling, resident, date) }
+  claim result.strictly_sorted(is_taken_before)
+
+  @rulings_for(resident)
+    .filter(ruling => ruling.timing(date) == :in_force and not @cancelled.has(ruling.form.number))
+}
+
+// The stamps of the orders and rulings for this resident, in force or not.
+pub fn Journal.stamps_for(self, resident: Resident) -> List<Stamp> {
+  claim every stamp: Stamp { result.has(stamp) == @has_entry_for(stamp, resident) }
+
+  @orders_for(resident).map(order => order.stamp)
+    + @rulings_for(resident).map(ruling => ruling.stamp)
+}
+
+pub spec fn Journal.has_entry_for(self, stamp: Stamp, resident: Resident) -> Bool {
+  match @entries.get(stamp) {
+    some(:order(order)) => order.covers(resident)
+    some(:ruling(ruling)) => ruling.form.resident.name == resident.name
+    some(:cancellation(_, _)) | none => false
+  }
 }
 
 pub proof fn same_orders_in_force(a: Journal, b: Journal, resident: Resident, date: Date) {

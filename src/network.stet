@@ -1,6 +1,7 @@
 // A simulated network of stations. Time passes in rounds, and a seed decides every fault.
 import random { Rng }
 import ./orders { Form, StationId }
+import ./rulings { RulingForm }
 import ./station { Message, Station }
 
 pub type Percent = Int where 0 <= it <= 100
@@ -21,7 +22,14 @@ pub data Tally {
 }
 
 // What can happen at one station, apart from random faults.
-pub type Action = order(Form) | cancel(number: Text) | offline | online | crash | restart
+pub type Action =
+  | order(Form)
+  | rule(RulingForm)
+  | cancel(number: Text)
+  | offline
+  | online
+  | crash
+  | restart
 
 pub type Node {
   pub readonly station: Station,
@@ -52,8 +60,9 @@ pub fn Network.add_station(edit self) { @nodes.push(Node { station: Station(@nod
 pub fn Network.act(edit self, id: StationId, action: Action) -> Bool {
   edit node = @nodes[id]
   match action {
-    :order(_) | :cancel(_) if node.is_down => return false
+    :order(_) | :rule(_) | :cancel(_) if node.is_down => return false
     :order(form) => node.station.accept_order(form)
+    :rule(form) => node.station.accept_ruling(form)
     :cancel(number) => node.station.accept_cancellation(number)
     :offline => node.is_online = false
     :online => node.is_online = true

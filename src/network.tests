@@ -1,5 +1,5 @@
 import ./orders { Resident, are_concurrent }
-import ./samples { ann, ben, day, is_under_way, just_ann, move, riveras, sorted_to, stay }
+import ./samples { ann, ben, day, is_under_way, just_ann, move, riveras, rule, sorted_to, stay }
 import ./sorting { Letter, route_letter }
 
 const stormy = Faults { loss: 40, duplicates: 20, crashes: 20, max_delay: 4 }
@@ -12,6 +12,7 @@ data Request { is_personal: Bool, from: Place, to: Place, start: Day, nights: Da
 
 type Event =
   | order(Counter, Request)
+  | rule(Counter, Request)
   | cancel(Counter, form: u8)
   | offline(Counter)
   | online(Counter)
@@ -25,6 +26,11 @@ fn Request.form(self, number: Str) -> Form {
   stay(number, @from.name, @to.name, @start, @start + nights, subject)
 }
 
+fn Request.ruling_form(self, number: Str) -> RulingForm {
+  resident = if @is_personal { ann } else { ben }
+  rule(number, @from.name, @to.name, @start, @nights.map(nights => @start + nights), resident)
+}
+
 fn network_of(station_count: Size, faults: Faults, seed: Int) -> Network {
   var network = Network(faults, seed)
   for _ in 0..station_count { network.add_station() }
@@ -34,6 +40,7 @@ fn network_of(station_count: Size, faults: Faults, seed: Int) -> Network {
 fn contents(node: Node) -> List<Text> {
   described = node.station.journal.entries.map((_, entry) => match entry {
     :order(order) => "{Action.order(order.form)}"
+    :ruling(ruling) => "{Action.rule(ruling.form)}"
     :cancellation(_, number) => "{Action.cancel(number)}"
   })
 
@@ -54,7 +61,7 @@ fn Run.filed_at(self, id: Counter) -> List<Filed> {
 
 fn Run.act(edit self, id: Counter, action: Action) {
   if not @network.act(id, action) { return }
-  if action is :order(_) | :cancel(_) { @accepted.push("{action}") }
+  if action is :order(_) | :rule(_) | :cancel(_) { @accepted.push("{action}") }
 
   :order(form) = action else return
   var knew = Set<Text>()
@@ -72,6 +79,7 @@ fn play(events: [Event], faults: Faults, seed: Int) -> Run {
   for index, event in events {
     match event {
       :order(id, request) => run.act(id, :order(request.form("F{index}")))
+      :rule(id, request) => run.act(id, :rule(request.ruling_form("F{index}")))
       :cancel(id, form) => run.act(id, :cancel("F{Int(form) % events.size}"))
       :offline(id) => run.act(id, :offline)
       :online(id) => run.act(id, :online)
@@ -238,8 +246,10 @@ test "a station that's offline or down neither sends nor receives" {
 test "a counter works offline, but not while it's down" {
   var network = network_of(1, stormy, 1)
   expect network.act(0, :offline) and network.act(0, :cancel("F1"))
+  expect network.act(0, :rule(rule("R1", "A", "B")))
   expect network.act(0, :crash) and not network.act(0, :cancel("F2"))
-  expect network.nodes[0].station.journal.entries.size == 1
+  expect not network.act(0, :rule(rule("R2", "A", "B")))
+  expect network.nodes[0].station.journal.entries.size == 2
 }
 
 test "an entry is passed on after the station that accepted it has gone down" {

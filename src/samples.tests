@@ -2,6 +2,7 @@
 import time { Date }
 import ./journal { Journal }
 import ./orders { Form, Order, Resident, Stamp, StationId, Subject }
+import ./rulings { RulingForm }
 import ./sorting { Letter, route_letter }
 
 pub type Place = a | b | c | d
@@ -29,6 +30,17 @@ pub fn stay(
   subject: Subject = riveras,
 ) -> Form {
   Form { number, subject, from, to, start: day(start), term: :stay(day(last)) }
+}
+
+pub fn rule(
+  number: Str,
+  from: Str,
+  to: Str,
+  start: Int = 1,
+  last: Int? = none,
+  resident: Resident = ann,
+) -> RulingForm {
+  RulingForm { number, resident, from, to, start: day(start), last_day: last.map(day) }
 }
 
 pub fn is_under_way(trip: Form, date: Date) -> Bool {

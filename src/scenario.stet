@@ -5,6 +5,7 @@ import time { Date }
 import unicode
 import ./network { Action }
 import ./orders { Form, Resident, StationId, Subject, Term }
+import ./rulings { RulingForm }
 import ./sorting { Letter }
 
 pub type Step =
@@ -52,7 +53,7 @@ type Reader {
   residents: Map<Text, Resident> = Map(),
   addresses: Spellings = Spellings {},
   numbers: Spellings = Spellings {},
-  used_numbers: Set<Text> = Set(),
+  used_numbers: Map<Text, Text> = Map(),  // What has each number, such as "an order".
   cancellations: Map<Text, Int> = Map(),  // The line on which each number is cancelled.
 }
 
@@ -102,6 +103,8 @@ fn usage(keyword: Str) -> Text {
     "move" => "expected: at STATION move NUMBER for WHO from ADDRESS to ADDRESS on DATE"
     "stay" =>
       "expected: at STATION stay NUMBER for WHO from ADDRESS to ADDRESS on DATE through DATE"
+    "rule" =>
+      "expected: at STATION rule NUMBER for RESIDENT from ADDRESS to ADDRESS on DATE [through DATE]"
     "cancel" => "expected: at STATION cancel NUMBER"
     "sort" => "expected: [at STATION] sort RESIDENT at ADDRESS on DATE"
     else => "there's no command {keyword}"
@@ -141,6 +144,10 @@ fn Reader.counter_action(edit self, words: [Text]) -> Action {
       :order(@form(number, who, from, to, @date(start), :move))
     ["stay", number, "for", who, "from", from, "to", to, "on", start, "through", last] =>
       :order(@form(number, who, from, to, @date(start), :stay(@date(last))))
+    ["rule", number, "for", name, "from", from, "to", to, "on", start] =>
+      :rule(@ruling_form(number, name, from, to, @date(start), none))
+    ["rule", number, "for", name, "from", from, "to", to, "on", start, "through", last] =>
+      :rule(@ruling_form(number, name, from, to, @date(start), @date(last)))
     ["cancel", word] => {
       number = @numbers.of(word)
       @cancellations[number] = @line_number
@@ -159,8 +166,7 @@ fn Reader.form(
   start: Date,
   term: Term,
 ) -> Form {
-  number = @numbers.of(word)
-  if not @used_numbers.add(number) { fail @invalid("there's already an order {number}") }
+  number = @use_number(word, "an order")
   subject = @subjects.get(key_of(who)) else fail @invalid("there's no resident or household {who}")
   if term is :stay(last_day) and last_day < start {
     fail @invalid("the stay ends before it starts")
@@ -169,10 +175,39 @@ fn Reader.form(
   Form { number, subject, from: @addresses.of(from), to: @addresses.of(to), start, term }
 }
 
+fn Reader.ruling_form(
+  edit self,
+  word: Str,
+  name: Str,
+  from: Str,
+  to: Str,
+  start: Date,
+  last_day: Date?,
+) -> RulingForm {
+  number = @use_number(word, "a ruling")
+  resident = @resident(name)
+  if last_day is some(last) and last < start { fail @invalid("the ruling ends before it starts") }
+
+  RulingForm { number, resident, from: @addresses.of(from), to: @addresses.of(to), start, last_day }
+}
+
+fn Reader.use_number(edit self, word: Str, user: Str) -> Text {
+  number = @numbers.of(word)
+  if @used_numbers.get(number) is some(earlier) {
+    fail @invalid("there's already {earlier} {number}")
+  }
+
+  @used_numbers[number] = user
+  number
+}
+
 fn Reader.letter(edit self, words: [Text]) -> Letter {
   ["sort", name, "at", address, "on", date] = words else fail @invalid(usage("sort"))
-  resident = @residents.get(key_of(name)) else fail @invalid("there's no resident {name}")
-  Letter { resident, address: @addresses.of(address), date: @date(date) }
+  Letter { resident: @resident(name), address: @addresses.of(address), date: @date(date) }
+}
+
+fn Reader.resident(self, name: Str) -> Resident {
+  @residents.get(key_of(name)) else fail @invalid("there's no resident {name}")
 }
 
 fn Reader.station(self, name: Str) -> StationId {

@@ -1,4 +1,4 @@
-import ./samples { ann, day, just_ann, move, stay }
+import ./samples { ann, day, just_ann, move, rule, stay }
 
 const cast = "stations north south\nhousehold Rivera Ann Ben\n"
 const every_line = """
@@ -6,6 +6,9 @@ const every_line = """
   at south cancel F1
   at north move f1 for Rivera from "1 Elm St" to B on 2027-01-01
   at SOUTH stay F2 for ann from b to "Flat #2" on 2027-01-02 through 2027-01-02  # One day.
+  at north rule R1 for ANN from b to "1 elm st" on 2027-01-03
+  at south rule R2 for Ann from C to B on 2027-01-03 through 2027-01-03
+  at north cancel r2
 
   offline north south
   online north
@@ -26,6 +29,9 @@ test "each kind of line is read, with the first spelling of each word" {
       :act(1, :cancel("F1")),
       :act(0, :order(move("F1", "1 Elm St", "B", 1))),
       :act(1, :order(stay("F2", "B", "Flat #2", 2, 2, just_ann))),
+      :act(0, :rule(rule("R1", "B", "1 Elm St", 3))),
+      :act(1, :rule(rule("R2", "C", "B", 3, 3))),
+      :act(0, :cancel("R2")),
       :act(0, :offline),
       :act(1, :offline),
       :act(0, :online),
@@ -64,6 +70,19 @@ expect problem(a_move.replace("01-02", "02-29")) == "3: 2027-02-29 isn't a date 
 
 expect problem("at north stay F1 for Ann from A to B on 2027-01-02 through 2027-01-01")
   == "3: the stay ends before it starts"
+
+const a_ruling = "at north rule R1 for Ann from A to B on 2027-01-02\n"
+
+expect problem(a_ruling.replace("Ann", "Rivera")) == "3: there's no resident Rivera"
+expect problem(a_move + a_ruling.replace("R1", "f1")) == "4: there's already an order F1"
+expect problem(a_ruling + a_move.replace("F1", "R1")) == "4: there's already a ruling R1"
+expect problem(a_ruling + a_ruling) == "4: there's already a ruling R1"
+
+expect problem(a_ruling.replace("\n", " through 2027-01-01"))
+  == "3: the ruling ends before it starts"
+
+expect problem(a_ruling.replace("\n", " through"))
+  .starts_with("3: expected: at STATION rule NUMBER")
 
 expect problem("sort Rivera at A on 2027-01-01") == "3: there's no resident Rivera"
 expect problem("run -1") == "3: -1 isn't a number of rounds"

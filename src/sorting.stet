@@ -186,12 +186,14 @@ pub proof fn same_orders_same_route(a: Journal, b: Journal, letter: Letter) {
   same_orders_in_force(a, b, letter.resident, letter.date)
 }
 
-// `after` has gained any number of other people's orders, and cancellations of them.
+// `after` has gained any number of other people's orders, cancellations of them, and anybody's
+// rulings.
 pub proof fn others_change_nothing(before: Journal, after: Journal, letter: Letter) {
   require every stamp, entry in before.entries { after.entries.get(stamp) == entry }
   require every stamp, entry in after.entries {
     before.entries.has(stamp) or match entry {
       :order(order) => is_for_others(order, letter.resident)
+      :ruling(_) => true
       :cancellation(_, number) => every order: Order {
         if before.has_order(order) and order.form.number == number {
           is_for_others(order, letter.resident)

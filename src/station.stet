@@ -5,6 +5,7 @@
 // next digest simply asks again.
 import ./journal { Entry, Journal }
 import ./orders { Form, Order, Stamp, StationId }
+import ./rulings { Ruling, RulingForm }
 
 // For each station, how many of its entries the sender has before the first one that's missing.
 pub type Digest = Map<StationId, Size>
@@ -38,6 +39,24 @@ pub fn Station.accept_order(edit self, take form: Form) {
 
   known = @journal.orders_of(form.subject)
   @journal.add(:order(Order(form, @next_stamp(), known)))
+}
+
+pub fn Station.accept_ruling(edit self, take form: RulingForm) {
+  claim any _, entry in @journal.entries { entry is :ruling(ruling) and ruling.form == old form }
+
+  // That ruling is the only new entry, and records just what was on this station's disk.
+  claim every stamp, entry in @journal.entries {
+    (old @journal.entries).has(stamp)
+      or (stamp.station == @id
+        and entry is :ruling(ruling)
+        and ruling.form == old form
+        and every other: Stamp {
+          ruling.had.has(other) == (old @journal).has_entry_for(other, ruling.form.resident)
+        })
+  }
+
+  had = @journal.stamps_for(form.resident)
+  @journal.add(:ruling(Ruling { form, stamp: @next_stamp(), had }))
 }
 
 pub fn Station.accept_cancellation(edit self, number: Str) {

@@ -1,5 +1,5 @@
 import ./orders { are_concurrent }
-import ./samples { ann, day, move, numbers }
+import ./samples { ann, ben, day, move, numbers, rule }
 
 fn with_two_orders() -> Station {
   var north = Station(0)
@@ -58,4 +58,35 @@ test "a new order is concurrent only with those that its station hadn't saved" {
 
   known = south.journal.orders_for(ann)
   expect are_concurrent(known[0], known[2]) == not has_saved
+}
+
+test "a ruling records the entries that its station had saved, and not one that was lost" {
+  var north = with_two_orders(), south = Station(1)
+  north.accept_ruling(rule("R1", "A", "B"))
+  replies = north.receive(:digest(south.digest()))
+  for reply in replies[1..] { _ = south.receive(reply) }
+  south.save_inbox()
+  _ = south.receive(replies[0])
+  south.accept_ruling(rule("R2", "A", "C"))
+  south.crash()
+
+  expect south.journal.rulings_for(ann)[1].had
+    == [Stamp { station: 0, serial: 2 }, Stamp { station: 0, serial: 3 }]
+}
+
+test "the rulings in force are one resident's, by first day, then station, then entry" {
+  var north = Station(0), south = Station(1)
+  south.accept_cancellation("R6")
+  south.accept_ruling(rule("R1", "A", "B", 2))
+  south.accept_ruling(rule("R2", "A", "B", 1, 2))
+  north.accept_ruling(rule("R4", "A", "B", 2))
+  north.accept_ruling(rule("R3", "A", "B", 2))
+  north.accept_ruling(rule("R5", "A", "B", 1, resident: ben))
+  north.accept_ruling(rule("R6", "A", "B", 1))
+  pull(edit south, edit north)
+  south.save_inbox()
+
+  (on, expected) = each((0, ""), (1, "R2"), (2, "R2 R4 R3 R1"), (3, "R4 R3 R1"))
+  expect south.journal.rulings_in_force(ann, day(on)).map(ruling => ruling.form.number).join(" ")
+    == expected
 }

@@ -11,11 +11,7 @@ pub fn verdict(letter: Letter, route: Route) -> Text {
   match route.outcome {
     :deliver(address) => "DELIVER to {address}"
     :hold_disputed(address, rivals) => "HOLD for a supervisor: concurrent orders {numbers(rivals)} lead different ways from {address}"
-    :hold_looping(address) => {
-      first = route.hops.find_where(hop => hop.form.from == address)
-        else panic("a loop comes back to an address that it left")
-      "HOLD for a supervisor: orders {numbers(route.hops[first..])} form a loop that dates can't resolve"
-    }
+    :hold_looping(address) => "HOLD for a supervisor: orders {numbers(route.loop_from(address))} form a loop that dates can't resolve"
     :hold_untraced(address) => "HOLD for a supervisor: the orders don't show where {letter.resident.name} went from {address}"
   }
 }

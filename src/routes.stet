@@ -10,6 +10,34 @@ pub type Outcome =
 
 pub data Route { hops: List<Order>, outcome: Outcome }
 
+// The hops from the first that leaves `address`, which the route has come back to.
+pub fn Route.loop_from(self, address: Str) -> [Order] {
+  first = @hops.find_where(hop => hop.form.from == address)
+    else panic("a loop comes back to an address that it left")
+  @hops[first..]
+}
+
+// The address in a hold's words, or all of its loop's. A delivered letter has none.
+pub fn Route.hold_addresses(self) -> List<Text> {
+  claim every address: Text { result.has(address) == @is_held_at(address) }
+
+  match @outcome {
+    :deliver(_) => []
+    :hold_disputed(address, _) | :hold_untraced(address) => [address]
+    :hold_looping(address) => @loop_from(address).map(hop => hop.form.from)
+  }
+}
+
+pub spec fn Route.is_held_at(self, address: Str) -> Bool {
+  match @outcome {
+    :deliver(_) => false
+    :hold_disputed(end, _) | :hold_untraced(end) => address == end
+    :hold_looping(end) => any at in 0..@hops.size {
+      @hops[at].form.from == address and any first in 0..=at { @hops[first].form.from == end }
+    }
+  }
+}
+
 // Where a letter is once it has taken these hops.
 pub spec fn end_of(first_address: Str, hops: [Order]) -> Str {
   if hops.last() is some(hop) { hop.form.to } else { first_address }

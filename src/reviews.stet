@@ -1,0 +1,85 @@
+// What a resident's rulings make of one hold.
+import ./directions { departures }
+import ./journal { Journal }
+import ./orders { Order }
+import ./routes { Route }
+import ./rulings { Ruling }
+import ./sorting { Letter }
+
+// A hold's addresses, and what's in force out of them for one resident.
+pub data Review { addresses: List<Text>, orders: List<Order>, rulings: List<Ruling> }
+
+// The orders are listed as a letter's reasons print them.
+pub fn Review.new(journal: Journal, letter: Letter, route: Route) -> Review {
+  claim every address: Text { result.addresses.has(address) == route.is_held_at(address) }
+  claim every order: Order {
+    result.orders.has(order)
+      == (journal.applies(order, letter.resident, letter.date)
+        and route.is_held_at(order.form.from))
+  }
+
+  claim every ruling: Ruling {
+    result.rulings.has(ruling)
+      == (journal.upholds(ruling, letter.resident, letter.date)
+        and route.is_held_at(ruling.form.from))
+  }
+
+  addresses = route.hold_addresses()
+  by_date =
+    journal.orders_in_force(letter.resident, letter.date).sorted_by(order => order.form.start)
+  in_force = journal.rulings_in_force(letter.resident, letter.date)
+  Review {
+    addresses,
+    orders: addresses.flat_map(address => departures(by_date, address)),
+    rulings: in_force.filter(ruling => addresses.has(ruling.form.from)),
+  }
+}
+
+pub fn Review.replacement(self, ruling: Ruling) -> read Ruling? {
+  @rulings.first_where(newer => newer.had.has(ruling.stamp))
+}
+
+pub fn Review.orders_missed_by(self, ruling: Ruling) -> List<Order> {
+  @orders.filter(order => not ruling.had.has(order.stamp))
+}
+
+pub fn Review.remaining(self) -> List<Ruling> {
+  claim every ruling: Ruling { result.has(ruling) == @is_remaining(ruling) }
+
+  @rulings.filter(ruling => @replacement(ruling) is none and @orders_missed_by(ruling).is_empty())
+}
+
+pub spec fn Review.is_remaining(self, ruling: Ruling) -> Bool {
+  @rulings.has(ruling)
+    and (every newer in @rulings { not newer.had.has(ruling.stamp) })
+    and every order in @orders { ruling.had.has(order.stamp) }
+}
+
+pub type Decision =
+  | no_ruling               // The orders have the last word.
+  | conflict(List<Ruling>)  // These remain, and lead different ways.
+  | deliver(Ruling)         // It leads to one of the hold's addresses.
+  | send_on(Ruling)
+  | circle(Ruling)  // The letter has followed it already.
+
+// `followed` has the rulings that sent the letter on from its earlier holds.
+pub fn Review.decide(self, followed: [Ruling]) -> Decision {
+  claim (result is :no_ruling) == every ruling in @rulings { not @is_remaining(ruling) }
+  claim (result is :conflict(_)) == any a in @rulings {
+    any b in @rulings {
+      @is_remaining(a) and @is_remaining(b) and a.form.to != b.form.to
+    }
+  }
+
+  claim if result is :deliver(ruling) | :send_on(ruling) | :circle(ruling) {
+    @is_remaining(ruling)
+      and (result is :circle(_)) == followed.has(ruling)
+      and (result is :circle(_) or (result is :deliver(_)) == @addresses.has(ruling.form.to))
+  }
+
+  remaining = @remaining()
+  first = remaining.first() else return :no_ruling
+  if remaining.any(other => other.form.to != first.form.to) { return :conflict(remaining) }
+  if followed.has(first) { return :circle(first) }
+  if @addresses.has(first.form.to) { :deliver(first) } else { :send_on(first) }
+}

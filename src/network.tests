@@ -1,6 +1,7 @@
 import ./orders { Resident, are_concurrent }
+import ./passages { sort_letter }
 import ./samples { ann, ben, day, is_under_way, just_ann, move, riveras, rule, sorted_to, stay }
-import ./sorting { Letter, route_letter }
+import ./sorting { Letter }
 
 const stormy = Faults { loss: 40, duplicates: 20, crashes: 20, max_delay: 4 }
 const breezy = Faults { loss: 20, duplicates: 0, crashes: 0, max_delay: 0 }
@@ -111,8 +112,8 @@ test "whatever fails, all stations end up with what was accepted, and sort alike
     for resident in [ann, ben] {
       for place in Place.all {
         letter = Letter { resident, address: place.name, date: day(4) }
-        expect route_letter(node.station.journal, letter)
-          == route_letter(run.network.nodes[0].station.journal, letter)
+        expect sort_letter(node.station.journal, letter)
+          == sort_letter(run.network.nodes[0].station.journal, letter)
       }
     }
   }

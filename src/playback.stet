@@ -1,9 +1,10 @@
 // Plays a scenario on a network, and prints what happens.
 import ./network { Network, Node, Tally }
 import ./orders { StationId }
+import ./passages { sort_letter }
 import ./reasoning
 import ./scenario { Scenario }
-import ./sorting { Letter, route_letter }
+import ./sorting { Letter }
 
 pub data NotSettled { rounds: Size }
 
@@ -73,6 +74,8 @@ fn answer(node: Node, letter: Letter) -> Text {
   if node.is_down { return "down, and can't sort" }
 
   journal = node.station.journal
-  route = route_letter(journal, letter)
-  ([reasoning.verdict(letter, route)] + reasoning.reasons(journal, letter, route)).join("\n    ")
+  passage = sort_letter(journal, letter)
+  ([reasoning.verdict(letter, passage)] + reasoning.reasons(journal, letter, passage)).join(
+    "\n    "
+  )
 }

@@ -1,23 +1,51 @@
-// Explains a route in a sorter's words. Nothing here decides where a letter goes.
+// Explains a letter's passage in a sorter's words. Nothing here decides where a letter goes.
 import ./directions { Direction, contenders, direction_at, opponents, replaces }
 import ./guesses { judge }
 import ./homecomings { Standing }
 import ./journal { Journal }
 import ./orders { Form, Order }
+import ./passages { Passage, Stretch }
+import ./reviews { Decision, Review }
 import ./routes { Route }
+import ./rulings { Ruling, RulingForm }
 import ./sorting { Letter, orders_bearing_on }
 
-pub fn verdict(letter: Letter, route: Route) -> Text {
-  match route.outcome {
-    :deliver(address) => "DELIVER to {address}"
-    :hold_disputed(address, rivals) => "HOLD for a supervisor: concurrent orders {numbers(rivals)} lead different ways from {address}"
-    :hold_looping(address) => "HOLD for a supervisor: orders {numbers(route.loop_from(address))} form a loop that dates can't resolve"
-    :hold_untraced(address) => "HOLD for a supervisor: the orders don't show where {letter.resident.name} went from {address}"
+pub fn verdict(letter: Letter, passage: Passage) -> Text {
+  if passage.destination() is some(address) { return "DELIVER to {address}" }
+  "HOLD for a supervisor: {hold_words(letter, passage.last)}"
+}
+
+fn hold_words(letter: Letter, last: Stretch) -> Text {
+  if last.decision is :conflict(rivals) {
+    return "concurrent rulings {ruling_numbers(rivals)} lead different ways"
+  }
+
+  if last.decision is :circle(ruling) { return "ruling {ruling.form.number} leads in a circle" }
+
+  match last.route.outcome {
+    :hold_disputed(address, rivals) =>
+      "concurrent orders {numbers(rivals)} lead different ways from {address}"
+    :hold_looping(address) =>
+      "orders {numbers(last.route.loop_from(address))} form a loop that dates can't resolve"
+    :hold_untraced(address) =>
+      "the orders don't show where {letter.resident.name} went from {address}"
+    :deliver(_) => panic("only a held letter has a hold's words")
   }
 }
 
+pub fn reasons(journal: Journal, letter: Letter, passage: Passage) -> List<Text> {
+  var lines = List<Text>()
+  for stretch in passage.earlier { lines += stretch_reasons(journal, letter, stretch) }
+  lines + stretch_reasons(journal, letter, passage.last)
+}
+
+fn stretch_reasons(journal: Journal, letter: Letter, stretch: Stretch) -> List<Text> {
+  onward = Letter { ..letter, address: stretch.address }
+  order_reasons(journal, onward, stretch.route) + ruling_reasons(journal, onward, stretch)
+}
+
 // Lists each address on the route, with what became of every known order out of it.
-pub fn reasons(journal: Journal, letter: Letter, route: Route) -> List<Text> {
+fn order_reasons(journal: Journal, letter: Letter, route: Route) -> List<Text> {
   known = journal.orders_for(letter.resident).sorted_by(order => order.form.start)
   standing = judge(orders_bearing_on(journal, letter), letter.address).standing
   var addresses = Set.of([letter.address])
@@ -93,3 +121,45 @@ fn describe(form: Form) -> Text {
 }
 
 fn numbers(listed: [Order]) -> Text { listed.map(order => order.form.number).join(", ") }
+
+// Lists what became of every known ruling from the addresses of the stretch's hold.
+fn ruling_reasons(journal: Journal, letter: Letter, stretch: Stretch) -> List<Text> {
+  addresses = stretch.route.hold_addresses()
+  known = journal.rulings_for(letter.resident).filter(ruling => addresses.has(ruling.form.from))
+  if known.is_empty() { return [] }
+
+  review = Review(journal, letter, stretch.route)
+  known.map(ruling => {
+    fate: Text = match ruling.timing(letter.date) {
+      _ if journal.cancelled.has(ruling.form.number) => "cancelled"
+      :not_started => "not started yet"
+      :over => "over"
+      :in_force => ruling_fate_in_force(review, stretch.decision, ruling)
+    }
+
+    "Ruling {ruling.form.number} ({describe_ruling(ruling.form)}): {fate}"
+  })
+}
+
+fn ruling_fate_in_force(review: Review, decision: Decision, ruling: Ruling) -> Text {
+  if review.replacement(ruling) is some(newer) { return "replaced by {newer.form.number}" }
+
+  missed = review.orders_missed_by(ruling)
+  if not missed.is_empty() { return "made without {numbers(missed)}" }
+
+  match decision {
+    :conflict(rivals) =>
+      "conflicts with {ruling_numbers(rivals.filter(other => other.form.to != ruling.form.to))}"
+    :deliver(chosen) | :send_on(chosen) if chosen == ruling => "followed"
+    :circle(chosen) if chosen == ruling => "already followed"
+    :deliver(chosen) | :send_on(chosen) | :circle(chosen) => "agrees with {chosen.form.number}"
+    :no_ruling => panic("a hold with a remaining ruling has a decision")
+  }
+}
+
+fn describe_ruling(form: RulingForm) -> Text {
+  end: Text = if form.last_day is some(last_day) { " through {last_day}" } else { "" }
+  "{form.from} to {form.to} from {form.start}{end}"
+}
+
+fn ruling_numbers(listed: [Ruling]) -> Text { listed.map(ruling => ruling.form.number).join(", ") }

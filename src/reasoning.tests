@@ -1,12 +1,12 @@
 import ./orders { Stamp }
-import ./samples { ann, day, entered, journal_with, just_ann, move, stay }
-import ./sorting { route_letter }
+import ./passages { sort_letter }
+import ./samples { ann, day, entered, journal_with, just_ann, move, rule, ruled, stay }
 
 // The verdict and the reasons for Ann's letter to A on day 9.
 fn explained(journal: Journal) -> List<Text> {
   letter = Letter { resident: ann, address: "A", date: day(9) }
-  route = route_letter(journal, letter)
-  [verdict(letter, route)] + reasons(journal, letter, route)
+  passage = sort_letter(journal, letter)
+  [verdict(letter, passage)] + reasons(journal, letter, passage)
 }
 
 test "every order that's passed over has its reason" {
@@ -116,5 +116,71 @@ test "each order that knew of both sides waits, and one that knew of just one is
     "  F5 (the Rivera household moves to B on 2027-01-03): {waits}",
     "  F6 (the Rivera household moves to D on 2027-01-04): {waits}",
     "  F2 (the Rivera household moves to C on 2027-01-05): conflicts with F1",
+  ]
+}
+
+fn dispute_at_a() -> Journal {
+  journal_with(entered([move("F1", "A", "B", 3)]) + entered([move("F2", "A", "C", 2)], station: 1))
+}
+
+test "every ruling that's passed over has the first reason that fits" {
+  known = dispute_at_a()
+  var journal = copy known
+  journal.add(:cancellation(Stamp { station: 1, serial: 2 }, "R1"))
+  journal.add(:ruling(ruled(rule("R1", "A", "C", 11), 2, Journal())))
+  journal.add(:ruling(ruled(rule("R2", "A", "C", 10), 3, Journal())))
+  journal.add(:ruling(ruled(rule("R3", "A", "C", 1, 8), 4, Journal())))
+  journal.add(:ruling(ruled(rule("R4", "A", "C", 2), 5, Journal())))
+  journal.add(:ruling(ruled(rule("R5", "A", "B", 4), 6, journal)))
+  journal.add(:ruling(ruled(rule("R6", "A", "C", 3), 7, Journal())))
+  journal.add(:ruling(ruled(rule("R7", "A", "B", 4), 8, known)))
+  expect explained(journal) == [
+    "DELIVER to B",
+    "From A:",
+    "  F2 (the Rivera household moves to C on 2027-01-02): conflicts with F1",
+    "  F1 (the Rivera household moves to B on 2027-01-03): conflicts with F2",
+    "Ruling R3 (A to C from 2027-01-01 through 2027-01-08): over",
+    "Ruling R4 (A to C from 2027-01-02): replaced by R5",
+    "Ruling R6 (A to C from 2027-01-03): made without F2, F1",
+    "Ruling R5 (A to B from 2027-01-04): followed",
+    "Ruling R7 (A to B from 2027-01-04): agrees with R5",
+    "Ruling R2 (A to C from 2027-01-10): not started yet",
+    "Ruling R1 (A to C from 2027-01-11): cancelled",
+    "From B: no orders",
+  ]
+}
+
+test "a conflict names all the rulings that remain, and each names those that lead elsewhere" {
+  known = dispute_at_a()
+  var journal = copy known
+  for at, to in ["B", "C", "B"] {
+    journal.add(:ruling(ruled(rule("R{at + 1}", "A", to), at + 2, known)))
+  }
+
+  lines = explained(journal)
+  expect lines[0] == "HOLD for a supervisor: concurrent rulings R1, R2, R3 lead different ways"
+  expect lines[4..] == [
+    "Ruling R1 (A to B from 2027-01-01): conflicts with R2",
+    "Ruling R2 (A to C from 2027-01-01): conflicts with R1, R3",
+    "Ruling R3 (A to B from 2027-01-01): conflicts with R2",
+  ]
+}
+
+test "a ruling whose destination is forwarded back to the hold leads in a circle" {
+  var known = dispute_at_a()
+  known.add(:order(entered([move("F3", "Q", "A", 1)], station: 2)[0]))
+  var journal = copy known
+  journal.add(:ruling(ruled(rule("R1", "A", "Q"), 3, known)))
+  journal.add(:ruling(ruled(rule("R2", "A", "Q"), 4, known)))
+  lines = explained(journal)
+  expect lines[0] == "HOLD for a supervisor: ruling R1 leads in a circle"
+  expect lines[1..].filter(line => not line.starts_with(" ")) == [
+    "From A:",
+    "Ruling R1 (A to Q from 2027-01-01): followed",
+    "Ruling R2 (A to Q from 2027-01-01): agrees with R1",
+    "From Q:",
+    "From A:",
+    "Ruling R1 (A to Q from 2027-01-01): already followed",
+    "Ruling R2 (A to Q from 2027-01-01): agrees with R1",
   ]
 }

@@ -1,16 +1,11 @@
-import ./orders { Stamp }
-import ./rulings { RulingForm }
-import ./samples { ann, ben, day, entered, journal_with, just_ann, move, numbers, rule, stay }
+import ./samples {
+  ann, ben, day, entered, journal_with, just_ann, move, numbers, rule, ruled, stay,
+}
 import ./sorting { route_letter }
 
 fn dispute() -> List<Order> {
   entered([move("F0", "Q", "A", 1), move("F1", "A", "B", 2)])
     + entered([move("F2", "A", "C", 3)], station: 1)
-}
-
-// A ruling from a station of its own, which had the entries in `known`.
-fn ruled(form: RulingForm, station: Size, known: Journal) -> Ruling {
-  Ruling { form, stamp: Stamp { station, serial: 1 }, had: known.stamps_for(form.resident) }
 }
 
 fn Journal.plus(take self, added: [Ruling]) -> Journal {

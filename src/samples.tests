@@ -2,7 +2,7 @@
 import time { Date }
 import ./journal { Journal }
 import ./orders { Form, Order, Resident, Stamp, StationId, Subject }
-import ./rulings { RulingForm }
+import ./rulings { Ruling, RulingForm }
 import ./sorting { Letter, route_letter }
 
 pub type Place = a | b | c | d
@@ -55,6 +55,11 @@ pub fn entered(forms: [Form], station: StationId = 0) -> List<Order> {
   }
 
   known
+}
+
+// A ruling from a station of its own, which had the entries in `known`.
+pub fn ruled(form: RulingForm, station: StationId, known: Journal) -> Ruling {
+  Ruling { form, stamp: Stamp { station, serial: 1 }, had: known.stamps_for(form.resident) }
 }
 
 pub fn numbers(listed: [Order]) -> Text { listed.map(order => order.form.number).join(" ") }

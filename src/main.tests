@@ -83,6 +83,8 @@ test "no later line changes what a scenario has already printed" with scenarios 
     "run 3",
     "settle",
     "sort Ann at '1 ELM ST' on 2027-12-20",
+    "at north rule R1 for Dagny from '2 MILL WAY' to B on 2027-01-01",
+    "holds on 2027-12-20",
   )
   with_tool(() => {
     (printed, _) = run_command("holidays.txt").stdout.cut_text("Network:")
@@ -459,6 +461,45 @@ test "Ann's own order from that address lifts the hold" with scenarios {
         From Oak: no orders
 
     Network: 0 rounds, 0 packets sent, 0 lost, 0 duplicated, 0 crashes.
+
+    """
+  check_output(input, stdout)
+}
+
+test "the list has residents as declared, and addresses as any line first names them"
+    with scenarios {
+  input = """
+    stations north south
+    household Rivera Ben Ann
+    at south sort Ben at oak on 2027-01-01
+    household Okafor Chidi
+    at north move F1 for Chidi from Pine to Ash on 2027-01-01
+    at north move F2 for Chidi from Ash to Pine on 2027-01-01
+    at north move F3 for Rivera from Elm to Oak on 2027-01-01
+    at north move F4 for Rivera from Oak to Elm on 2027-01-01
+    crash south
+    holds on 2027-01-01
+    at north holds on 2026-12-31
+    """
+  stdout = """
+    Letter for Ben at oak, sorted on 2027-01-01
+      south: DELIVER to oak
+        From oak: no orders
+
+    Holds on 2027-01-01
+      north: 6 holds
+        Ben at oak: orders F4, F3 form a loop that dates can't resolve
+        Ben at Elm: orders F3, F4 form a loop that dates can't resolve
+        Ann at oak: orders F4, F3 form a loop that dates can't resolve
+        Ann at Elm: orders F3, F4 form a loop that dates can't resolve
+        Chidi at Pine: orders F1, F2 form a loop that dates can't resolve
+        Chidi at Ash: orders F2, F1 form a loop that dates can't resolve
+      south: down, and can't sort
+
+    Holds on 2026-12-31
+      north: no holds
+
+    Network: 0 rounds, 0 packets sent, 0 lost, 0 duplicated, 1 crash.
 
     """
   check_output(input, stdout)

@@ -1,5 +1,8 @@
 // Plays a scenario on a network, and prints what happens.
-import ./network { Network, Node, Tally }
+import time { Date }
+import ./holds { Held, held_letters }
+import ./journal { Journal }
+import ./network { Network, Tally }
 import ./orders { StationId }
 import ./passages { sort_letter }
 import ./reasoning
@@ -21,6 +24,7 @@ pub fn play(scenario: Scenario, edit network: Network, max_rounds: Size) {
       :run(rounds) => for _ in 0..rounds { network.run_round() }
       :settle => settle(edit network, names, max_rounds)
       :sort(letter, stations) => sort(network, names, letter, stations)
+      :holds(date, stations) => list_holds(network, scenario, date, stations)
     }
   }
 
@@ -58,24 +62,47 @@ fn settle(edit network: Network, names: [Text], max_rounds: Size) {
   Console.print("Settled after {rounds}{without}.\n")
 }
 
-// Stations that give the same answer for the same reasons are listed together.
 fn sort(network: Network, names: [Text], letter: Letter, stations: [StationId]) {
-  var sorters_by_answer = Map<Text, List<Text>>()
-  for id in stations {
-    sorters_by_answer.get_or_insert(answer(network.nodes[id], letter), []).push(names[id])
-  }
-
   Console.print("Letter for {letter.resident.name} at {letter.address}, sorted on {letter.date}")
-  for text, sorters in sorters_by_answer { Console.print("  {sorters.join(", ")}: {text}") }
-  Console.print("")
+  print_answers(network, names, stations, journal => {
+    passage = sort_letter(journal, letter)
+    [reasoning.verdict(letter, passage)] + reasoning.reasons(journal, letter, passage)
+  })
 }
 
-fn answer(node: Node, letter: Letter) -> Text {
-  if node.is_down { return "down, and can't sort" }
+fn list_holds(network: Network, scenario: Scenario, date: Date, stations: [StationId]) {
+  Console.print("Holds on {date}")
+  print_answers(network, scenario.station_names, stations, journal => {
+    held = held_letters(journal, scenario.residents, scenario.address_ranks, date)
+    count: Text = if held.is_empty() { "no holds" } else { held.size.with_noun("hold", "holds") }
+    [count] + held.map(hold_line)
+  })
+}
 
-  journal = node.station.journal
-  passage = sort_letter(journal, letter)
-  ([reasoning.verdict(letter, passage)] + reasoning.reasons(journal, letter, passage)).join(
-    "\n    "
-  )
+fn hold_line(held: Held) -> Text {
+  letter = held.letter
+  "{letter.resident.name} at {letter.address}: {reasoning.hold_words(letter, held.passage)}"
+}
+
+// Stations that give the same answer for the same reasons are listed together.
+fn print_answers(
+  network: Network,
+  names: [Text],
+  stations: [StationId],
+  answer_lines: fn(Journal) -> List<Text>,
+) {
+  var sorters_by_answer = Map<Text, List<Text>>()
+  for id in stations {
+    node = network.nodes[id]
+    answer: Text = if node.is_down {
+      "down, and can't sort"
+    } else {
+      answer_lines(node.station.journal).join("\n    ")
+    }
+
+    sorters_by_answer.get_or_insert(answer, []).push(names[id])
+  }
+
+  for text, sorters in sorters_by_answer { Console.print("  {sorters.join(", ")}: {text}") }
+  Console.print("")
 }

@@ -12,10 +12,11 @@ import ./sorting { Letter, orders_bearing_on }
 
 pub fn verdict(letter: Letter, passage: Passage) -> Text {
   if passage.destination() is some(address) { return "DELIVER to {address}" }
-  "HOLD for a supervisor: {hold_words(letter, passage.last)}"
+  "HOLD for a supervisor: {hold_words(letter, passage)}"
 }
 
-fn hold_words(letter: Letter, last: Stretch) -> Text {
+pub fn hold_words(letter: Letter, passage: Passage) -> Text {
+  last = passage.last
   if last.decision is :conflict(rivals) {
     return "concurrent rulings {ruling_numbers(rivals)} lead different ways"
   }

@@ -14,8 +14,14 @@ pub type Step =
   | run(rounds: Size)
   | settle
   | sort(Letter, stations: List<StationId>)
+  | holds(Date, stations: List<StationId>)
 
-pub data Scenario { station_names: List<Text>, steps: List<Step> }
+pub data Scenario {
+  station_names: List<Text>,
+  residents: List<Resident>,      // As they're declared.
+  address_ranks: Map<Text, Int>,  // An address that's named earlier has a lower rank.
+  steps: List<Step>,
+}
 
 pub data InvalidScenario { line_number: Int, message: Text }
 
@@ -33,7 +39,12 @@ pub fn parse(text: Str) -> Scenario {
     }
   }
 
-  Scenario { station_names: reader.station_names, steps: reader.steps }
+  Scenario {
+    station_names: reader.station_names,
+    residents: reader.residents.values(),
+    address_ranks: reader.addresses.ranks(),
+    steps: reader.steps,
+  }
 }
 
 // Names, form numbers and addresses are the same if they differ only in case or spacing.
@@ -43,6 +54,12 @@ fn key_of(word: Str) -> Text { unicode.words(unicode.name_key(word)).join(" ") }
 type Spellings { first: Map<Text, Text> = Map() }
 
 fn Spellings.of(edit self, word: Str) -> Text { @first.get_or_insert(key_of(word), word) }
+
+fn Spellings.ranks(self) -> Map<Text, Int> {
+  var ranks = Map<Text, Int>()
+  for rank, word in @first.values() { ranks[word] = rank }
+  ranks
+}
 
 type Reader {
   line_number: Int = 0,
@@ -83,6 +100,11 @@ fn Reader.read_line(edit self, line: Str) {
       @steps.push(:sort(@letter(words), @stations.values()))
     }
     ["at", name, "sort", ..] => @steps.push(:sort(@letter(words[2..]), [@station(name)]))
+    ["holds", ..] => {
+      if @stations.is_empty() { fail @invalid("there are no stations to list the holds") }
+      @steps.push(:holds(@list_date(words), @stations.values()))
+    }
+    ["at", name, "holds", ..] => @steps.push(:holds(@list_date(words[2..]), [@station(name)]))
     ["at", name, _, ..] => {
       id = @station(name)
       action = @counter_action(words[2..])
@@ -107,6 +129,7 @@ fn usage(keyword: Str) -> Text {
       "expected: at STATION rule NUMBER for RESIDENT from ADDRESS to ADDRESS on DATE [through DATE]"
     "cancel" => "expected: at STATION cancel NUMBER"
     "sort" => "expected: [at STATION] sort RESIDENT at ADDRESS on DATE"
+    "holds" => "expected: [at STATION] holds on DATE"
     else => "there's no command {keyword}"
   }
 }
@@ -204,6 +227,11 @@ fn Reader.use_number(edit self, word: Str, user: Str) -> Text {
 fn Reader.letter(edit self, words: [Text]) -> Letter {
   ["sort", name, "at", address, "on", date] = words else fail @invalid(usage("sort"))
   Letter { resident: @resident(name), address: @addresses.of(address), date: @date(date) }
+}
+
+fn Reader.list_date(self, words: [Text]) -> Date {
+  ["holds", "on", date] = words else fail @invalid(usage("holds"))
+  @date(date)
 }
 
 fn Reader.resident(self, name: Str) -> Resident {

@@ -1,4 +1,4 @@
-import ./samples { ann, day, just_ann, move, rule, stay }
+import ./samples { ann, ben, day, just_ann, move, rule, stay }
 
 const cast = "stations north south\nhousehold Rivera Ann Ben\n"
 const every_line = """
@@ -18,11 +18,15 @@ const every_line = """
   settle
   sort Ann at " 1  elm st" on 2027-01-05
   at south sort Ann at B on 2027-01-05
+  holds on 2027-01-06
+  at south holds on 2027-01-07
   """
 
 test "each kind of line is read, with the first spelling of each word" {
   expect parse(each("", "\u{feff}") + cast + every_line) == Scenario {
     station_names: ["north", "south"],
+    residents: [ann, ben],
+    address_ranks: Map.of_pairs([("1 Elm St", 0), ("B", 1), ("Flat #2", 2), ("C", 3)]),
     steps: [
       :add_station,
       :add_station,
@@ -41,6 +45,8 @@ test "each kind of line is read, with the first spelling of each word" {
       :settle,
       :sort(Letter { resident: ann, address: "1 Elm St", date: day(5) }, [0, 1]),
       :sort(Letter { resident: ann, address: "B", date: day(5) }, [1]),
+      :holds(day(6), [0, 1]),
+      :holds(day(7), [1]),
     ],
   }
 }
@@ -85,6 +91,7 @@ expect problem(a_ruling.replace("\n", " through"))
   .starts_with("3: expected: at STATION rule NUMBER")
 
 expect problem("sort Rivera at A on 2027-01-01") == "3: there's no resident Rivera"
+expect problem("at north holds") == "3: expected: [at STATION] holds on DATE"
 expect problem("run -1") == "3: -1 isn't a number of rounds"
 expect problem("at north cancel") == "3: expected: at STATION cancel NUMBER"
 expect problem("dance") == "3: there's no command dance"
@@ -96,6 +103,8 @@ expect parse("household R Ann\nsort Ann at A on 2027-01-01") fails InvalidScenar
   line_number: 2,
   ..,
 }
+
+expect parse("household R Ann\nholds on 2027-01-01") fails InvalidScenario { line_number: 2, .. }
 
 test "a damaged scenario is read or refused, and never panics" (position: u8, word: Text) {
   var words = (cast + every_line).split(' ').map(part => "{part}")

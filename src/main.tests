@@ -504,3 +504,405 @@ test "the list has residents as declared, and addresses as any line first names 
     """
   check_output(input, stdout)
 }
+
+test "a ruling survives a crash, spreads, and releases just Ann's letters on just its days"
+    with scenarios {
+  input = """
+    stations north south harbor west
+    household Rivera Ben Ann
+    offline harbor
+    crash west
+    at north move F0 for Rivera from Quay to Elm on 2027-01-01
+    at north move F1 for Rivera from Elm to Pine on 2027-01-10
+    at south move F2 for Rivera from Elm to Ash on 2027-01-12
+    at south stay F3 for Ann from Pine to Lodge on 2027-01-18 through 2027-01-25
+    settle
+    holds on 2027-01-15
+    at west rule R0 for Ann from Elm to Ash on 2027-01-15
+    at north rule R1 for Ann from Elm to Pine on 2027-01-15 through 2027-01-20
+    crash north
+    restart north
+    holds on 2027-01-15
+    settle
+    at south sort Ann at Elm on 2027-01-14
+    at south sort Ann at Elm on 2027-01-15
+    at south sort Ann at Quay on 2027-01-20
+    at south sort Ann at Elm on 2027-01-21
+    at south sort Ben at Elm on 2027-01-15
+    """
+  stdout = """
+    Settled after 6 rounds, without harbor, west.
+
+    Holds on 2027-01-15
+      north, south: 4 holds
+        Ben at Quay: concurrent orders F1, F2 lead different ways from Elm
+        Ben at Elm: concurrent orders F1, F2 lead different ways from Elm
+        Ann at Quay: concurrent orders F1, F2 lead different ways from Elm
+        Ann at Elm: concurrent orders F1, F2 lead different ways from Elm
+      harbor: no holds
+      west: down, and can't sort
+
+    Refused: west is down, and can't accept ruling R0.
+
+    Holds on 2027-01-15
+      north: 2 holds
+        Ben at Quay: concurrent orders F1, F2 lead different ways from Elm
+        Ben at Elm: concurrent orders F1, F2 lead different ways from Elm
+      south: 4 holds
+        Ben at Quay: concurrent orders F1, F2 lead different ways from Elm
+        Ben at Elm: concurrent orders F1, F2 lead different ways from Elm
+        Ann at Quay: concurrent orders F1, F2 lead different ways from Elm
+        Ann at Elm: concurrent orders F1, F2 lead different ways from Elm
+      harbor: no holds
+      west: down, and can't sort
+
+    Settled after 3 rounds, without harbor, west.
+
+    Letter for Ann at Elm, sorted on 2027-01-14
+      south: HOLD for a supervisor: concurrent orders F1, F2 lead different ways from Elm
+        From Elm:
+          F1 (the Rivera household moves to Pine on 2027-01-10): conflicts with F2
+          F2 (the Rivera household moves to Ash on 2027-01-12): conflicts with F1
+        Ruling R1 (Elm to Pine from 2027-01-15 through 2027-01-20): not started yet
+
+    Letter for Ann at Elm, sorted on 2027-01-15
+      south: DELIVER to Pine
+        From Elm:
+          F1 (the Rivera household moves to Pine on 2027-01-10): conflicts with F2
+          F2 (the Rivera household moves to Ash on 2027-01-12): conflicts with F1
+        Ruling R1 (Elm to Pine from 2027-01-15 through 2027-01-20): followed
+        From Pine:
+          F3 (Ann stays at Lodge from 2027-01-18 through 2027-01-25): not started yet
+
+    Letter for Ann at Quay, sorted on 2027-01-20
+      south: DELIVER to Lodge
+        From Quay:
+          F0 (the Rivera household moves to Elm on 2027-01-01): followed
+        From Elm:
+          F1 (the Rivera household moves to Pine on 2027-01-10): conflicts with F2
+          F2 (the Rivera household moves to Ash on 2027-01-12): conflicts with F1
+        Ruling R1 (Elm to Pine from 2027-01-15 through 2027-01-20): followed
+        From Pine:
+          F3 (Ann stays at Lodge from 2027-01-18 through 2027-01-25): followed
+        From Lodge: no orders
+
+    Letter for Ann at Elm, sorted on 2027-01-21
+      south: HOLD for a supervisor: concurrent orders F1, F2 lead different ways from Elm
+        From Elm:
+          F1 (the Rivera household moves to Pine on 2027-01-10): conflicts with F2
+          F2 (the Rivera household moves to Ash on 2027-01-12): conflicts with F1
+        Ruling R1 (Elm to Pine from 2027-01-15 through 2027-01-20): over
+
+    Letter for Ben at Elm, sorted on 2027-01-15
+      south: HOLD for a supervisor: concurrent orders F1, F2 lead different ways from Elm
+        From Elm:
+          F1 (the Rivera household moves to Pine on 2027-01-10): conflicts with F2
+          F2 (the Rivera household moves to Ash on 2027-01-12): conflicts with F1
+
+    Network: 9 rounds, 23 packets sent, 15 lost, 0 duplicated, 2 crashes.
+
+    """
+  check_output(input, stdout, no_faults)
+}
+
+test "concurrent rulings hold a letter until a later one replaces them" with scenarios {
+  input = """
+    stations north south
+    household Rivera Ann Ben
+    at north move F1 for Ann from Elm to Pine on 2027-01-10
+    at south move F2 for Ann from Elm to Ash on 2027-01-12
+    settle
+    at south rule R2 for Ann from Elm to Ash on 2027-01-15
+    at north rule R1 for Ann from Elm to Pine on 2027-01-15
+    settle
+    sort Ann at Elm on 2027-01-16
+    holds on 2027-01-16
+    at north rule R3 for Ann from Elm to Pine on 2027-01-14
+    at south rule R4 for Ann from Elm to Pine on 2027-01-16
+    settle
+    sort Ann at Elm on 2027-01-16
+    holds on 2027-01-16
+    """
+  stdout = """
+    Settled after 3 rounds.
+
+    Settled after 3 rounds.
+
+    Letter for Ann at Elm, sorted on 2027-01-16
+      north, south: HOLD for a supervisor: concurrent rulings R1, R2 lead different ways
+        From Elm:
+          F1 (Ann moves to Pine on 2027-01-10): conflicts with F2
+          F2 (Ann moves to Ash on 2027-01-12): conflicts with F1
+        Ruling R1 (Elm to Pine from 2027-01-15): conflicts with R2
+        Ruling R2 (Elm to Ash from 2027-01-15): conflicts with R1
+
+    Holds on 2027-01-16
+      north, south: 1 hold
+        Ann at Elm: concurrent rulings R1, R2 lead different ways
+
+    Settled after 3 rounds.
+
+    Letter for Ann at Elm, sorted on 2027-01-16
+      north, south: DELIVER to Pine
+        From Elm:
+          F1 (Ann moves to Pine on 2027-01-10): conflicts with F2
+          F2 (Ann moves to Ash on 2027-01-12): conflicts with F1
+        Ruling R3 (Elm to Pine from 2027-01-14): followed
+        Ruling R1 (Elm to Pine from 2027-01-15): replaced by R3
+        Ruling R2 (Elm to Ash from 2027-01-15): replaced by R3
+        Ruling R4 (Elm to Pine from 2027-01-16): agrees with R3
+        From Pine: no orders
+
+    Holds on 2027-01-16
+      north, south: no holds
+
+    Network: 9 rounds, 30 packets sent, 0 lost, 0 duplicated, 0 crashes.
+
+    """
+  check_output(input, stdout, no_faults)
+}
+
+test "a ruling that was made without an order lifts no hold while that's in force" with scenarios {
+  input = """
+    stations north south
+    household Rivera Ann Ben
+    at north move F1 for Ann from Elm to Pine on 2027-01-10
+    at south move F2 for Ann from Elm to Ash on 2027-01-12
+    at north rule R1 for Ann from Elm to Oak on 2027-01-10
+    at north sort Ann at Elm on 2027-01-15
+    settle
+    sort Ann at Elm on 2027-01-15
+    at north rule R2 for Ann from Elm to Pine on 2027-01-15
+    at north stay F3 for Ann from Elm to Lodge on 2027-01-20 through 2027-01-22
+    at south stay F4 for Ann from Elm to Hotel on 2027-01-20 through 2027-01-22
+    settle
+    sort Ann at Elm on 2027-01-19
+    sort Ann at Elm on 2027-01-20
+    holds on 2027-01-23
+    """
+  stdout = """
+    Letter for Ann at Elm, sorted on 2027-01-15
+      north: DELIVER to Pine
+        From Elm:
+          F1 (Ann moves to Pine on 2027-01-10): followed
+        From Pine: no orders
+
+    Settled after 3 rounds.
+
+    Letter for Ann at Elm, sorted on 2027-01-15
+      north, south: HOLD for a supervisor: concurrent orders F1, F2 lead different ways from Elm
+        From Elm:
+          F1 (Ann moves to Pine on 2027-01-10): conflicts with F2
+          F2 (Ann moves to Ash on 2027-01-12): conflicts with F1
+        Ruling R1 (Elm to Oak from 2027-01-10): made without F2
+
+    Settled after 3 rounds.
+
+    Letter for Ann at Elm, sorted on 2027-01-19
+      north, south: DELIVER to Pine
+        From Elm:
+          F1 (Ann moves to Pine on 2027-01-10): conflicts with F2
+          F2 (Ann moves to Ash on 2027-01-12): conflicts with F1
+          F3 (Ann stays at Lodge from 2027-01-20 through 2027-01-22): not started yet
+          F4 (Ann stays at Hotel from 2027-01-20 through 2027-01-22): not started yet
+        Ruling R1 (Elm to Oak from 2027-01-10): replaced by R2
+        Ruling R2 (Elm to Pine from 2027-01-15): followed
+        From Pine: no orders
+
+    Letter for Ann at Elm, sorted on 2027-01-20
+      north, south: HOLD for a supervisor: concurrent orders F3, F4 lead different ways from Elm
+        From Elm:
+          F1 (Ann moves to Pine on 2027-01-10): replaced by F3
+          F2 (Ann moves to Ash on 2027-01-12): replaced by F3
+          F3 (Ann stays at Lodge from 2027-01-20 through 2027-01-22): conflicts with F4
+          F4 (Ann stays at Hotel from 2027-01-20 through 2027-01-22): conflicts with F3
+        Ruling R1 (Elm to Oak from 2027-01-10): replaced by R2
+        Ruling R2 (Elm to Pine from 2027-01-15): made without F3, F4
+
+    Holds on 2027-01-23
+      north, south: no holds
+
+    Network: 6 rounds, 24 packets sent, 0 lost, 0 duplicated, 0 crashes.
+
+    """
+  check_output(input, stdout, no_faults)
+}
+
+test "one ruling delivers all of Ann's letters on a loop, and leaves Ben's alone" with scenarios {
+  input = """
+    stations north
+    household Rivera Ann Ben
+    at north move F1 for Ann from Elm to Oak on 2027-01-01
+    at north move F2 for Ann from Pine to Elm on 2027-01-02
+    at north move F3 for Rivera from Oak to Pine on 2027-01-03
+    holds on 2027-01-15
+    at north rule R1 for Ann from Elm to Oak on 2027-01-15
+    sort Ann at Pine on 2027-01-15
+    sort Ann at Oak on 2027-01-15
+    sort Ben at Oak on 2027-01-15
+    at north holds on 2027-01-15
+    """
+  stdout = """
+    Holds on 2027-01-15
+      north: 3 holds
+        Ann at Elm: orders F1, F3, F2 form a loop that dates can't resolve
+        Ann at Oak: orders F3, F2, F1 form a loop that dates can't resolve
+        Ann at Pine: orders F2, F1, F3 form a loop that dates can't resolve
+
+    Letter for Ann at Pine, sorted on 2027-01-15
+      north: DELIVER to Oak
+        From Pine:
+          F2 (Ann moves to Elm on 2027-01-02): followed
+        From Elm:
+          F1 (Ann moves to Oak on 2027-01-01): followed
+        From Oak:
+          F3 (the Rivera household moves to Pine on 2027-01-03): followed
+        Ruling R1 (Elm to Oak from 2027-01-15): followed
+
+    Letter for Ann at Oak, sorted on 2027-01-15
+      north: DELIVER to Oak
+        From Oak:
+          F3 (the Rivera household moves to Pine on 2027-01-03): followed
+        From Pine:
+          F2 (Ann moves to Elm on 2027-01-02): followed
+        From Elm:
+          F1 (Ann moves to Oak on 2027-01-01): followed
+        Ruling R1 (Elm to Oak from 2027-01-15): followed
+
+    Letter for Ben at Oak, sorted on 2027-01-15
+      north: DELIVER to Pine
+        From Oak:
+          F3 (the Rivera household moves to Pine on 2027-01-03): followed
+        From Pine: no orders
+
+    Holds on 2027-01-15
+      north: no holds
+
+    Network: 0 rounds, 0 packets sent, 0 lost, 0 duplicated, 0 crashes.
+
+    """
+  check_output(input, stdout, no_faults)
+}
+
+test "a ruling says where Ann went, until it's cancelled" with scenarios {
+  input = """
+    stations north
+    household Rivera Ann Ben
+    at north move F1 for Ann from Elm to Flat on 2027-01-02
+    at north move F2 for Ann from Flat to Elm on 2027-01-04
+    at north move F3 for Ann from Office to Oak on 2027-01-08
+    at north move F4 for Rivera from Elm to Oak on 2027-01-10
+    holds on 2027-01-15
+    at north cancel R2
+    at north rule R1 for Ann from Elm to Oak on 2027-01-15
+    at north rule R2 for Ann from Elm to Ash on 2027-01-15
+    sort Ann at Elm on 2027-01-15
+    at north cancel R1
+    holds on 2027-01-15
+    """
+  stdout = """
+    Holds on 2027-01-15
+      north: 2 holds
+        Ann at Elm: the orders don't show where Ann went from Elm
+        Ann at Flat: the orders don't show where Ann went from Elm
+
+    Letter for Ann at Elm, sorted on 2027-01-15
+      north: DELIVER to Oak
+        From Elm:
+          F1 (Ann moves to Flat on 2027-01-02): ended by the return home from Flat on 2027-01-04 (F2)
+          F4 (the Rivera household moves to Oak on 2027-01-10): Ann was living elsewhere
+        Ruling R1 (Elm to Oak from 2027-01-15): followed
+        Ruling R2 (Elm to Ash from 2027-01-15): cancelled
+        From Oak: no orders
+
+    Holds on 2027-01-15
+      north: 2 holds
+        Ann at Elm: the orders don't show where Ann went from Elm
+        Ann at Flat: the orders don't show where Ann went from Elm
+
+    Network: 0 rounds, 0 packets sent, 0 lost, 0 duplicated, 0 crashes.
+
+    """
+  check_output(input, stdout, no_faults)
+}
+
+test "a ruling can lead to another hold, or in a circle" with scenarios {
+  input = """
+    stations north south
+    household Rivera Ann Ben
+    at north move F1 for Ann from Elm to Pine on 2027-01-10
+    at south move F2 for Ann from Elm to Ash on 2027-01-12
+    at north move F3 for Ann from Quay to Fen on 2027-01-10
+    at south move F4 for Ann from Quay to Mill on 2027-01-12
+    settle
+    at north rule R1 for Ann from Elm to Quay on 2027-01-15
+    at north holds on 2027-01-15
+    at north rule R2 for Ann from Quay to Elm on 2027-01-15
+    at north sort Ann at Elm on 2027-01-15
+    at north rule R3 for Ann from Quay to Quay on 2027-01-16 through 2027-01-16
+    at north sort Ann at Elm on 2027-01-16
+    at north holds on 2027-01-17
+    """
+  stdout = """
+    Settled after 3 rounds.
+
+    Holds on 2027-01-15
+      north: 2 holds
+        Ann at Elm: concurrent orders F3, F4 lead different ways from Quay
+        Ann at Quay: concurrent orders F3, F4 lead different ways from Quay
+
+    Letter for Ann at Elm, sorted on 2027-01-15
+      north: HOLD for a supervisor: ruling R1 leads in a circle
+        From Elm:
+          F1 (Ann moves to Pine on 2027-01-10): conflicts with F2
+          F2 (Ann moves to Ash on 2027-01-12): conflicts with F1
+        Ruling R1 (Elm to Quay from 2027-01-15): followed
+        From Quay:
+          F3 (Ann moves to Fen on 2027-01-10): conflicts with F4
+          F4 (Ann moves to Mill on 2027-01-12): conflicts with F3
+        Ruling R2 (Quay to Elm from 2027-01-15): followed
+        From Elm:
+          F1 (Ann moves to Pine on 2027-01-10): conflicts with F2
+          F2 (Ann moves to Ash on 2027-01-12): conflicts with F1
+        Ruling R1 (Elm to Quay from 2027-01-15): already followed
+
+    Letter for Ann at Elm, sorted on 2027-01-16
+      north: DELIVER to Quay
+        From Elm:
+          F1 (Ann moves to Pine on 2027-01-10): conflicts with F2
+          F2 (Ann moves to Ash on 2027-01-12): conflicts with F1
+        Ruling R1 (Elm to Quay from 2027-01-15): followed
+        From Quay:
+          F3 (Ann moves to Fen on 2027-01-10): conflicts with F4
+          F4 (Ann moves to Mill on 2027-01-12): conflicts with F3
+        Ruling R2 (Quay to Elm from 2027-01-15): replaced by R3
+        Ruling R3 (Quay to Quay from 2027-01-16 through 2027-01-16): followed
+
+    Holds on 2027-01-17
+      north: 2 holds
+        Ann at Elm: ruling R1 leads in a circle
+        Ann at Quay: ruling R2 leads in a circle
+
+    Network: 3 rounds, 14 packets sent, 0 lost, 0 duplicated, 0 crashes.
+
+    """
+  check_output(input, stdout, no_faults)
+}
+
+test "a ruling for a household, or with a used number, is a bad scenario" with scenarios {
+  input = """
+    stations north south
+    household Rivera Ann Ben
+    at north move F1 for Ann from Elm to Pine on 2027-01-10
+    at south move F2 for Ann from Elm to Ash on 2027-01-12
+
+    """
+  with_tool(() => {
+    expect run_command(
+      "",
+      input: input + "at north rule R1 for Rivera from Elm to Pine on 2027-01-15",
+    ) == failure(2, "line 5: there's no resident Rivera")
+    expect run_command("", input: input + "at north rule F2 for Ann from Elm to Pine on 2027-01-15")
+      == failure(2, "line 5: there's already an order F2")
+  })
+}

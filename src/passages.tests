@@ -1,0 +1,251 @@
+// Three stations take orders and rulings and pass them on, some singly and out of turn. Each one's
+// answers are compared with a plain model of NOTES.md's rules on rulings.
+import ./holds { held_letters }
+import ./journal { Entry }
+import ./orders { Resident }
+import ./reasoning
+import ./rulings { RulingForm }
+import ./samples { Place, ann, ben, day, just_ann, move, riveras, rule, stay }
+import ./station { Station }
+
+type Counter = Int where 0 <= it <= 2
+type Day = Int where 1 <= it <= 3
+data Slip { counter: Counter, from: Place, to: Place, start: Day, nights: Day? }
+
+type Event =
+  | order(Slip, is_personal: Bool)
+  | rule_for_ann(Slip)
+  | rule_after_exchange(Slip, is_for_ben: Bool)
+  | cancel(Counter, form: u8)
+  | pass_one(from: Counter, to: Counter, entry: u8)
+  | exchange
+
+type Events = List<Event> where it.size <= 24
+
+// The test's own record of a ruling, with the numbers of all the forms that its station had.
+data Ruled { form: RulingForm, counter: Counter, had: Set<Text> }
+
+data Town { stations: List<Station>, ruled: List<Ruled> = [] }
+
+fn numbers_in(journal: Journal) -> Set<Text> {
+  Set.of(journal.entries.filter_map((_, entry) => match entry {
+    :order(order) => order.form.number
+    :ruling(ruling) => ruling.form.number
+    :cancellation(_, _) => none
+  }))
+}
+
+fn Town.deliver(edit self, to: Counter, entries: [Entry]) {
+  for entry in entries { _ = @stations[to].receive(:entry(entry)) }
+  @stations[to].save_inbox()
+}
+
+fn Town.exchange(edit self) {
+  entries = @stations.flat_map(station => station.journal.entries.values())
+  for id in 0..3 { @deliver(id, entries) }
+}
+
+fn Town.rule(edit self, number: Str, slip: Slip, resident: Resident) {
+  last = slip.nights.map(nights => slip.start + nights - 1)
+  form = rule(number, slip.from.name, slip.to.name, slip.start, last, resident)
+  @ruled.push(Ruled {
+    form,
+    counter: slip.counter,
+    had: numbers_in(@stations[slip.counter].journal),
+  })
+
+  @stations[slip.counter].accept_ruling(form)
+}
+
+// It starts with a dispute at a, and a loop between b and c.
+fn town_after(events: [Event]) -> Town {
+  var town = Town { stations: List.filled_by(3, id => Station(id)) }
+  town.stations[0].accept_order(move("D1", "a", "b", 1))
+  town.stations[1].accept_order(move("D2", "a", "d", 1))
+  town.stations[1].accept_order(move("L1", "b", "c", 1))
+  town.stations[2].accept_order(move("L2", "c", "b", 1))
+  for index, event in events {
+    number = "N{index}"
+    match event {
+      :order(slip, is_personal) => {
+        var form = move(
+          number,
+          slip.from.name,
+          slip.to.name,
+          slip.start,
+          if is_personal { just_ann } else { riveras },
+        )
+        if slip.nights is some(nights) { form.term = :stay(day(slip.start + nights - 1)) }
+        town.stations[slip.counter].accept_order(form)
+      }
+      :rule_for_ann(slip) => town.rule(number, slip, ann)
+      :rule_after_exchange(slip, is_for_ben) => {
+        town.exchange()
+        town.rule(number, slip, if is_for_ben { ben } else { ann })
+      }
+      :cancel(id, form) => town.stations[id].accept_cancellation("N{Int(form) % events.size}")
+      :pass_one(from, to, entry) => {
+        entries = town.stations[from].journal.entries.values()
+        town.deliver(to, [entries[Int(entry) % entries.size]])
+      }
+      :exchange => town.exchange()
+    }
+  }
+
+  town
+}
+
+fn model_addresses(route: Route) -> List<Text> {
+  match route.outcome {
+    :deliver(_) => []
+    :hold_disputed(address, _) | :hold_untraced(address) => [address]
+    :hold_looping(address) => {
+      var ring = route.hops.map(hop => hop.form.from)
+      while ring[0] != address { ring.remove(0) }
+      ring
+    }
+  }
+}
+
+fn joined(listed: [Ruled]) -> Text { listed.map(ruled => ruled.form.number).join(", ") }
+
+// Each ruling's reason, by its number, for the first three kinds of reason.
+fn model_objections(
+  journal: Journal,
+  letter: Letter,
+  addresses: [Text],
+  taken: [Ruled],
+) -> Map<Text, Text> {
+  var reasons = Map<Text, Text>()
+  for ruled in taken {
+    form = ruled.form
+    if journal.cancelled.has(form.number) {
+      reasons[form.number] = "cancelled"
+    } else if letter.date < form.start {
+      reasons[form.number] = "not started yet"
+    } else if (form.last_day else letter.date) < letter.date {
+      reasons[form.number] = "over"
+    }
+  }
+
+  in_force = taken.filter(ruled => not reasons.has(ruled.form.number))
+  out_of_hold = journal.orders_in_force(letter.resident, letter.date)
+    .filter(order => addresses.has(order.form.from))
+    .sorted_by(order => (addresses.find(order.form.from) else 0, order.form.start))
+    .map(order => order.form.number)
+  for ruled in in_force {
+    number = ruled.form.number
+    lacked = out_of_hold.filter(order => not ruled.had.has(order))
+    if in_force.first_where(other => other.had.has(number)) is some(newer) {
+      reasons[number] = "replaced by {newer.form.number}"
+    } else if not lacked.is_empty() {
+      reasons[number] = "made without {lacked.join(", ")}"
+    }
+  }
+
+  reasons
+}
+
+// Each ruling's number and reason, and then the verdict. The orders' routes are taken as given.
+fn Town.model(self, journal: Journal, letter: Letter, followed: [Text]) -> List<Text> {
+  route = route_letter(journal, letter)
+  addresses = model_addresses(route)
+  saved = numbers_in(journal)
+  taken = @ruled
+    .filter(
+      ruled => saved.has(ruled.form.number)
+        and ruled.form.resident == letter.resident
+        and addresses.has(ruled.form.from)
+    )
+    .sorted_by(ruled => (ruled.form.start, ruled.counter))
+  var reasons = model_objections(journal, letter, addresses, taken)
+  left = taken.filter(ruled => not reasons.has(ruled.form.number))
+  for at, ruled in left {
+    elsewhere = left.filter(other => other.form.to != ruled.form.to)
+    reasons[ruled.form.number] = match at {
+      _ if not elsewhere.is_empty() => "conflicts with {joined(elsewhere)}"
+      0 => if followed.has(ruled.form.number) { "already followed" } else { "followed" }
+      else => "agrees with {left[0].form.number}"
+    }
+  }
+
+  lines = taken.map(ruled => "{ruled.form.number}: {reasons[ruled.form.number]}")
+  first = left.first() else {
+    unruled = Stretch { address: letter.address, route, decision: :no_ruling }
+    return lines + [reasoning.verdict(letter, Passage { earlier: [], last: unruled })]
+  }
+
+  (number, to) = (first.form.number, first.form.to)
+  ending: List<Text> = match reasons[number][..] {
+    "followed" if addresses.has(to) => ["DELIVER to {to}"]
+    "followed" => @model(journal, Letter { ..letter, address: to }, followed + [number])
+    "already followed" => ["HOLD for a supervisor: ruling {number} leads in a circle"]
+    else => ["HOLD for a supervisor: concurrent rulings {joined(left)} lead different ways"]
+  }
+
+  lines + ending
+}
+
+fn printed(journal: Journal, letter: Letter) -> List<Text> {
+  passage = sort_letter(journal, letter)
+  reasoning.reasons(journal, letter, passage) + [reasoning.verdict(letter, passage)]
+}
+
+// Shortens "Ruling R1 (…): followed" to the model's "R1: followed", and leaves out the orders.
+fn abridged(lines: [Text]) -> List<Text> {
+  lines.filter(line => not line.starts_with("From ") and not line.starts_with(" ")).map(line => {
+    (number, some(rest)) = line.trim_prefix("Ruling ").cut_text(" (") else return "{line}"
+    "{number}{rest.cut(')').1 else ""}"
+  })
+}
+
+fn letters_on(on: Int) -> List<Letter> {
+  [ann, ben].flat_map(resident => Place.all.map(place => Letter {
+    resident,
+    address: place.name,
+    date: day(on),
+  }))
+}
+
+test "each station follows and explains rulings as the model does" (events: Events) {
+  town = town_after(events)
+  for station in town.stations {
+    for letter in letters_on(2) + letters_on(3) {
+      expect abridged(printed(station.journal, letter)) == town.model(station.journal, letter, [])
+    }
+  }
+}
+
+test "Ann's rulings change nothing that's printed for Ben, or for a letter that isn't held" (
+  events: Events,
+) {
+  journal = town_after(events + [Event.exchange]).stations[0].journal
+  var without = Journal()
+  for _, entry in journal.entries {
+    if not (entry is :ruling(ruling) and ruling.form.resident == ann) { without.add(entry) }
+  }
+
+  for letter in letters_on(3) {
+    if letter.resident == ben or sort_letter(without, letter).destination() is not none {
+      expect printed(journal, letter) == printed(without, letter)
+    }
+  }
+}
+
+test "the list has just the letters that sorting holds, in the same words" (
+  events: Events,
+  on: Day,
+) {
+  ranks = Map.of(Place.all, place => ("{place.name}", Int(place)))
+  for station in town_after(events).stations {
+    listed = held_letters(station.journal, [ann, ben], ranks, day(on)).map(
+      held => (
+        held.letter,
+        "HOLD for a supervisor: {reasoning.hold_words(held.letter, held.passage)}",
+      )
+    )
+    verdicts = letters_on(on)
+      .map(letter => (letter, reasoning.verdict(letter, sort_letter(station.journal, letter))))
+    expect listed == verdicts.filter(((_, verdict)) => verdict.starts_with("HOLD"))
+  }
+}

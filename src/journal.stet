@@ -2,7 +2,7 @@
 import time { Date }
 import ./directions { replaces, supersedes }
 import ./orders { Order, Resident, Serial, Stamp, StationId, Subject }
-import ./rulings { Ruling }
+import ./rulings { Ruling, Snapshot }
 
 // A cancellation is an entry of its own, and never removes its order or ruling. That's why it
 // doesn't matter which of the two arrives first.
@@ -287,19 +287,27 @@ pub fn Journal.rulings_in_force(self, resident: Resident, date: Date) -> List<Ru
     .filter(ruling => ruling.timing(date) == :in_force and not @cancelled.has(ruling.form.number))
 }
 
-// The stamps of the orders and rulings for this resident, in force or not.
-pub fn Journal.stamps_for(self, resident: Resident) -> List<Stamp> {
-  claim every stamp: Stamp { result.has(stamp) == @has_entry_for(stamp, resident) }
+pub fn Journal.snapshot_for(self, resident: Resident) -> Snapshot {
+  claim @is_shown_by(result, resident)
 
-  @orders_for(resident).map(order => order.stamp)
+  stamps = @orders_for(resident).map(order => order.stamp)
     + @rulings_for(resident).map(ruling => ruling.stamp)
+  stations = Set.of(stamps.map(stamp => stamp.station))
+  Snapshot {
+    unbroken_counts: stations.map(station => (station, @unbroken_count(station))),
+    past_gaps: stamps.filter(stamp => stamp.serial > @unbroken_count(stamp.station)),
+  }
 }
 
-pub spec fn Journal.has_entry_for(self, stamp: Stamp, resident: Resident) -> Bool {
-  match @entries.get(stamp) {
-    some(:order(order)) => order.covers(resident)
-    some(:ruling(ruling)) => ruling.form.resident.name == resident.name
-    some(:cancellation(_, _)) | none => false
+// The snapshot has no entry that isn't here, and has all of the resident's orders and rulings.
+pub spec fn Journal.is_shown_by(self, snapshot: Snapshot, resident: Resident) -> Bool {
+  every stamp: Stamp {
+    match @entries.get(stamp) {
+      none => not snapshot.has(stamp)
+      some(:order(order)) => snapshot.has(stamp) or not order.covers(resident)
+      some(:ruling(ruling)) => snapshot.has(stamp) or ruling.form.resident.name != resident.name
+      some(:cancellation(_, _)) => true
+    }
   }
 }
 

@@ -1,7 +1,7 @@
 // A supervisor's rulings: where one resident's held letters go, and what the supervisor had to go
 // by. A ruling isn't an order, and plays no part in judging orders.
 import time { Date }
-import ./orders { Resident, Stamp, Timing }
+import ./orders { Resident, Stamp, StationId, Timing }
 
 // What a supervisor fills in. Its number comes from the same series as the orders'.
 pub data RulingForm {
@@ -14,13 +14,18 @@ pub data RulingForm {
 }
 
 // A form that a station has accepted.
-pub data Ruling {
-  form: RulingForm,
-  stamp: Stamp,
+pub data Ruling { form: RulingForm, stamp: Stamp, had: Snapshot }
 
-  // Each order and ruling for the resident that the station had. The latest from each station
-  // wouldn't do, since a later entry can arrive while an earlier one is lost.
-  had: List<Stamp>,
+// Which of one resident's orders and rulings a journal had. The latest from each station wouldn't
+// do, since a later entry can arrive while an earlier one is lost.
+pub data Snapshot {
+  unbroken_counts: List<(StationId, Size)>,  // It had this many of the station's first entries.
+  past_gaps: List<Stamp>,
+}
+
+pub fn Snapshot.has(self, stamp: Stamp) -> Bool {
+  @unbroken_counts.any(((station, count)) => station == stamp.station and stamp.serial <= count)
+    or @past_gaps.has(stamp)
 }
 
 pub fn Ruling.timing(self, date: Date) -> Timing {

@@ -59,7 +59,7 @@ pub fn entered(forms: [Form], station: StationId = 0) -> List<Order> {
 
 // A ruling from a station of its own, which had the entries in `known`.
 pub fn ruled(form: RulingForm, station: StationId, known: Journal) -> Ruling {
-  Ruling { form, stamp: Stamp { station, serial: 1 }, had: known.stamps_for(form.resident) }
+  Ruling { form, stamp: Stamp { station, serial: 1 }, had: known.snapshot_for(form.resident) }
 }
 
 pub fn numbers(listed: [Order]) -> Text { listed.map(order => order.form.number).join(" ") }

@@ -50,12 +50,10 @@ pub fn Station.accept_ruling(edit self, take form: RulingForm) {
       or (stamp.station == @id
         and entry is :ruling(ruling)
         and ruling.form == old form
-        and every other: Stamp {
-          ruling.had.has(other) == (old @journal).has_entry_for(other, ruling.form.resident)
-        })
+        and (old @journal).is_shown_by(ruling.had, ruling.form.resident))
   }
 
-  had = @journal.stamps_for(form.resident)
+  had = @journal.snapshot_for(form.resident)
   @journal.add(:ruling(Ruling { form, stamp: @next_stamp(), had }))
 }
 

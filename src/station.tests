@@ -70,8 +70,9 @@ test "a ruling records the entries that its station had saved, and not one that 
   south.accept_ruling(rule("R2", "A", "C"))
   south.crash()
 
-  expect south.journal.rulings_for(ann)[1].had
-    == [Stamp { station: 0, serial: 2 }, Stamp { station: 0, serial: 3 }]
+  had = south.journal.rulings_for(ann)[1].had
+  expect [1, 2, 3, 4].map(serial => had.has(Stamp { station: 0, serial }))
+    == [false, true, true, false]
 }
 
 test "the rulings in force are one resident's, by first day, then station, then entry" {

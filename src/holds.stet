@@ -3,7 +3,7 @@ import time { Date }
 import ./journal { Journal }
 import ./orders { Resident }
 import ./passages { Passage, sort_letter }
-import ./sorting { Letter }
+import ./sorting { Letter, held_letter_has_departure, route_letter }
 
 pub data Held { letter: Letter, passage: Passage }
 
@@ -14,19 +14,90 @@ pub fn held_letters(
   address_ranks: Map<Text, Int>,
   date: Date,
 ) -> List<Held> {
-  var held = List<Held>()
-  for resident in residents {
-    for address in addresses_left(journal, resident, date).sorted_by(left => address_ranks[left]) {
-      letter = Letter { resident, address, date }
-      passage = sort_letter(journal, letter)
-      if passage.destination() is none { held.push(Held { letter, passage }) }
+  claim every held in result {
+    residents.has(held.letter.resident) and held.letter.date == date and is_right(journal, held)
+  }
+
+  // No held letter is left out, whatever its address.
+  claim every letter: Letter {
+    if residents.has(letter.resident) and letter.date == date and is_held(journal, letter) {
+      any held in result { held.letter == letter }
     }
   }
 
-  held
+  var listed = List<Held>()
+  for at, resident in residents {
+    invariant every held in listed {
+      residents.has(held.letter.resident) and held.letter.date == date and is_right(journal, held)
+    }
+
+    invariant every letter: Letter {
+      if residents[..at].has(letter.resident) and letter.date == date and is_held(journal, letter) {
+        any held in listed { held.letter == letter }
+      }
+    }
+
+    addresses = addresses_left(journal, resident, date).sorted_by(left => address_ranks[left])
+    listed += held_at(journal, resident, addresses, date)
+  }
+
+  listed
+}
+
+spec fn is_held(journal: Journal, letter: Letter) -> Bool {
+  opaque
+
+  sort_letter(journal, letter) returns _ and sort_letter(journal, letter).destination() is none
+}
+
+spec fn is_right(journal: Journal, held: Held) -> Bool {
+  opaque
+
+  is_held(journal, held.letter) and held.passage == sort_letter(journal, held.letter)
+}
+
+fn held_at(journal: Journal, resident: Resident, addresses: [Text], date: Date) -> List<Held> {
+  claim every held in result {
+    held.letter.resident == resident and held.letter.date == date and is_right(journal, held)
+  }
+
+  claim every address in addresses {
+    spec letter = Letter { resident, address, date }
+    not is_held(journal, letter) or any held in result { held.letter == letter }
+  }
+
+  addresses.filter_map(address => if_held(journal, Letter { resident, address, date }))
+}
+
+fn if_held(journal: Journal, letter: Letter) -> Held? {
+  claim if result is some(held) {
+    held.letter == letter and is_right(journal, held)
+  } else {
+    not is_held(journal, letter)
+  }
+
+  passage = sort_letter(journal, letter)
+  if passage.destination() is none { Held { letter, passage } } else { none }
 }
 
 // A letter to any other address is delivered there.
 fn addresses_left(journal: Journal, resident: Resident, date: Date) -> List<Text> {
-  Set.of(journal.orders_in_force(resident, date).map(order => order.form.from)).keys()
+  claim every letter: Letter {
+    if letter.resident == resident and letter.date == date and is_held(journal, letter) {
+      result.has(letter.address)
+    }
+  }
+
+  in_force = journal.orders_in_force(resident, date)
+  prove every letter: Letter {
+    if letter.resident == resident and letter.date == date and is_held(journal, letter) {
+      any order in in_force { order.form.from == letter.address }
+    }
+  } by {
+    prove route_letter(journal, letter) returns _
+    prove route_letter(journal, letter).outcome is not :deliver(_)
+    held_letter_has_departure(journal, letter)
+  }
+
+  Set.of(in_force.map(order => order.form.from)).keys()
 }

@@ -290,9 +290,25 @@ pub fn Journal.rulings_in_force(self, resident: Resident, date: Date) -> List<Ru
 pub fn Journal.snapshot_for(self, resident: Resident) -> Snapshot {
   claim @is_shown_by(result, resident)
 
-  stamps = @orders_for(resident).map(order => order.stamp)
-    + @rulings_for(resident).map(ruling => ruling.stamp)
-  stations = Set.of(stamps.map(stamp => stamp.station))
+  orders = @orders_for(resident)
+  rulings = @rulings_for(resident)
+  stamps = orders.map(order => order.stamp) + rulings.map(ruling => ruling.stamp)
+  prove every order: Order {
+    orders.has(order) == (@has_order(order) and order.covers(resident))
+  }
+
+  prove every order in orders { stamps.has(order.stamp) }
+  prove every ruling in rulings { stamps.has(ruling.stamp) }
+  prove every stamp in stamps { @entries.has(stamp) }
+  @snapshot_of(stamps)
+}
+
+fn Journal.snapshot_of(self, stamps: [Stamp]) -> Snapshot {
+  proved require every stamp in stamps { @entries.has(stamp) }
+  claim every stamp in stamps { result.has(stamp) }
+  claim every stamp: Stamp { @entries.has(stamp) or not result.has(stamp) }
+
+  stations = Set.of(stamps.map(stamp => stamp.station)).keys()
   Snapshot {
     unbroken_counts: stations.map(station => (station, @unbroken_count(station))),
     past_gaps: stamps.filter(stamp => stamp.serial > @unbroken_count(stamp.station)),
@@ -322,5 +338,19 @@ pub proof fn same_orders_in_force(a: Journal, b: Journal, resident: Resident, da
     a.orders_in_force(resident, date),
     b.orders_in_force(resident, date),
     is_listed_before,
+  )
+}
+
+pub proof fn same_rulings_in_force(a: Journal, b: Journal, resident: Resident, date: Date) {
+  require every ruling: Ruling {
+    a.upholds(ruling, resident, date) == b.upholds(ruling, resident, date)
+  }
+
+  claim identical(a.rulings_in_force(resident, date), b.rulings_in_force(resident, date))
+
+  same_members_sorted(
+    a.rulings_in_force(resident, date),
+    b.rulings_in_force(resident, date),
+    is_taken_before,
   )
 }

@@ -1,9 +1,10 @@
 // A letter's whole way: it follows the orders to a hold, a ruling sends it on, and so forth.
-import ./journal { Journal }
+import ./journal { Journal, same_orders_in_force, same_rulings_in_force }
+import ./orders { Order, Resident }
 import ./reviews { Decision, Review }
 import ./routes { Route }
 import ./rulings { Ruling }
-import ./sorting { Letter, route_letter }
+import ./sorting { Letter, route_letter, same_orders_same_route }
 
 // The route that the orders give from one address, and what the rulings make of its end.
 pub data Stretch { address: Text, route: Route, decision: Decision }
@@ -21,23 +22,183 @@ pub fn Passage.destination(self) -> Str? {
 }
 
 pub fn sort_letter(journal: Journal, letter: Letter) -> Passage {
-  var earlier = List<Stretch>(), followed = List<Ruling>(), onward = letter
+  claim terminates
+
+  // So each of next_stretch's claims holds of every stretch.
+  claim is_sent_on(journal, letter, result.earlier)
+  claim is_next(journal, letter, result.earlier, result.last)
+  claim result.last.decision is not :send_on(_)
+
+  // No ruling touches a letter that the orders deliver.
+  claim if route_letter(journal, letter).outcome is :deliver(end) {
+    result.earlier.is_empty() and result.last.decision is :no_ruling and result.destination() == end
+  }
+
+  var earlier = List<Stretch>()
   loop {
-    stretch = stretch_for(journal, onward, followed)
-    :send_on(ruling) = stretch.decision else return Passage { earlier, last: stretch }
-    onward.address = ruling.form.to
-    followed.push(ruling)
-    earlier.push(stretch)
+    invariant is_sent_on(journal, letter, earlier)
+    invariant earlier.is_empty() or route_letter(journal, letter).outcome is not :deliver(_)
+    decreases journal.rulings_for(letter.resident)
+      .count(ruling => not was_followed(earlier, ruling))
+
+    last = next_stretch(journal, letter, earlier)
+    if last.decision is not :send_on(_) { return Passage { earlier, last } }
+    earlier.push(last)
   }
 }
 
-fn stretch_for(journal: Journal, letter: Letter, followed: [Ruling]) -> Stretch {
-  route = route_letter(journal, letter)
+spec fn is_sent_on(journal: Journal, letter: Letter, stretches: [Stretch]) -> Bool {
+  every at in 0..stretches.size {
+    stretches[at].decision is :send_on(_)
+      and is_next(journal, letter, stretches[..at], stretches[at])
+  }
+}
+
+spec fn is_next(journal: Journal, letter: Letter, earlier: [Stretch], stretch: Stretch) -> Bool {
+  next_stretch(journal, letter, earlier) returns _
+    and next_stretch(journal, letter, earlier) == stretch
+}
+
+spec fn was_followed(earlier: [Stretch], ruling: Ruling) -> Bool {
+  any stretch in earlier { stretch.decision == :send_on(ruling) }
+}
+
+fn next_stretch(journal: Journal, letter: Letter, earlier: [Stretch]) -> Stretch {
+  claim if earlier.is_empty() { result.address == letter.address }
+  claim if earlier.last() is some(before) and before.decision is :send_on(ruling) {
+    result.address == ruling.form.to
+  }
+
+  claim result.route == route_letter(journal, Letter { ..letter, address: result.address })
+  claim if Review(
+    journal,
+    Letter { ..letter, address: result.address },
+    result.route,
+  ) returns review {
+    result.decision == review.decide(followed_in(earlier))
+  }
+
+  // A ruling that gets the letter past a hold is the resident's, is in force out of one of the
+  // hold's addresses, and was made with every order that's in force out of any of them.
+  claim if result.decision is :deliver(ruling) | :send_on(ruling) {
+    journal.upholds(ruling, letter.resident, letter.date)
+      and result.route.is_held_at(ruling.form.from)
+      and not was_followed(earlier, ruling)
+      and every order: Order {
+        if journal.applies(order, letter.resident, letter.date)
+            and result.route.is_held_at(order.form.from) {
+          ruling.had.has(order.stamp)
+        }
+      }
+  }
+
+  followed = followed_in(earlier)
+  onward = Letter { ..letter, address: followed.last()?.form.to else letter.address }
+  route = route_letter(journal, onward)
   decision = if route.outcome is :deliver(_) or journal.rulings_for(letter.resident).is_empty() {
     Decision.no_ruling
   } else {
-    Review(journal, letter, route).decide(followed)
+    Review(journal, onward, route).decide(followed)
   }
 
-  Stretch { address: letter.address, route, decision }
+  Stretch { address: onward.address, route, decision }
+}
+
+fn followed_in(earlier: [Stretch]) -> List<Ruling> {
+  earlier.filter_map(stretch => if stretch.decision is :send_on(ruling) { ruling } else { none })
+}
+
+// A letter's whole passage depends on just the orders and rulings in force for its resident.
+pub proof fn same_in_force_same_passage(a: Journal, b: Journal, letter: Letter) {
+  require are_alike_for(a, b, letter)
+
+  claim sort_letter(a, letter) == sort_letter(b, letter)
+
+  one = sort_letter(a, letter)
+  other = sort_letter(b, letter)
+  shared = min(one.earlier.size, other.earlier.size)
+  same_first_stretches(a, b, letter, one.earlier, other.earlier, shared)
+  same_next_stretch(a, b, letter, one.earlier[..shared])
+  prove is_next(a, letter, one.earlier[..shared], one.earlier.get(shared) else one.last)
+  prove is_next(b, letter, other.earlier[..shared], other.earlier.get(shared) else other.last)
+  prove (one.earlier.get(shared) else one.last) == (other.earlier.get(shared) else other.last)
+  prove one.earlier.size == other.earlier.size
+  prove one.earlier == other.earlier
+}
+
+spec fn are_alike_for(a: Journal, b: Journal, letter: Letter) -> Bool {
+  (every order: Order {
+    a.applies(order, letter.resident, letter.date) == b.applies(order, letter.resident, letter.date)
+  })
+    and every ruling: Ruling {
+      a.upholds(ruling, letter.resident, letter.date)
+        == b.upholds(ruling, letter.resident, letter.date)
+    }
+}
+
+proof fn same_first_stretches(
+  a: Journal,
+  b: Journal,
+  letter: Letter,
+  one: [Stretch],
+  other: [Stretch],
+  count: Int,
+) {
+  require are_alike_for(a, b, letter), is_sent_on(a, letter, one), is_sent_on(b, letter, other)
+  require 0 <= count <= min(one.size, other.size)
+
+  claim identical(one[..count], other[..count])
+
+  if count > 0 {
+    same_first_stretches(a, b, letter, one, other, count - 1)
+    same_next_stretch(a, b, letter, one[..count - 1])
+  }
+}
+
+proof fn same_next_stretch(a: Journal, b: Journal, letter: Letter, earlier: [Stretch]) {
+  require are_alike_for(a, b, letter)
+
+  claim next_stretch(a, letter, earlier) == next_stretch(b, letter, earlier)
+
+  same_orders_in_force(a, b, letter.resident, letter.date)
+  same_rulings_in_force(a, b, letter.resident, letter.date)
+  same_orders_same_route(a, b, Letter {
+    ..letter,
+    address: next_stretch(a, letter, earlier).address,
+  })
+}
+
+// `after` has gained any number of other residents' rulings, and cancellations of them.
+pub proof fn others_rulings_change_nothing(before: Journal, after: Journal, letter: Letter) {
+  require every stamp, entry in before.entries { after.entries.get(stamp) == entry }
+  require every stamp, entry in after.entries {
+    before.entries.has(stamp) or match entry {
+      :order(_) => false
+      :ruling(ruling) => ruling.form.resident.name != letter.resident.name
+      :cancellation(_, number) => not has_form_for(before, letter.resident, number)
+    }
+  }
+
+  claim sort_letter(before, letter) == sort_letter(after, letter)
+
+  same_in_force_same_passage(before, after, letter)
+}
+
+spec fn has_form_for(journal: Journal, resident: Resident, number: Str) -> Bool {
+  (any order: Order {
+    journal.has_order(order) and order.covers(resident) and order.form.number == number
+  })
+    or any ruling: Ruling {
+      journal.has_ruling(ruling)
+        and ruling.form.resident.name == resident.name
+        and ruling.form.number == number
+    }
+}
+
+// `==` ignores the order in which the entries arrived.
+pub proof fn same_entries_same_passage(a: Journal, b: Journal, letter: Letter) {
+  require a.entries == b.entries
+  claim sort_letter(a, letter) == sort_letter(b, letter)
+
+  same_in_force_same_passage(a, b, letter)
 }

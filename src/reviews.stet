@@ -9,7 +9,6 @@ import ./sorting { Letter }
 // A hold's addresses, and what's in force out of them for one resident.
 pub data Review { addresses: List<Text>, orders: List<Order>, rulings: List<Ruling> }
 
-// The orders are listed as a letter's reasons print them.
 pub fn Review.new(journal: Journal, letter: Letter, route: Route) -> Review {
   claim every address: Text { result.addresses.has(address) == route.is_held_at(address) }
   claim every order: Order {
@@ -25,14 +24,32 @@ pub fn Review.new(journal: Journal, letter: Letter, route: Route) -> Review {
   }
 
   addresses = route.hold_addresses()
-  by_date =
-    journal.orders_in_force(letter.resident, letter.date).sorted_by(order => order.form.start)
   in_force = journal.rulings_in_force(letter.resident, letter.date)
   Review {
     addresses,
-    orders: addresses.flat_map(address => departures(by_date, address)),
+    orders: orders_out_of(journal.orders_in_force(letter.resident, letter.date), addresses),
     rulings: in_force.filter(ruling => addresses.has(ruling.form.from)),
   }
+}
+
+// These are listed as a letter's reasons print them.
+fn orders_out_of(in_force: [Order], addresses: [Text]) -> List<Order> {
+  claim every order: Order {
+    result.has(order) == (in_force.has(order) and addresses.has(order.form.from))
+  }
+
+  by_date = in_force.sorted_by(order => order.form.start)
+  prove every order: Order { by_date.has(order) == in_force.has(order) }
+  var leaving = List<Order>()
+  for at, address in addresses {
+    invariant every order: Order {
+      leaving.has(order) == (in_force.has(order) and addresses[..at].has(order.form.from))
+    }
+
+    leaving += departures(by_date, address)
+  }
+
+  leaving
 }
 
 pub fn Review.replacement(self, ruling: Ruling) -> read Ruling? {

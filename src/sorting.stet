@@ -139,6 +139,22 @@ pub proof fn nothing_on_route_is_overlooked(journal: Journal, letter: Letter, ad
   conflict_is_linked(live, in_force, address)
 }
 
+// A letter can only be held if an order in force leaves its own address.
+pub proof fn held_letter_has_departure(journal: Journal, letter: Letter) {
+  claim route_letter(journal, letter).outcome is :deliver(_) or any order: Order {
+    journal.applies(order, letter.resident, letter.date) and order.form.from == letter.address
+  }
+
+  live = orders_bearing_on(journal, letter)
+  route = route_among(live, letter.address)
+  prove every order in live { journal.applies(order, letter.resident, letter.date) }
+  prove if route.hops.size > 0 {
+    live.has(route.hops[0]) and route.hops[0].form.from == letter.address
+  }
+
+  prove route.outcome is :deliver(_) or any order in live { order.form.from == letter.address }
+}
+
 // A letter that's addressed to a real loop, or is forwarded to one, is always held.
 pub proof fn real_loop_holds_letter(journal: Journal, letter: Letter, ring: List<Order>) {
   spec live = orders_bearing_on(journal, letter)

@@ -27,10 +27,6 @@ pub fn held_letters(
 
   var listed = List<Held>()
   for at, resident in residents {
-    invariant every held in listed {
-      residents.has(held.letter.resident) and held.letter.date == date and is_right(journal, held)
-    }
-
     invariant every letter: Letter {
       if residents[..at].has(letter.resident) and letter.date == date and is_held(journal, letter) {
         any held in listed { held.letter == letter }
@@ -95,7 +91,6 @@ fn addresses_left(journal: Journal, resident: Resident, date: Date) -> List<Text
     }
   } by {
     prove route_letter(journal, letter) returns _
-    prove route_letter(journal, letter).outcome is not :deliver(_)
     held_letter_has_departure(journal, letter)
   }
 

@@ -297,9 +297,6 @@ pub fn Journal.snapshot_for(self, resident: Resident) -> Snapshot {
     orders.has(order) == (@has_order(order) and order.covers(resident))
   }
 
-  prove every order in orders { stamps.has(order.stamp) }
-  prove every ruling in rulings { stamps.has(ruling.stamp) }
-  prove every stamp in stamps { @entries.has(stamp) }
   @snapshot_of(stamps)
 }
 

@@ -4,7 +4,7 @@ import ./orders { Order, Resident }
 import ./reviews { Decision, Review }
 import ./routes { Route }
 import ./rulings { Ruling }
-import ./sorting { Letter, route_letter, same_orders_same_route }
+import ./sorting { Letter, route_letter }
 
 // The route that the orders give from one address, and what the rulings make of its end.
 pub data Stretch { address: Text, route: Route, decision: Decision }
@@ -36,8 +36,6 @@ pub fn sort_letter(journal: Journal, letter: Letter) -> Passage {
 
   var earlier = List<Stretch>()
   loop {
-    invariant is_sent_on(journal, letter, earlier)
-    invariant earlier.is_empty() or route_letter(journal, letter).outcome is not :deliver(_)
     decreases journal.rulings_for(letter.resident)
       .count(ruling => not was_followed(earlier, ruling))
 
@@ -121,9 +119,6 @@ pub proof fn same_in_force_same_passage(a: Journal, b: Journal, letter: Letter) 
   same_next_stretch(a, b, letter, one.earlier[..shared])
   prove is_next(a, letter, one.earlier[..shared], one.earlier.get(shared) else one.last)
   prove is_next(b, letter, other.earlier[..shared], other.earlier.get(shared) else other.last)
-  prove (one.earlier.get(shared) else one.last) == (other.earlier.get(shared) else other.last)
-  prove one.earlier.size == other.earlier.size
-  prove one.earlier == other.earlier
 }
 
 spec fn are_alike_for(a: Journal, b: Journal, letter: Letter) -> Bool {
@@ -162,10 +157,6 @@ proof fn same_next_stretch(a: Journal, b: Journal, letter: Letter, earlier: [Str
 
   same_orders_in_force(a, b, letter.resident, letter.date)
   same_rulings_in_force(a, b, letter.resident, letter.date)
-  same_orders_same_route(a, b, Letter {
-    ..letter,
-    address: next_stretch(a, letter, earlier).address,
-  })
 }
 
 // `after` has gained any number of other residents' rulings, and cancellations of them.

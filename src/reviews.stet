@@ -39,7 +39,6 @@ fn orders_out_of(in_force: [Order], addresses: [Text]) -> List<Order> {
   }
 
   by_date = in_force.sorted_by(order => order.form.start)
-  prove every order: Order { by_date.has(order) == in_force.has(order) }
   var leaving = List<Order>()
   for at, address in addresses {
     invariant every order: Order {

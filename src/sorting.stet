@@ -147,7 +147,6 @@ pub proof fn held_letter_has_departure(journal: Journal, letter: Letter) {
 
   live = orders_bearing_on(journal, letter)
   route = route_among(live, letter.address)
-  prove every order in live { journal.applies(order, letter.resident, letter.date) }
   prove if route.hops.size > 0 {
     live.has(route.hops[0]) and route.hops[0].form.from == letter.address
   }

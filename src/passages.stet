@@ -34,6 +34,14 @@ pub fn sort_letter(journal: Journal, letter: Letter) -> Passage {
     result.earlier.is_empty() and result.last.decision is :no_ruling and result.destination() == end
   }
 
+  // One that they hold is delivered only by a ruling, and where that leads.
+  claim if result.last.route.outcome is not :deliver(_) {
+    match result.last.decision {
+      :deliver(ruling) => result.destination() == ruling.form.to
+      else => result.destination() is none
+    }
+  }
+
   var earlier = List<Stretch>()
   loop {
     decreases journal.rulings_for(letter.resident)
@@ -112,6 +120,7 @@ pub proof fn same_in_force_same_passage(a: Journal, b: Journal, letter: Letter) 
 
   claim sort_letter(a, letter) == sort_letter(b, letter)
 
+  // The two agree as far as the shorter goes, so they end together.
   one = sort_letter(a, letter)
   other = sort_letter(b, letter)
   shared = min(one.earlier.size, other.earlier.size)

@@ -2,7 +2,7 @@
 
 `forward` simulates sorting stations that take moves, stays and cancellations offline, and exchange
 them over a network with losses and crashes. For each letter, it prints where it goes and why, or
-holds it for a supervisor.
+holds it for a supervisor, who can list the holds and rule on them.
 
     stet build
     tmp/main examples/holidays.txt
@@ -35,19 +35,63 @@ or an apostrophe, write dates as 2027-12-24, and begin a comment with `#`.
 | `household NAME RESIDENT...` | Names a household and its members. |
 | `at STATION move NUMBER for WHO from ADDRESS to ADDRESS on DATE` | Enters a permanent move. WHO is a resident or a household, and NUMBER is the form's, such as F1. |
 | `at STATION stay NUMBER for WHO from ADDRESS to ADDRESS on DATE through DATE` | Enters a temporary stay, which includes both days. |
-| `at STATION cancel NUMBER` | Cancels an order, which this station needn't have seen. |
+| `at STATION rule NUMBER for RESIDENT from ADDRESS to ADDRESS on DATE [through DATE]` | Enters a supervisor's ruling on where that resident's held letters go. It's numbered as an order is. |
+| `at STATION cancel NUMBER` | Cancels an order or a ruling, which this station needn't have seen. |
 | `offline STATION...`, `online STATION...` | Cuts off or reconnects stations. Their counters keep working. |
 | `crash STATION...`, `restart STATION...` | Stops or starts stations. They keep their disks and lose their memory. |
 | `run ROUNDS` | Runs the network. Nothing is exchanged except by this and `settle`. |
 | `settle` | Runs it until the stations that are up and online have the same entries. |
 | `sort RESIDENT at ADDRESS on DATE` | Prints every station's answer, or just one's after `at STATION`. |
+| `holds on DATE` | Lists the letters that each station would hold, or just one's after `at STATION`. |
 
 The exit code is 0 even if letters are held, 1 if `settle` gives up, and 2 for a bad scenario or option.
 
+## Ruling on a hold
+In examples/ruling.txt, a hold is listed, ruled on and released.
+
+    stations north south
+    household Rivera Ann Ben
+    at north move F1 for Rivera from Elm to Pine on 2027-01-10
+    at south move F2 for Rivera from Elm to Ash on 2027-01-12
+    settle
+    holds on 2027-01-15
+
+    # The supervisor reaches Ann, but not Ben.
+    at north rule R1 for Ann from Elm to Pine on 2027-01-15
+    settle
+    sort Ann at Elm on 2027-01-15
+    holds on 2027-01-15
+
+Apart from the lines about the network, it prints:
+
+    Holds on 2027-01-15
+      north, south: 2 holds
+        Ann at Elm: concurrent orders F1, F2 lead different ways from Elm
+        Ben at Elm: concurrent orders F1, F2 lead different ways from Elm
+
+    Letter for Ann at Elm, sorted on 2027-01-15
+      north, south: DELIVER to Pine
+        From Elm:
+          F1 (the Rivera household moves to Pine on 2027-01-10): conflicts with F2
+          F2 (the Rivera household moves to Ash on 2027-01-12): conflicts with F1
+        Ruling R1 (Elm to Pine from 2027-01-15): followed
+        From Pine: no orders
+
+    Holds on 2027-01-15
+      north, south: 1 hold
+        Ben at Elm: concurrent orders F1, F2 lead different ways from Elm
+
+- Rule from the address in the hold's words, or from any address of its loop. A ruling that leads to one
+  of those delivers the letter there. Otherwise the letter goes on as if addressed to the destination.
+- Settle first. A ruling does nothing while an order that its station lacked is in force out of the
+  hold's addresses, so a new order there needs a new ruling.
+- Rulings that lead different ways hold the letter, until one is entered at a station that has them both.
+
 ## Filing orders
-- To settle a dispute, cancel the wrong side. Entering the right one again isn't enough if the wrong one
-  starts later.
-- If "the orders don't show where Ann went from Elm", file her own order from Elm.
+- Ruling is the safe way to lift a hold. Cancelling the wrong side also settles a dispute, but if two
+  people cancel opposite sides, letters go to the empty house. Cancelling a household's order affects all
+  its members. Entering the right side again isn't enough if the wrong one starts later.
+- If "the orders don't show where Ann went from Elm", her own order from Elm lifts the hold too.
 - File an order that outlasts a stay from the home address, since a stay that's over leaves no trace.
   If Ann stays at a hotel and then moves to Oak, a move from the hotel stops forwarding the letters to
   her old home when the stay ends.
@@ -61,16 +105,19 @@ what it has, and is sent the rest (station, network). To sort a letter (sorting)
 resident's orders in force that are linked to its address (links), sets aside those that a move back
 home has ended (homecomings, households), and follows the others from address to address (directions,
 routes). It then holds a letter that would be delivered on a bad guess (guesses, loops, whereabouts).
+At a hold it weighs the resident's rulings (rulings, reviews), and one may send the letter on for another
+stretch (passages). The list sorts a letter to each address that a resident's orders leave (holds).
 NOTES.md has the rules in detail.
 
 ## What's proved
-These are about the route that a station works out from its own journal (src/sorting.stet).
+These are about the route that a station works out from the orders in its own journal
+(src/sorting.stet). Where rulings send a letter on, they hold of each stretch between rulings.
 - A letter follows an unbroken chain of orders from its address. Each is for that resident or their
   household, covers the sorting date, and has no cancellation in the journal. A stay that was corrected
   to a shorter one doesn't cover the extra days.
 - The whole route depends on those orders alone. So it doesn't matter in what order entries arrived, a
   cancellation works before its order as well as after, and adding other people's orders to a journal,
-  or cancelling them, changes nothing.
+  or cancelling them, changes nothing. Nor does adding anybody's ruling.
 - A letter never follows an order past one that overrides it or wins by date, and isn't delivered to an
   address that an order leaves, unless an order keeps it there or that order may be *set aside*.
 - An order may be set aside for just two reasons, judged among the orders that are linked to the
@@ -104,6 +151,19 @@ These are about the route that a station works out from its own journal (src/sor
   where a household's order that may be set aside leaves and no order has led there since.
 - Working out a route never goes on for ever.
 
+These are about rulings and the list (src/passages.stet, src/reviews.stet, src/holds.stet).
+- A letter that the orders deliver is delivered there, whatever the rulings. Other residents' rulings,
+  and their cancellations, change nothing about where a letter goes. Nor does the order in which entries
+  arrived.
+- Only a ruling gets a letter past a hold. It's that resident's, is from one of the hold's addresses, covers
+  the sorting date, and has no cancellation. Its station had every order that's in force out of those
+  addresses, as far as the sorting station knows.
+- A ruling *remains* if all of that is true of it, and no ruling in force from those addresses was entered
+  with it on file. If none remains, the hold stands, and if two lead different ways, the letter is held.
+  Otherwise one of them is followed, unless it has been already.
+- No letter follows a ruling twice, or goes on for ever.
+- The list has every letter that sorting would hold, at any address at all, and no other.
+
 These are about one station (src/station.stet).
 - What a counter accepts goes into its journal, and nothing that a station does, including a crash,
   loses or changes an entry there. The entries that a peer picks for its reply include all those that
@@ -111,6 +171,8 @@ These are about one station (src/station.stet).
 - A new order records that its counter knew of just the orders for that subject and address in its
   journal, their counters' earlier ones, and what those knew. Two orders are concurrent exactly when
   neither records the other.
+- A new ruling records all of the resident's orders and rulings in its station's journal, and no entry that
+  the station lacked.
 
 ## What's only tested
 - That an order which may be set aside is set aside just when it should be, so that a move back home is
@@ -135,9 +197,12 @@ These are about one station (src/station.stet).
   moves back, each station's answers and its idea of what's concurrent are compared with a plain model.
 - That the others' letters would go to the same places if one member had never filed anything, which
   would renumber the later entries.
+- Which of several agreeing rulings is followed, each ruling's printed reason, and the list's order and
+  words. src/passages.tests compares them with a plain model, at stations that have missed entries.
 - Reading scenarios, and the printed words.
 
 No rule is left to a check at run time, apart from the refusal of a bad scenario or option.
 
 test/run.sh sorts 20,000 households' letters at 8 stations, and test/busy.sh settles them after each of
-10,000 orders. Each takes a few seconds.
+10,000 orders. Each takes a few seconds. test/holds.sh lists as many households' holds, before and
+after 20,000 rulings. A list takes less time than sorting a letter to each address that an order leaves.

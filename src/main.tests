@@ -2,6 +2,8 @@
 import server/scenarios { CommandResult, run_command }
 
 const holidays: Str = embed "../examples/holidays.txt"
+const ruling_example: Str = embed "../examples/ruling.txt"
+const readme: Str = embed "../README.md"
 
 fn with_tool(scene: fn()) {
   scenarios.run(main, autostart: false, files: [("holidays.txt", holidays)], scene)
@@ -904,5 +906,17 @@ test "a ruling for a household, or with a used number, is a bad scenario" with s
     ) == failure(2, "line 5: there's no resident Rivera")
     expect run_command("", input: input + "at north rule F2 for Ann from Elm to Pine on 2027-01-15")
       == failure(2, "line 5: there's already an order F2")
+  })
+}
+
+test "README.md shows the example of a ruling, and what it prints" with scenarios {
+  with_tool(() => {
+    printed = run_command("", input: ruling_example).stdout
+      .lines()
+      .filter(line => not line.starts_with("Settled") and not line.starts_with("Network"))
+    expect printed.has("  north, south: DELIVER to Pine")
+    for line in ruling_example.lines() + printed {
+      expect line.is_empty() or readme.contains("\n    {line}\n")
+    }
   })
 }

@@ -14,6 +14,11 @@ pub data Passage { earlier: List<Stretch>, last: Stretch }
 
 // This is none if the letter is held.
 pub fn Passage.destination(self) -> Str? {
+  // A letter that the orders hold is delivered only by a ruling, and where that leads.
+  claim if @last.route.outcome is not :deliver(_) {
+    if @last.decision is :deliver(ruling) { result == ruling.form.to } else { result is none }
+  }
+
   match (@last.decision, @last.route.outcome) {
     (:deliver(ruling), _) => ruling.form.to
     (:no_ruling, :deliver(address)) => address
@@ -32,14 +37,6 @@ pub fn sort_letter(journal: Journal, letter: Letter) -> Passage {
   // No ruling touches a letter that the orders deliver.
   claim if route_letter(journal, letter).outcome is :deliver(end) {
     result.earlier.is_empty() and result.last.decision is :no_ruling and result.destination() == end
-  }
-
-  // One that they hold is delivered only by a ruling, and where that leads.
-  claim if result.last.route.outcome is not :deliver(_) {
-    match result.last.decision {
-      :deliver(ruling) => result.destination() == ruling.form.to
-      else => result.destination() is none
-    }
   }
 
   var earlier = List<Stretch>()
@@ -111,6 +108,8 @@ fn next_stretch(journal: Journal, letter: Letter, earlier: [Stretch]) -> Stretch
 }
 
 fn followed_in(earlier: [Stretch]) -> List<Ruling> {
+  claim every ruling: Ruling { result.has(ruling) == was_followed(earlier, ruling) }
+
   earlier.filter_map(stretch => if stretch.decision is :send_on(ruling) { ruling } else { none })
 }
 

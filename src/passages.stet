@@ -35,12 +35,15 @@ pub fn sort_letter(journal: Journal, letter: Letter) -> Passage {
   claim result.last.decision is not :send_on(_)
 
   // No ruling touches a letter that the orders deliver.
+  claim route_letter(journal, letter) returns _
   claim if route_letter(journal, letter).outcome is :deliver(end) {
     result.earlier.is_empty() and result.last.decision is :no_ruling and result.destination() == end
   }
 
   var earlier = List<Stretch>()
   loop {
+    // The first stretch is the orders' own route.
+    invariant earlier.is_empty() or route_letter(journal, letter) returns _
     decreases journal.rulings_for(letter.resident)
       .count(ruling => not was_followed(earlier, ruling))
 
@@ -198,6 +201,11 @@ spec fn has_form_for(journal: Journal, resident: Resident, number: Str) -> Bool 
 pub proof fn same_entries_same_passage(a: Journal, b: Journal, letter: Letter) {
   require a.entries == b.entries
   claim sort_letter(a, letter) == sort_letter(b, letter)
+
+  // These are all that decides which entries are in force.
+  prove every order: Order { a.has_order(order) == b.has_order(order) }
+  prove every ruling: Ruling { a.has_ruling(ruling) == b.has_ruling(ruling) }
+  prove every number: Text { a.has_cancellation(number) == b.has_cancellation(number) }
 
   same_in_force_same_passage(a, b, letter)
 }

@@ -90,16 +90,8 @@ fn addresses_left(journal: Journal, resident: Resident, date: Date) -> List<Text
       any order in in_force { order.form.from == letter.address }
     }
   } by {
-    orders_hold_it_too(journal, letter)
     held_letter_has_departure(journal, letter)
   }
 
   Set.of(in_force.map(order => order.form.from)).keys()
-}
-
-// Rulings never hold a letter that the orders would deliver.
-proof fn orders_hold_it_too(journal: Journal, letter: Letter) {
-  require is_held(journal, letter)
-  claim route_letter(journal, letter) returns _
-  claim route_letter(journal, letter).outcome is not :deliver(_)
 }

@@ -1,7 +1,10 @@
 # Notes
 
 ## Open questions
-None.
+- Should a household's ruling release a member whose own order its station lacked? The ticket on household
+  rulings has it `made without` only the household's orders, but rule 12 asks for every order, and the
+  ticket doesn't lift that rule. So rule 12 wins, just where the ruling would otherwise be followed: for
+  that member it's `made without` their own orders, and the rest of the household is released.
 
 ## Rules that must always hold
 A ruling is the review that a hold waits for. So the rules on following and holding, here and under
@@ -19,10 +22,13 @@ A ruling is the review that a hold waits for. So the rules on following and hold
 9. A loop that dates can't resolve never has my letters delivered to two different addresses.
 10. When my orders tell an unbroken true story, the holds for a loop with two homes, and for orders that
     don't show where I went, never stop a letter that would reach me.
-11. A ruling changes nothing about anybody else's letter, or about one of mine that wouldn't be held.
+11. My own ruling changes nothing about anybody else's letter, or about one of mine that wouldn't be held.
 12. A ruling never gets my letter past a hold unless its station had every order that's in force out of
     that hold's addresses.
 13. The list shows exactly the letters that sorting would hold.
+14. My household's ruling changes nothing about a letter for anybody outside it, or about one that
+    wouldn't be held.
+15. My own ruling overrides my household's, for me alone.
 
 ## Other rules
 - Orders are concurrent when neither counter knew of the other's. They hold a letter while both are in
@@ -88,18 +94,24 @@ A ruling is the review that a hold waits for. So the rules on following and hold
 - Every station knows who is in which household, and that doesn't change. Names are unique.
 - Names, form numbers and addresses are the same if they differ only in case, or in the kind or number
   of spaces around their words.
-- A ruling is for one resident. It isn't an order, and plays no part in judging orders.
-- A hold's addresses are the one in its words, or all of its loop's. The resident's rulings from those
-  addresses are taken by first day, then station as declared, then entry. Each gets the first reason that fits:
+- A ruling is for one resident or one household. It isn't an order, and plays no part in judging orders.
+- A hold's addresses are the one in its words, or all of its loop's. The resident's and their household's
+  rulings from those addresses are taken in one list, by first day, then station as declared, then entry.
+  Each gets the first reason that fits:
   1. `cancelled`, `not started yet` or `over`. The rest are in force.
-  2. `replaced by` the first of them in force whose station had it, even if that one isn't followed.
-  3. `made without` the orders in force out of the hold's addresses that its station lacked, in the order
+  2. `overridden by Ann's own ruling`, for the household's, while one of hers is in force, even one that
+     isn't followed. It doesn't matter which was entered first. Overridden rulings play no further part.
+  3. `replaced by` the first of them in force whose station had it, even if that one isn't followed.
+  4. `made without` the orders in force out of the hold's addresses that its station lacked, in the order
      printed. An order that's overridden, replaced or set aside counts, but a stay that was cut short doesn't.
-  4. `conflicts with` the remaining rulings that lead elsewhere. The letter is held, naming all that remain.
-  5. `followed` for the first that's left, and `agrees with` it for the others.
+     For a household's ruling, only the household's orders count here.
+  5. `conflicts with` the remaining rulings that lead elsewhere. The letter is held, naming all that remain.
+  6. `made without` the member's own orders that its station lacked, for a household's ruling that would
+     otherwise be followed (rule 12). The next one that's left is tried in its place.
+  7. `followed` for the first that's left, and `agrees with` it for the others.
 - A ruling's station *had* an entry if that was saved in its journal when the ruling was entered. Having a
   later entry that knew of it isn't enough.
-- If no ruling remains, the hold stands. A followed ruling that leads to one of the hold's addresses
+- If no ruling is left, the hold stands. A followed ruling that leads to one of the hold's addresses
   delivers the letter there. Otherwise the letter goes on as one addressed to that destination would.
 - A letter that would follow a ruling twice is held: "ruling R1 leads in a circle".
 - The list has residents as declared, and each one's addresses as any line of the scenario first names them.

@@ -121,7 +121,7 @@ fn usage(keyword: Str) -> Text {
     "offline" | "online" | "crash" | "restart" => "expected: {keyword} STATION..."
     "run" => "expected: run ROUNDS"
     "settle" => "expected: settle"
-    "at" => "expected: at STATION, and then move, stay, cancel or sort"
+    "at" => "expected: at STATION, and then move, stay, rule, cancel, sort or holds"
     "move" => "expected: at STATION move NUMBER for WHO from ADDRESS to ADDRESS on DATE"
     "stay" =>
       "expected: at STATION stay NUMBER for WHO from ADDRESS to ADDRESS on DATE through DATE"

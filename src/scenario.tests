@@ -94,6 +94,10 @@ expect problem("sort Rivera at A on 2027-01-01") == "3: there's no resident Rive
 expect problem("at north holds") == "3: expected: [at STATION] holds on DATE"
 expect problem("run -1") == "3: -1 isn't a number of rounds"
 expect problem("at north cancel") == "3: expected: at STATION cancel NUMBER"
+
+expect problem("at north")
+  == "3: expected: at STATION, and then move, stay, rule, cancel, sort or holds"
+
 expect problem("dance") == "3: there's no command dance"
 expect problem("stations \"east") == "3: a quote or an escape is left open"
 expect problem("stations ' '") == "3: a word is blank, or has a control character"

@@ -22,7 +22,7 @@ pub type Journal {
 
   // These are kept so that nothing has to search all the entries.
   by_subject: Map<Subject, Set<Stamp>> = Map(),
-  rulings_by_name: Map<Text, Set<Stamp>> = Map(),
+  rulings_by_subject: Map<Subject, Set<Stamp>> = Map(),
   pub readonly unbroken_counts: Map<StationId, Size> = Map(),
   pub readonly last_serials: Map<StationId, Serial> = Map(),
 }
@@ -40,7 +40,7 @@ pub type Journal {
   }
   claim every stamp, entry in @entries {
     if entry is :ruling(ruling) {
-      @rulings_by_name.get(ruling.form.resident.name) is some(stamps) and stamps.has(stamp)
+      @rulings_by_subject.get(ruling.form.subject) is some(stamps) and stamps.has(stamp)
     }
   }
   claim every stamp: Stamp {
@@ -86,10 +86,11 @@ pub spec fn Journal.applies(self, order: Order, resident: Resident, date: Date) 
     and not @has_cancellation(order.form.number)
 }
 
-// The ruling is here, is for this resident, covers this date, and has no cancellation.
+// The ruling is here, is for this resident or their household, covers this date, and has no
+// cancellation.
 pub spec fn Journal.upholds(self, ruling: Ruling, resident: Resident, date: Date) -> Bool {
   @has_ruling(ruling)
-    and ruling.form.resident.name == resident.name
+    and ruling.covers(resident)
     and ruling.form.start <= date
     and (if ruling.form.last_day is some(last_day) { date <= last_day } else { true })
     and not @has_cancellation(ruling.form.number)
@@ -113,7 +114,7 @@ pub fn Journal.add(edit self, take entry: Entry) {
   var count = @unbroken_count(station)
   match entry {
     :order(order) => @by_subject.get_or_insert(order.form.subject, Set()).add(stamp)
-    :ruling(ruling) => @rulings_by_name.get_or_insert(ruling.form.resident.name, Set()).add(stamp)
+    :ruling(ruling) => @rulings_by_subject.get_or_insert(ruling.form.subject, Set()).add(stamp)
     :cancellation(_, number) => @cancelled.add(number)
   }
 
@@ -246,31 +247,40 @@ pub fn Journal.finished_correction(self, order: Order, date: Date) -> Order? {
   )
 }
 
-// These are sorted by first day, then station, then entry.
-pub fn Journal.rulings_for(self, resident: Resident) -> List<Ruling> {
+fn Journal.rulings_of(self, subject: Subject) -> List<Ruling> {
   claim every ruling: Ruling {
-    result.has(ruling) == (@has_ruling(ruling) and ruling.form.resident.name == resident.name)
+    result.has(ruling) == (@has_ruling(ruling) and ruling.form.subject == subject)
   }
 
-  claim result.strictly_sorted(is_taken_before)
+  claim result.all_distinct(ruling => ruling.stamp)
 
   var found = List<Ruling>()
-  stamps = @rulings_by_name.get(resident.name) else return found
+  stamps = @rulings_by_subject.get(subject) else return found
   for stamp in stamps {
     invariant every ruling: Ruling {
       found.has(ruling)
-        == (@has_ruling(ruling)
-          and ruling.form.resident.name == resident.name
-          and not _rest.has(ruling.stamp))
+        == (@has_ruling(ruling) and ruling.form.subject == subject and not _rest.has(ruling.stamp))
     }
 
     invariant found.all_distinct(ruling => ruling.stamp)
 
-    if @entries.get(stamp) is some(:ruling(ruling)) and ruling.form.resident.name == resident.name {
+    if @entries.get(stamp) is some(:ruling(ruling)) and ruling.form.subject == subject {
       found.push(ruling)
     }
   }
 
+  found
+}
+
+// The resident's and their household's, sorted together by first day, then station, then entry.
+pub fn Journal.rulings_for(self, resident: Resident) -> List<Ruling> {
+  claim every ruling: Ruling {
+    result.has(ruling) == (@has_ruling(ruling) and ruling.covers(resident))
+  }
+
+  claim result.strictly_sorted(is_taken_before)
+
+  var found = @rulings_of(:household(resident.household)) + @rulings_of(:person(resident.name))
   found.sort_with(is_taken_before)
   found
 }
@@ -287,17 +297,21 @@ pub fn Journal.rulings_in_force(self, resident: Resident, date: Date) -> List<Ru
     .filter(ruling => ruling.timing(date) == :in_force and not @cancelled.has(ruling.form.number))
 }
 
-pub fn Journal.snapshot_for(self, resident: Resident) -> Snapshot {
-  claim @is_shown_by(result, resident)
+pub fn Journal.snapshot_for(self, residents: [Resident]) -> Snapshot {
+  claim @is_shown_by(result, residents)
 
-  orders = @orders_for(resident)
-  rulings = @rulings_for(resident)
-  stamps = orders.map(order => order.stamp) + rulings.map(ruling => ruling.stamp)
-  prove every order: Order {
-    orders.has(order) == (@has_order(order) and order.covers(resident))
+  // The members of a household share its entries, which are gathered just once.
+  var subjects = Set<Subject>()
+  for resident in residents {
+    subjects.add(:household(resident.household))
+    subjects.add(:person(resident.name))
   }
 
-  @snapshot_of(stamps)
+  @snapshot_of(subjects.keys().flat_map(subject => @stamps_of(subject)))
+}
+
+fn Journal.stamps_of(self, subject: Subject) -> List<Stamp> {
+  @orders_of(subject).map(order => order.stamp) + @rulings_of(subject).map(ruling => ruling.stamp)
 }
 
 fn Journal.snapshot_of(self, stamps: [Stamp]) -> Snapshot {
@@ -312,13 +326,16 @@ fn Journal.snapshot_of(self, stamps: [Stamp]) -> Snapshot {
   }
 }
 
-// The snapshot has no entry that isn't here, and has all of the resident's orders and rulings.
-pub spec fn Journal.is_shown_by(self, snapshot: Snapshot, resident: Resident) -> Bool {
+// The snapshot has no entry that isn't here, and has all the orders and rulings for the residents
+// and their households.
+pub spec fn Journal.is_shown_by(self, snapshot: Snapshot, residents: [Resident]) -> Bool {
   every stamp: Stamp {
     match @entries.get(stamp) {
       none => not snapshot.has(stamp)
-      some(:order(order)) => snapshot.has(stamp) or not order.covers(resident)
-      some(:ruling(ruling)) => snapshot.has(stamp) or ruling.form.resident.name != resident.name
+      some(:order(order)) => snapshot.has(stamp)
+        or every resident in residents { not order.covers(resident) }
+      some(:ruling(ruling)) => snapshot.has(stamp)
+        or every resident in residents { not ruling.covers(resident) }
       some(:cancellation(_, _)) => true
     }
   }

@@ -1,6 +1,6 @@
 // A simulated network of stations. Time passes in rounds, and a seed decides every fault.
 import random { Rng }
-import ./orders { Form, StationId }
+import ./orders { Form, Resident, StationId }
 import ./rulings { RulingForm }
 import ./station { Message, Station }
 
@@ -24,7 +24,7 @@ pub data Tally {
 // What can happen at one station, apart from random faults.
 pub type Action =
   | order(Form)
-  | rule(RulingForm)
+  | rule(RulingForm, residents: List<Resident>)  // The form is for these residents.
   | cancel(number: Text)
   | offline
   | online
@@ -60,9 +60,9 @@ pub fn Network.add_station(edit self) { @nodes.push(Node { station: Station(@nod
 pub fn Network.act(edit self, id: StationId, action: Action) -> Bool {
   edit node = @nodes[id]
   match action {
-    :order(_) | :rule(_) | :cancel(_) if node.is_down => return false
+    :order(_) | :rule(_, _) | :cancel(_) if node.is_down => return false
     :order(form) => node.station.accept_order(form)
-    :rule(form) => node.station.accept_ruling(form)
+    :rule(form, residents) => node.station.accept_ruling(form, residents)
     :cancel(number) => node.station.accept_cancellation(number)
     :offline => node.is_online = false
     :online => node.is_online = true

@@ -1,6 +1,9 @@
 import ./orders { Resident, are_concurrent }
 import ./passages { sort_letter }
-import ./samples { ann, ben, day, is_under_way, just_ann, move, riveras, rule, sorted_to, stay }
+import ./samples {
+  ann, ben, day, is_under_way, just_ann, just_ben, move, residents_of, riveras, rule, sorted_to,
+  stay,
+}
 import ./sorting { Letter }
 
 const stormy = Faults { loss: 40, duplicates: 20, crashes: 20, max_delay: 4 }
@@ -28,9 +31,11 @@ fn Request.form(self, number: Str) -> Form {
 }
 
 fn Request.ruling_form(self, number: Str) -> RulingForm {
-  resident = if @is_personal { ann } else { ben }
-  rule(number, @from.name, @to.name, @start, @nights.map(nights => @start + nights), resident)
+  subject = if @is_personal { just_ann } else { just_ben }
+  rule(number, @from.name, @to.name, @start, @nights.map(nights => @start + nights), subject)
 }
+
+fn rule_action(form: RulingForm) -> Action { :rule(form, residents_of(form.subject)) }
 
 fn network_of(station_count: Size, faults: Faults, seed: Int) -> Network {
   var network = Network(faults, seed)
@@ -41,7 +46,7 @@ fn network_of(station_count: Size, faults: Faults, seed: Int) -> Network {
 fn contents(node: Node) -> List<Text> {
   described = node.station.journal.entries.map((_, entry) => match entry {
     :order(order) => "{Action.order(order.form)}"
-    :ruling(ruling) => "{Action.rule(ruling.form)}"
+    :ruling(ruling) => "{rule_action(ruling.form)}"
     :cancellation(_, number) => "{Action.cancel(number)}"
   })
 
@@ -62,7 +67,7 @@ fn Run.filed_at(self, id: Counter) -> List<Filed> {
 
 fn Run.act(edit self, id: Counter, action: Action) {
   if not @network.act(id, action) { return }
-  if action is :order(_) | :rule(_) | :cancel(_) { @accepted.push("{action}") }
+  if action is :order(_) | :rule(_, _) | :cancel(_) { @accepted.push("{action}") }
 
   :order(form) = action else return
   var knew = Set<Text>()
@@ -80,7 +85,7 @@ fn play(events: [Event], faults: Faults, seed: Int) -> Run {
   for index, event in events {
     match event {
       :order(id, request) => run.act(id, :order(request.form("F{index}")))
-      :rule(id, request) => run.act(id, :rule(request.ruling_form("F{index}")))
+      :rule(id, request) => run.act(id, rule_action(request.ruling_form("F{index}")))
       :cancel(id, form) => run.act(id, :cancel("F{Int(form) % events.size}"))
       :offline(id) => run.act(id, :offline)
       :online(id) => run.act(id, :online)
@@ -247,9 +252,9 @@ test "a station that's offline or down neither sends nor receives" {
 test "a counter works offline, but not while it's down" {
   var network = network_of(1, stormy, 1)
   expect network.act(0, :offline) and network.act(0, :cancel("F1"))
-  expect network.act(0, :rule(rule("R1", "A", "B")))
+  expect network.act(0, rule_action(rule("R1", "A", "B")))
   expect network.act(0, :crash) and not network.act(0, :cancel("F2"))
-  expect not network.act(0, :rule(rule("R2", "A", "B")))
+  expect not network.act(0, rule_action(rule("R2", "A", "B")))
   expect network.nodes[0].station.journal.entries.size == 2
 }
 

@@ -5,6 +5,13 @@ pub data Resident { name: Text, household: Text }
 
 pub type Subject = person(Text) | household(Text)
 
+pub fn Subject.covers(self, resident: Resident) -> Bool {
+  match self {
+    :person(name) => name == resident.name
+    :household(name) => name == resident.household
+  }
+}
+
 pub type Term = move | stay(last_day: Date)
 
 // What a customer fills in. Forms are numbered in advance, so that any counter can take a
@@ -91,12 +98,7 @@ pub fn Order.new(take form: Form, stamp: Stamp, known: [Order]) -> Order {
 
 pub fn Order.is_personal(self) -> Bool { @form.subject is :person(_) }
 
-pub fn Order.covers(self, resident: Resident) -> Bool {
-  match @form.subject {
-    :person(name) => name == resident.name
-    :household(name) => name == resident.household
-  }
-}
+pub fn Order.covers(self, resident: Resident) -> Bool { @form.subject.covers(resident) }
 
 pub type Timing = not_started | in_force | over
 

@@ -170,13 +170,14 @@ proof fn same_next_stretch(a: Journal, b: Journal, letter: Letter, earlier: [Str
   same_rulings_in_force(a, b, letter.resident, letter.date)
 }
 
-// `after` has gained any number of other residents' rulings, and cancellations of them.
+// `after` has gained any number of rulings for other residents or other households, and
+// cancellations of them.
 pub proof fn others_rulings_change_nothing(before: Journal, after: Journal, letter: Letter) {
   require every stamp, entry in before.entries { after.entries.get(stamp) == entry }
   require every stamp, entry in after.entries {
     before.entries.has(stamp) or match entry {
       :order(_) => false
-      :ruling(ruling) => ruling.form.resident.name != letter.resident.name
+      :ruling(ruling) => not ruling.covers(letter.resident)
       :cancellation(_, number) => not has_form_for(before, letter.resident, number)
     }
   }
@@ -191,9 +192,7 @@ spec fn has_form_for(journal: Journal, resident: Resident, number: Str) -> Bool 
     journal.has_order(order) and order.covers(resident) and order.form.number == number
   })
     or any ruling: Ruling {
-      journal.has_ruling(ruling)
-        and ruling.form.resident.name == resident.name
-        and ruling.form.number == number
+      journal.has_ruling(ruling) and ruling.covers(resident) and ruling.form.number == number
     }
 }
 

@@ -2,10 +2,12 @@
 // answers are compared with a plain model of NOTES.md's rules on rulings.
 import ./holds { held_letters }
 import ./journal { Entry }
-import ./orders { Resident }
+import ./orders { Subject }
 import ./reasoning
 import ./rulings { RulingForm }
-import ./samples { Place, ann, ben, day, just_ann, move, riveras, rule, stay }
+import ./samples {
+  Place, ann, ben, day, just_ann, just_ben, move, residents_of, riveras, rule, stay,
+}
 import ./station { Station }
 
 type Counter = Int where 0 <= it <= 2
@@ -45,16 +47,16 @@ fn Town.exchange(edit self) {
   for id in 0..3 { @deliver(id, entries) }
 }
 
-fn Town.rule(edit self, number: Str, slip: Slip, resident: Resident) {
+fn Town.rule(edit self, number: Str, slip: Slip, subject: Subject) {
   last = slip.nights.map(nights => slip.start + nights - 1)
-  form = rule(number, slip.from.name, slip.to.name, slip.start, last, resident)
+  form = rule(number, slip.from.name, slip.to.name, slip.start, last, subject)
   @ruled.push(Ruled {
     form,
     counter: slip.counter,
     had: numbers_in(@stations[slip.counter].journal),
   })
 
-  @stations[slip.counter].accept_ruling(form)
+  @stations[slip.counter].accept_ruling(form, residents_of(subject))
 }
 
 // It starts with a dispute at a, and a loop between b and c.
@@ -78,10 +80,10 @@ fn town_after(events: [Event]) -> Town {
         if slip.nights is some(nights) { form.term = :stay(day(slip.start + nights - 1)) }
         town.stations[slip.counter].accept_order(form)
       }
-      :rule_for_ann(slip) => town.rule(number, slip, ann)
+      :rule_for_ann(slip) => town.rule(number, slip, just_ann)
       :rule_after_exchange(slip, is_for_ben) => {
         town.exchange()
-        town.rule(number, slip, if is_for_ben { ben } else { ann })
+        town.rule(number, slip, if is_for_ben { just_ben } else { just_ann })
       }
       :cancel(id, form) => town.stations[id].accept_cancellation("N{Int(form) % events.size}")
       :pass_one(from, to, entry) => {
@@ -154,7 +156,7 @@ fn Town.model(self, journal: Journal, letter: Letter, followed: [Text]) -> List<
   taken = @ruled
     .filter(
       ruled => saved.has(ruled.form.number)
-        and ruled.form.resident == letter.resident
+        and ruled.form.subject == :person(letter.resident.name)
         and addresses.has(ruled.form.from)
     )
     .sorted_by(ruled => (ruled.form.start, ruled.counter))
@@ -222,7 +224,7 @@ test "Ann's rulings change nothing that's printed for Ben, or for a letter that 
   journal = town_after(events + [Event.exchange]).stations[0].journal
   var without = Journal()
   for _, entry in journal.entries {
-    if not (entry is :ruling(ruling) and ruling.form.resident == ann) { without.add(entry) }
+    if not (entry is :ruling(ruling) and ruling.form.subject == just_ann) { without.add(entry) }
   }
 
   for letter in letters_on(3) {

@@ -18,7 +18,7 @@ pub fn play(scenario: Scenario, edit network: Network, max_rounds: Size) {
       :add_station => network.add_station()
       :act(id, action) => if not network.act(id, action) {
         if action is :order(form) { print_refusal(names[id], "order {form.number}") }
-        if action is :rule(form) { print_refusal(names[id], "ruling {form.number}") }
+        if action is :rule(form, _) { print_refusal(names[id], "ruling {form.number}") }
         if action is :cancel(number) { print_refusal(names[id], "the cancellation of {number}") }
       }
       :run(rounds) => for _ in 0..rounds { network.run_round() }

@@ -1,5 +1,5 @@
 import ./samples {
-  ann, ben, day, entered, journal_with, just_ann, move, numbers, rule, ruled, stay,
+  ann, day, entered, journal_with, just_ann, just_ben, move, numbers, rule, ruled, stay,
 }
 import ./sorting { route_letter }
 
@@ -22,7 +22,7 @@ test "only Ann's rulings from the hold's address count, and only while they're i
   known = journal_with(dispute())
   form = each(
     rule("R", "Q", "B"),
-    rule("R", "A", "B", resident: ben),
+    rule("R", "A", "B", subject: just_ben),
     rule("R", "A", "B", 10),
     rule("R", "A", "B", 1, 8),
   )

@@ -10,7 +10,12 @@ pub type Place = a | b | c | d
 pub const ann = Resident { name: "Ann", household: "Rivera" }
 pub const ben = Resident { name: "Ben", household: "Rivera" }
 pub const just_ann = Subject.person("Ann")
+pub const just_ben = Subject.person("Ben")
 pub const riveras = Subject.household("Rivera")
+
+pub fn residents_of(subject: Subject) -> List<Resident> {
+  [ann, ben].filter(resident => subject.covers(resident))
+}
 
 // Day 1 is the first of January 2027.
 pub fn day(number: Int) -> Date {
@@ -38,9 +43,9 @@ pub fn rule(
   to: Str,
   start: Int = 1,
   last: Int? = none,
-  resident: Resident = ann,
+  subject: Subject = just_ann,
 ) -> RulingForm {
-  RulingForm { number, resident, from, to, start: day(start), last_day: last.map(day) }
+  RulingForm { number, subject, from, to, start: day(start), last_day: last.map(day) }
 }
 
 pub fn is_under_way(trip: Form, date: Date) -> Bool {
@@ -59,7 +64,8 @@ pub fn entered(forms: [Form], station: StationId = 0) -> List<Order> {
 
 // A ruling from a station of its own, which had the entries in `known`.
 pub fn ruled(form: RulingForm, station: StationId, known: Journal) -> Ruling {
-  Ruling { form, stamp: Stamp { station, serial: 1 }, had: known.snapshot_for(form.resident) }
+  had = known.snapshot_for(residents_of(form.subject))
+  Ruling { form, stamp: Stamp { station, serial: 1 }, had }
 }
 
 pub fn numbers(listed: [Order]) -> Text { listed.map(order => order.form.number).join(" ") }

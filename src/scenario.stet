@@ -168,9 +168,9 @@ fn Reader.counter_action(edit self, words: [Text]) -> Action {
     ["stay", number, "for", who, "from", from, "to", to, "on", start, "through", last] =>
       :order(@form(number, who, from, to, @date(start), :stay(@date(last))))
     ["rule", number, "for", name, "from", from, "to", to, "on", start] =>
-      :rule(@ruling_form(number, name, from, to, @date(start), none))
+      @ruling(number, name, from, to, @date(start), none)
     ["rule", number, "for", name, "from", from, "to", to, "on", start, "through", last] =>
-      :rule(@ruling_form(number, name, from, to, @date(start), @date(last)))
+      @ruling(number, name, from, to, @date(start), @date(last))
     ["cancel", word] => {
       number = @numbers.of(word)
       @cancellations[number] = @line_number
@@ -198,7 +198,7 @@ fn Reader.form(
   Form { number, subject, from: @addresses.of(from), to: @addresses.of(to), start, term }
 }
 
-fn Reader.ruling_form(
+fn Reader.ruling(
   edit self,
   word: Str,
   name: Str,
@@ -206,12 +206,21 @@ fn Reader.ruling_form(
   to: Str,
   start: Date,
   last_day: Date?,
-) -> RulingForm {
+) -> Action {
   number = @use_number(word, "a ruling")
   resident = @resident(name)
   if last_day is some(last) and last < start { fail @invalid("the ruling ends before it starts") }
 
-  RulingForm { number, resident, from: @addresses.of(from), to: @addresses.of(to), start, last_day }
+  form = RulingForm {
+    number,
+    subject: :person(resident.name),
+    from: @addresses.of(from),
+    to: @addresses.of(to),
+    start,
+    last_day,
+  }
+
+  :rule(form, [resident])
 }
 
 fn Reader.use_number(edit self, word: Str, user: Str) -> Text {

@@ -33,8 +33,8 @@ test "each kind of line is read, with the first spelling of each word" {
       :act(1, :cancel("F1")),
       :act(0, :order(move("F1", "1 Elm St", "B", 1))),
       :act(1, :order(stay("F2", "B", "Flat #2", 2, 2, just_ann))),
-      :act(0, :rule(rule("R1", "B", "1 Elm St", 3))),
-      :act(1, :rule(rule("R2", "C", "B", 3, 3))),
+      :act(0, :rule(rule("R1", "B", "1 Elm St", 3), [ann])),
+      :act(1, :rule(rule("R2", "C", "B", 3, 3), [ann])),
       :act(0, :cancel("R2")),
       :act(0, :offline),
       :act(1, :offline),

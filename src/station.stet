@@ -4,7 +4,7 @@
 // rest. Nobody keeps track of what was sent, so a loss or a crash needs no repair of its own. The
 // next digest simply asks again.
 import ./journal { Entry, Journal }
-import ./orders { Form, Order, Stamp, StationId }
+import ./orders { Form, Order, Resident, Stamp, StationId }
 import ./rulings { Ruling, RulingForm }
 
 // For each station, how many of its entries the sender has before the first one that's missing.
@@ -41,7 +41,8 @@ pub fn Station.accept_order(edit self, take form: Form) {
   @journal.add(:order(Order(form, @next_stamp(), known)))
 }
 
-pub fn Station.accept_ruling(edit self, take form: RulingForm) {
+// `residents` are those whom the form is for: one, or all of a household's members.
+pub fn Station.accept_ruling(edit self, take form: RulingForm, residents: [Resident]) {
   claim any _, entry in @journal.entries { entry is :ruling(ruling) and ruling.form == old form }
 
   // That ruling is the only new entry, and records just what was on this station's disk.
@@ -50,10 +51,10 @@ pub fn Station.accept_ruling(edit self, take form: RulingForm) {
       or (stamp.station == @id
         and entry is :ruling(ruling)
         and ruling.form == old form
-        and (old @journal).is_shown_by(ruling.had, ruling.form.resident))
+        and (old @journal).is_shown_by(ruling.had, residents))
   }
 
-  had = @journal.snapshot_for(form.resident)
+  had = @journal.snapshot_for(residents)
   @journal.add(:ruling(Ruling { form, stamp: @next_stamp(), had }))
 }
 

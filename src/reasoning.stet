@@ -3,7 +3,7 @@ import ./directions { Direction, contenders, direction_at, opponents, replaces }
 import ./guesses { judge }
 import ./homecomings { Standing }
 import ./journal { Journal }
-import ./orders { Form, Order }
+import ./orders { Form, Order, Subject }
 import ./passages { Passage, Stretch }
 import ./reviews { Decision, Review }
 import ./routes { Route }
@@ -108,12 +108,15 @@ fn knew_of_open_dispute(leaving: [Order], direction: Direction, order: Order) ->
   known.any(side => opponents(leaving, side).any(other => known.has(other)))
 }
 
-fn describe(form: Form) -> Text {
-  who: Text = match form.subject {
+fn describe_subject(subject: Subject) -> Text {
+  match subject {
     :person(name) => name
     :household(name) => "the {name} household"
   }
+}
 
+fn describe(form: Form) -> Text {
+  who = describe_subject(form.subject)
   match form.term {
     :move if form.to == form.from => "{who} remains here from {form.start}"
     :move => "{who} moves to {form.to} on {form.start}"
@@ -135,6 +138,8 @@ fn ruling_reasons(journal: Journal, letter: Letter, stretch: Stretch) -> List<Te
       _ if journal.cancelled.has(ruling.form.number) => "cancelled"
       :not_started => "not started yet"
       :over => "over"
+      :in_force if not ruling.is_personal() and not review.rulings.has(ruling) =>
+        "overridden by {letter.resident.name}'s own ruling"
       :in_force => ruling_fate_in_force(review, stretch.decision, ruling)
     }
 
@@ -159,8 +164,9 @@ fn ruling_fate_in_force(review: Review, decision: Decision, ruling: Ruling) -> T
 }
 
 fn describe_ruling(form: RulingForm) -> Text {
+  who: Text = if form.subject is :household(_) { "{describe_subject(form.subject)}, " } else { "" }
   end: Text = if form.last_day is some(last_day) { " through {last_day}" } else { "" }
-  "{form.from} to {form.to} from {form.start}{end}"
+  "{who}{form.from} to {form.to} from {form.start}{end}"
 }
 
 fn ruling_numbers(listed: [Ruling]) -> Text { listed.map(ruling => ruling.form.number).join(", ") }

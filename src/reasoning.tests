@@ -1,6 +1,6 @@
 import ./orders { Stamp }
 import ./passages { sort_letter }
-import ./samples { ann, day, entered, journal_with, just_ann, move, rule, ruled, stay }
+import ./samples { ann, day, entered, journal_with, just_ann, move, riveras, rule, ruled, stay }
 
 // The verdict and the reasons for Ann's letter to A on day 9.
 fn explained(journal: Journal) -> List<Text> {
@@ -182,5 +182,21 @@ test "a ruling whose destination is forwarded back to the hold leads in a circle
     "From A:",
     "Ruling R1 (A to Q from 2027-01-01): already followed",
     "Ruling R2 (A to Q from 2027-01-01): agrees with R1",
+  ]
+}
+
+test "a household's ruling is named as theirs, and is overridden only while it's in force" {
+  known = dispute_at_a()
+  var journal = copy known
+  journal.add(:ruling(ruled(rule("R1", "A", "C", 1, 8, riveras), 2, known)))
+  journal.add(:ruling(ruled(rule("R2", "A", "C", 2, subject: riveras), 3, Journal())))
+  journal.add(:ruling(ruled(rule("R3", "A", "B", 3), 4, journal)))
+  journal.add(:ruling(ruled(rule("R4", "A", "B", 4, subject: riveras), 5, journal)))
+  expect explained(journal)[4..] == [
+    "Ruling R1 (the Rivera household, A to C from 2027-01-01 through 2027-01-08): over",
+    "Ruling R2 (the Rivera household, A to C from 2027-01-02): overridden by Ann's own ruling",
+    "Ruling R3 (A to B from 2027-01-03): followed",
+    "Ruling R4 (the Rivera household, A to B from 2027-01-04): overridden by Ann's own ruling",
+    "From B: no orders",
   ]
 }

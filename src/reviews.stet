@@ -1,4 +1,4 @@
-// What a resident's rulings make of one hold.
+// What a resident's and their household's rulings make of one hold.
 import ./directions { departures }
 import ./journal { Journal }
 import ./orders { Order }
@@ -6,7 +6,8 @@ import ./routes { Route }
 import ./rulings { Ruling }
 import ./sorting { Letter }
 
-// A hold's addresses, and what's in force out of them for one resident.
+// A hold's addresses, and what's in force out of them for one resident. The rulings are the
+// resident's own, or if there are none, the household's.
 pub data Review { addresses: List<Text>, orders: List<Order>, rulings: List<Ruling> }
 
 pub fn Review.new(journal: Journal, letter: Letter, route: Route) -> Review {
@@ -20,15 +21,27 @@ pub fn Review.new(journal: Journal, letter: Letter, route: Route) -> Review {
   claim every ruling: Ruling {
     result.rulings.has(ruling)
       == (journal.upholds(ruling, letter.resident, letter.date)
-        and route.is_held_at(ruling.form.from))
+        and route.is_held_at(ruling.form.from)
+        and (ruling.is_personal() or not has_own_ruling(journal, letter, route)))
   }
 
   addresses = route.hold_addresses()
-  in_force = journal.rulings_in_force(letter.resident, letter.date)
+  var rulings = journal.rulings_in_force(letter.resident, letter.date)
+  rulings.retain(ruling => addresses.has(ruling.form.from))
+  if rulings.any(ruling => ruling.is_personal()) { rulings.retain(ruling => ruling.is_personal()) }
   Review {
     addresses,
     orders: orders_out_of(journal.orders_in_force(letter.resident, letter.date), addresses),
-    rulings: in_force.filter(ruling => addresses.has(ruling.form.from)),
+    rulings,
+  }
+}
+
+// A ruling for the resident by name is in force out of one of the hold's addresses.
+pub spec fn has_own_ruling(journal: Journal, letter: Letter, route: Route) -> Bool {
+  any own: Ruling {
+    own.form.subject == :person(letter.resident.name)
+      and journal.upholds(own, letter.resident, letter.date)
+      and route.is_held_at(own.form.from)
   }
 }
 

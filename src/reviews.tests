@@ -1,5 +1,5 @@
 import ./samples {
-  ann, day, entered, journal_with, just_ann, just_ben, move, numbers, rule, ruled, stay,
+  ann, day, entered, journal_with, just_ann, just_ben, move, numbers, riveras, rule, ruled, stay,
 }
 import ./sorting { route_letter }
 
@@ -81,4 +81,26 @@ test "a ruling replaces those that its station had, even if it was made without 
 
   uninformed = ruled(newer.form, 3, Journal().plus([older]))
   expect review_at(known.plus([older, uninformed]), "A").decide([]) == :no_ruling
+}
+
+test "Ann's own ruling overrides the household's only from the hold's address, while it's in force" {
+  known = journal_with(dispute())
+  shared = ruled(rule("R1", "A", "B", subject: riveras), 2, known)
+  form = each(
+    rule("R2", "Q", "C"),
+    rule("R2", "A", "C", subject: just_ben),
+    rule("R2", "A", "C", 10),
+    rule("R2", "A", "C", 1, 8),
+  )
+  idle = ruled(form, 3, known.plus([shared]))
+  expect review_at(known.plus([shared, idle]), "Q").decide([]) == :send_on(shared)
+}
+
+test "Ann's own ruling overrides a later one of the household's, even if hers isn't followed" {
+  known = journal_with(dispute())
+  is_informed = each(true, false)
+  own = ruled(rule("R1", "A", "C"), 2, if is_informed { known } else { Journal() })
+  shared = ruled(rule("R2", "A", "B", 5, subject: riveras), 3, known.plus([own]))
+  expect review_at(known.plus([own, shared]), "A").decide([])
+    == if is_informed { :send_on(own) } else { :no_ruling }
 }

@@ -28,6 +28,8 @@ pub fn Snapshot.has(self, stamp: Stamp) -> Bool {
     or @past_gaps.has(stamp)
 }
 
+pub fn Ruling.is_personal(self) -> Bool { @form.subject is :person(_) }
+
 pub fn Ruling.covers(self, resident: Resident) -> Bool { @form.subject.covers(resident) }
 
 pub fn Ruling.timing(self, date: Date) -> Timing {

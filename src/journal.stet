@@ -285,7 +285,7 @@ pub fn Journal.rulings_for(self, resident: Resident) -> List<Ruling> {
   found
 }
 
-fn is_taken_before(a: Ruling, b: Ruling) -> Bool {
+pub fn is_taken_before(a: Ruling, b: Ruling) -> Bool {
   (a.form.start, a.stamp.station, a.stamp.serial) < (b.form.start, b.stamp.station, b.stamp.serial)
 }
 

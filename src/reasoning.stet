@@ -2,7 +2,7 @@
 import ./directions { Direction, contenders, direction_at, opponents, replaces }
 import ./guesses { judge }
 import ./homecomings { Standing }
-import ./journal { Journal }
+import ./journal { Journal, is_taken_before }
 import ./orders { Form, Order, Subject }
 import ./passages { Passage, Stretch }
 import ./reviews { Decision, Review }
@@ -150,7 +150,7 @@ fn ruling_reasons(journal: Journal, letter: Letter, stretch: Stretch) -> List<Te
 fn ruling_fate_in_force(review: Review, decision: Decision, ruling: Ruling) -> Text {
   if review.replacement(ruling) is some(newer) { return "replaced by {newer.form.number}" }
 
-  missed = review.orders_missed_by(ruling)
+  missed = review.orders_ruling_out(ruling)
   if not missed.is_empty() { return "made without {numbers(missed)}" }
 
   match decision {
@@ -158,8 +158,10 @@ fn ruling_fate_in_force(review: Review, decision: Decision, ruling: Ruling) -> T
       "conflicts with {ruling_numbers(rivals.filter(other => other.form.to != ruling.form.to))}"
     :deliver(chosen) | :send_on(chosen) if chosen == ruling => "followed"
     :circle(chosen) if chosen == ruling => "already followed"
-    :deliver(chosen) | :send_on(chosen) | :circle(chosen) => "agrees with {chosen.form.number}"
-    :no_ruling => panic("a hold with a remaining ruling has a decision")
+    :deliver(chosen) | :send_on(chosen) | :circle(chosen) if is_taken_before(chosen, ruling) =>
+      "agrees with {chosen.form.number}"
+    // It's the household's, and would have been followed but for the member's own orders.
+    else => "made without {numbers(review.orders_missed_by(ruling))}"
   }
 }
 

@@ -200,3 +200,52 @@ test "a household's ruling is named as theirs, and is overridden only while it's
     "From B: no orders",
   ]
 }
+
+// Ann's own orders P1 and P2 are in dispute at A as well.
+fn two_disputes_at_a() -> Journal {
+  var journal = dispute_at_a()
+  journal.add(:order(entered([move("P1", "A", "D", 4, just_ann)], station: 8)[0]))
+  journal.add(:order(entered([move("P2", "A", "E", 5, just_ann)], station: 9)[0]))
+  journal
+}
+
+// The verdict, and each ruling's reason. A household's ruling is given by its destination and what
+// its station had.
+fn fates(made: [(Str, Journal)]) -> List<Text> {
+  var journal = two_disputes_at_a()
+  for at, (to, known) in made {
+    journal.add(:ruling(ruled(rule("R{at + 1}", "A", to, subject: riveras), at + 2, known)))
+  }
+
+  lines = explained(journal)
+  [lines[0]] + lines.filter_map(line => if line.starts_with("Ruling") {
+    line.cut_text("): ").1.map(fate => "{fate}")
+  } else {
+    none
+  })
+}
+
+const held_by_own_orders =
+  "HOLD for a supervisor: concurrent orders P1, P2 lead different ways from A"
+
+test "a household's ruling that lacked the household's orders names only those" {
+  expect fates([("B", Journal())]) == [held_by_own_orders, "made without F2, F1"]
+}
+
+test "a household's ruling isn't followed for a member whose own orders it lacked" {
+  (unaware, aware) = (dispute_at_a(), two_disputes_at_a())
+  expect fates([("B", aware)]) == ["DELIVER to B", "followed"]
+  expect fates([("B", unaware)]) == [held_by_own_orders, "made without P1, P2"]
+  expect fates([("B", unaware), ("B", aware)])
+    == ["DELIVER to B", "made without P1, P2", "followed"]
+}
+
+test "a household's ruling that lacked a member's own orders still agrees and conflicts" {
+  (unaware, aware) = (dispute_at_a(), two_disputes_at_a())
+  expect fates([("B", aware), ("B", unaware)]) == ["DELIVER to B", "followed", "agrees with R1"]
+  expect fates([("B", unaware), ("C", each(aware, unaware))]) == [
+    "HOLD for a supervisor: concurrent rulings R1, R2 lead different ways",
+    "conflicts with R2",
+    "conflicts with R1",
+  ]
+}

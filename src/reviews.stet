@@ -72,16 +72,29 @@ pub fn Review.orders_missed_by(self, ruling: Ruling) -> List<Order> {
   @orders.filter(order => not ruling.had.has(order.stamp))
 }
 
+// A household's ruling isn't ruled out by a member's own order, though it can't be followed for
+// that member.
+pub fn Review.orders_ruling_out(self, ruling: Ruling) -> List<Order> {
+  @orders_missed_by(ruling).filter(order => ruling.is_personal() or not order.is_personal())
+}
+
 pub fn Review.remaining(self) -> List<Ruling> {
   claim every ruling: Ruling { result.has(ruling) == @is_remaining(ruling) }
 
-  @rulings.filter(ruling => @replacement(ruling) is none and @orders_missed_by(ruling).is_empty())
+  @rulings.filter(ruling => @replacement(ruling) is none and @orders_ruling_out(ruling).is_empty())
 }
 
 pub spec fn Review.is_remaining(self, ruling: Ruling) -> Bool {
   @rulings.has(ruling)
     and (every newer in @rulings { not newer.had.has(ruling.stamp) })
-    and every order in @orders { ruling.had.has(order.stamp) }
+    and every order in @orders {
+      ruling.had.has(order.stamp)
+        or (ruling.form.subject is :household(_) and order.form.subject is :person(_))
+    }
+}
+
+spec fn Review.is_informed(self, ruling: Ruling) -> Bool {
+  every order in @orders { ruling.had.has(order.stamp) }
 }
 
 pub type Decision =
@@ -93,7 +106,11 @@ pub type Decision =
 
 // `followed` has the rulings that sent the letter on from its earlier holds.
 pub fn Review.decide(self, followed: [Ruling]) -> Decision {
-  claim (result is :no_ruling) == every ruling in @rulings { not @is_remaining(ruling) }
+  claim (result is :no_ruling)
+    == (result is not :conflict(_) and every ruling in @rulings {
+      not (@is_remaining(ruling) and (@is_informed(ruling) or followed.has(ruling)))
+    })
+
   claim (result is :conflict(_)) == any a in @rulings {
     any b in @rulings {
       @is_remaining(a) and @is_remaining(b) and a.form.to != b.form.to
@@ -106,9 +123,15 @@ pub fn Review.decide(self, followed: [Ruling]) -> Decision {
       and (result is :circle(_) or (result is :deliver(_)) == @addresses.has(ruling.form.to))
   }
 
+  claim if result is :deliver(ruling) | :send_on(ruling) { @is_informed(ruling) }
+
   remaining = @remaining()
-  first = remaining.first() else return :no_ruling
-  if remaining.any(other => other.form.to != first.form.to) { return :conflict(remaining) }
+  if remaining.any(other => other.form.to != remaining[0].form.to) { return :conflict(remaining) }
+
+  // By NOTES.md's rule 12, not even a household's ruling lifts a hold without all of its orders.
+  first = remaining.first_where(
+    ruling => followed.has(ruling) or @orders_missed_by(ruling).is_empty()
+  ) else return :no_ruling
   if followed.has(first) { return :circle(first) }
   if @addresses.has(first.form.to) { :deliver(first) } else { :send_on(first) }
 }

@@ -891,7 +891,7 @@ test "a ruling can lead to another hold, or in a circle" with scenarios {
   check_output(input, stdout, no_faults)
 }
 
-test "a ruling for a household, or with a used number, is a bad scenario" with scenarios {
+test "a ruling for an unknown name, or with a used number, is a bad scenario" with scenarios {
   input = """
     stations north south
     household Rivera Ann Ben
@@ -902,11 +902,66 @@ test "a ruling for a household, or with a used number, is a bad scenario" with s
   with_tool(() => {
     expect run_command(
       "",
-      input: input + "at north rule R1 for Rivera from Elm to Pine on 2027-01-15",
-    ) == failure(2, "line 5: there's no resident Rivera")
+      input: input + "at north rule R1 for Okafor from Elm to Pine on 2027-01-15",
+    ) == failure(2, "line 5: there's no resident or household Okafor")
     expect run_command("", input: input + "at north rule F2 for Ann from Elm to Pine on 2027-01-15")
       == failure(2, "line 5: there's already an order F2")
   })
+}
+
+test "a household's ruling is accepted though the household has no orders" with scenarios {
+  input = """
+    stations north south
+    household Rivera Ann Ben
+    at north move F1 for Ann from Elm to Pine on 2027-01-10
+    at south move F2 for Ann from Elm to Ash on 2027-01-12
+    at north rule R1 for Rivera from Elm to Pine on 2027-01-15
+    """
+  check_output(input, "Network: 0 rounds, 0 packets sent, 0 lost, 0 duplicated, 0 crashes.\n")
+}
+
+test "a household's ruling releases every member but one whose own order it lacked" with scenarios {
+  input = """
+    stations north south
+    household Rivera Ann Ben
+    at north move F1 for Rivera from Elm to Pine on 2027-01-10
+    at south move F2 for Rivera from Elm to Ash on 2027-01-12
+    at north move F3 for Ann from Elm to Oak on 2027-01-10
+    at south move F4 for Ann from Elm to Fen on 2027-01-12
+    settle
+    at south stay F5 for Ann from Elm to Lodge on 2027-01-10 through 2027-01-15
+    at north rule R1 for Rivera from Elm to Pine on 2027-01-15
+    settle
+    sort Ann at Elm on 2027-01-15
+    holds on 2027-01-15
+    holds on 2027-01-16
+    """
+  stdout = """
+    Settled after 3 rounds.
+
+    Settled after 3 rounds.
+
+    Letter for Ann at Elm, sorted on 2027-01-15
+      north, south: HOLD for a supervisor: concurrent orders F3, F4 lead different ways from Elm
+        From Elm:
+          F1 (the Rivera household moves to Pine on 2027-01-10): overridden by Ann's own order
+          F3 (Ann moves to Oak on 2027-01-10): conflicts with F4
+          F5 (Ann stays at Lodge from 2027-01-10 through 2027-01-15): waits until the dispute between F3, F4 is settled
+          F2 (the Rivera household moves to Ash on 2027-01-12): overridden by Ann's own order
+          F4 (Ann moves to Fen on 2027-01-12): conflicts with F3
+        Ruling R1 (the Rivera household, Elm to Pine from 2027-01-15): made without F5
+
+    Holds on 2027-01-15
+      north, south: 1 hold
+        Ann at Elm: concurrent orders F3, F4 lead different ways from Elm
+
+    Holds on 2027-01-16
+      north, south: no holds
+
+    Network: 6 rounds, 24 packets sent, 0 lost, 0 duplicated, 0 crashes.
+
+    """
+  check_output(input, stdout, no_faults)
 }
 
 test "README.md shows the example of a ruling, and what it prints" with scenarios {

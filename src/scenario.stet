@@ -68,6 +68,7 @@ type Reader {
   stations: Map<Text, StationId> = Map(),
   subjects: Map<Text, Subject> = Map(),
   residents: Map<Text, Resident> = Map(),
+  covered: Map<Subject, List<Resident>> = Map(),
   addresses: Spellings = Spellings {},
   numbers: Spellings = Spellings {},
   used_numbers: Map<Text, Text> = Map(),  // What has each number, such as "an order".
@@ -126,7 +127,7 @@ fn usage(keyword: Str) -> Text {
     "stay" =>
       "expected: at STATION stay NUMBER for WHO from ADDRESS to ADDRESS on DATE through DATE"
     "rule" =>
-      "expected: at STATION rule NUMBER for RESIDENT from ADDRESS to ADDRESS on DATE [through DATE]"
+      "expected: at STATION rule NUMBER for WHO from ADDRESS to ADDRESS on DATE [through DATE]"
     "cancel" => "expected: at STATION cancel NUMBER"
     "sort" => "expected: [at STATION] sort RESIDENT at ADDRESS on DATE"
     "holds" => "expected: [at STATION] holds on DATE"
@@ -145,7 +146,10 @@ fn Reader.add_household(edit self, household: Str, members: [Text]) {
   @add_subject(household, :household(household))
   for name in members {
     @add_subject(name, :person(name))
-    @residents[key_of(name)] = Resident { name, household }
+    resident = Resident { name, household }
+    @residents[key_of(name)] = resident
+    @covered[:person(name)] = [resident]
+    @covered.get_or_insert(:household(household), []).push(resident)
   }
 }
 
@@ -167,10 +171,10 @@ fn Reader.counter_action(edit self, words: [Text]) -> Action {
       :order(@form(number, who, from, to, @date(start), :move))
     ["stay", number, "for", who, "from", from, "to", to, "on", start, "through", last] =>
       :order(@form(number, who, from, to, @date(start), :stay(@date(last))))
-    ["rule", number, "for", name, "from", from, "to", to, "on", start] =>
-      @ruling(number, name, from, to, @date(start), none)
-    ["rule", number, "for", name, "from", from, "to", to, "on", start, "through", last] =>
-      @ruling(number, name, from, to, @date(start), @date(last))
+    ["rule", number, "for", who, "from", from, "to", to, "on", start] =>
+      @ruling(number, who, from, to, @date(start), none)
+    ["rule", number, "for", who, "from", from, "to", to, "on", start, "through", last] =>
+      @ruling(number, who, from, to, @date(start), @date(last))
     ["cancel", word] => {
       number = @numbers.of(word)
       @cancellations[number] = @line_number
@@ -190,7 +194,7 @@ fn Reader.form(
   term: Term,
 ) -> Form {
   number = @use_number(word, "an order")
-  subject = @subjects.get(key_of(who)) else fail @invalid("there's no resident or household {who}")
+  subject = @subject(who)
   if term is :stay(last_day) and last_day < start {
     fail @invalid("the stay ends before it starts")
   }
@@ -201,26 +205,26 @@ fn Reader.form(
 fn Reader.ruling(
   edit self,
   word: Str,
-  name: Str,
+  who: Str,
   from: Str,
   to: Str,
   start: Date,
   last_day: Date?,
 ) -> Action {
   number = @use_number(word, "a ruling")
-  resident = @resident(name)
+  subject = @subject(who)
   if last_day is some(last) and last < start { fail @invalid("the ruling ends before it starts") }
 
   form = RulingForm {
     number,
-    subject: :person(resident.name),
+    subject,
     from: @addresses.of(from),
     to: @addresses.of(to),
     start,
     last_day,
   }
 
-  :rule(form, [resident])
+  :rule(form, @covered[subject])
 }
 
 fn Reader.use_number(edit self, word: Str, user: Str) -> Text {
@@ -241,6 +245,10 @@ fn Reader.letter(edit self, words: [Text]) -> Letter {
 fn Reader.list_date(self, words: [Text]) -> Date {
   ["holds", "on", date] = words else fail @invalid(usage("holds"))
   @date(date)
+}
+
+fn Reader.subject(self, who: Str) -> Subject {
+  @subjects.get(key_of(who)) else fail @invalid("there's no resident or household {who}")
 }
 
 fn Reader.resident(self, name: Str) -> Resident {

@@ -1,4 +1,4 @@
-import ./samples { ann, ben, day, just_ann, move, rule, stay }
+import ./samples { ann, ben, day, just_ann, move, riveras, rule, stay }
 
 const cast = "stations north south\nhousehold Rivera Ann Ben\n"
 const every_line = """
@@ -9,6 +9,7 @@ const every_line = """
   at north rule R1 for ANN from b to "1 elm st" on 2027-01-03
   at south rule R2 for Ann from C to B on 2027-01-03 through 2027-01-03
   at north cancel r2
+  at north rule R3 for RIVERA from C to B on 2027-01-04
 
   offline north south
   online north
@@ -36,6 +37,7 @@ test "each kind of line is read, with the first spelling of each word" {
       :act(0, :rule(rule("R1", "B", "1 Elm St", 3), [ann])),
       :act(1, :rule(rule("R2", "C", "B", 3, 3), [ann])),
       :act(0, :cancel("R2")),
+      :act(0, :rule(rule("R3", "C", "B", 4, subject: riveras), [ann, ben])),
       :act(0, :offline),
       :act(1, :offline),
       :act(0, :online),
@@ -79,7 +81,7 @@ expect problem("at north stay F1 for Ann from A to B on 2027-01-02 through 2027-
 
 const a_ruling = "at north rule R1 for Ann from A to B on 2027-01-02\n"
 
-expect problem(a_ruling.replace("Ann", "Rivera")) == "3: there's no resident Rivera"
+expect problem(a_ruling.replace("Ann", "Cal")) == "3: there's no resident or household Cal"
 expect problem(a_move + a_ruling.replace("R1", "f1")) == "4: there's already an order F1"
 expect problem(a_ruling + a_move.replace("F1", "R1")) == "4: there's already a ruling R1"
 expect problem(a_ruling + a_ruling) == "4: there's already a ruling R1"

@@ -964,6 +964,346 @@ test "a household's ruling releases every member but one whose own order it lack
   check_output(input, stdout, no_faults)
 }
 
+test "one ruling releases a household's letters, and not their neighbor's" with scenarios {
+  input = """
+    stations north south
+    household Rivera Ann Ben
+    household Okafor Dee
+    at north move F1 for Rivera from Elm to Pine on 2027-01-10
+    at south move F2 for Rivera from Elm to Ash on 2027-01-12
+    at north stay F3 for Ann from Pine to Lodge on 2027-01-14 through 2027-01-25
+    at north move F4 for Okafor from Elm to Fen on 2027-01-10
+    at south move F5 for Okafor from Elm to Mill on 2027-01-10
+    settle
+    holds on 2027-01-15
+    at north rule R1 for Rivera from Elm to Pine on 2027-01-15
+    holds on 2027-01-15
+    settle
+    sort Ann at Elm on 2027-01-15
+    sort Ben at Elm on 2027-01-15
+    sort Dee at Elm on 2027-01-15
+    at south cancel F1
+    at south sort Ben at Elm on 2027-01-15
+    """
+  stdout = """
+    Settled after 3 rounds.
+
+    Holds on 2027-01-15
+      north, south: 3 holds
+        Ann at Elm: concurrent orders F1, F2 lead different ways from Elm
+        Ben at Elm: concurrent orders F1, F2 lead different ways from Elm
+        Dee at Elm: concurrent orders F4, F5 lead different ways from Elm
+
+    Holds on 2027-01-15
+      north: 1 hold
+        Dee at Elm: concurrent orders F4, F5 lead different ways from Elm
+      south: 3 holds
+        Ann at Elm: concurrent orders F1, F2 lead different ways from Elm
+        Ben at Elm: concurrent orders F1, F2 lead different ways from Elm
+        Dee at Elm: concurrent orders F4, F5 lead different ways from Elm
+
+    Settled after 3 rounds.
+
+    Letter for Ann at Elm, sorted on 2027-01-15
+      north, south: DELIVER to Lodge
+        From Elm:
+          F1 (the Rivera household moves to Pine on 2027-01-10): conflicts with F2
+          F2 (the Rivera household moves to Ash on 2027-01-12): conflicts with F1
+        Ruling R1 (the Rivera household, Elm to Pine from 2027-01-15): followed
+        From Pine:
+          F3 (Ann stays at Lodge from 2027-01-14 through 2027-01-25): followed
+        From Lodge: no orders
+
+    Letter for Ben at Elm, sorted on 2027-01-15
+      north, south: DELIVER to Pine
+        From Elm:
+          F1 (the Rivera household moves to Pine on 2027-01-10): conflicts with F2
+          F2 (the Rivera household moves to Ash on 2027-01-12): conflicts with F1
+        Ruling R1 (the Rivera household, Elm to Pine from 2027-01-15): followed
+        From Pine: no orders
+
+    Letter for Dee at Elm, sorted on 2027-01-15
+      north, south: HOLD for a supervisor: concurrent orders F4, F5 lead different ways from Elm
+        From Elm:
+          F4 (the Okafor household moves to Fen on 2027-01-10): conflicts with F5
+          F5 (the Okafor household moves to Mill on 2027-01-10): conflicts with F4
+
+    Letter for Ben at Elm, sorted on 2027-01-15
+      south: DELIVER to Ash
+        From Elm:
+          F1 (the Rivera household moves to Pine on 2027-01-10): cancelled
+          F2 (the Rivera household moves to Ash on 2027-01-12): followed
+        From Ash: no orders
+
+    Network: 6 rounds, 24 packets sent, 0 lost, 0 duplicated, 0 crashes.
+
+    """
+  check_output(input, stdout, no_faults)
+}
+
+test "a member's own ruling overrides the household's for them alone, whichever came first"
+    with scenarios {
+  input = """
+    stations north south
+    household Rivera Ann Ben
+    at north move F1 for Rivera from Elm to Pine on 2027-01-10
+    at south move F2 for Rivera from Elm to Ash on 2027-01-12
+    settle
+    at north rule R1 for Ann from Elm to Ash on 2027-01-15 through 2027-01-20
+    at north rule R2 for Rivera from Elm to Pine on 2027-01-16
+    at north rule R3 for Ben from Elm to Oak on 2027-01-21
+    settle
+    sort Ann at Elm on 2027-01-15
+    sort Ann at Elm on 2027-01-20
+    sort Ben at Elm on 2027-01-20
+    sort Ann at Elm on 2027-01-21
+    sort Ben at Elm on 2027-01-21
+    """
+  stdout = """
+    Settled after 3 rounds.
+
+    Settled after 3 rounds.
+
+    Letter for Ann at Elm, sorted on 2027-01-15
+      north, south: DELIVER to Ash
+        From Elm:
+          F1 (the Rivera household moves to Pine on 2027-01-10): conflicts with F2
+          F2 (the Rivera household moves to Ash on 2027-01-12): conflicts with F1
+        Ruling R1 (Elm to Ash from 2027-01-15 through 2027-01-20): followed
+        Ruling R2 (the Rivera household, Elm to Pine from 2027-01-16): not started yet
+        From Ash: no orders
+
+    Letter for Ann at Elm, sorted on 2027-01-20
+      north, south: DELIVER to Ash
+        From Elm:
+          F1 (the Rivera household moves to Pine on 2027-01-10): conflicts with F2
+          F2 (the Rivera household moves to Ash on 2027-01-12): conflicts with F1
+        Ruling R1 (Elm to Ash from 2027-01-15 through 2027-01-20): followed
+        Ruling R2 (the Rivera household, Elm to Pine from 2027-01-16): overridden by Ann's own ruling
+        From Ash: no orders
+
+    Letter for Ben at Elm, sorted on 2027-01-20
+      north, south: DELIVER to Pine
+        From Elm:
+          F1 (the Rivera household moves to Pine on 2027-01-10): conflicts with F2
+          F2 (the Rivera household moves to Ash on 2027-01-12): conflicts with F1
+        Ruling R2 (the Rivera household, Elm to Pine from 2027-01-16): followed
+        Ruling R3 (Elm to Oak from 2027-01-21): not started yet
+        From Pine: no orders
+
+    Letter for Ann at Elm, sorted on 2027-01-21
+      north, south: DELIVER to Pine
+        From Elm:
+          F1 (the Rivera household moves to Pine on 2027-01-10): conflicts with F2
+          F2 (the Rivera household moves to Ash on 2027-01-12): conflicts with F1
+        Ruling R1 (Elm to Ash from 2027-01-15 through 2027-01-20): over
+        Ruling R2 (the Rivera household, Elm to Pine from 2027-01-16): followed
+        From Pine: no orders
+
+    Letter for Ben at Elm, sorted on 2027-01-21
+      north, south: DELIVER to Oak
+        From Elm:
+          F1 (the Rivera household moves to Pine on 2027-01-10): conflicts with F2
+          F2 (the Rivera household moves to Ash on 2027-01-12): conflicts with F1
+        Ruling R2 (the Rivera household, Elm to Pine from 2027-01-16): overridden by Ben's own ruling
+        Ruling R3 (Elm to Oak from 2027-01-21): followed
+        From Oak: no orders
+
+    Network: 6 rounds, 22 packets sent, 0 lost, 0 duplicated, 0 crashes.
+
+    """
+  check_output(input, stdout, no_faults)
+}
+
+test "a household's concurrent rulings hold its letters until a later one replaces them"
+    with scenarios {
+  input = """
+    stations north south
+    household Rivera Ann Ben
+    at north move F1 for Rivera from Elm to Pine on 2027-01-10
+    at south move F2 for Rivera from Elm to Ash on 2027-01-12
+    settle
+    at south rule R1 for Rivera from Elm to Ash on 2027-01-15
+    at north rule R2 for Rivera from Elm to Pine on 2027-01-15
+    settle
+    sort Ben at Elm on 2027-01-15
+    at north rule R3 for Ann from Elm to Pine on 2027-01-15
+    settle
+    sort Ann at Elm on 2027-01-15
+    holds on 2027-01-15
+    at south rule R4 for Rivera from Elm to Pine on 2027-01-15
+    settle
+    sort Ben at Elm on 2027-01-15
+    holds on 2027-01-15
+    """
+  stdout = """
+    Settled after 3 rounds.
+
+    Settled after 3 rounds.
+
+    Letter for Ben at Elm, sorted on 2027-01-15
+      north, south: HOLD for a supervisor: concurrent rulings R2, R1 lead different ways
+        From Elm:
+          F1 (the Rivera household moves to Pine on 2027-01-10): conflicts with F2
+          F2 (the Rivera household moves to Ash on 2027-01-12): conflicts with F1
+        Ruling R2 (the Rivera household, Elm to Pine from 2027-01-15): conflicts with R1
+        Ruling R1 (the Rivera household, Elm to Ash from 2027-01-15): conflicts with R2
+
+    Settled after 3 rounds.
+
+    Letter for Ann at Elm, sorted on 2027-01-15
+      north, south: DELIVER to Pine
+        From Elm:
+          F1 (the Rivera household moves to Pine on 2027-01-10): conflicts with F2
+          F2 (the Rivera household moves to Ash on 2027-01-12): conflicts with F1
+        Ruling R2 (the Rivera household, Elm to Pine from 2027-01-15): overridden by Ann's own ruling
+        Ruling R3 (Elm to Pine from 2027-01-15): followed
+        Ruling R1 (the Rivera household, Elm to Ash from 2027-01-15): overridden by Ann's own ruling
+        From Pine: no orders
+
+    Holds on 2027-01-15
+      north, south: 1 hold
+        Ben at Elm: concurrent rulings R2, R1 lead different ways
+
+    Settled after 3 rounds.
+
+    Letter for Ben at Elm, sorted on 2027-01-15
+      north, south: DELIVER to Pine
+        From Elm:
+          F1 (the Rivera household moves to Pine on 2027-01-10): conflicts with F2
+          F2 (the Rivera household moves to Ash on 2027-01-12): conflicts with F1
+        Ruling R2 (the Rivera household, Elm to Pine from 2027-01-15): replaced by R4
+        Ruling R1 (the Rivera household, Elm to Ash from 2027-01-15): replaced by R4
+        Ruling R4 (the Rivera household, Elm to Pine from 2027-01-15): followed
+        From Pine: no orders
+
+    Holds on 2027-01-15
+      north, south: no holds
+
+    Network: 12 rounds, 36 packets sent, 0 lost, 0 duplicated, 0 crashes.
+
+    """
+  check_output(input, stdout, no_faults)
+}
+
+test "a member's own ruling overrides the household's even if it isn't followed" with scenarios {
+  input = """
+    stations north south
+    household Rivera Ann Ben
+    at north move F1 for Rivera from Elm to Pine on 2027-01-10
+    at south move F2 for Rivera from Elm to Ash on 2027-01-12
+    at north rule R1 for Rivera from Elm to Pine on 2027-01-15
+    at north rule R2 for Ann from Elm to Oak on 2027-01-15
+    settle
+    sort Ben at Elm on 2027-01-15
+    crash south
+    at south rule R3 for Rivera from Elm to Ash on 2027-01-15
+    restart south
+    at north rule R4 for Rivera from Elm to Pine on 2027-01-15
+    settle
+    sort Ann at Elm on 2027-01-15
+    holds on 2027-01-15
+    at south cancel R2
+    at south sort Ann at Elm on 2027-01-15
+    """
+  stdout = """
+    Settled after 3 rounds.
+
+    Letter for Ben at Elm, sorted on 2027-01-15
+      north, south: HOLD for a supervisor: concurrent orders F1, F2 lead different ways from Elm
+        From Elm:
+          F1 (the Rivera household moves to Pine on 2027-01-10): conflicts with F2
+          F2 (the Rivera household moves to Ash on 2027-01-12): conflicts with F1
+        Ruling R1 (the Rivera household, Elm to Pine from 2027-01-15): made without F2
+
+    Refused: south is down, and can't accept ruling R3.
+
+    Settled after 3 rounds.
+
+    Letter for Ann at Elm, sorted on 2027-01-15
+      north, south: HOLD for a supervisor: concurrent orders F1, F2 lead different ways from Elm
+        From Elm:
+          F1 (the Rivera household moves to Pine on 2027-01-10): conflicts with F2
+          F2 (the Rivera household moves to Ash on 2027-01-12): conflicts with F1
+        Ruling R1 (the Rivera household, Elm to Pine from 2027-01-15): overridden by Ann's own ruling
+        Ruling R2 (Elm to Oak from 2027-01-15): made without F2
+        Ruling R4 (the Rivera household, Elm to Pine from 2027-01-15): overridden by Ann's own ruling
+
+    Holds on 2027-01-15
+      north, south: 1 hold
+        Ann at Elm: concurrent orders F1, F2 lead different ways from Elm
+
+    Letter for Ann at Elm, sorted on 2027-01-15
+      south: DELIVER to Pine
+        From Elm:
+          F1 (the Rivera household moves to Pine on 2027-01-10): conflicts with F2
+          F2 (the Rivera household moves to Ash on 2027-01-12): conflicts with F1
+        Ruling R1 (the Rivera household, Elm to Pine from 2027-01-15): replaced by R4
+        Ruling R2 (Elm to Oak from 2027-01-15): cancelled
+        Ruling R4 (the Rivera household, Elm to Pine from 2027-01-15): followed
+        From Pine: no orders
+
+    Network: 6 rounds, 22 packets sent, 0 lost, 0 duplicated, 1 crash.
+
+    """
+  check_output(input, stdout, no_faults)
+}
+
+test "a member's ruling from any address of a loop overrides the household's" with scenarios {
+  input = """
+    stations north
+    household Rivera Ann Ben
+    at north move F1 for Rivera from Elm to Oak on 2027-01-10
+    at north move F2 for Rivera from Oak to Elm on 2027-01-10
+    at north rule R1 for Rivera from Elm to Oak on 2027-01-15 through 2027-01-20
+    at north rule R2 for Ann from Oak to Elm on 2027-01-15
+    sort Ben at Elm on 2027-01-20
+    sort Ann at Elm on 2027-01-20
+    holds on 2027-01-20
+    holds on 2027-01-21
+    """
+  stdout = """
+    Letter for Ben at Elm, sorted on 2027-01-20
+      north: DELIVER to Oak
+        From Elm:
+          F1 (the Rivera household moves to Oak on 2027-01-10): followed
+        From Oak:
+          F2 (the Rivera household moves to Elm on 2027-01-10): followed
+        Ruling R1 (the Rivera household, Elm to Oak from 2027-01-15 through 2027-01-20): followed
+
+    Letter for Ann at Elm, sorted on 2027-01-20
+      north: DELIVER to Elm
+        From Elm:
+          F1 (the Rivera household moves to Oak on 2027-01-10): followed
+        From Oak:
+          F2 (the Rivera household moves to Elm on 2027-01-10): followed
+        Ruling R1 (the Rivera household, Elm to Oak from 2027-01-15 through 2027-01-20): overridden by Ann's own ruling
+        Ruling R2 (Oak to Elm from 2027-01-15): followed
+
+    Holds on 2027-01-20
+      north: no holds
+
+    Holds on 2027-01-21
+      north: 2 holds
+        Ben at Elm: orders F1, F2 form a loop that dates can't resolve
+        Ben at Oak: orders F2, F1 form a loop that dates can't resolve
+
+    Network: 0 rounds, 0 packets sent, 0 lost, 0 duplicated, 0 crashes.
+
+    """
+  check_output(input, stdout, no_faults)
+}
+
+test "a line with only a station names the commands that can follow" with scenarios {
+  with_tool(() => {
+    expect run_command("", input: "stations north south\nhousehold Rivera Ann Ben\nat north\n")
+      == failure(
+        2,
+        "line 3: expected: at STATION, and then move, stay, rule, cancel, sort or holds",
+      )
+  })
+}
+
 test "README.md shows the example of a ruling, and what it prints" with scenarios {
   with_tool(() => {
     printed = run_command("", input: ruling_example).stdout

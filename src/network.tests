@@ -17,6 +17,7 @@ data Request { is_personal: Bool, from: Place, to: Place, start: Day, nights: Da
 type Event =
   | order(Counter, Request)
   | rule(Counter, Request)
+  | rule_for_household(Counter, Request)
   | cancel(Counter, form: u8)
   | offline(Counter)
   | online(Counter)
@@ -86,6 +87,8 @@ fn play(events: [Event], faults: Faults, seed: Int) -> Run {
     match event {
       :order(id, request) => run.act(id, :order(request.form("F{index}")))
       :rule(id, request) => run.act(id, rule_action(request.ruling_form("F{index}")))
+      :rule_for_household(id, request) =>
+        run.act(id, rule_action(RulingForm { ..request.ruling_form("F{index}"), subject: riveras }))
       :cancel(id, form) => run.act(id, :cancel("F{Int(form) % events.size}"))
       :offline(id) => run.act(id, :offline)
       :online(id) => run.act(id, :online)

@@ -2,7 +2,7 @@
 // answers are compared with a plain model of NOTES.md's rules on rulings.
 import ./holds { held_letters }
 import ./journal { Entry }
-import ./orders { Subject }
+import ./orders { Resident, Subject }
 import ./reasoning
 import ./rulings { RulingForm }
 import ./samples {
@@ -18,6 +18,8 @@ type Event =
   | order(Slip, is_personal: Bool)
   | rule_for_ann(Slip)
   | rule_after_exchange(Slip, is_for_ben: Bool)
+  | rule_for_household(Slip, is_after_exchange: Bool)
+  | order_then_rule(Slip, at: Counter, to: Place)  // Ann's order, which that station may lack.
   | cancel(Counter, form: u8)
   | pass_one(from: Counter, to: Counter, entry: u8)
   | exchange
@@ -47,6 +49,12 @@ fn Town.exchange(edit self) {
   for id in 0..3 { @deliver(id, entries) }
 }
 
+fn Town.order(edit self, number: Str, slip: Slip, subject: Subject) {
+  var form = move(number, slip.from.name, slip.to.name, slip.start, subject)
+  if slip.nights is some(nights) { form.term = :stay(day(slip.start + nights - 1)) }
+  @stations[slip.counter].accept_order(form)
+}
+
 fn Town.rule(edit self, number: Str, slip: Slip, subject: Subject) {
   last = slip.nights.map(nights => slip.start + nights - 1)
   form = rule(number, slip.from.name, slip.to.name, slip.start, last, subject)
@@ -69,21 +77,21 @@ fn town_after(events: [Event]) -> Town {
   for index, event in events {
     number = "N{index}"
     match event {
-      :order(slip, is_personal) => {
-        var form = move(
-          number,
-          slip.from.name,
-          slip.to.name,
-          slip.start,
-          if is_personal { just_ann } else { riveras },
-        )
-        if slip.nights is some(nights) { form.term = :stay(day(slip.start + nights - 1)) }
-        town.stations[slip.counter].accept_order(form)
-      }
+      :order(slip, is_personal) =>
+        town.order(number, slip, if is_personal { just_ann } else { riveras })
       :rule_for_ann(slip) => town.rule(number, slip, just_ann)
       :rule_after_exchange(slip, is_for_ben) => {
         town.exchange()
         town.rule(number, slip, if is_for_ben { just_ben } else { just_ann })
+      }
+      :rule_for_household(slip, is_after_exchange) => {
+        if is_after_exchange { town.exchange() }
+        town.rule(number, slip, riveras)
+      }
+      :order_then_rule(slip, counter, to) => {
+        town.exchange()
+        town.order("P{index}", slip, just_ann)
+        town.rule(number, Slip { ..slip, counter, to }, riveras)
       }
       :cancel(id, form) => town.stations[id].accept_cancellation("N{Int(form) % events.size}")
       :pass_one(from, to, entry) => {
@@ -111,7 +119,18 @@ fn model_addresses(route: Route) -> List<Text> {
 
 fn joined(listed: [Ruled]) -> Text { listed.map(ruled => ruled.form.number).join(", ") }
 
-// Each ruling's reason, by its number, for the first three kinds of reason.
+// The orders in force out of the addresses that the ruling's station lacked.
+fn Ruled.lacked(self, journal: Journal, letter: Letter, addresses: [Text]) -> List<Order> {
+  journal.orders_in_force(letter.resident, letter.date)
+    .filter(order => addresses.has(order.form.from) and not @had.has(order.form.number))
+    .sorted_by(order => (addresses.find(order.form.from) else 0, order.form.start))
+}
+
+fn made_without(lacked: [Order]) -> Text {
+  "made without {lacked.map(order => order.form.number).join(", ")}"
+}
+
+// Each ruling's reason, by its number, for the first four kinds of reason.
 fn model_objections(
   journal: Journal,
   letter: Letter,
@@ -131,17 +150,18 @@ fn model_objections(
   }
 
   in_force = taken.filter(ruled => not reasons.has(ruled.form.number))
-  out_of_hold = journal.orders_in_force(letter.resident, letter.date)
-    .filter(order => addresses.has(order.form.from))
-    .sorted_by(order => (addresses.find(order.form.from) else 0, order.form.start))
-    .map(order => order.form.number)
   for ruled in in_force {
     number = ruled.form.number
-    lacked = out_of_hold.filter(order => not ruled.had.has(order))
-    if in_force.first_where(other => other.had.has(number)) is some(newer) {
+    subject = ruled.form.subject
+    lacked = ruled.lacked(journal, letter, addresses)
+      .filter(order => subject != riveras or order.form.subject == riveras)
+    if subject == riveras and in_force.any(other => other.form.subject != riveras) {
+      reasons[number] = "overridden by {letter.resident.name}'s own ruling"
+    } else if in_force.first_where(other => other.form.subject == subject and other.had.has(number))
+        is some(newer) {
       reasons[number] = "replaced by {newer.form.number}"
     } else if not lacked.is_empty() {
-      reasons[number] = "made without {lacked.join(", ")}"
+      reasons[number] = made_without(lacked)
     }
   }
 
@@ -156,12 +176,21 @@ fn Town.model(self, journal: Journal, letter: Letter, followed: [Text]) -> List<
   taken = @ruled
     .filter(
       ruled => saved.has(ruled.form.number)
-        and ruled.form.subject == :person(letter.resident.name)
+        and [Subject.person(letter.resident.name), riveras].has(ruled.form.subject)
         and addresses.has(ruled.form.from)
     )
     .sorted_by(ruled => (ruled.form.start, ruled.counter))
   var reasons = model_objections(journal, letter, addresses, taken)
-  left = taken.filter(ruled => not reasons.has(ruled.form.number))
+  var left = taken.filter(ruled => not reasons.has(ruled.form.number))
+
+  // Rule 12 stops just a ruling that would otherwise be followed.
+  while left.first() is some(next) and left.all(other => other.form.to == next.form.to) {
+    lacked = next.lacked(journal, letter, addresses)
+    if lacked.is_empty() or followed.has(next.form.number) { break }
+    reasons[next.form.number] = made_without(lacked)
+    left.remove(0)
+  }
+
   for at, ruled in left {
     elsewhere = left.filter(other => other.form.to != ruled.form.to)
     reasons[ruled.form.number] = match at {
@@ -218,17 +247,43 @@ test "each station follows and explains rulings as the model does" (events: Even
   }
 }
 
+fn without_rulings_for(journal: Journal, subject: Subject) -> Journal {
+  var without = Journal()
+  for _, entry in journal.entries {
+    if not (entry is :ruling(ruling) and ruling.form.subject == subject) { without.add(entry) }
+  }
+
+  without
+}
+
 test "Ann's rulings change nothing that's printed for Ben, or for a letter that isn't held" (
   events: Events,
 ) {
   journal = town_after(events + [Event.exchange]).stations[0].journal
-  var without = Journal()
-  for _, entry in journal.entries {
-    if not (entry is :ruling(ruling) and ruling.form.subject == just_ann) { without.add(entry) }
-  }
-
+  without = without_rulings_for(journal, just_ann)
   for letter in letters_on(3) {
-    if letter.resident == ben or sort_letter(without, letter).destination() is not none {
+    if letter.resident == ben or route_letter(without, letter).outcome is :deliver(_) {
+      expect printed(journal, letter) == printed(without, letter)
+    }
+  }
+}
+
+test "a household's rulings change nothing that's printed for a neighbor, or for a letter that isn't held" (
+  events: Events,
+) {
+  var town = town_after(events)
+  okafors = Subject.household("Okafor")
+  town.stations[0].accept_order(move("O1", "a", "b", 1, okafors))
+  town.stations[1].accept_order(move("O2", "a", "d", 1, okafors))
+  town.exchange()
+  town.rule("last", Slip { counter: 2, from: :a, to: :d, start: 1, nights: none }, riveras)
+
+  journal = town.stations[2].journal
+  without = without_rulings_for(journal, riveras)
+  for letter in letters_on(3) {
+    next_door = Letter { ..letter, resident: Resident { name: "Dee", household: "Okafor" } }
+    expect printed(journal, next_door) == printed(without, next_door)
+    if route_letter(without, letter).outcome is :deliver(_) {
       expect printed(journal, letter) == printed(without, letter)
     }
   }

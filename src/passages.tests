@@ -19,7 +19,7 @@ type Event =
   | rule_for_ann(Slip)
   | rule_after_exchange(Slip, is_for_ben: Bool)
   | rule_for_household(Slip, is_after_exchange: Bool)
-  | order_then_rule(Slip, at: Counter, to: Place)  // Ann's order, which that station may lack.
+  | rule_during_own_dispute(Slip, at: Counter, to: Place)
   | cancel(Counter, form: u8)
   | pass_one(from: Counter, to: Counter, entry: u8)
   | exchange
@@ -88,10 +88,13 @@ fn town_after(events: [Event]) -> Town {
         if is_after_exchange { town.exchange() }
         town.rule(number, slip, riveras)
       }
-      :order_then_rule(slip, counter, to) => {
+      // Ann files at two counters, and the second rules for her household.
+      :rule_during_own_dispute(slip, counter, to) => {
         town.exchange()
         town.order("P{index}", slip, just_ann)
-        town.rule(number, Slip { ..slip, counter, to }, riveras)
+        town.order("Q{index}", Slip { ..slip, counter, to }, just_ann)
+        town.rule(number, Slip { ..slip, counter }, riveras)
+        town.exchange()
       }
       :cancel(id, form) => town.stations[id].accept_cancellation("N{Int(form) % events.size}")
       :pass_one(from, to, entry) => {

@@ -302,16 +302,39 @@ pub fn Journal.snapshot_for(self, residents: [Resident]) -> Snapshot {
 
   // The members of a household share its entries, which are gathered just once.
   var subjects = Set<Subject>()
-  for resident in residents {
+  for at, resident in residents {
+    invariant every done in residents[..at] {
+      subjects.has(:household(done.household)) and subjects.has(:person(done.name))
+    }
+
     subjects.add(:household(resident.household))
     subjects.add(:person(resident.name))
   }
 
-  @snapshot_of(subjects.keys().flat_map(subject => @stamps_of(subject)))
+  @snapshot_of(@stamps_of(subjects.keys()))
 }
 
-fn Journal.stamps_of(self, subject: Subject) -> List<Stamp> {
-  @orders_of(subject).map(order => order.stamp) + @rulings_of(subject).map(ruling => ruling.stamp)
+fn Journal.stamps_of(self, subjects: [Subject]) -> List<Stamp> {
+  claim every stamp in result { @entries.has(stamp) }
+  claim every stamp, entry in @entries {
+    match entry {
+      :order(order) => result.has(stamp) or not subjects.has(order.form.subject)
+      :ruling(ruling) => result.has(stamp) or not subjects.has(ruling.form.subject)
+      :cancellation(_, _) => true
+    }
+  }
+
+  orders = subjects.flat_map(subject => @orders_of(subject))
+  rulings = subjects.flat_map(subject => @rulings_of(subject))
+  prove every order: Order {
+    orders.has(order) == (@has_order(order) and subjects.has(order.form.subject))
+  }
+
+  prove every ruling: Ruling {
+    rulings.has(ruling) == (@has_ruling(ruling) and subjects.has(ruling.form.subject))
+  }
+
+  orders.map(order => order.stamp) + rulings.map(ruling => ruling.stamp)
 }
 
 fn Journal.snapshot_of(self, stamps: [Stamp]) -> Snapshot {

@@ -6,6 +6,8 @@ pub data Resident { name: Text, household: Text }
 pub type Subject = person(Text) | household(Text)
 
 pub fn Subject.covers(self, resident: Resident) -> Bool {
+  claim result == (self == :person(resident.name) or self == :household(resident.household))
+
   match self {
     :person(name) => name == resident.name
     :household(name) => name == resident.household

@@ -1,7 +1,7 @@
 // A letter's whole way: it follows the orders to a hold, a ruling sends it on, and so forth.
 import ./journal { Journal, same_orders_in_force, same_rulings_in_force }
 import ./orders { Order, Resident }
-import ./reviews { Decision, Review }
+import ./reviews { Decision, Review, has_own_ruling }
 import ./routes { Route }
 import ./rulings { Ruling }
 import ./sorting { Letter, route_letter }
@@ -84,8 +84,9 @@ fn next_stretch(journal: Journal, letter: Letter, earlier: [Stretch]) -> Stretch
     result.decision == review.decide(followed_in(earlier))
   }
 
-  // A ruling that gets the letter past a hold is the resident's, is in force out of one of the
-  // hold's addresses, and was made with every order that's in force out of any of them.
+  // A ruling that gets the letter past a hold is the resident's or their household's, is in force
+  // out of one of the hold's addresses, and was made with every order that's in force out of any
+  // of them.
   claim if result.decision is :deliver(ruling) | :send_on(ruling) {
     journal.upholds(ruling, letter.resident, letter.date)
       and result.route.is_held_at(ruling.form.from)
@@ -96,6 +97,19 @@ fn next_stretch(journal: Journal, letter: Letter, earlier: [Stretch]) -> Stretch
           ruling.had.has(order.stamp)
         }
       }
+  }
+
+  // While the resident has a ruling of their own there, the household's neither move the letter
+  // nor hold it.
+  claim if has_own_ruling(journal, letter, result.route) {
+    match result.decision {
+      :no_ruling => true
+      :conflict(rivals) => every rival in rivals {
+        rival.form.subject == :person(letter.resident.name)
+      }
+      :deliver(ruling) | :send_on(ruling) | :circle(ruling) =>
+        ruling.form.subject == :person(letter.resident.name)
+    }
   }
 
   followed = followed_in(earlier)
@@ -177,7 +191,8 @@ pub proof fn others_rulings_change_nothing(before: Journal, after: Journal, lett
   require every stamp, entry in after.entries {
     before.entries.has(stamp) or match entry {
       :order(_) => false
-      :ruling(ruling) => not ruling.covers(letter.resident)
+      :ruling(ruling) => ruling.form.subject != :person(letter.resident.name)
+        and ruling.form.subject != :household(letter.resident.household)
       :cancellation(_, number) => not has_form_for(before, letter.resident, number)
     }
   }

@@ -124,6 +124,9 @@ pub fn Review.decide(self, followed: [Ruling]) -> Decision {
   }
 
   claim if result is :deliver(ruling) | :send_on(ruling) { @is_informed(ruling) }
+  claim if result is :conflict(rivals) {
+    every rival in rivals { @is_remaining(rival) }
+  }
 
   remaining = @remaining()
   if remaining.any(other => other.form.to != remaining[0].form.to) { return :conflict(remaining) }

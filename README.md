@@ -35,7 +35,7 @@ or an apostrophe, write dates as 2027-12-24, and begin a comment with `#`.
 | `household NAME RESIDENT...` | Names a household and its members. |
 | `at STATION move NUMBER for WHO from ADDRESS to ADDRESS on DATE` | Enters a permanent move. WHO is a resident or a household, and NUMBER is the form's, such as F1. |
 | `at STATION stay NUMBER for WHO from ADDRESS to ADDRESS on DATE through DATE` | Enters a temporary stay, which includes both days. |
-| `at STATION rule NUMBER for RESIDENT from ADDRESS to ADDRESS on DATE [through DATE]` | Enters a supervisor's ruling on where that resident's held letters go. It's numbered as an order is. |
+| `at STATION rule NUMBER for WHO from ADDRESS to ADDRESS on DATE [through DATE]` | Enters a supervisor's ruling on where the held letters of a resident, or of a whole household, go. It's numbered as an order is. |
 | `at STATION cancel NUMBER` | Cancels an order or a ruling, which this station needn't have seen. |
 | `offline STATION...`, `online STATION...` | Cuts off or reconnects stations. Their counters keep working. |
 | `crash STATION...`, `restart STATION...` | Stops or starts stations. They keep their disks and lose their memory. |
@@ -81,11 +81,47 @@ Apart from the lines about the network, it prints:
       north, south: 1 hold
         Ben at Elm: concurrent orders F1, F2 lead different ways from Elm
 
+In examples/family.txt, one ruling releases a whole family.
+
+    stations north south
+    household Rivera Ann Ben Cal
+    at north move F1 for Rivera from Elm to Pine on 2027-01-10
+    at south move F2 for Rivera from Elm to Ash on 2027-01-12
+    settle
+    holds on 2027-01-15
+
+    at north rule R1 for Rivera from Elm to Pine on 2027-01-15
+    settle
+    sort Cal at Elm on 2027-01-15
+    holds on 2027-01-15
+
+It prints:
+
+    Holds on 2027-01-15
+      north, south: 3 holds
+        Ann at Elm: concurrent orders F1, F2 lead different ways from Elm
+        Ben at Elm: concurrent orders F1, F2 lead different ways from Elm
+        Cal at Elm: concurrent orders F1, F2 lead different ways from Elm
+
+    Letter for Cal at Elm, sorted on 2027-01-15
+      north, south: DELIVER to Pine
+        From Elm:
+          F1 (the Rivera household moves to Pine on 2027-01-10): conflicts with F2
+          F2 (the Rivera household moves to Ash on 2027-01-12): conflicts with F1
+        Ruling R1 (the Rivera household, Elm to Pine from 2027-01-15): followed
+        From Pine: no orders
+
+    Holds on 2027-01-15
+      north, south: no holds
+
 - Rule from the address in the hold's words, or from any address of its loop. A ruling that leads to one
   of those delivers the letter there. Otherwise the letter goes on as if addressed to the destination.
 - Settle first. A ruling does nothing while an order that its station lacked is in force out of the
-  hold's addresses, so a new order there needs a new ruling.
+  hold's addresses, so a new order there needs a new ruling. If that order is one member's own, a household's
+  ruling still releases the others.
 - Rulings that lead different ways hold the letter, until one is entered at a station that has them both.
+- A member's own ruling from the hold's addresses overrides the household's for them alone, even if it
+  isn't followed. Cancel it to let the household's apply.
 
 ## Filing orders
 - Ruling is the safe way to lift a hold. Cancelling the wrong side also settles a dispute, but if two
@@ -105,9 +141,9 @@ what it has, and is sent the rest (station, network). To sort a letter (sorting)
 resident's orders in force that are linked to its address (links), sets aside those that a move back
 home has ended (homecomings, households), and follows the others from address to address (directions,
 routes). It then holds a letter that would be delivered on a bad guess (guesses, loops, whereabouts).
-At a hold it weighs the resident's rulings (rulings, reviews), and one may send the letter on for another
-stretch (passages). The list sorts a letter to each address that a resident's orders leave (holds).
-NOTES.md has the rules in detail.
+At a hold it weighs the resident's rulings, or else their household's (rulings, reviews), and one may send
+the letter on for another stretch (passages). The list sorts a letter to each address that a resident's
+orders leave (holds). NOTES.md has the rules in detail.
 
 ## What's proved
 These are about the route that a station works out from the orders in its own journal
@@ -152,15 +188,18 @@ These are about the route that a station works out from the orders in its own jo
 - Working out a route never goes on for ever.
 
 These are about rulings and the list (src/passages.stet, src/reviews.stet, src/holds.stet).
-- A letter that the orders deliver is delivered there, whatever the rulings. Other residents' rulings,
-  and their cancellations, change nothing about where a letter goes. Nor does the order in which entries
-  arrived.
-- Only a ruling gets a letter past a hold. It's that resident's, is from one of the hold's addresses, covers
-  the sorting date, and has no cancellation. Its station had every order that's in force out of those
-  addresses, as far as the sorting station knows.
-- A ruling *remains* if all of that is true of it, and no ruling in force from those addresses was entered
-  with it on file. If none remains, the hold stands, and if two lead different ways, the letter is held.
-  Otherwise one of them is followed, unless it has been already.
+- A letter that the orders deliver is delivered there, whatever the rulings. Rulings for other households
+  or other residents, even in the same household, and their cancellations, change nothing about where a
+  letter goes. Nor does the order in which entries arrived.
+- Only a ruling gets a letter past a hold. It's that resident's or their household's, is from one of the
+  hold's addresses, covers the sorting date, and has no cancellation. Its station had every order for that
+  resident or their household that's in force out of those addresses, as far as the sorting station knows.
+- While a resident's own ruling from those addresses is in force, only their own are weighed, so none of
+  the household's is followed or holds the letter. Otherwise the household's are weighed.
+- A ruling that's weighed *remains* if none that's weighed was entered with it on file, and its station had
+  those orders, or for a household's ruling, the household's. If two that remain lead different ways, the
+  letter is held. Otherwise, if one that remains had all of those orders, the letter follows such a one, or
+  is held for coming back to one that it has followed. If none had, the letter stays held.
 - No letter follows a ruling twice, or goes on for ever.
 - The list has every letter that sorting would hold, at any address at all, and no other.
 
@@ -171,8 +210,9 @@ These are about one station (src/station.stet).
 - A new order records that its counter knew of just the orders for that subject and address in its
   journal, their counters' earlier ones, and what those knew. Two orders are concurrent exactly when
   neither records the other.
-- A new ruling records all of the resident's orders and rulings in its station's journal, and no entry that
-  the station lacked.
+- A new ruling records all the orders and rulings in its station's journal for the residents that it's
+  entered for and their household, and no entry that the station lacked. That a household's ruling is
+  entered for all of its members is only tested.
 
 ## What's only tested
 - That an order which may be set aside is set aside just when it should be, so that a move back home is
@@ -205,4 +245,5 @@ No rule is left to a check at run time, apart from the refusal of a bad scenario
 
 test/run.sh sorts 20,000 households' letters at 8 stations, and test/busy.sh settles them after each of
 10,000 orders. Each takes a few seconds. test/holds.sh lists as many households' holds, before and
-after 20,000 rulings. A list takes less time than sorting a letter to each address that an order leaves.
+after 20,000 rulings, and again for families of five with one ruling each. A list takes less time than
+sorting a letter to each address that an order leaves.

@@ -3,6 +3,7 @@ import server/scenarios { CommandResult, run_command }
 
 const holidays: Str = embed "../examples/holidays.txt"
 const ruling_example: Str = embed "../examples/ruling.txt"
+const family_example: Str = embed "../examples/family.txt"
 const readme: Str = embed "../README.md"
 
 fn with_tool(scene: fn()) {
@@ -1304,13 +1305,14 @@ test "a line with only a station names the commands that can follow" with scenar
   })
 }
 
-test "README.md shows the example of a ruling, and what it prints" with scenarios {
+test "README.md shows the examples of rulings, and what they print" with scenarios {
+  example = each(ruling_example, family_example)
   with_tool(() => {
-    printed = run_command("", input: ruling_example).stdout
+    printed = run_command("", input: example).stdout
       .lines()
       .filter(line => not line.starts_with("Settled") and not line.starts_with("Network"))
     expect printed.has("  north, south: DELIVER to Pine")
-    for line in ruling_example.lines() + printed {
+    for line in example.lines() + printed {
       expect line.is_empty() or readme.contains("\n    {line}\n")
     }
   })

@@ -116,9 +116,9 @@ It prints:
 
 - Rule from the address in the hold's words, or from any address of its loop. A ruling that leads to one
   of those delivers the letter there. Otherwise the letter goes on as if addressed to the destination.
-- Settle first. A ruling does nothing while an order that its station lacked is in force out of the
-  hold's addresses, so a new order there needs a new ruling. If that order is one member's own, a household's
-  ruling still releases the others.
+- Settle first. A ruling lifts no hold while an order that its station lacked is in force out of the
+  hold's addresses, so a new order there needs a new ruling. If that order is one member's own, a
+  household's ruling still releases the others.
 - Rulings that lead different ways hold the letter, until one is entered at a station that has them both.
 - A member's own ruling from the hold's addresses overrides the household's for them alone, even if it
   isn't followed. Cancel it to let the household's apply.

@@ -147,42 +147,52 @@ orders leave (holds). NOTES.md has the rules in detail.
 
 ## What's proved
 These are about the route that a station works out from the orders in its own journal
-(src/sorting.stet). Where rulings send a letter on, they hold of each stretch between rulings.
-- A letter follows an unbroken chain of orders from its address. Each is for that resident or their
-  household, covers the sorting date, and has no cancellation in the journal. A stay that was corrected
-  to a shorter one doesn't cover the extra days.
-- The whole route depends on those orders alone. So it doesn't matter in what order entries arrived, a
-  cancellation works before its order as well as after, and adding other people's orders to a journal,
-  or cancelling them, changes nothing. Nor does adding anybody's ruling.
-- A letter never follows an order past one that overrides it or wins by date, and isn't delivered to an
-  address that an order leaves, unless an order keeps it there or that order may be *set aside*.
-- An order may be set aside for just two reasons, judged among the orders that are linked to the
-  letter's address. Those include every order in force out of each address that the letter reaches.
-  - A later order leads back to its address. That return wasn't replaced, except by a journey that the
-    resident may have missed, or on a later day if they've left home again. The household's return
-    ends a member's own order only if the household has set out from where one of that member's latest
-    trips led.
-  - It's a household's journey that the member *may have missed*: they had left one of its addresses,
-    and it hadn't fetched them from one of their latest trips, or both left one address that day.
-- Two concurrent orders that lead different ways put their address in dispute, whatever their dates,
-  unless they're overridden or one is outranked by an order whose counter knew of it. Two sides with no
-  destination in common stay in dispute however each corrects its own orders. There's no dispute without
-  two orders that lead different ways, of which neither replaces the other.
-- Entering one side of a dispute again, any number of times and with any dates, can't make the other side
-  win at that address: the chosen order leads where the confirmed side does, or the dispute stands. This
-  covers the case where both sides outrank every other order there, and none is set aside.
+(src/sorting.stet). They cover a letter as far as a hold. A ruling may then deliver it, even to an address
+that's in dispute or on a loop, or send it on, and then they cover the next stretch.
+
+An order is *in force* if it covers the sorting date and has no cancellation in the journal. A correction
+shortens a stay only if it has the same first day. An order in force may still be *set aside*, as when
+someone has moved back home. The proofs limit which orders may be, and don't show that the right ones are.
+- A letter follows an unbroken chain of orders from its address. Each is in force, and is for that
+  resident or their household.
+- The whole route depends on the resident's and household's orders in force, and on nothing else. So it
+  doesn't matter in what order entries arrived, a cancellation works before its order as well as after,
+  and other people's orders, their cancellations and anybody's rulings don't change it.
+- A letter never follows an order past one that overrides it or wins by date, unless that one may be set
+  aside.
+- A letter isn't delivered to an address that an order leaves, unless an order from that address to itself
+  is in force. The one exception is where the order may be set aside, and another leads there on its first
+  day or later. That other order may be one that was replaced, or a journey that the resident missed.
+- An order may be set aside for just two reasons. They're judged among the orders that are linked to the
+  letter's address, which include all those in force out of each address that the letter reaches.
+  - It's a household's journey that the member *may have missed*. Either they had left one of its
+    addresses and it hadn't fetched them from one of their latest trips, or both left one address that day.
+  - A later order leads back to its address, from anywhere. Such a return doesn't count if it was
+    replaced, unless by a journey that the resident may have missed, or on a later day once they had left
+    home again. The household's return ends a member's own order only if the household has set out from
+    where one of that member's latest trips led.
+- Two concurrent orders for one subject that lead different ways put their address in dispute while both
+  are in force, whichever starts first. That's unless they're overridden, or one is outranked by an order
+  whose counter knew of it. Two sides with no destination in common stay in dispute, however each corrects
+  its own orders, while each has one in force. There's no dispute without two orders that lead different
+  ways, of which neither replaces the other.
+- While both sides of a dispute are in force, entering one of them again, any number of times, can't make
+  the other win at that address. This covers the case where both outrank every other order there, and none
+  is set aside. Entering a stay again with an earlier last day does let the other side win after that day.
 - A letter is never forwarded from, or delivered to, an address that's in dispute, even after a move
-  back home. Only their own order there gets a member's letter past a dispute of the household's.
+  back home. Only their own order there gets a member's letter past a dispute of the household's. A
+  dispute at an address that the letter doesn't reach holds nothing, though one of its sides can decide
+  which orders are set aside, and so where the letter goes (REVIEWS.md, bug 1).
 - A letter that reaches a loop is held, unless the dates leave the resident at exactly one of its
-  addresses. This covers loops whose orders each come first at their address, and not one that only
-  shows once another order is set aside. There are two exceptions, both for a member who has orders of
-  their own as well as the household's: a loop with a journey that they may have missed, and one with an
-  order of their own out of an address to which they returned before the loop's last day, and which
-  they've left again.
-- Even in those two cases, the letters that reach such a loop are never delivered to two different
-  addresses, provided that none of its addresses is in dispute.
-- A letter isn't delivered to an address that an order leaves, unless another leads there on that day or
-  later, or an order from that address to itself is in force.
+  addresses. Two kinds of loop are left out, both for a member who has orders of their own as well as the
+  household's:
+  - one with a journey that they may have missed;
+  - one with their own order out of an address that they returned to before the loop's last day, and have
+    left again.
+- Even at those two kinds, the letters that reach a loop which dates can't resolve are never delivered to
+  two different addresses, provided that none of its addresses is in dispute.
+- Both rules on loops cover only those whose orders each come first at their address. Nothing is proved of
+  a loop that shows only once another order is set aside, and one can have two homes (REVIEWS.md, bug 2).
 - A letter is held only where it has come full circle, where orders in force lead different ways, or
   where a household's order that may be set aside leaves and no order has led there since.
 - Working out a route never goes on for ever.
@@ -196,10 +206,11 @@ These are about rulings and the list (src/passages.stet, src/reviews.stet, src/h
   resident or their household that's in force out of those addresses, as far as the sorting station knows.
 - While a resident's own ruling from those addresses is in force, only their own are weighed, so none of
   the household's is followed or holds the letter. Otherwise the household's are weighed.
-- A ruling that's weighed *remains* if none that's weighed was entered with it on file, and its station had
-  those orders, or for a household's ruling, the household's. If two that remain lead different ways, the
-  letter is held. Otherwise, if one that remains had all of those orders, the letter follows such a one, or
-  is held for coming back to one that it has followed. If none had, the letter stays held.
+- A ruling that's weighed *remains* unless another that's weighed was entered with it on file, or its
+  station lacked one of those orders. For a household's ruling, only the household's orders count here.
+- If two rulings that remain lead different ways, the letter is held. Otherwise it follows one that remains
+  and had all of those orders, the member's own included. It's held if there's none, or for coming back to
+  one that it has already followed.
 - No letter follows a ruling twice, or goes on for ever.
 - The list has every letter that sorting would hold, at any address at all, and no other.
 

@@ -112,6 +112,15 @@ fn next_stretch(journal: Journal, letter: Letter, earlier: [Stretch]) -> Stretch
     }
   }
 
+  // The household's ruling never lifts a hold that names the resident's own order.
+  claim if result.decision is :deliver(ruling) | :send_on(ruling) {
+    every order: Order {
+      if result.route.names(order) and order.form.subject == :person(letter.resident.name) {
+        ruling.form.subject == :person(letter.resident.name)
+      }
+    }
+  }
+
   followed = followed_in(earlier)
   onward = Letter { ..letter, address: followed.last()?.form.to else letter.address }
   route = route_letter(journal, onward)

@@ -38,6 +38,17 @@ pub spec fn Route.is_held_at(self, address: Str) -> Bool {
   }
 }
 
+// The order is in the hold's words.
+pub spec fn Route.names(self, order: Order) -> Bool {
+  match @outcome {
+    :deliver(_) | :hold_untraced(_) => false
+    :hold_disputed(_, rivals) => rivals.has(order)
+    :hold_looping(end) => any at in 0..@hops.size {
+      @hops[at] == order and any first in 0..=at { @hops[first].form.from == end }
+    }
+  }
+}
+
 // Where a letter is once it has taken these hops.
 pub spec fn end_of(first_address: Str, hops: [Order]) -> Str {
   if hops.last() is some(hop) { hop.form.to } else { first_address }

@@ -1,11 +1,5 @@
 # Notes
 
-## Open questions
-- Should a household's ruling release a member whose own order its station lacked? The ticket on household
-  rulings has it `made without` only the household's orders, but rule 12 asks for every order, and the
-  ticket doesn't lift that rule. So rule 12 wins, just where the ruling would otherwise be followed: for
-  that member it's `made without` their own orders, and the rest of the household is released.
-
 ## Rules that must always hold
 A ruling is the review that a hold waits for. So the rules on following and holding, here and under
 "Other rules", govern each stretch of a letter's way between rulings.
@@ -29,6 +23,7 @@ A ruling is the review that a hold waits for. So the rules on following and hold
 14. My household's ruling changes nothing about a letter for anybody outside it, or about one that
     wouldn't be held.
 15. My own ruling overrides my household's, for me alone.
+16. My household's ruling never lifts a hold that names my own order.
 
 ## Other rules
 - Orders are concurrent when neither counter knew of the other's. They hold a letter while both are in
@@ -101,14 +96,15 @@ A ruling is the review that a hold waits for. So the rules on following and hold
   1. `cancelled`, `not started yet` or `over`. The rest are in force.
   2. `overridden by Ann's own ruling`, for the household's, while one of hers is in force, even one that
      isn't followed. It doesn't matter which was entered first. Overridden rulings play no further part.
-  3. `replaced by` the first of them in force whose station had it, even if that one isn't followed.
-  4. `made without` the orders in force out of the hold's addresses that its station lacked, in the order
+  3. `overridden by Ann's own order`, for the household's, where the hold's words name one of her own orders.
+  4. `replaced by` the first of them in force whose station had it, even if that one isn't followed.
+  5. `made without` the orders in force out of the hold's addresses that its station lacked, in the order
      printed. An order that's overridden, replaced or set aside counts, but a stay that was cut short doesn't.
      For a household's ruling, only the household's orders count here.
-  5. `conflicts with` the remaining rulings that lead elsewhere. The letter is held, naming all that remain.
-  6. `made without` the member's own orders that its station lacked, for a household's ruling that would
+  6. `conflicts with` the remaining rulings that lead elsewhere. The letter is held, naming all that remain.
+  7. `made without` the member's own orders that its station lacked, for a household's ruling that would
      otherwise be followed (rule 12). The next one that's left is tried in its place.
-  7. `followed` for the first that's left, and `agrees with` it for the others.
+  8. `followed` for the first that's left, and `agrees with` it for the others.
 - A ruling's station *had* an entry if that was saved in its journal when the ruling was entered. Having a
   later entry that knew of it isn't enough.
 - If no ruling is left, the hold stands. A followed ruling that leads to one of the hold's addresses

@@ -122,6 +122,7 @@ It prints:
 - Rulings that lead different ways hold the letter, until one is entered at a station that has them both.
 - A member's own ruling from the hold's addresses overrides the household's for them alone, even if it
   isn't followed. Cancel it to let the household's apply.
+- A hold whose words name one of a member's own orders needs a ruling for that member.
 
 ## Filing orders
 - Ruling is the safe way to lift a hold. Cancelling the wrong side also settles a dispute, but if two
@@ -205,7 +206,8 @@ These are about rulings and the list (src/passages.stet, src/reviews.stet, src/h
   hold's addresses, covers the sorting date, and has no cancellation. Its station had every order for that
   resident or their household that's in force out of those addresses, as far as the sorting station knows.
 - While a resident's own ruling from those addresses is in force, only their own are weighed, so none of
-  the household's is followed or holds the letter. Otherwise the household's are weighed.
+  the household's is followed or holds the letter. The same goes where the hold's words name one of the
+  resident's own orders, so a household's ruling never lifts such a hold. Otherwise the household's are weighed.
 - A ruling that's weighed *remains* unless another that's weighed was entered with it on file, or its
   station lacked one of those orders. For a household's ruling, only the household's orders count here.
 - If two rulings that remain lead different ways, the letter is held. Otherwise it follows one that remains

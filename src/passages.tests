@@ -20,6 +20,7 @@ type Event =
   | rule_after_exchange(Slip, is_for_ben: Bool)
   | rule_for_household(Slip, is_after_exchange: Bool)
   | rule_during_own_dispute(Slip, at: Counter, to: Place)
+  | rule_after_own_trip(Slip, at: Counter)
   | cancel(Counter, form: u8)
   | pass_one(from: Counter, to: Counter, entry: u8)
   | exchange
@@ -96,6 +97,14 @@ fn town_after(events: [Event]) -> Town {
         town.rule(number, Slip { ..slip, counter }, riveras)
         town.exchange()
       }
+      // Ann has been away and is back, which the counter that rules may not have heard.
+      :rule_after_own_trip(slip, counter) => {
+        town.exchange()
+        town.stations[counter].accept_order(move("P{index}", slip.from.name, "d", -1, just_ann))
+        town.stations[counter].accept_order(move("Q{index}", "d", slip.from.name, 0, just_ann))
+        town.rule(number, slip, riveras)
+        town.exchange()
+      }
       :cancel(id, form) => town.stations[id].accept_cancellation("N{Int(form) % events.size}")
       :pass_one(from, to, entry) => {
         entries = town.stations[from].journal.entries.values()
@@ -120,6 +129,11 @@ fn model_addresses(route: Route) -> List<Text> {
   }
 }
 
+fn model_named(route: Route) -> List<Order> {
+  if route.outcome is :hold_disputed(_, rivals) { return rivals }
+  route.hops.filter(hop => model_addresses(route).has(hop.form.from))
+}
+
 fn joined(listed: [Ruled]) -> Text { listed.map(ruled => ruled.form.number).join(", ") }
 
 // The orders in force out of the addresses that the ruling's station lacked.
@@ -133,11 +147,12 @@ fn made_without(lacked: [Order]) -> Text {
   "made without {lacked.map(order => order.form.number).join(", ")}"
 }
 
-// Each ruling's reason, by its number, for the first four kinds of reason.
+// Each ruling's reason, by its number, for the first five kinds of reason.
 fn model_objections(
   journal: Journal,
   letter: Letter,
   addresses: [Text],
+  named: [Order],
   taken: [Ruled],
 ) -> Map<Text, Text> {
   var reasons = Map<Text, Text>()
@@ -160,6 +175,8 @@ fn model_objections(
       .filter(order => subject != riveras or order.form.subject == riveras)
     if subject == riveras and in_force.any(other => other.form.subject != riveras) {
       reasons[number] = "overridden by {letter.resident.name}'s own ruling"
+    } else if subject == riveras and named.any(order => order.form.subject != riveras) {
+      reasons[number] = "overridden by {letter.resident.name}'s own order"
     } else if in_force.first_where(other => other.form.subject == subject and other.had.has(number))
         is some(newer) {
       reasons[number] = "replaced by {newer.form.number}"
@@ -183,7 +200,7 @@ fn Town.model(self, journal: Journal, letter: Letter, followed: [Text]) -> List<
         and addresses.has(ruled.form.from)
     )
     .sorted_by(ruled => (ruled.form.start, ruled.counter))
-  var reasons = model_objections(journal, letter, addresses, taken)
+  var reasons = model_objections(journal, letter, addresses, model_named(route), taken)
   var left = taken.filter(ruled => not reasons.has(ruled.form.number))
 
   // Rule 12 stops just a ruling that would otherwise be followed.

@@ -133,13 +133,14 @@ fn ruling_reasons(journal: Journal, letter: Letter, stretch: Stretch) -> List<Te
   if known.is_empty() { return [] }
 
   review = Review(journal, letter, stretch.route)
+  overriding = if review.rulings.is_empty() { "order" } else { "ruling" }
   known.map(ruling => {
     fate: Text = match ruling.timing(letter.date) {
       _ if journal.cancelled.has(ruling.form.number) => "cancelled"
       :not_started => "not started yet"
       :over => "over"
       :in_force if not ruling.is_personal() and not review.rulings.has(ruling) =>
-        "overridden by {letter.resident.name}'s own ruling"
+        "overridden by {letter.resident.name}'s own {overriding}"
       :in_force => ruling_fate_in_force(review, stretch.decision, ruling)
     }
 

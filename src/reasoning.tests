@@ -201,18 +201,23 @@ test "a household's ruling is named as theirs, and is overridden only while it's
   ]
 }
 
-// Ann's own orders P1 and P2 are in dispute at A as well.
-fn two_disputes_at_a() -> Journal {
+// Ann's own orders P1 and P2 leave A too, but she has come back, so they aren't in the hold's
+// words.
+fn dispute_after_own_trip() -> Journal {
   var journal = dispute_at_a()
-  journal.add(:order(entered([move("P1", "A", "D", 4, just_ann)], station: 8)[0]))
-  journal.add(:order(entered([move("P2", "A", "E", 5, just_ann)], station: 9)[0]))
+  trip = [
+    move("P1", "A", "D", -1, just_ann),
+    move("P2", "A", "E", 0, just_ann),
+    move("P3", "E", "A", 1, just_ann),
+  ]
+  for order in entered(trip, station: 8) { journal.add(:order(order)) }
   journal
 }
 
 // The verdict, and each ruling's reason. A household's ruling is given by its destination and what
 // its station had.
 fn fates(made: [(Str, Journal)]) -> List<Text> {
-  var journal = two_disputes_at_a()
+  var journal = dispute_after_own_trip()
   for at, (to, known) in made {
     journal.add(:ruling(ruled(rule("R{at + 1}", "A", to, subject: riveras), at + 2, known)))
   }
@@ -225,23 +230,22 @@ fn fates(made: [(Str, Journal)]) -> List<Text> {
   })
 }
 
-const held_by_own_orders =
-  "HOLD for a supervisor: concurrent orders P1, P2 lead different ways from A"
+const still_held = "HOLD for a supervisor: concurrent orders F1, F2 lead different ways from A"
 
 test "a household's ruling that lacked the household's orders names only those" {
-  expect fates([("B", Journal())]) == [held_by_own_orders, "made without F2, F1"]
+  expect fates([("B", Journal())]) == [still_held, "made without F2, F1"]
 }
 
 test "a household's ruling isn't followed for a member whose own orders it lacked" {
-  (unaware, aware) = (dispute_at_a(), two_disputes_at_a())
+  (unaware, aware) = (dispute_at_a(), dispute_after_own_trip())
   expect fates([("B", aware)]) == ["DELIVER to B", "followed"]
-  expect fates([("B", unaware)]) == [held_by_own_orders, "made without P1, P2"]
+  expect fates([("B", unaware)]) == [still_held, "made without P1, P2"]
   expect fates([("B", unaware), ("B", aware)])
     == ["DELIVER to B", "made without P1, P2", "followed"]
 }
 
 test "a household's ruling that lacked a member's own orders still agrees and conflicts" {
-  (unaware, aware) = (dispute_at_a(), two_disputes_at_a())
+  (unaware, aware) = (dispute_at_a(), dispute_after_own_trip())
   expect fates([("B", aware), ("B", unaware)]) == ["DELIVER to B", "followed", "agrees with R1"]
   expect fates([("B", unaware), ("C", each(aware, unaware))]) == [
     "HOLD for a supervisor: concurrent rulings R1, R2 lead different ways",

@@ -7,7 +7,7 @@ import ./rulings { Ruling }
 import ./sorting { Letter }
 
 // A hold's addresses, and what's in force out of them for one resident. The rulings are the
-// resident's own, or if there are none, the household's.
+// resident's own, or else the household's, unless the hold names one of the resident's own orders.
 pub data Review { addresses: List<Text>, orders: List<Order>, rulings: List<Ruling> }
 
 pub fn Review.new(journal: Journal, letter: Letter, route: Route) -> Review {
@@ -22,13 +22,18 @@ pub fn Review.new(journal: Journal, letter: Letter, route: Route) -> Review {
     result.rulings.has(ruling)
       == (journal.upholds(ruling, letter.resident, letter.date)
         and route.is_held_at(ruling.form.from)
-        and (ruling.is_personal() or not has_own_ruling(journal, letter, route)))
+        and (ruling.is_personal()
+          or not (has_own_ruling(journal, letter, route) or names_own_order(route))))
   }
 
   addresses = route.hold_addresses()
   var rulings = journal.rulings_in_force(letter.resident, letter.date)
   rulings.retain(ruling => addresses.has(ruling.form.from))
-  if rulings.any(ruling => ruling.is_personal()) { rulings.retain(ruling => ruling.is_personal()) }
+  if rulings.any(ruling => ruling.is_personal())
+      or route.named_orders().any(order => order.is_personal()) {
+    rulings.retain(ruling => ruling.is_personal())
+  }
+
   Review {
     addresses,
     orders: orders_out_of(journal.orders_in_force(letter.resident, letter.date), addresses),
@@ -43,6 +48,10 @@ pub spec fn has_own_ruling(journal: Journal, letter: Letter, route: Route) -> Bo
       and journal.upholds(own, letter.resident, letter.date)
       and route.is_held_at(own.form.from)
   }
+}
+
+spec fn names_own_order(route: Route) -> Bool {
+  any own: Order { own.is_personal() and route.names(own) }
 }
 
 // These are listed as a letter's reasons print them.

@@ -38,7 +38,17 @@ pub spec fn Route.is_held_at(self, address: Str) -> Bool {
   }
 }
 
-// The order is in the hold's words.
+// The orders in a hold's words.
+pub fn Route.named_orders(self) -> [Order] {
+  claim every order: Order { result.has(order) == @names(order) }
+
+  match @outcome {
+    :deliver(_) | :hold_untraced(_) => []
+    :hold_disputed(_, rivals) => rivals
+    :hold_looping(address) => @loop_from(address)
+  }
+}
+
 pub spec fn Route.names(self, order: Order) -> Bool {
   match @outcome {
     :deliver(_) | :hold_untraced(_) => false

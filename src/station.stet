@@ -90,6 +90,13 @@ pub proof fn replies_fill_every_gap(asker: Station, peer: Station) {
   }
 }
 
+// So a gap that nobody can fill costs no traffic.
+pub proof fn replies_repeat_nothing(asker: Station, peer: Station) {
+  claim if peer.journal.entries_beyond(asker.digest()) returns replies {
+    every entry in replies { not asker.journal.entries.has(entry.stamp()) }
+  }
+}
+
 // Returns the replies. Each entry travels by itself, so they may arrive in any order.
 pub fn Station.receive(edit self, take message: Message) -> List<Message> {
   match take message {

@@ -218,7 +218,7 @@ These are about rulings and the list (src/passages.stet, src/reviews.stet, src/h
 
 These are about one station (src/station.stet).
 - What a counter accepts goes into its journal, and nothing that a station does, including a crash,
-  loses or changes an entry there. The entries that a peer picks for its reply include all those that
+  loses or changes an entry there. The entries that a peer picks for its reply are just those that
   it has and the asker lacked.
 - A new order records that its counter knew of just the orders for that subject and address in its
   journal, their counters' earlier ones, and what those knew. Two orders are concurrent exactly when
@@ -257,6 +257,7 @@ These are about one station (src/station.stet).
 No rule is left to a check at run time, apart from the refusal of a bad scenario or option.
 
 test/run.sh sorts 20,000 households' letters at 8 stations, and test/busy.sh settles them after each of
-10,000 orders. Each takes a few seconds. test/holds.sh lists as many households' holds, before and
+10,000 orders. test/cutoff.sh does that after cutting a station off in the middle of an exchange. Each
+takes a few seconds. test/holds.sh lists 20,000 households' holds, before and
 after 20,000 rulings, and again for families of five with one ruling each. A list takes less time than
 sorting a letter to each address that an order leaves.

@@ -1,8 +1,9 @@
 // All the entries that one station has. A journal only grows, so two are merged by their union.
 import time { Date }
 import ./directions { replaces, supersedes }
-import ./orders { Order, Resident, Serial, Stamp, StationId, Subject }
+import ./orders { Order, Resident, Stamp, StationId, Subject }
 import ./rulings { Ruling, Snapshot }
+import ./serials { Serials }
 
 // A cancellation is an entry of its own, and never removes its order or ruling. That's why it
 // doesn't matter which of the two arrives first.
@@ -16,6 +17,13 @@ pub fn Entry.stamp(self) -> Stamp {
   }
 }
 
+// Which entries a journal has, by the station that accepted them.
+pub type Digest = Map<StationId, Serials>
+
+pub spec fn lists(digest: Digest, stamp: Stamp) -> Bool {
+  digest.get(stamp.station) is some(serials) and serials.includes(stamp.serial)
+}
+
 pub type Journal {
   pub readonly entries: Map<Stamp, Entry>,
   pub readonly cancelled: Set<Text>,  // The numbers of the cancelled forms.
@@ -23,8 +31,7 @@ pub type Journal {
   // These are kept so that nothing has to search all the entries.
   by_subject: Map<Subject, Set<Stamp>> = Map(),
   rulings_by_subject: Map<Subject, Set<Stamp>> = Map(),
-  pub readonly unbroken_counts: Map<StationId, Size> = Map(),
-  pub readonly last_serials: Map<StationId, Serial> = Map(),
+  pub readonly digest: Digest = Map(),
 }
   claim every _, entry in @entries {
     if entry is :cancellation(_, number) { @cancelled.has(number) }
@@ -43,11 +50,7 @@ pub type Journal {
       @rulings_by_subject.get(ruling.form.subject) is some(stamps) and stamps.has(stamp)
     }
   }
-  claim every stamp: Stamp {
-    spec count = @unbroken_counts.get(stamp.station) else 0
-    if stamp.serial <= count + 1 { @entries.has(stamp) == (stamp.serial <= count) }
-  }
-  claim every stamp, _ in @entries { stamp.serial <= (@last_serials.get(stamp.station) else 0) }
+  claim every stamp: Stamp { @entries.has(stamp) == lists(@digest, stamp) }
 
 pub fn Journal.new() -> Journal { Journal { entries: Map(), cancelled: Set() } }
 
@@ -110,8 +113,6 @@ pub fn Journal.add(edit self, take entry: Entry) {
   stamp = entry.stamp()
   if @entries.has(stamp) { return }
 
-  station = stamp.station
-  var count = @unbroken_count(station)
   match entry {
     :order(order) => @by_subject.get_or_insert(order.form.subject, Set()).add(stamp)
     :ruling(ruling) => @rulings_by_subject.get_or_insert(ruling.form.subject, Set()).add(stamp)
@@ -119,9 +120,7 @@ pub fn Journal.add(edit self, take entry: Entry) {
   }
 
   @entries[stamp] = entry
-  while @entries.has(Stamp { station, serial: count + 1 }) { count += 1 }
-  @unbroken_counts[station] = count
-  @last_serials[station] = max(stamp.serial, @last_serials.get(station) else 1)
+  @digest.get_or_insert(stamp.station, Serials()).add(stamp.serial)
 }
 
 // How many of a station's entries are here before the first one that's missing.
@@ -132,49 +131,44 @@ pub fn Journal.unbroken_count(self, station: StationId) -> Size {
     }
   }
 
-  @unbroken_counts.get(station) else 0
+  @digest.get(station)?.unbroken_count() else 0
 }
 
 // Only one entry is ever made with each stamp, so it's enough to compare those.
 pub fn Journal.has_same_stamps(self, other: Journal) -> Bool {
   claim result == every stamp: Stamp { @entries.has(stamp) == other.entries.has(stamp) }
 
-  @is_within(other) and other.is_within(self)
+  @stamps_beyond(other.digest).is_empty() and other.stamps_beyond(@digest).is_empty()
 }
 
-fn Journal.is_within(self, other: Journal) -> Bool {
-  @entries_beyond(other.unbroken_counts).all(entry => other.entries.has(entry.stamp()))
+// The entries that are here and not in another journal's digest.
+pub fn Journal.entries_beyond(self, digest: Digest) -> List<Entry> {
+  claim every stamp, entry in @entries { result.has(entry) or lists(digest, stamp) }
+  claim every entry in result {
+    @entries.has(entry.stamp()) and not lists(digest, entry.stamp())
+  }
+
+  @stamps_beyond(digest).map(stamp => @entries[stamp])
 }
 
-// The entries that come after each station's count.
-pub fn Journal.entries_beyond(self, counts: Map<StationId, Size>) -> List<Entry> {
-  claim every stamp, entry in @entries {
-    result.has(entry) or stamp.serial <= (counts.get(stamp.station) else 0)
+fn Journal.stamps_beyond(self, digest: Digest) -> List<Stamp> {
+  claim every stamp: Stamp {
+    result.has(stamp) == (@entries.has(stamp) and not lists(digest, stamp))
   }
 
-  claim every entry in result { @entries.has(entry.stamp()) }
-
-  var beyond = List<Entry>()
-  for station, last in @last_serials {
-    invariant every stamp, entry in @entries {
-      beyond.has(entry)
-        or _rest.has(stamp.station)
-        or stamp.serial <= (counts.get(stamp.station) else 0)
+  var stamps = List<Stamp>()
+  for station, ours in @digest {
+    invariant every stamp: Stamp {
+      stamps.has(stamp)
+        == (@entries.has(stamp) and not lists(digest, stamp) and not _rest.has(stamp.station))
     }
 
-    count = counts.get(station) else 0
-    spec before = beyond
-    for skipped in count..last {
-      invariant every entry in before { beyond.has(entry) }
-      invariant every stamp, entry in @entries {
-        if stamp.station == station and count < stamp.serial <= skipped { beyond.has(entry) }
-      }
-
-      if @entries.get(Stamp { station, serial: skipped + 1 }) is some(entry) { beyond.push(entry) }
-    }
+    theirs = digest.get(station) else Serials()
+    if ours == theirs { continue }
+    stamps += ours.beyond(theirs).map(serial => Stamp { station, serial })
   }
 
-  beyond
+  stamps
 }
 
 // These are sorted by stamp, so that nothing can depend on the order in which they arrived.

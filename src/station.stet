@@ -3,12 +3,9 @@
 // Stations pull from each other: one sends a digest of what it has, and the other replies with the
 // rest. Nobody keeps track of what was sent, so a loss or a crash needs no repair of its own. The
 // next digest simply asks again.
-import ./journal { Entry, Journal }
+import ./journal { Digest, Entry, Journal, lists }
 import ./orders { Form, Order, Resident, Stamp, StationId }
 import ./rulings { Ruling, RulingForm }
-
-// For each station, how many of its entries the sender has before the first one that's missing.
-pub type Digest = Map<StationId, Size>
 
 pub type Message = digest(Digest) | entry(Entry)
 
@@ -74,12 +71,9 @@ fn Station.next_stamp(self) -> Stamp {
 }
 
 pub fn Station.digest(self) -> Digest {
-  // A digest never claims an entry that the station lacks.
-  claim every stamp: Stamp {
-    @journal.entries.has(stamp) or stamp.serial > (result.get(stamp.station) else 0)
-  }
+  claim every stamp: Stamp { lists(result, stamp) == @journal.entries.has(stamp) }
 
-  @journal.unbroken_counts
+  @journal.digest
 }
 
 pub proof fn replies_fill_every_gap(asker: Station, peer: Station) {

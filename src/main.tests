@@ -1389,6 +1389,110 @@ test "a household's ruling doesn't settle a member's own loop" with scenarios {
   check_output(input, stdout, no_faults)
 }
 
+test "a rejected order is no return home" with scenarios {
+  input = """
+    stations north south
+    household Rivera Ann Ben
+    at north move F1 for Ann from Elm to Dorm on 2027-01-01
+    at north move F2 for Rivera from Elm to Oak on 2027-03-01
+    at north move F3 for Ann from Dorm to Flat on 2027-04-01
+    at south move F4 for Ann from Dorm to Elm on 2027-02-01
+    settle
+    at north sort Ann at Elm on 2027-05-01
+    at north move F5 for Ann from Dorm to Flat on 2027-04-01
+    at north sort Ann at Elm on 2027-05-01
+    at north sort Ann at Dorm on 2027-05-01
+    at north sort Ben at Elm on 2027-05-01
+    """
+  stdout = """
+    Settled after 3 rounds.
+
+    Letter for Ann at Elm, sorted on 2027-05-01
+      north: HOLD for a supervisor: concurrent orders F3, F4 lead different ways from Dorm
+        From Elm:
+          F1 (Ann moves to Dorm on 2027-01-01): followed
+          F2 (the Rivera household moves to Oak on 2027-03-01): overridden by Ann's own order
+        From Dorm:
+          F4 (Ann moves to Elm on 2027-02-01): conflicts with F3
+          F3 (Ann moves to Flat on 2027-04-01): conflicts with F4
+
+    Letter for Ann at Elm, sorted on 2027-05-01
+      north: DELIVER to Flat
+        From Elm:
+          F1 (Ann moves to Dorm on 2027-01-01): followed
+          F2 (the Rivera household moves to Oak on 2027-03-01): overridden by Ann's own order
+        From Dorm:
+          F4 (Ann moves to Elm on 2027-02-01): replaced by F5
+          F3 (Ann moves to Flat on 2027-04-01): replaced by F5
+          F5 (Ann moves to Flat on 2027-04-01): followed
+        From Flat: no orders
+
+    Letter for Ann at Dorm, sorted on 2027-05-01
+      north: DELIVER to Flat
+        From Dorm:
+          F4 (Ann moves to Elm on 2027-02-01): replaced by F5
+          F3 (Ann moves to Flat on 2027-04-01): replaced by F5
+          F5 (Ann moves to Flat on 2027-04-01): followed
+        From Flat: no orders
+
+    Letter for Ben at Elm, sorted on 2027-05-01
+      north: DELIVER to Oak
+        From Elm:
+          F2 (the Rivera household moves to Oak on 2027-03-01): followed
+        From Oak: no orders
+
+    Network: 3 rounds, 14 packets sent, 0 lost, 0 duplicated, 0 crashes.
+
+    """
+  check_output(input, stdout, no_faults)
+}
+
+test "a rejected order doesn't decide which journeys a member missed" with scenarios {
+  input = """
+    stations north south
+    household Rivera Ann Ben
+    at north move F1 for Ann from Elm to Flat on 2027-01-01
+    at north move F2 for Rivera from Elm to Pine on 2027-02-01
+    at north move F3 for Rivera from Pine to Flat on 2027-03-01
+    at north move F4 for Rivera from Flat to Elm on 2027-04-01
+    at south move F5 for Rivera from Flat to Pine on 2027-04-01
+    settle
+    at north move F6 for Rivera from Flat to Elm on 2027-04-01
+    at north sort Ann at Pine on 2027-05-01
+    at north sort Ben at Pine on 2027-05-01
+    """
+  stdout = """
+    Settled after 3 rounds.
+
+    Letter for Ann at Pine, sorted on 2027-05-01
+      north: DELIVER to Elm
+        From Pine:
+          F3 (the Rivera household moves to Flat on 2027-03-01): followed
+        From Flat:
+          F4 (the Rivera household moves to Elm on 2027-04-01): replaced by F6
+          F6 (the Rivera household moves to Elm on 2027-04-01): followed
+          F5 (the Rivera household moves to Pine on 2027-04-01): replaced by F6
+        From Elm:
+          F1 (Ann moves to Flat on 2027-01-01): ended by the return home from Flat on 2027-04-01 (F6)
+          F2 (the Rivera household moves to Pine on 2027-02-01): Ann was living elsewhere
+
+    Letter for Ben at Pine, sorted on 2027-05-01
+      north: DELIVER to Elm
+        From Pine:
+          F3 (the Rivera household moves to Flat on 2027-03-01): followed
+        From Flat:
+          F4 (the Rivera household moves to Elm on 2027-04-01): replaced by F6
+          F6 (the Rivera household moves to Elm on 2027-04-01): followed
+          F5 (the Rivera household moves to Pine on 2027-04-01): replaced by F6
+        From Elm:
+          F2 (the Rivera household moves to Pine on 2027-02-01): ended by the return home from Flat on 2027-04-01 (F6)
+
+    Network: 3 rounds, 16 packets sent, 0 lost, 0 duplicated, 0 crashes.
+
+    """
+  check_output(input, stdout, no_faults)
+}
+
 test "a line with only a station names the commands that can follow" with scenarios {
   with_tool(() => {
     expect run_command("", input: "stations north south\nhousehold Rivera Ann Ben\nat north\n")

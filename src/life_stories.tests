@@ -1,7 +1,7 @@
 // Checks letters against where people really are. Ben is always with the household, and Ann goes
 // along when it leaves the place where she is.
 import ./homecomings { apply_homecomings }
-import ./orders { Form, Order, Resident, Subject, Term }
+import ./orders { Form, Order, Resident, Stamp, Subject, Term }
 import ./routes { follow }
 import ./samples {
   ann, ben, day, destination, entered, is_under_way, journal_with, just_ann, move, riveras,
@@ -237,6 +237,37 @@ test "wherever Ann moves from a hotel, her letters reach her whatever the househ
   form = move("H", hotel, each(four_places).name, today, just_ann)
   story = Story { trips: past.trips + [form], forms: past.forms + [form], today }
   story.check_every_sequel([Trip {}], 2, can_ann_travel: false)
+}
+
+// Another counter takes `wrong` as one trip is filed, and a clerk who has both files the trip
+// again.
+fn Story.with_dispute_settled(self, at: Int, wrong: Form) -> List<Order> {
+  var known = entered(@forms[..=at]) + entered([wrong], station: 1)
+  for form in [Form { ..@forms[at], number: "again" }] + @forms[at + 1..] {
+    known.push(Order(form, Stamp { station: 0, serial: known.size }, known))
+  }
+
+  known
+}
+
+test "once a clerk has confirmed a trip, a wrong order against it changes none of those answers" {
+  set_time_limit(120s)
+  story = each_story(4)
+  for at, trip in story.trips {
+    is_missed = trip.subject == riveras and story.whereabouts(ann, at).place != trip.from
+    for to in four_places.filter(place => place.name != trip.to) {
+      for start in 0..=at + 1 {
+        known = story.with_dispute_settled(at, move("W", trip.from, to.name, start, trip.subject))
+        for resident in [ann, ben] {
+          now = story.whereabouts(resident, story.today)
+          for address in now.route {
+            answer = destination(known, address, resident)
+            expect answer == now.place or (answer == "disputed" and resident == ann and is_missed)
+          }
+        }
+      }
+    }
+  }
 }
 
 test "the household fetches Ann, and takes her where it once lived without her" {

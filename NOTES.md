@@ -40,8 +40,13 @@ A ruling is the review that a hold waits for. So the rules on following and hold
   or more sides, each pair is judged by itself.
 - A dispute also ends when one side is cancelled or over, or is replaced by an order whose counter knew
   of just that side. An order that was already on file doesn't end one, even if it starts later than both.
-  A move back home never ends one, and nor, for one member, does a journey that they missed. So if they
-  missed the side that was confirmed, a letter that would be delivered by the other side is held.
+  A move back home never ends one, and nor, for one member, does a journey to a third address that they missed.
+- While an order that ended a dispute by confirming one side is in force, the other side is *rejected*.
+  Letters go as if it were cancelled, though it prints as `replaced by` and a ruling still has to have had
+  it. If a member missed the confirmed side, a letter that the rejected one would deliver is held.
+- An order confirms a side if it knew of both, replaces the other, and leads where that side does. The side
+  may since be over, or not have started. If it's cancelled, an order in force has to repeat it exactly.
+- No order counts as cancelled if that would leave no dispute where there's an open one (rule 4).
 - Once a dispute is over, an older plan with a later start wins from its own first day, even if it leads
   where the rejected side did. Rule 8's "other side" is that order, and not its address.
 - Shortening a disputed stay ends its dispute after the stay's new last day, even if the correction knew

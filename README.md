@@ -139,7 +139,8 @@ It prints:
 ## How it works
 Each station keeps a journal that only grows (src/journal.stet). In each round, it tells a random peer
 what it has, and is sent the rest (station, network). To sort a letter (sorting), it takes the
-resident's orders in force that are linked to its address (links), sets aside those that a move back
+resident's orders in force, but for those that count as cancelled (dockets), keeps the ones that are linked
+to its address (links), sets aside those that a move back
 home has ended (homecomings, households), and follows the others from address to address (directions,
 routes). It then holds a letter that would be delivered on a bad guess (guesses, loops, whereabouts).
 At a hold it weighs the resident's rulings, or else their household's (rulings, reviews), and one may send
@@ -156,9 +157,11 @@ shortens a stay only if it has the same first day. An order in force may still b
 someone has moved back home. The proofs limit which orders may be, and don't show that the right ones are.
 - A letter follows an unbroken chain of orders from its address. Each is in force, and is for that
   resident or their household.
-- The whole route depends on the resident's and household's orders in force, and on nothing else. So it
-  doesn't matter in what order entries arrived, a cancellation works before its order as well as after,
+- The whole route depends on the resident's and household's uncancelled orders, and on nothing else but a
+  cancelled form that an order in force repeats exactly. So it doesn't matter in what order entries arrived, a cancellation works before its order as well as after,
   and other people's orders, their cancellations and anybody's rulings don't change it.
+- An order in force may *count as cancelled* only if another in force replaced it, knew of an opposing side
+  too, and leads where that side does. That never hides a dispute. The points below are about the other orders.
 - A letter never follows an order past one that overrides it or wins by date, unless that one may be set
   aside.
 - A letter isn't delivered to an address that an order leaves, unless an order from that address to itself

@@ -23,7 +23,7 @@ pub fn replaces(newer: Order, older: Order) -> Bool {
 }
 
 // They lead out of one address, and are both the resident's own or both the household's.
-fn are_rivals(a: Order, b: Order) -> Bool {
+pub fn are_rivals(a: Order, b: Order) -> Bool {
   a.form.from == b.form.from and a.is_personal() == b.is_personal()
 }
 
@@ -96,15 +96,50 @@ fn withdraws(newer: Order, side: Order, other: Order) -> Bool {
     and (not newer.knew_of(other) or replaces(newer, other) or newer.form.to == other.form.to)
 }
 
+// `newer` knew of both sides, and replaces `other` with an order to where `side` leads.
+fn confirms(newer: Order, side: Order, other: Order) -> Bool {
+  newer.form.to == side.form.to and newer.knew_of(side) and withdraws(newer, other, side)
+}
+
 // An order that knew of both sides has ended their dispute in favor of `side`.
 pub fn is_confirmed_over(in_force: [Order], side: Order, other: Order) -> Bool {
   are_rivals(side, other)
     and clash(side, other)
-    and in_force.any(
-      newer => newer.form.to == side.form.to
-        and newer.knew_of(side)
-        and withdraws(newer, other, side)
+    and in_force.any(newer => confirms(newer, side, other))
+}
+
+// An order in force ended this one's dispute by confirming the other side, which is on record.
+pub fn is_rejected(in_force: [Order], on_record: [Order], order: Order) -> Bool {
+  claim if result { may_be_rejected(in_force, on_record, order) }
+
+  sides = on_record.filter(side => are_rivals(side, order) and clash(side, order))
+  in_force.any(
+    newer => sides.any(
+      side => confirms(newer, side, order) and was_open(in_force, newer, side, order)
     )
+  )
+}
+
+// The two sides share a day, and neither time nor another order had ended their dispute before
+// `newer`.
+fn was_open(in_force: [Order], newer: Order, side: Order, other: Order) -> Bool {
+  other.timing(side.form.start) != :over
+    and side.timing(newer.form.start) != :over
+    and not in_force.any(
+      earlier => newer.knew_of(earlier)
+        and (withdraws(earlier, side, other) or withdraws(earlier, other, side))
+    )
+}
+
+pub spec fn may_be_rejected(in_force: [Order], on_record: [Order], order: Order) -> Bool {
+  any newer in in_force {
+    supersedes(newer, order) and newer.knew_of(order) and any side in on_record {
+      are_rivals(side, order)
+        and are_opposed(side, order)
+        and newer.knew_of(side)
+        and newer.form.to == side.form.to
+    }
+  }
 }
 
 proof fn only_rivals_matter(in_force: [Order], kept: [Order]) {
@@ -212,7 +247,7 @@ pub fn direction_at(in_force: [Order], address: Str) -> Direction {
 }
 
 // An order of high rank has usually ended an old dispute, so a search for one stops early.
-fn highest_first(take rivals: List<Order>) -> List<Order> {
+pub fn highest_first(take rivals: List<Order>) -> List<Order> {
   claim every order: Order { result.has(order) == (old rivals).has(order) }
 
   rivals.sort_by(rank)
@@ -347,4 +382,23 @@ pub proof fn conflict_remains(in_force: [Order], kept: [Order], address: Str) {
   require every order in in_force { kept.has(order) or not is_contested(in_force, order) }
   claim if has_conflict(in_force, address) { has_conflict(kept, address) }
   claim if has_household_conflict(in_force, address) { has_household_conflict(kept, address) }
+}
+
+// Leaving an order out can end only a dispute among its own rivals.
+pub proof fn other_conflicts_remain(in_force: [Order], kept: [Order], void: Order, address: Str) {
+  require every order: Order { kept.has(order) == (in_force.has(order) and order != void) }
+  claim if has_conflict(in_force, address) and address != void.form.from {
+    has_conflict(kept, address)
+  }
+
+  claim if has_household_conflict(in_force, address)
+      and (address != void.form.from or void.is_personal()) {
+    has_household_conflict(kept, address)
+  }
+
+  prove every a in kept {
+    every b in kept {
+      are_in_dispute(kept, a, b) or not are_in_dispute(in_force, a, b)
+    }
+  }
 }

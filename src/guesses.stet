@@ -13,7 +13,7 @@ import ./routes { Outcome, Route, follow, is_route, visits }
 import ./whereabouts { end_of_story }
 
 // A route, and the orders that it was sorted by.
-pub data Judgment { standing: Standing, route: Route }
+pub data Judgment { standing: Standing, route: Route, has_missed_confirmed_side: Bool = false }
 
 // Follows the orders that stand. If that would deliver the letter past a loop with two homes, or by
 // the rejected side of a dispute, then the orders that were set aside there are put back, and hold
@@ -27,6 +27,7 @@ pub fn judge(live: [Order], first_address: Str) -> Judgment {
   claim every order in guess.orders { result.standing.orders.has(order) }
   claim if result.route.outcome is :deliver(end) {
     identical(result.standing, guess)
+      and not result.has_missed_confirmed_side
       and (end_of_story(live) == end
         or loops_agree(live, guess.orders, first_address, result.route))
   }
@@ -48,7 +49,9 @@ pub fn judge(live: [Order], first_address: Str) -> Judgment {
   if not confirmed.is_empty() {
     restored = put_back(live, standing, confirmed)
     held = follow(restored.orders, first_address)
-    if held.outcome is :hold_disputed(_, _) { return Judgment { standing: restored, route: held } }
+    if held.outcome is :hold_disputed(_, _) {
+      return Judgment { standing: restored, route: held, has_missed_confirmed_side: true }
+    }
   }
 
   Judgment { standing, route }

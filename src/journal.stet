@@ -1,6 +1,7 @@
 // All the entries that one station has. A journal only grows, so two are merged by their union.
 import time { Date }
 import ./directions { replaces, supersedes }
+import ./dockets { Docket }
 import ./orders { Order, Resident, Stamp, StationId, Subject }
 import ./rulings { Ruling, Snapshot }
 import ./serials { Serials }
@@ -87,6 +88,22 @@ pub spec fn Journal.applies(self, order: Order, resident: Resident, date: Date) 
     and (if order.form.term is :stay(last_day) { date <= last_day } else { true })
     and not @is_cut_short(order, date)
     and not @has_cancellation(order.form.number)
+}
+
+// The order is here, is for this resident and has no cancellation, but isn't in force.
+spec fn Journal.is_dormant(self, order: Order, resident: Resident, date: Date) -> Bool {
+  @has_order(order)
+    and order.covers(resident)
+    and not @has_cancellation(order.form.number)
+    and not @applies(order, resident, date)
+}
+
+// The order is here and is cancelled, but one that's in force for this resident repeats it.
+spec fn Journal.is_old_copy(self, order: Order, resident: Resident, date: Date) -> Bool {
+  @has_order(order)
+    and order.covers(resident)
+    and @has_cancellation(order.form.number)
+    and any newer: Order { @applies(newer, resident, date) and newer.repeats(order) }
 }
 
 // The ruling is here, is for this resident or their household, covers this date, and has no
@@ -217,6 +234,34 @@ pub fn Journal.orders_in_force(self, resident: Resident, date: Date) -> List<Ord
   claim result.strictly_sorted(is_listed_before)
 
   @orders_for(resident).filter(order => @is_live(order, date))
+}
+
+pub fn Journal.docket(self, resident: Resident, date: Date) -> Docket {
+  claim every order: Order {
+    result.in_force.has(order) == @applies(order, resident, date)
+  }
+
+  claim every order: Order {
+    result.dormant.has(order) == @is_dormant(order, resident, date)
+  }
+
+  claim every order: Order {
+    result.old_copies.has(order) == @is_old_copy(order, resident, date)
+  }
+
+  claim result.in_force.strictly_sorted(is_listed_before)
+  claim result.dormant.strictly_sorted(is_listed_before)
+  claim result.old_copies.strictly_sorted(is_listed_before)
+
+  known = @orders_for(resident)
+  in_force = known.filter(order => @is_live(order, date))
+  prove every order: Order { in_force.has(order) == @applies(order, resident, date) }
+  dormant = known.filter(order => not @cancelled.has(order.form.number) and not in_force.has(order))
+  old_copies = known.filter(
+    order => @cancelled.has(order.form.number) and in_force.any(newer => newer.repeats(order))
+  )
+
+  Docket { in_force, dormant, old_copies }
 }
 
 fn Journal.is_live(self, order: Order, date: Date) -> Bool {
@@ -356,6 +401,45 @@ pub spec fn Journal.is_shown_by(self, snapshot: Snapshot, residents: [Resident])
       some(:cancellation(_, _)) => true
     }
   }
+}
+
+// The journals may differ in other people's orders, and in cancelled ones that nothing repeats.
+pub spec fn have_same_orders(a: Journal, b: Journal, resident: Resident, date: Date) -> Bool {
+  every order: Order {
+    a.applies(order, resident, date) == b.applies(order, resident, date)
+      and a.is_dormant(order, resident, date) == b.is_dormant(order, resident, date)
+      and a.is_old_copy(order, resident, date) == b.is_old_copy(order, resident, date)
+  }
+}
+
+// It's enough that they have the same orders for the resident, and the same of those are cancelled.
+pub proof fn only_own_orders_matter(a: Journal, b: Journal, resident: Resident, date: Date) {
+  require every order: Order {
+    if order.covers(resident) and (a.has_order(order) or b.has_order(order)) {
+      a.has_order(order)
+        and b.has_order(order)
+        and a.has_cancellation(order.form.number) == b.has_cancellation(order.form.number)
+    }
+  }
+
+  claim have_same_orders(a, b, resident, date)
+
+  prove every order: Order {
+    a.applies(order, resident, date) == b.applies(order, resident, date)
+  }
+}
+
+pub proof fn same_docket(a: Journal, b: Journal, resident: Resident, date: Date) {
+  spec one = a.docket(resident, date)
+  spec other = b.docket(resident, date)
+
+  require have_same_orders(a, b, resident, date)
+
+  claim identical(one, other)
+
+  same_members_sorted(one.in_force, other.in_force, is_listed_before)
+  same_members_sorted(one.dormant, other.dormant, is_listed_before)
+  same_members_sorted(one.old_copies, other.old_copies, is_listed_before)
 }
 
 pub proof fn same_orders_in_force(a: Journal, b: Journal, resident: Resident, date: Date) {

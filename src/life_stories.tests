@@ -5,6 +5,7 @@ import ./orders { Form, Order, Resident, Stamp, Subject, Term }
 import ./routes { follow }
 import ./samples {
   ann, ben, day, destination, entered, is_under_way, journal_with, just_ann, move, riveras,
+  sorted_to,
 }
 import ./sorting { Letter, orders_bearing_on }
 import ./whereabouts { end_of_story }
@@ -252,16 +253,20 @@ fn Story.with_dispute_settled(self, at: Int, wrong: Form) -> List<Order> {
 
 test "once a clerk has confirmed a trip, a wrong order against it changes none of those answers" {
   set_time_limit(120s)
-  story = each_story(4)
+  moves = each(1..=4)
+  story = each_story(moves)
+  if story.trips.size < moves { return }  // It's tried as a shorter story.
+
   for at, trip in story.trips {
     is_missed = trip.subject == riveras and story.whereabouts(ann, at).place != trip.from
     for to in four_places.filter(place => place.name != trip.to) {
       for start in 0..=at + 1 {
-        known = story.with_dispute_settled(at, move("W", trip.from, to.name, start, trip.subject))
+        wrong = move("W", trip.from, to.name, start, trip.subject)
+        journal = journal_with(story.with_dispute_settled(at, wrong))
         for resident in [ann, ben] {
           now = story.whereabouts(resident, story.today)
           for address in now.route {
-            answer = destination(known, address, resident)
+            answer = sorted_to(journal, address, resident, story.today)
             expect answer == now.place or (answer == "disputed" and resident == ann and is_missed)
           }
         }

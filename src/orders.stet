@@ -102,6 +102,11 @@ pub fn Order.is_personal(self) -> Bool { @form.subject is :person(_) }
 
 pub fn Order.covers(self, resident: Resident) -> Bool { @form.subject.covers(resident) }
 
+// The two forms differ in nothing but their numbers.
+pub fn Order.repeats(self, other: Order) -> Bool {
+  Form { ..@form, number: other.form.number } == other.form
+}
+
 pub type Timing = not_started | in_force | over
 
 pub fn Order.timing(self, date: Date) -> Timing {

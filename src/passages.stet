@@ -1,5 +1,8 @@
 // A letter's whole way: it follows the orders to a hold, a ruling sends it on, and so forth.
-import ./journal { Journal, same_orders_in_force, same_rulings_in_force }
+import ./journal {
+  Journal, have_same_orders, only_own_orders_matter, same_docket, same_orders_in_force,
+  same_rulings_in_force,
+}
 import ./orders { Order, Resident }
 import ./reviews { Decision, Review, has_own_ruling }
 import ./routes { Route }
@@ -139,7 +142,7 @@ fn followed_in(earlier: [Stretch]) -> List<Ruling> {
   earlier.filter_map(stretch => if stretch.decision is :send_on(ruling) { ruling } else { none })
 }
 
-// A letter's whole passage depends on just the orders and rulings in force for its resident.
+// A letter's whole passage depends on just its resident's docket and rulings in force.
 pub proof fn same_in_force_same_passage(a: Journal, b: Journal, letter: Letter) {
   require are_alike_for(a, b, letter)
 
@@ -156,13 +159,10 @@ pub proof fn same_in_force_same_passage(a: Journal, b: Journal, letter: Letter) 
 }
 
 spec fn are_alike_for(a: Journal, b: Journal, letter: Letter) -> Bool {
-  (every order: Order {
-    a.applies(order, letter.resident, letter.date) == b.applies(order, letter.resident, letter.date)
-  })
-    and every ruling: Ruling {
-      a.upholds(ruling, letter.resident, letter.date)
-        == b.upholds(ruling, letter.resident, letter.date)
-    }
+  have_same_orders(a, b, letter.resident, letter.date) and every ruling: Ruling {
+    a.upholds(ruling, letter.resident, letter.date)
+      == b.upholds(ruling, letter.resident, letter.date)
+  }
 }
 
 proof fn same_first_stretches(
@@ -189,6 +189,7 @@ proof fn same_next_stretch(a: Journal, b: Journal, letter: Letter, earlier: [Str
 
   claim next_stretch(a, letter, earlier) == next_stretch(b, letter, earlier)
 
+  same_docket(a, b, letter.resident, letter.date)
   same_orders_in_force(a, b, letter.resident, letter.date)
   same_rulings_in_force(a, b, letter.resident, letter.date)
 }
@@ -208,6 +209,7 @@ pub proof fn others_rulings_change_nothing(before: Journal, after: Journal, lett
 
   claim sort_letter(before, letter) == sort_letter(after, letter)
 
+  only_own_orders_matter(before, after, letter.resident, letter.date)
   same_in_force_same_passage(before, after, letter)
 }
 
@@ -230,5 +232,6 @@ pub proof fn same_entries_same_passage(a: Journal, b: Journal, letter: Letter) {
   prove every ruling: Ruling { a.has_ruling(ruling) == b.has_ruling(ruling) }
   prove every number: Text { a.has_cancellation(number) == b.has_cancellation(number) }
 
+  only_own_orders_matter(a, b, letter.resident, letter.date)
   same_in_force_same_passage(a, b, letter)
 }

@@ -1,5 +1,5 @@
 // Explains a letter's passage in a sorter's words. Nothing here decides where a letter goes.
-import ./directions { Direction, contenders, direction_at, opponents, replaces }
+import ./directions { Direction, are_rivals, contenders, direction_at, opponents, replaces }
 import ./guesses { judge }
 import ./homecomings { Standing }
 import ./journal { Journal, is_taken_before }
@@ -48,7 +48,8 @@ fn stretch_reasons(journal: Journal, letter: Letter, stretch: Stretch) -> List<T
 // Lists each address on the route, with what became of every known order out of it.
 fn order_reasons(journal: Journal, letter: Letter, route: Route) -> List<Text> {
   known = journal.orders_for(letter.resident).sorted_by(order => order.form.start)
-  standing = judge(orders_bearing_on(journal, letter), letter.address).standing
+  live = orders_bearing_on(journal, letter)
+  standing = judge(live, letter.address).standing
   var addresses = Set.of([letter.address])
   for hop in route.hops { addresses.add(hop.form.to) }
 
@@ -64,6 +65,7 @@ fn order_reasons(journal: Journal, letter: Letter, route: Route) -> List<Text> {
         :over => "over"
         :in_force if journal.finished_correction(order, letter.date) is some(newer) =>
           "replaced by {newer.form.number}"
+        :in_force if not live.has(order) => fate_if_void(journal, letter, standing, order)
         :in_force => fate_in_force(standing, direction, order, letter.resident.name)
       }
 
@@ -72,6 +74,13 @@ fn order_reasons(journal: Journal, letter: Letter, route: Route) -> List<Text> {
   }
 
   lines
+}
+
+fn fate_if_void(journal: Journal, letter: Letter, standing: Standing, order: Order) -> Text {
+  others = standing.orders + journal.orders_in_force(letter.resident, letter.date)
+  newer = others.first_where(other => are_rivals(other, order) and replaces(other, order))
+    else panic("the order that rejects another replaces it")
+  "replaced by {newer.form.number}"
 }
 
 fn fate_in_force(standing: Standing, direction: Direction, order: Order, resident: Str) -> Text {

@@ -3,9 +3,10 @@ import time { Date }
 import ./directions {
   conflict_remains, direction_at, has_conflict, has_household_conflict, outranks,
 }
+import ./dockets { Docket }
 import ./guesses { has_arrival_since, is_untraced, judge, loop_has_one_exit }
 import ./homecomings { is_fair_selection, is_real_loop, may_be_set_aside }
-import ./journal { Journal, same_orders_in_force }
+import ./journal { Journal, have_same_orders, only_own_orders_matter, same_docket }
 import ./links { conflict_is_linked, has_departures, linked_orders, one_link_joins_all }
 import ./loops { is_unresolved_loop, leaves, loop_has_no_exit, loop_remains, reaches }
 import ./orders { Order, Resident }
@@ -14,7 +15,22 @@ import ./routes { Route, end_of, is_chain }
 pub data Letter { resident: Resident, address: Text, date: Date }
 
 pub fn orders_bearing_on(journal: Journal, letter: Letter) -> List<Order> {
-  linked_orders(journal.orders_in_force(letter.resident, letter.date), letter.address)
+  orders_to_sort_by(journal.docket(letter.resident, letter.date), letter.address)
+}
+
+// A rejected order counts only to hold the letter of a member who missed the confirmed side.
+fn orders_to_sort_by(docket: Docket, address: Str) -> List<Order> {
+  claim identical(result, linked_orders(docket.without_rejected(), address))
+    or (identical(result, linked_orders(docket.in_force, address))
+      and judge(result, address).route.outcome is not :deliver(_))
+
+  accepted = docket.without_rejected()
+  if accepted.size < docket.in_force.size {
+    with_rejected = linked_orders(docket.in_force, address)
+    if judge(with_rejected, address).has_missed_confirmed_side { return with_rejected }
+  }
+
+  linked_orders(accepted, address)
 }
 
 pub fn route_letter(journal: Journal, letter: Letter) -> Route {
@@ -123,20 +139,29 @@ spec fn comes_first(live: [Order], order: Order) -> Bool {
   }
 }
 
-// At each address that a letter reaches, the claims above take in every order in force, and so
-// every dispute.
+// At each address that a letter reaches, the claims above take in every order in force that
+// doesn't count as cancelled, and every dispute.
 pub proof fn nothing_on_route_is_overlooked(journal: Journal, letter: Letter, address: Text) {
-  spec in_force = journal.orders_in_force(letter.resident, letter.date)
+  spec docket = journal.docket(letter.resident, letter.date)
+  spec in_force = docket.in_force
   spec live = orders_bearing_on(journal, letter)
   spec route = route_letter(journal, letter)
 
   require address == letter.address or any hop in route.hops { hop.form.to == address }
 
-  claim has_departures(live, in_force, address)
+  claim every order in in_force {
+    order.form.from != address or live.has(order) or docket.may_be_void(order)
+  }
+
   claim if has_conflict(in_force, address) { has_conflict(live, address) }
   claim if has_household_conflict(in_force, address) { has_household_conflict(live, address) }
 
-  conflict_is_linked(live, in_force, address)
+  accepted = docket.without_rejected()
+  if has_departures(live, in_force, address) {
+    conflict_is_linked(live, in_force, address)
+  } else {
+    conflict_is_linked(live, accepted, address)
+  }
 }
 
 // A letter can only be held if an order in force leaves its own address.
@@ -183,22 +208,27 @@ pub proof fn loop_never_gives_two_homes(journal: Journal, a: Letter, b: Letter, 
 
   claim if one.outcome is :deliver(here) and other.outcome is :deliver(there) { here == there }
 
-  one_link_joins_all(journal.orders_in_force(a.resident, a.date), a.address, b.address, ring[0])
-  live = orders_bearing_on(journal, a)
-  prove identical(live, orders_bearing_on(journal, b))
-  loop_has_one_exit(live, ring, a.address, b.address)
-  loop_has_one_exit(live, ring, b.address, a.address)
+  prove orders_bearing_on(journal, a).has(ring[0]) and orders_bearing_on(journal, b).has(ring[0])
+  if one.outcome is :deliver(_) and other.outcome is :deliver(_) {
+    accepted = journal.docket(a.resident, a.date).without_rejected()
+    prove identical(orders_bearing_on(journal, a), linked_orders(accepted, a.address))
+    prove identical(orders_bearing_on(journal, b), linked_orders(accepted, b.address))
+    one_link_joins_all(accepted, a.address, b.address, ring[0])
+    live = orders_bearing_on(journal, a)
+    prove identical(live, orders_bearing_on(journal, b))
+    loop_has_one_exit(live, ring, a.address, b.address)
+    loop_has_one_exit(live, ring, b.address, a.address)
+  }
 }
 
-// An order that's cancelled, out of date or for someone else has no effect on any part of a route.
+// An order for someone else has no effect on any part of a route, and nor has a cancelled one that
+// no order in force repeats.
 pub proof fn same_orders_same_route(a: Journal, b: Journal, letter: Letter) {
-  require every order: Order {
-    a.applies(order, letter.resident, letter.date) == b.applies(order, letter.resident, letter.date)
-  }
+  require have_same_orders(a, b, letter.resident, letter.date)
 
   claim route_letter(a, letter) == route_letter(b, letter)
 
-  same_orders_in_force(a, b, letter.resident, letter.date)
+  same_docket(a, b, letter.resident, letter.date)
 }
 
 // `after` has gained any number of other people's orders, cancellations of them, and anybody's
@@ -219,6 +249,7 @@ pub proof fn others_change_nothing(before: Journal, after: Journal, letter: Lett
 
   claim route_letter(before, letter) == route_letter(after, letter)
 
+  only_own_orders_matter(before, after, letter.resident, letter.date)
   same_orders_same_route(before, after, letter)
 }
 
@@ -232,5 +263,6 @@ pub proof fn same_entries_same_route(a: Journal, b: Journal, letter: Letter) {
   require a.entries == b.entries
   claim route_letter(a, letter) == route_letter(b, letter)
 
+  only_own_orders_matter(a, b, letter.resident, letter.date)
   same_orders_same_route(a, b, letter)
 }

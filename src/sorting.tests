@@ -271,6 +271,13 @@ test "confirming a side that Ann is taken to have missed doesn't send her letter
   expect destination(known, "A", ann) == "disputed"
 }
 
+test "missing just the order that confirmed her side doesn't hold her letters" {
+  north = entered([move("1", "A", "B", 1), move("2", "B", "K", 2, just_ann)])
+  both = north + entered([move("3", "A", "C", 1)], station: 1)
+  known = both + [Order(move("4", "A", "B", 3), Stamp { station: 0, serial: 3 }, both)]
+  expect destination(known, "A") == "K"
+}
+
 test "an older plan with a later start wins once the dispute is over, wherever it leads" {
   planned_home = each("B", "C", "D")
   plan = entered([move("plan", "A", planned_home, 20)])

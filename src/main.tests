@@ -1493,6 +1493,111 @@ test "a rejected order doesn't decide which journeys a member missed" with scena
   check_output(input, stdout, no_faults)
 }
 
+test "the household's early return from a visit leaves Ann's letters with her" with scenarios {
+  input = """
+    stations north south
+    household Rivera Ann Ben
+    at north move F1 for Ann from Elm to Flat on 2027-01-01
+    at north stay F2 for Rivera from Elm to Flat on 2027-06-18 through 2027-06-30
+    at north move F3 for Rivera from Flat to Elm on 2027-06-24
+    at north sort Ann at Flat on 2027-06-23
+    at north sort Ann at Elm on 2027-06-24
+    at north sort Ann at Flat on 2027-09-01
+    at north sort Ben at Elm on 2027-06-24
+    at north sort Ben at Flat on 2027-09-01
+    at north move F4 for Ann from Flat to Elm on 2027-10-01
+    at north sort Ann at Flat on 2027-10-01
+    """
+  stdout = """
+    Letter for Ann at Flat, sorted on 2027-06-23
+      north: DELIVER to Flat
+        From Flat:
+          F3 (the Rivera household moves to Elm on 2027-06-24): not started yet
+
+    Letter for Ann at Elm, sorted on 2027-06-24
+      north: DELIVER to Flat
+        From Elm:
+          F1 (Ann moves to Flat on 2027-01-01): followed
+          F2 (the Rivera household stays at Flat from 2027-06-18 through 2027-06-30): overridden by Ann's own order
+        From Flat:
+          F3 (the Rivera household moves to Elm on 2027-06-24): the household was only visiting
+
+    Letter for Ann at Flat, sorted on 2027-09-01
+      north: DELIVER to Flat
+        From Flat:
+          F3 (the Rivera household moves to Elm on 2027-06-24): the household was only visiting
+
+    Letter for Ben at Elm, sorted on 2027-06-24
+      north: DELIVER to Elm
+        From Elm:
+          F2 (the Rivera household stays at Flat from 2027-06-18 through 2027-06-30): ended by the return home from Flat on 2027-06-24 (F3)
+
+    Letter for Ben at Flat, sorted on 2027-09-01
+      north: DELIVER to Elm
+        From Flat:
+          F3 (the Rivera household moves to Elm on 2027-06-24): followed
+        From Elm:
+          F2 (the Rivera household stays at Flat from 2027-06-18 through 2027-06-30): over
+
+    Letter for Ann at Flat, sorted on 2027-10-01
+      north: DELIVER to Elm
+        From Flat:
+          F3 (the Rivera household moves to Elm on 2027-06-24): the household was only visiting
+          F4 (Ann moves to Elm on 2027-10-01): followed
+        From Elm:
+          F1 (Ann moves to Flat on 2027-01-01): ended by the return home from Flat on 2027-10-01 (F4)
+          F2 (the Rivera household stays at Flat from 2027-06-18 through 2027-06-30): over
+
+    Network: 0 rounds, 0 packets sent, 0 lost, 0 duplicated, 0 crashes.
+
+    """
+  check_output(input, stdout, no_faults)
+}
+
+test "so does each return from her dorm, unless its stay is cancelled" with scenarios {
+  input = """
+    stations north south
+    household Rivera Ann Ben
+    at north stay F1 for Ann from Elm to Dorm on 2027-01-05 through 2027-06-15
+    at north stay F2 for Rivera from Elm to Dorm on 2027-02-10 through 2027-02-20
+    at north move F3 for Rivera from Dorm to Elm on 2027-02-14
+    at north stay F4 for Rivera from Elm to Dorm on 2027-03-10 through 2027-03-20
+    at north move F5 for Rivera from Dorm to Elm on 2027-03-20
+    at north sort Ann at Elm on 2027-04-01
+    at north holds on 2027-04-01
+    at north cancel F4
+    at north sort Ann at Dorm on 2027-04-01
+    """
+  stdout = """
+    Letter for Ann at Elm, sorted on 2027-04-01
+      north: DELIVER to Dorm
+        From Elm:
+          F1 (Ann stays at Dorm from 2027-01-05 through 2027-06-15): followed
+          F2 (the Rivera household stays at Dorm from 2027-02-10 through 2027-02-20): over
+          F4 (the Rivera household stays at Dorm from 2027-03-10 through 2027-03-20): over
+        From Dorm:
+          F3 (the Rivera household moves to Elm on 2027-02-14): the household was only visiting
+          F5 (the Rivera household moves to Elm on 2027-03-20): the household was only visiting
+
+    Holds on 2027-04-01
+      north: no holds
+
+    Letter for Ann at Dorm, sorted on 2027-04-01
+      north: DELIVER to Elm
+        From Dorm:
+          F3 (the Rivera household moves to Elm on 2027-02-14): the household was only visiting
+          F5 (the Rivera household moves to Elm on 2027-03-20): followed
+        From Elm:
+          F1 (Ann stays at Dorm from 2027-01-05 through 2027-06-15): ended by the return home from Dorm on 2027-03-20 (F5)
+          F2 (the Rivera household stays at Dorm from 2027-02-10 through 2027-02-20): over
+          F4 (the Rivera household stays at Dorm from 2027-03-10 through 2027-03-20): cancelled
+
+    Network: 0 rounds, 0 packets sent, 0 lost, 0 duplicated, 0 crashes.
+
+    """
+  check_output(input, stdout, no_faults)
+}
+
 test "a line with only a station names the commands that can follow" with scenarios {
   with_tool(() => {
     expect run_command("", input: "stations north south\nhousehold Rivera Ann Ben\nat north\n")

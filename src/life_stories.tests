@@ -5,7 +5,7 @@ import ./orders { Form, Order, Resident, Stamp, Subject, Term }
 import ./routes { follow }
 import ./samples {
   ann, ben, day, destination, entered, is_under_way, journal_with, just_ann, move, riveras,
-  sorted_to,
+  sorted_to, stay,
 }
 import ./sorting { Letter, orders_bearing_on }
 import ./whereabouts { end_of_story }
@@ -238,6 +238,58 @@ test "wherever Ann moves from a hotel, her letters reach her whatever the househ
   form = move("H", hotel, each(four_places).name, today, just_ann)
   story = Story { trips: past.trips + [form], forms: past.forms + [form], today }
   story.check_every_sequel([Trip {}], 2, can_ann_travel: false)
+}
+
+// The household stays at the place and comes home early by a move, which leaves everyone where
+// they were. So neither form is one of the story's trips.
+fn Story.with_visit(self, place: Place, nights: Nights) -> Story {
+  (home, first_day) = (@whereabouts(ben, @today).place, @today + 1)
+  visit = [
+    stay("S{first_day}", home, place.name, first_day, first_day + 2),
+    move("E{first_day}", place.name, home, first_day + nights),
+  ]
+  Story { ..self, forms: @forms + visit, today: first_day + nights }
+}
+
+fn Story.check_anns_letters(self, on: Int) {
+  now = @whereabouts(ann, on)
+  for address in now.route {
+    expect destination(entered(@forms), address, ann, on) == now.place
+  }
+}
+
+test "wherever Ann lives apart, a visit that ends early changes none of her answers, then or later" {
+  set_time_limit(120s)
+  trips =
+    List.filled_by(each(1..=3), _ => Trip { is_personal: each(false, true), to: each(four_places) })
+  var past = story_of(trips)
+  if past.trips.size < trips.size { return }  // It's tried as a shorter story.
+  if each(false, true) {
+    past = past.followed_by(Trip { is_personal: true, to: :e, nights: 9 }) else return
+  }
+
+  hers = past.whereabouts(ann, past.today).place
+  if hers == past.whereabouts(ben, past.today).place { return }
+
+  story = past.with_visit(Place.from_name(hers) else panic("she's at a place"), each(0..=2))
+  for on in story.today..=story.today + 3 { story.check_anns_letters(on) }
+  for to in four_places {
+    for is_personal in [false, true] {
+      sequel = Story { ..story, today: story.today + 2 }.followed_by(Trip { is_personal, to })
+        else continue
+      sequel.check_anns_letters(sequel.today)
+    }
+  }
+}
+
+test "if Ann has come home, she returns early with the household, even from where she once lived" {
+  past = each_story(3)
+  place = each(four_places)
+  home = past.whereabouts(ben, past.today).place
+  if past.whereabouts(ann, past.today).place != home or place.name == home { return }
+
+  story = past.with_visit(place, 1)
+  expect destination(entered(story.forms), each(home, place.name), ann, story.today) == home
 }
 
 // Another counter takes `wrong` as one trip is filed, and a clerk who has both files the trip

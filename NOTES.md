@@ -24,6 +24,7 @@ A ruling is the review that a hold waits for. So the rules on following and hold
     wouldn't be held.
 15. My own ruling overrides my household's, for me alone.
 16. My household's ruling never lifts a hold that names my own order.
+17. My household's early return from visiting me never takes my letters.
 
 ## Other rules
 - Orders are concurrent when neither counter knew of the other's. They hold a letter while both are in
@@ -46,6 +47,11 @@ A ruling is the review that a hold waits for. So the rules on following and hold
   it. If a member missed the confirmed side, a letter that the rejected one would deliver is held.
 - An order confirms a side if it knew of both, replaces the other, and leads where that side does. The side
   may since be over, or not have started. If it's cancelled, an order in force has to repeat it exactly.
+- An *early return* is a household's move that reverses one of its uncancelled stays, and starts within it.
+  It counts as cancelled for a member who was living there before that stay began, by their own order that's
+  still in force: `the household was only visiting`. To go along, they file their own move.
+- That's judged from the orders in force that start before the stay. One of the member's own leads there and
+  isn't replaced or ended, though it may be in dispute, and no order that stands leads away.
 - No order counts as cancelled if that would leave no dispute where there's an open one (rule 4).
 - Once a dispute is over, an older plan with a later start wins from its own first day, even if it leads
   where the rejected side did. Rule 8's "other side" is that order, and not its address.
@@ -82,6 +88,7 @@ A ruling is the review that a hold waits for. So the rules on following and hold
 - Three journeys on one day can tangle a member's orders with the household's into a loop, which is held.
 - A person's order overrides the household's only out of the address that it names. If it leads to an
   address that the household later leaves, they go along, even if they move in on the day that it leaves.
+  An early return is the exception.
 - If the household moves while a member is on holiday, their letters to the new home are delivered there.
 - An order from an address to itself keeps letters there, so a member can stay behind. It lasts until
   it's cancelled or they file another, even if the household comes back and leaves again.
@@ -104,7 +111,8 @@ A ruling is the review that a hold waits for. So the rules on following and hold
   3. `overridden by Ann's own order`, for the household's, where the hold's words name one of her own orders.
   4. `replaced by` the first of them in force whose station had it, even if that one isn't followed.
   5. `made without` the orders in force out of the hold's addresses that its station lacked, in the order
-     printed. An order that's overridden, replaced or set aside counts, but a stay that was cut short doesn't.
+     printed. An order that's overridden, replaced or set aside counts, but a stay that was cut short doesn't,
+     nor an early return that counts as cancelled.
      For a household's ruling, only the household's orders count here.
   6. `conflicts with` the remaining rulings that lead elsewhere. The letter is held, naming all that remain.
   7. `made without` the member's own orders that its station lacked, for a household's ruling that would

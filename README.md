@@ -139,7 +139,7 @@ It prints:
 ## How it works
 Each station keeps a journal that only grows (src/journal.stet). In each round, it tells a random peer
 what it has, and is sent the rest (station, network). To sort a letter (sorting), it takes the
-resident's orders in force, but for those that count as cancelled (dockets), keeps the ones that are linked
+resident's orders in force, but for those that count as cancelled (dockets, visits), keeps the ones that are linked
 to its address (links), sets aside those that a move back
 home has ended (homecomings, households), and follows the others from address to address (directions,
 routes). It then holds a letter that would be delivered on a bad guess (guesses, loops, whereabouts).
@@ -160,8 +160,11 @@ someone has moved back home. The proofs limit which orders may be, and don't sho
 - The whole route depends on the resident's and household's uncancelled orders, and on nothing else but a
   cancelled form that an order in force repeats exactly. So it doesn't matter in what order entries arrived, a cancellation works before its order as well as after,
   and other people's orders, their cancellations and anybody's rulings don't change it.
-- An order in force may *count as cancelled* only if another in force replaced it, knew of an opposing side
-  too, and leads where that side does. That never hides a dispute. The points below are about the other orders.
+- An order in force may *count as cancelled* for just two reasons, and that never hides a dispute. The points
+  below are about the other orders.
+  - Another in force replaced it, knew of an opposing side too, and leads where that side does.
+  - It's a household's move that reverses one of its uncancelled stays and starts within it, and the member's
+    own order in force led there before the stay began.
 - A letter never follows an order past one that overrides it or wins by date, unless that one may be set
   aside.
 - A letter isn't delivered to an address that an order leaves, unless an order from that address to itself
@@ -207,7 +210,8 @@ These are about rulings and the list (src/passages.stet, src/reviews.stet, src/h
   letter goes. Nor does the order in which entries arrived.
 - Only a ruling gets a letter past a hold. It's that resident's or their household's, is from one of the
   hold's addresses, covers the sorting date, and has no cancellation. Its station had every order for that
-  resident or their household that's in force out of those addresses, as far as the sorting station knows.
+  resident or their household that's in force out of those addresses, as far as the sorting station knows,
+  but for an early return that counts as cancelled.
 - While a resident's own ruling from those addresses is in force, only their own are weighed, so none of
   the household's is followed or holds the letter. The same goes where the hold's words name one of the
   resident's own orders, so a household's ruling never lifts such a hold. Otherwise the household's are weighed.

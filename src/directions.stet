@@ -384,21 +384,70 @@ pub proof fn conflict_remains(in_force: [Order], kept: [Order], address: Str) {
   claim if has_household_conflict(in_force, address) { has_household_conflict(kept, address) }
 }
 
-// Leaving an order out can end only a dispute among its own rivals.
-pub proof fn other_conflicts_remain(in_force: [Order], kept: [Order], void: Order, address: Str) {
+// Two orders for this one's subject are in dispute at its address.
+spec fn has_dispute_beside(in_force: [Order], order: Order) -> Bool {
+  any a in in_force {
+    are_rivals(a, order) and any b in in_force { are_in_dispute(in_force, a, b) }
+  }
+}
+
+// Every address that was in dispute still is, and so is each where the household's orders were.
+pub spec fn keeps_disputes(in_force: [Order], kept: [Order]) -> Bool {
+  every address: Text {
+    (has_conflict(kept, address) or not has_conflict(in_force, address))
+      and (has_household_conflict(kept, address) or not has_household_conflict(in_force, address))
+  }
+}
+
+// Leaves the order out, unless that would end the last open dispute among its rivals (rule 4).
+pub fn without_void(in_force: [Order], void: Order) -> List<Order> {
+  claim every order in result { in_force.has(order) }
+  claim every order in in_force { result.has(order) or order == void }
+  claim keeps_disputes(in_force, result)
+
+  rest = in_force.filter(order => order != void)
+  if has_opponent(in_force, void) and not is_disputed_beside(rest, void) { return in_force }
+
+  proof other_disputes_remain(in_force, rest, void)
+  proof rivals_keep_disputes(in_force, rest)
+  rest
+}
+
+fn is_disputed_beside(in_force: [Order], order: Order) -> Bool {
+  claim if result { has_dispute_beside(in_force, order) }
+
+  rivals = in_force.filter(other => are_rivals(other, order))
+  proof only_rivals_matter(in_force, rivals)
+
+  is_disputed(rivals, order.form.from)
+}
+
+proof fn other_disputes_remain(in_force: [Order], kept: [Order], void: Order) {
   require every order: Order { kept.has(order) == (in_force.has(order) and order != void) }
-  claim if has_conflict(in_force, address) and address != void.form.from {
-    has_conflict(kept, address)
+  require has_dispute_beside(kept, void)
+    or every other in in_force { not are_in_dispute(in_force, void, other) }
+
+  claim every a in in_force {
+    every b in in_force {
+      has_dispute_beside(kept, a) or not are_in_dispute(in_force, a, b)
+    }
   }
 
-  claim if has_household_conflict(in_force, address)
-      and (address != void.form.from or void.is_personal()) {
-    has_household_conflict(kept, address)
-  }
-
+  disputes_are_mutual(in_force)
   prove every a in kept {
     every b in kept {
       are_in_dispute(kept, a, b) or not are_in_dispute(in_force, a, b)
     }
   }
+}
+
+proof fn rivals_keep_disputes(in_force: [Order], kept: [Order]) {
+  require every order in kept { in_force.has(order) }
+  require every a in in_force {
+    every b in in_force {
+      has_dispute_beside(kept, a) or not are_in_dispute(in_force, a, b)
+    }
+  }
+
+  claim keeps_disputes(in_force, kept)
 }

@@ -1,9 +1,7 @@
 // One resident's orders on one date, and which of those in force count as cancelled for them.
-import ./directions {
-  has_conflict, has_household_conflict, highest_first, is_disputed, is_in_household_dispute,
-  is_rejected, may_be_rejected, other_conflicts_remain,
-}
+import ./directions { highest_first, is_rejected, keeps_disputes, may_be_rejected, without_void }
 import ./orders { Order }
+import ./visits { is_return_from_visit, may_return_from_visit }
 
 pub data Docket {
   in_force: List<Order>,
@@ -14,6 +12,7 @@ pub data Docket {
 // The order is in force, and might count as cancelled all the same.
 pub spec fn Docket.may_be_void(self, order: Order) -> Bool {
   may_be_rejected(@in_force, @in_force + @dormant + @old_copies, order)
+    or may_return_from_visit(@in_force, @in_force + @dormant, order)
 }
 
 // No order is made up, none is left out without a reason, and every dispute remains.
@@ -21,13 +20,6 @@ pub spec fn Docket.is_fairly_reduced(self, kept: [Order]) -> Bool {
   (every order in kept { @in_force.has(order) })
     and (every order in @in_force { kept.has(order) or @may_be_void(order) })
     and keeps_disputes(@in_force, kept)
-}
-
-spec fn keeps_disputes(in_force: [Order], kept: [Order]) -> Bool {
-  every address: Text {
-    (has_conflict(kept, address) or not has_conflict(in_force, address))
-      and (has_household_conflict(kept, address) or not has_household_conflict(in_force, address))
-  }
 }
 
 // An order that's rejected no longer replaces any, so those that it outranks are judged after it.
@@ -41,30 +33,51 @@ pub fn Docket.without_rejected(self) -> List<Order> {
   for order in highest_first(@in_force) {
     invariant @is_fairly_reduced(kept)
 
-    if is_rejected(kept, on_record, order) { kept = without(kept, order) }
+    if is_rejected(kept, on_record, order) { kept = without_void(kept, order) }
   }
 
   kept
 }
 
-// By NOTES.md's rule 4, the order stays if an open dispute would go with it.
-fn without(in_force: [Order], void: Order) -> List<Order> {
-  claim every order in result { in_force.has(order) }
-  claim every order in in_force { result.has(order) or order == void }
-  claim keeps_disputes(in_force, result)
+// The orders in force that don't count as cancelled. The rejected ones go first, since an early
+// return may be what confirmed a side.
+pub fn Docket.counted(self) -> List<Order> {
+  claim @is_fairly_reduced(result)
 
-  rest = in_force.filter(order => order != void)
-  address = void.form.from
-  hides_dispute = (is_disputed(in_force, address) and not is_disputed(rest, address))
-    or (is_in_household_dispute(in_force, void) and not is_in_household_dispute(rest, void))
-  if hides_dispute { return in_force }
+  @without_visits(@without_rejected())
+}
 
-  prove every other: Text {
-    (has_conflict(rest, other) or not has_conflict(in_force, other))
-      and (has_household_conflict(rest, other) or not has_household_conflict(in_force, other))
-  } by {
-    other_conflicts_remain(in_force, rest, void, other)
+// One visit mustn't make the member seem to have left before the next, so they go by date.
+pub fn Docket.without_visits(self, orders: [Order]) -> List<Order> {
+  proved require @is_fairly_reduced(orders)
+  claim @is_fairly_reduced(result)
+  claim every order in orders {
+    result.has(order) or may_return_from_visit(@in_force, @in_force + @dormant, order)
   }
 
-  rest
+  if not orders.any(order => order.is_personal()) { return orders }
+
+  uncancelled = @in_force + @dormant
+  var kept = copy orders
+  for order in @in_force.sorted_by(order => order.form.start) {
+    invariant @is_fairly_reduced(kept)
+    invariant every other in orders {
+      kept.has(other) or may_return_from_visit(@in_force, uncancelled, other)
+    }
+
+    if is_return_from_visit(kept, uncancelled, order) { kept = without_void(kept, order) }
+  }
+
+  kept
+}
+
+// The household's early returns that count as cancelled for this member.
+pub fn Docket.visits(self) -> List<Order> {
+  claim every order in result {
+    may_return_from_visit(@in_force, @in_force + @dormant, order)
+  }
+
+  accepted = @without_rejected()
+  counted = @without_visits(accepted)
+  accepted.filter(order => not counted.has(order))
 }

@@ -442,20 +442,6 @@ pub proof fn same_docket(a: Journal, b: Journal, resident: Resident, date: Date)
   same_members_sorted(one.old_copies, other.old_copies, is_listed_before)
 }
 
-pub proof fn same_orders_in_force(a: Journal, b: Journal, resident: Resident, date: Date) {
-  require every order: Order {
-    a.applies(order, resident, date) == b.applies(order, resident, date)
-  }
-
-  claim identical(a.orders_in_force(resident, date), b.orders_in_force(resident, date))
-
-  same_members_sorted(
-    a.orders_in_force(resident, date),
-    b.orders_in_force(resident, date),
-    is_listed_before,
-  )
-}
-
 pub proof fn same_rulings_in_force(a: Journal, b: Journal, resident: Resident, date: Date) {
   require every ruling: Ruling {
     a.upholds(ruling, resident, date) == b.upholds(ruling, resident, date)

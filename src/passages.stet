@@ -1,7 +1,6 @@
 // A letter's whole way: it follows the orders to a hold, a ruling sends it on, and so forth.
 import ./journal {
-  Journal, have_same_orders, only_own_orders_matter, same_docket, same_orders_in_force,
-  same_rulings_in_force,
+  Journal, have_same_orders, only_own_orders_matter, same_docket, same_rulings_in_force,
 }
 import ./orders { Order, Resident }
 import ./reviews { Decision, Review, has_own_ruling }
@@ -89,14 +88,15 @@ fn next_stretch(journal: Journal, letter: Letter, earlier: [Stretch]) -> Stretch
 
   // A ruling that gets the letter past a hold is the resident's or their household's, is in force
   // out of one of the hold's addresses, and was made with every order that's in force out of any
-  // of them.
+  // of them, but for an early return that counts as cancelled.
   claim if result.decision is :deliver(ruling) | :send_on(ruling) {
     journal.upholds(ruling, letter.resident, letter.date)
       and result.route.is_held_at(ruling.form.from)
       and not was_followed(earlier, ruling)
       and every order: Order {
         if journal.applies(order, letter.resident, letter.date)
-            and result.route.is_held_at(order.form.from) {
+            and result.route.is_held_at(order.form.from)
+            and not journal.docket(letter.resident, letter.date).visits().has(order) {
           ruling.had.has(order.stamp)
         }
       }
@@ -190,7 +190,6 @@ proof fn same_next_stretch(a: Journal, b: Journal, letter: Letter, earlier: [Str
   claim next_stretch(a, letter, earlier) == next_stretch(b, letter, earlier)
 
   same_docket(a, b, letter.resident, letter.date)
-  same_orders_in_force(a, b, letter.resident, letter.date)
   same_rulings_in_force(a, b, letter.resident, letter.date)
 }
 

@@ -76,8 +76,12 @@ fn order_reasons(journal: Journal, letter: Letter, route: Route) -> List<Text> {
   lines
 }
 
+// The order is in force, but counts as cancelled.
 fn fate_if_void(journal: Journal, letter: Letter, standing: Standing, order: Order) -> Text {
-  others = standing.orders + journal.orders_in_force(letter.resident, letter.date)
+  docket = journal.docket(letter.resident, letter.date)
+  if docket.without_rejected().has(order) { return "the household was only visiting" }
+
+  others = standing.orders + docket.in_force
   newer = others.first_where(other => are_rivals(other, order) and replaces(other, order))
     else panic("the order that rejects another replaces it")
   "replaced by {newer.form.number}"

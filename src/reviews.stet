@@ -15,7 +15,8 @@ pub fn Review.new(journal: Journal, letter: Letter, route: Route) -> Review {
   claim every order: Order {
     result.orders.has(order)
       == (journal.applies(order, letter.resident, letter.date)
-        and route.is_held_at(order.form.from))
+        and route.is_held_at(order.form.from)
+        and not journal.docket(letter.resident, letter.date).visits().has(order))
   }
 
   claim every ruling: Ruling {
@@ -34,11 +35,10 @@ pub fn Review.new(journal: Journal, letter: Letter, route: Route) -> Review {
     rulings.retain(ruling => ruling.is_personal())
   }
 
-  Review {
-    addresses,
-    orders: orders_out_of(journal.orders_in_force(letter.resident, letter.date), addresses),
-    rulings,
-  }
+  docket = journal.docket(letter.resident, letter.date)
+  visits = docket.visits()
+  orders = orders_out_of(docket.in_force.filter(order => not visits.has(order)), addresses)
+  Review { addresses, orders, rulings }
 }
 
 // A ruling for the resident by name is in force out of one of the hold's addresses.

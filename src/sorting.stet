@@ -7,7 +7,7 @@ import ./dockets { Docket }
 import ./guesses { has_arrival_since, is_untraced, judge, loop_has_one_exit }
 import ./homecomings { is_fair_selection, is_real_loop, may_be_set_aside }
 import ./journal { Journal, have_same_orders, only_own_orders_matter, same_docket }
-import ./links { conflict_is_linked, has_departures, linked_orders, one_link_joins_all }
+import ./links { conflict_is_linked, linked_orders, one_link_joins_all }
 import ./loops { is_unresolved_loop, leaves, loop_has_no_exit, loop_remains, reaches }
 import ./orders { Order, Resident }
 import ./routes { Route, end_of, is_chain }
@@ -20,17 +20,17 @@ pub fn orders_bearing_on(journal: Journal, letter: Letter) -> List<Order> {
 
 // A rejected order counts only to hold the letter of a member who missed the confirmed side.
 fn orders_to_sort_by(docket: Docket, address: Str) -> List<Order> {
-  claim identical(result, linked_orders(docket.without_rejected(), address))
-    or (identical(result, linked_orders(docket.in_force, address))
+  claim identical(result, linked_orders(docket.counted(), address))
+    or (identical(result, linked_orders(docket.without_visits(docket.in_force), address))
       and judge(result, address).route.outcome is not :deliver(_))
 
   accepted = docket.without_rejected()
   if accepted.size < docket.in_force.size {
-    with_rejected = linked_orders(docket.in_force, address)
+    with_rejected = linked_orders(docket.without_visits(docket.in_force), address)
     if judge(with_rejected, address).has_missed_confirmed_side { return with_rejected }
   }
 
-  linked_orders(accepted, address)
+  linked_orders(docket.without_visits(accepted), address)
 }
 
 pub fn route_letter(journal: Journal, letter: Letter) -> Route {
@@ -156,11 +156,11 @@ pub proof fn nothing_on_route_is_overlooked(journal: Journal, letter: Letter, ad
   claim if has_conflict(in_force, address) { has_conflict(live, address) }
   claim if has_household_conflict(in_force, address) { has_household_conflict(live, address) }
 
-  accepted = docket.without_rejected()
-  if has_departures(live, in_force, address) {
-    conflict_is_linked(live, in_force, address)
+  counted = docket.counted()
+  if identical(live, linked_orders(counted, letter.address)) {
+    conflict_is_linked(live, counted, address)
   } else {
-    conflict_is_linked(live, accepted, address)
+    conflict_is_linked(live, docket.without_visits(in_force), address)
   }
 }
 
@@ -210,10 +210,10 @@ pub proof fn loop_never_gives_two_homes(journal: Journal, a: Letter, b: Letter, 
 
   prove orders_bearing_on(journal, a).has(ring[0]) and orders_bearing_on(journal, b).has(ring[0])
   if one.outcome is :deliver(_) and other.outcome is :deliver(_) {
-    accepted = journal.docket(a.resident, a.date).without_rejected()
-    prove identical(orders_bearing_on(journal, a), linked_orders(accepted, a.address))
-    prove identical(orders_bearing_on(journal, b), linked_orders(accepted, b.address))
-    one_link_joins_all(accepted, a.address, b.address, ring[0])
+    counted = journal.docket(a.resident, a.date).counted()
+    prove identical(orders_bearing_on(journal, a), linked_orders(counted, a.address))
+    prove identical(orders_bearing_on(journal, b), linked_orders(counted, b.address))
+    one_link_joins_all(counted, a.address, b.address, ring[0])
     live = orders_bearing_on(journal, a)
     prove identical(live, orders_bearing_on(journal, b))
     loop_has_one_exit(live, ring, a.address, b.address)

@@ -1,0 +1,80 @@
+import ./orders { Form, Stamp }
+import ./passages { sort_letter }
+import ./samples {
+  ann, ben, day, destination, entered, journal_with, just_ann, move, rule, ruled, stay,
+}
+import ./sorting { Letter }
+
+// The household stays at K from day 10 through day 20.
+fn visit(back: Int = 15) -> List<Form> { [stay("S", "A", "K", 10, 20), move("E", "K", "A", back)] }
+
+fn moves_out(start: Int = 1) -> Form { move("own", "A", "K", start, just_ann) }
+
+test "a return is early from the stay's first day through its last" {
+  (back, expected) = each((9, "A"), (10, "K"), (20, "K"), (21, "A"))
+  expect destination(entered([moves_out()] + visit(back)), "K") == expected
+  expect destination(entered([moves_out()] + visit(back)), "K", ben) == "A"
+}
+
+test "a move from there to anywhere else takes Ann along" {
+  known = entered([moves_out(), stay("S", "A", "K", 10, 20), move("E", "K", "B", 15)])
+  expect destination(known, "K") == "B"
+}
+
+test "she has to have been there before the stay began" {
+  (start, expected) = each((9, "K"), (10, "A"))
+  expect destination(entered([moves_out(start)] + visit()), "K") == expected
+}
+
+test "her order has to be in force still" {
+  known = entered([stay("own", "A", "K", 1, 30, just_ann)] + visit())
+  expect destination(known, "K", on: 30) == "K"
+  expect destination(known, "K", on: 31) == "A"
+}
+
+test "an order that she replaced or went back on didn't leave her living there" {
+  later = each(
+    move("next", "A", "A", each(1, 2), just_ann),
+    move("next", "K", "A", 2, just_ann),
+    move("next", "Hotel", "A", 2, just_ann),
+  )
+  journal = journal_with(entered([moves_out(), later] + visit()))
+  expect journal.docket(ann, day(16)).visits().is_empty()
+}
+
+test "forwarding between two other addresses doesn't mean that she has left" {
+  known = entered([moves_out(), move("box", "Office", "Box", 2, just_ann)] + visit())
+  expect destination(known, each("A", "K")) == "K"
+}
+
+fn disputed_return() -> List<Order> {
+  entered([moves_out()] + visit()) + entered([move("other", "K", "B", 15)], station: 1)
+}
+
+test "an early return that's in dispute doesn't leave the other side to take her letters" {
+  expect destination(disputed_return(), each("A", "K")) == "disputed"
+}
+
+test "nor does one that has been confirmed" {
+  both = disputed_return()
+  again = Order(move("again", "K", "A", 15), Stamp { station: 2, serial: 1 }, both)
+  expect destination(both + [again], each("A", "K")) == "K"
+}
+
+test "a ruling for her side of a dispute gets her letters to where the household visited" {
+  var journal = journal_with(
+    entered([moves_out()] + visit()) + entered([move("other", "A", "B", 1, just_ann)], station: 1)
+  )
+  journal.add(:ruling(ruled(rule("R", "A", "K"), 2, journal)))
+  expect sort_letter(journal, Letter { resident: ann, address: "A", date: day(30) }).destination()
+    == "K"
+}
+
+test "her ruling needn't have had the early return" {
+  north = entered([moves_out(), move("N", "K", "B", 25, just_ann)] + visit())
+  south = entered([move("other", "K", "C", 25, just_ann)], station: 1)
+  var journal = journal_with(north + south)
+  journal.add(:ruling(ruled(rule("R", "K", "B"), 2, journal_with(north[..2] + south))))
+  expect sort_letter(journal, Letter { resident: ann, address: "K", date: day(30) }).destination()
+    == "B"
+}

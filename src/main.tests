@@ -1598,6 +1598,155 @@ test "so does each return from her dorm, unless its stay is cancelled" with scen
   check_output(input, stdout, no_faults)
 }
 
+test "a letter that turns on a dispute elsewhere is held, listed and released with it"
+    with scenarios {
+  input = """
+    stations north south
+    household Rivera Ann Ben
+    at north move F1 for Rivera from Elm to Pine on 2027-01-01
+    at north move F2 for Ann from Pine to Dorm on 2027-02-01
+    at south move F3 for Ann from Pine to Elm on 2027-02-01
+    at north move F4 for Rivera from Pine to Elm on 2027-03-01
+    at north move F5 for Rivera from Elm to Oak on 2027-04-01
+    settle
+    at north sort Ann at Elm on 2027-05-01
+    at north sort Ann at Oak on 2027-05-01
+    at north sort Ben at Elm on 2027-05-01
+    at north holds on 2027-05-01
+    at north rule R1 for Ann from Pine to Dorm on 2027-05-01
+    at north sort Ann at Elm on 2027-05-01
+    at north rule R2 for Ann from Pine to Elm on 2027-05-02
+    at north sort Ann at Pine on 2027-05-02
+    at north holds on 2027-05-02
+    """
+  stdout = """
+    Settled after 3 rounds.
+
+    Letter for Ann at Elm, sorted on 2027-05-01
+      north: HOLD for a supervisor: concurrent orders F2, F3 lead different ways from Pine
+        From Elm:
+          F1 (the Rivera household moves to Pine on 2027-01-01): replaced by F5
+          F5 (the Rivera household moves to Oak on 2027-04-01): followed
+        From Oak: no orders
+        That depends on the hold at Pine
+        From Pine:
+          F2 (Ann moves to Dorm on 2027-02-01): conflicts with F3
+          F3 (Ann moves to Elm on 2027-02-01): conflicts with F2
+          F4 (the Rivera household moves to Elm on 2027-03-01): overridden by Ann's own order
+
+    Letter for Ann at Oak, sorted on 2027-05-01
+      north: DELIVER to Oak
+        From Oak: no orders
+
+    Letter for Ben at Elm, sorted on 2027-05-01
+      north: DELIVER to Oak
+        From Elm:
+          F1 (the Rivera household moves to Pine on 2027-01-01): ended by the return home from Pine on 2027-03-01 (F4)
+          F5 (the Rivera household moves to Oak on 2027-04-01): followed
+        From Oak: no orders
+
+    Holds on 2027-05-01
+      north: 2 holds
+        Ann at Elm: concurrent orders F2, F3 lead different ways from Pine
+        Ann at Pine: concurrent orders F2, F3 lead different ways from Pine
+
+    Letter for Ann at Elm, sorted on 2027-05-01
+      north: DELIVER to Dorm
+        From Elm:
+          F1 (the Rivera household moves to Pine on 2027-01-01): replaced by F5
+          F5 (the Rivera household moves to Oak on 2027-04-01): followed
+        From Oak: no orders
+        That depends on the hold at Pine
+        From Pine:
+          F2 (Ann moves to Dorm on 2027-02-01): conflicts with F3
+          F3 (Ann moves to Elm on 2027-02-01): conflicts with F2
+          F4 (the Rivera household moves to Elm on 2027-03-01): overridden by Ann's own order
+        Ruling R1 (Pine to Dorm from 2027-05-01): followed
+        From Dorm: no orders
+
+    Letter for Ann at Pine, sorted on 2027-05-02
+      north: DELIVER to Oak
+        From Pine:
+          F2 (Ann moves to Dorm on 2027-02-01): conflicts with F3
+          F3 (Ann moves to Elm on 2027-02-01): conflicts with F2
+          F4 (the Rivera household moves to Elm on 2027-03-01): overridden by Ann's own order
+        Ruling R1 (Pine to Dorm from 2027-05-01): replaced by R2
+        Ruling R2 (Pine to Elm from 2027-05-02): followed
+        From Elm:
+          F1 (the Rivera household moves to Pine on 2027-01-01): replaced by F5
+          F5 (the Rivera household moves to Oak on 2027-04-01): followed
+        From Oak: no orders
+
+    Holds on 2027-05-02
+      north: no holds
+
+    Network: 3 rounds, 16 packets sent, 0 lost, 0 duplicated, 0 crashes.
+
+    """
+  check_output(input, stdout, no_faults)
+}
+
+test "so is a letter that turns on a one-day loop" with scenarios {
+  input = """
+    stations north south
+    household Rivera Ann Ben
+    at north move F1 for Rivera from Elm to Flat on 2027-01-01
+    at north move F2 for Ann from Flat to Dorm on 2027-02-01
+    at south move F3 for Ann from Dorm to Flat on 2027-02-01
+    at north move F4 for Rivera from Flat to Elm on 2027-03-01
+    at north move F5 for Rivera from Elm to Oak on 2027-04-01
+    settle
+    at north sort Ann at Elm on 2027-05-01
+    at north holds on 2027-05-01
+    at north rule R1 for Ann from Flat to Dorm on 2027-05-01
+    at north sort Ann at Elm on 2027-05-01
+    at north holds on 2027-05-01
+    """
+  stdout = """
+    Settled after 3 rounds.
+
+    Letter for Ann at Elm, sorted on 2027-05-01
+      north: HOLD for a supervisor: orders F2, F3 form a loop that dates can't resolve
+        From Elm:
+          F1 (the Rivera household moves to Flat on 2027-01-01): replaced by F5
+          F5 (the Rivera household moves to Oak on 2027-04-01): followed
+        From Oak: no orders
+        That depends on the hold at Flat
+        From Flat:
+          F2 (Ann moves to Dorm on 2027-02-01): followed
+          F4 (the Rivera household moves to Elm on 2027-03-01): overridden by Ann's own order
+        From Dorm:
+          F3 (Ann moves to Flat on 2027-02-01): followed
+
+    Holds on 2027-05-01
+      north: 3 holds
+        Ann at Elm: orders F2, F3 form a loop that dates can't resolve
+        Ann at Flat: orders F2, F3 form a loop that dates can't resolve
+        Ann at Dorm: orders F3, F2 form a loop that dates can't resolve
+
+    Letter for Ann at Elm, sorted on 2027-05-01
+      north: DELIVER to Dorm
+        From Elm:
+          F1 (the Rivera household moves to Flat on 2027-01-01): replaced by F5
+          F5 (the Rivera household moves to Oak on 2027-04-01): followed
+        From Oak: no orders
+        That depends on the hold at Flat
+        From Flat:
+          F2 (Ann moves to Dorm on 2027-02-01): followed
+          F4 (the Rivera household moves to Elm on 2027-03-01): overridden by Ann's own order
+        From Dorm:
+          F3 (Ann moves to Flat on 2027-02-01): followed
+        Ruling R1 (Flat to Dorm from 2027-05-01): followed
+
+    Holds on 2027-05-01
+      north: no holds
+
+    Network: 3 rounds, 16 packets sent, 0 lost, 0 duplicated, 0 crashes.
+
+    """
+  check_output(input, stdout, no_faults)
+}
+
 test "a line with only a station names the commands that can follow" with scenarios {
   with_tool(() => {
     expect run_command("", input: "stations north south\nhousehold Rivera Ann Ben\nat north\n")

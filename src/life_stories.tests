@@ -2,12 +2,13 @@
 // along when it leaves the place where she is.
 import ./homecomings { apply_homecomings }
 import ./orders { Form, Order, Resident, Stamp, Subject, Term }
+import ./passages { sort_letter }
 import ./routes { follow }
 import ./samples {
   ann, ben, day, destination, entered, is_under_way, journal_with, just_ann, move, riveras,
   sorted_to, stay,
 }
-import ./sorting { Letter, orders_bearing_on }
+import ./sorting { Letter, orders_bearing_on, route_letter }
 import ./whereabouts { end_of_story }
 
 type Place = a | b | c | d | e
@@ -322,6 +323,28 @@ test "once a clerk has confirmed a trip, a wrong order against it changes none o
             expect answer == now.place or (answer == "disputed" and resident == ann and is_missed)
           }
         }
+      }
+    }
+  }
+}
+
+test "while a wrong order disputes a trip, or holds it in a loop, Ann's letters reach her or are held" {
+  set_time_limit(120s)
+  moves = each(1..=4)
+  story = each_story(moves)
+  if story.trips.size < moves { return }  // It's tried as a shorter story.
+
+  now = story.whereabouts(ann, story.today)
+  for trip in story.trips {
+    disputing = four_places.filter(to => to.name != trip.to).map(to => Form { ..trip, to: to.name })
+    for wrong in disputing + [Form { ..trip, from: trip.to, to: trip.from }] {
+      known = entered(story.forms) + entered([Form { ..wrong, number: "W" }], station: 1)
+      journal = journal_with(known)
+      letter = Letter { resident: ann, address: wrong.from, date: day(story.today) }
+      if not route_letter(journal, letter).named_orders().has(known[known.size - 1]) { continue }
+      for address in now.route {
+        passage = sort_letter(journal, Letter { ..letter, address })
+        expect passage.destination() is none or passage.destination() == now.place
       }
     }
   }

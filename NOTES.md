@@ -1,5 +1,14 @@
 # Notes
 
+## Open questions
+- Should an early return that's in open dispute count as cancelled for the member who was visited? The other
+  side would then take their letters with no hold, against rules 4 and 18. So it counts until the dispute is
+  settled, and their letters are held.
+- Should a letter wait for a dispute that no one cancellation would end, as with three sides or a side that
+  was filed twice? The ticket tries only single cancellations, but rule 18 asks for more, so it waits.
+- Should a form that an early return corrected come back for the member who was visited? It does, as it would
+  if the return were really cancelled, and takes their letters until it's cancelled too.
+
 ## Rules that must always hold
 A ruling is the review that a hold waits for. So the rules on following and holding, here and under
 "Other rules", govern each stretch of a letter's way between rulings.
@@ -25,6 +34,7 @@ A ruling is the review that a hold waits for. So the rules on following and hold
 15. My own ruling overrides my household's, for me alone.
 16. My household's ruling never lifts a hold that names my own order.
 17. My household's early return from visiting me never takes my letters.
+18. Without a ruling, one side of my open dispute never decides a delivery.
 
 ## Other rules
 - Orders are concurrent when neither counter knew of the other's. They hold a letter while both are in
@@ -34,8 +44,16 @@ A ruling is the review that a hold waits for. So the rules on following and hold
 - A stay that has been corrected stays replaced when its correction is over, unless that's cancelled.
 - A counter knows of an order if it has it, or has one for that subject and address that knew of it.
 - Concurrent orders to the same address agree, and hold nothing.
-- A dispute holds only the letters that reach its address. A household's dispute doesn't hold a
-  member whose own order overrides it.
+- A dispute holds the letters that reach its address, and those that depend on it. A household's dispute
+  doesn't hold a member whose own order overrides it.
+- A letter that the orders would deliver *depends on* a hold of that resident's for a dispute, or for a loop
+  that starts all on one day, if cancelling any one order in the hold's words would deliver it elsewhere.
+  For a dispute, cancelling all the orders that oppose one of those counts too (rule 18). These trials go by
+  the orders alone, with no rulings and no further dependence.
+- Such a letter goes as one to the hold's address does: held in the same words, listed, and released by the
+  same rulings. Its own reasons print first, then `That depends on the hold at Pine`, then the other letter's.
+  Among several addresses, it's the one that those holds' first order leaves, by first day, then station as
+  declared, then entry. A letter that has followed a ruling depends on no hold.
 - An order whose counter knew of both sides ends their dispute only if it replaces both, or replaces one
   and leads to the same address as the other. Otherwise it waits until the dispute is settled. With three
   or more sides, each pair is judged by itself.
@@ -121,6 +139,6 @@ A ruling is the review that a hold waits for. So the rules on following and hold
 - A ruling's station *had* an entry if that was saved in its journal when the ruling was entered. Having a
   later entry that knew of it isn't enough.
 - If no ruling is left, the hold stands. A followed ruling that leads to one of the hold's addresses
-  delivers the letter there. Otherwise the letter goes on as one addressed to that destination would.
+  delivers the letter there. Otherwise the letter follows the orders from that destination.
 - A letter that would follow a ruling twice is held: "ruling R1 leads in a circle".
 - The list has residents as declared, and each one's addresses as any line of the scenario first names them.

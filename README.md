@@ -115,7 +115,8 @@ It prints:
       north, south: no holds
 
 - Rule from the address in the hold's words, or from any address of its loop. A ruling that leads to one
-  of those delivers the letter there. Otherwise the letter goes on as if addressed to the destination.
+  of those delivers the letter there. Otherwise the letter follows the orders from the destination.
+- A letter that "depends on the hold at Pine" is released by the same rulings as a letter to Pine.
 - Settle first. A ruling lifts no hold while an order that its station lacked is in force out of the
   hold's addresses, so a new order there needs a new ruling. If that order is one member's own, a
   household's ruling still releases the others.
@@ -138,11 +139,11 @@ It prints:
 
 ## How it works
 Each station keeps a journal that only grows (src/journal.stet). In each round, it tells a random peer
-what it has, and is sent the rest (station, network). To sort a letter (sorting), it takes the
-resident's orders in force, but for those that count as cancelled (dockets, visits), keeps the ones that are linked
-to its address (links), sets aside those that a move back
-home has ended (homecomings, households), and follows the others from address to address (directions,
-routes). It then holds a letter that would be delivered on a bad guess (guesses, loops, whereabouts).
+what it has, and is sent the rest (serials, station, network). To sort a letter (sorting), it takes the
+resident's orders in force, less those that count as cancelled (dockets, visits), and keeps the ones that are
+linked to its address (links). It sets aside those that a move back home has ended (homecomings, households),
+and follows the others from address to address (directions, routes). It then holds a letter that would be
+delivered on a bad guess (guesses, loops, whereabouts), or that depends on a hold elsewhere (dependence).
 At a hold it weighs the resident's rulings, or else their household's (rulings, reviews), and one may send
 the letter on for another stretch (passages). The list sorts a letter to each address that a resident's
 orders leave (holds). NOTES.md has the rules in detail.
@@ -150,7 +151,8 @@ orders leave (holds). NOTES.md has the rules in detail.
 ## What's proved
 These are about the route that a station works out from the orders in its own journal
 (src/sorting.stet). They cover a letter as far as a hold. A ruling may then deliver it, even to an address
-that's in dispute or on a loop, or send it on, and then they cover the next stretch.
+that's in dispute or on a loop, or send it on, and then they cover the next stretch. A route that ends in a
+delivery may still depend on a hold elsewhere, as the second list says.
 
 An order is *in force* if it covers the sorting date and has no cancellation in the journal. A correction
 shortens a stay only if it has the same first day. An order in force may still be *set aside*, as when
@@ -158,8 +160,9 @@ someone has moved back home. The proofs limit which orders may be, and don't sho
 - A letter follows an unbroken chain of orders from its address. Each is in force, and is for that
   resident or their household.
 - The whole route depends on the resident's and household's uncancelled orders, and on nothing else but a
-  cancelled form that an order in force repeats exactly. So it doesn't matter in what order entries arrived, a cancellation works before its order as well as after,
-  and other people's orders, their cancellations and anybody's rulings don't change it.
+  cancelled form that an order in force repeats exactly. So it doesn't matter in what order entries arrived,
+  a cancellation works before its order as well as after, and other people's orders, their cancellations
+  and anybody's rulings don't change it.
 - An order in force may *count as cancelled* for just two reasons, and that never hides a dispute. The points
   below are about the other orders.
   - Another in force replaced it, knew of an opposing side too, and leads where that side does.
@@ -187,9 +190,7 @@ someone has moved back home. The proofs limit which orders may be, and don't sho
   the other win at that address. This covers the case where both outrank every other order there, and none
   is set aside. Entering a stay again with an earlier last day does let the other side win after that day.
 - A letter is never forwarded from, or delivered to, an address that's in dispute, even after a move
-  back home. Only their own order there gets a member's letter past a dispute of the household's. A
-  dispute at an address that the letter doesn't reach holds nothing, though one of its sides can decide
-  which orders are set aside, and so where the letter goes (REVIEWS.md, bug 1).
+  back home. Only their own order there gets a member's letter past a dispute of the household's.
 - A letter that reaches a loop is held, unless the dates leave the resident at exactly one of its
   addresses. Two kinds of loop are left out, both for a member who has orders of their own as well as the
   household's:
@@ -200,14 +201,19 @@ someone has moved back home. The proofs limit which orders may be, and don't sho
   two different addresses, provided that none of its addresses is in dispute.
 - Both rules on loops cover only those whose orders each come first at their address. Nothing is proved of
   a loop that shows only once another order is set aside, and one can have two homes (REVIEWS.md, bug 2).
-- A letter is held only where it has come full circle, where orders in force lead different ways, or
+- A route ends in a hold only where it has come full circle, where orders in force lead different ways, or
   where a household's order that may be set aside leaves and no order has led there since.
 - Working out a route never goes on for ever.
 
-These are about rulings and the list (src/passages.stet, src/reviews.stet, src/holds.stet).
-- A letter that the orders deliver is delivered there, whatever the rulings. Rulings for other households
-  or other residents, even in the same household, and their cancellations, change nothing about where a
-  letter goes. Nor does the order in which entries arrived.
+These are about a letter's whole way, and the list (src/passages.stet, src/reviews.stet, src/holds.stet).
+- A letter that the orders deliver is delivered there, whatever the rulings, unless it depends on a hold. Then
+  it goes just as a letter that the orders hold does. That it waits only when it should, and for the right
+  hold, is only tested.
+- Take an open dispute that holds a resident's letter to its own address. If another of their letters is
+  delivered with no ruling, from an address that an order leaves, then the orders wouldn't deliver it
+  elsewhere with any one side cancelled. Nor would they if two or more that oppose one side all were.
+- Rulings for other households or other residents, even in the same household, and their cancellations,
+  change nothing about where a letter goes. Nor does the order in which entries arrived.
 - Only a ruling gets a letter past a hold. It's that resident's or their household's, is from one of the
   hold's addresses, covers the sorting date, and has no cancellation. Its station had every order for that
   resident or their household that's in force out of those addresses, as far as the sorting station knows,
@@ -248,6 +254,11 @@ These are about one station (src/station.stet).
   loop behind a member's older trip has no two homes either, on rings of up to four orders over three days.
 - Just which orders end a dispute, against a plain model. That entering a side again delivers no letter by
   the other side even when orders are set aside, on small and random sets of orders.
+- That an order counts as cancelled just when it should. In every story of up to four moves, a wrong order
+  against any one trip misdelivers nothing, whether it's still in dispute or has been rejected. After up to
+  three moves and a stay, a visit that ends early changes none of the visited member's answers.
+- Which letters depend on a hold, and on which, including all that depend on a loop. A plain model tries
+  every address, and really cancels each order.
 - That orders between unrelated addresses change nothing, by adding one to every story of four moves.
 - That a member's own move reaches them though it doesn't join up with their other orders, in stories of
   up to six moves. If they had traveled alone before, this accepts a hold as a loop from five moves on.
@@ -265,6 +276,6 @@ No rule is left to a check at run time, apart from the refusal of a bad scenario
 
 test/run.sh sorts 20,000 households' letters at 8 stations, and test/busy.sh settles them after each of
 10,000 orders. test/cutoff.sh does that after cutting a station off in the middle of an exchange. Each
-takes a few seconds. test/holds.sh lists 20,000 households' holds, before and
-after 20,000 rulings, and again for families of five with one ruling each. A list takes less time than
-sorting a letter to each address that an order leaves.
+takes a few seconds. test/holds.sh lists 20,000 households' holds, before and after 20,000 rulings, and
+again for families of five with one ruling each. A list takes less time than sorting a letter to each
+address that an order leaves.

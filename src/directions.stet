@@ -75,6 +75,16 @@ fn clash(a: Order, b: Order) -> Bool {
   a.form.to != b.form.to and not replaces(a, b) and not replaces(b, a)
 }
 
+// This includes those whose dispute with the order is over.
+pub fn opposing(in_force: [Order], order: Order) -> List<Order> {
+  claim every other: Order {
+    result.has(other)
+      == (in_force.has(other) and are_rivals(other, order) and are_opposed(other, order))
+  }
+
+  in_force.filter(other => are_rivals(other, order) and clash(other, order))
+}
+
 // The two are opposed out of one address, and no order in force has ended that.
 spec fn are_in_dispute(in_force: [Order], a: Order, b: Order) -> Bool {
   opaque
@@ -112,7 +122,7 @@ pub fn is_confirmed_over(in_force: [Order], side: Order, other: Order) -> Bool {
 pub fn is_rejected(in_force: [Order], on_record: [Order], order: Order) -> Bool {
   claim if result { may_be_rejected(in_force, on_record, order) }
 
-  sides = on_record.filter(side => are_rivals(side, order) and clash(side, order))
+  sides = opposing(on_record, order)
   in_force.any(
     newer => sides.any(
       side => confirms(newer, side, order) and was_open(in_force, newer, side, order)

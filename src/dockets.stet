@@ -9,6 +9,18 @@ pub data Docket {
   old_copies: List<Order>,  // These are cancelled, but an order in force repeats each.
 }
 
+// What the docket would be if these orders in force were cancelled.
+pub fn Docket.cancelling(self, cancelled: [Order]) -> Docket {
+  claim every order: Order {
+    result.in_force.has(order) == (@in_force.has(order) and not cancelled.has(order))
+  }
+
+  in_force = @in_force.filter(order => not cancelled.has(order))
+  old_copies =
+    (@old_copies + cancelled).filter(order => in_force.any(newer => newer.repeats(order)))
+  Docket { in_force, dormant: @dormant, old_copies }
+}
+
 // The order is in force, and might count as cancelled all the same.
 pub spec fn Docket.may_be_void(self, order: Order) -> Bool {
   may_be_rejected(@in_force, @in_force + @dormant + @old_copies, order)

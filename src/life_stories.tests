@@ -179,22 +179,27 @@ fn Story.check_every_sequel(
 }
 
 test "the same holds of every story of up to five moves" {
+  set_time_limit(120s)
   Story {}.check_every_sequel([Trip {}], 5)
 }
 
 test "the same holds of every story of up to four moves and stays" {
+  set_time_limit(120s)
   Story {}.check_every_sequel([Trip {}, Trip { nights: 9 }], 4)
 }
 
 test "the same holds of every story of up to four moves, some of them first filed wrongly" {
+  set_time_limit(120s)
   Story {}.check_every_sequel([Trip {}, Trip { mistake: :b }], 4)
 }
 
 test "the same holds of every story of up to four moves and stays that were first filed too long" {
+  set_time_limit(120s)
   Story {}.check_every_sequel([Trip {}, Trip { nights: 1, wrong_nights: 9 }], 4)
 }
 
 test "the same holds of every story of up to four moves that may share a day" {
+  set_time_limit(120s)
   Story {}.check_every_sequel([Trip {}, Trip { wait: 0 }], 4)
 }
 

@@ -1,4 +1,5 @@
 // A letter's whole way: it follows the orders to a hold, a ruling sends it on, and so forth.
+import ./dependence { deciding_hold, is_held, is_sure }
 import ./journal {
   Journal, have_same_orders, only_own_orders_matter, same_docket, same_rulings_in_force,
 }
@@ -11,8 +12,16 @@ import ./sorting { Letter, route_letter }
 // The route that the orders give from one address, and what the rulings make of its end.
 pub data Stretch { address: Text, route: Route, decision: Decision }
 
-// A ruling sent the letter on from each of the earlier stretches.
-pub data Passage { earlier: List<Stretch>, last: Stretch }
+pub data Passage {
+  earlier: List<Stretch>,  // A ruling sent the letter on from each of these.
+  last: Stretch,
+
+  // The orders would deliver the letter by this route, but that depends on a hold elsewhere. The
+  // stretches are then those of a letter to the hold's address.
+  unsure_route: Route? = none,
+}
+
+pub fn Passage.first_address(self) -> Str { @earlier.first()?.address else @last.address }
 
 // This is none if the letter is held.
 pub fn Passage.destination(self) -> Str? {
@@ -29,7 +38,61 @@ pub fn Passage.destination(self) -> Str? {
 }
 
 pub fn sort_letter(journal: Journal, letter: Letter) -> Passage {
+  spec docket = journal.docket(letter.resident, letter.date)
+
   claim terminates
+
+  // So each of passage_of's claims holds, of this letter or of one to the hold that it depends on.
+  claim if result.unsure_route is some(route) {
+    spec onward = Letter { ..letter, address: result.first_address() }
+    result == Passage { ..passage_of(journal, onward), unsure_route: route }
+      and route == route_letter(journal, letter)
+      and route.outcome is :deliver(_)
+      and is_held(docket, onward.address)
+      and any order in docket.in_force { order.form.from == letter.address }
+  } else {
+    result == passage_of(journal, letter)
+  }
+
+  // It goes as a letter to another address does just when deciding_hold names one.
+  claim passage_of(journal, letter) returns _
+  claim if route_letter(journal, letter).outcome is :deliver(end) {
+    deciding_hold(docket, letter.address, end) returns _
+      and if deciding_hold(docket, letter.address, end) is some(address) {
+        passage_of(journal, Letter { ..letter, address }) returns _
+          and result.unsure_route is not none
+          and result.first_address() == address
+      } else {
+        result.unsure_route is none
+      }
+  }
+
+  // Without a ruling, one side of an open dispute never decides a delivery.
+  claim if result.earlier.is_empty()
+      and result.last.decision is :no_ruling
+      and result.destination() is some(end)
+      and any order in docket.in_force { order.form.from == letter.address } {
+    is_sure(docket, letter.address, end)
+  }
+
+  direct = passage_of(journal, letter)
+  if direct.earlier.is_empty()
+      and direct.last.route.outcome is :deliver(end)
+      and deciding_hold(journal.docket(letter.resident, letter.date), letter.address, end)
+        is some(address) {
+    return Passage {
+      ..passage_of(journal, Letter { ..letter, address }),
+      unsure_route: direct.last.route,
+    }
+  }
+
+  direct
+}
+
+fn passage_of(journal: Journal, letter: Letter) -> Passage {
+  claim terminates
+  claim result.unsure_route is none and result.first_address() == letter.address
+  claim (result.earlier.first() else result.last).route == route_letter(journal, letter)
 
   // So each of next_stretch's claims holds of every stretch.
   claim is_sent_on(journal, letter, result.earlier)
@@ -148,9 +211,23 @@ pub proof fn same_in_force_same_passage(a: Journal, b: Journal, letter: Letter) 
 
   claim sort_letter(a, letter) == sort_letter(b, letter)
 
+  same_docket(a, b, letter.resident, letter.date)
+  same_stretches(a, b, letter)
+  if route_letter(a, letter).outcome is :deliver(end)
+      and deciding_hold(a.docket(letter.resident, letter.date), letter.address, end)
+        is some(address) {
+    same_stretches(a, b, Letter { ..letter, address })
+  }
+}
+
+proof fn same_stretches(a: Journal, b: Journal, letter: Letter) {
+  require are_alike_for(a, b, letter)
+
+  claim passage_of(a, letter) == passage_of(b, letter)
+
   // The two agree as far as the shorter goes, so they end together.
-  one = sort_letter(a, letter)
-  other = sort_letter(b, letter)
+  one = passage_of(a, letter)
+  other = passage_of(b, letter)
   shared = min(one.earlier.size, other.earlier.size)
   same_first_stretches(a, b, letter, one.earlier, other.earlier, shared)
   same_next_stretch(a, b, letter, one.earlier[..shared])

@@ -1,8 +1,9 @@
 // Three stations take orders and rulings and pass them on, some singly and out of turn. Each one's
-// answers are compared with a plain model of NOTES.md's rules on rulings.
+// answers are compared with a plain model of NOTES.md's rules on rulings, and on letters that
+// depend on a hold elsewhere.
 import ./holds { held_letters }
 import ./journal { Entry }
-import ./orders { Resident, Subject }
+import ./orders { Resident, Stamp, Subject, are_concurrent }
 import ./reasoning
 import ./rulings { RulingForm }
 import ./samples {
@@ -237,6 +238,60 @@ fn Town.model(self, journal: Journal, letter: Letter, followed: [Text]) -> List<
   lines + ending
 }
 
+fn Journal.with_cancelled(take self, cancelled: [Order]) -> Journal {
+  for at, order in cancelled {
+    @add(:cancellation(Stamp { station: 9, serial: at + 1 }, order.form.number))
+  }
+
+  self
+}
+
+// The orders to cancel, for each way in which the hold might be settled.
+fn model_settlements(journal: Journal, letter: Letter, hold: Route) -> List<List<Order>> {
+  named = model_named(hold)
+  singly = named.map(order => List.filled(1, order))
+  if hold.outcome is :hold_looping(_) {
+    return if named.all(order => order.form.start == named[0].form.start) { singly } else { [] }
+  }
+
+  singly + named.map(
+    side => journal.orders_in_force(letter.resident, letter.date).filter(
+      other => (other.form.subject, other.form.from) == (side.form.subject, side.form.from)
+        and other.form.to != side.form.to
+        and are_concurrent(other, side)
+    )
+  )
+}
+
+// The address of the hold that the letter depends on. This tries a letter to every address, and
+// really cancels the orders.
+fn model_dependence(journal: Journal, letter: Letter) -> Text? {
+  :deliver(end) = route_letter(journal, letter).outcome else return none
+  var named = List<Order>()
+  for place in Place.all {
+    hold = route_letter(journal, Letter { ..letter, address: place.name })
+    for cancelled in model_settlements(journal, letter, hold) {
+      if route_letter(journal.with_cancelled(cancelled), letter).outcome is :deliver(other)
+          and other != end {
+        named += model_named(hold)
+      }
+    }
+  }
+
+  first = try named.min_by(order => (order.form.start, order.stamp.station, order.stamp.serial))
+  first.form.from
+}
+
+fn Town.whole_model(self, journal: Journal, letter: Letter) -> List<Text> {
+  address = model_dependence(journal, letter) else return @model(journal, letter, [])
+  line: Text = "That depends on the hold at {address}"
+  [line] + @model(journal, Letter { ..letter, address }, [])
+}
+
+fn is_never_held(journal: Journal, letter: Letter) -> Bool {
+  route_letter(journal, letter).outcome is :deliver(_) and model_dependence(journal, letter) is none
+}
+
 fn printed(journal: Journal, letter: Letter) -> List<Text> {
   passage = sort_letter(journal, letter)
   reasoning.reasons(journal, letter, passage) + [reasoning.verdict(letter, passage)]
@@ -262,7 +317,7 @@ test "each station follows and explains rulings as the model does" (events: Even
   town = town_after(events)
   for station in town.stations {
     for letter in letters_on(2) + letters_on(3) {
-      expect abridged(printed(station.journal, letter)) == town.model(station.journal, letter, [])
+      expect abridged(printed(station.journal, letter)) == town.whole_model(station.journal, letter)
     }
   }
 }
@@ -282,7 +337,7 @@ test "Ann's rulings change nothing that's printed for Ben, or for a letter that 
   journal = town_after(events + [Event.exchange]).stations[0].journal
   without = without_rulings_for(journal, just_ann)
   for letter in letters_on(3) {
-    if letter.resident == ben or route_letter(without, letter).outcome is :deliver(_) {
+    if letter.resident == ben or is_never_held(without, letter) {
       expect printed(journal, letter) == printed(without, letter)
     }
   }
@@ -303,7 +358,7 @@ test "a household's rulings change nothing that's printed for a neighbor, or for
   for letter in letters_on(3) {
     next_door = Letter { ..letter, resident: Resident { name: "Dee", household: "Okafor" } }
     expect printed(journal, next_door) == printed(without, next_door)
-    if route_letter(without, letter).outcome is :deliver(_) {
+    if is_never_held(without, letter) {
       expect printed(journal, letter) == printed(without, letter)
     }
   }

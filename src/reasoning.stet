@@ -36,6 +36,11 @@ pub fn hold_words(letter: Letter, passage: Passage) -> Text {
 
 pub fn reasons(journal: Journal, letter: Letter, passage: Passage) -> List<Text> {
   var lines = List<Text>()
+  if passage.unsure_route is some(route) {
+    lines += order_reasons(journal, letter, route)
+    lines.push("That depends on the hold at {passage.first_address()}")
+  }
+
   for stretch in passage.earlier { lines += stretch_reasons(journal, letter, stretch) }
   lines + stretch_reasons(journal, letter, passage.last)
 }
@@ -48,6 +53,8 @@ fn stretch_reasons(journal: Journal, letter: Letter, stretch: Stretch) -> List<T
 // Lists each address on the route, with what became of every known order out of it.
 fn order_reasons(journal: Journal, letter: Letter, route: Route) -> List<Text> {
   known = journal.orders_for(letter.resident).sorted_by(order => order.form.start)
+  docket = journal.docket(letter.resident, letter.date)
+  accepted = docket.without_rejected()
   live = orders_bearing_on(journal, letter)
   standing = judge(live, letter.address).standing
   var addresses = Set.of([letter.address])
@@ -65,8 +72,10 @@ fn order_reasons(journal: Journal, letter: Letter, route: Route) -> List<Text> {
         :over => "over"
         :in_force if journal.finished_correction(order, letter.date) is some(newer) =>
           "replaced by {newer.form.number}"
-        :in_force if not live.has(order) => fate_if_void(journal, letter, standing, order)
-        :in_force => fate_in_force(standing, direction, order, letter.resident.name)
+        :in_force if live.has(order) =>
+          fate_in_force(standing, direction, order, letter.resident.name)
+        :in_force if accepted.has(order) => "the household was only visiting"
+        :in_force => "replaced by {replacement_of(order, standing, docket.in_force)}"
       }
 
       lines.push("  {order.form.number} ({describe(order.form)}): {fate}")
@@ -76,15 +85,13 @@ fn order_reasons(journal: Journal, letter: Letter, route: Route) -> List<Text> {
   lines
 }
 
-// The order is in force, but counts as cancelled.
-fn fate_if_void(journal: Journal, letter: Letter, standing: Standing, order: Order) -> Text {
-  docket = journal.docket(letter.resident, letter.date)
-  if docket.without_rejected().has(order) { return "the household was only visiting" }
-
-  others = standing.orders + docket.in_force
-  newer = others.first_where(other => are_rivals(other, order) and replaces(other, order))
+// One that stands is named, if there is one.
+fn replacement_of(rejected: Order, standing: Standing, in_force: [Order]) -> Text {
+  newer = in_force
+      .filter(other => are_rivals(other, rejected) and replaces(other, rejected))
+      .min_by(other => not standing.orders.has(other))
     else panic("the order that rejects another replaces it")
-  "replaced by {newer.form.number}"
+  newer.form.number
 }
 
 fn fate_in_force(standing: Standing, direction: Direction, order: Order, resident: Str) -> Text {

@@ -2,6 +2,8 @@
 import time { Date }
 import ./journal { Journal }
 import ./orders { Form, Order, Resident, Stamp, StationId, Subject }
+import ./passages { sort_letter }
+import ./routes { Route }
 import ./rulings { Ruling, RulingForm }
 import ./sorting { Letter, route_letter }
 
@@ -76,12 +78,17 @@ pub fn journal_with(known: [Order]) -> Journal {
   journal
 }
 
+// There are no rulings here, so a letter that depends on a hold is held with it.
 pub fn destination(known: [Order], address: Str, resident: Resident = ann, on: Int = 1000) -> Text {
-  sorted_to(journal_with(known), address, resident, on)
+  answer(sort_letter(journal_with(known), Letter { resident, address, date: day(on) }).last.route)
 }
 
 pub fn sorted_to(journal: Journal, address: Str, resident: Resident, on: Int) -> Text {
-  match route_letter(journal, Letter { resident, address, date: day(on) }).outcome {
+  answer(route_letter(journal, Letter { resident, address, date: day(on) }))
+}
+
+fn answer(route: Route) -> Text {
+  match route.outcome {
     :deliver(final) => final
     :hold_disputed(_, _) => "disputed"
     :hold_looping(_) => "loop"

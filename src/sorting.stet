@@ -40,7 +40,12 @@ pub fn route_letter(journal: Journal, letter: Letter) -> Route {
   // So each of route_among's claims holds of the letter.
   claim result == route_among(orders_bearing_on(journal, letter), letter.address)
 
-  route_among(orders_bearing_on(journal, letter), letter.address)
+  route_in(journal.docket(letter.resident, letter.date), letter.address)
+}
+
+// The same, from a docket that needn't be any journal's.
+pub fn route_in(docket: Docket, address: Str) -> Route {
+  route_among(orders_to_sort_by(docket, address), address)
 }
 
 fn route_among(live: [Order], first_address: Str) -> Route {
@@ -171,6 +176,7 @@ pub proof fn held_letter_has_departure(journal: Journal, letter: Letter) {
   }
 
   live = orders_bearing_on(journal, letter)
+  prove every order in live { journal.applies(order, letter.resident, letter.date) }
   route = route_among(live, letter.address)
   prove if route.hops.size > 0 {
     live.has(route.hops[0]) and route.hops[0].form.from == letter.address

@@ -1,6 +1,7 @@
 import ./orders { Form, Order, Stamp, Subject, are_concurrent }
 import ./samples {
-  Place, ann, ben, day, destination, entered, journal_with, just_ann, move, riveras, stay,
+  Place, ann, ben, day, destination, entered, journal_with, just_ann, move, riveras, sorted_to,
+  stay,
 }
 
 test "a move back home takes effect on its day" {
@@ -165,15 +166,15 @@ test "nor does it hide a later dispute along the trip, when the household has le
   expect destination(north + south, "A") == "disputed"
 }
 
-test "a return that's in dispute ends nothing" {
+test "a return that's in dispute ends nothing, and the letter that it would turn waits for it" {
   north = entered([
     move("1", "A", "B", 1, just_ann),
     move("2", "H", "A", 3, just_ann),
     move("3", "A", "D", 4),
   ])
   south = entered([move("4", "H", "E", each(2, 3, 6), just_ann)], station: 1)
-  expect destination(north + south, "A") == "B"
-  expect destination(north + south, "H") == "disputed"
+  expect sorted_to(journal_with(north + south), "A", ann, 9) == "B"
+  expect destination(north + south, each("A", "H")) == "disputed"
 }
 
 test "one person can move back without the household" {

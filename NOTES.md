@@ -23,6 +23,8 @@ A ruling is the review that a hold waits for. So the rules on following and hold
 7. What a counter has accepted is never lost, and reaches every station once the network allows.
 8. Entering one side of my dispute again never sends my letters to the other side.
 9. A loop that dates can't resolve never has my letters delivered to two different addresses.
+   One limit is accepted: where my orders don't join up, a loop that shows only once an older order has ended
+   can have two homes.
 10. When my orders tell an unbroken true story, the holds for a loop with two homes, and for orders that
     don't show where I went, never stop a letter that would reach me.
 11. My own ruling changes nothing about anybody else's letter, or about one of mine that wouldn't be held.
@@ -89,7 +91,7 @@ A ruling is the review that a hold waits for. So the rules on following and hold
   household C to B, B to E and E to C. Her letters to B and D reach her at D, and those to C are held.
 - A loop that shows only once an older order is set aside is held too. If the member gets past it because
   one of its own orders is set aside as well, their letters are held just where they'd otherwise be
-  delivered to two different addresses.
+  delivered to two different addresses, but for rule 9's limit.
 - Where a letter would be delivered, take each household order out of that address whose reason is that
   the member was living elsewhere. Some order in force, theirs or the household's, has to lead there and
   start on or after its first day, or the letter is held: "the orders don't show where Ann went from Elm".

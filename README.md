@@ -126,16 +126,34 @@ It prints:
 - A hold whose words name one of a member's own orders needs a ruling for that member.
 
 ## Filing orders
-- Ruling is the safe way to lift a hold. Cancelling the wrong side also settles a dispute, but if two
-  people cancel opposite sides, letters go to the empty house. Cancelling a household's order affects all
-  its members. Entering the right side again isn't enough if the wrong one starts later.
+- Ruling is the safest way to lift a hold, within the limits below. Cancelling the wrong side also settles a
+  dispute, though cancelling a household's order affects all its members. So does entering the right side
+  again, unless the wrong one starts later.
 - If "the orders don't show where Ann went from Elm", her own order from Elm lifts the hold too.
-- File an order that outlasts a stay from the home address, since a stay that's over leaves no trace.
-  If Ann stays at a hotel and then moves to Oak, a move from the hotel stops forwarding the letters to
-  her old home when the stay ends.
-- Where a member's orders don't join up, the program guesses where they live. It can be wrong, or hold a
-  letter needlessly. For example, forwarding an office's letters to a former home reads as a move back
-  there.
+- A household that visits a member can go home early by a move that reverses its stay. The member's letters
+  stay where they are. To go along, they file their own move.
+
+## Limits
+Each of these can misdeliver a letter with no hold, unless it says otherwise. REVIEWS.md has examples.
+
+| Limit | What to file instead |
+|-|-|
+| Where a member's orders don't join up, the program guesses where they live, and may hold a letter needlessly. Forwarding an office's letters to a former home reads as a move back there. | Each move from the address where the last one left them. |
+| In spite of rule 9, a loop that shows only once an older order has ended can then have two homes, such as Dorm for letters to Elm and Pine for those to Pine. | The missing move, so that the orders join up. |
+| A stay that's over leaves no trace, so a move from a hotel stops forwarding the old home's letters. | The move from the home address. |
+| A correction that changes a stay's first day doesn't shorten it, and a move that's brought forward doesn't replace the old plan. | A cancellation of the old form too. |
+| A corrected form comes back if its correction is cancelled, or is an early return that counts as cancelled. A corrected ruling does once its correction is over. | A cancellation of the wrong form too. |
+| Confirming an old move with a later date can read as a move back. | The move with its own date. |
+| Shortening or extending a disputed stay can let the other side win after its last day. So can entering a side again and cancelling its old copy, if the other starts later. | A cancellation of the wrong side. |
+| A side that was ruled against wins once the other is over. | A cancellation of the wrong side too. |
+| If two people cancel opposite sides, letters go to the empty house. | A ruling, or the right order again. |
+| A ruling with no last day settles later disputes at its address too. | A ruling with `through`. |
+| A household's ruling applies to a member who had already moved out, or who moves in later. | A ruling for that member. |
+| A ruling to an old home whose orders lead back to the dispute is held as a circle. | A cancellation of the wrong side. |
+| A Turkish address in capitals is a different address, and so is one with ’ for '. An apostrophe outside quotes joins words. | One spelling, in double quotes. |
+
+One resident's very long history is slow. `holds` can take many seconds for hundreds of moves, or for
+fifty disputes.
 
 ## How it works
 Each station keeps a journal that only grows (src/journal.stet). In each round, it tells a random peer
@@ -200,7 +218,7 @@ someone has moved back home. The proofs limit which orders may be, and don't sho
 - Even at those two kinds, the letters that reach a loop which dates can't resolve are never delivered to
   two different addresses, provided that none of its addresses is in dispute.
 - Both rules on loops cover only those whose orders each come first at their address. Nothing is proved of
-  a loop that shows only once another order is set aside, and one can have two homes (REVIEWS.md, bug 2).
+  a loop that shows only once another order is set aside, and one can have two homes (see Limits).
 - A route ends in a hold only where it has come full circle, where orders in force lead different ways, or
   where a household's order that may be set aside leaves and no order has led there since.
 - Working out a route never goes on for ever.

@@ -18,9 +18,15 @@ spec fn goes_elsewhere(docket: Docket, cancelled: [Order], address: Str, end: St
 
 // The letter would go elsewhere if the side were cancelled, or all the orders that oppose it.
 spec fn turns_on(docket: Docket, side: Order, address: Str, end: Str) -> Bool {
-  losers = opposing(docket.in_force, side)
   goes_elsewhere(docket, [side], address, end)
-    or (losers.size > 1 and goes_elsewhere(docket, losers, address, end))
+    or goes_elsewhere_on_winning(docket, side, address, end)
+}
+
+spec fn goes_elsewhere_on_winning(docket: Docket, side: Order, address: Str, end: Str) -> Bool {
+  opaque
+
+  losers = opposing(docket.in_force, side)
+  losers.size > 1 and goes_elsewhere(docket, losers, address, end)
 }
 
 // A letter to `stop` is held right there for a dispute, and the order is in the hold's words.
@@ -116,6 +122,14 @@ fn deciding_among(docket: Docket, holds: [Hold], address: Str, end: Str) -> List
   // A loop is held at each of its addresses, but its orders are tried just once.
   named = Set.of(holds.flat_map(hold => hold.named)).keys()
   decisive = named.filter(order => changes_delivery(docket, [order], address, end))
+  prove every hold in holds {
+    every order in hold.named { named.has(order) }
+  }
+
+  prove every order in named {
+    decisive.has(order) or not goes_elsewhere(docket, [order], address, end)
+  }
+
   holds.filter(
     hold => hold.named.any(
       order => decisive.has(order)
@@ -132,6 +146,8 @@ fn changes_delivery(docket: Docket, cancelled: [Order], address: Str, end: Str) 
 
 // With a third side, or one that was filed twice, no single cancellation ends a dispute.
 fn winning_changes_delivery(docket: Docket, side: Order, address: Str, end: Str) -> Bool {
+  claim result == goes_elsewhere_on_winning(docket, side, address, end)
+
   losers = opposing(docket.in_force, side)
   losers.size > 1 and changes_delivery(docket, losers, address, end)
 }

@@ -122,9 +122,6 @@ fn deciding_among(docket: Docket, holds: [Hold], address: Str, end: Str) -> List
   // A loop is held at each of its addresses, but its orders are tried just once.
   named = Set.of(holds.flat_map(hold => hold.named)).keys()
   decisive = named.filter(order => changes_delivery(docket, [order], address, end))
-  prove every hold in holds {
-    every order in hold.named { named.has(order) }
-  }
 
   prove every order in named {
     decisive.has(order) or not goes_elsewhere(docket, [order], address, end)

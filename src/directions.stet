@@ -443,7 +443,6 @@ proof fn other_disputes_remain(in_force: [Order], kept: [Order], void: Order) {
     }
   }
 
-  disputes_are_mutual(in_force)
   prove every a in kept {
     every b in kept {
       are_in_dispute(kept, a, b) or not are_in_dispute(in_force, a, b)

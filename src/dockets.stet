@@ -43,8 +43,6 @@ pub fn Docket.without_rejected(self) -> List<Order> {
   on_record = @in_force + @dormant + @old_copies
   var kept = @in_force
   for order in highest_first(@in_force) {
-    invariant @is_fairly_reduced(kept)
-
     if is_rejected(kept, on_record, order) { kept = without_void(kept, order) }
   }
 

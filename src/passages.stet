@@ -212,6 +212,8 @@ pub proof fn same_in_force_same_passage(a: Journal, b: Journal, letter: Letter) 
   claim sort_letter(a, letter) == sort_letter(b, letter)
 
   same_docket(a, b, letter.resident, letter.date)
+
+  // They agree on a letter to its own address, and on one to any hold that it depends on.
   same_stretches(a, b, letter)
   if route_letter(a, letter).outcome is :deliver(end)
       and deciding_hold(a.docket(letter.resident, letter.date), letter.address, end)

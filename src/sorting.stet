@@ -223,6 +223,8 @@ pub proof fn loop_never_gives_two_homes(journal: Journal, a: Letter, b: Letter, 
     live = orders_bearing_on(journal, a)
     prove identical(live, orders_bearing_on(journal, b))
     loop_has_one_exit(live, ring, a.address, b.address)
+
+    // Either letter may end at the story's end.
     loop_has_one_exit(live, ring, b.address, a.address)
   }
 }

@@ -382,6 +382,23 @@ test "the household can't fetch Ann from an address that she gave by mistake" {
   check_story([Trip { is_personal: true, to: :d, mistake: :b }, Trip { to: :b }, Trip { to: :a }])
 }
 
+test "a stay that was filed wrongly doesn't make a visit of the household's time with Ann" {
+  check_story([
+    Trip { is_personal: true, to: :b },
+    Trip { to: :d, wait: 0 },
+    Trip { is_personal: true, to: :d, wait: 0 },
+    Trip { to: :b, nights: 1 },
+    Trip { to: :d, wrong_nights: 1 },
+    Trip { to: :b },
+  ])
+  check_story([
+    Trip { is_personal: true, to: :b },
+    Trip { to: :c, nights: 0, mistake: :b, wrong_nights: 9 },
+    Trip { to: :b },
+    Trip { to: :a },
+  ])
+}
+
 test "Ann moves out on a day when the household moves and goes on holiday" {
   check_story([
     Trip { to: :b },

@@ -1,6 +1,6 @@
 // Tells a household's early return from visiting a member from a move that takes them along.
 import time { Date }
-import ./directions { are_rivals, direction_at, replaces }
+import ./directions { are_rivals, direction_at, is_corrected, replaces }
 import ./homecomings { apply_homecomings }
 import ./links { linked_orders }
 import ./orders { Order }
@@ -10,7 +10,9 @@ pub fn is_return_from_visit(in_force: [Order], uncancelled: [Order], order: Orde
   claim if result { may_return_from_visit(in_force, uncancelled, order) }
 
   uncancelled.any(
-    stay => is_early_return(order, stay) and lived_at(in_force, stay.form.to, stay.form.start)
+    stay => is_early_return(order, stay)
+      and not (has_moved_in(in_force, order) and is_corrected(uncancelled, stay))
+      and lived_at(in_force, stay.form.to, stay.form.start)
   )
 }
 
@@ -33,6 +35,17 @@ fn is_early_return(back: Order, stay: Order) -> Bool {
     and back.form.from == stay.form.to
     and back.form.to == stay.form.from
     and stay.timing(back.form.start) == :in_force
+}
+
+// A move had brought the household to the address that it's leaving. It then needs no stay to be
+// there, so a form that was corrected is no sign of a visit.
+fn has_moved_in(in_force: [Order], leaving: Order) -> Bool {
+  in_force.any(
+    order => not order.is_personal()
+      and order.form.term is :move
+      and order.form.to == leaving.form.from
+      and order.form.start <= leaving.form.start
+  )
 }
 
 // Going by the orders that start before the day, one of the member's own has brought them to the

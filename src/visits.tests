@@ -16,6 +16,11 @@ test "a return is early from the stay's first day through its last" {
   expect destination(entered([moves_out()] + visit(back)), "K", ben) == "A"
 }
 
+test "a stay that was shortened is still uncancelled" {
+  known = entered([moves_out()] + visit() + [stay("short", "A", "K", 10, 12)])
+  expect destination(known, "K") == "K"
+}
+
 test "a move from there to anywhere else takes Ann along" {
   known = entered([moves_out(), stay("S", "A", "K", 10, 20), move("E", "K", "B", 15)])
   expect destination(known, "K") == "B"

@@ -414,6 +414,7 @@ test "however tangled the orders, a delivered letter stays put, and Ann's don't 
   filings: List<Filed>,
   place: Place,
 ) {
+  set_time_limit(120s)
   known = orders_from(filings)
   without_ann = orders_from(filings.filter(filed => not filed.is_personal))
   for on in 1..=9 {

@@ -72,7 +72,8 @@ A ruling is the review that a hold waits for. So the rules on following and hold
   still in force: `the household was only visiting`. To go along, they file their own move.
 - That's judged from the orders in force that start before the stay. One of the member's own leads there and
   isn't replaced or ended, though it may be in dispute, and no order that stands leads away.
-- A stay's form that was corrected still counts for that, unless the household had also moved to that address.
+- A stay's form that was corrected still counts for that, unless the household has lived at that address
+  itself: it had moved there, or gone on a stay from there.
 - No order counts as cancelled if that would leave no dispute where there's an open one (rule 4).
 - Once a dispute is over, an older plan with a later start wins from its own first day, even if it leads
   where the rejected side did. Rule 8's "other side" is that order, and not its address.

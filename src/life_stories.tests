@@ -397,6 +397,13 @@ test "a stay that was filed wrongly doesn't make a visit of the household's time
     Trip { to: :b },
     Trip { to: :a },
   ])
+  check_story([
+    Trip { is_personal: true, to: :c },
+    Trip { to: :b, wait: 0, nights: 2 },
+    Trip { is_personal: true, to: :a },
+    Trip { to: :a, wrong_nights: 1 },
+    Trip { to: :b },
+  ])
 }
 
 test "Ann moves out on a day when the household moves and goes on holiday" {

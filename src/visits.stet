@@ -11,7 +11,7 @@ pub fn is_return_from_visit(in_force: [Order], uncancelled: [Order], order: Orde
 
   uncancelled.any(
     stay => is_early_return(order, stay)
-      and not (has_moved_in(in_force, order) and is_corrected(uncancelled, stay))
+      and not (is_own_home(uncancelled, order) and is_corrected(uncancelled, stay))
       and lived_at(in_force, stay.form.to, stay.form.start)
   )
 }
@@ -37,15 +37,13 @@ fn is_early_return(back: Order, stay: Order) -> Bool {
     and stay.timing(back.form.start) == :in_force
 }
 
-// A move had brought the household to the address that it's leaving. It then needs no stay to be
-// there, so a form that was corrected is no sign of a visit.
-fn has_moved_in(in_force: [Order], leaving: Order) -> Bool {
-  in_force.any(
-    order => not order.is_personal()
-      and order.form.term is :move
-      and order.form.to == leaving.form.from
-      and order.form.start <= leaving.form.start
-  )
+// The household had moved to the address that it's leaving, or gone on a stay from there. It then
+// needs no stay to be there, so a form that was corrected is no sign of a visit.
+fn is_own_home(uncancelled: [Order], leaving: Order) -> Bool {
+  uncancelled.any(order => {
+    home = if order.form.term is :move { order.form.to } else { order.form.from }
+    not order.is_personal() and home == leaving.form.from and order.form.start <= leaving.form.start
+  })
 }
 
 // Going by the orders that start before the day, one of the member's own has brought them to the

@@ -414,7 +414,6 @@ test "however tangled the orders, a delivered letter stays put, and Ann's don't 
   filings: List<Filed>,
   place: Place,
 ) {
-  set_time_limit(120s)
   known = orders_from(filings)
   without_ann = orders_from(filings.filter(filed => not filed.is_personal))
   for on in 1..=9 {
@@ -443,6 +442,7 @@ fn check_each_side_entered_again(known: [Order], address: Str) {
 test "however tangled the orders, entering a side again delivers no letter by the other" (
   filings: List<Filed>,
 ) {
+  set_time_limit(120s)
   for place in Place.all {
     check_each_side_entered_again(orders_from(filings), place.name)
   }

@@ -134,12 +134,12 @@ It prints:
   stay where they are. To go along, they file their own move.
 
 ## Limits
-Each of these can misdeliver a letter with no hold, unless it says otherwise. REVIEWS.md has examples.
+Each of these can misdeliver a letter with no hold, unless it says otherwise.
 
 | Limit | What to file instead |
 |-|-|
 | Where a member's orders don't join up, the program guesses where they live, and may hold a letter needlessly. Forwarding an office's letters to a former home reads as a move back there. | Each move from the address where the last one left them. |
-| In spite of rule 9, a loop that shows only once an older order has ended can then have two homes, such as Dorm for letters to Elm and Pine for those to Pine. | The missing move, so that the orders join up. |
+| In spite of rule 7, a loop that shows only once an older order has ended can then have two homes, such as Dorm for letters to Elm and Pine for those to Pine. | The missing move, so that the orders join up. |
 | A stay that's over leaves no trace, so a move from a hotel stops forwarding the old home's letters. | The move from the home address. |
 | A correction that changes a stay's first day doesn't shorten it, and a move that's brought forward doesn't replace the old plan. | A cancellation of the old form too. |
 | A corrected form comes back if its correction is cancelled, or is an early return that counts as cancelled. A corrected ruling does once its correction is over. | A cancellation of the wrong form too. |

@@ -158,7 +158,7 @@ fifty disputes.
 ## How it works
 Each station keeps a journal that only grows (src/journal.stet). In each round, it tells a random peer
 what it has, and is sent the rest (serials, station, network). To sort a letter (sorting), it takes the
-resident's orders in force, less those that count as cancelled (dockets, visits), and keeps the ones that are
+resident's orders in force, less those that count as cancelled (dockets, early_returns), and keeps the ones that are
 linked to its address (links). It sets aside those that a move back home has ended (homecomings, households),
 and follows the others from address to address (directions, routes). It then holds a letter that would be
 delivered on a bad guess (guesses, loops, whereabouts), or that depends on a hold elsewhere (dependence).

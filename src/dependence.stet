@@ -39,7 +39,8 @@ spec fn is_side_at(docket: Docket, stop: Str, side: Order) -> Bool {
     and sides.has(side)
 }
 
-pub spec fn is_held(docket: Docket, stop: Str) -> Bool {
+// A letter to `stop` is held before any ruling is weighed.
+pub spec fn is_held_by_orders(docket: Docket, stop: Str) -> Bool {
   opaque
 
   route_in(docket, stop) returns _ and route_in(docket, stop).outcome is not :deliver(_)
@@ -60,7 +61,7 @@ pub spec fn is_sure(docket: Docket, address: Str, end: Str) -> Bool {
 // address that their first order leaves.
 pub fn deciding_hold(docket: Docket, address: Str, end: Str) -> Text? {
   spec is_left = any order in docket.in_force { order.form.from == address }
-  claim if result is some(stop) { is_left and is_held(docket, stop) }
+  claim if result is some(stop) { is_left and is_held_by_orders(docket, stop) }
   claim if result is none and is_left { is_sure(docket, address, end) }
 
   if not docket.in_force.any(order => order.form.from == address) { return none }
@@ -72,16 +73,16 @@ pub fn deciding_hold(docket: Docket, address: Str, end: Str) -> Text? {
 }
 
 // A letter to the address is held right there, for a dispute or else for a one-day loop.
-data Hold { address: Text, named: List<Order>, is_dispute: Bool }
+data HoldSite { address: Text, named: List<Order>, is_dispute: Bool }
 
 // The lowest comes first.
-fn Hold.ranks_of_departures(self) -> List<(Date, StationId, Serial)> {
+fn HoldSite.ranks_of_departures(self) -> List<(Date, StationId, Serial)> {
   leaving = @named.filter(order => order.form.from == @address)
   leaving.map(order => (order.form.start, order.stamp.station, order.stamp.serial)).sorted()
 }
 
-fn holds_in(docket: Docket) -> List<Hold> {
-  claim every hold in result { is_held(docket, hold.address) }
+fn holds_in(docket: Docket) -> List<HoldSite> {
+  claim every hold in result { is_held_by_orders(docket, hold.address) }
   claim every stop: Text {
     every side: Order {
       if has_conflict(docket.in_force, stop) and is_side_at(docket, stop, side) {
@@ -93,8 +94,8 @@ fn holds_in(docket: Docket) -> List<Hold> {
   possible_holds(docket).filter_map(stop => hold_at(docket, stop))
 }
 
-fn hold_at(docket: Docket, address: Str) -> Hold? {
-  claim if result is some(hold) { is_held(docket, hold.address) }
+fn hold_at(docket: Docket, address: Str) -> HoldSite? {
+  claim if result is some(hold) { is_held_by_orders(docket, hold.address) }
   claim every side: Order {
     if is_side_at(docket, address, side) {
       result is some(hold) and hold.is_dispute and hold.named.has(side)
@@ -103,15 +104,15 @@ fn hold_at(docket: Docket, address: Str) -> Hold? {
 
   route = route_in(docket, address)
   if route.outcome is :hold_disputed(stop, sides) and stop == address {
-    return Hold { address, named: sides, is_dispute: true }
+    return HoldSite { address, named: sides, is_dispute: true }
   }
 
   is_one_day_loop = route.outcome == :hold_looping(address)
     and route.hops.all(hop => hop.form.start == route.hops[0].form.start)
-  if is_one_day_loop { Hold { address, named: route.hops, is_dispute: false } } else { none }
+  if is_one_day_loop { HoldSite { address, named: route.hops, is_dispute: false } } else { none }
 }
 
-fn deciding_among(docket: Docket, holds: [Hold], address: Str, end: Str) -> List<Hold> {
+fn deciding_among(docket: Docket, holds: [HoldSite], address: Str, end: Str) -> List<HoldSite> {
   claim every hold in result { holds.has(hold) }
   claim every hold in holds {
     every side in hold.named {

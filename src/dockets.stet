@@ -1,7 +1,7 @@
 // One resident's orders on one date, and which of those in force count as cancelled for them.
 import ./directions { highest_first, is_rejected, keeps_disputes, may_be_rejected, without_void }
 import ./orders { Order }
-import ./visits { is_return_from_visit, may_return_from_visit }
+import ./early_returns { is_return_from_visit, may_return_from_visit }
 
 pub data Docket {
   in_force: List<Order>,

@@ -5,11 +5,11 @@ part proofs/guesses
 import ./directions { departures, is_confirmed_over }
 import ./homecomings { Standing, apply_homecomings }
 import ./loops {
-  closed_loop_holds, exit_was_set_aside, is_loop, is_unresolved_loop, loop_remains, reaches,
+  closed_loop_holds, exit_was_set_aside, is_loop, is_unresolved_loop, loop_remains, reaches_loop,
   same_way_onward, unresolved_loop_at,
 }
 import ./orders { Order }
-import ./routes { Outcome, Route, follow, is_route, visits }
+import ./routes { Outcome, Route, follow, is_route, passes_through }
 import ./whereabouts { end_of_story }
 
 // A route, and the orders that it was sorted by.
@@ -67,7 +67,7 @@ fn loop_to_hold(
   proved require every order in standing.orders { live.has(order) }
   claim if result is some(ring) {
     is_loop(standing.orders + ring, ring)
-      and reaches(first_address, route.hops, ring)
+      and reaches_loop(first_address, route.hops, ring)
       and every order in ring { live.has(order) }
   } else {
     loops_agree(live, standing.orders, first_address, route)
@@ -81,7 +81,7 @@ fn loop_to_hold(
 // addresses end up as it does.
 spec fn loops_agree(live: [Order], standing: [Order], first_address: Str, route: Route) -> Bool {
   every ring: List<Order> {
-    if is_unresolved_loop(live, ring) and reaches(first_address, route.hops, ring) {
+    if is_unresolved_loop(live, ring) and reaches_loop(first_address, route.hops, ring) {
       every order in ring { leads_to(standing, order.form.from, route.outcome) }
     }
   }
@@ -93,7 +93,7 @@ fn split_loop(live: [Order], standing: [Order], first_address: Str, route: Route
   proved require is_route(standing, first_address, route), route.outcome is :deliver(_)
   proved require every order in standing { live.has(order) }
   claim if result is some(ring) {
-    is_loop(live, ring) and reaches(first_address, route.hops, ring)
+    is_loop(live, ring) and reaches_loop(first_address, route.hops, ring)
   } else {
     loops_agree(live, standing, first_address, route)
   }
@@ -111,7 +111,7 @@ fn split_loop(live: [Order], standing: [Order], first_address: Str, route: Route
   }
 
   prove every ring: List<Order> {
-    if is_unresolved_loop(live, ring) and reaches(first_address, route.hops, ring) {
+    if is_unresolved_loop(live, ring) and reaches_loop(first_address, route.hops, ring) {
       any exit in ring { exits.has(exit.form.from) }
     }
   } by {
@@ -132,7 +132,7 @@ fn hidden_loop(
   proved require every order in standing.orders { live.has(order) }
   claim if result is some(ring) {
     is_loop(standing.orders + ring, ring)
-      and reaches(first_address, route.hops, ring)
+      and reaches_loop(first_address, route.hops, ring)
       and every order in ring { live.has(order) }
   }
 
@@ -178,9 +178,9 @@ fn possible_exits(
   first_address: Str,
   route: Route,
 ) -> List<Text> {
-  claim every stop in result { visits(first_address, route.hops, stop) }
+  claim every stop in result { passes_through(first_address, route.hops, stop) }
   claim every order in shown {
-    if visits(first_address, route.hops, order.form.from) and not standing.has(order) {
+    if passes_through(first_address, route.hops, order.form.from) and not standing.has(order) {
       result.has(order.form.from)
     }
   }

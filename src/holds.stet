@@ -5,7 +5,7 @@ import ./orders { Resident }
 import ./passages { Passage, sort_letter }
 import ./sorting { Letter, held_letter_has_departure, route_letter }
 
-pub data Held { letter: Letter, passage: Passage }
+pub data HeldLetter { letter: Letter, passage: Passage }
 
 // Residents keep their order, and each one's addresses come by rank.
 pub fn held_letters(
@@ -13,22 +13,24 @@ pub fn held_letters(
   residents: [Resident],
   address_ranks: Map<Text, Int>,
   date: Date,
-) -> List<Held> {
+) -> List<HeldLetter> {
   claim every held in result {
     residents.has(held.letter.resident) and held.letter.date == date and is_right(journal, held)
   }
 
   // No held letter is left out, whatever its address.
   claim every letter: Letter {
-    if residents.has(letter.resident) and letter.date == date and is_held(journal, letter) {
+    if residents.has(letter.resident) and letter.date == date and ends_up_held(journal, letter) {
       any held in result { held.letter == letter }
     }
   }
 
-  var listed = List<Held>()
+  var listed = List<HeldLetter>()
   for at, resident in residents {
     invariant every letter: Letter {
-      if residents[..at].has(letter.resident) and letter.date == date and is_held(journal, letter) {
+      if residents[..at].has(letter.resident)
+          and letter.date == date
+          and ends_up_held(journal, letter) {
         any held in listed { held.letter == letter }
       }
     }
@@ -40,53 +42,59 @@ pub fn held_letters(
   listed
 }
 
-spec fn is_held(journal: Journal, letter: Letter) -> Bool {
+// The letter is still held once the rulings have been weighed.
+spec fn ends_up_held(journal: Journal, letter: Letter) -> Bool {
   opaque
 
   sort_letter(journal, letter) returns _ and sort_letter(journal, letter).destination() is none
 }
 
-spec fn is_right(journal: Journal, held: Held) -> Bool {
+spec fn is_right(journal: Journal, held: HeldLetter) -> Bool {
   opaque
 
-  is_held(journal, held.letter) and held.passage == sort_letter(journal, held.letter)
+  ends_up_held(journal, held.letter) and held.passage == sort_letter(journal, held.letter)
 }
 
-fn held_at(journal: Journal, resident: Resident, addresses: [Text], date: Date) -> List<Held> {
+fn held_at(
+  journal: Journal,
+  resident: Resident,
+  addresses: [Text],
+  date: Date,
+) -> List<HeldLetter> {
   claim every held in result {
     held.letter.resident == resident and held.letter.date == date and is_right(journal, held)
   }
 
   claim every address in addresses {
     spec letter = Letter { resident, address, date }
-    not is_held(journal, letter) or any held in result { held.letter == letter }
+    not ends_up_held(journal, letter) or any held in result { held.letter == letter }
   }
 
   addresses.filter_map(address => if_held(journal, Letter { resident, address, date }))
 }
 
-fn if_held(journal: Journal, letter: Letter) -> Held? {
+fn if_held(journal: Journal, letter: Letter) -> HeldLetter? {
   claim if result is some(held) {
     held.letter == letter and is_right(journal, held)
   } else {
-    not is_held(journal, letter)
+    not ends_up_held(journal, letter)
   }
 
   passage = sort_letter(journal, letter)
-  if passage.destination() is none { Held { letter, passage } } else { none }
+  if passage.destination() is none { HeldLetter { letter, passage } } else { none }
 }
 
 // A letter to any other address is delivered there.
 fn addresses_left(journal: Journal, resident: Resident, date: Date) -> List<Text> {
   claim every letter: Letter {
-    if letter.resident == resident and letter.date == date and is_held(journal, letter) {
+    if letter.resident == resident and letter.date == date and ends_up_held(journal, letter) {
       result.has(letter.address)
     }
   }
 
   in_force = journal.orders_in_force(resident, date)
   prove every letter: Letter {
-    if letter.resident == resident and letter.date == date and is_held(journal, letter) {
+    if letter.resident == resident and letter.date == date and ends_up_held(journal, letter) {
       any order in in_force { order.form.from == letter.address }
     }
   } by {

@@ -3,7 +3,7 @@ part proofs/loops
 
 import ./directions { has_conflict, is_leading }
 import ./orders { Order }
-import ./routes { Route, end_of, follow, is_chain, is_route, may_be_followed, visits }
+import ./routes { Route, end_of, follow, is_chain, is_route, may_be_followed, passes_through }
 
 // The orders that lead from the address round to it again, unless dates resolve that loop.
 pub fn unresolved_loop_at(in_force: [Order], address: Str) -> List<Order>? {
@@ -30,12 +30,13 @@ pub fn unresolved_loop_at(in_force: [Order], address: Str) -> List<Order>? {
     same_dates(ring, trip.hops)
   }
 
-  if trip.outcome != :hold_looping(address) or has_one_home(trip.hops) { return none }
+  if trip.outcome != :hold_looping(address) or is_resolved_by_dates(trip.hops) { return none }
 
   trip.hops
 }
 
-fn has_one_home(ring: [Order]) -> Bool {
+// dates_resolve is the spec of this, and is written separately so that one slip can't change both.
+fn is_resolved_by_dates(ring: [Order]) -> Bool {
   claim result == dates_resolve(ring)
 
   returns = ring.filter(
@@ -86,7 +87,7 @@ pub spec fn leaves(ring: [Order], address: Str) -> Bool {
   any order in ring { order.form.from == address }
 }
 
-pub spec fn reaches(first: Str, hops: [Order], ring: [Order]) -> Bool {
+pub spec fn reaches_loop(first: Str, hops: [Order], ring: [Order]) -> Bool {
   leaves(ring, first) or any hop in hops { leaves(ring, hop.form.to) }
 }
 

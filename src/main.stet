@@ -37,8 +37,8 @@ fn main() -> u8 {
     return report_error(2, "line {e.line_number}: {e.message}")
   }
 
-  var stations = Network(options.faults(), options.seed)
-  playback.play(script, edit stations, options.max_rounds) catch e {
+  var network = Network(options.faults(), options.seed)
+  playback.play(script, edit network, options.max_rounds) catch e {
     return report_error(
       1,
       "the stations still differ after {e.rounds.with_noun("round", "rounds")}",

@@ -38,14 +38,14 @@ pub data Order {
 // The order knew of its rivals in `known`, and of what they knew, and of nothing else. It has a
 // higher revision than each of them.
 pub spec fn Order.records(self, known: [Order]) -> Bool {
-  (every stamp: Stamp { reaches(@seen, stamp) == is_known(known, @form, stamp) })
+  (every stamp: Stamp { has_mark_for(@seen, stamp) == is_known(known, @form, stamp) })
     and every earlier in known { earlier.revision < @revision or not is_rival(earlier, @form) }
 }
 
 spec fn is_known(known: [Order], form: Form, stamp: Stamp) -> Bool {
   any earlier in known {
     is_rival(earlier, form)
-      and (is_at_or_after(earlier.stamp, stamp) or reaches(earlier.seen, stamp))
+      and (is_at_or_after(earlier.stamp, stamp) or has_mark_for(earlier.seen, stamp))
   }
 }
 
@@ -53,7 +53,7 @@ spec fn is_rival(order: Order, form: Form) -> Bool {
   order.form.subject == form.subject and order.form.from == form.from
 }
 
-spec fn reaches(marks: [Stamp], stamp: Stamp) -> Bool {
+spec fn has_mark_for(marks: [Stamp], stamp: Stamp) -> Bool {
   any mark in marks { is_at_or_after(mark, stamp) }
 }
 
@@ -85,7 +85,8 @@ pub fn Order.new(take form: Form, stamp: Stamp, known: [Order]) -> Order {
     spec before = latest
     for count, mark in marks {
       invariant every other: Stamp {
-        is_marked(latest, other) == (is_marked(before, other) or reaches(marks[..count], other))
+        is_marked(latest, other)
+          == (is_marked(before, other) or has_mark_for(marks[..count], other))
       }
 
       edit serial = latest.get_or_insert(mark.station, mark.serial)
@@ -94,7 +95,7 @@ pub fn Order.new(take form: Form, stamp: Stamp, known: [Order]) -> Order {
   }
 
   seen = latest.map((station, serial) => Stamp { station, serial })
-  prove every other: Stamp { reaches(seen, other) == is_marked(latest, other) }
+  prove every other: Stamp { has_mark_for(seen, other) == is_marked(latest, other) }
   Order { form, stamp, seen, revision }
 }
 
@@ -115,13 +116,13 @@ pub fn Order.timing(self, date: Date) -> Timing {
 }
 
 pub fn Order.knew_of(self, other: Order) -> Bool {
-  claim result == reaches(@seen, other.stamp)
+  claim result == has_mark_for(@seen, other.stamp)
 
   @seen.any(mark => mark.station == other.stamp.station and mark.serial >= other.stamp.serial)
 }
 
 pub fn are_concurrent(a: Order, b: Order) -> Bool {
-  claim result == not (reaches(a.seen, b.stamp) or reaches(b.seen, a.stamp))
+  claim result == not (has_mark_for(a.seen, b.stamp) or has_mark_for(b.seen, a.stamp))
 
   not a.knew_of(b) and not b.knew_of(a)
 }

@@ -1,5 +1,5 @@
 // A letter's whole way: it follows the orders to a hold, a ruling sends it on, and so forth.
-import ./dependence { deciding_hold, is_held, is_sure }
+import ./dependence { deciding_hold, is_held_by_orders, is_sure }
 import ./journal {
   Journal, have_same_orders, only_own_orders_matter, same_docket, same_rulings_in_force,
 }
@@ -48,7 +48,7 @@ pub fn sort_letter(journal: Journal, letter: Letter) -> Passage {
     result == Passage { ..passage_of(journal, onward), unsure_route: route }
       and route == route_letter(journal, letter)
       and route.outcome is :deliver(_)
-      and is_held(docket, onward.address)
+      and is_held_by_orders(docket, onward.address)
       and any order in docket.in_force { order.form.from == letter.address }
   } else {
     result == passage_of(journal, letter)

@@ -1,6 +1,6 @@
 // Plays a scenario on a network, and prints what happens.
 import time { Date }
-import ./holds { Held, held_letters }
+import ./holds { HeldLetter, held_letters }
 import ./journal { Journal }
 import ./network { Network, Tally }
 import ./orders { StationId }
@@ -79,7 +79,7 @@ fn list_holds(network: Network, scenario: Scenario, date: Date, stations: [Stati
   })
 }
 
-fn hold_line(held: Held) -> Text {
+fn hold_line(held: HeldLetter) -> Text {
   letter = held.letter
   "{letter.resident.name} at {letter.address}: {reasoning.hold_words(letter, held.passage)}"
 }

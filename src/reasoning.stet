@@ -171,7 +171,7 @@ fn ruling_reasons(journal: Journal, letter: Letter, stretch: Stretch) -> List<Te
 fn ruling_fate_in_force(review: Review, decision: Decision, ruling: Ruling) -> Text {
   if review.replacement(ruling) is some(newer) { return "replaced by {newer.form.number}" }
 
-  missed = review.orders_ruling_out(ruling)
+  missed = review.disqualifying_orders_lacked_by(ruling)
   if not missed.is_empty() { return "made without {numbers(missed)}" }
 
   match decision {
@@ -182,7 +182,7 @@ fn ruling_fate_in_force(review: Review, decision: Decision, ruling: Ruling) -> T
     :deliver(chosen) | :send_on(chosen) | :circle(chosen) if is_taken_before(chosen, ruling) =>
       "agrees with {chosen.form.number}"
     // It's the household's, and would have been followed but for the member's own orders.
-    else => "made without {numbers(review.orders_missed_by(ruling))}"
+    else => "made without {numbers(review.all_orders_lacked_by(ruling))}"
   }
 }
 

@@ -77,20 +77,23 @@ pub fn Review.replacement(self, ruling: Ruling) -> read Ruling? {
   @rulings.first_where(newer => newer.had.has(ruling.stamp))
 }
 
-pub fn Review.orders_missed_by(self, ruling: Ruling) -> List<Order> {
+// A ruling is followed only if there are none of these.
+pub fn Review.all_orders_lacked_by(self, ruling: Ruling) -> List<Order> {
   @orders.filter(order => not ruling.had.has(order.stamp))
 }
 
-// A household's ruling isn't ruled out by a member's own order, though it can't be followed for
-// that member.
-pub fn Review.orders_ruling_out(self, ruling: Ruling) -> List<Order> {
-  @orders_missed_by(ruling).filter(order => ruling.is_personal() or not order.is_personal())
+// Lacking one of these takes a ruling out of the review. A household's ruling that lacked only a
+// member's own order can't be followed for that member, but still agrees or conflicts with others.
+pub fn Review.disqualifying_orders_lacked_by(self, ruling: Ruling) -> List<Order> {
+  @all_orders_lacked_by(ruling).filter(order => ruling.is_personal() or not order.is_personal())
 }
 
 pub fn Review.remaining(self) -> List<Ruling> {
   claim every ruling: Ruling { result.has(ruling) == @is_remaining(ruling) }
 
-  @rulings.filter(ruling => @replacement(ruling) is none and @orders_ruling_out(ruling).is_empty())
+  @rulings.filter(
+    ruling => @replacement(ruling) is none and @disqualifying_orders_lacked_by(ruling).is_empty()
+  )
 }
 
 pub spec fn Review.is_remaining(self, ruling: Ruling) -> Bool {
@@ -142,7 +145,7 @@ pub fn Review.decide(self, followed: [Ruling]) -> Decision {
 
   // By NOTES.md's rule 12, not even a household's ruling lifts a hold without all of its orders.
   first = remaining.first_where(
-    ruling => followed.has(ruling) or @orders_missed_by(ruling).is_empty()
+    ruling => followed.has(ruling) or @all_orders_lacked_by(ruling).is_empty()
   ) else return :no_ruling
   if followed.has(first) { return :circle(first) }
   if @addresses.has(first.form.to) { :deliver(first) } else { :send_on(first) }

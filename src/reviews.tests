@@ -57,7 +57,7 @@ test "an overridden or replaced order is in force, and a stay that was cut short
   known = journal_with(north + entered([move("other", "A", "C", 1, just_ann)], station: 1))
   ruling = ruled(rule("R", "A", "B"), 2, Journal())
   review = review_at(known.plus([ruling]), "A")
-  expect numbers(review.orders_missed_by(ruling)) == "other replaced overridden side"
+  expect numbers(review.all_orders_lacked_by(ruling)) == "other replaced overridden side"
   expect review.decide([]) == :no_ruling
 }
 

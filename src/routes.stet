@@ -64,7 +64,7 @@ pub spec fn end_of(first_address: Str, hops: [Order]) -> Str {
   if hops.last() is some(hop) { hop.form.to } else { first_address }
 }
 
-pub spec fn visits(first_address: Str, hops: [Order], address: Str) -> Bool {
+pub spec fn passes_through(first_address: Str, hops: [Order], address: Str) -> Bool {
   address == first_address or any hop in hops { hop.form.to == address }
 }
 

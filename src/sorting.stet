@@ -8,7 +8,7 @@ import ./guesses { has_arrival_since, is_untraced, judge, loop_has_one_exit }
 import ./homecomings { is_fair_selection, is_real_loop, may_be_set_aside }
 import ./journal { Journal, have_same_orders, only_own_orders_matter, same_docket }
 import ./links { conflict_is_linked, linked_orders, one_link_joins_all }
-import ./loops { is_unresolved_loop, leaves, loop_has_no_exit, loop_remains, reaches }
+import ./loops { is_unresolved_loop, leaves, loop_has_no_exit, loop_remains, reaches_loop }
 import ./orders { Order, Resident }
 import ./routes { Route, end_of, is_chain }
 
@@ -208,9 +208,9 @@ pub proof fn loop_never_gives_two_homes(journal: Journal, a: Letter, b: Letter, 
 
   require a.resident == b.resident, a.date == b.date
   require is_unresolved_loop(orders_bearing_on(journal, a), ring),
-    reaches(a.address, one.hops, ring)
+    reaches_loop(a.address, one.hops, ring)
   require is_unresolved_loop(orders_bearing_on(journal, b), ring),
-    reaches(b.address, other.hops, ring)
+    reaches_loop(b.address, other.hops, ring)
 
   claim if one.outcome is :deliver(here) and other.outcome is :deliver(there) { here == there }
 

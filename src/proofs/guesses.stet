@@ -10,7 +10,7 @@ proof fn restored_loop_holds(
 ) {
   require is_loop(before + ring, ring),
     is_route(before, first, route),
-    reaches(first, route.hops, ring)
+    reaches_loop(first, route.hops, ring)
   require every order: Order { after.has(order) == (before.has(order) or ring.has(order)) }
   claim every other: Route {
     if is_route(after, first, other) { other.outcome is not :deliver(_) }
@@ -29,7 +29,7 @@ pub proof fn loop_has_one_exit(live: [Order], ring: List<Order>, first: Str, sec
   spec other = judge(live, second).route
 
   require is_unresolved_loop(live, ring)
-  require reaches(first, one.hops, ring), reaches(second, other.hops, ring)
+  require reaches_loop(first, one.hops, ring), reaches_loop(second, other.hops, ring)
 
   claim if one.outcome is :deliver(here) and other.outcome is :deliver(there) {
     here == there or end_of_story(live) == here
@@ -39,7 +39,8 @@ pub proof fn loop_has_one_exit(live: [Order], ring: List<Order>, first: Str, sec
   if one.outcome is :deliver(here)
       and other.outcome is :deliver(_)
       and end_of_story(live) != here
-      and ring.first_where(order => visits(second, other.hops, order.form.from)) is some(met) {
+      and ring.first_where(order => passes_through(second, other.hops, order.form.from))
+        is some(met) {
     prove leads_to(guess, met.form.from, one.outcome)
     prove every onward: Route {
       if is_route(guess, met.form.from, onward) and onward.outcome == one.outcome {

@@ -22,7 +22,7 @@ pub proof fn loop_remains(in_force: [Order], kept: [Order], ring: [Order]) {
 
 pub proof fn loop_has_no_exit(standing: [Order], ring: [Order], first: Str, route: Route) {
   require is_loop(standing, ring), is_route(standing, first, route)
-  claim if route.outcome is :deliver(_) { not reaches(first, route.hops, ring) }
+  claim if route.outcome is :deliver(_) { not reaches_loop(first, route.hops, ring) }
 
   trap_has_no_exit(standing, ring, first, route)
 }
@@ -35,18 +35,18 @@ pub proof fn exit_was_set_aside(
   first: Str,
   route: Route,
 ) {
-  require is_loop(in_force, ring), reaches(first, route.hops, ring)
+  require is_loop(in_force, ring), reaches_loop(first, route.hops, ring)
   require is_route(standing, first, route), route.outcome is :deliver(_)
   require every order in standing { in_force.has(order) }
   claim any order in ring {
-    visits(first, route.hops, order.form.from) and not standing.has(order)
+    passes_through(first, route.hops, order.form.from) and not standing.has(order)
   }
 
-  met = ring.filter(order => visits(first, route.hops, order.form.from))
+  met = ring.filter(order => passes_through(first, route.hops, order.form.from))
   if every order in met { standing.has(order) } {
     circle_goes_on(ring)
     prove every order in met { is_leading(standing, order) }
-    prove every order in met { visits(first, route.hops, order.form.to) } by {
+    prove every order in met { passes_through(first, route.hops, order.form.to) } by {
       route_goes_on(standing, first, route, order)
     }
 
@@ -65,7 +65,7 @@ pub proof fn closed_loop_holds(
   require is_loop(after, ring), is_route(after, first, route), is_chain(first, hops)
   require every hop in hops { is_leading(after, hop) or leaves(ring, hop.form.from) }
   claim if route.outcome is :deliver(_) {
-    visits(first, route.hops, end_of(first, hops)) and not reaches(first, hops, ring)
+    passes_through(first, route.hops, end_of(first, hops)) and not reaches_loop(first, hops, ring)
   }
 
   loop_has_no_exit(after, ring, first, route)
@@ -84,13 +84,13 @@ pub proof fn same_way_onward(
   onward: Route,
 ) {
   require is_route(standing, first, route),
-    visits(first, route.hops, stop),
+    passes_through(first, route.hops, stop),
     is_route(standing, stop, onward)
   claim if route.outcome is :deliver(here) and onward.outcome is :deliver(there) { here == there }
 
   if route.outcome is :deliver(_) and onward.outcome is :deliver(there) {
     chain_is_taken(standing, first, route, stop, onward.hops)
-    visit_is_left(first, route.hops, there)
+    stop_is_left(first, route.hops, there)
     prove every order in standing {
       if order.form.from == there and order.form.to == there and may_be_followed(standing, order) {
         not leaves(route.hops, there)
@@ -103,9 +103,9 @@ pub proof fn same_way_onward(
 
 proof fn chain_is_taken(standing: [Order], first: Str, route: Route, stop: Str, hops: [Order]) {
   require is_route(standing, first, route), route.outcome is :deliver(_)
-  require visits(first, route.hops, stop), is_chain(stop, hops)
+  require passes_through(first, route.hops, stop), is_chain(stop, hops)
   require every hop in hops { is_leading(standing, hop) }
-  claim visits(first, route.hops, end_of(stop, hops))
+  claim passes_through(first, route.hops, end_of(stop, hops))
 
   if hops.last() is some(last) {
     chain_is_taken(standing, first, route, stop, hops[..hops.size - 1])
@@ -115,8 +115,8 @@ proof fn chain_is_taken(standing: [Order], first: Str, route: Route, stop: Str, 
 
 proof fn route_goes_on(standing: [Order], first: Str, route: Route, order: Order) {
   require is_route(standing, first, route), route.outcome is :deliver(_)
-  require is_leading(standing, order), visits(first, route.hops, order.form.from)
-  claim visits(first, route.hops, order.form.to)
+  require is_leading(standing, order), passes_through(first, route.hops, order.form.from)
+  claim passes_through(first, route.hops, order.form.to)
 
   prove every other in standing {
     if other.form.from == order.form.from and may_be_followed(standing, other) {
@@ -126,14 +126,15 @@ proof fn route_goes_on(standing: [Order], first: Str, route: Route, order: Order
     hops_keep_to_loop(standing, [order], [other])
   }
 
-  visit_is_left(first, route.hops, order.form.from)
+  stop_is_left(first, route.hops, order.form.from)
 }
 
-proof fn visit_is_left(first: Str, hops: [Order], address: Str) {
+proof fn stop_is_left(first: Str, hops: [Order], address: Str) {
   require is_chain(first, hops)
-  claim visits(first, hops, address) == (leaves(hops, address) or address == end_of(first, hops))
+  claim passes_through(first, hops, address)
+    == (leaves(hops, address) or address == end_of(first, hops))
 
-  if hops.size > 0 { visit_is_left(first, hops[..hops.size - 1], address) }
+  if hops.size > 0 { stop_is_left(first, hops[..hops.size - 1], address) }
 }
 
 proof fn chain_goes_round(ring: [Order], first: Str, hops: [Order]) {
@@ -171,7 +172,7 @@ proof fn trap_has_no_exit(standing: [Order], ring: [Order], first: Str, route: R
     is_leading(standing, order) and order.form.from != order.form.to and leaves(ring, order.form.to)
   }
 
-  claim if route.outcome is :deliver(_) { not reaches(first, route.hops, ring) }
+  claim if route.outcome is :deliver(_) { not reaches_loop(first, route.hops, ring) }
 
   hops_keep_to_loop(standing, ring, route.hops)
   chain_stays_on(ring, first, route.hops)

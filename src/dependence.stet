@@ -1,7 +1,7 @@
 // An order in dispute or on a loop can steer a letter that never reaches it, by deciding which
 // others are set aside. This finds the hold that such a letter has to wait for.
 import time { Date }
-import ./directions { has_conflict, is_disputed, opposing }
+import ./disputes { has_conflict, is_disputed, opposing }
 import ./dockets { Docket }
 import ./orders { Order, Serial, StationId }
 import ./sorting { route_in }

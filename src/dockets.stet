@@ -1,7 +1,9 @@
 // One resident's orders on one date, and which of those in force count as cancelled for them.
-import ./directions { highest_first, is_rejected, keeps_disputes, may_be_rejected, without_void }
-import ./orders { Order }
+import ./disputes { keeps_disputes, without_void }
 import ./early_returns { is_return_from_visit, may_return_from_visit }
+import ./orders { Order }
+import ./rejections { is_rejected, may_be_rejected }
+import ./rivals { highest_first }
 
 pub data Docket {
   in_force: List<Order>,

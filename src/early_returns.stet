@@ -1,9 +1,10 @@
 // Tells a household's early return from visiting a member from a move that takes them along.
 import time { Date }
-import ./directions { are_rivals, direction_at, is_corrected, replaces }
+import ./directions { direction_at }
 import ./homecomings { apply_homecomings }
 import ./links { linked_orders }
 import ./orders { Order }
+import ./rivals { are_rivals, is_corrected, replaces }
 
 // `uncancelled` has the household's stays, even those that are over.
 pub fn is_return_from_visit(in_force: [Order], uncancelled: [Order], order: Order) -> Bool {

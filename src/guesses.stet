@@ -2,13 +2,14 @@
 // bad guess would deliver. None of them sends a letter anywhere else, or changes one that's held.
 part proofs/guesses
 
-import ./directions { departures, is_confirmed_over }
 import ./homecomings { Standing, apply_homecomings }
 import ./loops {
   closed_loop_holds, exit_was_set_aside, is_loop, is_unresolved_loop, loop_remains, reaches_loop,
   same_way_onward, unresolved_loop_at,
 }
 import ./orders { Order }
+import ./rejections { is_confirmed_over }
+import ./rivals { departures }
 import ./routes { Outcome, Route, follow, is_route, passes_through }
 import ./whereabouts { end_of_story }
 

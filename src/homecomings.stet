@@ -5,15 +5,16 @@
 // after the homecomings is a real one.
 part proofs/homecomings
 
-import ./directions {
-  conflict_remains, direction_at, has_conflict, is_contested, is_disputed, is_in_household_dispute,
-  outranks,
+import ./directions { direction_at }
+import ./disputes {
+  conflict_remains, has_conflict, is_contested, is_disputed, is_in_household_dispute,
 }
 import ./households { has_rejoined, is_made_apart, may_be_apart, own_addresses }
 import ./loops {
   dates_resolve, is_loop, leaves, loop_has_no_exit, loop_remains, round_trip_resolves,
 }
 import ./orders { Order }
+import ./rivals { outranks }
 import ./routes { follow }
 
 pub data Ended { order: Order, homecoming: Order }

@@ -1,7 +1,7 @@
 // Which of a household's journeys one member took part in, judging by that member's own orders.
 import time { Date }
-import ./directions { is_corrected, supersedes }
 import ./orders { Order }
+import ./rivals { is_corrected, supersedes }
 
 // A member whose own order takes them from one of the household's addresses lives apart, until the
 // household next sets out from the address where they are.

@@ -1,8 +1,8 @@
 // All the entries that one station has. A journal only grows, so two are merged by their union.
 import time { Date }
-import ./directions { replaces, supersedes }
 import ./dockets { Docket }
 import ./orders { Order, Resident, Stamp, StationId, Subject }
+import ./rivals { replaces, supersedes }
 import ./rulings { Ruling, Snapshot }
 import ./serials { Serials }
 

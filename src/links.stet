@@ -1,6 +1,6 @@
 // Which orders have a bearing on an address. Someone may also forward a dorm's or an office's
 // letters, and that says nothing about where they live.
-import ./directions { has_conflict, has_household_conflict }
+import ./disputes { has_conflict, has_household_conflict }
 import ./orders { Order }
 
 // The orders that are joined to the address by a series of others, whichever way those lead.

@@ -1,8 +1,9 @@
 // Which loops dates can resolve, and what becomes of a route that meets one.
 part proofs/loops
 
-import ./directions { has_conflict, is_leading }
+import ./disputes { has_conflict }
 import ./orders { Order }
+import ./rivals { is_leading }
 import ./routes { Route, end_of, follow, is_chain, is_route, may_be_followed, passes_through }
 
 // The orders that lead from the address round to it again, unless dates resolve that loop.

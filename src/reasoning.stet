@@ -1,11 +1,13 @@
 // Explains a letter's passage in a sorter's words. Nothing here decides where a letter goes.
-import ./directions { Direction, are_rivals, contenders, direction_at, opponents, replaces }
+import ./directions { Direction, direction_at }
+import ./disputes { opponents }
 import ./guesses { judge }
 import ./homecomings { Standing }
 import ./journal { Journal, is_taken_before }
 import ./orders { Form, Order, Subject }
 import ./passages { Passage, Stretch }
 import ./reviews { Decision, Review }
+import ./rivals { are_rivals, contenders, replaces }
 import ./routes { Route }
 import ./rulings { Ruling, RulingForm }
 import ./sorting { Letter, orders_bearing_on }

@@ -1,7 +1,7 @@
 // What a resident's and their household's rulings make of one hold.
-import ./directions { departures }
 import ./journal { Journal }
 import ./orders { Order }
+import ./rivals { departures }
 import ./routes { Route }
 import ./rulings { Ruling }
 import ./sorting { Letter }

@@ -1,6 +1,8 @@
 // Follows a chain of orders from one address to its end.
-import ./directions { direction_at, has_conflict, is_leading }
+import ./directions { direction_at }
+import ./disputes { has_conflict }
 import ./orders { Order }
+import ./rivals { is_leading }
 
 pub type Outcome =
   | deliver(address: Text)

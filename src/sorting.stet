@@ -1,8 +1,7 @@
 // Where a letter goes, according to one station's journal.
 import time { Date }
-import ./directions {
-  conflict_remains, direction_at, has_conflict, has_household_conflict, outranks,
-}
+import ./directions { direction_at }
+import ./disputes { conflict_remains, has_conflict, has_household_conflict }
 import ./dockets { Docket }
 import ./guesses { has_arrival_since, is_untraced, judge, loop_has_one_exit }
 import ./homecomings { is_fair_selection, is_real_loop, may_be_set_aside }
@@ -10,6 +9,7 @@ import ./journal { Journal, have_same_orders, only_own_orders_matter, same_docke
 import ./links { conflict_is_linked, linked_orders, one_link_joins_all }
 import ./loops { is_unresolved_loop, leaves, loop_has_no_exit, loop_remains, reaches_loop }
 import ./orders { Order, Resident }
+import ./rivals { outranks }
 import ./routes { Route, end_of, is_chain }
 
 pub data Letter { resident: Resident, address: Text, date: Date }

@@ -1,6 +1,6 @@
 // Where a member is, when the orders leave nothing to guess.
-import ./directions { is_corrected }
 import ./orders { Order }
+import ./rivals { is_corrected }
 
 // In an unbroken story, the member and the household start together, and each order sets out from
 // where the earlier ones left its subject. The result is none for any other story.

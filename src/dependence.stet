@@ -162,7 +162,7 @@ fn possible_holds(docket: Docket) -> List<Text> {
   looping = on_one_day_loops(in_force).map(order => order.form.from)
   if opposed.is_empty() { return Set.of(looping).keys() }
 
-  counted = docket.counted()
+  counted = docket.sift().counted
   disputed =
     Set.of(opposed.map(order => order.form.from)).keys().filter(stop => is_disputed(counted, stop))
   has_own_orders = in_force.any(order => order.is_personal())

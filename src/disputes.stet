@@ -123,23 +123,26 @@ pub spec fn is_contested(in_force: [Order], order: Order) -> Bool {
 }
 
 // Every address that was in dispute still is, and so is each where the household's orders were.
-pub spec fn keeps_disputes(in_force: [Order], kept: [Order]) -> Bool {
+pub spec fn keeps_disputes(in_force: [Order], subset: [Order]) -> Bool {
   every address: Text {
-    (has_conflict(kept, address) or not has_conflict(in_force, address))
-      and (has_household_conflict(kept, address) or not has_household_conflict(in_force, address))
+    (has_conflict(subset, address) or not has_conflict(in_force, address))
+      and (has_household_conflict(subset, address) or not has_household_conflict(in_force, address))
   }
 }
 
-// Leaves the order out, unless that would end the last open dispute among its rivals (rule 4).
-pub fn without_void(in_force: [Order], void: Order) -> List<Order> {
-  claim every order in result { in_force.has(order) }
-  claim every order in in_force { result.has(order) or order == void }
-  claim keeps_disputes(in_force, result)
+// The other orders, or none if leaving this one out would end the last open dispute among its
+// rivals (rule 4).
+pub fn safely_without(in_force: [Order], left_out: Order) -> List<Order>? {
+  claim if result is some(rest) {
+    (every order: Order {
+      rest.has(order) == (in_force.has(order) and order != left_out)
+    }) and keeps_disputes(in_force, rest)
+  }
 
-  rest = in_force.filter(order => order != void)
-  if has_opponent(in_force, void) and not is_disputed_beside(rest, void) { return in_force }
+  rest = in_force.filter(order => order != left_out)
+  if has_opponent(in_force, left_out) and not is_disputed_beside(rest, left_out) { return none }
 
-  proof other_disputes_remain(in_force, rest, void)
+  proof other_disputes_remain(in_force, rest, left_out)
   proof rivals_keep_disputes(in_force, rest)
   rest
 }

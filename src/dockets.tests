@@ -17,21 +17,21 @@ fn Journal.cancelling(take self, number: Str) -> Journal {
   self
 }
 
-fn Journal.accepted_on(self, on: Int) -> Text { numbers(@docket(ann, day(on)).without_rejected()) }
+fn Journal.counted_on(self, on: Int) -> Text { numbers(@docket(ann, day(on)).sift().counted) }
 
 test "a side is rejected just while the order that confirmed the other is in force" {
   journal =
     dispute(stay("N", "A", "B", 2, 20), move("S", "A", "C", 1), [stay("again", "A", "B", 5, 9)])
-  expect journal.accepted_on(each(4, 10)) == "N S"
-  expect journal.accepted_on(each(5, 9)) == "N again"
-  expect journal.cancelling("again").accepted_on(5) == "N S"
+  expect journal.counted_on(each(4, 10)) == "N S"
+  expect journal.counted_on(each(5, 9)) == "N again"
+  expect journal.cancelling("again").counted_on(5) == "N S"
 }
 
 test "it's rejected even if the confirmed side is over, or hasn't started" {
   south = move("S", "A", "C", 1)
-  expect dispute(stay("N", "A", "B", 2, 5), south, [stay("again", "A", "B", 2, 9)]).accepted_on(7)
+  expect dispute(stay("N", "A", "B", 2, 5), south, [stay("again", "A", "B", 2, 9)]).counted_on(7)
     == "again"
-  expect dispute(move("N", "A", "B", 9), south, [move("again", "A", "B", 5)]).accepted_on(7)
+  expect dispute(move("N", "A", "B", 9), south, [move("again", "A", "B", 5)]).counted_on(7)
     == "again"
 }
 
@@ -39,18 +39,18 @@ test "a cancelled side can be confirmed only by the same form" {
   start = each(2, 5)
   journal =
     dispute(move("N", "A", "B", 2), move("S", "A", "C", 1), [move("again", "A", "B", start)])
-  expect journal.cancelling("N").accepted_on(9) == if start == 2 { "again" } else { "S again" }
+  expect journal.cancelling("N").counted_on(9) == if start == 2 { "again" } else { "S again" }
 }
 
 test "an order to a third address rejects neither side" {
   journal = dispute(move("N", "A", "B", 2), move("S", "A", "C", 1), [move("new", "A", "D", 3)])
-  expect journal.accepted_on(9) == "N S new"
+  expect journal.counted_on(9) == "N S new"
 }
 
 test "an order rejects nothing once the dispute is over, though it leads where a side did" {
   (south, later) = (move("S", "A", "C", 1), move("later", "A", "B", 8))
-  expect dispute(stay("N", "A", "B", 2, 5), south, [later]).accepted_on(9) == "S later"
-  expect dispute(move("N", "A", "B", 2), south, [move("again", "A", "C", 3), later]).accepted_on(9)
+  expect dispute(stay("N", "A", "B", 2, 5), south, [later]).counted_on(9) == "S later"
+  expect dispute(move("N", "A", "B", 2), south, [move("again", "A", "C", 3), later]).counted_on(9)
     == "S again later"
 }
 
@@ -58,7 +58,7 @@ test "a side that was filed twice is rejected twice, and Ann's own order isn't a
   south = [move("S1", "A", "C", 1), move("S2", "A", "C", 1), move("own", "A", "C", 1, just_ann)]
   both = entered([move("N", "A", "B", 2)]) + entered(south, station: 1)
   again = Order(move("again", "A", "B", 2), Stamp { station: 2, serial: 1 }, both)
-  expect journal_with(both + [again]).accepted_on(9) == "N again own"
+  expect journal_with(both + [again]).counted_on(9) == "N again own"
 }
 
 test "a rejected side drops out of a dispute with a third, unless none would be left" {
@@ -67,6 +67,30 @@ test "a rejected side drops out of a dispute with a third, unless none would be 
     + entered([move("S", "A", "C", 1)], station: 1)
     + entered([move("E", "A", "D", 4)], station: 2)
   again = Order(stay("again", "A", "B", 2, 30), Stamp { station: 3, serial: 1 }, sides)
-  expect journal_with(sides + [again]).accepted_on(9)
+  expect journal_with(sides + [again]).counted_on(9)
     == if last_day == 20 { "N E again" } else { "S E again" }
+}
+
+test "sifting records why each order counts as cancelled" {
+  journal = dispute(move("N", "A", "K", 1, just_ann), move("S", "A", "C", 1, just_ann), [
+    move("again", "A", "K", 1, just_ann),
+    stay("visit", "A", "K", 3, 6),
+    move("back", "K", "A", 5),
+  ])
+  sifted = journal.docket(ann, day(9)).sift()
+  expect numbers(sifted.counted) == "N again"
+  expect sifted.as_cancelled.map((order, reason) => "{order.form.number} {reason.name}")
+    == ["S rejected", "back early_return"]
+}
+
+test "an early return that was rejected is still called that, when the rejected are counted again" {
+  journal = dispute(move("N", "K", "B", 5), move("back", "K", "A", 5), [
+    move("again", "K", "B", 5),
+    move("own", "A", "K", 1, just_ann),
+    stay("visit", "A", "K", 3, 6),
+  ])
+  docket = journal.docket(ann, day(9))
+  resifted = docket.resift_with_rejected(docket.sift())
+  expect resifted.as_cancelled.map((order, reason) => "{order.form.number} {reason.name}")
+    == ["back rejected"]
 }

@@ -44,7 +44,7 @@ test "an order that she replaced or went back on didn't leave her living there" 
     move("next", "Hotel", "A", 2, just_ann),
   )
   journal = journal_with(entered([moves_out(), later] + visit()))
-  expect journal.docket(ann, day(16)).visits().is_empty()
+  expect journal.docket(ann, day(16)).sift().as_cancelled.is_empty()
 }
 
 test "forwarding between two other addresses doesn't mean that she has left" {

@@ -159,7 +159,7 @@ fn next_stretch(journal: Journal, letter: Letter, earlier: [Stretch]) -> Stretch
       and every order: Order {
         if journal.applies(order, letter.resident, letter.date)
             and result.route.is_held_at(order.form.from)
-            and not journal.docket(letter.resident, letter.date).visits().has(order) {
+            and not journal.docket(letter.resident, letter.date).sift().has_early_return(order) {
           ruling.had.has(order.stamp)
         }
       }

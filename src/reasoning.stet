@@ -4,13 +4,14 @@ import ./disputes { opponents }
 import ./guesses { judge }
 import ./homecomings { Standing }
 import ./journal { Journal, is_taken_before }
+import ./links { linked_orders }
 import ./orders { Form, Order, Subject }
 import ./passages { Passage, Stretch }
 import ./reviews { Decision, Review }
 import ./rivals { are_rivals, contenders, replaces }
 import ./routes { Route }
 import ./rulings { Ruling, RulingForm }
-import ./sorting { Letter, orders_bearing_on }
+import ./sorting { Letter, sifted_to_sort_by }
 
 pub fn verdict(letter: Letter, passage: Passage) -> Text {
   if passage.destination() is some(address) { return "DELIVER to {address}" }
@@ -56,9 +57,8 @@ fn stretch_reasons(journal: Journal, letter: Letter, stretch: Stretch) -> List<T
 fn order_reasons(journal: Journal, letter: Letter, route: Route) -> List<Text> {
   known = journal.orders_for(letter.resident).sorted_by(order => order.form.start)
   docket = journal.docket(letter.resident, letter.date)
-  accepted = docket.without_rejected()
-  live = orders_bearing_on(journal, letter)
-  standing = judge(live, letter.address).standing
+  sifted = sifted_to_sort_by(docket, letter.address)
+  standing = judge(linked_orders(sifted.counted, letter.address), letter.address).standing
   var addresses = Set.of([letter.address])
   for hop in route.hops { addresses.add(hop.form.to) }
 
@@ -74,10 +74,11 @@ fn order_reasons(journal: Journal, letter: Letter, route: Route) -> List<Text> {
         :over => "over"
         :in_force if journal.finished_correction(order, letter.date) is some(newer) =>
           "replaced by {newer.form.number}"
-        :in_force if live.has(order) =>
-          fate_in_force(standing, direction, order, letter.resident.name)
-        :in_force if accepted.has(order) => "the household was only visiting"
-        :in_force => "replaced by {replacement_of(order, standing, docket.in_force)}"
+        :in_force => match sifted.as_cancelled.get(order) {
+          some(:rejected) => "replaced by {replacement_of(order, standing, docket.in_force)}"
+          some(:early_return) => "the household was only visiting"
+          none => fate_if_counted(standing, direction, order, letter.resident.name)
+        }
       }
 
       lines.push("  {order.form.number} ({describe(order.form)}): {fate}")
@@ -96,7 +97,7 @@ fn replacement_of(rejected: Order, standing: Standing, in_force: [Order]) -> Tex
   newer.form.number
 }
 
-fn fate_in_force(standing: Standing, direction: Direction, order: Order, resident: Str) -> Text {
+fn fate_if_counted(standing: Standing, direction: Direction, order: Order, resident: Str) -> Text {
   if standing.ended.first_where(ended => ended.order == order) is some(ended) {
     back = ended.homecoming.form
     return "ended by the return home from {back.from} on {back.start} ({back.number})"

@@ -16,7 +16,7 @@ pub fn Review.new(journal: Journal, letter: Letter, route: Route) -> Review {
     result.orders.has(order)
       == (journal.applies(order, letter.resident, letter.date)
         and route.is_held_at(order.form.from)
-        and not journal.docket(letter.resident, letter.date).visits().has(order))
+        and not journal.docket(letter.resident, letter.date).sift().has_early_return(order))
   }
 
   claim every ruling: Ruling {
@@ -36,8 +36,9 @@ pub fn Review.new(journal: Journal, letter: Letter, route: Route) -> Review {
   }
 
   docket = journal.docket(letter.resident, letter.date)
-  visits = docket.visits()
-  orders = orders_out_of(docket.in_force.filter(order => not visits.has(order)), addresses)
+  sifted = docket.sift()
+  orders =
+    orders_out_of(docket.in_force.filter(order => not sifted.has_early_return(order)), addresses)
   Review { addresses, orders, rulings }
 }
 

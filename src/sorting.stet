@@ -2,7 +2,7 @@
 import time { Date }
 import ./directions { direction_at }
 import ./disputes { conflict_remains, has_conflict, has_household_conflict }
-import ./dockets { Docket }
+import ./dockets { Docket, Sifted }
 import ./guesses { has_arrival_since, is_untraced, judge, loop_has_one_exit }
 import ./homecomings { is_fair_selection, is_real_loop, may_be_set_aside }
 import ./journal { Journal, have_same_orders, only_own_orders_matter, same_docket }
@@ -18,19 +18,27 @@ pub fn orders_bearing_on(journal: Journal, letter: Letter) -> List<Order> {
   orders_to_sort_by(journal.docket(letter.resident, letter.date), letter.address)
 }
 
-// A rejected order counts only to hold the letter of a member who missed the confirmed side.
 fn orders_to_sort_by(docket: Docket, address: Str) -> List<Order> {
-  claim identical(result, linked_orders(docket.counted(), address))
-    or (identical(result, linked_orders(docket.without_visits(docket.in_force), address))
-      and judge(result, address).route.outcome is not :deliver(_))
+  claim identical(result, linked_orders(docket.sift().counted, address))
+    or (identical(
+      result,
+      linked_orders(docket.resift_with_rejected(docket.sift()).counted, address),
+    ) and judge(result, address).route.outcome is not :deliver(_))
 
-  accepted = docket.without_rejected()
-  if accepted.size < docket.in_force.size {
-    with_rejected = linked_orders(docket.without_visits(docket.in_force), address)
-    if judge(with_rejected, address).has_missed_confirmed_side { return with_rejected }
+  linked_orders(sifted_to_sort_by(docket, address).counted, address)
+}
+
+// A rejected order counts only to hold the letter of a member who missed the confirmed side.
+pub fn sifted_to_sort_by(docket: Docket, address: Str) -> Sifted {
+  sifted = docket.sift()
+  if sifted.has_rejected() {
+    resifted = docket.resift_with_rejected(sifted)
+    if judge(linked_orders(resifted.counted, address), address).has_missed_confirmed_side {
+      return resifted
+    }
   }
 
-  linked_orders(docket.without_visits(accepted), address)
+  sifted
 }
 
 pub fn route_letter(journal: Journal, letter: Letter) -> Route {
@@ -155,17 +163,17 @@ pub proof fn nothing_on_route_is_overlooked(journal: Journal, letter: Letter, ad
   require address == letter.address or any hop in route.hops { hop.form.to == address }
 
   claim every order in in_force {
-    order.form.from != address or live.has(order) or docket.may_be_void(order)
+    order.form.from != address or live.has(order) or docket.may_count_as_cancelled(order)
   }
 
   claim if has_conflict(in_force, address) { has_conflict(live, address) }
   claim if has_household_conflict(in_force, address) { has_household_conflict(live, address) }
 
-  counted = docket.counted()
+  counted = docket.sift().counted
   if identical(live, linked_orders(counted, letter.address)) {
     conflict_is_linked(live, counted, address)
   } else {
-    conflict_is_linked(live, docket.without_visits(in_force), address)
+    conflict_is_linked(live, docket.resift_with_rejected(docket.sift()).counted, address)
   }
 }
 
@@ -216,7 +224,7 @@ pub proof fn loop_never_gives_two_homes(journal: Journal, a: Letter, b: Letter, 
 
   prove orders_bearing_on(journal, a).has(ring[0]) and orders_bearing_on(journal, b).has(ring[0])
   if one.outcome is :deliver(_) and other.outcome is :deliver(_) {
-    counted = journal.docket(a.resident, a.date).counted()
+    counted = journal.docket(a.resident, a.date).sift().counted
     prove identical(orders_bearing_on(journal, a), linked_orders(counted, a.address))
     prove identical(orders_bearing_on(journal, b), linked_orders(counted, b.address))
     one_link_joins_all(counted, a.address, b.address, ring[0])

@@ -48,14 +48,16 @@ proof fn leader_is_unreplaced(in_force: [Order], address: Str, leader: Order) {
   claim every newer in in_force { not supersedes(newer, leader) }
 }
 
-pub proof fn only_rivals_matter(in_force: [Order], kept: [Order]) {
-  require every order in kept { in_force.has(order) }
-  require every order in kept {
-    every other in in_force { kept.has(other) or not are_rivals(order, other) }
+pub proof fn only_rivals_matter(in_force: [Order], subset: [Order]) {
+  require every order in subset { in_force.has(order) }
+  require every order in subset {
+    every other in in_force { subset.has(other) or not are_rivals(order, other) }
   }
 
-  claim every a in kept {
-    every b in kept { are_in_dispute(kept, a, b) == are_in_dispute(in_force, a, b) }
+  claim every a in subset {
+    every b in subset {
+      are_in_dispute(subset, a, b) == are_in_dispute(in_force, a, b)
+    }
   }
 }
 
@@ -67,38 +69,41 @@ pub proof fn disputes_are_mutual(in_force: [Order]) {
   }
 }
 
-pub proof fn conflict_remains(in_force: [Order], kept: [Order], address: Str) {
-  require every order in kept { in_force.has(order) }
-  require every order in in_force { kept.has(order) or not is_contested(in_force, order) }
-  claim if has_conflict(in_force, address) { has_conflict(kept, address) }
-  claim if has_household_conflict(in_force, address) { has_household_conflict(kept, address) }
+pub proof fn conflict_remains(in_force: [Order], subset: [Order], address: Str) {
+  require every order in subset { in_force.has(order) }
+  require every order in in_force { subset.has(order) or not is_contested(in_force, order) }
+  claim if has_conflict(in_force, address) { has_conflict(subset, address) }
+  claim if has_household_conflict(in_force, address) { has_household_conflict(subset, address) }
 }
 
-proof fn other_disputes_remain(in_force: [Order], kept: [Order], void: Order) {
-  require every order: Order { kept.has(order) == (in_force.has(order) and order != void) }
-  require has_dispute_beside(kept, void)
-    or every other in in_force { not are_in_dispute(in_force, void, other) }
+proof fn other_disputes_remain(in_force: [Order], subset: [Order], left_out: Order) {
+  require every order: Order {
+    subset.has(order) == (in_force.has(order) and order != left_out)
+  }
+
+  require has_dispute_beside(subset, left_out)
+    or every other in in_force { not are_in_dispute(in_force, left_out, other) }
 
   claim every a in in_force {
     every b in in_force {
-      has_dispute_beside(kept, a) or not are_in_dispute(in_force, a, b)
+      has_dispute_beside(subset, a) or not are_in_dispute(in_force, a, b)
     }
   }
 
-  prove every a in kept {
-    every b in kept {
-      are_in_dispute(kept, a, b) or not are_in_dispute(in_force, a, b)
+  prove every a in subset {
+    every b in subset {
+      are_in_dispute(subset, a, b) or not are_in_dispute(in_force, a, b)
     }
   }
 }
 
-proof fn rivals_keep_disputes(in_force: [Order], kept: [Order]) {
-  require every order in kept { in_force.has(order) }
+proof fn rivals_keep_disputes(in_force: [Order], subset: [Order]) {
+  require every order in subset { in_force.has(order) }
   require every a in in_force {
     every b in in_force {
-      has_dispute_beside(kept, a) or not are_in_dispute(in_force, a, b)
+      has_dispute_beside(subset, a) or not are_in_dispute(in_force, a, b)
     }
   }
 
-  claim keeps_disputes(in_force, kept)
+  claim keeps_disputes(in_force, subset)
 }

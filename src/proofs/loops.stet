@@ -13,11 +13,11 @@ spec fn keeps_to(ring: [Order], hops: [Order]) -> Bool {
   }
 }
 
-pub proof fn loop_remains(in_force: [Order], kept: [Order], ring: [Order]) {
+pub proof fn loop_remains(in_force: [Order], subset: [Order], ring: [Order]) {
   require is_loop(in_force, ring)
-  require every order in kept { in_force.has(order) }
-  require every order in ring { kept.has(order) }
-  claim is_loop(kept, ring)
+  require every order in subset { in_force.has(order) }
+  require every order in ring { subset.has(order) }
+  claim is_loop(subset, ring)
 }
 
 pub proof fn loop_has_no_exit(standing: [Order], ring: [Order], first: Str, route: Route) {

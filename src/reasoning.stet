@@ -156,22 +156,26 @@ fn ruling_reasons(journal: Journal, letter: Letter, stretch: Stretch) -> List<Te
   if known.is_empty() { return [] }
 
   review = Review(journal, letter, stretch.route)
-  overriding = if review.rulings.is_empty() { "order" } else { "ruling" }
   known.map(ruling => {
     fate: Text = match ruling.timing(letter.date) {
       _ if journal.cancelled.has(ruling.form.number) => "cancelled"
       :not_started => "not started yet"
       :over => "over"
-      :in_force if not ruling.is_personal() and not review.rulings.has(ruling) =>
-        "overridden by {letter.resident.name}'s own {overriding}"
-      :in_force => ruling_fate_in_force(review, stretch.decision, ruling)
+      :in_force => ruling_fate_in_force(review, stretch.decision, ruling, letter.resident.name)
     }
 
     "Ruling {ruling.form.number} ({describe_ruling(ruling.form)}): {fate}"
   })
 }
 
-fn ruling_fate_in_force(review: Review, decision: Decision, ruling: Ruling) -> Text {
+fn ruling_fate_in_force(review: Review, decision: Decision, ruling: Ruling, resident: Str) -> Text {
+  if not ruling.is_personal() and review.override is some(override) {
+    return match override {
+      :own_ruling => "overridden by {resident}'s own ruling"
+      :own_order => "overridden by {resident}'s own order"
+    }
+  }
+
   if review.replacement(ruling) is some(newer) { return "replaced by {newer.form.number}" }
 
   missed = review.disqualifying_orders_lacked_by(ruling)

@@ -6,9 +6,19 @@ import ./routes { Route }
 import ./rulings { Ruling }
 import ./sorting { Letter }
 
-// A hold's addresses, and what's in force out of them for one resident. The rulings are the
-// resident's own, or else the household's, unless the hold names one of the resident's own orders.
-pub data Review { addresses: List<Text>, orders: List<Order>, rulings: List<Ruling> }
+// What overrides the household's rulings, for one member.
+pub type Override =
+  | own_ruling  // One of theirs is in force out of the hold's addresses.
+  | own_order   // The hold's words name one of their orders.
+
+// A hold's addresses, and what's in force out of them for one resident.
+pub data Review {
+  addresses: List<Text>,
+  orders: List<Order>,
+  // The resident's own if there's an override, and otherwise the household's.
+  rulings: List<Ruling>,
+  override: Override?,
+}
 
 pub fn Review.new(journal: Journal, letter: Letter, route: Route) -> Review {
   claim every address: Text { result.addresses.has(address) == route.is_held_at(address) }
@@ -30,16 +40,19 @@ pub fn Review.new(journal: Journal, letter: Letter, route: Route) -> Review {
   addresses = route.hold_addresses()
   var rulings = journal.rulings_in_force(letter.resident, letter.date)
   rulings.retain(ruling => addresses.has(ruling.form.from))
-  if rulings.any(ruling => ruling.is_personal())
-      or route.named_orders().any(order => order.is_personal()) {
-    rulings.retain(ruling => ruling.is_personal())
-  }
+  override = override_at(route, rulings)
+  if override is not none { rulings.retain(ruling => ruling.is_personal()) }
 
   docket = journal.docket(letter.resident, letter.date)
   sifted = docket.sift()
   orders =
     orders_out_of(docket.in_force.filter(order => not sifted.has_early_return(order)), addresses)
-  Review { addresses, orders, rulings }
+  Review { addresses, orders, rulings, override }
+}
+
+fn override_at(hold: Route, rulings: [Ruling]) -> Override? {
+  if rulings.any(ruling => ruling.is_personal()) { return :own_ruling }
+  if hold.named_orders().any(order => order.is_personal()) { :own_order } else { none }
 }
 
 // A ruling for the resident by name is in force out of one of the hold's addresses.

@@ -1,8 +1,11 @@
-// Setting an order aside is a guess about where a member lives. These rules stop a letter that a
-// bad guess would deliver. None of them sends a letter anywhere else, or changes one that's held.
+// Setting an order aside is a guess about where a member lives. Each `hold_for_` function here
+// stops a letter that a bad guess would deliver, and none sends one anywhere else. `judge`, in
+// sorting.stet, says when each is tried.
 part proofs/guesses
 
+import ./dockets { Reason, Sifted }
 import ./homecomings { Standing, apply_homecomings }
+import ./links { linked_orders }
 import ./loops {
   closed_loop_holds, exit_was_set_aside, is_loop, is_unresolved_loop, loop_remains, reaches_loop,
   same_way_onward, unresolved_loop_at,
@@ -13,49 +16,105 @@ import ./rivals { departures }
 import ./routes { Outcome, Route, follow, is_route, passes_through }
 import ./whereabouts { end_of_story }
 
-// A route, and the orders that it was sorted by.
-pub data Judgment { standing: Standing, route: Route, has_missed_confirmed_side: Bool = false }
+// A letter's route, and what became of the orders in force on the way to it.
+pub data Judgment {
+  as_cancelled: Map<Order, Reason>,
+  live: List<Order>,   // The counted orders that are linked to the letter's address.
+  standing: Standing,  // Which of the live orders stand, and which are set aside.
+  route: Route,
+}
 
-// Follows the orders that stand. If that would deliver the letter past a loop with two homes, or by
-// the rejected side of a dispute, then the orders that were set aside there are put back, and hold
-// it.
-pub fn judge(live: [Order], first_address: Str) -> Judgment {
-  spec guess = apply_homecomings(live)
+// Follows the orders that stand, and takes it on trust that the right ones were set aside.
+pub fn first_guess(take sifted: Sifted, address: Str) -> Judgment {
+  claim identical(result.live, linked_orders((old sifted).counted, address))
+  claim identical(result.standing, apply_homecomings(result.live))
+  claim identical(result.route, follow(result.standing.orders, address))
 
-  claim identical(result.route, follow(result.standing.orders, first_address))
-  claim is_route(result.standing.orders, first_address, result.route)
-  claim every order in result.standing.orders { live.has(order) }
-  claim every order in guess.orders { result.standing.orders.has(order) }
-  claim if result.route.outcome is :deliver(end) {
-    identical(result.standing, guess)
-      and not result.has_missed_confirmed_side
-      and (end_of_story(live) == end
-        or loops_agree(live, guess.orders, first_address, result.route))
+  live = linked_orders(sifted.counted, address)
+  standing = apply_homecomings(live)
+  route = follow(standing.orders, address)
+  Judgment { as_cancelled: sifted.as_cancelled, live, standing, route }
+}
+
+pub spec fn Judgment.is_followed_from(self, address: Str) -> Bool {
+  is_route(@standing.orders, address, @route)
+    and every order in @standing.orders { @live.has(order) }
+}
+
+// Only live orders have been put back, and they hold the letter.
+spec fn Judgment.stops(self, guess: Judgment) -> Bool {
+  identical(@live, guess.live)
+    and (every order in guess.standing.orders { @standing.orders.has(order) })
+    and (every order in @standing.orders { @live.has(order) })
+    and @route.outcome is not :deliver(_)
+}
+
+// The letter got past a loop whose letters would go to two addresses. The loop is put back.
+pub fn hold_for_two_homes(guess: Judgment, address: Str) -> Judgment? {
+  proved require guess.is_followed_from(address)
+  claim if result is some(held) {
+    held.stops(guess) and identical(held.route, follow(held.standing.orders, address))
   }
 
-  standing = apply_homecomings(live)
-  route = follow(standing.orders, first_address)
-  :deliver(end) = route.outcome else return Judgment { standing, route }
+  claim if result is none and guess.route.outcome is :deliver(end) {
+    end_of_story(guess.live) == end
+      or loops_agree(guess.live, guess.standing.orders, address, guess.route)
+  }
+
+  :deliver(end) = guess.route.outcome else return none
+  ring = try loop_to_hold(guess.live, guess.standing, address, guess.route)
 
   // A true story can look like such a loop, and then only its other letters would go astray.
-  if loop_to_hold(live, standing, first_address, route) is some(ring)
-      and end_of_story(live) != end {
-    restored = put_back(live, standing, ring)
-    held = follow(restored.orders, first_address)
-    proof restored_loop_holds(standing.orders, restored.orders, ring, first_address, route)
-    return Judgment { standing: restored, route: held }
+  if end_of_story(guess.live) == end { return none }
+
+  held = put_back(guess, ring, address)
+  proof restored_loop_holds(guess.standing.orders, held.standing.orders, ring, address, guess.route)
+  held
+}
+
+// The letter followed one side of a dispute, only because the member is taken to have missed the
+// side that a clerk confirmed. That side is put back (rule 5).
+pub fn hold_for_missed_side(guess: Judgment, address: Str) -> Judgment? {
+  proved require guess.is_followed_from(address)
+  claim if result is some(held) {
+    held.stops(guess) and identical(held.route, follow(held.standing.orders, address))
   }
 
-  confirmed = live.filter(side => route.hops.any(hop => is_confirmed_over(live, side, hop)))
-  if not confirmed.is_empty() {
-    restored = put_back(live, standing, confirmed)
-    held = follow(restored.orders, first_address)
-    if held.outcome is :hold_disputed(_, _) {
-      return Judgment { standing: restored, route: held, has_missed_confirmed_side: true }
-    }
+  if guess.route.outcome is not :deliver(_) { return none }
+
+  confirmed =
+    guess.live.filter(side => guess.route.hops.any(hop => is_confirmed_over(guess.live, side, hop)))
+  if confirmed.is_empty() { return none }
+
+  held = put_back(guess, confirmed, address)
+  if held.route.outcome is :hold_disputed(_, _) { held } else { none }
+}
+
+// The letter would be delivered where its own reasons say that the member doesn't live.
+pub fn hold_for_untraced(guess: Judgment) -> Judgment? {
+  :deliver(end) = guess.route.outcome else return none
+  if not is_untraced(guess.live, guess.standing, end) { return none }
+
+  Judgment { ..guess, route: Route { hops: guess.route.hops, outcome: :hold_untraced(end) } }
+}
+
+// Judges the letter again, with these orders no longer set aside.
+fn put_back(guess: Judgment, restored: [Order], address: Str) -> Judgment {
+  claim identical(result.live, guess.live)
+  claim every order: Order {
+    result.standing.orders.has(order)
+      == (guess.live.has(order) and (guess.standing.orders.has(order) or restored.has(order)))
   }
 
-  Judgment { standing, route }
+  claim identical(result.route, follow(result.standing.orders, address))
+
+  standing = Standing {
+    orders: guess.live.filter(order => guess.standing.orders.has(order) or restored.has(order)),
+    ended: guess.standing.ended.filter(ended => not restored.has(ended.order)),
+  }
+
+  route = follow(standing.orders, address)
+  Judgment { ..guess, standing, route }
 }
 
 fn loop_to_hold(
@@ -80,7 +139,12 @@ fn loop_to_hold(
 
 // Where the route reaches a loop that dates can't resolve, the letters to all of that loop's
 // addresses end up as it does.
-spec fn loops_agree(live: [Order], standing: [Order], first_address: Str, route: Route) -> Bool {
+pub spec fn loops_agree(
+  live: [Order],
+  standing: [Order],
+  first_address: Str,
+  route: Route,
+) -> Bool {
   every ring: List<Order> {
     if is_unresolved_loop(live, ring) and reaches_loop(first_address, route.hops, ring) {
       every order in ring { leads_to(standing, order.form.from, route.outcome) }
@@ -141,7 +205,7 @@ fn hidden_loop(
     live.filter(order => standing.orders.has(order) or not hides_another(live, standing, order))
   for stop in possible_exits(shown, standing.orders, first_address, route) {
     ring = unresolved_loop_at(shown, stop) else continue
-    homes = Set.of(ring.filter_map(order => delivery(live, standing, order.form.from)))
+    homes = Set.of(ring.filter_map(order => undoubted_home(live, standing, order.form.from)))
     proof loop_remains(shown, standing.orders + ring, ring)
     if homes.size > 1 { return ring }
   }
@@ -158,8 +222,9 @@ fn hides_another(live: [Order], standing: Standing, order: Order) -> Bool {
   )
 }
 
-// Where a letter to the address would be delivered, if no loop were hidden.
-fn delivery(live: [Order], standing: Standing, address: Str) -> Text? {
+// The home that the orders give a letter to the address. One that's in plain doubt, being past a
+// split loop or untraced, isn't a home that a hidden loop has to answer for.
+fn undoubted_home(live: [Order], standing: Standing, address: Str) -> Text? {
   proved require every order in standing.orders { live.has(order) }
 
   route = follow(standing.orders, address)
@@ -201,18 +266,6 @@ spec fn leads_to(standing: [Order], address: Str, outcome: Outcome) -> Bool {
 
   any route: Route {
     is_route(standing, address, route) and route.outcome == outcome
-  }
-}
-
-fn put_back(live: [Order], standing: Standing, restored: [Order]) -> Standing {
-  claim every order: Order {
-    result.orders.has(order)
-      == (live.has(order) and (standing.orders.has(order) or restored.has(order)))
-  }
-
-  Standing {
-    orders: live.filter(order => standing.orders.has(order) or restored.has(order)),
-    ended: standing.ended.filter(ended => not restored.has(ended.order)),
   }
 }
 

@@ -1,17 +1,16 @@
 // Explains a letter's passage in a sorter's words. Nothing here decides where a letter goes.
 import ./directions { Direction, direction_at }
 import ./disputes { opponents }
-import ./guesses { judge }
+import ./guesses { Judgment }
 import ./homecomings { Standing }
 import ./journal { Journal, is_taken_before }
-import ./links { linked_orders }
 import ./orders { Form, Order, Subject }
 import ./passages { Passage, Stretch }
 import ./reviews { Decision, Review }
 import ./rivals { are_rivals, contenders, replaces }
 import ./routes { Route }
 import ./rulings { Ruling, RulingForm }
-import ./sorting { Letter, sifted_to_sort_by }
+import ./sorting { Letter, judge }
 
 pub fn verdict(letter: Letter, passage: Passage) -> Text {
   if passage.destination() is some(address) { return "DELIVER to {address}" }
@@ -57,8 +56,7 @@ fn stretch_reasons(journal: Journal, letter: Letter, stretch: Stretch) -> List<T
 fn order_reasons(journal: Journal, letter: Letter, route: Route) -> List<Text> {
   known = journal.orders_for(letter.resident).sorted_by(order => order.form.start)
   docket = journal.docket(letter.resident, letter.date)
-  sifted = sifted_to_sort_by(docket, letter.address)
-  standing = judge(linked_orders(sifted.counted, letter.address), letter.address).standing
+  Judgment { as_cancelled, standing, .. } = judge(docket, letter.address)
   var addresses = Set.of([letter.address])
   for hop in route.hops { addresses.add(hop.form.to) }
 
@@ -74,7 +72,7 @@ fn order_reasons(journal: Journal, letter: Letter, route: Route) -> List<Text> {
         :over => "over"
         :in_force if journal.finished_correction(order, letter.date) is some(newer) =>
           "replaced by {newer.form.number}"
-        :in_force => match sifted.as_cancelled.get(order) {
+        :in_force => match as_cancelled.get(order) {
           some(:rejected) => "replaced by {replacement_of(order, standing, docket.in_force)}"
           some(:early_return) => "the household was only visiting"
           none => fate_if_counted(standing, direction, order, letter.resident.name)

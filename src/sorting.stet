@@ -2,61 +2,93 @@
 import time { Date }
 import ./directions { direction_at }
 import ./disputes { conflict_remains, has_conflict, has_household_conflict }
-import ./dockets { Docket, Sifted }
-import ./guesses { has_arrival_since, is_untraced, judge, loop_has_one_exit }
-import ./homecomings { is_fair_selection, is_real_loop, may_be_set_aside }
+import ./dockets { Docket }
+import ./guesses {
+  Judgment, first_guess, has_arrival_since, hold_for_missed_side, hold_for_two_homes,
+  hold_for_untraced, is_untraced, loop_has_one_exit, loops_agree,
+}
+import ./homecomings { apply_homecomings, is_fair_selection, is_real_loop, may_be_set_aside }
 import ./journal { Journal, have_same_orders, only_own_orders_matter, same_docket }
 import ./links { conflict_is_linked, linked_orders, one_link_joins_all }
 import ./loops { is_unresolved_loop, leaves, loop_has_no_exit, loop_remains, reaches_loop }
 import ./orders { Order, Resident }
 import ./rivals { outranks }
-import ./routes { Route, end_of, is_chain }
+import ./routes { Route, end_of, follow, is_chain }
+import ./whereabouts { end_of_story }
 
 pub data Letter { resident: Resident, address: Text, date: Date }
 
-pub fn orders_bearing_on(journal: Journal, letter: Letter) -> List<Order> {
-  orders_to_sort_by(journal.docket(letter.resident, letter.date), letter.address)
-}
-
-fn orders_to_sort_by(docket: Docket, address: Str) -> List<Order> {
-  claim identical(result, linked_orders(docket.sift().counted, address))
+// Tries every hold that a letter's own route can give, in order. One that's delivered here may
+// still depend on a hold elsewhere, which `sort_letter` looks for next.
+pub fn judge(docket: Docket, address: Str) -> Judgment {
+  claim result.is_followed_from(address)
+  claim identical(result.live, linked_orders(docket.sift().counted, address))
     or (identical(
-      result,
+      result.live,
       linked_orders(docket.resift_with_rejected(docket.sift()).counted, address),
-    ) and judge(result, address).route.outcome is not :deliver(_))
+    ) and result.route.outcome is not :deliver(_))
 
-  linked_orders(sifted_to_sort_by(docket, address).counted, address)
-}
+  claim every order in apply_homecomings(result.live).orders { result.standing.orders.has(order) }
 
-// A rejected order counts only to hold the letter of a member who missed the confirmed side.
-pub fn sifted_to_sort_by(docket: Docket, address: Str) -> Sifted {
+  // The route follows the orders that stand, but is held if it ends where the member is untraced.
+  claim identical(result.route.hops, follow(result.standing.orders, address).hops)
+  claim match follow(result.standing.orders, address).outcome {
+    :deliver(end) => identical(result.standing, apply_homecomings(result.live))
+      and (end_of_story(result.live) == end
+        or loops_agree(
+          result.live,
+          result.standing.orders,
+          address,
+          follow(result.standing.orders, address),
+        ))
+      and result.route.outcome
+        == if is_untraced(result.live, result.standing, end) {
+          :hold_untraced(end)
+        } else {
+          :deliver(end)
+        }
+    held => result.route.outcome == held
+  }
+
   sifted = docket.sift()
+
+  // A rejected order counts just here, to hold the letter of a member who missed the confirmed
+  // side. It mustn't make a loop that holds one, so such a letter is judged without it after all.
   if sifted.has_rejected() {
-    resifted = docket.resift_with_rejected(sifted)
-    if judge(linked_orders(resifted.counted, address), address).has_missed_confirmed_side {
-      return resifted
+    trial = first_guess(docket.resift_with_rejected(sifted), address)
+    if hold_for_missed_side(trial, address) is some(held)
+        and hold_for_two_homes(trial, address) is none {
+      return held
     }
   }
 
-  sifted
+  // The guess itself is held if it reaches a dispute or comes full circle. The rest stop a
+  // delivery.
+  guess = first_guess(sifted, address)
+  hold_for_two_homes(guess, address)
+    else hold_for_missed_side(guess, address)
+    else hold_for_untraced(guess)
+    else guess
+}
+
+pub fn orders_bearing_on(journal: Journal, letter: Letter) -> List<Order> {
+  judge(journal.docket(letter.resident, letter.date), letter.address).live
 }
 
 pub fn route_letter(journal: Journal, letter: Letter) -> Route {
   claim terminates
   claim every hop in result.hops { journal.applies(hop, letter.resident, letter.date) }
 
-  // So each of route_among's claims holds of the letter.
-  claim result == route_among(orders_bearing_on(journal, letter), letter.address)
+  // So each of route_in's claims holds of the letter.
+  claim result == route_in(journal.docket(letter.resident, letter.date), letter.address)
 
   route_in(journal.docket(letter.resident, letter.date), letter.address)
 }
 
-// The same, from a docket that needn't be any journal's.
-pub fn route_in(docket: Docket, address: Str) -> Route {
-  route_among(orders_to_sort_by(docket, address), address)
-}
+// The docket needn't be any journal's.
+pub fn route_in(docket: Docket, first_address: Str) -> Route {
+  spec live = judge(docket, first_address).live
 
-fn route_among(live: [Order], first_address: Str) -> Route {
   claim is_chain(first_address, result.hops)
   claim every hop in result.hops { live.has(hop) }
 
@@ -114,7 +146,7 @@ fn route_among(live: [Order], first_address: Str) -> Route {
     }
   }
 
-  judgment = judge(live, first_address)
+  judgment = judge(docket, first_address)
   spec standing = judgment.standing.orders
   prove is_fair_selection(live, standing)
   prove every address: Text {
@@ -131,10 +163,6 @@ fn route_among(live: [Order], first_address: Str) -> Route {
 
   prove if judgment.route.outcome is :deliver(_) {
     every ended in judgment.standing.ended { has_arrival_since(live, ended.order) }
-  }
-
-  if judgment.route.outcome is :deliver(end) and is_untraced(live, judgment.standing, end) {
-    return Route { hops: judgment.route.hops, outcome: :hold_untraced(end) }
   }
 
   judgment.route
@@ -185,7 +213,7 @@ pub proof fn held_letter_has_departure(journal: Journal, letter: Letter) {
 
   live = orders_bearing_on(journal, letter)
   prove every order in live { journal.applies(order, letter.resident, letter.date) }
-  route = route_among(live, letter.address)
+  route = route_letter(journal, letter)
   prove if route.hops.size > 0 {
     live.has(route.hops[0]) and route.hops[0].form.from == letter.address
   }
@@ -203,7 +231,7 @@ pub proof fn real_loop_holds_letter(journal: Journal, letter: Letter, ring: List
 
   claim route.outcome is not :deliver(_)
 
-  standing = judge(live, letter.address).standing.orders
+  standing = judge(journal.docket(letter.resident, letter.date), letter.address).standing.orders
   loop_remains(live, standing, ring)
   loop_has_no_exit(standing, ring, letter.address, route)
 }
@@ -224,16 +252,18 @@ pub proof fn loop_never_gives_two_homes(journal: Journal, a: Letter, b: Letter, 
 
   prove orders_bearing_on(journal, a).has(ring[0]) and orders_bearing_on(journal, b).has(ring[0])
   if one.outcome is :deliver(_) and other.outcome is :deliver(_) {
-    counted = journal.docket(a.resident, a.date).sift().counted
-    prove identical(orders_bearing_on(journal, a), linked_orders(counted, a.address))
-    prove identical(orders_bearing_on(journal, b), linked_orders(counted, b.address))
+    docket = journal.docket(a.resident, a.date)
+    (first, second) = (judge(docket, a.address), judge(docket, b.address))
+    counted = docket.sift().counted
+    prove identical(first.live, linked_orders(counted, a.address))
+    prove identical(second.live, linked_orders(counted, b.address))
     one_link_joins_all(counted, a.address, b.address, ring[0])
-    live = orders_bearing_on(journal, a)
-    prove identical(live, orders_bearing_on(journal, b))
-    loop_has_one_exit(live, ring, a.address, b.address)
+    prove identical(first.live, second.live)
+    prove identical(first.standing, second.standing)
+    loop_has_one_exit(first.live, first.standing.orders, ring, a.address, one, b.address, other)
 
     // Either letter may end at the story's end.
-    loop_has_one_exit(live, ring, b.address, a.address)
+    loop_has_one_exit(first.live, first.standing.orders, ring, b.address, other, a.address, one)
   }
 }
 

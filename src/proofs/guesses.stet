@@ -24,30 +24,35 @@ proof fn restored_loop_holds(
   }
 }
 
-pub proof fn loop_has_one_exit(live: [Order], ring: List<Order>, first: Str, second: Str) {
-  spec one = judge(live, first).route
-  spec other = judge(live, second).route
-
+pub proof fn loop_has_one_exit(
+  live: [Order],
+  standing: [Order],
+  ring: List<Order>,
+  first: Str,
+  one: Route,
+  second: Str,
+  other: Route,
+) {
   require is_unresolved_loop(live, ring)
-  require reaches_loop(first, one.hops, ring), reaches_loop(second, other.hops, ring)
+  require is_route(standing, first, one), reaches_loop(first, one.hops, ring)
+  require is_route(standing, second, other), reaches_loop(second, other.hops, ring)
 
   claim if one.outcome is :deliver(here) and other.outcome is :deliver(there) {
-    here == there or end_of_story(live) == here
+    here == there or not loops_agree(live, standing, first, one)
   }
 
-  guess = apply_homecomings(live).orders
-  if one.outcome is :deliver(here)
+  if one.outcome is :deliver(_)
       and other.outcome is :deliver(_)
-      and end_of_story(live) != here
+      and loops_agree(live, standing, first, one)
       and ring.first_where(order => passes_through(second, other.hops, order.form.from))
         is some(met) {
-    prove leads_to(guess, met.form.from, one.outcome)
+    prove leads_to(standing, met.form.from, one.outcome)
     prove every onward: Route {
-      if is_route(guess, met.form.from, onward) and onward.outcome == one.outcome {
+      if is_route(standing, met.form.from, onward) and onward.outcome == one.outcome {
         one.outcome == other.outcome
       }
     } by {
-      same_way_onward(guess, second, other, met.form.from, onward)
+      same_way_onward(standing, second, other, met.form.from, onward)
     }
   }
 }

@@ -92,7 +92,7 @@ fn addresses_left(journal: Journal, resident: Resident, date: Date) -> List<Text
     }
   }
 
-  in_force = journal.orders_in_force(resident, date)
+  in_force = journal.docket(resident, date).in_force
   prove every letter: Letter {
     if letter.resident == resident and letter.date == date and ends_up_held(journal, letter) {
       any order in in_force { order.form.from == letter.address }

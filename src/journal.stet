@@ -20,12 +20,20 @@ pub fn Entry.stamp(self) -> Stamp {
   }
 }
 
+fn Entry.order_for(self, subject: Subject) -> Order? {
+  if self is :order(order) and order.form.subject == subject { order } else { none }
+}
+
+fn Entry.ruling_for(self, subject: Subject) -> Ruling? {
+  if self is :ruling(ruling) and ruling.form.subject == subject { ruling } else { none }
+}
+
 pub type Journal {
   pub readonly entries: Map<Stamp, Entry>,
   pub readonly cancelled: Set<Text>,  // The numbers of the cancelled forms.
 
   // These are kept so that nothing has to search all the entries.
-  by_subject: Map<Subject, Set<Stamp>> = Map(),
+  orders_by_subject: Map<Subject, Set<Stamp>> = Map(),
   rulings_by_subject: Map<Subject, Set<Stamp>> = Map(),
   pub readonly digest: Digest = Map(),
 }
@@ -38,7 +46,7 @@ pub type Journal {
   claim every stamp, entry in @entries { entry.stamp() == stamp }
   claim every stamp, entry in @entries {
     if entry is :order(order) {
-      @by_subject.get(order.form.subject) is some(stamps) and stamps.has(stamp)
+      @orders_by_subject.get(order.form.subject) is some(stamps) and stamps.has(stamp)
     }
   }
   claim every stamp, entry in @entries {
@@ -77,7 +85,7 @@ pub fn Journal.add(edit self, take entry: Entry) {
   if @entries.has(stamp) { return }
 
   match entry {
-    :order(order) => @by_subject.get_or_insert(order.form.subject, Set()).add(stamp)
+    :order(order) => @orders_by_subject.get_or_insert(order.form.subject, Set()).add(stamp)
     :ruling(ruling) => @rulings_by_subject.get_or_insert(ruling.form.subject, Set()).add(stamp)
     :cancellation(_, number) => @cancelled.add(number)
   }
@@ -97,6 +105,44 @@ pub fn Journal.unbroken_count(self, station: StationId) -> Size {
   @digest.get(station)?.unbroken_count() else 0
 }
 
+// What `pick` finds in the entries that the index lists for the subject.
+fn Journal.look_up<T: Equal + Copy>(
+  self,
+  index: Map<Subject, Set<Stamp>>,
+  subject: Subject,
+  pick: fn(Entry) -> T?,
+  stamp_of: fn(T) -> Stamp,
+) -> List<T> {
+  proved require every stamp, entry in @entries {
+    if pick(entry) is some(item) {
+      stamp_of(item) == stamp and index.get(subject) is some(stamps) and stamps.has(stamp)
+    }
+  }
+
+  claim every item: T {
+    result.has(item) == (@entries.get(stamp_of(item)) is some(entry) and pick(entry) == item)
+  }
+
+  claim result.all_distinct(stamp_of)
+
+  var found = List<T>()
+  stamps = index.get(subject) else return found
+  for stamp in stamps {
+    invariant every item: T {
+      found.has(item)
+        == (@entries.get(stamp_of(item)) is some(entry)
+          and pick(entry) == item
+          and not _rest.has(stamp_of(item)))
+    }
+
+    invariant found.all_distinct(stamp_of)
+
+    if @entries.get(stamp) is some(entry) and pick(entry) is some(item) { found.push(item) }
+  }
+
+  found
+}
+
 // These are sorted by stamp, so that nothing can depend on the order in which they arrived.
 pub fn Journal.orders_of(self, subject: Subject) -> List<Order> {
   claim every order: Order {
@@ -105,21 +151,8 @@ pub fn Journal.orders_of(self, subject: Subject) -> List<Order> {
 
   claim result.strictly_sorted(is_stamped_before)
 
-  var found = List<Order>()
-  stamps = @by_subject.get(subject) else return found
-  for stamp in stamps {
-    invariant every order: Order {
-      found.has(order)
-        == (@has_order(order) and order.form.subject == subject and not _rest.has(order.stamp))
-    }
-
-    invariant found.all_distinct(order => order.stamp)
-
-    if @entries.get(stamp) is some(:order(order)) and order.form.subject == subject {
-      found.push(order)
-    }
-  }
-
+  var found =
+    @look_up(@orders_by_subject, subject, entry => entry.order_for(subject), order => order.stamp)
   found.sort_with(is_stamped_before)
   found
 }
@@ -145,22 +178,7 @@ fn Journal.rulings_of(self, subject: Subject) -> List<Ruling> {
 
   claim result.all_distinct(ruling => ruling.stamp)
 
-  var found = List<Ruling>()
-  stamps = @rulings_by_subject.get(subject) else return found
-  for stamp in stamps {
-    invariant every ruling: Ruling {
-      found.has(ruling)
-        == (@has_ruling(ruling) and ruling.form.subject == subject and not _rest.has(ruling.stamp))
-    }
-
-    invariant found.all_distinct(ruling => ruling.stamp)
-
-    if @entries.get(stamp) is some(:ruling(ruling)) and ruling.form.subject == subject {
-      found.push(ruling)
-    }
-  }
-
-  found
+  @look_up(@rulings_by_subject, subject, entry => entry.ruling_for(subject), ruling => ruling.stamp)
 }
 
 // The resident's and their household's, sorted together by first day, then station, then entry.

@@ -139,7 +139,7 @@ fn joined(listed: [Ruled]) -> Text { listed.map(ruled => ruled.form.number).join
 
 // The orders in force out of the addresses that the ruling's station lacked.
 fn Ruled.lacked(self, journal: Journal, letter: Letter, addresses: [Text]) -> List<Order> {
-  journal.orders_in_force(letter.resident, letter.date)
+  journal.docket(letter.resident, letter.date).in_force
     .filter(order => addresses.has(order.form.from) and not @had.has(order.form.number))
     .sorted_by(order => (addresses.find(order.form.from) else 0, order.form.start))
 }
@@ -255,7 +255,7 @@ fn model_settlements(journal: Journal, letter: Letter, hold: Route) -> List<List
   }
 
   singly + named.map(
-    side => journal.orders_in_force(letter.resident, letter.date).filter(
+    side => journal.docket(letter.resident, letter.date).in_force.filter(
       other => (other.form.subject, other.form.from) == (side.form.subject, side.form.from)
         and other.form.to != side.form.to
         and are_concurrent(other, side)

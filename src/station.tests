@@ -12,7 +12,7 @@ fn pull(edit asker: Station, edit peer: Station) {
   for reply in peer.receive(:digest(asker.digest())) { _ = asker.receive(reply) }
 }
 
-fn in_force(station: Station) -> Text { numbers(station.journal.orders_in_force(ann, day(9))) }
+fn in_force(station: Station) -> Text { numbers(station.journal.docket(ann, day(9)).in_force) }
 
 test "a crash keeps what the counter accepted, and no stamp is used again" {
   var north = with_two_orders()

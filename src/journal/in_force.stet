@@ -49,13 +49,6 @@ pub spec fn have_same_orders(a: Journal, b: Journal, resident: Resident, date: D
   }
 }
 
-pub fn Journal.orders_in_force(self, resident: Resident, date: Date) -> List<Order> {
-  claim every order: Order { result.has(order) == @applies(order, resident, date) }
-  claim result.strictly_sorted(is_listed_before)
-
-  @orders_for(resident).filter(order => @is_live(order, date))
-}
-
 pub fn Journal.docket(self, resident: Resident, date: Date) -> Docket {
   claim every order: Order {
     result.in_force.has(order) == @applies(order, resident, date)
@@ -74,7 +67,7 @@ pub fn Journal.docket(self, resident: Resident, date: Date) -> Docket {
   claim result.old_copies.strictly_sorted(is_listed_before)
 
   known = @orders_for(resident)
-  in_force = known.filter(order => @is_live(order, date))
+  in_force = known.filter(order => @is_in_force(order, date))
   prove every order: Order { in_force.has(order) == @applies(order, resident, date) }
   dormant = known.filter(order => not @cancelled.has(order.form.number) and not in_force.has(order))
   old_copies = known.filter(
@@ -84,7 +77,7 @@ pub fn Journal.docket(self, resident: Resident, date: Date) -> Docket {
   Docket { in_force, dormant, old_copies }
 }
 
-fn Journal.is_live(self, order: Order, date: Date) -> Bool {
+fn Journal.is_in_force(self, order: Order, date: Date) -> Bool {
   order.timing(date) == :in_force
     and not @cancelled.has(order.form.number)
     and @finished_correction(order, date) is none

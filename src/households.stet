@@ -1,4 +1,8 @@
 // Which of a household's journeys one member took part in, judging by that member's own orders.
+//
+// Dates don't order the trips that share a day, so four rules here go by where those trips lead:
+// joins_on, is_last_leg, turns_off_before and may_turn_off. Each gives a story that needs it, and
+// households.tests tries that story.
 import time { Date }
 import ./orders { Order }
 import ./rivals { is_corrected, supersedes }
@@ -84,6 +88,7 @@ spec fn household_leaves(in_force: [Order], address: Str, first_day: Date, last_
   }
 }
 
+// The member has set off alone before this day, and the household hasn't fetched them by its end.
 fn lives_apart(in_force: [Order], day: Date) -> Bool {
   claim if result { is_left_somewhere(in_force, day) }
   claim every trip in in_force {
@@ -104,10 +109,22 @@ fn lives_apart(in_force: [Order], day: Date) -> Bool {
   prove any trip in own { trip.form.start == parted }
   prove every trip in latest { in_force.has(trip) and is_latest(in_force, trip, day) }
   prove latest.has(latest[0])
-  not latest.any(trip => is_picked_up(in_force, trip, day))
-    or latest.any(trip => is_last_leg(in_force, trip) and not is_picked_up(in_force, trip, day))
+  not is_fetched_after(in_force, latest, day)
 }
 
+// The member made these trips on one day. The household has since set out from where one of them
+// led, and from the end of each that's known to have come last.
+fn is_fetched_after(in_force: [Order], trips: [Order], day: Date) -> Bool {
+  trips.any(trip => is_picked_up(in_force, trip, day))
+    and trips
+      .filter(trip => is_last_leg(in_force, trip))
+      .all(trip => is_picked_up(in_force, trip, day))
+}
+
+// The member arrives on this day where the household leaves on it, and is taken to be in time.
+//
+// Ann has moved from A to K. She comes back on the day that the household moves from A to B, and
+// goes along. Judging by her earlier trips alone would leave her letters at A.
 fn joins_on(in_force: [Order], day: Date) -> Bool {
   in_force.any(
     own => own.is_personal() and own.form.start == day and is_picked_up(in_force, own, day)
@@ -115,6 +132,10 @@ fn joins_on(in_force: [Order], day: Date) -> Bool {
 }
 
 // The member got to where this order starts on its own day, and went no further alone.
+//
+// Ann moves from A to K and on to L, both on one day. When the household later passes through K,
+// it doesn't fetch her, since her last leg led to L. A trip that no other leads up to isn't a last
+// leg, as it may only forward an office's letters.
 fn is_last_leg(in_force: [Order], own: Order) -> Bool {
   same_day = in_force.filter(leg => leg.form.start == own.form.start)
   same_day.any(leg => leg.form.to == own.form.from)
@@ -124,8 +145,11 @@ fn is_last_leg(in_force: [Order], own: Order) -> Bool {
     and not is_corrected(same_day, own)
 }
 
-// Dates don't order one day's journeys, so this traces the household's back to where the member
-// last left it or joined it that day.
+// Traces the household's journeys of one day back to where the member last left it or joined it.
+//
+// On one day, Ann moves from B to K, and the household from B to A and on to C. She has no order
+// out of A to override that second journey, but turned off before it, so it doesn't take her
+// letters.
 fn turns_off_before(in_force: [Order], journey: Order) -> Bool {
   spec is_households = in_force.has(journey) and not journey.is_personal()
   claim if result and is_households { parts_on(in_force, journey.form.start) }
@@ -189,6 +213,12 @@ pub fn own_addresses(in_force: [Order]) -> Set<Text> {
   addresses
 }
 
+// The member's last order starts after this day, or on it without bringing them to the household.
+// So they may never have got to where the household went that day.
+//
+// The household moves from A to B, Ann then files a move from A to K, and the household goes back
+// to A. If B were one of her addresses, that return would be set aside, and her letters to B would
+// be held there. As it isn't, they follow it to A, and on to K.
 fn may_turn_off(in_force: [Order], day: Date) -> Bool {
   last =
     in_force.filter(own => own.is_personal()).map(own => own.form.start).max() else return false

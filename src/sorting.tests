@@ -194,15 +194,6 @@ test "the household's later move doesn't undo Ann's return to the old home by wa
   expect destination(known, "A", ben) == "C"
 }
 
-test "someone who has come home goes along with the household's next move" {
-  known = entered([
-    move("1", "A", "K", 1, just_ann),
-    move("2", "K", "A", 2, just_ann),
-    move("3", "A", "B", each(2, 3)),
-  ])
-  expect destination(known, each("A", "K")) == "B"
-}
-
 test "the household's return doesn't bring back someone who moved out" {
   known =
     entered([move("1", "A", "K", 1, just_ann), move("2", "A", "B", 2), move("3", "B", "A", 3)])
@@ -294,15 +285,6 @@ test "a disputed stay that's shortened is in dispute until its new last day" {
   known = both + [Order(stay("short", "A", "H", 10, 15), Stamp { station: 0, serial: 2 }, both)]
   expect destination(known, "A", on: 15) == "disputed"
   expect destination(known, "A", on: 16) == "C"
-}
-
-test "a letter isn't stranded at a household's address where Ann never lived" {
-  known = entered([
-    move("1", "A", "B", 2),
-    move("2", "A", "K", each(1..=3), just_ann),
-    move("3", "B", "A", 4),
-  ])
-  expect destination(known, each("A", "B")) == "K"
 }
 
 test "forwarding from some other address doesn't part Ann from her household" {

@@ -1,4 +1,12 @@
 // Where a member is, when the orders leave nothing to guess.
+//
+// This is a second opinion. A letter's route comes from setting orders aside (homecomings.stet),
+// which copes with orders that don't join up, but can take a true story for a loop with two homes.
+// Replaying the trips makes no such mistake, but works only for an unbroken story.
+//
+// The route always chooses the address. This is asked only when such a loop is about to hold a
+// letter (hold_for_two_homes). If the two agree, the letter is delivered (rule 8), and otherwise
+// it's held.
 import ./orders { Order }
 import ./rivals { is_corrected }
 

@@ -1,7 +1,7 @@
 import ./journal { Journal }
 import ./orders { Form }
 import ./passages { Passage, sort_letter }
-import ./samples { ann, day, destination, entered, journal_with, just_ann, move, rule, ruled }
+import ./samples { ann, day, entered, final_answer, journal_with, just_ann, move, rule, ruled }
 import ./sorting { Letter }
 
 // Whether Ann goes on to Oak turns on what she did at Pine, where the household lived in between.
@@ -24,14 +24,14 @@ test "a letter depends on a dispute with a third side, or with one that was file
       + entered([own("E", "Pine", "Flat")], station: 3),
     entered([own("S", "Pine", "Elm"), own("again", "Pine", "Elm")], station: 2),
   )
-  expect destination(household_moves() + both + more, "Elm") == "disputed"
+  expect final_answer(household_moves() + both + more, "Elm") == "disputed"
 }
 
 test "a letter that every side would deliver to one address isn't held" {
   known = household_moves()
     + entered([own("N", "Oak", "Dorm", 8)], station: 1)
     + entered([own("S", "Oak", "Flat", 8), own("box", "Office", "Dorm", 8)], station: 2)
-  expect destination(known, "Office") == "Dorm"
+  expect final_answer(known, "Office") == "Dorm"
 }
 
 test "a letter waits at the address that a loop's first order leaves, by station and then entry" {
@@ -63,5 +63,5 @@ test "where orders don't join up, a hidden loop that holds no letter can still h
     move("5", "Elm", "Pine", 5),
     move("6", "Pine", "Elm", 5),
   ])
-  expect destination(known, "Elm") == "Dorm" and destination(known, "Pine") == "Pine"
+  expect final_answer(known, "Elm") == "Dorm" and final_answer(known, "Pine") == "Pine"
 }

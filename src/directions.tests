@@ -1,4 +1,3 @@
-import ./orders { Stamp }
 import ./samples { entered, just_ann, move, numbers, stay }
 
 fn at_a(in_force: [Order]) -> Text {
@@ -42,16 +41,15 @@ test "a new order settles a dispute only if its counter knew of the other side" 
   north = entered([move("N", "A", "B", 1)], station: 0)
   both = north + entered([move("S", "A", "C", 1)], station: 1)
   form = move("new", "A", "D", 1)
-  stamp = Stamp { station: 0, serial: 2 }
-  expect at_a(both + [Order(form, stamp, both)]) == "forward new"
-  expect at_a(both + [Order(form, stamp, north)]) == "disputed S new"
+  expect at_a(both + entered([form], knowing: both)) == "forward new"
+  expect at_a(both + entered([form], knowing: north)) == "disputed S new"
 }
 
 test "an order that both counters already knew of doesn't settle their dispute" {
   planned = entered([move("plan", "A", "B", 10)])
-  north = Order(move("N", "A", "C", 5), Stamp { station: 0, serial: 2 }, planned)
-  south = Order(move("S", "A", "D", each(5, 7, 10, 12)), Stamp { station: 1, serial: 1 }, planned)
-  expect at_a(planned + [north, south]) == "disputed N S"
+  north = entered([move("N", "A", "C", 5)], knowing: planned)
+  south = entered([move("S", "A", "D", each(5, 7, 10, 12))], station: 1, knowing: planned)
+  expect at_a(planned + north + south) == "disputed N S"
 }
 
 test "a person's order overrides the household's, even a later or disputed one" {

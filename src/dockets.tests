@@ -1,20 +1,13 @@
 import ./journal { Journal }
-import ./orders { Form, Stamp }
-import ./samples { ann, day, entered, journal_with, just_ann, move, numbers, stay }
+import ./orders { Form }
+import ./samples {
+  ann, day, entered, entered_again, journal_with, just_ann, move, numbers, stay, then_entered,
+  with_cancelled,
+}
 
 // North takes one form and south the other. A third counter has both, and then takes the rest.
 fn dispute(north: Form, south: Form, later: [Form]) -> Journal {
-  var known = entered([north]) + entered([south], station: 1)
-  for at, form in later {
-    known.push(Order(form, Stamp { station: 2, serial: at + 1 }, known))
-  }
-
-  journal_with(known)
-}
-
-fn Journal.cancelling(take self, number: Str) -> Journal {
-  @add(:cancellation(Stamp { station: 9, serial: @entries.size }, number))
-  self
+  journal_with(then_entered(entered([north]) + entered([south], station: 1), later, station: 2))
 }
 
 fn Journal.counted_on(self, on: Int) -> Text { numbers(@docket(ann, day(on)).sift().counted) }
@@ -24,7 +17,7 @@ test "a side is rejected just while the order that confirmed the other is in for
     dispute(stay("N", "A", "B", 2, 20), move("S", "A", "C", 1), [stay("again", "A", "B", 5, 9)])
   expect journal.counted_on(each(4, 10)) == "N S"
   expect journal.counted_on(each(5, 9)) == "N again"
-  expect journal.cancelling("again").counted_on(5) == "N S"
+  expect with_cancelled(journal, ["again"]).counted_on(5) == "N S"
 }
 
 test "it's rejected even if the confirmed side is over, or hasn't started" {
@@ -39,7 +32,8 @@ test "a cancelled side can be confirmed only by the same form" {
   start = each(2, 5)
   journal =
     dispute(move("N", "A", "B", 2), move("S", "A", "C", 1), [move("again", "A", "B", start)])
-  expect journal.cancelling("N").counted_on(9) == if start == 2 { "again" } else { "S again" }
+  expect with_cancelled(journal, ["N"]).counted_on(9)
+    == if start == 2 { "again" } else { "S again" }
 }
 
 test "an order to a third address rejects neither side" {
@@ -57,8 +51,7 @@ test "an order rejects nothing once the dispute is over, though it leads where a
 test "a side that was filed twice is rejected twice, and Ann's own order isn't a side" {
   south = [move("S1", "A", "C", 1), move("S2", "A", "C", 1), move("own", "A", "C", 1, just_ann)]
   both = entered([move("N", "A", "B", 2)]) + entered(south, station: 1)
-  again = Order(move("again", "A", "B", 2), Stamp { station: 2, serial: 1 }, both)
-  expect journal_with(both + [again]).counted_on(9) == "N again own"
+  expect journal_with(entered_again(both, both[0])).counted_on(9) == "N again own"
 }
 
 test "a rejected side drops out of a dispute with a third, unless none would be left" {
@@ -66,9 +59,8 @@ test "a rejected side drops out of a dispute with a third, unless none would be 
   sides = entered([stay("N", "A", "B", 2, last_day)])
     + entered([move("S", "A", "C", 1)], station: 1)
     + entered([move("E", "A", "D", 4)], station: 2)
-  again = Order(stay("again", "A", "B", 2, 30), Stamp { station: 3, serial: 1 }, sides)
-  expect journal_with(sides + [again]).counted_on(9)
-    == if last_day == 20 { "N E again" } else { "S E again" }
+  known = then_entered(sides, [stay("again", "A", "B", 2, 30)], station: 3)
+  expect journal_with(known).counted_on(9) == if last_day == 20 { "N E again" } else { "S E again" }
 }
 
 test "sifting records why each order counts as cancelled" {

@@ -1,7 +1,8 @@
-import ./orders { Form, Stamp }
+import ./orders { Form }
 import ./passages { sort_letter }
 import ./samples {
-  ann, ben, day, destination, entered, journal_with, just_ann, move, rule, ruled, stay,
+  ann, ben, day, entered, final_answer, journal_with, just_ann, move, rule, ruled, stay,
+  then_entered,
 }
 import ./sorting { Letter }
 
@@ -12,29 +13,29 @@ fn moves_out(start: Int = 1) -> Form { move("own", "A", "K", start, just_ann) }
 
 test "a return is early from the stay's first day through its last" {
   (back, expected) = each((9, "A"), (10, "K"), (20, "K"), (21, "A"))
-  expect destination(entered([moves_out()] + visit(back)), "K") == expected
-  expect destination(entered([moves_out()] + visit(back)), "K", ben) == "A"
+  expect final_answer(entered([moves_out()] + visit(back)), "K") == expected
+  expect final_answer(entered([moves_out()] + visit(back)), "K", ben) == "A"
 }
 
 test "a stay that was shortened is still uncancelled" {
   known = entered([moves_out()] + visit() + [stay("short", "A", "K", 10, 12)])
-  expect destination(known, "K") == "K"
+  expect final_answer(known, "K") == "K"
 }
 
 test "a move from there to anywhere else takes Ann along" {
   known = entered([moves_out(), stay("S", "A", "K", 10, 20), move("E", "K", "B", 15)])
-  expect destination(known, "K") == "B"
+  expect final_answer(known, "K") == "B"
 }
 
 test "she has to have been there before the stay began" {
   (start, expected) = each((9, "K"), (10, "A"))
-  expect destination(entered([moves_out(start)] + visit()), "K") == expected
+  expect final_answer(entered([moves_out(start)] + visit()), "K") == expected
 }
 
 test "her order has to be in force still" {
   known = entered([stay("own", "A", "K", 1, 30, just_ann)] + visit())
-  expect destination(known, "K", on: 30) == "K"
-  expect destination(known, "K", on: 31) == "A"
+  expect final_answer(known, "K", on: 30) == "K"
+  expect final_answer(known, "K", on: 31) == "A"
 }
 
 test "an order that she replaced or went back on didn't leave her living there" {
@@ -49,7 +50,7 @@ test "an order that she replaced or went back on didn't leave her living there" 
 
 test "forwarding between two other addresses doesn't mean that she has left" {
   known = entered([moves_out(), move("box", "Office", "Box", 2, just_ann)] + visit())
-  expect destination(known, each("A", "K")) == "K"
+  expect final_answer(known, each("A", "K")) == "K"
 }
 
 fn disputed_return() -> List<Order> {
@@ -57,13 +58,13 @@ fn disputed_return() -> List<Order> {
 }
 
 test "an early return that's in dispute doesn't leave the other side to take her letters" {
-  expect destination(disputed_return(), each("A", "K")) == "disputed"
+  expect final_answer(disputed_return(), each("A", "K")) == "disputed"
 }
 
 test "nor does one that has been confirmed" {
   both = disputed_return()
-  again = Order(move("again", "K", "A", 15), Stamp { station: 2, serial: 1 }, both)
-  expect destination(both + [again], each("A", "K")) == "K"
+  known = then_entered(both, [move("again", "K", "A", 15)], station: 2)
+  expect final_answer(known, each("A", "K")) == "K"
 }
 
 test "a ruling for her side of a dispute gets her letters to where the household visited" {

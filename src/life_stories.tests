@@ -1,12 +1,12 @@
 // Checks letters against where people really are. Ben is always with the household, and Ann goes
 // along when it leaves the place where she is.
 import ./homecomings { apply_homecomings }
-import ./orders { Form, Order, Resident, Stamp, Subject, Term }
+import ./orders { Form, Order, Resident, Term }
 import ./passages { sort_letter }
 import ./routes { follow }
 import ./samples {
-  ann, ben, day, destination, entered, is_under_way, journal_with, just_ann, move, riveras,
-  sorted_to, stay,
+  ann, answer_ignoring_other_holds, ben, day, entered, final_answer, is_under_way, journal_with,
+  just_ann, move, riveras, stay, then_entered,
 }
 import ./sorting { Letter, orders_bearing_on, route_letter }
 import ./whereabouts { end_of_story }
@@ -125,7 +125,7 @@ fn Story.check_letters(self, on: Int) {
   for resident in [ann, ben] {
     now = @whereabouts(resident, on)
     for address in now.route {
-      answer = destination(known, address, resident, on)
+      answer = final_answer(known, address, resident, on)
       if answer == "loop" and resident == ann {
         if @has_broken_trail() or (@is_tangled(on) and is_left_looping(known, address, on)) {
           continue
@@ -234,7 +234,7 @@ fn check_no_empty_home(forms: [Form]) {
   known = entered(forms)
   for out in forms {
     if forms.any(back => back.to == out.from and back.start >= out.start) { continue }
-    expect destination(known, out.from) != out.from
+    expect final_answer(known, out.from) != out.from
   }
 }
 
@@ -260,7 +260,7 @@ fn Story.with_visit(self, place: Place, nights: Nights) -> Story {
 fn Story.check_anns_letters(self, on: Int) {
   now = @whereabouts(ann, on)
   for address in now.route {
-    expect destination(entered(@forms), address, ann, on) == now.place
+    expect final_answer(entered(@forms), address, ann, on) == now.place
   }
 }
 
@@ -295,18 +295,14 @@ test "if Ann has come home, she returns early with the household, even from wher
   if past.whereabouts(ann, past.today).place != home or place.name == home { return }
 
   story = past.with_visit(place, 1)
-  expect destination(entered(story.forms), each(home, place.name), ann, story.today) == home
+  expect final_answer(entered(story.forms), each(home, place.name), ann, story.today) == home
 }
 
 // Another counter takes `wrong` as one trip is filed, and a clerk who has both files the trip
 // again.
 fn Story.with_dispute_settled(self, at: Int, wrong: Form) -> List<Order> {
-  var known = entered(@forms[..=at]) + entered([wrong], station: 1)
-  for form in [Form { ..@forms[at], number: "again" }] + @forms[at + 1..] {
-    known.push(Order(form, Stamp { station: 0, serial: known.size }, known))
-  }
-
-  known
+  both = entered(@forms[..=at]) + entered([wrong], station: 1)
+  then_entered(both, [Form { ..@forms[at], number: "again" }] + @forms[at + 1..])
 }
 
 test "once a clerk has confirmed a trip, a wrong order against it changes none of those answers" {
@@ -324,7 +320,7 @@ test "once a clerk has confirmed a trip, a wrong order against it changes none o
         for resident in [ann, ben] {
           now = story.whereabouts(resident, story.today)
           for address in now.route {
-            answer = sorted_to(journal, address, resident, story.today)
+            answer = answer_ignoring_other_holds(journal, address, resident, story.today)
             expect answer == now.place or (answer == "disputed" and resident == ann and is_missed)
           }
         }
@@ -455,8 +451,8 @@ test "where a true story looks like a loop with two homes, only the wrong home's
     Trip { to: :e },
     Trip { to: :c },
   ])
-  expect destination(entered(story.forms), each("a", "b", "d")) == "d"
-  expect destination(entered(story.forms), each("c", "e")) == "loop"
+  expect final_answer(entered(story.forms), each("a", "b", "d")) == "d"
+  expect final_answer(entered(story.forms), each("c", "e")) == "loop"
 }
 
 test "a tangled story is held as a loop" {
@@ -469,5 +465,5 @@ test "a tangled story is held as a loop" {
     Trip { to: :c },
   ]
   check_story(trips)
-  expect destination(entered(story_of(trips).forms), "a") == "loop"
+  expect final_answer(entered(story_of(trips).forms), "a") == "loop"
 }

@@ -1,8 +1,8 @@
-import ./orders { Resident, are_concurrent }
+import ./orders { are_concurrent }
 import ./passages { sort_letter }
 import ./samples {
-  ann, ben, day, is_under_way, just_ann, just_ben, move, residents_of, riveras, rule, sorted_to,
-  stay,
+  ann, answer_ignoring_other_holds, ben, day, is_under_way, just_ann, just_ben, move, residents_of,
+  riveras, rule, stay,
 }
 import ./sorting { Letter }
 
@@ -195,8 +195,8 @@ fn Run.check_station(self, id: Counter) {
         and not uncancelled.any(other => other.shortens(filed, on))
     )
     bens = anns.filter(filed => filed.form.subject == riveras)
-    expect sorted_to(journal, "a", ann, on) == right_answer(anns, "a")
-    expect sorted_to(journal, "a", ben, on) == right_answer(bens, "a")
+    expect answer_ignoring_other_holds(journal, "a", ann, on) == right_answer(anns, "a")
+    expect answer_ignoring_other_holds(journal, "a", ben, on) == right_answer(bens, "a")
   }
 }
 

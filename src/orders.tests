@@ -17,10 +17,10 @@ test "an order covers one person, or the members of one household" {
 }
 
 test "orders are concurrent unless one counter knew of the other's, even at second hand" {
-  first = Order(move("1", "A", "B", 1), Stamp { station: 0, serial: 1 }, [])
-  second = Order(move("2", "A", "C", 1), Stamp { station: 1, serial: 1 }, [first])
-  third = Order(move("3", "A", "D", 1), Stamp { station: 2, serial: 1 }, [second])
-  fourth = Order(move("4", "A", "E", 1), Stamp { station: 0, serial: 2 }, [first])
+  first = entered([move("1", "A", "B", 1)])[0]
+  second = entered([move("2", "A", "C", 1)], station: 1, knowing: [first])[0]
+  third = entered([move("3", "A", "D", 1)], station: 2, knowing: [second])[0]
+  fourth = entered([move("4", "A", "E", 1)], knowing: [first])[0]
   expect not are_concurrent(first, each(second, third, fourth))
   expect are_concurrent(fourth, each(second, third))
   expect first.revision < second.revision < third.revision
@@ -29,6 +29,6 @@ test "orders are concurrent unless one counter knew of the other's, even at seco
 test "knowing a counter's later order for another subject or address isn't knowing its rival" {
   other = each(move("2", "B", "C", 1), move("2", "A", "C", 1, just_ann))
   north = entered([move("1", "A", "B", 1), other])
-  south = Order(move("3", "A", "D", 1), Stamp { station: 1, serial: 1 }, north[1..])
-  expect are_concurrent(north[0], south)
+  south = entered([move("3", "A", "D", 1)], station: 1, knowing: north[1..])
+  expect are_concurrent(north[0], south[0])
 }

@@ -3,11 +3,11 @@
 // depend on a hold elsewhere.
 import ./holds { held_letters }
 import ./journal { Entry }
-import ./orders { Resident, Stamp, Subject, are_concurrent }
+import ./orders { Subject, are_concurrent }
 import ./reasoning
 import ./rulings { RulingForm }
 import ./samples {
-  Place, ann, ben, day, just_ann, just_ben, move, residents_of, riveras, rule, stay,
+  Place, ann, ben, day, just_ann, just_ben, move, residents_of, riveras, rule, with_cancelled,
 }
 import ./station { Station }
 
@@ -238,14 +238,6 @@ fn Town.model(self, journal: Journal, letter: Letter, followed: [Text]) -> List<
   lines + ending
 }
 
-fn Journal.with_cancelled(take self, cancelled: [Order]) -> Journal {
-  for at, order in cancelled {
-    @add(:cancellation(Stamp { station: 9, serial: at + 1 }, order.form.number))
-  }
-
-  self
-}
-
 // The orders to cancel, for each way in which the hold might be settled.
 fn model_settlements(journal: Journal, letter: Letter, hold: Route) -> List<List<Order>> {
   named = model_named(hold)
@@ -271,8 +263,8 @@ fn model_dependence(journal: Journal, letter: Letter) -> Text? {
   for place in Place.all {
     hold = route_letter(journal, Letter { ..letter, address: place.name })
     for cancelled in model_settlements(journal, letter, hold) {
-      if route_letter(journal.with_cancelled(cancelled), letter).outcome is :deliver(other)
-          and other != end {
+      settled = with_cancelled(journal, cancelled.map(order => order.form.number))
+      if route_letter(settled, letter).outcome is :deliver(other) and other != end {
         named += model_named(hold)
       }
     }

@@ -1,6 +1,8 @@
-import ./orders { Stamp }
 import ./passages { sort_letter }
-import ./samples { ann, day, entered, journal_with, just_ann, move, riveras, rule, ruled, stay }
+import ./samples {
+  ann, day, entered, journal_with, just_ann, move, riveras, rule, ruled, stay, then_entered,
+  with_cancelled,
+}
 
 // The verdict and the reasons for Ann's letter to A on day 9.
 fn explained(journal: Journal) -> List<Text> {
@@ -18,9 +20,8 @@ test "every order that's passed over has its reason" {
     move("F6", "A", "F", 7, just_ann),
     move("F7", "A", "G", 10, just_ann),
   ])
-  var journal = journal_with(north + entered([move("F5", "A", "E", 6, just_ann)], station: 1))
-  journal.add(:cancellation(Stamp { station: 1, serial: 2 }, "F6"))
-  expect explained(journal) == [
+  journal = journal_with(north + entered([move("F5", "A", "E", 6, just_ann)], station: 1))
+  expect explained(with_cancelled(journal, ["F6"])) == [
     "DELIVER to E",
     "From A:",
     "  F1 (the Rivera household moves to B on 2027-01-01): overridden by Ann's own order",
@@ -35,7 +36,7 @@ test "every order that's passed over has its reason" {
 }
 
 test "a stay's correction is named even when it's over, unless it was cancelled" {
-  var journal = journal_with(entered([
+  journal = journal_with(entered([
     stay("F1", "A", "H", 1, 20, just_ann),
     stay("F2", "A", "G", 1, 5, just_ann),
   ]))
@@ -46,8 +47,7 @@ test "a stay's correction is named even when it's over, unless it was cancelled"
     "  F2 (Ann stays at G from 2027-01-01 through 2027-01-05): over",
   ]
 
-  journal.add(:cancellation(Stamp { station: 1, serial: 1 }, "F2"))
-  expect explained(journal)[0] == "DELIVER to H"
+  expect explained(with_cancelled(journal, ["F2"]))[0] == "DELIVER to H"
 }
 
 test "a move back home is named" {
@@ -88,9 +88,9 @@ test "a hold names just the orders that a supervisor has to look at" {
 
 test "an older plan is neither followed nor blamed while later orders are in dispute" {
   planned = entered([move("F1", "A", "B", 8, just_ann)])
-  north = Order(move("F2", "A", "C", 2, just_ann), Stamp { station: 0, serial: 2 }, planned)
-  south = Order(move("F3", "A", "D", 3, just_ann), Stamp { station: 1, serial: 1 }, planned)
-  expect explained(journal_with(planned + [north, south])) == [
+  north = entered([move("F2", "A", "C", 2, just_ann)], knowing: planned)
+  south = entered([move("F3", "A", "D", 3, just_ann)], station: 1, knowing: planned)
+  expect explained(journal_with(planned + north + south)) == [
     "HOLD for a supervisor: concurrent orders F2, F3 lead different ways from A",
     "From A:",
     "  F2 (Ann moves to C on 2027-01-02): conflicts with F3",
@@ -101,11 +101,8 @@ test "an older plan is neither followed nor blamed while later orders are in dis
 
 test "each order that knew of both sides waits, and one that knew of just one is replaced" {
   south = entered([move("F2", "A", "C", 5), move("F3", "A", "B", 1)], station: 1)
-  var known = entered([move("F1", "A", "B", 3)]) + south
-  for form in [move("F4", "A", "C", 2), move("F5", "A", "B", 3), move("F6", "A", "D", 4)] {
-    known.push(Order(form, Stamp { station: 0, serial: known.size - 1 }, known))
-  }
-
+  later = [move("F4", "A", "C", 2), move("F5", "A", "B", 3), move("F6", "A", "D", 4)]
+  known = then_entered(entered([move("F1", "A", "B", 3)]) + south, later)
   waits = "waits until the dispute between F1, F2 is settled"
   expect explained(journal_with(known)) == [
     "HOLD for a supervisor: concurrent orders F1, F2 lead different ways from A",
@@ -125,8 +122,7 @@ fn dispute_at_a() -> Journal {
 
 test "every ruling that's passed over has the first reason that fits" {
   known = dispute_at_a()
-  var journal = copy known
-  journal.add(:cancellation(Stamp { station: 1, serial: 2 }, "R1"))
+  var journal = with_cancelled(known, ["R1"])
   journal.add(:ruling(ruled(rule("R1", "A", "C", 11), 2, Journal())))
   journal.add(:ruling(ruled(rule("R2", "A", "C", 10), 3, Journal())))
   journal.add(:ruling(ruled(rule("R3", "A", "C", 1, 8), 4, Journal())))

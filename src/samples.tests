@@ -54,14 +54,25 @@ pub fn is_under_way(trip: Form, date: Date) -> Bool {
   trip.start <= date and not (trip.term is :stay(last_day) and last_day < date)
 }
 
-// Enters the forms one after another at one counter.
-pub fn entered(forms: [Form], station: StationId = 0) -> List<Order> {
-  var known = List<Order>()
+// Enters the forms one after another, at a counter that has the orders in `knowing` and no others.
+pub fn entered(forms: [Form], station: StationId = 0, knowing: [Order] = []) -> List<Order> {
+  var known = copy knowing, serial = knowing.count(order => order.stamp.station == station)
   for form in forms {
-    known.push(Order(form, Stamp { station, serial: known.size + 1 }, known))
+    serial += 1
+    known.push(Order(form, Stamp { station, serial }, known))
   }
 
-  known
+  known.split_off(knowing.size)
+}
+
+// The known orders, and then those that a counter enters once it has them all.
+pub fn then_entered(known: [Order], forms: [Form], station: StationId = 0) -> List<Order> {
+  known + entered(forms, station, knowing: known)
+}
+
+// A third counter, which has all the known orders, takes a copy of one side's form.
+pub fn entered_again(known: [Order], side: Order) -> List<Order> {
+  then_entered(known, [Form { ..side.form, number: "again" }], station: 2)
 }
 
 // A ruling from a station of its own, which had the entries in `known`.
@@ -78,12 +89,34 @@ pub fn journal_with(known: [Order]) -> Journal {
   journal
 }
 
-// There are no rulings here, so a letter that depends on a hold is held with it.
-pub fn destination(known: [Order], address: Str, resident: Resident = ann, on: Int = 1000) -> Text {
+// The cancellations come from a station of their own.
+pub fn with_cancelled(take journal: Journal, cancelled: [Text]) -> Journal {
+  for number in cancelled {
+    stamp = Stamp { station: 9, serial: journal.unbroken_count(9) + 1 }
+    journal.add(:cancellation(stamp, number))
+  }
+
+  journal
+}
+
+// Where the letter is delivered, or the kind of its hold. There are no rulings here, so a letter
+// that depends on a hold elsewhere is held with it.
+pub fn final_answer(
+  known: [Order],
+  address: Str,
+  resident: Resident = ann,
+  on: Int = 1000,
+) -> Text {
   answer(sort_letter(journal_with(known), Letter { resident, address, date: day(on) }).last.route)
 }
 
-pub fn sorted_to(journal: Journal, address: Str, resident: Resident, on: Int) -> Text {
+// This goes by just the letter's own route, and waits for no hold elsewhere.
+pub fn answer_ignoring_other_holds(
+  journal: Journal,
+  address: Str,
+  resident: Resident,
+  on: Int,
+) -> Text {
   answer(route_letter(journal, Letter { resident, address, date: day(on) }))
 }
 

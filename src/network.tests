@@ -1,8 +1,8 @@
 import ./orders { are_concurrent }
 import ./passages { sort_letter }
 import ./samples {
-  ann, answer_ignoring_other_holds, ben, day, is_under_way, just_ann, just_ben, move, residents_of,
-  riveras, rule, stay,
+  DrawnForm, Place, ann, ann_or_household, answer_ignoring_other_holds, ben, day, is_under_way,
+  just_ann, just_ben, residents_of, riveras, rule,
 }
 import ./sorting { Letter }
 
@@ -10,31 +10,18 @@ const stormy = Faults { loss: 40, duplicates: 20, crashes: 20, max_delay: 4 }
 const breezy = Faults { loss: 20, duplicates: 0, crashes: 0, max_delay: 0 }
 
 type Counter = Int where 0 <= it <= 2
-type Day = Int where 1 <= it <= 4
-type Place = a | b | c
-data Request { is_personal: Bool, from: Place, to: Place, start: Day, nights: Day? }
+type Rounds = Int where 1 <= it <= 4
 
 type Event =
-  | order(Counter, Request)
-  | rule(Counter, Request)
-  | rule_for_household(Counter, Request)
+  | order(Counter, DrawnForm, is_personal: Bool)
+  | rule(Counter, DrawnForm, is_for_ann: Bool)
+  | rule_for_household(Counter, DrawnForm)
   | cancel(Counter, form: u8)
   | offline(Counter)
   | online(Counter)
   | crash(Counter)
   | restart(Counter)
-  | rounds(Day)
-
-fn Request.form(self, number: Str) -> Form {
-  subject = if @is_personal { just_ann } else { riveras }
-  nights = @nights else return move(number, @from.name, @to.name, @start, subject)
-  stay(number, @from.name, @to.name, @start, @start + nights, subject)
-}
-
-fn Request.ruling_form(self, number: Str) -> RulingForm {
-  subject = if @is_personal { just_ann } else { just_ben }
-  rule(number, @from.name, @to.name, @start, @nights.map(nights => @start + nights), subject)
-}
+  | rounds(Rounds)
 
 fn rule_action(form: RulingForm) -> Action { :rule(form, residents_of(form.subject)) }
 
@@ -55,15 +42,15 @@ fn contents(node: Node) -> List<Text> {
 }
 
 // The test's own record of an order, with the numbers of the rivals that its counter knew of.
-data Filed { form: Form, knew: Set<Text> }
+data ModelOrder { form: Form, knew: Set<Text> }
 
-data Run { network: Network, accepted: List<Text> = [], filed: List<Filed> = [] }
+data Run { network: Network, accepted: List<Text> = [], orders: List<ModelOrder> = [] }
 
 fn are_rivals(a: Form, b: Form) -> Bool { a.subject == b.subject and a.from == b.from }
 
-fn Run.filed_at(self, id: Counter) -> List<Filed> {
+fn Run.orders_at(self, id: Counter) -> List<ModelOrder> {
   saved = contents(@network.nodes[id])
-  @filed.filter(filed => saved.has("{Action.order(filed.form)}"))
+  @orders.filter(order => saved.has("{Action.order(order.form)}"))
 }
 
 fn Run.act(edit self, id: Counter, action: Action) {
@@ -72,23 +59,27 @@ fn Run.act(edit self, id: Counter, action: Action) {
 
   :order(form) = action else return
   var knew = Set<Text>()
-  for earlier in @filed_at(id) {
+  for earlier in @orders_at(id) {
     if not are_rivals(earlier.form, form) { continue }
     knew.add(earlier.form.number)
     knew.add_all(earlier.knew)
   }
 
-  @filed.push(Filed { form, knew })
+  @orders.push(ModelOrder { form, knew })
 }
 
 fn play(events: [Event], faults: Faults, seed: Int) -> Run {
   var run = Run { network: network_of(3, faults, seed) }
   for index, event in events {
+    number = "F{index}"
     match event {
-      :order(id, request) => run.act(id, :order(request.form("F{index}")))
-      :rule(id, request) => run.act(id, rule_action(request.ruling_form("F{index}")))
-      :rule_for_household(id, request) =>
-        run.act(id, rule_action(RulingForm { ..request.ruling_form("F{index}"), subject: riveras }))
+      :order(id, drawn, is_personal) =>
+        run.act(id, :order(drawn.as_order(number, ann_or_household(is_personal))))
+      :rule(id, drawn, is_for_ann) => run.act(
+        id,
+        rule_action(drawn.as_ruling(number, if is_for_ann { just_ann } else { just_ben })),
+      )
+      :rule_for_household(id, drawn) => run.act(id, rule_action(drawn.as_ruling(number, riveras)))
       :cancel(id, form) => run.act(id, :cancel("F{Int(form) % events.size}"))
       :offline(id) => run.act(id, :offline)
       :online(id) => run.act(id, :online)
@@ -127,7 +118,7 @@ test "whatever fails, all stations end up with what was accepted, and sort alike
   }
 }
 
-fn Filed.replaces(self, other: Filed) -> Bool {
+fn ModelOrder.replaces(self, other: ModelOrder) -> Bool {
   came_after = @knew.has(other.form.number)
   if not came_after and not other.knew.has(@form.number) { return false }
   if @form.start != other.form.start { return @form.start > other.form.start }
@@ -135,9 +126,9 @@ fn Filed.replaces(self, other: Filed) -> Bool {
   came_after
 }
 
-fn Filed.knew_of(self, other: Filed) -> Bool { @knew.has(other.form.number) }
+fn ModelOrder.knew_of(self, other: ModelOrder) -> Bool { @knew.has(other.form.number) }
 
-fn Filed.ends_dispute(self, a: Filed, b: Filed) -> Bool {
+fn ModelOrder.ends_dispute(self, a: ModelOrder, b: ModelOrder) -> Bool {
   known = [a, b].filter(side => @knew_of(side))
   match known.filter(side => not @replaces(side)) {
     [] => not known.is_empty()
@@ -146,7 +137,7 @@ fn Filed.ends_dispute(self, a: Filed, b: Filed) -> Bool {
   }
 }
 
-fn Filed.shortens(self, other: Filed, on: Int) -> Bool {
+fn ModelOrder.shortens(self, other: ModelOrder, on: Int) -> Bool {
   are_rivals(@form, other.form)
     and @knew.has(other.form.number)
     and @form.start == other.form.start
@@ -155,10 +146,10 @@ fn Filed.shortens(self, other: Filed, on: Int) -> Bool {
 }
 
 // Where a letter should go, by NOTES.md, provided that nobody ever moves back.
-fn right_answer(in_force: [Filed], address: Str) -> Text {
-  var leaving = in_force.filter(filed => filed.form.from == address)
-  if leaving.any(filed => filed.form.subject == just_ann) {
-    leaving.retain(filed => filed.form.subject == just_ann)
+fn right_answer(in_force: [ModelOrder], address: Str) -> Text {
+  var leaving = in_force.filter(order => order.form.from == address)
+  if leaving.any(order => order.form.subject == just_ann) {
+    leaving.retain(order => order.form.subject == just_ann)
   }
 
   for a in leaving {
@@ -168,8 +159,8 @@ fn right_answer(in_force: [Filed], address: Str) -> Text {
     }
   }
 
-  current = leaving.filter(filed => not leaving.any(other => other.replaces(filed)))
-  match Set.of(current.map(filed => filed.form.to)).keys() {
+  current = leaving.filter(order => not leaving.any(other => other.replaces(order)))
+  match Set.of(current.map(order => order.form.to)).keys() {
     [] => address
     [next] => right_answer(in_force, next)
     else => panic("orders that nothing replaces are concurrent")
@@ -178,7 +169,7 @@ fn right_answer(in_force: [Filed], address: Str) -> Text {
 
 fn Run.check_station(self, id: Counter) {
   journal = @network.nodes[id].station.journal
-  knew = Map.of(@filed, filed => (filed.form.number, filed.knew))
+  knew = Map.of(@orders, order => (order.form.number, order.knew))
   known = journal.orders_for(ann)
   for at, a in known {
     for b in known[..at].filter(other => are_rivals(a.form, other.form)) {
@@ -188,37 +179,37 @@ fn Run.check_station(self, id: Counter) {
   }
 
   saved = contents(@network.nodes[id])
-  uncancelled = @filed_at(id).filter(filed => not saved.has("{Action.cancel(filed.form.number)}"))
+  uncancelled = @orders_at(id).filter(order => not saved.has("{Action.cancel(order.form.number)}"))
   for on in 1..=6 {
     anns = uncancelled.filter(
-      filed => is_under_way(filed.form, day(on))
-        and not uncancelled.any(other => other.shortens(filed, on))
+      order => is_under_way(order.form, day(on))
+        and not uncancelled.any(other => other.shortens(order, on))
     )
-    bens = anns.filter(filed => filed.form.subject == riveras)
+    bens = anns.filter(order => order.form.subject == riveras)
     expect answer_ignoring_other_holds(journal, "a", ann, on) == right_answer(anns, "a")
     expect answer_ignoring_other_holds(journal, "a", ben, on) == right_answer(bens, "a")
   }
 }
 
 // Orders lead from a on days 1 and 2, and on from b on days 3 and 4, so none is a move back.
-fn Request.outward(self) -> Request {
-  if @start <= 2 {
-    Request { ..self, from: :a, to: if @to == :c { :c } else { :b } }
+fn outward(drawn: DrawnForm) -> DrawnForm {
+  if drawn.start <= 2 {
+    DrawnForm { ..drawn, from: :a, to: if drawn.to == :c { :c } else { :b } }
   } else {
-    Request { ..self, from: :b, to: :c }
+    DrawnForm { ..drawn, from: :b, to: :c }
   }
 }
 
 // Each step has an order and a round, so that counters often know some of each other's orders.
 test "whatever fails, each station knows which orders are concurrent, and gives the right answer" (
-  steps: List<(Counter, Request, Event?)>,
+  steps: List<(Counter, DrawnForm, Bool, Event?)>,
   is_stormy: Bool,
   seed: Int,
 ) {
   var events = List<Event>()
-  for (id, request, other) in steps {
-    events += [Event.order(id, request.outward()), Event.rounds(1)]
-    if other is some(event) and event is not :order(_, _) { events.push(event) }
+  for (id, drawn, is_personal, other) in steps {
+    events += [Event.order(id, outward(drawn), is_personal), Event.rounds(1)]
+    if other is some(event) and event is not :order(_, _, _) { events.push(event) }
   }
 
   var run = play(events, if is_stormy { stormy } else { breezy }, seed)
@@ -230,13 +221,14 @@ test "whatever fails, each station knows which orders are concurrent, and gives 
 
 test "the same holds of any two orders that follow a dispute, whichever sides they knew of" {
   set_time_limit(120s)
-  request = Request { is_personal: true, from: :a, to: :b, start: 1, nights: none }
+  first = DrawnForm { from: :a, to: :b, start: 1 }
+  second = DrawnForm { from: :a, to: :c, start: 2 }
   var run =
-    play([:order(0, request), :order(1, Request { ..request, to: :c, start: 2 })], breezy, 1)
+    play([:order(0, first, is_personal: true), :order(1, second, is_personal: true)], breezy, 1)
   for number in ["G", "H"] {
     if each(false, true) { run.recover() }
-    later = Request { ..request, to: each(Place.b, Place.c), start: each(1, 2) }
-    run.act(each(0, 1), :order(later.form(number)))
+    later = DrawnForm { from: :a, to: each(Place.b, Place.c), start: each(1, 2) }
+    run.act(each(0, 1), :order(later.as_order(number, just_ann)))
   }
 
   run.recover()

@@ -3,25 +3,24 @@
 // depend on a hold elsewhere.
 import ./holds { held_letters }
 import ./journal { Entry }
-import ./orders { Subject, are_concurrent }
+import ./orders { Form, Subject, are_concurrent }
 import ./reasoning
 import ./rulings { RulingForm }
 import ./samples {
-  Place, ann, ben, day, just_ann, just_ben, move, residents_of, riveras, rule, with_cancelled,
+  Day, DrawnForm, Place, ann, ann_or_household, ben, day, just_ann, just_ben, move, residents_of,
+  riveras, rule, with_cancelled,
 }
 import ./station { Station }
 
 type Counter = Int where 0 <= it <= 2
-type Day = Int where 1 <= it <= 3
-data Slip { counter: Counter, from: Place, to: Place, start: Day, nights: Day? }
 
 type Event =
-  | order(Slip, is_personal: Bool)
-  | rule_for_ann(Slip)
-  | rule_after_exchange(Slip, is_for_ben: Bool)
-  | rule_for_household(Slip, is_after_exchange: Bool)
-  | rule_during_own_dispute(Slip, at: Counter, to: Place)
-  | rule_after_own_trip(Slip, at: Counter)
+  | order(Counter, DrawnForm, is_personal: Bool)
+  | rule_for_ann(Counter, DrawnForm)
+  | rule_after_exchange(Counter, DrawnForm, is_for_ben: Bool)
+  | rule_for_household(Counter, DrawnForm, is_after_exchange: Bool)
+  | rule_during_own_dispute(Counter, DrawnForm, second: Counter, to: Place)
+  | rule_after_own_trip(Counter, DrawnForm, trip_at: Counter)
   | cancel(Counter, form: u8)
   | pass_one(from: Counter, to: Counter, entry: u8)
   | exchange
@@ -51,59 +50,48 @@ fn Town.exchange(edit self) {
   for id in 0..3 { @deliver(id, entries) }
 }
 
-fn Town.order(edit self, number: Str, slip: Slip, subject: Subject) {
-  var form = move(number, slip.from.name, slip.to.name, slip.start, subject)
-  if slip.nights is some(nights) { form.term = :stay(day(slip.start + nights - 1)) }
-  @stations[slip.counter].accept_order(form)
-}
+fn Town.order(edit self, counter: Counter, form: Form) { @stations[counter].accept_order(form) }
 
-fn Town.rule(edit self, number: Str, slip: Slip, subject: Subject) {
-  last = slip.nights.map(nights => slip.start + nights - 1)
-  form = rule(number, slip.from.name, slip.to.name, slip.start, last, subject)
-  @ruled.push(Ruled {
-    form,
-    counter: slip.counter,
-    had: numbers_in(@stations[slip.counter].journal),
-  })
-
-  @stations[slip.counter].accept_ruling(form, residents_of(subject))
+fn Town.rule(edit self, counter: Counter, form: RulingForm) {
+  @ruled.push(Ruled { form, counter, had: numbers_in(@stations[counter].journal) })
+  @stations[counter].accept_ruling(form, residents_of(form.subject))
 }
 
 // It starts with a dispute at a, and a loop between b and c.
 fn town_after(events: [Event]) -> Town {
   var town = Town { stations: List.filled_by(3, id => Station(id)) }
-  town.stations[0].accept_order(move("D1", "a", "b", 1))
-  town.stations[1].accept_order(move("D2", "a", "d", 1))
-  town.stations[1].accept_order(move("L1", "b", "c", 1))
-  town.stations[2].accept_order(move("L2", "c", "b", 1))
+  town.order(0, move("D1", "a", "b", 1))
+  town.order(1, move("D2", "a", "d", 1))
+  town.order(1, move("L1", "b", "c", 1))
+  town.order(2, move("L2", "c", "b", 1))
   for index, event in events {
     number = "N{index}"
     match event {
-      :order(slip, is_personal) =>
-        town.order(number, slip, if is_personal { just_ann } else { riveras })
-      :rule_for_ann(slip) => town.rule(number, slip, just_ann)
-      :rule_after_exchange(slip, is_for_ben) => {
+      :order(id, drawn, is_personal) =>
+        town.order(id, drawn.as_order(number, ann_or_household(is_personal)))
+      :rule_for_ann(id, drawn) => town.rule(id, drawn.as_ruling(number, just_ann))
+      :rule_after_exchange(id, drawn, is_for_ben) => {
         town.exchange()
-        town.rule(number, slip, if is_for_ben { just_ben } else { just_ann })
+        town.rule(id, drawn.as_ruling(number, if is_for_ben { just_ben } else { just_ann }))
       }
-      :rule_for_household(slip, is_after_exchange) => {
+      :rule_for_household(id, drawn, is_after_exchange) => {
         if is_after_exchange { town.exchange() }
-        town.rule(number, slip, riveras)
+        town.rule(id, drawn.as_ruling(number, riveras))
       }
       // Ann files at two counters, and the second rules for her household.
-      :rule_during_own_dispute(slip, counter, to) => {
+      :rule_during_own_dispute(id, drawn, second, to) => {
         town.exchange()
-        town.order("P{index}", slip, just_ann)
-        town.order("Q{index}", Slip { ..slip, counter, to }, just_ann)
-        town.rule(number, Slip { ..slip, counter }, riveras)
+        town.order(id, drawn.as_order("P{index}", just_ann))
+        town.order(second, DrawnForm { ..drawn, to }.as_order("Q{index}", just_ann))
+        town.rule(second, drawn.as_ruling(number, riveras))
         town.exchange()
       }
       // Ann has been away and is back, which the counter that rules may not have heard.
-      :rule_after_own_trip(slip, counter) => {
+      :rule_after_own_trip(id, drawn, trip_at) => {
         town.exchange()
-        town.stations[counter].accept_order(move("P{index}", slip.from.name, "d", -1, just_ann))
-        town.stations[counter].accept_order(move("Q{index}", "d", slip.from.name, 0, just_ann))
-        town.rule(number, slip, riveras)
+        town.order(trip_at, move("P{index}", drawn.from.name, "d", -1, just_ann))
+        town.order(trip_at, move("Q{index}", "d", drawn.from.name, 0, just_ann))
+        town.rule(id, drawn.as_ruling(number, riveras))
         town.exchange()
       }
       :cancel(id, form) => town.stations[id].accept_cancellation("N{Int(form) % events.size}")
@@ -308,7 +296,7 @@ fn letters_on(on: Int) -> List<Letter> {
 test "each station follows and explains rulings as the model does" (events: Events) {
   town = town_after(events)
   for station in town.stations {
-    for letter in letters_on(2) + letters_on(3) {
+    for letter in letters_on(2) + letters_on(3) + letters_on(4) {
       expect abridged(printed(station.journal, letter)) == town.whole_model(station.journal, letter)
     }
   }
@@ -328,7 +316,7 @@ test "Ann's rulings change nothing that's printed for Ben, or for a letter that 
 ) {
   journal = town_after(events + [Event.exchange]).stations[0].journal
   without = without_rulings_for(journal, just_ann)
-  for letter in letters_on(3) {
+  for letter in letters_on(3) + letters_on(4) {
     if letter.resident == ben or is_never_held(without, letter) {
       expect printed(journal, letter) == printed(without, letter)
     }
@@ -340,14 +328,14 @@ test "a household's rulings change nothing that's printed for a neighbor, or for
 ) {
   var town = town_after(events)
   okafors = Subject.household("Okafor")
-  town.stations[0].accept_order(move("O1", "a", "b", 1, okafors))
-  town.stations[1].accept_order(move("O2", "a", "d", 1, okafors))
+  town.order(0, move("O1", "a", "b", 1, okafors))
+  town.order(1, move("O2", "a", "d", 1, okafors))
   town.exchange()
-  town.rule("last", Slip { counter: 2, from: :a, to: :d, start: 1, nights: none }, riveras)
+  town.rule(2, rule("last", "a", "d", subject: riveras))
 
   journal = town.stations[2].journal
   without = without_rulings_for(journal, riveras)
-  for letter in letters_on(3) {
+  for letter in letters_on(3) + letters_on(4) {
     next_door = Letter { ..letter, resident: Resident { name: "Dee", household: "Okafor" } }
     expect printed(journal, next_door) == printed(without, next_door)
     if is_never_held(without, letter) {

@@ -15,6 +15,10 @@ pub const just_ann = Subject.person("Ann")
 pub const just_ben = Subject.person("Ben")
 pub const riveras = Subject.household("Rivera")
 
+pub fn ann_or_household(is_personal: Bool) -> Subject {
+  if is_personal { just_ann } else { riveras }
+}
+
 pub fn residents_of(subject: Subject) -> List<Resident> {
   [ann, ben].filter(resident => subject.covers(resident))
 }
@@ -48,6 +52,21 @@ pub fn rule(
   subject: Subject = just_ann,
 ) -> RulingForm {
   RulingForm { number, subject, from, to, start: day(start), last_day: last.map(day) }
+}
+
+pub type Day = Int where 1 <= it <= 4
+type Nights = Int where 0 <= it <= 4
+
+// A form for a test to generate. It has few places and days, so that two of them often meet.
+pub data DrawnForm { from: Place, to: Place, start: Day, nights: Nights? = none }
+
+pub fn DrawnForm.as_order(self, number: Str, subject: Subject) -> Form {
+  nights = @nights else return move(number, @from.name, @to.name, @start, subject)
+  stay(number, @from.name, @to.name, @start, @start + nights, subject)
+}
+
+pub fn DrawnForm.as_ruling(self, number: Str, subject: Subject) -> RulingForm {
+  rule(number, @from.name, @to.name, @start, @nights.map(nights => @start + nights), subject)
 }
 
 pub fn is_under_way(trip: Form, date: Date) -> Bool {

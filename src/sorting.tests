@@ -1,7 +1,7 @@
 import ./orders { Form, Subject, are_concurrent }
 import ./samples {
-  Place, ann, answer_ignoring_other_holds, ben, day, entered, entered_again, final_answer,
-  journal_with, just_ann, move, riveras, stay, then_entered,
+  DrawnForm, Place, ann, ann_or_household, answer_ignoring_other_holds, ben, day, entered,
+  entered_again, final_answer, journal_with, just_ann, move, riveras, stay, then_entered,
 }
 
 test "a move back home takes effect on its day" {
@@ -373,27 +373,24 @@ test "three counters' long runs of corrections are sorted in good time" {
   expect final_answer(known, "A") == "disputed"
 }
 
-type Day = Int where 1 <= it <= 4
-data Filed { is_personal: Bool, is_south: Bool, from: Place, to: Place, start: Day, nights: Day? }
+data Filing { form: DrawnForm, is_personal: Bool, is_south: Bool }
 
-fn orders_from(filings: [Filed]) -> List<Order> {
+fn orders_from(filings: [Filing]) -> List<Order> {
   var north = List<Form>(), south = List<Form>()
-  for index, filed in filings {
-    subject = if filed.is_personal { just_ann } else { riveras }
-    var form = move("F{index}", filed.from.name, filed.to.name, filed.start, subject)
-    if filed.nights is some(nights) { form.term = :stay(day(filed.start + nights)) }
-    if filed.is_south { south.push(form) } else { north.push(form) }
+  for index, filing in filings {
+    form = filing.form.as_order("F{index}", ann_or_household(filing.is_personal))
+    if filing.is_south { south.push(form) } else { north.push(form) }
   }
 
   entered(north) + entered(south, station: 1)
 }
 
 test "however tangled the orders, a delivered letter stays put, and Ann's don't affect Ben" (
-  filings: List<Filed>,
+  filings: List<Filing>,
   place: Place,
 ) {
   known = orders_from(filings)
-  without_ann = orders_from(filings.filter(filed => not filed.is_personal))
+  without_ann = orders_from(filings.filter(filing => not filing.is_personal))
   for on in 1..=9 {
     answer = final_answer(known, place.name, ann, on)
     if Place.from_name(answer) is some(end) {
@@ -419,7 +416,7 @@ fn check_each_side_entered_again(known: [Order], address: Str) {
 }
 
 test "however tangled the orders, entering a side again delivers no letter by the other" (
-  filings: List<Filed>,
+  filings: List<Filing>,
 ) {
   set_time_limit(120s)
   for place in Place.all {

@@ -20,7 +20,7 @@ test "a side is rejected just while the order that confirmed the other is in for
   expect with_cancelled(journal, ["again"]).counted_on(5) == "N S"
 }
 
-test "it's rejected even if the confirmed side is over, or hasn't started" {
+test "a side is rejected even if the confirmed side is over, or hasn't started" {
   south = move("S", "A", "C", 1)
   expect dispute(stay("N", "A", "B", 2, 5), south, [stay("again", "A", "B", 2, 9)]).counted_on(7)
     == "again"

@@ -178,27 +178,27 @@ fn Story.check_every_sequel(
   }
 }
 
-test "the same holds of every story of up to five moves" {
+test "letters reach people in every story of up to five moves" {
   set_time_limit(120s)
   Story {}.check_every_sequel([Trip {}], 5)
 }
 
-test "the same holds of every story of up to four moves and stays" {
+test "letters reach people in every story of up to four moves and stays" {
   set_time_limit(120s)
   Story {}.check_every_sequel([Trip {}, Trip { nights: 9 }], 4)
 }
 
-test "the same holds of every story of up to four moves, some of them first filed wrongly" {
+test "letters reach people in every story of up to four moves, some of them first filed wrongly" {
   set_time_limit(120s)
   Story {}.check_every_sequel([Trip {}, Trip { mistake: :b }], 4)
 }
 
-test "the same holds of every story of up to four moves and stays that were first filed too long" {
+test "letters reach people in every story of up to four moves and stays first filed too long" {
   set_time_limit(120s)
   Story {}.check_every_sequel([Trip {}, Trip { nights: 1, wrong_nights: 9 }], 4)
 }
 
-test "the same holds of every story of up to four moves that may share a day" {
+test "letters reach people in every story of up to four moves that may share a day" {
   set_time_limit(120s)
   Story {}.check_every_sequel([Trip {}, Trip { wait: 0 }], 4)
 }
@@ -210,7 +210,7 @@ fn each_story(moves: Size) -> Story {
   }))
 }
 
-test "forwarding between two other addresses, from any day, changes none of those answers" {
+test "forwarding between two other addresses, from any day, diverts no letter in any story" {
   set_time_limit(120s)
   var story = each_story(4)
   story.forms.push(move("X", "dorm", "box", each(0..=story.today), each(just_ann, riveras)))
@@ -305,7 +305,7 @@ fn Story.with_dispute_settled(self, at: Int, wrong: Form) -> List<Order> {
   then_entered(both, [Form { ..@forms[at], number: "again" }] + @forms[at + 1..])
 }
 
-test "once a clerk has confirmed a trip, a wrong order against it changes none of those answers" {
+test "once a clerk has confirmed a trip, a wrong order against it misdelivers no letter in any story" {
   set_time_limit(120s)
   moves = each(1..=4)
   story = each_story(moves)
@@ -431,7 +431,7 @@ test "Ann moves to where the household has been, which only looks like a loop wi
 }
 
 // In some of these, letters to the household's new home stay there, and that home is on a loop.
-test "her letters still reach her, whatever three moves follow among five addresses" {
+test "Ann's letters reach her where the household has been, whatever three moves follow" {
   story = story_of([
     Trip { is_personal: true, to: :b },
     Trip { to: :d },

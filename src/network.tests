@@ -219,7 +219,7 @@ test "whatever fails, each station knows which orders are concurrent, and gives 
   for id in 0..3 { run.check_station(id) }
 }
 
-test "the same holds of any two orders that follow a dispute, whichever sides they knew of" {
+test "any two orders that follow a dispute give the right answer, whichever sides they knew of" {
   set_time_limit(120s)
   first = DrawnForm { from: :a, to: :b, start: 1 }
   second = DrawnForm { from: :a, to: :c, start: 2 }

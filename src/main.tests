@@ -14,7 +14,7 @@ fn with_tool(scene: fn()) {
 }
 
 // A transcript is a scenario whose `#>` comments are the paragraphs that it prints.
-fn check_transcript(name: Str, options: Str = no_faults) {
+fn check_transcript(name: Str) {
   (_, text) =
     transcripts.first_where(file => file.0 == "{name}.txt") else panic("no transcript {name}")
   input = text.lines().filter(line => not is_printed(line)).join("\n")
@@ -23,7 +23,7 @@ fn check_transcript(name: Str, options: Str = no_faults) {
   stdout =
     paragraphs.map(lines => lines.map(line => "{line.trim_prefix("#> ")}\n").join("")).join("\n")
   with_tool(() => {
-    expect run_command(options, input: input) == CommandResult { stdout }
+    expect run_command(no_faults, input: input) == CommandResult { stdout }
   })
 }
 
@@ -124,6 +124,18 @@ test "a seed repeats a run exactly" with scenarios {
   })
 }
 
+test "a cancellation that's entered before its order works once the stations have exchanged"
+    with scenarios {
+  check_transcript("stations/early-cancellation")
+}
+
+// Reading a scenario
+
+test "names, and addresses in quotes, keep their first spelling whatever the case or spacing"
+    with scenarios {
+  check_transcript("scenarios/spellings")
+}
+
 // Disputes
 
 test "entering the earlier side again leaves a dispute standing" with scenarios {
@@ -163,6 +175,10 @@ test "a loop that shows only once an older order is set aside is held" with scen
 
 // A member who lives apart
 
+test "Ann stays behind when the household moves, until she cancels that" with scenarios {
+  check_transcript("households/staying-behind")
+}
+
 test "a letter isn't delivered where its reasons say that Ann doesn't live" with scenarios {
   check_transcript("households/untraced")
 }
@@ -180,6 +196,11 @@ test "each early return from Ann's dorm leaves her letters there, unless its sta
   check_transcript("households/several-visits")
 }
 
+test "an early return that's in dispute holds Ann's letters until the other side is cancelled"
+    with scenarios {
+  check_transcript("households/disputed-early-return")
+}
+
 // Letters that depend on a hold elsewhere
 
 test "a letter that turns on a dispute elsewhere is held, listed and released with it"
@@ -189,6 +210,10 @@ test "a letter that turns on a dispute elsewhere is held, listed and released wi
 
 test "a letter that turns on a one-day loop is held, listed and released with it" with scenarios {
   check_transcript("dependence/loop")
+}
+
+test "a letter waits for a dispute with three sides, and a ruling releases it" with scenarios {
+  check_transcript("dependence/three-sides")
 }
 
 // A resident's rulings
@@ -307,6 +332,38 @@ test "a line with only a station names the commands that can follow" with scenar
         2,
         "line 3: expected: at STATION, and then move, stay, rule, cancel, sort or holds",
       )
+  })
+}
+
+const anns_move = """
+  stations north south
+  household Rivera Ann Ben
+  at north move F1 for Ann from Elm to Pine on 2027-01-10
+
+  """
+
+test "when settling gives up, the earlier answers stand and no later line is played"
+    with scenarios {
+  input =
+    anns_move + "at south sort Ann at Elm on 2027-02-01\nsettle\nsort Ann at Elm on 2027-02-01\n"
+  stdout = """
+    Letter for Ann at Elm, sorted on 2027-02-01
+      south: DELIVER to Elm
+        From Elm: no orders
+
+
+    """
+  with_tool(() => {
+    expect run_command("--loss 100 --max-rounds 9", input: input)
+      == CommandResult { ..failure(1, "the stations still differ after 9 rounds"), stdout }
+  })
+}
+
+test "a scenario that cancels an unused number is refused before any line is played"
+    with scenarios {
+  input = anns_move + "at north sort Ann at Elm on 2027-02-01\nat south cancel F9\n"
+  with_tool(() => {
+    expect run_command("", input: input) == failure(2, "line 5: no order has the number F9")
   })
 }
 

@@ -36,9 +36,22 @@ pub fn first_guess(take sifted: Sifted, address: Str) -> Judgment {
   Judgment { as_cancelled: sifted.as_cancelled, live, standing, route }
 }
 
+pub spec fn Judgment.is_among(self, sifted: Sifted, address: Str) -> Bool {
+  linked_orders(sifted.counted, address) returns _
+    and identical(@live, linked_orders(sifted.counted, address))
+}
+
 pub spec fn Judgment.is_followed_from(self, address: Str) -> Bool {
   is_route(@standing.orders, address, @route)
     and every order in @standing.orders { @live.has(order) }
+}
+
+// The letter goes by this route, except that it's held if that ends where the member is untraced.
+pub spec fn Judgment.takes(self, route: Route) -> Bool {
+  identical(@route, route)
+    or (route.outcome is :deliver(end)
+      and is_untraced(@live, @standing, end)
+      and identical(@route, Route { hops: route.hops, outcome: :hold_untraced(end) }))
 }
 
 // Only live orders have been put back, and they hold the letter.

@@ -2,18 +2,18 @@
 import time { Date }
 import ./directions { direction_at }
 import ./disputes { conflict_remains, has_conflict, has_household_conflict }
-import ./dockets { Docket }
+import ./dockets { Docket, Sifted }
 import ./guesses {
   Judgment, first_guess, has_arrival_since, hold_for_missed_side, hold_for_two_homes,
   hold_for_untraced, is_untraced, loop_has_one_exit, loops_agree,
 }
 import ./homecomings { apply_homecomings, is_fair_selection, is_real_loop, may_be_set_aside }
 import ./journal { Journal, have_same_orders, only_own_orders_matter, same_docket }
-import ./links { conflict_is_linked, linked_orders, one_link_joins_all }
+import ./links { conflict_is_linked, has_departures, linked_orders, one_link_joins_all }
 import ./loops { is_unresolved_loop, leaves, loop_has_no_exit, loop_remains, reaches_loop }
 import ./orders { Order, Resident }
-import ./rivals { outranks }
-import ./routes { Route, end_of, follow, is_chain }
+import ./rivals { is_leading, outranks }
+import ./routes { Route, end_of, follow, is_chain, is_route }
 import ./whereabouts { end_of_story }
 
 pub data Letter { resident: Resident, address: Text, date: Date }
@@ -21,33 +21,21 @@ pub data Letter { resident: Resident, address: Text, date: Date }
 // Tries every hold that a letter's own route can give, in order. One that's delivered here may
 // still depend on a hold elsewhere, which `sort_letter` looks for next.
 pub fn judge(docket: Docket, address: Str) -> Judgment {
-  claim result.is_followed_from(address)
-  claim identical(result.live, linked_orders(docket.sift().counted, address))
-    or (identical(
-      result.live,
-      linked_orders(docket.resift_with_rejected(docket.sift()).counted, address),
-    ) and result.route.outcome is not :deliver(_))
+  claim any sifted: Sifted { docket.is_fair(sifted) and result.is_among(sifted, address) }
+  claim if result.route.outcome is :deliver(_) {
+    docket.sift() returns _ and result.is_among(docket.sift(), address)
+  }
 
+  claim apply_homecomings(result.live) returns _
+    and follow(result.standing.orders, address) returns _
   claim every order in apply_homecomings(result.live).orders { result.standing.orders.has(order) }
-
-  // The route follows the orders that stand, but is held if it ends where the member is untraced.
-  claim identical(result.route.hops, follow(result.standing.orders, address).hops)
-  claim match follow(result.standing.orders, address).outcome {
-    :deliver(end) => identical(result.standing, apply_homecomings(result.live))
+  claim result.takes(follow(result.standing.orders, address))
+  claim result.is_followed_from(address)
+  claim if result.route.outcome is :deliver(end) {
+    identical(result.standing, apply_homecomings(result.live))
+      and not is_untraced(result.live, result.standing, end)
       and (end_of_story(result.live) == end
-        or loops_agree(
-          result.live,
-          result.standing.orders,
-          address,
-          follow(result.standing.orders, address),
-        ))
-      and result.route.outcome
-        == if is_untraced(result.live, result.standing, end) {
-          :hold_untraced(end)
-        } else {
-          :deliver(end)
-        }
-    held => result.route.outcome == held
+        or loops_agree(result.live, result.standing.orders, address, result.route))
   }
 
   sifted = docket.sift()
@@ -62,8 +50,7 @@ pub fn judge(docket: Docket, address: Str) -> Judgment {
     }
   }
 
-  // The guess itself is held if it reaches a dispute or comes full circle. The rest stop a
-  // delivery.
+  // The guess is already held if it reaches a dispute or comes full circle.
   guess = first_guess(sifted, address)
   hold_for_two_homes(guess, address)
     else hold_for_missed_side(guess, address)
@@ -165,6 +152,30 @@ pub fn route_in(docket: Docket, first_address: Str) -> Route {
     every ended in judgment.standing.ended { has_arrival_since(live, ended.order) }
   }
 
+  prove identical(live, judgment.live) and is_route(standing, first_address, judgment.route)
+  prove if judgment.route.outcome is :deliver(end) {
+    not has_conflict(standing, end) and direction_at(standing, end) is :no_order | :keep(_)
+  }
+
+  prove if judgment.route.outcome is :deliver(end) and has_household_conflict(standing, end) {
+    any own in standing {
+      own.is_personal() and own.form.from == end and own.form.to == end
+    }
+  }
+
+  prove every order in standing { comes_first(live, order) or not is_leading(standing, order) }
+  prove if judgment.route.outcome is :deliver(end) {
+    (every order in standing { order.form.from != end }) or any order in standing {
+      order.form.from == end and order.form.to == end and is_leading(standing, order)
+    }
+  }
+
+  prove every order in live { standing.has(order) or may_be_set_aside(live, order) }
+  prove if judgment.route.outcome is :deliver(end)
+      and every order in standing { order.form.from != end } {
+    every order in live { order.form.from != end or has_arrival_since(live, order) }
+  }
+
   judgment.route
 }
 
@@ -197,11 +208,16 @@ pub proof fn nothing_on_route_is_overlooked(journal: Journal, letter: Letter, ad
   claim if has_conflict(in_force, address) { has_conflict(live, address) }
   claim if has_household_conflict(in_force, address) { has_household_conflict(live, address) }
 
-  counted = docket.sift().counted
-  if identical(live, linked_orders(counted, letter.address)) {
-    conflict_is_linked(live, counted, address)
-  } else {
-    conflict_is_linked(live, docket.resift_with_rejected(docket.sift()).counted, address)
+  judgment = judge(docket, letter.address)
+  prove every sifted: Sifted {
+    if docket.is_fair(sifted) and judgment.is_among(sifted, letter.address) {
+      has_departures(live, sifted.counted, address)
+        and (has_conflict(live, address) or not has_conflict(in_force, address))
+        and (has_household_conflict(live, address) or not has_household_conflict(in_force, address))
+    }
+  } by {
+    prove has_departures(live, sifted.counted, address)
+    conflict_is_linked(live, sifted.counted, address)
   }
 }
 

@@ -69,11 +69,13 @@ pub fn Journal.docket(self, resident: Resident, date: Date) -> Docket {
   known = @orders_for(resident)
   in_force = known.filter(order => @is_in_force(order, date))
   prove every order: Order { in_force.has(order) == @applies(order, resident, date) }
-  dormant = known.filter(order => not @cancelled.has(order.form.number) and not in_force.has(order))
   old_copies = known.filter(
     order => @cancelled.has(order.form.number) and in_force.any(newer => newer.repeats(order))
   )
 
+  // A long history is mostly dormant, so those orders aren't copied.
+  var dormant = known
+  dormant.retain(order => not @cancelled.has(order.form.number) and not in_force.has(order))
   Docket { in_force, dormant, old_copies }
 }
 

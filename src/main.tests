@@ -1,6 +1,7 @@
 // These tests run the real main on a simulated machine.
 import server/scenarios { CommandResult, run_command }
 
+const first_example: Str = embed "../examples/first.txt"
 const holidays: Str = embed "../examples/holidays.txt"
 const ruling_example: Str = embed "../examples/ruling.txt"
 const family_example: Str = embed "../examples/family.txt"
@@ -367,17 +368,49 @@ test "a scenario that cancels an unused number is refused before any line is pla
   })
 }
 
-// README.md
+// The examples
 
-test "README.md shows the examples of rulings, and what they print" with scenarios {
-  example = each(ruling_example, family_example)
+fn as_code_block(text: Str) -> Text {
+  indented = text.lines().map(line => if line.is_empty() { "" } else { "    {line}" })
+  "\n\n{indented.join("\n")}\n\n"
+}
+
+test "README.md shows its examples, and exactly what they print" with scenarios {
+  example = each(first_example, ruling_example)
   with_tool(() => {
     printed = run_command("", input: example).stdout
-      .lines()
-      .filter(line => not line.starts_with("Settled") and not line.starts_with("Network"))
-    expect printed.has("  north, south: DELIVER to Pine")
-    for line in example.lines() + printed {
-      expect line.is_empty() or readme.contains("\n    {line}\n")
-    }
+    expect printed.contains("  north, south: DELIVER to ")
+    expect readme.contains(as_code_block(example)) and readme.contains(as_code_block(printed))
+  })
+}
+
+test "the family's example holds three letters, until one ruling releases them all" with scenarios {
+  stdout = """
+    Settled after 5 rounds.
+
+    Holds on 2027-01-15
+      north, south: 3 holds
+        Ann at Elm: concurrent orders F1, F2 lead different ways from Elm
+        Ben at Elm: concurrent orders F1, F2 lead different ways from Elm
+        Cal at Elm: concurrent orders F1, F2 lead different ways from Elm
+
+    Settled after 4 rounds.
+
+    Letter for Cal at Elm, sorted on 2027-01-15
+      north, south: DELIVER to Pine
+        From Elm:
+          F1 (the Rivera household moves to Pine on 2027-01-10): conflicts with F2
+          F2 (the Rivera household moves to Ash on 2027-01-12): conflicts with F1
+        Ruling R1 (the Rivera household, Elm to Pine from 2027-01-15): followed
+        From Pine: no orders
+
+    Holds on 2027-01-15
+      north, south: no holds
+
+    Network: 9 rounds, 28 packets sent, 3 lost, 2 duplicated, 0 crashes.
+
+    """
+  with_tool(() => {
+    expect run_command("", input: family_example) == CommandResult { stdout }
   })
 }

@@ -99,8 +99,6 @@ fn addresses_left(journal: Journal, resident: Resident, date: Date) -> List<Text
     }
   } by {
     held_letter_has_departure(journal, letter)
-    prove sort_letter(journal, letter).unsure_route is not none
-      or route_letter(journal, letter).outcome is not :deliver(_)
   }
 
   Set.of(in_force.map(order => order.form.from)).keys()

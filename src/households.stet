@@ -105,8 +105,6 @@ fn lives_apart(in_force: [Order], day: Date) -> Bool {
   if joins_on(in_force, day) { return false }
 
   latest = own.filter(trip => trip.form.start == parted)
-  prove every trip in own { trip.form.start <= parted or trip.form.start == day }
-  prove any trip in own { trip.form.start == parted }
   prove every trip in latest { in_force.has(trip) and is_latest(in_force, trip, day) }
   prove latest.has(latest[0])
   not is_fetched_after(in_force, latest, day)

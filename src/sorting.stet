@@ -41,7 +41,7 @@ pub fn judge(docket: Docket, address: Str) -> Judgment {
   sifted = docket.sift()
 
   // A rejected order counts just here, to hold the letter of a member who missed the confirmed
-  // side. It mustn't make a loop that holds one, so such a letter is judged without it after all.
+  // side. If a loop would hold that letter first, it's judged without the rejected order instead.
   if sifted.has_rejected() {
     trial = first_guess(docket.resift_with_rejected(sifted), address)
     if hold_for_missed_side(trial, address) is some(held)
@@ -78,6 +78,7 @@ pub fn route_in(docket: Docket, first_address: Str) -> Route {
 
   claim is_chain(first_address, result.hops)
   claim every hop in result.hops { live.has(hop) }
+  claim every hop in result.hops { docket.in_force.has(hop) }
 
   // The letter isn't forwarded from, or delivered to, an address whose orders are in dispute.
   claim every hop in result.hops { not has_conflict(live, hop.form.from) }
